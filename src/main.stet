@@ -1,0 +1,42 @@
+// last-resort --listen HOST:PORT --maps DIR --data DIR
+//
+// Delivers a map by its deadline over a phone's free and paid connections, and pays only when the
+// free one is falling short. COURIERS holds the couriers' tokens, as in "ann:TOKEN,bo:TOKEN".
+import cli
+import net
+import system
+import tasks
+import server/config
+import server/listener
+import server/saved_state
+import ./state { database }
+import ./talk
+
+data Options is cli.Cli {
+  listen: net.Address,  // where phones connect
+  maps: cli.File,       // the folder of maps to deliver
+  data: cli.File,       // the folder where deliveries and their accounts are saved
+}
+
+fn run_listener(options: Options, couriers: config.Tokens) {
+  has_listened = listener.serve(
+    options.listen.host,
+    options.listen.port,
+    talk.options,
+    port => Console.line("listening on {options.listen.line_with_port(port)}"),
+    connection => talk.handle_connection(edit connection, couriers, options.maps.path()),
+    talk.send_goodbye,
+  )
+  if not has_listened { tasks.quit(1) }
+}
+
+// The exit code is 2 for a bad setting, 3 if the data is in use, 4 if it's damaged, and 1 for any
+// other failure.
+fn main() {
+  system.private_file_modes()  // so that this machine's other users can't read what it saves
+  options = cli.read<Options>("last-resort")
+  couriers = config.tokens_from_env("COURIERS")
+  with saved_state.Store = database.open_in(options.data.path(), saved_state.Options {}) {
+    database.upkeep().run(() => run_listener(options, couriers))
+  }
+}

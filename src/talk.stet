@@ -1,0 +1,69 @@
+// Handles one connection.
+import error
+import io
+import net
+import server/auth_throttle
+import server/config
+import server/listener
+import server/rules
+import ./maps
+import ./protocol
+import ./refusal { Refusal }
+import ./state { database, DeliveryKey }
+
+pub const options: listener.Options = listener.Options {
+  request_read_timeout: 30s,
+  shutdown_timeout: 4s,
+}
+
+pub fn handle_connection(
+  edit connection: listener.Connection,
+  couriers: config.Tokens,
+  folder: Path,
+) {
+  serve(edit connection, couriers, folder) catch e {
+    match e {
+      listener.EndReason(reason) => fail reason
+      Refusal(reason) => connection.send(protocol.refused(reason))
+      io.Error(failure) => {
+        Log.line("can't read a map: {failure}")
+        connection.send(protocol.refused(:down))
+      }
+      error.Error(failure) => {
+        Log.line("can't save a change: {failure}")
+        connection.send(protocol.refused(:down))
+      }
+    }
+  }
+}
+
+pub fn send_goodbye(socket: net.Conn, reason: listener.EndReason) {
+  match reason {
+    :full | :draining => _ = Net.write(socket, protocol.refused(:down))
+    :too_long => _ = Net.write(socket, protocol.refused(:bad))
+    :idle | :stopped(_) | :closed | :aborted => {}
+  }
+}
+
+fn serve(edit connection: listener.Connection, couriers: config.Tokens, folder: Path) {
+  connection.mark_idle()
+  line = connection.read_line(protocol.max_line_size)
+  request = protocol.parse_open(line) else fail Refusal.bad
+  key: DeliveryKey = (identify(connection.socket, request.token, couriers), request.delivery)
+
+  version = maps.current_version(folder, request.terms.map)
+  delivery = database.change(
+    rules.no_caller(),
+    (state, tx) => state.open(key, request.terms, version, tx.now),
+  )
+  connection.send(protocol.accepted(delivery.version.size))
+}
+
+// Returns the courier's name.
+fn identify(socket: net.Conn, token: Str, couriers: config.Tokens) -> Text {
+  match auth_throttle.verify_token_text(socket, token, couriers) {
+    :valid(courier) => courier
+    :invalid => fail Refusal.token
+    :try_later => fail Refusal.down
+  }
+}
