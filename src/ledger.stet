@@ -1,0 +1,120 @@
+// Which bytes of a map the phone has, and how many have been paid for.
+//
+// Free ranges are taken from the front of the map and paid ones from the back, so what's missing is
+// always one stretch in the middle. A range that one connection fails to deliver stays in that
+// stretch, where either connection can pick it up.
+must not panic
+
+import server/store
+import ./terms { Kind }
+
+pub data Range { offset: Size, size: Size }
+
+pub type Ledger {
+  pub readonly size: Size,
+  pub readonly cap: Size,
+  pub readonly paid: Size = 0,      // every byte of every paid range, whether or not it arrived
+  pub readonly paid_out: Size = 0,  // the size of the unconfirmed range that ends at `back`
+  free_out: Size = 0,               // the size of the unconfirmed range that begins at `front`
+  front: Size = 0,                  // the first missing byte
+  back: Size,                       // just past the last missing byte
+}
+  // **The cap.** Paid bytes, including retries, never exceed it.
+  claim @paid <= @cap
+
+  // **The account.** Each byte that came or is coming by a paid range is in it.
+  claim @size - @back + @paid_out <= @paid
+
+  claim @front <= @back <= @size
+  claim @free_out <= @size - @front and @paid_out <= @back
+
+pub Ledger is store.Row
+
+pub spec fn Range.has(self, offset: Int) -> Bool { @offset <= offset < @offset + @size }
+
+pub spec fn Ledger.lacks(self, offset: Int) -> Bool { @front <= offset < @back }
+
+pub fn Ledger.new(size: Size, cap: Size) -> Ledger {
+  claim result.cap == cap and result.paid == 0
+  claim every offset: Int { result.lacks(offset) == (0 <= offset < size) }
+
+  Ledger { size, cap, back: size }
+}
+
+pub fn Ledger.missing(self) -> Size {
+  claim if result == 0 {
+    every offset: Int { not @lacks(offset) }
+  }
+
+  @back - @front
+}
+
+pub fn Ledger.unspent(self) -> Size { @cap - @paid }
+
+// How much of the map came by paid ranges. The rest of `paid` was lost, damaged or overtaken.
+pub fn Ledger.kept(self) -> Size { @size - @back }
+
+// Returns the range that's on its way over this kind of connection.
+pub fn Ledger.unconfirmed(self, kind: Kind) -> Range? {
+  match kind {
+    :free => if @free_out > 0 { Range { offset: @front, size: @free_out } } else { none }
+    :paid => if @paid_out > 0 { Range { offset: @back - @paid_out, size: @paid_out } } else { none }
+  }
+}
+
+// Picks the next range, of at most `wanted` bytes. A paid one is charged now and never refunded,
+// since the server can't tell how much of a lost range the carrier billed.
+pub fn Ledger.assign(edit self, kind: Kind, wanted: Size) -> Range? {
+  claim @paid == old @paid + if kind is :paid and result is some(range) { range.size } else { 0 }
+  claim (result is none)
+    == (wanted == 0 or old @missing() == 0 or (kind is :paid and old @paid == @cap))
+  claim @unconfirmed(kind) == result
+
+  // Nothing that the phone has confirmed is sent again, and nothing counts as delivered yet.
+  claim if result is some(range) {
+    range.size <= wanted and every offset: Int {
+      if range.has(offset) { @lacks(offset) }
+    }
+  }
+
+  claim every offset: Int { @lacks(offset) == (old self).lacks(offset) }
+
+  size = min(wanted, @missing())
+  match kind {
+    :free => @free_out = size
+    :paid => {
+      @paid_out = min(size, @unspent())
+      @paid += @paid_out
+    }
+  }
+
+  @unconfirmed(kind)
+}
+
+// Records that the range arrived intact. The other connection may have delivered some of it first.
+pub fn Ledger.confirm(edit self, kind: Kind) {
+  // **Checked ranges.** The bytes of that range, and no others, stop being missing.
+  claim every offset: Int {
+    @lacks(offset)
+      == ((old self).lacks(offset)
+        and not ((old self).unconfirmed(kind) is some(range) and range.has(offset)))
+  }
+
+  claim @paid == old @paid
+
+  match kind {
+    :free => @front = min(@front + replace(edit @free_out, 0), @back)
+    :paid => @back = max(@back - replace(edit @paid_out, 0), @front)
+  }
+}
+
+// Records that the range was lost or damaged.
+pub fn Ledger.abandon(edit self, kind: Kind) {
+  claim every offset: Int { @lacks(offset) == (old self).lacks(offset) }
+  claim @paid == old @paid
+
+  match kind {
+    :free => @free_out = 0
+    :paid => @paid_out = 0
+  }
+}
