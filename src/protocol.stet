@@ -1,8 +1,12 @@
 // The lines that a phone and the server exchange. README.md describes them.
+import ./delivery { Ending }
+import ./ledger { Ledger, Range }
 import ./refusal { Refusal }
 import ./terms { Kind, Name, Terms }
 
 pub const max_line_size = 1_024
+
+// ## From the phone
 
 pub data Open { token: Text, kind: Kind, delivery: Name, terms: Terms }
 
@@ -22,6 +26,27 @@ pub fn parse_open(line: [u8]) -> Open? {
   }
 }
 
+// `checksum` is the CRC-32 of the bytes that the phone received.
+pub data Receipt { offset: Int, checksum: u32 }
+
+pub fn parse_receipt(line: [u8]) -> Receipt? {
+  ["GOT", offset, checksum] = (try line.utf8()).split(' ').list() else return none
+  Receipt {
+    offset: try offset.parse_digits(10),
+    checksum: try u32.of(try checksum.parse_digits(16)),
+  }
+}
+
+// ## From the server
+
 pub fn accepted(size: Size) -> Text { "OK {size}\n" }
+
+pub fn range_header(range: Range, checksum: u32) -> Text {
+  "RANGE {range.offset} {range.size} {checksum.hex(8)}\n"
+}
+
+pub fn final_account(ending: Ending, ledger: Ledger) -> Text {
+  "END {ending.name} paid={ledger.paid} kept={ledger.kept()} cap={ledger.cap}\n"
+}
 
 pub fn refused(reason: Refusal) -> Text { "ERR {reason.name}\n" }

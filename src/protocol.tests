@@ -19,3 +19,6 @@ test "a malformed OPEN line isn't read" {
   )
   expect parse_open(line) is none
 }
+
+expect parse_receipt("GOT 8192 00c0ffee") == Receipt { offset: 8192, checksum: 0xc0ffee }
+expect parse_receipt(each("GOT 1", "GOT -1 00", "GOT 1 100000000", "GOT 1 xyz", "got 1 00")) is none

@@ -1,8 +1,10 @@
 // Why the server is closing a connection. The phone gets "ERR" and the case's name.
 pub type Refusal =
-  | bad      // The line is malformed, or a value in it is out of range.
-  | token    // The token isn't any courier's.
-  | missing  // There's no such map.
-  | past     // A new delivery's deadline has already passed.
-  | terms    // The delivery exists, with another map, deadline or cap.
-  | down     // The server can't go on just now, so the phone should connect again later.
+  | bad       // The line is malformed, or a value in it is out of range.
+  | token     // The token isn't any courier's.
+  | missing   // There's no such map.
+  | past      // A new delivery's deadline has already passed.
+  | terms     // The delivery exists, with another map, deadline or cap.
+  | order     // The receipt isn't for the range that was just sent.
+  | replaced  // The phone has opened a newer connection of this kind.
+  | down      // The server can't go on just now, so the phone should connect again later.

@@ -1,13 +1,17 @@
 // The saved deliveries, and the rules that every change to them has to follow.
 import server/saved_state
 import server/store
-import ./delivery { Delivery }
+import ./delivery { ConnectionId, Delivery }
+import ./ledger { Range }
 import ./maps { Version }
 import ./refusal { Refusal }
-import ./terms { Name, Terms }
+import ./terms { Kind, Name, Terms }
 
 // The courier, whose name comes from a token, and the name that the phone gave the delivery.
 pub type DeliveryKey = (Text, Name)
+
+// One connection's part in a delivery.
+pub data Link { key: DeliveryKey, kind: Kind, id: ConnectionId }
 
 pub type State { pub readonly deliveries: store.Table<DeliveryKey, Delivery> = store.Table() }
 
@@ -26,22 +30,41 @@ pub State is saved_state.Stored {
   }
 }
 
-// Starts a delivery, or finds the one that an earlier connection started. `version` is none if the
-// map isn't in the folder.
-pub fn State.open(
-  edit self,
-  key: DeliveryKey,
-  terms: Terms,
-  version: Version?,
-  now: Moment,
-) -> Delivery {
-  if @deliveries.get(key) is some(existing) {
-    if existing.terms != terms { fail Refusal.terms }
-    return existing
-  }
+// ## Opening
 
+// Makes a connection the one of its kind for a delivery, which it starts unless an earlier
+// connection did. `version` is none if the map isn't in the folder.
+pub fn State.open(edit self, link: Link, terms: Terms, version: Version?, now: Moment) {
+  var delivery = @deliveries.get(link.key) else start(terms, version, now)
+  if delivery.terms != terms { fail Refusal.terms }
+  delivery.attach(link.kind, link.id)
+  @deliveries.put(link.key, delivery)
+}
+
+fn start(terms: Terms, version: Version?, now: Moment) -> Delivery {
   if terms.deadline <= now { fail Refusal.past }
-  delivery = Delivery(terms, version else fail Refusal.missing)
-  @deliveries.insert(key, delivery)
+  Delivery(terms, version else fail Refusal.missing)
+}
+
+// ## What an open connection does
+
+// Fails if a newer connection has taken this one's place.
+pub fn State.delivery_for(self, link: Link) -> Delivery {
+  delivery = @deliveries.get(link.key) else panic("a delivery is never removed")
+  if delivery.connection(link.kind) != link.id { fail Refusal.replaced }
   delivery
+}
+
+pub fn State.assign(edit self, link: Link, wanted: Size) -> Range? {
+  var delivery = @delivery_for(link)
+  range = try delivery.assign(link.kind, wanted)
+  @deliveries.put(link.key, delivery)
+  range
+}
+
+// Records what became of the range that this connection was last assigned.
+pub fn State.settle(edit self, link: Link, is_intact: Bool, now: Moment) {
+  var delivery = @delivery_for(link)
+  if is_intact { delivery.confirm(link.kind, now) } else { delivery.abandon(link.kind) }
+  @deliveries.put(link.key, delivery)
 }

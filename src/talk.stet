@@ -1,4 +1,4 @@
-// Handles one connection.
+// Lets a phone in, and tells it why if its connection has to close.
 import error
 import io
 import net
@@ -6,14 +6,17 @@ import server/auth_throttle
 import server/config
 import server/listener
 import server/rules
+import ./delivery { ConnectionId }
 import ./maps
 import ./protocol
 import ./refusal { Refusal }
-import ./state { database, DeliveryKey }
+import ./state { database, DeliveryKey, Link }
+import ./transfer
 
 pub const options: listener.Options = listener.Options {
   request_read_timeout: 30s,
   shutdown_timeout: 4s,
+  memory_per_connection: 3 * transfer.max_range_size,
 }
 
 pub fn handle_connection(
@@ -52,11 +55,15 @@ fn serve(edit connection: listener.Connection, couriers: config.Tokens, folder: 
   key: DeliveryKey = (identify(connection.socket, request.token, couriers), request.delivery)
 
   version = maps.current_version(folder, request.terms.map)
-  delivery = database.change(
-    rules.no_caller(),
-    (state, tx) => state.open(key, request.terms, version, tx.now),
-  )
-  connection.send(protocol.accepted(delivery.version.size))
+  link = database.change(rules.no_caller(), (state, tx) => {
+    link = Link { key, kind: request.kind, id: ConnectionId(tx.new_id()) }
+    state.open(link, request.terms, version, tx.now)
+    link
+  })
+
+  connection.send(protocol.accepted(database.state().delivery_for(link).version.size))
+  connection.flush()
+  transfer.run(edit connection, link, folder)
 }
 
 // Returns the courier's name.

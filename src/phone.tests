@@ -1,0 +1,102 @@
+// A phone for the scenes in main.tests. It knows the protocol only from README.md.
+import crc
+import tasks
+import server/scenarios { close, write_bytes_until }
+
+// What arrived in a range.
+pub data Piece { offset: Size, bytes: List<u8> }
+
+// One connection, with what has been read from it so far.
+pub data Line {
+  name: Text,
+  input: List<u8> = [],
+  heard: List<Text> = [],  // every line but the ranges' headers
+  range_bytes: Int = 0,    // the total size of the ranges that were announced
+  is_closed: Bool = false,
+}
+
+pub fn Line.say(edit self, text: Str) { @exchange(text, 0s) }
+
+fn Line.exchange(edit self, text: Str, timeout: Duration) {
+  if @is_closed { return }
+  reply = write_bytes_until(@name, text, timeout, so_far => not so_far.bytes().is_empty())
+  @input.extend(reply.bytes())
+  @is_closed = reply.is_closed()
+}
+
+// Reads up to the next range, or returns none if the connection closes or none comes in time.
+pub fn Line.next_range(edit self, timeout: Duration) -> Piece? {
+  give_up = Clock.now() + timeout
+  loop {
+    if @take_range() is some(piece) { return piece }
+    if @is_closed or Clock.now() >= give_up { return none }
+    @exchange("", give_up - Clock.now())
+  }
+}
+
+fn Line.take_range(edit self) -> Piece? {
+  loop {
+    end = try @input.find('\n')
+    text = @input[..end].utf8_lossy()
+    ["RANGE", offset, count, checksum] = text.words().list() else {
+      @heard.push(text)
+      @input.remove_range(0, end + 1)
+      continue
+    }
+
+    size = count.to_int() else panic("a range has a size")
+    bytes = copy (try @input.slice(end + 1, end + 1 + size))
+    expect crc.crc32(0, bytes).hex(8) == checksum
+    @input.remove_range(0, end + 1 + size)
+    @range_bytes += size
+    return Piece { offset: offset.to_int() else panic("a range has an offset"), bytes }
+  }
+}
+
+// Returns the lines that have come since the last call, after waiting this long with no range.
+pub fn Line.listen(edit self, time: Duration) -> List<Text> {
+  expect @next_range(time) is none
+  replace(edit @heard, [])
+}
+
+pub fn Line.hang_up(edit self) {
+  close(@name)
+  @is_closed = true
+}
+
+pub data Phone { token: Text, deadline: Int, cap: Int, pieces: List<Piece> = [] }
+
+pub fn Phone.new(token: Str, time_left: Duration, cap: Int) -> Phone {
+  Phone { token, deadline: (Clock.now() + time_left).seconds(), cap }
+}
+
+pub fn Phone.open(self, kind: Str, name: Str) -> Line {
+  var line = Line { name }
+  line.say("OPEN {@token} {kind} monday city.map {@deadline} {@cap}\n")
+  line
+}
+
+pub fn Phone.confirm(edit self, edit line: Line, piece: Piece) {
+  @pieces.push(piece)
+  line.say("GOT {piece.offset} {crc.crc32(0, piece.bytes).hex(8)}\n")
+}
+
+// Takes ranges at `speed` bytes a second, until the connection closes or `time` has passed.
+pub fn Phone.download(edit self, edit line: Line, speed: Int, time: Duration) {
+  stop = Clock.now() + time
+  while Clock.now() < stop and line.next_range(stop - Clock.now()) is some(piece) {
+    _ = tasks.sleep(1s * piece.bytes.size / speed)
+    @confirm(edit line, piece)
+  }
+}
+
+// Puts the confirmed pieces together.
+pub fn Phone.map(self) -> List<u8> {
+  var map = List<u8>()
+  for piece in @pieces {
+    map.grow_to(max(map.size, piece.offset + piece.bytes.size), 0)
+    for at, byte in piece.bytes { map[piece.offset + at] = byte }
+  }
+
+  map
+}

@@ -1,0 +1,91 @@
+// Sends a delivery's ranges over one connection, one at a time, until the delivery ends.
+import crc
+import server/listener
+import server/rules
+import ./delivery { Delivery, range_timeout }
+import ./ledger { Range }
+import ./maps
+import ./protocol
+import ./refusal { Refusal }
+import ./state { database, Link }
+
+const min_range_size = 8 << 10
+pub const max_range_size = 256 << 10
+const range_duration = 2s  // Ranges are sized to take about this long.
+
+// How often a connection looks at the time while nothing else happens.
+const tick = 1s
+
+// A range that the phone has yet to confirm.
+data Sent { range: Range, checksum: u32, at: MonotonicTime }
+
+pub fn run(edit connection: listener.Connection, link: Link, folder: Path) {
+  var sent: Sent? = none, range_size: Size = min_range_size
+  loop {
+    delivery = database.state().delivery_for(link)
+    if delivery.ending is some(ending) {
+      return connection.send(protocol.final_account(ending, delivery.ledger))
+    }
+
+    if sent is some(waiting) {
+      if Clock.monotonic() - waiting.at > range_timeout { fail listener.EndReason.idle }
+    } else if delivery.has_work_for(link.kind) {
+      sent = send_next_range(edit connection, link, folder, delivery, range_size)
+    }
+
+    line = next_line(edit connection, link, delivery) else continue
+    receipt = protocol.parse_receipt(line) else fail Refusal.bad
+    answered = sent.take() else fail Refusal.order
+    if receipt.offset != answered.range.offset { fail Refusal.order }
+
+    is_intact = receipt.checksum == answered.checksum
+    range_size = next_range_size(range_size, is_intact, Clock.monotonic() - answered.at)
+    settle(link, is_intact)
+  }
+}
+
+// Small ranges lose less when a connection drops, and large ones spend less time on round trips.
+fn next_range_size(size: Size, was_intact: Bool, took: Duration) -> Size {
+  if not was_intact or took > range_duration {
+    max(size / 2, min_range_size)
+  } else if took < range_duration / 2 {
+    min(size * 2, max_range_size)
+  } else {
+    size
+  }
+}
+
+fn send_next_range(
+  edit connection: listener.Connection,
+  link: Link,
+  folder: Path,
+  delivery: Delivery,
+  wanted: Size,
+) -> Sent? {
+  map = maps.open(folder, delivery.terms.map, delivery.version)
+  range = try database.change(rules.no_caller(), (state, _) => state.assign(link, wanted))
+  bytes = map.read(range)
+
+  sent = Sent { range, checksum: crc.crc32(0, bytes), at: Clock.monotonic() }
+  connection.send(concat([protocol.range_header(range, sent.checksum), bytes]))
+  connection.flush()
+  sent
+}
+
+fn settle(link: Link, is_intact: Bool) {
+  database.change(rules.no_caller(), (state, tx) => state.settle(link, is_intact, tx.now))
+}
+
+// Waits for a line from the phone. Returns none after a tick, or as soon as the delivery differs
+// from `seen`, even if part of a line has arrived.
+fn next_line(edit connection: listener.Connection, link: Link, seen: Delivery) -> List<u8>? {
+  news = database.watch(state => state.deliveries.get(link.key) != seen)
+  connection.mark_idle()
+  if connection.wait_for_more_input_or(news.key, tick, () => news.is_due()) is not :input {
+    return none
+  }
+
+  is_partial =
+    not connection.buffered().has('\n') and connection.buffered_size() <= protocol.max_line_size
+  if is_partial { none } else { connection.read_line(protocol.max_line_size) }
+}
