@@ -1,0 +1,70 @@
+// Measures a delivery's connections. Speeds are in bytes a second.
+import server/store
+
+// ## Free wireless
+
+const short_window = 10s
+const long_window = 60s
+
+// The bytes that were confirmed in the second that begins `at`.
+data Arrival { at: Moment, bytes: Size }
+
+// Free wireless is measured against the clock, so time without a signal counts against it, whether
+// or not a connection looks open.
+pub type FreeGauge { pub readonly since: Moment, arrivals: List<Arrival> = [] }
+
+pub FreeGauge is store.Row
+
+pub fn FreeGauge.new(since: Moment) -> FreeGauge { FreeGauge { since } }
+
+pub fn FreeGauge.record(edit self, bytes: Size, now: Moment) {
+  @arrivals.retain(arrival => arrival.is_within(long_window, now))
+  second = now.round_down(1s)
+  if @arrivals.find_where(arrival => arrival.at == second) is some(index) {
+    @arrivals[index].bytes += bytes
+  } else {
+    @arrivals.push(Arrival { at: second, bytes })
+  }
+}
+
+// Half of the lower of two averages. The short one notices a lost signal quickly, and the long one
+// keeps a brief burst from being taken for a good connection.
+pub fn FreeGauge.cautious_speed(self, now: Moment) -> Size {
+  // It counts on nothing once ten seconds have passed with nothing confirmed.
+  claim if @arrivals.all(arrival => arrival.at <= now - 10s) { result == 0 }
+
+  min(@average(short_window, now), @average(long_window, now)) / 2
+}
+
+fn FreeGauge.average(self, window: Duration, now: Moment) -> Size {
+  bytes = @arrivals.sum(arrival => if arrival.is_within(window, now) { arrival.bytes } else { 0 })
+
+  // A young delivery is measured over its whole life, unless the clock has been set back.
+  span = if now > @since { min(now - @since, window) } else { window }
+  per_second(bytes, span)
+}
+
+fn Arrival.is_within(self, window: Duration, now: Moment) -> Bool { now - window < @at <= now }
+
+// ## Mobile data
+
+pub type Speed = Int where 1 <= it <= 1 << 56
+
+// Mobile data is idle by choice, so it's measured only while a range is on its way. Each range
+// halves the weight of those before it.
+pub type PaidGauge { bytes: Size, time: Duration }
+
+pub PaidGauge is store.Row
+
+// A trial would cost money, so it starts from a guess, which counts as one second's measurement.
+pub fn PaidGauge.new(assumed: Speed) -> PaidGauge { PaidGauge { bytes: assumed, time: 1s } }
+
+// `bytes` is 0 for a range that was lost.
+pub fn PaidGauge.with_range(self, bytes: Size, took: Duration) -> PaidGauge {
+  PaidGauge { bytes: @bytes / 2 + bytes, time: @time / 2 + took }
+}
+
+pub fn PaidGauge.speed(self) -> Speed { max(per_second(@bytes, @time), 1) }
+
+// The store's clock counts milliseconds, so a shorter time is taken as one.
+fn per_second(bytes: Size, time: Duration) -> Size { bytes * 1_000 / max(time.ms(), 1) }
