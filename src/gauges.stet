@@ -1,5 +1,6 @@
 // Measures a delivery's connections. Speeds are in bytes a second.
 import server/store
+import ./estimate { Speed }
 
 // ## Free wireless
 
@@ -47,8 +48,6 @@ fn FreeGauge.average(self, window: Duration, now: Moment) -> Size {
 fn Arrival.is_within(self, window: Duration, now: Moment) -> Bool { now - window < @at <= now }
 
 // ## Mobile data
-
-pub type Speed = Int where 1 <= it <= 1 << 56
 
 // Mobile data is idle by choice, so it's measured only while a range is on its way. Each range
 // halves the weight of those before it.
