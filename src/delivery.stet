@@ -1,11 +1,17 @@
 // One map on its way to one phone. It outlives the connections that carry it.
 import server/store
+import ./estimate { Estimate, Speed }
+import ./gauges { FreeGauge, PaidGauge }
 import ./ledger { Ledger, Range }
 import ./maps { Version }
 import ./terms { Kind, Terms }
 
 // How long a range may stay unconfirmed before it counts as lost.
 pub const range_timeout = 60s
+
+// A new delivery has no estimate until its free connection has had this long to show its speed, or
+// a tenth of the time to the deadline if that's less.
+const trial = 3s
 
 pub type Ending = on_time | late
 
@@ -18,6 +24,9 @@ pub type Delivery {
   pub readonly ending: Ending? = none,
   free_connection: ConnectionId? = none,
   paid_connection: ConnectionId? = none,
+  free_gauge: FreeGauge,
+  paid_gauge: PaidGauge,
+  paid_range_sent: Moment = Moment.epoch(),  // when the latest paid range was assigned
 }
   // The ledger is for the map and the cap that the courier asked for.
   claim @ledger.cap == @terms.cap and @ledger.size == @version.size
@@ -27,13 +36,58 @@ pub type Delivery {
 
 pub Delivery is store.Row
 
-pub fn Delivery.new(terms: Terms, version: Version) -> Delivery {
+pub fn Delivery.new(terms: Terms, version: Version, paid_speed: Speed, now: Moment) -> Delivery {
   Delivery {
     terms,
     version,
     ledger: Ledger(version.size, terms.cap),
     ending: if version.size == 0 { :on_time } else { none },
+    free_gauge: FreeGauge(now),
+    paid_gauge: PaidGauge(paid_speed),
   }
+}
+
+// ## The estimate
+
+// Returns none during the trial.
+pub fn Delivery.estimate(self, now: Moment) -> Estimate? {
+  claim if result is some(estimate) {
+    estimate.now == now
+      and estimate.deadline == @terms.deadline
+      and estimate.missing == @ledger.missing()
+      and estimate.free_speed == @free_gauge.cautious_speed(now)
+  }
+
+  claim if now >= @free_gauge.since + 3s { result is not none }
+
+  began = @free_gauge.since
+  if began <= now < began + min(trial, (@terms.deadline - began) / 10) { return none }
+
+  Estimate {
+    now,
+    deadline: @terms.deadline,
+    missing: @ledger.missing(),
+    free_speed: @free_gauge.cautious_speed(now),
+    paid_speed: @paid_speed(now),
+    budget: @ledger.unspent() + @paid_bytes_expected(now),
+  }
+}
+
+// A range that's taking too long lowers the speed already, before anyone knows if it's lost.
+fn Delivery.paid_speed(self, now: Moment) -> Speed {
+  if @ledger.paid_out == 0 { return @paid_gauge.speed() }
+  at_best = @paid_gauge.with_range(@paid_bytes_expected(now), @paid_range_age(now))
+  min(@paid_gauge.speed(), at_best.speed())
+}
+
+// The bytes that have been charged and may still arrive. A crash can leave a range that never will.
+fn Delivery.paid_bytes_expected(self, now: Moment) -> Size {
+  if @paid_range_age(now) < range_timeout { @ledger.paid_out } else { 0 }
+}
+
+// This is at least 0 even if the clock has been set back.
+fn Delivery.paid_range_age(self, now: Moment) -> Duration {
+  (now - @paid_range_sent).clamp(0s, range_timeout)
 }
 
 // ## Connections
@@ -46,8 +100,8 @@ pub fn Delivery.connection(self, kind: Kind) -> ConnectionId? {
 }
 
 // The newest connection of each kind wins, since one that has lost its signal often looks open.
-pub fn Delivery.attach(edit self, kind: Kind, id: ConnectionId) {
-  @abandon(kind)
+pub fn Delivery.attach(edit self, kind: Kind, id: ConnectionId, now: Moment) {
+  @abandon(kind, now)
   match kind {
     :free => @free_connection = id
     :paid => @paid_connection = id
@@ -56,19 +110,67 @@ pub fn Delivery.attach(edit self, kind: Kind, id: ConnectionId) {
 
 // ## Ranges
 
-pub fn Delivery.has_work_for(self, kind: Kind) -> Bool { @ending is none and kind is :free }
+pub fn Delivery.has_work_for(self, kind: Kind, now: Moment) -> Bool {
+  if @ending is not none { return false }
+  match kind {
+    :free => true
+    :paid =>
+      @ledger.unspent() > 0 and @estimate(now) is some(estimate) and estimate.is_time_to_pay()
+  }
+}
 
-pub fn Delivery.assign(edit self, kind: Kind, wanted: Size) -> Range? {
-  if not @has_work_for(kind) { return none }
-  @ledger.assign(kind, wanted)
+// Picks the next range for this kind of connection, and charges for it if that's paid.
+pub fn Delivery.assign(edit self, kind: Kind, wanted: Size, now: Moment) -> Range? {
+  // **The account.** A paid range is charged in full, and a free one costs nothing.
+  claim @ledger.paid - (old self).ledger.paid
+    == if kind is :paid and result is some(range) { range.size } else { 0 }
+
+  // **Last resort.** No paid range is assigned while the estimate says that free delivery will
+  // finish in time, and none is larger than what free delivery will fall short by.
+  claim if kind is :paid and result is some(range) {
+    (old self).estimate(now) is some(estimate)
+      and not estimate.free_will_finish()
+      and estimate.is_time_to_pay()
+      and range.size <= estimate.shortfall()
+  }
+
+  // A connection that asks gets a range, if it's free or if it's time to pay and the cap allows.
+  claim if wanted > 0 and old @ending is none and (old self).ledger.missing() > 0 {
+    match kind {
+      :free => result is not none
+      :paid => if (old self).estimate(now) is some(estimate) and estimate.is_time_to_pay() {
+        result is not none or @ledger.paid == @terms.cap
+      }
+    }
+  }
+
+  if not @has_work_for(kind, now) { return none }
+  if kind is :free { return @ledger.assign(:free, wanted) }
+
+  estimate = @estimate(now) else panic("it's never time to pay without an estimate")
+  @paid_range_sent = now
+  @ledger.assign(:paid, min(wanted, estimate.shortfall()))
 }
 
 pub fn Delivery.confirm(edit self, kind: Kind, now: Moment) {
   if @ending is not none { return }
+  range = @ledger.unconfirmed(kind) else return
+  @measure(kind, range.size, now)
   @ledger.confirm(kind)
   if @ledger.missing() == 0 {
     @ending = if now <= @terms.deadline { :on_time } else { :late }
   }
 }
 
-pub fn Delivery.abandon(edit self, kind: Kind) { @ledger.abandon(kind) }
+pub fn Delivery.abandon(edit self, kind: Kind, now: Moment) {
+  if @ledger.unconfirmed(kind) is none { return }
+  @measure(kind, 0, now)
+  @ledger.abandon(kind)
+}
+
+fn Delivery.measure(edit self, kind: Kind, arrived: Size, now: Moment) {
+  match kind {
+    :free => @free_gauge.record(arrived, now)
+    :paid => @paid_gauge = @paid_gauge.with_range(arrived, @paid_range_age(now))
+  }
+}

@@ -1,4 +1,4 @@
-// last-resort --listen HOST:PORT --maps DIR --data DIR
+// last-resort --listen HOST:PORT --maps DIR --data DIR [--paid-speed N]
 //
 // Delivers a map by its deadline over a phone's free and paid connections, and pays only when the
 // free one is falling short. COURIERS holds the couriers' tokens, as in "ann:TOKEN,bo:TOKEN".
@@ -9,22 +9,24 @@ import tasks
 import server/config
 import server/listener
 import server/saved_state
+import ./estimate { Speed }
 import ./state { database }
 import ./talk
 
 data Options is cli.Cli {
-  listen: net.Address,  // where phones connect
-  maps: cli.File,       // the folder of maps to deliver
-  data: cli.File,       // the folder where deliveries and their accounts are saved
+  listen: net.Address,         // where phones connect
+  maps: cli.File,              // the folder of maps to deliver
+  data: cli.File,              // the folder where deliveries and their accounts are saved
+  paid_speed: Speed = 64_000,  // the bytes a second to expect of mobile data until it's measured
 }
 
-fn run_listener(options: Options, couriers: config.Tokens) {
+fn run_listener(options: Options, setup: talk.Setup) {
   has_listened = listener.serve(
     options.listen.host,
     options.listen.port,
     talk.options,
     port => Console.line("listening on {options.listen.line_with_port(port)}"),
-    connection => talk.handle_connection(edit connection, couriers, options.maps.path()),
+    connection => talk.handle_connection(edit connection, setup),
     talk.send_goodbye,
   )
   if not has_listened { tasks.quit(1) }
@@ -35,8 +37,13 @@ fn run_listener(options: Options, couriers: config.Tokens) {
 fn main() {
   system.private_file_modes()  // so that this machine's other users can't read what it saves
   options = cli.read<Options>("last-resort")
-  couriers = config.tokens_from_env("COURIERS")
+  setup = talk.Setup {
+    couriers: config.tokens_from_env("COURIERS"),
+    maps: options.maps.path(),
+    paid_speed: options.paid_speed,
+  }
+
   with saved_state.Store = database.open_in(options.data.path(), saved_state.Options {}) {
-    database.upkeep().run(() => run_listener(options, couriers))
+    database.upkeep().run(() => run_listener(options, setup))
   }
 }

@@ -1,4 +1,5 @@
 // These tests run the real main on a simulated network, disk and clock.
+import tasks
 import server/scenarios { power_loss, start, wait, write_bytes }
 import ./phone { Line, Phone }
 
@@ -120,5 +121,93 @@ test "a connection that doesn't confirm its range within a minute is closed" {
     expect not free.is_closed
     _ = free.listen(3s)
     expect free.is_closed
+  })
+}
+
+// ## Paying
+
+test "nothing is paid while free delivery is on course, however much faster paid would be" {
+  with_server(400_000, () => {
+    // Paid delivery alone would have to begin at once.
+    var phone = Phone(ann, 22s, 400_000)
+    var paid = phone.open("paid", "paid"), free = phone.open("free", "free")
+    phone.download(edit free, 60_000, 1m)
+    expect phone.map() == map_of(400_000)
+    expect paid.listen(1s).last() == "END on_time paid=0 kept=0 cap=400000"
+  })
+}
+
+test "with no free connection, paying begins at the latest safe moment and ends in time" {
+  with_server(320_000, () => {
+    // The map takes 10 seconds at half the assumed speed, and the margin is 10 more.
+    var phone = Phone(ann, 2m, 500_000), paid = phone.open("paid", "paid")
+    first = paid.next_range(2m) else panic("no range")
+    expect Clock.now().seconds() == phone.deadline - 20
+
+    phone.confirm(edit paid, first)
+    phone.download(edit paid, 64_000, 1m)
+    expect phone.map() == map_of(320_000)
+    expect paid.heard.last() == "END on_time paid=320000 kept=320000 cap=500000"
+  })
+}
+
+test "paid takes over when the free signal is lost, including the range that was stuck there" {
+  with_server(600_000, () => {
+    var phone = Phone(ann, 50s, 600_000)
+    var free = phone.open("free", "free"), paid = phone.open("paid", "paid")
+    phone.download(edit free, 50_000, 4s)
+    rest = 600_000 - phone.map().size
+    expect free.next_range(1s) is not none
+
+    phone.download(edit paid, 50_000, 1m)
+    expect phone.map() == map_of(600_000)
+    expect paid.heard.last() == "END on_time paid={rest} kept={rest} cap=600000"
+  })
+}
+
+test "paying stops when the free signal comes back, and free takes over the range that was stuck" {
+  with_server(900_000, () => {
+    var phone = Phone(ann, 40s, 900_000), paid = phone.open("paid", "paid")
+    phone.confirm(edit paid, paid.next_range(10s) else panic("no range"))
+    expect paid.next_range(10s) is not none
+
+    var free = phone.open("free", "free")
+    phone.download(edit free, 500_000, 1m)
+    expect phone.map() == map_of(900_000)
+    expect paid.listen(1s).last() == "END on_time paid={paid.range_bytes} kept=8192 cap=900000"
+  })
+}
+
+test "retries count against the cap, whether a range was damaged or its connection dropped" {
+  with_server(100_000, () => {
+    var phone = Phone(ann, 10s, 20_000), first = phone.open("paid", "first")
+    damaged = first.next_range(5s) else panic("no range")
+    first.say("GOT {damaged.offset} 0badc0de\n")
+    expect first.next_range(1s) == damaged
+    first.hang_up()
+
+    var second = phone.open("paid", "second")
+    phone.download(edit second, 64_000, 3s)
+    expect first.range_bytes + second.range_bytes == 20_000
+
+    var free = phone.open("free", "free")
+    phone.download(edit free, 1_000_000, 1m)
+    expect phone.map() == map_of(100_000)
+    expect free.heard.last() == "END on_time paid=20000 kept=3616 cap=20000"
+  })
+}
+
+test "paid connections that open at once share one cap" {
+  with_server(100_000, () => {
+    phone = Phone(ann, 10s, 10_000)
+    _ = phone.open("free", "free")
+    wait(2s)
+    received = simulate(only: [], () => tasks.map_index(3, i => {
+      var radio = copy phone, paid = radio.open("paid", "paid-{i}")
+      radio.download(edit paid, 64_000, 2s)
+      paid.range_bytes
+    }))
+
+    expect received.sum() == 10_000
   })
 }

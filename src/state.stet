@@ -2,6 +2,7 @@
 import server/saved_state
 import server/store
 import ./delivery { ConnectionId, Delivery }
+import ./estimate { Speed }
 import ./ledger { Range }
 import ./maps { Version }
 import ./refusal { Refusal }
@@ -34,16 +35,23 @@ pub State is saved_state.Stored {
 
 // Makes a connection the one of its kind for a delivery, which it starts unless an earlier
 // connection did. `version` is none if the map isn't in the folder.
-pub fn State.open(edit self, link: Link, terms: Terms, version: Version?, now: Moment) {
-  var delivery = @deliveries.get(link.key) else start(terms, version, now)
+pub fn State.open(
+  edit self,
+  link: Link,
+  terms: Terms,
+  version: Version?,
+  paid_speed: Speed,
+  now: Moment,
+) {
+  var delivery = @deliveries.get(link.key) else start(terms, version, paid_speed, now)
   if delivery.terms != terms { fail Refusal.terms }
-  delivery.attach(link.kind, link.id)
+  delivery.attach(link.kind, link.id, now)
   @deliveries.put(link.key, delivery)
 }
 
-fn start(terms: Terms, version: Version?, now: Moment) -> Delivery {
+fn start(terms: Terms, version: Version?, paid_speed: Speed, now: Moment) -> Delivery {
   if terms.deadline <= now { fail Refusal.past }
-  Delivery(terms, version else fail Refusal.missing)
+  Delivery(terms, version else fail Refusal.missing, paid_speed, now)
 }
 
 // ## What an open connection does
@@ -55,9 +63,9 @@ pub fn State.delivery_for(self, link: Link) -> Delivery {
   delivery
 }
 
-pub fn State.assign(edit self, link: Link, wanted: Size) -> Range? {
+pub fn State.assign(edit self, link: Link, wanted: Size, now: Moment) -> Range? {
   var delivery = @delivery_for(link)
-  range = try delivery.assign(link.kind, wanted)
+  range = try delivery.assign(link.kind, wanted, now)
   @deliveries.put(link.key, delivery)
   range
 }
@@ -65,6 +73,6 @@ pub fn State.assign(edit self, link: Link, wanted: Size) -> Range? {
 // Records what became of the range that this connection was last assigned.
 pub fn State.settle(edit self, link: Link, is_intact: Bool, now: Moment) {
   var delivery = @delivery_for(link)
-  if is_intact { delivery.confirm(link.kind, now) } else { delivery.abandon(link.kind) }
+  if is_intact { delivery.confirm(link.kind, now) } else { delivery.abandon(link.kind, now) }
   @deliveries.put(link.key, delivery)
 }

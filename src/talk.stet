@@ -7,6 +7,7 @@ import server/config
 import server/listener
 import server/rules
 import ./delivery { ConnectionId }
+import ./estimate { Speed }
 import ./maps
 import ./protocol
 import ./refusal { Refusal }
@@ -19,12 +20,10 @@ pub const options: listener.Options = listener.Options {
   memory_per_connection: 3 * transfer.max_range_size,
 }
 
-pub fn handle_connection(
-  edit connection: listener.Connection,
-  couriers: config.Tokens,
-  folder: Path,
-) {
-  serve(edit connection, couriers, folder) catch e {
+pub data Setup { couriers: config.Tokens, maps: Path, paid_speed: Speed }
+
+pub fn handle_connection(edit connection: listener.Connection, setup: Setup) {
+  serve(edit connection, setup) catch e {
     match e {
       listener.EndReason(reason) => fail reason
       Refusal(reason) => connection.send(protocol.refused(reason))
@@ -48,22 +47,22 @@ pub fn send_goodbye(socket: net.Conn, reason: listener.EndReason) {
   }
 }
 
-fn serve(edit connection: listener.Connection, couriers: config.Tokens, folder: Path) {
+fn serve(edit connection: listener.Connection, setup: Setup) {
   connection.mark_idle()
   line = connection.read_line(protocol.max_line_size)
   request = protocol.parse_open(line) else fail Refusal.bad
-  key: DeliveryKey = (identify(connection.socket, request.token, couriers), request.delivery)
+  key: DeliveryKey = (identify(connection.socket, request.token, setup.couriers), request.delivery)
 
-  version = maps.current_version(folder, request.terms.map)
+  version = maps.current_version(setup.maps, request.terms.map)
   link = database.change(rules.no_caller(), (state, tx) => {
     link = Link { key, kind: request.kind, id: ConnectionId(tx.new_id()) }
-    state.open(link, request.terms, version, tx.now)
+    state.open(link, request.terms, version, setup.paid_speed, tx.now)
     link
   })
 
   connection.send(protocol.accepted(database.state().delivery_for(link).version.size))
   connection.flush()
-  transfer.run(edit connection, link, folder)
+  transfer.run(edit connection, link, setup.maps)
 }
 
 // Returns the courier's name.

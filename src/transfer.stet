@@ -29,7 +29,7 @@ pub fn run(edit connection: listener.Connection, link: Link, folder: Path) {
 
     if sent is some(waiting) {
       if Clock.monotonic() - waiting.at > range_timeout { fail listener.EndReason.idle }
-    } else if delivery.has_work_for(link.kind) {
+    } else if delivery.has_work_for(link.kind, Clock.now()) {
       sent = send_next_range(edit connection, link, folder, delivery, range_size)
     }
 
@@ -63,7 +63,9 @@ fn send_next_range(
   wanted: Size,
 ) -> Sent? {
   map = maps.open(folder, delivery.terms.map, delivery.version)
-  range = try database.change(rules.no_caller(), (state, _) => state.assign(link, wanted))
+
+  // The charge is on disk before a byte is sent, so no crash can make the server forget it.
+  range = try database.change(rules.no_caller(), (state, tx) => state.assign(link, wanted, tx.now))
   bytes = map.read(range)
 
   sent = Sent { range, checksum: crc.crc32(0, bytes), at: Clock.monotonic() }
