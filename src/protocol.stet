@@ -1,6 +1,7 @@
 // The lines that a phone and the server exchange. README.md describes them.
 import ./delivery { Ending }
 import ./ledger { Ledger, Range }
+import ./notices { Notice }
 import ./refusal { Refusal }
 import ./terms { Kind, Name, Terms }
 
@@ -45,8 +46,19 @@ pub fn range_header(range: Range, checksum: u32) -> Text {
   "RANGE {range.offset} {range.size} {checksum.hex(8)}\n"
 }
 
-pub fn final_account(ending: Ending, ledger: Ledger) -> Text {
-  "END {ending.name} paid={ledger.paid} kept={ledger.kept()} cap={ledger.cap}\n"
+pub fn notice_line(notice: Notice, ledger: Ledger) -> Text {
+  match notice {
+    :outlook(:free) => "PLAN free\n"
+    :outlook(:paid(from)) => "PLAN paid {from.seconds()}\n"
+    :outlook(:short(bytes)) => "WARN {bytes}\n"
+    :missed => "MISSED {account(ledger)}\n"
+  }
 }
+
+pub fn final_account(ending: Ending, ledger: Ledger) -> Text {
+  "END {ending.name} {account(ledger)}\n"
+}
+
+fn account(ledger: Ledger) -> Text { "paid={ledger.paid} kept={ledger.kept()} cap={ledger.cap}" }
 
 pub fn refused(reason: Refusal) -> Text { "ERR {reason.name}\n" }

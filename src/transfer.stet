@@ -5,6 +5,7 @@ import server/rules
 import ./delivery { Delivery, range_timeout }
 import ./ledger { Range }
 import ./maps
+import ./notices { Briefing }
 import ./protocol
 import ./refusal { Refusal }
 import ./state { database, Link }
@@ -20,11 +21,31 @@ const tick = 1s
 data Sent { range: Range, checksum: u32, at: MonotonicTime }
 
 pub fn run(edit connection: listener.Connection, link: Link, folder: Path) {
-  var sent: Sent? = none, range_size: Size = min_range_size
+  carry_ranges(edit connection, link, folder) catch e {
+    write_off_range(link)
+    fail e
+  }
+}
+
+// A range that was on its way when its connection ended is lost, which may call for a warning on
+// the other connection.
+fn write_off_range(link: Link) {
+  if database.state().delivery_for(link).ledger.unconfirmed(link.kind) is not none {
+    settle(link, false)
+  }
+}
+
+fn carry_ranges(edit connection: listener.Connection, link: Link, folder: Path) {
+  var sent: Sent? = none, range_size: Size = min_range_size, briefing = Briefing(link.kind)
   loop {
     delivery = database.state().delivery_for(link)
     if delivery.ending is some(ending) {
       return connection.send(protocol.final_account(ending, delivery.ledger))
+    }
+
+    if briefing.next_notice(delivery, Clock.now()) is some(notice) {
+      connection.send(protocol.notice_line(notice, delivery.ledger))
+      connection.flush()
     }
 
     if sent is some(waiting) {

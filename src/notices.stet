@@ -1,0 +1,73 @@
+// Decides what to tell a connection about how its delivery is going.
+import ./delivery { Delivery }
+import ./estimate { Outlook }
+import ./terms { Kind }
+
+// Bad news goes out at once. Better news has to last this long first, so that an estimate on the
+// edge doesn't keep the phone buzzing.
+const settling_time = 10s
+
+pub type Notice = outlook(Outlook) | missed
+
+table severity(notice: Notice) -> Int {
+  :outlook(:free)     => 0
+  :outlook(:paid(_))  => 1
+  :outlook(:short(_)) => 2
+  :missed             => 3
+}
+
+// What one connection has been told. A new connection starts afresh, so it hears any warning that
+// came while the phone had no signal.
+pub type Briefing {
+  kind: Kind,
+  told: Notice? = none,
+  told_at: Moment = Moment.epoch(),
+  as_bad_at: Moment = Moment.epoch(),  // when things last looked at least as bad as `told`
+}
+
+pub fn Briefing.new(kind: Kind) -> Briefing {
+  claim result.told is none
+
+  Briefing { kind }
+}
+
+// Returns the notice to send now, if there is one.
+pub fn Briefing.next_notice(edit self, delivery: Delivery, now: Moment) -> Notice? {
+  spec will_miss = delivery.estimate(now) is some(estimate) and estimate.both_will_miss()
+
+  // **The warning.** As soon as the estimate shows that both together will miss the deadline, a
+  // warning is either sent or still stands. It's never sent otherwise.
+  claim if will_miss { @told is some(:outlook(:short(_)) | :missed) }
+  claim if result is some(:outlook(:short(_))) { will_miss }
+  claim if result is some(:missed) { now > delivery.terms.deadline }
+  claim @told == if result is none { old @told } else { result }
+
+  notice: Notice = if now > delivery.terms.deadline {
+    :missed
+  } else {
+    :outlook((try delivery.estimate(now)).outlook())
+  }
+
+  if @told is some(told) {
+    if severity(notice) >= severity(told) { @as_bad_at = now }
+    if not @is_news(told, notice, now) { return none }
+  }
+
+  @told = notice
+  @told_at = now
+  @as_bad_at = now
+  notice
+}
+
+fn Briefing.is_news(self, told: Notice, notice: Notice, now: Moment) -> Bool {
+  if severity(notice) > severity(told) { return true }
+  if severity(notice) < severity(told) { return has_settled(@as_bad_at, now) }
+
+  // A new starting time tells the phone when to open a paid connection. One that's open already
+  // doesn't need it, and would be billed for the line.
+  (:outlook(:paid(earlier)), :outlook(:paid(later))) = (told, notice) else return false
+  @kind is :free and (later - earlier).abs() >= settling_time and has_settled(@told_at, now)
+}
+
+// A clock that's been set back mustn't hold news up.
+fn has_settled(since: Moment, now: Moment) -> Bool { (now - since).abs() >= settling_time }

@@ -1,0 +1,38 @@
+import system
+import ./maps { Version }
+import ./terms { Terms }
+
+fn at(seconds: Int) -> Moment { Moment.from_seconds(seconds) }
+
+// A delivery that began at 0, is due at 1,000, and has had nothing over a free connection.
+fn stalled(size: Size, cap: Size) -> Delivery {
+  terms = Terms { map: "city.map", deadline: at(1_000), cap }
+  Delivery(terms, Version { size, modified: system.FileTime.from_seconds(0) }, 1_000, at(0))
+}
+
+test "a warning goes out once, and is withdrawn only after ten better seconds in a row" {
+  short = stalled(5_000, 4_000)
+  affordable = stalled(5_000, 5_000)
+  var briefing = Briefing(:free)
+  expect briefing.next_notice(short, at(2)) is none
+  expect briefing.next_notice(short, at(3)) == :outlook(:short(1_000))
+  expect briefing.next_notice(affordable, at(4)) is none
+  expect briefing.next_notice(short, at(12)) is none
+  expect briefing.next_notice(affordable, at(21)) is none
+  expect briefing.next_notice(affordable, at(22)) == :outlook(:paid(at(980)))
+  expect briefing.next_notice(short, at(22)) == :outlook(:short(1_000))
+  expect briefing.next_notice(short, at(1_000)) is none
+  expect briefing.next_notice(short, at(1_001)) == :missed
+  expect briefing.next_notice(short, at(1_002)) is none
+}
+
+test "a new starting time goes only to a free connection, and at most every ten seconds" {
+  kind = each(Kind.all)
+  var briefing = Briefing(kind)
+  expect briefing.next_notice(stalled(5_000, 50_000), at(3)) == :outlook(:paid(at(980)))
+  expect briefing.next_notice(stalled(50_000, 50_000), at(12)) is none
+  expect briefing.next_notice(stalled(6_000, 50_000), at(13)) is none
+
+  moved = briefing.next_notice(stalled(50_000, 50_000), at(13))
+  expect if kind is :free { moved == :outlook(:paid(at(890))) } else { moved is none }
+}
