@@ -13,7 +13,10 @@ pub const range_timeout = 60s
 // a tenth of the time to the deadline if that's less.
 const trial = 3s
 
-pub type Ending = on_time | late
+pub type Ending =
+  | on_time
+  | late
+  | changed  // The map was replaced partway, so the rest wouldn't fit what the phone has.
 
 pub type ConnectionId = distinct Text
 
@@ -166,6 +169,10 @@ pub fn Delivery.abandon(edit self, kind: Kind, now: Moment) {
   if @ledger.unconfirmed(kind) is none { return }
   @measure(kind, 0, now)
   @ledger.abandon(kind)
+}
+
+pub fn Delivery.end_as_changed(edit self) {
+  if @ending is none { @ending = :changed }
 }
 
 fn Delivery.measure(edit self, kind: Kind, arrived: Size, now: Moment) {

@@ -1,6 +1,6 @@
 // These tests run the real main on a simulated network, disk and clock.
 import tasks
-import server/scenarios { power_loss, start, wait, write_bytes }
+import server/scenarios { power_loss, remove_file, start, wait, write_bytes, write_file }
 import ./phone { Line, Phone }
 
 with scenarios
@@ -290,5 +290,42 @@ test "half a line from the phone doesn't hold up a warning" {
     expect free.next_range(1s) is not none
     free.say("GOT 0")
     expect free.listen(5s) == ["OK 100", "WARN 100"]
+  })
+}
+
+// ## Maps that change
+
+test "a map that's replaced partway ends its delivery, even if its size is the same" {
+  new_size = each(100_000, 10, 200_000)
+  with_server(100_000, () => {
+    var phone = Phone(ann, 5s, 100_000), paid = phone.open("paid", "paid")
+    first = paid.next_range(2s) else panic("no range")
+    write_file("maps/city.map", List.filled(new_size, u8(7)))
+    phone.confirm(edit paid, first)
+
+    account = "END changed paid=8192 kept=8192 cap=100000"
+    expect paid.listen(1s).last() == account
+    var free = phone.open("free", "free")
+    expect free.listen(1s) == ["OK 100000", account]
+  })
+}
+
+test "a connection that's waiting to pay hears at its next tick that its map was replaced" {
+  with_server(100, () => {
+    var paid = Phone(ann, 1h, 100).open("paid", "paid")
+    _ = paid.listen(5s)
+    write_file("maps/city.map", map_of(101))
+
+    // The ending has to be saved too, which takes a few milliseconds.
+    expect paid.listen(1s + 50ms) == ["END changed paid=0 kept=0 cap=100"]
+  })
+}
+
+test "a map that's removed partway closes the connection" {
+  with_server(100, () => {
+    var paid = Phone(ann, 1h, 100).open("paid", "paid")
+    _ = paid.listen(5s)
+    remove_file("maps/city.map")
+    expect paid.listen(1s) == ["ERR missing"]
   })
 }

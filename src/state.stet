@@ -76,3 +76,9 @@ pub fn State.settle(edit self, link: Link, is_intact: Bool, now: Moment) {
   if is_intact { delivery.confirm(link.kind, now) } else { delivery.abandon(link.kind, now) }
   @deliveries.put(link.key, delivery)
 }
+
+pub fn State.end_as_changed(edit self, link: Link) {
+  var delivery = @delivery_for(link)
+  delivery.end_as_changed()
+  @deliveries.put(link.key, delivery)
+}

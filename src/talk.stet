@@ -27,6 +27,7 @@ pub fn handle_connection(edit connection: listener.Connection, setup: Setup) {
     match e {
       listener.EndReason(reason) => fail reason
       Refusal(reason) => connection.send(protocol.refused(reason))
+      io.Error { reason: :missing, .. } => connection.send(protocol.refused(:missing))
       io.Error(failure) => {
         Log.line("can't read a map: {failure}")
         connection.send(protocol.refused(:down))

@@ -1,5 +1,6 @@
 // Sends a delivery's ranges over one connection, one at a time, until the delivery ends.
 import crc
+import io
 import server/listener
 import server/rules
 import ./delivery { Delivery, range_timeout }
@@ -50,8 +51,17 @@ fn carry_ranges(edit connection: listener.Connection, link: Link, folder: Path) 
 
     if sent is some(waiting) {
       if Clock.monotonic() - waiting.at > range_timeout { fail listener.EndReason.idle }
-    } else if delivery.has_work_for(link.kind, Clock.now()) {
-      sent = send_next_range(edit connection, link, folder, delivery, range_size)
+    } else {
+      sent = offer_range(
+        edit connection,
+        link,
+        folder,
+        delivery,
+        range_size,
+      ) catch io.Error { reason: :changed, .. } {
+        database.change(rules.no_caller(), (state, _) => state.end_as_changed(link))
+        continue
+      }
     }
 
     line = next_line(edit connection, link, delivery) else continue
@@ -76,14 +86,17 @@ fn next_range_size(size: Size, was_intact: Bool, took: Duration) -> Size {
   }
 }
 
-fn send_next_range(
+// Sends a range if there's one for this connection now.
+fn offer_range(
   edit connection: listener.Connection,
   link: Link,
   folder: Path,
   delivery: Delivery,
   wanted: Size,
 ) -> Sent? {
+  // This comes first so that a connection that's only waiting notices a new version too.
   map = maps.open(folder, delivery.terms.map, delivery.version)
+  if not delivery.has_work_for(link.kind, Clock.now()) { return none }
 
   // The charge is on disk before a byte is sent, so no crash can make the server forget it.
   range = try database.change(rules.no_caller(), (state, tx) => state.assign(link, wanted, tx.now))
