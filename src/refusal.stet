@@ -3,8 +3,9 @@ pub type Refusal =
   | bad       // The line is malformed, or a value in it is out of range.
   | token     // The token isn't any courier's.
   | missing   // There's no such map.
-  | past      // A new delivery's deadline has already passed.
+  | past      // The deadline has passed, and the delivery is new or has been forgotten.
   | terms     // The delivery exists, with another map, deadline or cap.
+  | full      // The courier has too many deliveries.
   | order     // The receipt isn't for the range that was just sent.
   | replaced  // The phone has opened a newer connection of this kind.
   | down      // The server can't go on just now, so the phone should connect again later.

@@ -8,6 +8,10 @@ import ./maps { Version }
 import ./refusal { Refusal }
 import ./terms { Kind, Name, Terms }
 
+// A delivery's account can be asked for until this long after its deadline.
+const retention = 7 * 24h
+const max_deliveries_per_courier = 1_000
+
 // The courier, whose name comes from a token, and the name that the phone gave the delivery.
 pub type DeliveryKey = (Text, Name)
 
@@ -43,22 +47,34 @@ pub fn State.open(
   paid_speed: Speed,
   now: Moment,
 ) {
-  var delivery = @deliveries.get(link.key) else start(terms, version, paid_speed, now)
+  var delivery = @deliveries.get(link.key) else {
+    // This also keeps a phone from getting its cap afresh once its delivery has been forgotten.
+    if terms.deadline <= now { fail Refusal.past }
+    @make_room(link.key.0, now)
+    Delivery(terms, version else fail Refusal.missing, paid_speed, now)
+  }
+
   if delivery.terms != terms { fail Refusal.terms }
   delivery.attach(link.kind, link.id, now)
   @deliveries.put(link.key, delivery)
 }
 
-fn start(terms: Terms, version: Version?, paid_speed: Speed, now: Moment) -> Delivery {
-  if terms.deadline <= now { fail Refusal.past }
-  Delivery(terms, version else fail Refusal.missing, paid_speed, now)
+// Forgets a courier's old deliveries, and fails if there are still too many.
+fn State.make_room(edit self, courier: Text, now: Moment) {
+  var expired = List<DeliveryKey>()
+  for row in @deliveries.all().under(courier) {
+    if now > row.value().terms.deadline + retention { expired.push(row.key()) }
+  }
+
+  for key in expired { @deliveries.remove(key) }
+  if @deliveries.count_under(courier) >= max_deliveries_per_courier { fail Refusal.full }
 }
 
 // ## What an open connection does
 
-// Fails if a newer connection has taken this one's place.
+// Fails if a newer connection has taken this one's place, or the delivery has been forgotten.
 pub fn State.delivery_for(self, link: Link) -> Delivery {
-  delivery = @deliveries.get(link.key) else panic("a delivery is never removed")
+  delivery = @deliveries.get(link.key) else fail Refusal.past
   if delivery.connection(link.kind) != link.id { fail Refusal.replaced }
   delivery
 }

@@ -1,0 +1,38 @@
+import system
+
+fn day(number: Int) -> Moment { Moment.epoch() + 24h * number }
+
+fn link_to(courier: Str, name: Str, kind: Kind) -> Link {
+  key: DeliveryKey = (courier, Name.of(name) else panic("not a name"))
+  Link { key, kind, id: ConnectionId("first") }
+}
+
+// Opens a delivery of 1,000 bytes, all of which may be paid for.
+fn State.open_due(edit self, link: Link, deadline: Moment, now: Moment) {
+  version = Version { size: 1_000, modified: system.FileTime.from_seconds(0) }
+  @open(link, Terms { map: "city.map", deadline, cap: 1_000 }, version, 64_000, now)
+}
+
+test "a courier's quota doesn't affect others, and frees up a week after the deadlines" {
+  var state = State {}
+  for number in 0..1_000 {
+    state.open_due(link_to("ann", "d{number}", :free), day(1), day(0))
+  }
+
+  extra = link_to("ann", "extra", :free)
+  expect state.open_due(extra, day(9), day(8)) fails :full
+  state.open_due(link_to("ann", "d0", :paid), day(1), day(8))
+  state.open_due(link_to("anna", "extra", :free), day(9), day(8))
+
+  state.open_due(extra, day(9), day(8) + 1s)
+  expect state.deliveries.size() == 2
+}
+
+test "a delivery that's been forgotten can't be opened again for a fresh cap" {
+  var state = State {}
+  monday = link_to("ann", "monday", :paid)
+  state.open_due(monday, day(1), day(0))
+  state.open_due(link_to("ann", "later", :free), day(10), day(9))
+  expect state.delivery_for(monday) fails :past
+  expect state.open_due(monday, day(1), day(9)) fails :past
+}
