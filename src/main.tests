@@ -1,6 +1,8 @@
 // These tests run the real main on a simulated network, disk and clock.
 import tasks
-import server/scenarios { power_loss, remove_file, start, wait, write_bytes, write_file }
+import server/scenarios {
+  power_loss, remove_file, send_sigterm, set_disk_fault, start, wait, write_bytes, write_file,
+}
 import ./phone { Line, Phone }
 
 with scenarios
@@ -327,5 +329,56 @@ test "a map that's removed partway closes the connection" {
     _ = paid.listen(5s)
     remove_file("maps/city.map")
     expect paid.listen(1s) == ["ERR missing"]
+  })
+}
+
+// ## Failures
+
+test "no paid range is sent if its charge can't be saved" {
+  with_server(100, () => {
+    var paid = Phone(ann, 20s, 100).open("paid", "paid")
+    _ = paid.listen(5s)
+    set_disk_fault(:full)
+    expect paid.listen(10s) == ["ERR down"] and paid.is_closed
+  })
+}
+
+test "a shutdown waits for the receipt of a paid range, so it isn't paid for twice" {
+  with_server(20_000, () => {
+    var phone = Phone(ann, 20s, 20_000), first = phone.open("paid", "first")
+    piece = first.next_range(10s) else panic("no range")
+    _ = tasks.all(
+      () => {
+        wait(2s)
+        phone.confirm(edit first, piece)
+        expect first.listen(1s).last() == "ERR down"
+      },
+      () => send_sigterm(),
+    )
+
+    start([])
+    var second = phone.open("paid", "second")
+    phone.download(edit second, 64_000, 1m)
+    expect second.heard.last() == "END on_time paid=20000 kept=20000 cap=20000"
+  })
+}
+
+// This runs many times, each with a different fault inside `simulate`: a crash, a power loss, a
+// full disk or a failed sync, at each write and sync in turn.
+test "whatever fails, the cap holds, the account covers every paid byte, and the map is whole" {
+  with_server(40_000, () => {
+    var phone = Phone(ann, 10s, 30_000), first = phone.open("paid", "first")
+    simulate(() => phone.download(edit first, 64_000, 2s))
+
+    var second = phone.open("paid", "second")
+    phone.download(edit second, 64_000, 2s)
+    var free = phone.open("free", "free")
+    phone.download(edit free, 1_000_000, 1m)
+    expect phone.map() == map_of(40_000)
+
+    some(["END", _, account, _, "cap=30000"]) =
+      free.heard.last()?.words().list() else panic("no account")
+    paid = account.trim_prefix("paid=").to_int() else panic("no paid bytes")
+    expect first.range_bytes + second.range_bytes <= paid <= 30_000
   })
 }

@@ -27,12 +27,36 @@ pub const database = saved_state.Database<State>.new()
 pub State is saved_state.Stored {
   // This runs after every change, and nothing is saved if a rule is broken.
   fn rules(before: State, after: State, edit tx: saved_state.Tx) {
-    terms_are_fixed = after.deliveries.all_changes(before.deliveries, (_, earlier, later) => {
-      if earlier is some(was) and later is some(now) { now.terms == was.terms } else { true }
+    now: Moment = tx.now
+    keeps_terms = every_edit(before, after, (was, next) => next.terms == was.terms)
+    tx.guard_rule("a delivery's terms never change", keeps_terms)
+
+    keeps_charges = every_edit(before, after, (was, next) => next.ledger.paid >= was.ledger.paid)
+    tx.guard_rule("a charge is never forgotten", keeps_charges)
+
+    pays_as_last_resort = every_edit(before, after, (was, next) => {
+      next.ledger.paid <= was.ledger.paid or may_charge(was, now)
     })
 
-    tx.guard_rule("a delivery's terms never change", terms_are_fixed)
+    tx.guard_rule("nothing is charged unless free delivery is falling short", pays_as_last_resort)
+
+    keeps_accounts = after.deliveries.all_changes(before.deliveries, (_, was, next) => {
+      next is not none or (was is some(removed) and now > removed.terms.deadline)
+    })
+
+    tx.guard_rule("a delivery isn't forgotten while it could still be paid for", keeps_accounts)
   }
+}
+
+inline fn every_edit(before: State, after: State, rule: fn(Delivery, Delivery) -> Bool) -> Bool {
+  after.deliveries.all_changes(before.deliveries, (_, earlier, later) => {
+    if earlier is some(was) and later is some(next) { rule(was, next) } else { true }
+  })
+}
+
+fn may_charge(delivery: Delivery, now: Moment) -> Bool {
+  estimate = delivery.estimate(now) else return false
+  delivery.ending is none and now < delivery.terms.deadline and estimate.shortfall() > 0
 }
 
 // ## Opening

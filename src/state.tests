@@ -36,3 +36,48 @@ test "a delivery that's been forgotten can't be opened again for a fresh cap" {
   expect state.delivery_for(monday) fails :past
   expect state.open_due(monday, day(1), day(9)) fails :past
 }
+
+// ## These break each rule in `State.rules` on purpose, which the server never does.
+
+const monday_key: DeliveryKey = ("ann", "monday")
+const due = day(1)
+
+// Returns whether the rules allow this edit at `now`, starting from a delivery that has been
+// charged for 100 bytes.
+fn is_allowed(now: Moment, make_edit: fn(edit State) fails Refusal) -> Bool {
+  var before = State {}
+  link = link_to("ann", "monday", :paid)
+  before.open_due(link, due, day(0))
+  expect before.assign(link, 100, due - 5s) is not none
+
+  var after = copy before, tx = saved_state.fake_tx("", now)
+  make_edit(edit after)
+  saved_state.run_rules(before, after, edit tx)
+  tx.broken_rule is none
+}
+
+fn State.charge_again(edit self) {
+  expect @assign(link_to("ann", "monday", :paid), 100, due - 4s) is not none
+}
+
+test "a charge can't be made out of time or undone, and the terms can't change" {
+  expect is_allowed(due - 4s, state => state.charge_again())
+  expect not is_allowed(each(day(0), due), state => state.charge_again())
+
+  expect not is_allowed(due, state => {
+    state.deliveries.remove(monday_key)
+    state.open_due(link_to("ann", "monday", :paid), due, day(0))
+  })
+
+  expect not is_allowed(due - 4s, state => {
+    state.deliveries.remove(monday_key)
+    link = link_to("ann", "monday", :paid)
+    state.open_due(link, due + 1s, day(0))
+    expect state.assign(link, 100, due - 4s) is not none
+  })
+}
+
+test "a delivery can't be forgotten before its deadline" {
+  expect not is_allowed(due, state => state.deliveries.remove(monday_key))
+  expect is_allowed(due + 1s, state => state.deliveries.remove(monday_key))
+}

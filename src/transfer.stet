@@ -51,6 +51,10 @@ fn carry_ranges(edit connection: listener.Connection, link: Link, folder: Path) 
 
     if sent is some(waiting) {
       if Clock.monotonic() - waiting.at > range_timeout { fail listener.EndReason.idle }
+    } else if listener.is_draining() {
+      // A shutdown is only heeded between ranges, so that it doesn't waste one that's been paid
+      // for.
+      fail listener.EndReason.draining
     } else {
       sent = offer_range(
         edit connection,
@@ -116,7 +120,6 @@ fn settle(link: Link, is_intact: Bool) {
 // from `seen`, even if part of a line has arrived.
 fn next_line(edit connection: listener.Connection, link: Link, seen: Delivery) -> List<u8>? {
   news = database.watch(state => state.deliveries.get(link.key) != seen)
-  connection.mark_idle()
   if connection.wait_for_more_input_or(news.key, tick, () => news.is_due()) is not :input {
     return none
   }
