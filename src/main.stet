@@ -3,21 +3,24 @@
 // Delivers a map by its deadline over a phone's free and paid connections, and pays only when the
 // free one is falling short. COURIERS holds the couriers' tokens, as in "ann:TOKEN,bo:TOKEN".
 import cli
+import io
 import net
 import system
 import tasks
 import server/config
 import server/listener
 import server/saved_state
-import ./estimate { Speed }
 import ./state { database }
 import ./talk
 
+type AssumedSpeed = Int where 1 <= it <= 1_000_000_000_000
+
 data Options is cli.Cli {
-  listen: net.Address,         // where phones connect
-  maps: cli.File,              // the folder of maps to deliver
-  data: cli.File,              // the folder where deliveries and their accounts are saved
-  paid_speed: Speed = 64_000,  // the bytes a second to expect of mobile data until it's measured
+  listen: net.Address,  // where phones connect
+  maps: cli.File,       // the folder of maps to deliver
+  data: cli.File,       // the folder where deliveries and their accounts are saved
+  // the bytes a second to expect of mobile data until it's measured
+  paid_speed: AssumedSpeed = 64_000,
 }
 
 fn run_listener(options: Options, setup: talk.Setup) {
@@ -37,6 +40,10 @@ fn run_listener(options: Options, setup: talk.Setup) {
 fn main() {
   system.private_file_modes()  // so that this machine's other users can't read what it saves
   options = cli.read<Options>("last-resort")
+  if io.stat(options.maps.path())?.kind != :folder {
+    fail cli.invalid("last-resort", "--maps isn't a folder")
+  }
+
   setup = talk.Setup {
     couriers: config.tokens_from_env("COURIERS"),
     maps: options.maps.path(),

@@ -1,7 +1,8 @@
 // These tests run the real main on a simulated network, disk and clock.
 import tasks
 import server/scenarios {
-  power_loss, remove_file, send_sigterm, set_disk_fault, start, wait, write_bytes, write_file,
+  power_loss, remove_file, run_command, send_sigterm, set_disk_fault, start, wait, write_bytes,
+  write_file,
 }
 import ./phone { Line, Phone }
 
@@ -380,5 +381,21 @@ test "whatever fails, the cap holds, the account covers every paid byte, and the
       free.heard.last()?.words().list() else panic("no account")
     paid = account.trim_prefix("paid=").to_int() else panic("no paid bytes")
     expect first.range_bytes + second.range_bytes <= paid <= 30_000
+  })
+}
+
+// ## Starting
+
+test "the server doesn't start with a wrong folder of maps or an absurd speed" {
+  (flags, complaint) = each(
+    ("--maps typo", "--maps"),
+    ("--maps maps/city.map", "--maps"),
+    ("--maps maps --paid-speed 0", "--paid-speed"),
+    ("--maps maps --paid-speed 9223372036854776", "--paid-speed"),
+  )
+  files: [(Str, [u8])] = [("maps/city.map", map_of(1))]
+  scenarios.run(main, autostart: false, settings: ["COURIERS=ann:{ann}"], files: files, () => {
+    outcome = run_command("--listen 127.0.0.1:8090 --data data {flags}")
+    expect outcome.exit_code == 2 and outcome.stderr.contains(complaint)
   })
 }

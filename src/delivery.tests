@@ -1,0 +1,95 @@
+// Whole rides, played a tenth of a second at a time, to see what the rules add up to.
+import system
+
+const step = 100ms
+const shift_starts = Moment.from_seconds(600)
+
+// `free` is the free speed in each half minute before the shift, and repeats if it's too short.
+data Ride { size: Size, cap: Size, free: List<Size>, paid: Size }
+
+data Outcome { ending: Ending?, paid: Size, first_warned: Moment? }
+
+// A range, and how much of it has still to cross.
+data Crossing { kind: Kind, left: Int = 0 }
+
+fn play(ride: Ride) -> Outcome {
+  version = Version { size: ride.size, modified: system.FileTime.from_seconds(0) }
+  terms = Terms { map: "city.map", deadline: shift_starts, cap: ride.cap }
+  var now = Moment.epoch(), first_warned: Moment? = none
+  var delivery = Delivery(terms, version, 64_000, now)
+  var crossings = [Crossing { kind: :free }, Crossing { kind: :paid }]
+  while delivery.ending is none and now < shift_starts {
+    if first_warned is none and delivery.estimate(now)?.outlook() is some(:short(_)) {
+      first_warned = now
+    }
+
+    for edit crossing in crossings {
+      if crossing.left <= 0 {
+        crossing.left = delivery.assign(crossing.kind, 64_000, now)?.size else 0
+      }
+    }
+
+    free_speed = ride.free[now.seconds() / 30 % ride.free.size]
+    now += step
+    for edit crossing in crossings {
+      crossing.left -= (if crossing.kind is :free { free_speed } else { ride.paid }) / 10
+      if crossing.left <= 0 { delivery.confirm(crossing.kind, now) }
+    }
+  }
+
+  Outcome { ending: delivery.ending, paid: delivery.ledger.paid, first_warned }
+}
+
+const megabyte = 1_000_000
+
+test "free wireless that comes and goes costs nothing if it's enough in the end" {
+  outcome =
+    play(Ride { size: 10 * megabyte, cap: 10 * megabyte, free: [0, 0, 150_000], paid: 64_000 })
+  expect outcome == Outcome { ending: :on_time, paid: 0, first_warned: none }
+}
+
+test "weak free wireless is used to the end, and little more than the difference is paid for" {
+  // It carries 6 of the 10 megabytes by the deadline.
+  outcome = play(Ride { size: 10 * megabyte, cap: 10 * megabyte, free: [10_000], paid: 200_000 })
+  expect outcome.ending == :on_time and outcome.first_warned is none
+  expect 4 * megabyte <= outcome.paid <= 4 * megabyte + 200_000
+}
+
+test "mobile data that's somewhat slower than assumed still ends in time" {
+  outcome = play(Ride { size: 5 * megabyte, cap: 5 * megabyte, free: [0], paid: 35_000 })
+  expect outcome.ending == :on_time
+}
+
+test "a hopeless delivery is warned of as soon as the trial is over" {
+  outcome = play(Ride { size: 100 * megabyte, cap: megabyte, free: [50_000], paid: 64_000 })
+  expect outcome.ending is none and outcome.first_warned == Moment.from_seconds(3)
+}
+
+table Signal | speed: Size {
+  lost       | 0
+  weak       | 10_000
+  fair       | 60_000
+  strong     | 300_000
+}
+
+type Megabytes = Int where 0 <= it <= 40
+
+test "no courier overpays, or misses a deadline unwarned" (
+  size: Megabytes,
+  cap: Megabytes,
+  first: Signal,
+  later: [Signal],
+  paid: Signal,
+) {
+  free = [first.speed] + later.map(signal => signal.speed)
+  outcome = play(Ride { size: size * megabyte, cap: cap * megabyte, free, paid: paid.speed })
+  expect outcome.paid <= cap * megabyte
+  expect outcome.ending == :on_time or outcome.first_warned is not none
+}
+
+test "a clock that's set back doesn't restart the trial" {
+  version = Version { size: 100, modified: system.FileTime.from_seconds(0) }
+  terms = Terms { map: "city.map", deadline: shift_starts, cap: 0 }
+  delivery = Delivery(terms, version, 64_000, Moment.from_seconds(500))
+  expect delivery.estimate(Moment.from_seconds(100))?.outlook() == :short(100)
+}
