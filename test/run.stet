@@ -1,0 +1,104 @@
+// Tries the built server on real sockets, with a large map and with a fleet of phones at once.
+// It's run in an empty folder, with the program's path in PROGRAM and a free port in PORT.
+import crc
+import exec
+import io
+import net
+import random
+import settings
+import tasks
+import unix
+import server/listener
+
+const token = "ann-0123456789abcdef"
+const fleet_size = 300
+const large_size = 256 << 20
+const small_size = 300_000
+
+data Order { delivery: Text, map: Text, deadline: Int, cap: Int }
+
+// What one connection was sent, all of which matched `contents`.
+data Received { bytes: Int, ending: Text }
+
+fn download(port: net.Port, kind: Str, order: Order, contents: [u8]) -> Received {
+  socket = net.connect("127.0.0.1", port)
+  var connection = listener.wrap_outgoing(socket.id(), 60s), bytes = 0
+  connection.send("OPEN {token} {kind} {order.delivery} {order.map} {order.deadline} {order.cap}\n")
+  loop {
+    line = connection.read_line(256).utf8_lossy()
+    match line.words().list() {
+      ["RANGE", from, count, checksum] => {
+        offset = from.to_int() else panic("no offset")
+        range = connection.read_exact(count.to_int() else panic("no size"))
+        if range != contents[offset..offset + range.size] { panic("wrong bytes") }
+        if crc.crc32(0, range).hex(8) != checksum { panic("wrong checksum") }
+        bytes += range.size
+        connection.send("GOT {offset} {checksum}\n")
+      }
+      ["END" | "ERR" | "MISSED", ..] => return Received { bytes, ending: line }
+      else => {}
+    }
+  }
+}
+
+fn write_map(name: Str, size: Size) -> List<u8> {
+  var rng = random.new(1)
+  contents = List.filled_by(size, _ => u8(rng.below(256)))
+  io.save("maps/{name}", contents, durable: false)
+  contents
+}
+
+fn check_large_map(port: net.Port) {
+  contents = write_map("large.map", large_size)
+  order = Order {
+    delivery: "large",
+    map: "large.map",
+    deadline: (Clock.now() + 1h).seconds(),
+    cap: 0,
+  }
+
+  received = download(port, "free", order, contents)
+  if received != (Received { bytes: large_size, ending: "END on_time paid=0 kept=0 cap=0" }) {
+    panic("the large map went wrong")
+  }
+}
+
+// Every other phone has no free wireless, and so has to pay for all of its map, just in time.
+fn check_fleet(port: net.Port) {
+  contents = write_map("small.map", small_size)
+  deadline = (Clock.now() + 20s).seconds()
+  _ = tasks.map_index(fleet_size, i => {
+    (kind, paid) = if i % 2 == 0 { ("free", 0) } else { ("paid", small_size) }
+    order = Order { delivery: "phone-{i}", map: "small.map", deadline, cap: small_size }
+    ending = "END on_time paid={paid} kept={paid} cap={small_size}"
+    if download(port, kind, order, contents) != (Received { bytes: small_size, ending }) {
+      panic("a phone's map went wrong")
+    }
+  })
+}
+
+fn main() {
+  program = Env.get("PROGRAM") else panic("PROGRAM isn't set")
+  port = settings.port("PORT") else panic("PORT isn't set")
+  io.make_folders("maps")
+
+  command =
+    exec.any_program(program, ["--listen", "127.0.0.1:{port}", "--maps", "maps", "--data", "data"])
+  couriers = exec.EnvVar { name: "COURIERS", value: "ann:ann-0123456789abcdef" }
+  :started(server) = exec.start(command, exec.Start {
+    output: :pipe,
+    error: :inherit,
+    settings: [couriers],
+  }) else panic("the server didn't start")
+
+  if Exec.stream(server, :output)?.next() is none { panic("the server didn't start") }
+
+  check_large_map(port)
+  check_fleet(port)
+
+  // On Windows, :term is a kill.
+  stopped = exec.stop(server, :term, 10s)
+  if stopped is not :exited(0) and Process.system() is not :windows {
+    panic("the server didn't stop cleanly")
+  }
+}
