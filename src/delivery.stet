@@ -59,6 +59,7 @@ pub fn Delivery.estimate(self, now: Moment) -> Estimate? {
       and estimate.deadline == @terms.deadline
       and estimate.missing == @ledger.missing()
       and estimate.free_speed == @free_gauge.cautious_speed(now)
+      and 0 <= estimate.budget - (@terms.cap - @ledger.paid) <= @ledger.paid_out
   }
 
   claim if now >= @free_gauge.since + 3s { result is not none }

@@ -40,13 +40,19 @@ fn Estimate.left_over(self, bytes: Size, speed: Size) -> Size {
 
 // How much of the map free delivery won't have carried by the deadline.
 pub fn Estimate.shortfall(self) -> Size {
+  claim result == max(@missing - @free_speed * @ms_left() / 1_000, 0)
   claim (result == 0) == @free_will_finish()
 
   @left_over(@missing, @free_speed)
 }
 
 // How much of the shortfall the cap allows paying for.
-fn Estimate.to_pay(self) -> Size { min(@shortfall(), @budget) }
+fn Estimate.to_pay(self) -> Size {
+  claim result <= @shortfall() and result <= @budget
+  claim result == @shortfall() or result == @budget
+
+  min(@shortfall(), @budget)
+}
 
 // The latest moment to begin paid delivery, which may have passed. It's worked out afresh before
 // each paid range, so paying pauses whenever it gets ahead, and leaves free wireless every chance.

@@ -34,7 +34,17 @@ pub fn FreeGauge.cautious_speed(self, now: Moment) -> Size {
   // It counts on nothing once ten seconds have passed with nothing confirmed.
   claim if @arrivals.all(arrival => arrival.at <= now - 10s) { result == 0 }
 
+  // Nor does it ever count on more than half of what the last minute or the last ten seconds
+  // brought.
+  claim if now - @since >= 60s {
+    result * 2 * 60 <= @bytes_within(60s, now) and result * 2 * 10 <= @bytes_within(10s, now)
+  }
+
   min(@average(short_window, now), @average(long_window, now)) / 2
+}
+
+spec fn FreeGauge.bytes_within(self, window: Duration, now: Moment) -> Int {
+  @arrivals.sum(arrival => if now - window < arrival.at <= now { arrival.bytes } else { 0 })
 }
 
 fn FreeGauge.average(self, window: Duration, now: Moment) -> Size {

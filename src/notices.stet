@@ -7,13 +7,13 @@ import ./terms { Kind }
 // edge doesn't keep the phone buzzing.
 const settling_time = 10s
 
-pub type Notice = outlook(Outlook) | missed
+pub type Notice = outlook(Outlook) | missed(paid: Size)
 
 table severity(notice: Notice) -> Int {
   :outlook(:free)     => 0
   :outlook(:paid(_))  => 1
   :outlook(:short(_)) => 2
-  :missed             => 3
+  :missed(_)          => 3
 }
 
 // What one connection has been told. A new connection starts afresh, so it hears any warning that
@@ -37,13 +37,13 @@ pub fn Briefing.next_notice(edit self, delivery: Delivery, now: Moment) -> Notic
 
   // **The warning.** As soon as the estimate shows that both together will miss the deadline, a
   // warning is either sent or still stands. It's never sent otherwise.
-  claim if will_miss { @told is some(:outlook(:short(_)) | :missed) }
+  claim if will_miss { @told is some(:outlook(:short(_)) | :missed(_)) }
   claim if result is some(:outlook(:short(_))) { will_miss }
-  claim if result is some(:missed) { now > delivery.terms.deadline }
+  claim if result is some(:missed(_)) { now > delivery.terms.deadline }
   claim @told == if result is none { old @told } else { result }
 
   notice: Notice = if now > delivery.terms.deadline {
-    :missed
+    :missed(delivery.ledger.paid)
   } else {
     :outlook((try delivery.estimate(now)).outlook())
   }
@@ -62,6 +62,9 @@ pub fn Briefing.next_notice(edit self, delivery: Delivery, now: Moment) -> Notic
 fn Briefing.is_news(self, told: Notice, notice: Notice, now: Moment) -> Bool {
   if severity(notice) > severity(told) { return true }
   if severity(notice) < severity(told) { return has_settled(@as_bad_at, now) }
+
+  // A charge from just before the deadline may have been on its way to the disk at first.
+  if notice is :missed(_) { return notice != told }
 
   // A new starting time tells the phone when to open a paid connection. One that's open already
   // doesn't need it, and would be billed for the line.

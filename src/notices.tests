@@ -22,7 +22,7 @@ test "a warning goes out once, and is withdrawn only after ten better seconds in
   expect briefing.next_notice(affordable, at(22)) == :outlook(:paid(at(980)))
   expect briefing.next_notice(short, at(22)) == :outlook(:short(1_000))
   expect briefing.next_notice(short, at(1_000)) is none
-  expect briefing.next_notice(short, at(1_001)) == :missed
+  expect briefing.next_notice(short, at(1_001)) == :missed(0)
   expect briefing.next_notice(short, at(1_002)) is none
 }
 
@@ -35,4 +35,11 @@ test "a new starting time goes only to a free connection, and at most every ten 
 
   moved = briefing.next_notice(stalled(50_000, 50_000), at(13))
   expect if kind is :free { moved == :outlook(:paid(at(890))) } else { moved is none }
+}
+
+test "the account at the deadline is given again if a last charge turns up after it" {
+  var delivery = stalled(5_000, 5_000), briefing = Briefing(:free)
+  expect briefing.next_notice(delivery, at(1_000) + 1ms) == :missed(0)
+  expect delivery.assign(:paid, 100, at(1_000) - 1ms) is not none
+  expect briefing.next_notice(delivery, at(1_000) + 5ms) == :missed(100)
 }

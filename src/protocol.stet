@@ -51,7 +51,7 @@ pub fn notice_line(notice: Notice, ledger: Ledger) -> Text {
     :outlook(:free) => "PLAN free\n"
     :outlook(:paid(from)) => "PLAN paid {from.seconds()}\n"
     :outlook(:short(bytes)) => "WARN {bytes}\n"
-    :missed => "MISSED {account(ledger)}\n"
+    :missed(_) => "MISSED {account(ledger)}\n"
   }
 }
 
