@@ -17,3 +17,16 @@ SPEC.md leaves these open. Each says what the server does for now.
 5. When I'm told that my map is done, my phone has checked every byte of it, and all are from one version.
 6. My final account leaves out no paid byte.
 7. Nobody else can see my delivery or spend my cap.
+
+## Other rules
+- A new delivery has no estimate for its first 3 seconds, or a tenth of the time to its deadline if that's less, while its free connection shows its speed. Nothing is paid and no plan or warning is sent in that time.
+- The estimate supposes that the phone will open a paid connection when it's told to. If it doesn't, the warning comes when that could no longer save the deadline.
+- Worse news is sent at once, behind any range that's already on its way. Better news is sent once it has lasted 10 seconds. A new connection hears how things stand.
+- A changed starting time goes only to the free connection, if it has moved by 10 seconds, and at most every 10 seconds.
+- MISSED is repeated if a charge from just before the deadline was still being saved. The later one is right.
+- A delivery has one connection of each kind, and a newer one replaces the older. The server takes the phone's word for the kind.
+- A range is up to 256 KB, and is sized to take a second or two. Its connection is closed if it isn't confirmed within a minute.
+- A map counts as replaced when its size or modification time changes, so publish a new version under a new name to let deliveries of the old one finish. If a map is removed, its deliveries get `ERR missing`, and can resume if it's put back unchanged.
+- The names of maps and deliveries have up to 128 letters, digits, dots, dashes and underscores, and don't begin with a dot. A line has up to 1,024 bytes, and a cap is at most 2^56.
+- A courier may have 1,000 deliveries. One can be resumed, or asked for its account, for at least a week after its deadline. After that it's forgotten when the courier next starts one.
+- A shutdown waits about 3 seconds for the receipts of ranges that are on their way.

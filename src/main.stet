@@ -16,11 +16,10 @@ import ./talk
 type AssumedSpeed = Int where 1 <= it <= 1_000_000_000_000
 
 data Options is cli.Cli {
-  listen: net.Address,  // where phones connect
-  maps: cli.File,       // the folder of maps to deliver
-  data: cli.File,       // the folder where deliveries and their accounts are saved
-  // the bytes a second to expect of mobile data until it's measured
-  paid_speed: AssumedSpeed = 64_000,
+  listen: net.Address,                // where phones connect
+  maps: cli.File,                     // the folder of maps to deliver
+  data: cli.File,                     // the folder where deliveries and their accounts are saved
+  paid_speed: AssumedSpeed = 64_000,  // mobile data's bytes a second, until it's measured
 }
 
 fn run_listener(options: Options, setup: talk.Setup) {

@@ -52,8 +52,7 @@ fn carry_ranges(edit connection: listener.Connection, link: Link, folder: Path) 
     if sent is some(waiting) {
       if Clock.monotonic() - waiting.at > range_timeout { fail listener.EndReason.idle }
     } else if listener.is_draining() {
-      // A shutdown is only heeded between ranges, so that it doesn't waste one that's been paid
-      // for.
+      // A shutdown is only heeded between ranges, so that it doesn't waste a paid one.
       fail listener.EndReason.draining
     } else {
       sent = offer_range(
