@@ -37,6 +37,10 @@ pub type Delivery {
   // **Done.** A delivery is only done when no byte is missing.
   claim if @ending is some(:on_time | :late) { @ledger.missing() == 0 }
 
+  // Nothing but a confirmation delivers bytes, and nothing but an assignment changes the account.
+  claim every method except [confirm] { @ledger.missing() == (old self).ledger.missing() }
+  claim every method except [assign] { @ledger.paid == (old self).ledger.paid }
+
 pub Delivery is store.Row
 
 pub fn Delivery.new(terms: Terms, version: Version, paid_speed: Speed, now: Moment) -> Delivery {
