@@ -296,6 +296,80 @@ test "half a line from the phone doesn't hold up a warning" {
   })
 }
 
+// ## Phones that stop reading
+
+// What the five ranges before the first large one add up to.
+const before_stall = 248 << 10
+
+test "a phone that stops reading its free range is sent paid ones at the latest safe moment" {
+  size = before_stall + 320_000
+  with_server(size, () => {
+    var phone = Phone(ann, 50s, size)
+    var paid = phone.open("paid", "paid"), free = phone.open("free", "free")
+    phone.stall_in_large_range(edit free)
+
+    // The rest takes 10 seconds at half the assumed speed, and the margin is 10 more.
+    first = paid.next_range(1m) else panic("no range")
+    expect Clock.now().seconds() == phone.deadline - 20
+    phone.confirm(edit paid, first)
+    phone.download(edit paid, 64_000, 1m)
+    expect phone.map() == map_of(size)
+
+    account = "END on_time paid=320000 kept=320000 cap={size}"
+    expect paid.heard.last() == account
+
+    // The range that was stuck still comes whole, with the account behind it.
+    expect free.next_range(1s)?.bytes.size == 256 << 10
+    expect free.listen(1s).last() == account
+  })
+}
+
+test "a phone that stops reading its free range is warned in time on its paid connection" {
+  with_server(before_stall + 320_000, () => {
+    var phone = Phone(ann, 5m, 1_000)
+    var paid = phone.open("paid", "paid"), free = phone.open("free", "free")
+    phone.stall_in_large_range(edit free)
+
+    // The free speed counts for 9 to 10 seconds after the last receipt, and a tick is one more.
+    expect paid.listen(8s) == ["OK {before_stall + 320_000}", "PLAN free"]
+    expect paid.listen(3s) == ["WARN 319000"]
+  })
+}
+
+test "a phone that stops reading its paid range is warned on its free connection, and pays once" {
+  size = 600_000
+  with_server(size, () => {
+    var phone = Phone(ann, 11s, size), paid = phone.open("paid", "paid")
+    phone.stall_in_large_range(edit paid)
+
+    var free = phone.open("free", "free")
+    first = free.next_range(1s) else panic("no range")
+    expect free.listen(1s) is [_, plan] and plan.starts_with("PLAN paid ")
+    expect free.listen(4s) is [warning] and warning.starts_with("WARN ")
+
+    phone.confirm(edit free, first)
+    phone.download(edit free, 1_000_000, 1m)
+    expect phone.map() == map_of(size)
+    charged = before_stall + (256 << 10)
+    expect free.heard.last() == "END on_time paid={charged} kept={before_stall} cap={size}"
+  })
+}
+
+test "a connection that's stuck in a write is closed after a minute, and can be replaced before" {
+  is_replaced = each(false, true)
+  with_server(600_000, () => {
+    var phone = Phone(ann, 1h, 0), first = phone.open("free", "first")
+    phone.stall_in_large_range(edit first)
+    wait(if is_replaced { 5s } else { 62s })
+    if not is_replaced { expect first.next_range(1s) is none and first.is_closed }
+
+    var second = phone.open("free", "second")
+    phone.download(edit second, 1_000_000, 1m)
+    expect phone.map() == map_of(600_000)
+    expect second.range_bytes == 600_000 - before_stall
+  })
+}
+
 // ## Maps that change
 
 test "a map that's replaced partway ends its delivery, even if its size is the same" {

@@ -90,6 +90,18 @@ pub fn Phone.download(edit self, edit line: Line, speed: Int, time: Duration) {
   }
 }
 
+// Takes ranges until they've grown to 256 KB, and leaves the next one unread. The network holds
+// only 64 KB of that, so the server is stuck in its write until the line is read again.
+pub fn Phone.stall_in_large_range(edit self, edit line: Line) {
+  loop {
+    piece = line.next_range(1m) else panic("no range")
+    @confirm(edit line, piece)
+    if piece.bytes.size == 128 << 10 { break }
+  }
+
+  expect line.input.is_empty()
+}
+
 // Puts the confirmed pieces together.
 pub fn Phone.map(self) -> List<u8> {
   var map = List<u8>()
