@@ -41,9 +41,15 @@ pub type Delivery {
   claim every method except [confirm] { @ledger.missing() == (old self).ledger.missing() }
   claim every method except [assign] { @ledger.paid == (old self).ledger.paid }
 
+  // The speeds move only when a range is confirmed or lost.
+  claim every method except [confirm, abandon, attach, measure] { @free_gauge == old @free_gauge }
+  claim every method { @free_gauge.since == (old self).free_gauge.since }
+
 pub Delivery is store.Row
 
 pub fn Delivery.new(terms: Terms, version: Version, paid_speed: Speed, now: Moment) -> Delivery {
+  claim result.free_gauge == FreeGauge(now)
+
   Delivery {
     terms,
     version,
@@ -56,6 +62,11 @@ pub fn Delivery.new(terms: Terms, version: Version, paid_speed: Speed, now: Mome
 
 // ## The estimate
 
+spec fn Delivery.is_on_trial(self, now: Moment) -> Bool {
+  began = @free_gauge.since
+  0s <= now - began < 3s and now - began < (@terms.deadline - began) / 10
+}
+
 // Returns none during the trial.
 pub fn Delivery.estimate(self, now: Moment) -> Estimate? {
   claim if result is some(estimate) {
@@ -67,6 +78,7 @@ pub fn Delivery.estimate(self, now: Moment) -> Estimate? {
   }
 
   claim if now >= @free_gauge.since + 3s { result is not none }
+  claim (result is none) == @is_on_trial(now)
 
   began = @free_gauge.since
   if began <= now < began + min(trial, (@terms.deadline - began) / 10) { return none }
@@ -109,6 +121,8 @@ pub fn Delivery.connection(self, kind: Kind) -> ConnectionId? {
 
 // The newest connection of each kind wins, since one that has lost its signal often looks open.
 pub fn Delivery.attach(edit self, kind: Kind, id: ConnectionId, now: Moment) {
+  claim @has_measured(old self, kind, 0, now)
+
   @abandon(kind, now)
   match kind {
     :free => @free_connection = id
@@ -142,6 +156,15 @@ pub fn Delivery.assign(edit self, kind: Kind, wanted: Size, now: Moment) -> Rang
       and range.size <= estimate.shortfall()
   }
 
+  // **Good wireless.** A courier never pays while free wireless has kept up twice the speed that
+  // would finish the map in the time that's left.
+  claim every needed: Size {
+    if needed * (@terms.deadline - now).ms() >= (old self).ledger.missing() * 1_000
+        and @free_gauge.has_kept_up(2 * needed, now) {
+      @ledger.paid == (old self).ledger.paid
+    }
+  }
+
   // A connection that asks gets a range, if it's free or if it's time to pay and the cap allows.
   claim if wanted > 0 and old @ending is none and (old self).ledger.missing() > 0 {
     match kind {
@@ -161,6 +184,12 @@ pub fn Delivery.assign(edit self, kind: Kind, wanted: Size, now: Moment) -> Rang
 }
 
 pub fn Delivery.confirm(edit self, kind: Kind, now: Moment) {
+  claim if old @ending is none and (old self).ledger.unconfirmed(kind) is some(range) {
+    @has_measured(old self, kind, range.size, now)
+  } else {
+    self == old self
+  }
+
   if @ending is not none { return }
   range = @ledger.unconfirmed(kind) else return
   @measure(kind, range.size, now)
@@ -171,6 +200,8 @@ pub fn Delivery.confirm(edit self, kind: Kind, now: Moment) {
 }
 
 pub fn Delivery.abandon(edit self, kind: Kind, now: Moment) {
+  claim @has_measured(old self, kind, 0, now)
+
   if @ledger.unconfirmed(kind) is none { return }
   @measure(kind, 0, now)
   @ledger.abandon(kind)
@@ -178,6 +209,18 @@ pub fn Delivery.abandon(edit self, kind: Kind, now: Moment) {
 
 pub fn Delivery.end_as_changed(edit self) {
   if @ending is none { @ending = :changed }
+}
+
+// ## Measuring
+
+// Whether the gauges are those of `was`, once `arrived` bytes of its range of this kind are
+// counted.
+spec fn Delivery.has_measured(self, was: Delivery, kind: Kind, arrived: Size, now: Moment) -> Bool {
+  if kind is :free and was.ledger.unconfirmed(kind) is not none {
+    @free_gauge.has_added(was.free_gauge, arrived, now)
+  } else {
+    @free_gauge == was.free_gauge
+  }
 }
 
 fn Delivery.measure(edit self, kind: Kind, arrived: Size, now: Moment) {

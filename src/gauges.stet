@@ -16,9 +16,49 @@ pub type FreeGauge { pub readonly since: Moment, arrivals: List<Arrival> = [] }
 
 pub FreeGauge is store.Row
 
-pub fn FreeGauge.new(since: Moment) -> FreeGauge { FreeGauge { since } }
+// The bytes that were confirmed in the seconds that began in the `window` before `now`.
+pub spec fn FreeGauge.bytes_within(self, window: Duration, now: Moment) -> Int {
+  @arrivals.sum(arrival => if now - window < arrival.at <= now { arrival.bytes } else { 0 })
+}
+
+// Whether the last `window` brought at least `speed` on average. A young delivery is measured over
+// its whole life, in whole milliseconds, unless the clock has been set back.
+spec fn FreeGauge.averaged(self, speed: Int, window: Duration, now: Moment) -> Bool {
+  ms = if @since < now and now - @since < window {
+    max((now - @since).ms(), 1)
+  } else {
+    window.ms()
+  }
+
+  @bytes_within(window, now) * 1_000 >= speed * ms
+}
+
+pub spec fn FreeGauge.has_kept_up(self, speed: Int, now: Moment) -> Bool {
+  @averaged(speed, 10s, now) and @averaged(speed, 60s, now)
+}
+
+// Whether this is `was` with `bytes` more in the second of `now`, as any stretch of the last minute
+// shows it. Times can't go back forever, so this leaves out a clock that's set before 1970.
+pub spec fn FreeGauge.has_added(self, was: FreeGauge, bytes: Int, now: Moment) -> Bool {
+  now < Moment.epoch() or every window: Duration {
+    if window <= 60s {
+      @bytes_within(window, now)
+        == was.bytes_within(window, now) + if now - window < now.round_down(1s) { bytes } else { 0 }
+    }
+  }
+}
+
+pub fn FreeGauge.new(since: Moment) -> FreeGauge {
+  claim result.since == since and result.arrivals.is_empty()
+
+  FreeGauge { since }
+}
 
 pub fn FreeGauge.record(edit self, bytes: Size, now: Moment) {
+  // The bytes are counted once, in this second, and nothing else from the last minute changes.
+  claim @has_added(old self, bytes, now)
+  claim @since == old @since
+
   @arrivals.retain(arrival => arrival.is_within(long_window, now))
   second = now.round_down(1s)
   if @arrivals.find_where(arrival => arrival.at == second) is some(index) {
@@ -34,6 +74,10 @@ pub fn FreeGauge.cautious_speed(self, now: Moment) -> Size {
   // It counts on nothing once ten seconds have passed with nothing confirmed.
   claim if @arrivals.all(arrival => arrival.at <= now - 10s) { result == 0 }
 
+  // **The cautious speed.** At any age, it's exactly half of the speed that has been kept up over
+  // both the last ten seconds and the last minute, rounded down.
+  claim @has_kept_up(2 * result, now) and not @has_kept_up(2 * (result + 1), now)
+
   // Nor does it ever count on more than half of what the last minute or the last ten seconds
   // brought.
   claim if now - @since >= 60s {
@@ -41,10 +85,6 @@ pub fn FreeGauge.cautious_speed(self, now: Moment) -> Size {
   }
 
   min(@average(short_window, now), @average(long_window, now)) / 2
-}
-
-spec fn FreeGauge.bytes_within(self, window: Duration, now: Moment) -> Int {
-  @arrivals.sum(arrival => if now - window < arrival.at <= now { arrival.bytes } else { 0 })
 }
 
 fn FreeGauge.average(self, window: Duration, now: Moment) -> Size {
