@@ -42,13 +42,17 @@ pub type Delivery {
   claim every method except [assign] { @ledger.paid == (old self).ledger.paid }
 
   // The speeds move only when a range is confirmed or lost.
-  claim every method except [confirm, abandon, attach, measure] { @free_gauge == old @free_gauge }
+  claim every method except [confirm, abandon, attach, measure] {
+    @free_gauge == old @free_gauge and @paid_gauge == old @paid_gauge
+  }
+
+  claim every method except [assign] { @paid_range_sent == old @paid_range_sent }
   claim every method { @free_gauge.since == (old self).free_gauge.since }
 
 pub Delivery is store.Row
 
 pub fn Delivery.new(terms: Terms, version: Version, paid_speed: Speed, now: Moment) -> Delivery {
-  claim result.free_gauge == FreeGauge(now)
+  claim result.free_gauge == FreeGauge(now) and result.paid_gauge == PaidGauge(paid_speed)
 
   Delivery {
     terms,
@@ -67,6 +71,10 @@ spec fn Delivery.is_on_trial(self, now: Moment) -> Bool {
   0s <= now - began < 3s and now - began < (@terms.deadline - began) / 10
 }
 
+spec fn Delivery.time_on_way(self, now: Moment) -> Duration {
+  min(max(now - @paid_range_sent, 0s), 60s)
+}
+
 // Returns none during the trial.
 pub fn Delivery.estimate(self, now: Moment) -> Estimate? {
   claim if result is some(estimate) {
@@ -75,6 +83,16 @@ pub fn Delivery.estimate(self, now: Moment) -> Estimate? {
       and estimate.missing == @ledger.missing()
       and estimate.free_speed == @free_gauge.cautious_speed(now)
       and 0 <= estimate.budget - (@terms.cap - @ledger.paid) <= @ledger.paid_out
+  }
+
+  // **The paid speed.** It's the measured one, unless the range that's on its way would lower it
+  // even by arriving now. After a minute that range counts as lost, and can't add to the budget.
+  claim if result is some(estimate) {
+    expected = if now - @paid_range_sent < 60s { @ledger.paid_out } else { 0 }
+    measured = @paid_gauge.speed()
+    at_best = @paid_gauge.with_range(expected, @time_on_way(now)).speed()
+    estimate.paid_speed == (if @ledger.paid_out == 0 { measured } else { min(measured, at_best) })
+      and estimate.budget == @terms.cap - @ledger.paid + expected
   }
 
   claim if now >= @free_gauge.since + 3s { result is not none }
@@ -147,6 +165,10 @@ pub fn Delivery.assign(edit self, kind: Kind, wanted: Size, now: Moment) -> Rang
   claim @ledger.paid - (old self).ledger.paid
     == if kind is :paid and result is some(range) { range.size } else { 0 }
 
+  // Each paid range is timed from when it's assigned.
+  claim if kind is :paid and result is not none { @paid_range_sent == now }
+  claim if kind is :free { @paid_range_sent == old @paid_range_sent }
+
   // **Last resort.** No paid range is assigned while the estimate says that free delivery will
   // finish in time, and none is larger than what free delivery will fall short by.
   claim if kind is :paid and result is some(range) {
@@ -216,10 +238,14 @@ pub fn Delivery.end_as_changed(edit self) {
 // Whether the gauges are those of `was`, once `arrived` bytes of its range of this kind are
 // counted.
 spec fn Delivery.has_measured(self, was: Delivery, kind: Kind, arrived: Size, now: Moment) -> Bool {
-  if kind is :free and was.ledger.unconfirmed(kind) is not none {
-    @free_gauge.has_added(was.free_gauge, arrived, now)
-  } else {
-    @free_gauge == was.free_gauge
+  if was.ledger.unconfirmed(kind) is none {
+    return @free_gauge == was.free_gauge and @paid_gauge == was.paid_gauge
+  }
+
+  match kind {
+    :free => @free_gauge.has_added(was.free_gauge, arrived, now) and @paid_gauge == was.paid_gauge
+    :paid => @paid_gauge.has_added(was.paid_gauge, arrived, was.time_on_way(now))
+      and @free_gauge == was.free_gauge
   }
 }
 

@@ -93,3 +93,20 @@ test "a clock that's set back doesn't restart the trial" {
   delivery = Delivery(terms, version, 64_000, Moment.from_seconds(500))
   expect delivery.estimate(Moment.from_seconds(100))?.outlook() == :short(100)
 }
+
+test "a paid range that's overdue lowers the paid speed, and after a minute leaves the budget" {
+  version = Version { size: 10 * megabyte, modified: system.FileTime.from_seconds(0) }
+  terms = Terms { map: "city.map", deadline: shift_starts, cap: 10 * megabyte }
+  var delivery = Delivery(terms, version, 64_000, Moment.epoch())
+  sent = shift_starts - 2m
+  expect delivery.assign(:paid, 64_000, sent) is not none
+
+  (age, speed, budget) = each(
+    (-1s, 64_000, 10_000_000),  // The clock has been set back.
+    (1s, 64_000, 10_000_000),
+    (9500ms, 9_600, 10_000_000),
+    (60s, 528, 9_936_000),
+  )
+  estimate = delivery.estimate(sent + age) else panic("no estimate")
+  expect (estimate.paid_speed, estimate.budget) == (speed, budget)
+}

@@ -105,15 +105,66 @@ pub type PaidGauge { bytes: Size, time: Duration }
 
 pub PaidGauge is store.Row
 
+// Whether `speed` is the bytes over the time, rounded down, but at least 1.
+pub spec fn PaidGauge.shows(self, speed: Int) -> Bool {
+  ms = max(@time.ms(), 1)
+  speed >= 1 and (speed == 1 or speed * ms <= @bytes * 1_000) and @bytes * 1_000 < (speed + 1) * ms
+}
+
+// Whether this is `was` at half its weight, with one more range.
+pub spec fn PaidGauge.has_added(self, was: PaidGauge, bytes: Int, took: Duration) -> Bool {
+  @bytes == was.bytes / 2 + bytes and @time == was.time / 2 + took
+}
+
 // A trial would cost money, so it starts from a guess, which counts as one second's measurement.
-pub fn PaidGauge.new(assumed: Speed) -> PaidGauge { PaidGauge { bytes: assumed, time: 1s } }
+pub fn PaidGauge.new(assumed: Speed) -> PaidGauge {
+  claim result.bytes == assumed and result.time == 1s
+  claim result.shows(assumed)
+
+  PaidGauge { bytes: assumed, time: 1s }
+}
 
 // `bytes` is 0 for a range that was lost.
 pub fn PaidGauge.with_range(self, bytes: Size, took: Duration) -> PaidGauge {
+  claim result.has_added(self, bytes, took)
+
   PaidGauge { bytes: @bytes / 2 + bytes, time: @time / 2 + took }
 }
 
-pub fn PaidGauge.speed(self) -> Speed { max(per_second(@bytes, @time), 1) }
+pub fn PaidGauge.speed(self) -> Speed {
+  claim @shows(result)
+
+  max(per_second(@bytes, @time), 1)
+}
+
+// Whether the bytes came no faster than `speed`, or no slower, give or take the rounding of halves.
+spec fn PaidGauge.is_at_most(self, speed: Int) -> Bool {
+  @bytes * 1_000_000 <= speed * (@time.micros() + 1)
+}
+
+spec fn PaidGauge.is_at_least(self, speed: Int) -> Bool {
+  (@bytes + 1) * 1_000_000 >= speed * @time.micros()
+}
+
+// **The paid speed isn't made up.** A range only moves the measurement toward its own speed, and
+// never past it. Too high a speed would start paying late, and too low a one would start early.
+pub proof fn stays_between(
+  was: PaidGauge,
+  next: PaidGauge,
+  bytes: Size,
+  took: Duration,
+  limit: Speed,
+) {
+  require 0s <= was.time <= 1h, 0s <= took <= 1h, next.has_added(was, bytes, took)
+
+  claim if was.is_at_most(limit) and bytes * 1_000_000 <= limit * took.micros() {
+    next.is_at_most(limit)
+  }
+
+  claim if was.is_at_least(limit) and bytes * 1_000_000 >= limit * took.micros() {
+    next.is_at_least(limit)
+  }
+}
 
 // The store's clock counts milliseconds, so a shorter time is taken as one.
 fn per_second(bytes: Size, time: Duration) -> Size { bytes * 1_000 / max(time.ms(), 1) }
