@@ -26,8 +26,19 @@ spec fn Estimate.ms_left(self) -> Int { max((@deadline - @now).ms(), 0) }
 
 pub spec fn Estimate.free_will_finish(self) -> Bool { @free_speed * @ms_left() >= @missing * 1_000 }
 
-pub spec fn Estimate.both_will_miss(self) -> Bool {
-  @free_speed * @ms_left() / 1_000 + min(@paid_speed * @ms_left() / 1_000, @budget) < @missing
+spec fn Estimate.free_capacity(self) -> Int { @free_speed * @ms_left() / 1_000 }
+
+spec fn Estimate.joint_capacity(self) -> Int {
+  @free_capacity() + min(@paid_speed * @ms_left() / 1_000, @budget)
+}
+
+pub spec fn Estimate.both_will_miss(self) -> Bool { @joint_capacity() < @missing }
+
+// Whether paying from `start`, at half the paid speed, carries what free delivery won't and ends
+// ten seconds early.
+spec fn Estimate.is_safe_start(self, start: Moment) -> Bool {
+  micros = @deadline.micros() - start.micros() - 10_000_000
+  @paid_speed * micros >= 2 * (@missing - @free_capacity()) * 1_000_000
 }
 
 // ## The calculations
@@ -79,7 +90,30 @@ pub fn Estimate.outlook(self) -> Outlook {
   claim (result is :free) == @free_will_finish()
   claim (result is :short(_)) == @both_will_miss()
 
+  // **The bytes in a warning** are those that neither connection will have carried.
+  claim if result is :short(bytes) { bytes == @missing - @joint_capacity() }
+
+  // **The time in a plan** is the last second that's safe. Times can't go back forever, so this
+  // leaves out a clock that's set before the second minute of 1970.
+  claim if result is :paid(from) and @now.seconds() >= 60 {
+    @is_safe_start(from) and not @is_safe_start(from + 1s)
+  }
+
+  // A phone that opens its paid connection when it's told to is neither early nor late.
+  claim if result is :paid(from) { @is_time_to_pay() == (from <= @now) }
+
   if @shortfall() == 0 { return :free }
   short = @shortfall() - @to_pay() + @left_over(@to_pay(), @paid_speed)
-  if short > 0 { :short(short) } else { :paid(@latest_start()) }
+  if short > 0 { return :short(short) }
+
+  spec seconds = (2 * @to_pay()).ceil_div(@paid_speed)
+  prove @to_pay() == @missing - @free_capacity()
+  prove @paid_speed * (seconds - 1) < 2 * @to_pay() <= @paid_speed * seconds
+  prove @to_pay() * 1_000 <= @paid_speed * @ms_left()
+  prove (seconds - 1) * 1_000 < 2 * @ms_left()
+  prove if @now.seconds() >= 60 {
+    @latest_start().micros() == @deadline.micros() - 10_000_000 - seconds * 1_000_000
+  }
+
+  :paid(@latest_start())
 }

@@ -42,6 +42,21 @@ pub fn Briefing.next_notice(edit self, delivery: Delivery, now: Moment) -> Notic
   claim if result is some(:missed(_)) { now > delivery.terms.deadline }
   claim @told == if result is none { old @told } else { result }
 
+  // A notice says how things stand now, and a new connection doesn't have to wait for one.
+  claim if result is some(:outlook(outlook)) {
+    delivery.estimate(now) is some(estimate) and outlook == estimate.outlook()
+  }
+
+  claim if delivery.estimate(now) is not none { @told is not none }
+
+  // A phone is never left thinking that free delivery will do when the estimate says it won't.
+  claim if delivery.estimate(now) is some(estimate) and not estimate.free_will_finish() {
+    @told is not some(:outlook(:free))
+  }
+
+  // Past the deadline, the last account that it was given has every charge so far.
+  claim if now > delivery.terms.deadline { @told == :missed(delivery.ledger.paid) }
+
   notice: Notice = if now > delivery.terms.deadline {
     :missed(delivery.ledger.paid)
   } else {

@@ -47,6 +47,13 @@ pub fn range_header(range: Range, checksum: u32) -> Text {
 }
 
 pub fn notice_line(notice: Notice, ledger: Ledger) -> Text {
+  claim match notice {
+    :outlook(:free) => result == "PLAN free\n"
+    :outlook(:paid(from)) => result == "PLAN paid {from.seconds()}\n"
+    :outlook(:short(bytes)) => result == "WARN {bytes}\n"
+    :missed(_) => result == "MISSED paid={ledger.paid} kept={ledger.kept()} cap={ledger.cap}\n"
+  }
+
   match notice {
     :outlook(:free) => "PLAN free\n"
     :outlook(:paid(from)) => "PLAN paid {from.seconds()}\n"
