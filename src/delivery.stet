@@ -39,7 +39,17 @@ pub type Delivery {
 
   // Nothing but a confirmation delivers bytes, and nothing but an assignment changes the account.
   claim every method except [confirm] { @ledger.missing() == (old self).ledger.missing() }
+  claim every method except [confirm] { @ledger.kept() == (old self).ledger.kept() }
   claim every method except [assign] { @ledger.paid == (old self).ledger.paid }
+
+  // An ending is final, and so is its account. Only a confirmation can end a delivery as done.
+  claim every method {
+    if old @ending is not none {
+      @ending == old @ending and @ledger.paid == (old self).ledger.paid
+    }
+  }
+
+  claim every method except [confirm] { @ending == old @ending or @ending == :changed }
 
   // The speeds move only when a range is confirmed or lost.
   claim every method except [confirm, abandon, attach, measure] {
@@ -52,6 +62,9 @@ pub type Delivery {
 pub Delivery is store.Row
 
 pub fn Delivery.new(terms: Terms, version: Version, paid_speed: Speed, now: Moment) -> Delivery {
+  claim result.terms == terms and result.version == version
+  claim result.ledger == Ledger(version.size, terms.cap)
+  claim if version.size == 0 { result.ending == :on_time } else { result.ending is none }
   claim result.free_gauge == FreeGauge(now) and result.paid_gauge == PaidGauge(paid_speed)
 
   Delivery {
@@ -165,6 +178,10 @@ pub fn Delivery.assign(edit self, kind: Kind, wanted: Size, now: Moment) -> Rang
   claim @ledger.paid - (old self).ledger.paid
     == if kind is :paid and result is some(range) { range.size } else { 0 }
 
+  // The range that's returned is the one that a receipt on this connection will confirm.
+  claim if result is not none { @ledger.unconfirmed(kind) == result }
+  claim @ledger.spares_other((old self).ledger, kind)
+
   // Each paid range is timed from when it's assigned.
   claim if kind is :paid and result is not none { @paid_range_sent == now }
   claim if kind is :free { @paid_range_sent == old @paid_range_sent }
@@ -210,6 +227,26 @@ pub fn Delivery.confirm(edit self, kind: Kind, now: Moment) {
     @has_measured(old self, kind, range.size, now)
   } else {
     self == old self
+  }
+
+  // **Checked ranges.** That range's bytes are delivered, and count as kept if it was a paid one.
+  claim if old @ending is none and (old self).ledger.unconfirmed(kind) is some(range) {
+    every offset: Int {
+      @ledger.lacks(offset) == ((old self).ledger.lacks(offset) and not range.has(offset))
+    }
+  }
+
+  claim @ledger.kept() - (old self).ledger.kept()
+    == if kind is :paid { (old self).ledger.missing() - @ledger.missing() } else { 0 }
+
+  // **On time.** It means that the last missing byte was confirmed by the deadline.
+  claim if old @ending is none and (old self).ledger.unconfirmed(kind) is not none {
+    match @ending {
+      none => @ledger.missing() > 0
+      some(:on_time) => now <= @terms.deadline
+      some(:late) => now > @terms.deadline
+      some(:changed) => false
+    }
   }
 
   if @ending is not none { return }

@@ -110,3 +110,16 @@ test "a paid range that's overdue lowers the paid speed, and after a minute leav
   estimate = delivery.estimate(sent + age) else panic("no estimate")
   expect (estimate.paid_speed, estimate.budget) == (speed, budget)
 }
+
+test "a last receipt on the deadline is on time, and a later one isn't, whenever its range was sent" {
+  version = Version { size: 100, modified: system.FileTime.from_seconds(0) }
+  terms = Terms { map: "city.map", deadline: shift_starts, cap: 100 }
+  var delivery = Delivery(terms, version, 64_000, Moment.epoch())
+  kind = each(Kind.all)
+  expect delivery.assign(kind, 100, shift_starts - 1s) is not none
+
+  (delay, ending) = each((0s, Ending.on_time), (1ms, Ending.late))
+  delivery.confirm(kind, shift_starts + delay)
+  expect delivery.ending == ending
+  expect delivery.assign(each(Kind.all), 100, shift_starts - 1s) is none
+}

@@ -25,6 +25,9 @@ pub type Ledger {
   // **The account.** Each byte that came or is coming by a paid range is in it.
   claim @size - @back + @paid_out <= @paid
 
+  // Only a confirmation adds to what was kept.
+  claim every method except [confirm] { @kept() == (old self).kept() }
+
   claim @front <= @back <= @size
   claim @free_out <= @size - @front and @paid_out <= @back
 
@@ -34,8 +37,15 @@ pub spec fn Range.has(self, offset: Int) -> Bool { @offset <= offset < @offset +
 
 pub spec fn Ledger.lacks(self, offset: Int) -> Bool { @front <= offset < @back }
 
+// Whether the range that's on its way over the other kind of connection is the same as in `was`.
+pub spec fn Ledger.spares_other(self, was: Ledger, kind: Kind) -> Bool {
+  other: Kind = if kind is :free { :paid } else { :free }
+  @unconfirmed(other) == was.unconfirmed(other)
+}
+
 pub fn Ledger.new(size: Size, cap: Size) -> Ledger {
-  claim result.cap == cap and result.paid == 0
+  claim result.cap == cap and result.paid == 0 and result.kept() == 0
+  claim result.unconfirmed(:free) is none and result.unconfirmed(:paid) is none
   claim every offset: Int { result.lacks(offset) == (0 <= offset < size) }
 
   Ledger { size, cap, back: size }
@@ -46,13 +56,28 @@ pub fn Ledger.missing(self) -> Size {
     every offset: Int { not @lacks(offset) }
   }
 
+  claim result == range_list(0, @size).count(offset => @lacks(offset)) by {
+    count_lacking(self, @size)
+  }
+
   @back - @front
+}
+
+proof fn count_lacking(ledger: Ledger, end: Size) {
+  claim range_list(0, end).count(offset => ledger.lacks(offset))
+    == min(end, ledger.back) - min(end, ledger.front)
+
+  if end > 0 { count_lacking(ledger, end - 1) }
 }
 
 pub fn Ledger.unspent(self) -> Size { @cap - @paid }
 
 // How much of the map came by paid ranges. The rest of `paid` was lost, damaged or overtaken.
-pub fn Ledger.kept(self) -> Size { @size - @back }
+pub fn Ledger.kept(self) -> Size {
+  claim result <= @paid and result <= @size - @missing()
+
+  @size - @back
+}
 
 // Returns the range that's on its way over this kind of connection.
 pub fn Ledger.unconfirmed(self, kind: Kind) -> Range? {
@@ -68,7 +93,7 @@ pub fn Ledger.assign(edit self, kind: Kind, wanted: Size) -> Range? {
   claim @paid == old @paid + if kind is :paid and result is some(range) { range.size } else { 0 }
   claim (result is none)
     == (wanted == 0 or old @missing() == 0 or (kind is :paid and old @paid == @cap))
-  claim @unconfirmed(kind) == result
+  claim @unconfirmed(kind) == result and @spares_other(old self, kind)
 
   // Nothing that the phone has confirmed is sent again, and nothing counts as delivered yet.
   claim if result is some(range) {
@@ -101,6 +126,10 @@ pub fn Ledger.confirm(edit self, kind: Kind) {
   }
 
   claim @paid == old @paid
+  claim @unconfirmed(kind) is none and @spares_other(old self, kind)
+
+  // **Kept.** It grows by the bytes that a paid range was the first to deliver, and by no others.
+  claim @kept() - (old self).kept() == if kind is :paid { old @missing() - @missing() } else { 0 }
 
   match kind {
     :free => @front = min(@front + replace(edit @free_out, 0), @back)
@@ -112,6 +141,7 @@ pub fn Ledger.confirm(edit self, kind: Kind) {
 pub fn Ledger.abandon(edit self, kind: Kind) {
   claim every offset: Int { @lacks(offset) == (old self).lacks(offset) }
   claim @paid == old @paid
+  claim @unconfirmed(kind) is none and @spares_other(old self, kind)
 
   match kind {
     :free => @free_out = 0

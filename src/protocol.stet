@@ -63,6 +63,8 @@ pub fn notice_line(notice: Notice, ledger: Ledger) -> Text {
 }
 
 pub fn final_account(ending: Ending, ledger: Ledger) -> Text {
+  claim result == "END {ending.name} paid={ledger.paid} kept={ledger.kept()} cap={ledger.cap}\n"
+
   "END {ending.name} {account(ledger)}\n"
 }
 
