@@ -150,9 +150,23 @@ pub fn Delivery.connection(self, kind: Kind) -> ConnectionId? {
   }
 }
 
+// Whether only the connections, and the ranges that were on their way, differ from `was`.
+pub spec fn Delivery.carries_on_from(self, was: Delivery) -> Bool {
+  @terms == was.terms
+    and @version == was.version
+    and @ending == was.ending
+    and @ledger.paid == was.ledger.paid
+    and @ledger.kept() == was.ledger.kept()
+    and @ledger.missing() == was.ledger.missing()
+}
+
 // The newest connection of each kind wins, since one that has lost its signal often looks open.
 pub fn Delivery.attach(edit self, kind: Kind, id: ConnectionId, now: Moment) {
-  claim @has_measured(old self, kind, 0, now)
+  claim @carries_on_from(old self) and @has_measured(old self, kind, 0, now)
+
+  // The new connection can't confirm a range that was sent to the old one.
+  claim @connection(kind) == id and @ledger.unconfirmed(kind) is none
+  claim @ledger.spares_other((old self).ledger, kind)
 
   @abandon(kind, now)
   match kind {

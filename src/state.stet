@@ -25,26 +25,60 @@ pub State is store.Tables
 pub const database = saved_state.Database<State>.new()
 
 pub State is saved_state.Stored {
-  // This runs after every change, and nothing is saved if a rule is broken.
+  // Every change that the server can make is proved to keep these. They also run after each one,
+  // and nothing is saved if a rule is broken.
   fn rules(before: State, after: State, edit tx: saved_state.Tx) {
     now: Moment = tx.now
-    keeps_terms = every_edit(before, after, (was, next) => next.terms == was.terms)
-    tx.guard_rule("a delivery's terms never change", keeps_terms)
+    keeps_terms = every_edit(before, after, (was, next) => {
+      next.terms == was.terms and next.version == was.version
+    })
+
+    terms_kept = tx.keeps_rule("a delivery's terms and its map's version never change", keeps_terms)
+    proved require terms_kept
 
     keeps_charges = every_edit(before, after, (was, next) => next.ledger.paid >= was.ledger.paid)
-    tx.guard_rule("a charge is never forgotten", keeps_charges)
+    charges_kept = tx.keeps_rule("a charge is never forgotten", keeps_charges)
+    proved require charges_kept
 
     pays_as_last_resort = every_edit(before, after, (was, next) => {
       next.ledger.paid <= was.ledger.paid or may_charge(was, now)
     })
 
-    tx.guard_rule("nothing is charged unless free delivery is falling short", pays_as_last_resort)
+    last_resort_kept =
+      tx.keeps_rule("nothing is charged unless free delivery is falling short", pays_as_last_resort)
+    proved require last_resort_kept
 
-    keeps_accounts = after.deliveries.all_changes(before.deliveries, (_, was, next) => {
-      next is not none or (was is some(removed) and now > removed.terms.deadline)
+    stays_ended = every_edit(before, after, (was, next) => {
+      was.ending is none or (next.ending == was.ending and next.ledger.kept() == was.ledger.kept())
     })
 
-    tx.guard_rule("a delivery isn't forgotten while it could still be paid for", keeps_accounts)
+    ending_kept = tx.keeps_rule("a final account never changes", stays_ended)
+    proved require ending_kept
+
+    // With the next rule, this keeps a phone from getting its cap afresh for the same terms.
+    starts_afresh = after.deliveries.all_changes(before.deliveries, (_, was, next) => {
+      if was is none and next is some(added) {
+        now < added.terms.deadline
+          and added.ledger.paid == 0
+          and added.ledger.missing() == added.version.size
+      } else {
+        true
+      }
+    })
+
+    start_kept = tx.keeps_rule(
+      "a delivery starts before its deadline, with nothing paid or delivered",
+      starts_afresh,
+    )
+    proved require start_kept
+
+    keeps_accounts = after.deliveries.all_changes(before.deliveries, (_, was, next) => {
+      next is not none or (was is some(removed) and now > removed.terms.deadline + 7 * 24h)
+    })
+
+    accounts_kept =
+      tx.keeps_rule("a delivery is kept for a week after its deadline", keeps_accounts)
+    proved require accounts_kept
   }
 }
 
@@ -71,6 +105,35 @@ pub fn State.open(
   paid_speed: Speed,
   now: Moment,
 ) {
+  // **Reopening.** A delivery that exists opens on its own terms and no others, and keeps its
+  // charges and what it has delivered.
+  claim if (old @deliveries).row(link.key) is some(was) {
+    succeeds == (was.terms == terms)
+      and @deliveries.differs_only_at(old @deliveries, link.key)
+      and @deliveries.row(link.key) is some(next)
+      and next.carries_on_from(was)
+  }
+
+  // A new one has the terms that were asked for, and starts from nothing.
+  claim if succeeds and (old @deliveries).row(link.key) is none {
+    now < terms.deadline
+      and @deliveries.row(link.key) is some(added)
+      and version is some(current)
+      and added.carries_on_from(Delivery(terms, current, paid_speed, now))
+  }
+
+  // One that's in time, for a map that exists, is accepted if its courier has room.
+  claim if (old @deliveries).row(link.key) is none
+      and now < terms.deadline
+      and version is not none {
+    succeeds or (old @deliveries).count_in(:under(link.key.0)) >= 1_000
+  }
+
+  claim if succeeds { @deliveries.row(link.key)?.connection(link.kind) == link.id }
+  claim every key: DeliveryKey {
+    key == link.key or @is_kept_or_expired(old self, key, link.key.0, now)
+  }
+
   var delivery = @deliveries.get(link.key) else {
     // This also keeps a phone from getting its cap afresh once its delivery has been forgotten.
     if terms.deadline <= now { fail Refusal.past }
@@ -83,14 +146,40 @@ pub fn State.open(
   @deliveries.put(link.key, delivery)
 }
 
+spec fn State.has_expired(self, key: DeliveryKey, now: Moment) -> Bool {
+  @deliveries.row(key) is some(delivery) and now > delivery.terms.deadline + 7 * 24h
+}
+
+spec fn State.is_kept_or_expired(
+  self,
+  was: State,
+  key: DeliveryKey,
+  courier: Text,
+  now: Moment,
+) -> Bool {
+  @deliveries.row(key) == was.deliveries.row(key)
+    or (key.0 == courier and @deliveries.row(key) is none and was.has_expired(key, now))
+}
+
 // Forgets a courier's old deliveries, and fails if there are still too many.
 fn State.make_room(edit self, courier: Text, now: Moment) {
+  claim every key: DeliveryKey { @is_kept_or_expired(old self, key, courier, now) }
+  claim succeeds or (old @deliveries).count_in(:under(courier)) >= 1_000
+
   var expired = List<DeliveryKey>()
   for row in @deliveries.all().under(courier) {
+    invariant every key in expired { key.0 == courier and @has_expired(key, now) }
+
     if now > row.value().terms.deadline + retention { expired.push(row.key()) }
   }
 
-  for key in expired { @deliveries.remove(key) }
+  for key in expired {
+    invariant every other: DeliveryKey { @is_kept_or_expired(old self, other, courier, now) }
+    invariant @deliveries.count_in(:under(courier)) <= (old @deliveries).count_in(:under(courier))
+
+    @deliveries.remove(key)
+  }
+
   if @deliveries.count_under(courier) >= max_deliveries_per_courier { fail Refusal.full }
 }
 

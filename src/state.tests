@@ -77,7 +77,44 @@ test "a charge can't be made out of time or undone, and the terms can't change" 
   })
 }
 
-test "a delivery can't be forgotten before its deadline" {
-  expect not is_allowed(due, state => state.deliveries.remove(monday_key))
-  expect is_allowed(due + 1s, state => state.deliveries.remove(monday_key))
+test "a delivery can't be forgotten until a week after its deadline" {
+  expect not is_allowed(each(due, due + 1s, day(8)), state => state.deliveries.remove(monday_key))
+  expect is_allowed(day(8) + 1s, state => state.deliveries.remove(monday_key))
+}
+
+test "a delivery can't start past its deadline, or with something paid or delivered" {
+  link = link_to("ann", "tuesday", :paid)
+  expect is_allowed(due - 4s, state => state.open_due(link, due, day(0)))
+  expect not is_allowed(due, state => state.open_due(link, due, day(0)))
+
+  kind = each(Kind.all)
+  expect not is_allowed(due - 4s, state => {
+    carrier = Link { ..link, kind }
+    state.open_due(carrier, due, day(0))
+    expect state.assign(carrier, 100, due - 4s) is not none
+    state.settle(carrier, kind is :free, due - 4s)
+  })
+}
+
+test "a delivery can't move to another version of its map" {
+  expect not is_allowed(due - 4s, state => {
+    state.deliveries.remove(monday_key)
+    version = Version { size: 1_000, modified: system.FileTime.from_seconds(1) }
+    terms = Terms { map: "city.map", deadline: due, cap: 1_000 }
+    state.open(link_to("ann", "monday", :paid), terms, version, 64_000, day(0))
+    state.charge_again()
+  })
+}
+
+test "a delivery that has ended can't be taken up again" {
+  var running = State {}
+  link = link_to("ann", "monday", :paid)
+  running.open_due(link, due, day(0))
+  var ended = copy running
+  ended.end_as_changed(link)
+
+  var after = copy ended, tx = saved_state.fake_tx("", day(0))
+  after.deliveries.put(monday_key, running.delivery_for(link))
+  saved_state.run_rules(ended, after, edit tx)
+  expect tx.broken_rule is not none
 }
