@@ -1,4 +1,6 @@
 // The saved deliveries, and the rules that every change to them has to follow.
+part privacy, quota
+
 import server/saved_state
 import server/store
 import ./delivery { ConnectionId, Delivery }
@@ -122,11 +124,11 @@ pub fn State.open(
       and added.carries_on_from(Delivery(terms, current, paid_speed, now))
   }
 
-  // One that's in time, for a map that exists, is accepted if its courier has room.
+  // One that's in time, for a map that exists, is accepted just if its courier has room.
   claim if (old @deliveries).row(link.key) is none
       and now < terms.deadline
       and version is not none {
-    succeeds or (old @deliveries).count_in(:under(link.key.0)) >= 1_000
+    succeeds == ((old self).quota_rows(link.key.0, now).size < 1_000)
   }
 
   claim if succeeds { @deliveries.row(link.key)?.connection(link.kind) == link.id }
@@ -146,41 +148,37 @@ pub fn State.open(
   @deliveries.put(link.key, delivery)
 }
 
-spec fn State.has_expired(self, key: DeliveryKey, now: Moment) -> Bool {
-  @deliveries.row(key) is some(delivery) and now > delivery.terms.deadline + 7 * 24h
-}
-
-spec fn State.is_kept_or_expired(
-  self,
-  was: State,
-  key: DeliveryKey,
-  courier: Text,
-  now: Moment,
-) -> Bool {
-  @deliveries.row(key) == was.deliveries.row(key)
-    or (key.0 == courier and @deliveries.row(key) is none and was.has_expired(key, now))
-}
-
 // Forgets a courier's old deliveries, and fails if there are still too many.
 fn State.make_room(edit self, courier: Text, now: Moment) {
   claim every key: DeliveryKey { @is_kept_or_expired(old self, key, courier, now) }
-  claim succeeds or (old @deliveries).count_in(:under(courier)) >= 1_000
+  claim every key: DeliveryKey { key.0 != courier or not @has_expired(key, now) }
+  claim if (old self).quota_rows(courier, now).size >= 1_000 { fails :full } else { succeeds }
 
-  var expired = List<DeliveryKey>()
+  var expired = List<DeliveryKey>(), live = List<DeliveryKey>()
   for row in @deliveries.all().under(courier) {
-    invariant every key in expired { key.0 == courier and @has_expired(key, now) }
+    invariant live.all_distinct(key => key)
+    invariant every key: DeliveryKey {
+      live.has(key) == (@is_live(key, courier, now) and not _rest.rows_left().has(key))
+    }
 
-    if now > row.value().terms.deadline + retention { expired.push(row.key()) }
+    invariant every key: DeliveryKey {
+      expired.has(key)
+        == (key.0 == courier and @has_expired(key, now) and not _rest.rows_left().has(key))
+    }
+
+    is_old = now > row.value().terms.deadline + retention
+    if is_old { expired.push(row.key()) } else { live.push(row.key()) }
   }
 
-  for key in expired {
+  proof @counts_live_keys(live, courier, now)
+  for done, key in expired {
     invariant every other: DeliveryKey { @is_kept_or_expired(old self, other, courier, now) }
-    invariant @deliveries.count_in(:under(courier)) <= (old @deliveries).count_in(:under(courier))
+    invariant every i in 0..done { @deliveries.row(expired[i]) is none }
 
     @deliveries.remove(key)
   }
 
-  if @deliveries.count_under(courier) >= max_deliveries_per_courier { fail Refusal.full }
+  if live.size >= max_deliveries_per_courier { fail Refusal.full }
 }
 
 // ## What an open connection does

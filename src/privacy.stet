@@ -1,0 +1,98 @@
+// Proves that one courier can't see or touch another's deliveries. Nothing calls this code.
+part of state
+
+// Everything that a connection does with the saved state. Add a case for each new one.
+pub type Action =
+  | open(terms: Terms, version: Version?, paid_speed: Speed)
+  | look
+  | assign(wanted: Size)
+  | settle(is_intact: Bool)
+  | end_as_changed
+
+// All that a connection learns from an action. Its lines are made from this, the time and the map.
+type Outcome = done(Delivery, Range?) | refused(Refusal)
+
+fn State.act(edit self, link: Link, action: Action, now: Moment) -> Outcome {
+  // Apart from its own delivery, it only forgets its courier's old ones, when it starts a new one.
+  spec is_new = action is :open(terms, _, _)
+    and now < terms.deadline
+    and (old @deliveries).row(link.key) is none
+  claim every key: DeliveryKey {
+    if key == link.key {
+      true
+    } else if is_new and key.0 == link.key.0 and (old self).has_expired(key, now) {
+      @deliveries.row(key) is none
+    } else {
+      identical(@deliveries.row(key), (old @deliveries).row(key))
+    }
+  }
+
+  {
+    var range: Range? = none
+    match action {
+      :open(terms, version, paid_speed) => @open(link, terms, version, paid_speed, now)
+      :look => {}
+      :assign(wanted) => range = @assign(link, wanted, now)
+      :settle(is_intact) => @settle(link, is_intact, now)
+      :end_as_changed => @end_as_changed(link)
+    }
+
+    Outcome.done(@delivery_for(link), range)
+  } catch refusal {
+    :refused(refusal)
+  }
+}
+
+// **Nobody else can spend my cap,** or change my delivery in any other way.
+pub fn leaves_others_alone(
+  edit state: State,
+  link: Link,
+  action: Action,
+  now: Moment,
+  other: DeliveryKey,
+) -> Bool fails nothing {
+  claim result
+
+  if other.0 == link.key.0 { return true }
+  before = state.deliveries.get(other)
+  _ = state.act(link, action, now)
+  state.deliveries.get(other) == before
+}
+
+// **Nobody else can see my delivery.** Adding, changing or removing it makes no difference to the
+// outcome of another courier's action, refusals included. Afterward the two states still differ in
+// just that delivery, so the same goes for all later actions.
+pub fn others_change_no_outcome(
+  edit state: State,
+  link: Link,
+  action: Action,
+  now: Moment,
+  other: DeliveryKey,
+  secret: Delivery?,
+) -> ProofOnly<Bool> fails nothing {
+  claim result
+
+  if other.0 == link.key.0 { return proof_only(true) }
+  var altered = copy state
+  if secret is some(delivery) {
+    // allow(lost-edit): the copy is only there to be compared.
+    altered.deliveries.put(other, delivery)
+  } else {
+    altered.deliveries.remove(other)
+  }
+
+  prove state.quota_rows(link.key.0, now).size == altered.quota_rows(link.key.0, now).size
+  prove identical(state.deliveries.row(link.key), altered.deliveries.row(link.key))
+  outcome = state.act(link, action, now)
+  altered_outcome = altered.act(link, action, now)
+  prove identical(outcome, altered_outcome) by { cases action }
+  prove identical(state.deliveries.row(link.key), altered.deliveries.row(link.key)) by {
+    cases action
+  }
+
+  proof_only(
+    identical(outcome, altered_outcome) and every key: DeliveryKey {
+      key == other or identical(state.deliveries.row(key), altered.deliveries.row(key))
+    }
+  )
+}

@@ -1,0 +1,49 @@
+// The terms that claims use for a courier's quota, and for deliveries that may be forgotten.
+part of state
+
+spec fn State.has_expired(self, key: DeliveryKey, now: Moment) -> Bool {
+  @deliveries.row(key) is some(delivery) and now > delivery.terms.deadline + 7 * 24h
+}
+
+spec fn State.is_kept_or_expired(
+  self,
+  was: State,
+  key: DeliveryKey,
+  courier: Text,
+  now: Moment,
+) -> Bool {
+  identical(@deliveries.row(key), was.deliveries.row(key))
+    or (key.0 == courier and @deliveries.row(key) is none and was.has_expired(key, now))
+}
+
+spec fn State.is_live(self, key: DeliveryKey, courier: Text, now: Moment) -> Bool {
+  key.0 == courier and @deliveries.row(key) is not none and not @has_expired(key, now)
+}
+
+// The deliveries that count toward a courier's quota.
+spec fn State.quota_rows(self, courier: Text, now: Moment) -> [(DeliveryKey, Delivery)] {
+  @deliveries.entries()
+    .filter(entry => entry.0.0 == courier and now <= entry.1.terms.deadline + 7 * 24h)
+}
+
+// A list that has each live key once is as long as the list of those rows.
+proof fn State.counts_live_keys(self, keys: [DeliveryKey], courier: Text, now: Moment) {
+  require keys.all_distinct(key => key)
+  require every key: DeliveryKey { keys.has(key) == @is_live(key, courier, now) }
+  claim keys.size == @quota_rows(courier, now).size
+
+  spec rows = @quota_rows(courier, now)
+  prove @deliveries.entries().all_distinct(entry => entry.0)
+  prove rows.all_distinct(entry => entry.0)
+  prove every entry in rows { @is_live(entry.0, courier, now) }
+  pigeonhole(rows, entry => entry.0, keys)
+  prove every key in keys {
+    any entry in @deliveries.entries() { entry.0 == key }
+  }
+
+  prove every key in keys {
+    any entry in rows { entry.0 == key }
+  }
+
+  pigeonhole(keys, key => key, rows.map(entry => entry.0))
+}
