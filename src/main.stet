@@ -13,6 +13,10 @@ import server/saved_state
 import ./state { database }
 import ./talk
 
+// Only the functions whose claims tie a link to a courier's token can reach a delivery.
+claim never uses saved_state.Database.change except [talk.serve]
+claim never uses saved_state.Database.state except [talk.serve]
+
 type AssumedSpeed = Int where 1 <= it <= 1_000_000_000_000
 
 data Options is cli.Cli {

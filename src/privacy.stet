@@ -13,6 +13,11 @@ pub type Action =
 type Outcome = done(Delivery, Range?) | refused(Refusal)
 
 fn State.act(edit self, link: Link, action: Action, now: Moment) -> Outcome {
+  claim identical(@deliveries.row(link.key), match result {
+    :done(delivery, _) => some(delivery)
+    :refused(_) => (old @deliveries).row(link.key)
+  })
+
   // Apart from its own delivery, it only forgets its courier's old ones, when it starts a new one.
   spec is_new = action is :open(terms, _, _)
     and now < terms.deadline
@@ -86,10 +91,6 @@ pub fn others_change_no_outcome(
   outcome = state.act(link, action, now)
   altered_outcome = altered.act(link, action, now)
   prove identical(outcome, altered_outcome) by { cases action }
-  prove identical(state.deliveries.row(link.key), altered.deliveries.row(link.key)) by {
-    cases action
-  }
-
   proof_only(
     identical(outcome, altered_outcome) and every key: DeliveryKey {
       key == other or identical(state.deliveries.row(key), altered.deliveries.row(key))

@@ -20,7 +20,8 @@ pub type DeliveryKey = (Text, Name)
 // One connection's part in a delivery.
 pub data Link { key: DeliveryKey, kind: Kind, id: ConnectionId }
 
-pub type State { pub readonly deliveries: store.Table<DeliveryKey, Delivery> = store.Table() }
+// The table is private, so other modules can only reach a delivery through a Link.
+pub type State { deliveries: store.Table<DeliveryKey, Delivery> = store.Table() }
 
 pub State is store.Tables
 
@@ -185,9 +186,17 @@ fn State.make_room(edit self, courier: Text, now: Moment) {
 
 // Fails if a newer connection has taken this one's place, or the delivery has been forgotten.
 pub fn State.delivery_for(self, link: Link) -> Delivery {
+  claim succeeds == (@deliveries.row(link.key)?.connection(link.kind) == link.id)
+  claim if succeeds { @deliveries.row(link.key) == result }
+
   delivery = @deliveries.get(link.key) else fail Refusal.past
   if delivery.connection(link.kind) != link.id { fail Refusal.replaced }
   delivery
+}
+
+pub fn State.has_news(self, link: Link, seen: Delivery) -> Bool {
+  current = @delivery_for(link) catch _ { return true }
+  current != seen
 }
 
 pub fn State.assign(edit self, link: Link, wanted: Size, now: Moment) -> Range? {

@@ -11,7 +11,7 @@ import ./estimate { Speed }
 import ./maps
 import ./protocol
 import ./refusal { Refusal }
-import ./state { database, DeliveryKey, Link }
+import ./state { database, DeliveryKey, Link, State }
 import ./transfer
 
 pub const options: listener.Options = listener.Options {
@@ -49,6 +49,15 @@ pub fn send_goodbye(socket: net.Conn, reason: listener.EndReason) {
 }
 
 fn serve(edit connection: listener.Connection, setup: Setup) {
+  // A connection only reaches the delivery that its OPEN line names, under the courier whose token
+  // that line has, and on the terms that it states.
+  claim before State.open(_, link, terms, _, _, _) {
+    is_authorized(link)
+      and any protocol.parse_open(_) returned some(request) { terms == request.terms }
+  }
+
+  claim before transfer.run(_, link, _) { is_authorized(link) }
+
   connection.mark_idle()
   line = connection.read_line(protocol.max_line_size)
   request = protocol.parse_open(line) else fail Refusal.bad
@@ -64,6 +73,16 @@ fn serve(edit connection: listener.Connection, setup: Setup) {
   connection.send(protocol.accepted(database.state().delivery_for(link).version.size))
   connection.flush()
   transfer.run(edit connection, link, setup.maps)
+}
+
+spec fn is_authorized(link: Link) -> Bool {
+  any protocol.parse_open(_) returned some(request) {
+    link.key.1 == request.delivery
+      and link.kind == request.kind
+      and any auth_throttle.verify_token_text(_, token, _) returned :valid(courier) {
+        token == request.token and courier == link.key.0
+      }
+  }
 }
 
 // Returns the courier's name.

@@ -9,7 +9,7 @@ import ./maps
 import ./notices { Briefing }
 import ./protocol
 import ./refusal { Refusal }
-import ./state { database, Link }
+import ./state { database, Link, State }
 
 const min_range_size = 8 << 10
 pub const max_range_size = 256 << 10
@@ -22,6 +22,13 @@ const tick = 1s
 data Sent { range: Range, checksum: u32, at: MonotonicTime }
 
 pub fn run(edit connection: listener.Connection, link: Link, folder: Path) {
+  // It reads and changes the saved state only for its own link.
+  claim before State.delivery_for(_, used) { used == link }
+  claim before State.assign(_, used, _, _) { used == link }
+  claim before State.settle(_, used, _, _) { used == link }
+  claim before State.end_as_changed(_, used) { used == link }
+  claim State.open never called
+
   carry_ranges(edit connection, link, folder) catch e {
     write_off_range(link)
     fail e
@@ -118,7 +125,7 @@ fn settle(link: Link, is_intact: Bool) {
 // Waits for a line from the phone. Returns none after a tick, or as soon as the delivery differs
 // from `seen`, even if part of a line has arrived.
 fn next_line(edit connection: listener.Connection, link: Link, seen: Delivery) -> List<u8>? {
-  news = database.watch(state => state.deliveries.get(link.key) != seen)
+  news = database.watch(state => state.has_news(link, seen))
   if connection.wait_for_more_input_or(news.key, tick, () => news.is_due()) is not :input {
     return none
   }
