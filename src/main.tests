@@ -102,6 +102,21 @@ test "a receipt that's malformed or for another range closes the connection" {
   })
 }
 
+test "a receipt with no range on its way closes the connection, and delivers nothing" {
+  with_server(100, () => {
+    var phone = Phone(ann, 1h, 0), first = phone.open("free", "first")
+    piece = first.next_range(1s) else panic("no range")
+
+    // It's the right receipt, but for the other connection's range.
+    var paid = phone.open("paid", "paid")
+    phone.confirm(edit paid, piece)
+    expect paid.listen(1s) == ["OK 100", "ERR order"] and paid.is_closed
+
+    var second = phone.open("free", "second")
+    expect second.next_range(1s) == piece
+  })
+}
+
 test "a new connection replaces a silent one, and carries on from what was confirmed" {
   with_server(100_000, () => {
     var phone = Phone(ann, 1h, 0), first = phone.open("free", "first")

@@ -23,12 +23,25 @@ pub fn open(folder: Path, map: Name, version: Version) -> OpenMap {
 
 // Fails with the reason `:changed` if the map has been written to since it was opened.
 pub fn OpenMap.read(self, range: Range) -> List<u8> {
+  claim if succeeds { result.size == range.size }
+
+  // **One version.** The version is checked after the bytes are read.
+  claim if succeeds {
+    after io.File.read_exact returned _ { OpenMap.check_version returned _ }
+  }
+
   bytes = @file.read_exact(range.offset, range.size) else fail @file.error(:changed)
   @check_version()
   bytes
 }
 
 fn OpenMap.check_version(self) {
+  claim if succeeds {
+    any io.File.stat(_) returned stat {
+      stat.size == @version.size and stat.modified == @version.modified
+    }
+  }
+
   if version_of(@file.stat()) != @version { fail @file.error(:changed) }
 }
 

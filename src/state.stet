@@ -200,6 +200,14 @@ pub fn State.has_news(self, link: Link, seen: Delivery) -> Bool {
 }
 
 pub fn State.assign(edit self, link: Link, wanted: Size, now: Moment) -> Range? {
+  // A range that's returned is in the row, and so is its charge.
+  claim if succeeds and result is some(range) {
+    (old @deliveries).row(link.key) is some(was)
+      and @deliveries.row(link.key) is some(next)
+      and next.ledger.unconfirmed(link.kind) == range
+      and next.ledger.paid - was.ledger.paid == if link.kind is :paid { range.size } else { 0 }
+  }
+
   var delivery = @delivery_for(link)
   range = try delivery.assign(link.kind, wanted, now)
   @deliveries.put(link.key, delivery)
@@ -208,6 +216,12 @@ pub fn State.assign(edit self, link: Link, wanted: Size, now: Moment) -> Range? 
 
 // Records what became of the range that this connection was last assigned.
 pub fn State.settle(edit self, link: Link, is_intact: Bool, now: Moment) {
+  // Nothing is delivered by a damaged range, or by a connection that has been replaced.
+  claim if (old @deliveries).row(link.key) is some(was)
+      and (not is_intact or was.connection(link.kind) != link.id) {
+    @deliveries.row(link.key) is some(next) and next.carries_on_from(was)
+  }
+
   var delivery = @delivery_for(link)
   if is_intact { delivery.confirm(link.kind, now) } else { delivery.abandon(link.kind, now) }
   @deliveries.put(link.key, delivery)

@@ -3,6 +3,7 @@ import crc
 import io
 import server/listener
 import server/rules
+import server/saved_state
 import ./delivery { Delivery, range_timeout }
 import ./ledger { Range }
 import ./maps
@@ -38,14 +39,39 @@ pub fn run(edit connection: listener.Connection, link: Link, folder: Path) {
 // A range that was on its way when its connection ended is lost, which may call for a warning on
 // the other connection.
 fn write_off_range(link: Link) {
+  claim before settle(_, is_intact) { not is_intact }
+
   if database.state().delivery_for(link).ledger.unconfirmed(link.kind) is not none {
     settle(link, false)
   }
 }
 
 fn carry_ranges(edit connection: listener.Connection, link: Link, folder: Path) {
+  // **Checked ranges.** A range only counts as intact if the receipt matches the one last sent.
+  claim before settle(_, is_intact) {
+    last offer_range returned some(offered)
+      and last protocol.parse_receipt returned some(receipt)
+      and receipt.offset == offered.range.offset
+      and is_intact == (receipt.checksum == offered.checksum)
+  }
+
+  // The final account is that of a delivery that has ended, and a notice is the one that's due.
+  claim before protocol.final_account(ending, ledger) {
+    any State.delivery_for(_, _) returned saved {
+      saved.ending == ending and saved.ledger == ledger
+    }
+  }
+
+  claim before protocol.notice_line(notice, _) {
+    last Briefing.next_notice returned some(due) and notice == due
+  }
+
   var sent: Sent? = none, range_size: Size = min_range_size, briefing = Briefing(link.kind)
   loop {
+    invariant if sent is some(waiting) {
+      last offer_range returned some(offered) and offered == waiting
+    }
+
     delivery = database.state().delivery_for(link)
     if delivery.ending is some(ending) {
       return connection.send(protocol.final_account(ending, delivery.ledger))
@@ -104,6 +130,33 @@ fn offer_range(
   delivery: Delivery,
   wanted: Size,
 ) -> Sent? {
+  // **Charged first.** It sends once at most, and only the range whose assignment has been saved,
+  // with that range's bytes from the map and their checksum.
+  claim listener.Connection.send.calls.size <= 1
+  claim before listener.Connection.send(_, message) {
+    any saved_state.Database<State>.change<Range?>(_, _, _) returned some(range) {
+      any maps.OpenMap.read(_, asked) returned bytes {
+        asked == range
+          and message == protocol.range_header(range, crc.crc32(0, bytes)).bytes + bytes
+      }
+    }
+  }
+
+  claim before maps.open(_, name, version) {
+    name == delivery.terms.map and version == delivery.version
+  }
+
+  // What it returns is what a receipt has to match.
+  claim if succeeds and result is some(sent) {
+    any State.assign(_, _, _, _) returned assigned { assigned == sent.range }
+  }
+
+  claim if succeeds and result is some(sent) {
+    any maps.OpenMap.read(_, asked) returned bytes {
+      sent.range == asked and sent.checksum == crc.crc32(0, bytes)
+    }
+  }
+
   // This comes first so that a connection that's only waiting notices a new version too.
   map = maps.open(folder, delivery.terms.map, delivery.version)
   if not delivery.has_work_for(link.kind, Clock.now()) { return none }
@@ -119,6 +172,8 @@ fn offer_range(
 }
 
 fn settle(link: Link, is_intact: Bool) {
+  claim before State.settle(_, used, recorded, _) { used == link and recorded == is_intact }
+
   database.change(rules.no_caller(), (state, tx) => state.settle(link, is_intact, tx.now))
 }
 
