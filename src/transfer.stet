@@ -1,6 +1,7 @@
 // Sends a delivery's ranges over one connection, one at a time, until the delivery ends.
 import crc
 import io
+import tasks
 import server/listener
 import server/rules
 import server/saved_state
@@ -166,8 +167,13 @@ fn offer_range(
   bytes = map.read(range)
 
   sent = Sent { range, checksum: crc.crc32(0, bytes), at: Clock.monotonic() }
-  connection.send(concat([protocol.range_header(range, sent.checksum), bytes]))
-  connection.flush()
+
+  // A write only times out on silence, so a phone that reads slowly could otherwise outlast this.
+  tasks.limit_waits(range_timeout, () => {
+    connection.send(concat([protocol.range_header(range, sent.checksum), bytes]))
+    connection.flush()
+  })
+
   sent
 }
 
