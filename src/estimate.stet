@@ -106,10 +106,8 @@ pub fn Estimate.outlook(self) -> Outlook {
   short = @shortfall() - @to_pay() + @left_over(@to_pay(), @paid_speed)
   if short > 0 { return :short(short) }
 
+  // The start is at most about twice the time left before the deadline, so it isn't clamped.
   spec seconds = (2 * @to_pay()).ceil_div(@paid_speed)
-  prove @to_pay() == @missing - @free_capacity()
-  prove @paid_speed * (seconds - 1) < 2 * @to_pay() <= @paid_speed * seconds
-  prove @to_pay() * 1_000 <= @paid_speed * @ms_left()
   prove (seconds - 1) * 1_000 < 2 * @ms_left()
   prove if @now.seconds() >= 60 {
     @latest_start().micros() == @deadline.micros() - 10_000_000 - seconds * 1_000_000

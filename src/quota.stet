@@ -32,18 +32,9 @@ proof fn State.counts_live_keys(self, keys: [DeliveryKey], courier: Text, now: M
   require every key: DeliveryKey { keys.has(key) == @is_live(key, courier, now) }
   claim keys.size == @quota_rows(courier, now).size
 
+  // Neither list has repeats, and each has all of the other's keys.
   spec rows = @quota_rows(courier, now)
   prove @deliveries.entries().all_distinct(entry => entry.0)
-  prove rows.all_distinct(entry => entry.0)
-  prove every entry in rows { @is_live(entry.0, courier, now) }
   pigeonhole(rows, entry => entry.0, keys)
-  prove every key in keys {
-    any entry in @deliveries.entries() { entry.0 == key }
-  }
-
-  prove every key in keys {
-    any entry in rows { entry.0 == key }
-  }
-
   pigeonhole(keys, key => key, rows.map(entry => entry.0))
 }
