@@ -16,6 +16,8 @@ pub type OpenMap { file: io.File, version: Version }
 
 // Fails with the reason `:changed` unless the map is still at this version.
 pub fn open(folder: Path, map: Name, version: Version) -> OpenMap {
+  claim if succeeds { result.version == version }
+
   opened = OpenMap { file: io.open("{folder}/{map}"), version }
   opened.check_version()
   opened
@@ -24,6 +26,11 @@ pub fn open(folder: Path, map: Name, version: Version) -> OpenMap {
 // Fails with the reason `:changed` if the map has been written to since it was opened.
 pub fn OpenMap.read(self, range: Range) -> List<u8> {
   claim if succeeds { result.size == range.size }
+  claim if succeeds {
+    any io.File.read_exact(_, offset, _) returned some(bytes) {
+      offset == range.offset and bytes == result
+    }
+  }
 
   // **One version.** The version is checked after the bytes are read.
   claim if succeeds {

@@ -216,6 +216,17 @@ pub fn State.assign(edit self, link: Link, wanted: Size, now: Moment) -> Range? 
 
 // Records what became of the range that this connection was last assigned.
 pub fn State.settle(edit self, link: Link, is_intact: Bool, now: Moment) {
+  // An intact range is delivered.
+  claim if is_intact
+      and (old @deliveries).row(link.key) is some(was)
+      and was.connection(link.kind) == link.id
+      and was.ending is none
+      and was.ledger.unconfirmed(link.kind) is some(range) {
+    succeeds and @deliveries.row(link.key) is some(next) and every offset: Int {
+      next.ledger.lacks(offset) == (was.ledger.lacks(offset) and not range.has(offset))
+    }
+  }
+
   // Nothing is delivered by a damaged range, or by a connection that has been replaced.
   claim if (old @deliveries).row(link.key) is some(was)
       and (not is_intact or was.connection(link.kind) != link.id) {

@@ -31,6 +31,11 @@ pub fn run(edit connection: listener.Connection, link: Link, folder: Path) {
   claim before State.end_as_changed(_, used) { used == link }
   claim State.open never called
 
+  // There's no way around the functions below that have claims on ranges and receipts.
+  claim never uses maps.OpenMap.read except [offer_range]
+  claim never uses State.settle except [settle]
+  claim never uses settle except [carry_ranges, write_off_range]
+
   carry_ranges(edit connection, link, folder) catch e {
     write_off_range(link)
     fail e
@@ -54,6 +59,15 @@ fn carry_ranges(edit connection: listener.Connection, link: Link, folder: Path) 
       and last protocol.parse_receipt returned some(receipt)
       and receipt.offset == offered.range.offset
       and is_intact == (receipt.checksum == offered.checksum)
+  }
+
+  // Ranges and notices are worked out from the saved delivery.
+  claim before offer_range(_, _, _, delivery, _) {
+    any State.delivery_for(_, _) returned saved { saved == delivery }
+  }
+
+  claim before Briefing.next_notice(_, delivery, _) {
+    any State.delivery_for(_, _) returned saved { saved == delivery }
   }
 
   // The final account is that of a delivery that has ended, and a notice is the one that's due.
