@@ -45,23 +45,48 @@ A phone that loses its free signal can't hear a new plan, so it should open a pa
 - **Ranges** go from the front of the map on the free connection, and from the back on the paid one. Either takes over a range that's stuck on the other when it gets there.
 - **A paid range is charged,** on disk, before it's sent.
 
-In src/, ledger.stet counts bytes, gauges.stet measures speeds and estimate.stet plans. delivery.stet joins those, notices.stet decides what to tell the phone, and state.stet saves deliveries. talk.stet and transfer.stet run a connection.
+In src/, ledger.stet counts bytes, gauges.stet measures speeds and estimate.stet plans. delivery.stet joins those, notices.stet decides what to tell the phone, and state.stet saves deliveries. talk.stet and transfer.stet run a connection. privacy.stet and quota.stet are only for proofs.
 
 ## What's proved
-- A delivery's paid bytes never exceed the courier's cap. Every paid range that's assigned is charged in full, retries included, and a free one costs nothing.
-- No paid range is assigned while the estimate says that free delivery will finish in time, or after the deadline, and none is larger than the shortfall.
-- Going by the estimate, paying begins within a second of the latest moment: a paid connection that asks earlier gets no range, and from then on it gets one if the cap allows.
-- Whenever a connection looks at an estimate that shows both together missing the deadline, it has a warning to send or has one standing. No WARN is raised otherwise.
-- The estimate counts on no free capacity after 10 seconds with nothing confirmed. Once a delivery is a minute old, it counts on at most half of the recorded free speed.
-- Only a confirmed range makes bytes count as delivered, and a delivery is done only when none is missing.
+The proofs take the store, the token check and the other libraries at their word. They say nothing of a call that panics, and some leave out a clock that's set to 1970 or before.
 
-## What's checked on every saved change
-A delivery's terms never change, a charge is never undone, nothing is charged unless free delivery is falling short, and no delivery is forgotten before its deadline. Nothing is saved if one of these is broken.
+**The cap and the account**
+- A delivery's paid bytes never exceed the courier's cap. Every paid range that's assigned is charged in full, retries included, and a free one costs nothing.
+- Reopening a delivery keeps its charges and what it has delivered. It succeeds on the same terms, and on no others. A new delivery that's in time, for a map that exists, is accepted if the courier has room.
+- The function that sends ranges sends one only after its assignment has been saved, with the bytes that were read for it.
+- `kept` is the bytes that paid ranges were the first to deliver. `on_time` means that the last missing byte was confirmed by the deadline, and `late` that it was after. An empty map is on time at once.
+- The END line gives the ending, `paid`, `kept` and cap of a delivery that has ended, and those never change afterward.
+
+**Paying**
+- No paid range is assigned while the estimate says that free delivery will finish in time, or after the deadline, and none is larger than the shortfall. So a courier never pays while free wireless has kept up twice the speed that's needed.
+- Going by the estimate, paying begins within a second of the latest moment: a paid connection that asks earlier gets no range, and from then on it gets one if the cap allows.
+
+**The estimate**
+- The free speed is exactly half of the lower of the two averages, rounded down, at any age of the delivery. Each confirmed free range counts in them once. There's always an estimate once the first 3 seconds are over.
+- The paid speed starts at the guess, and is then the bytes over the time of the paid ranges, each of which halves the weight of those before it. A lost range counts as no bytes, and an overdue one lowers the speed while it's still on its way.
+
+**Plans and warnings**
+- Whenever a connection looks at an estimate that shows both together missing the deadline, it has a warning to send or has one standing. No WARN is raised otherwise, and `PLAN free` never stands once it has seen free delivery falling short.
+- When it's raised, a WARN has the bytes that the estimate leaves uncarried, and a `PLAN paid` has the last second that's safe.
+- Whenever a connection looks after the deadline, the latest MISSED that it has raised has every charge that it can see.
+
+**A whole map**
+- A range counts as delivered only if a receipt on its own connection matches its offset and checksum, and a delivery is done only when no byte is missing.
+- A range is sent only if the map's size and modification time, checked after the range is read, are still those of the delivery's version.
+
+**Privacy**
+- A connection opens and works on just the delivery that its OPEN line names, under the courier whose token that line has.
+- Nothing that it does there changes another courier's delivery, and nothing that it gets back from the saved state, refusals included, depends on one. That covers the actions that src/privacy.stet lists, which today are all of them. It doesn't cover timing, or an `ERR down` from a server that others have filled.
+
+**Every saved change** is proved to keep these, which are also checked as it's saved. A delivery starts before its deadline, with nothing paid. Its terms and its map's version never change, a charge is never undone, and a final account never changes. Nothing is charged unless free delivery is falling short, and no delivery is forgotten until a week after its deadline.
 
 ## What's only tested
-- That a connection sends just the range that was assigned, after its charge is saved, so that the cap and the account hold through crashes, power failures and a full disk.
-- That connections look at the estimate every second and at every change, and write out the notices and the account.
-- Recording the speeds, and so whether the estimate is any good. A signal that's lost near the deadline can still make a map late.
-- Checksums, noticing a replaced map, tokens, quotas and shutting down.
+- That the cap and the account hold through crashes, power failures and a full disk.
+- That connections look at the estimate every second and at every change, give it the right time, and write out the notices and the account. That includes a phone that stops reading a large range on its other connection.
+- That connections go on asking for ranges and recording receipts until the map is done, and when better news is sent.
+- Whether the estimate is any good. A signal that's lost near the deadline can still make a map late.
+- Reading the phone's lines, and the format of OK, RANGE and ERR.
+- That the lines a courier hears are the same whatever another has done, and that tokens aren't logged or saved.
+- Ending a delivery whose map was replaced, closing a connection that doesn't confirm its range, and shutting down.
 
-test/run.stet runs the built server with a 256 MB map and 300 phones at once.
+test/run.stet runs the built server with a 256 MB map and 300 phones at once. That a range's minute also ends a write to a phone that's still reading slowly was only tried by hand.
