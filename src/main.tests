@@ -215,6 +215,19 @@ test "retries count against the cap, whether a range was damaged or its connecti
   })
 }
 
+test "a courier who closes the paid connection right after a receipt isn't charged for more" {
+  with_server(100_000, () => {
+    var phone = Phone(ann, 10s, 100_000), paid = phone.open("paid", "paid")
+    phone.confirm(edit paid, paid.next_range(5s) else panic("no range"))
+    paid.hang_up()
+    wait(1s)
+
+    var free = phone.open("free", "free")
+    phone.download(edit free, 1_000_000, 1m)
+    expect free.heard.last() == "END on_time paid=8192 kept=8192 cap=100000"
+  })
+}
+
 test "paid connections that open at once share one cap" {
   with_server(100_000, () => {
     phone = Phone(ann, 10s, 10_000)
