@@ -228,6 +228,40 @@ test "a courier who closes the paid connection right after a receipt isn't charg
   })
 }
 
+// What a phone does with a paid range. It may hang up straight after any of them.
+type Answer = confirm | report_damage | ignore
+type Few = Int where 0 <= it <= 3
+
+test "wherever a phone hangs up, it's charged for just the ranges that were sent to it" (
+  visits: [(Few, Answer); 3],
+) {
+  with_server(600_000, () => {
+    // It's time to pay throughout, so each connection is due a range as soon as it's ready for one.
+    var phone = Phone(ann, 10s, 600_000), sent = 0
+    _ = phone.open("free", "first")
+    wait(1500ms)
+    for i, (ranges, answer) in visits {
+      var paid = phone.open("paid", "paid-{i}")
+      for number in 1..=ranges {
+        piece = paid.next_range(1s) else panic("no range")
+        match if number < ranges { Answer.confirm } else { answer } {
+          :confirm => phone.confirm(edit paid, piece)
+          :report_damage => paid.say("GOT {piece.offset} 0badc0de\n")
+          :ignore => {}
+        }
+      }
+
+      paid.hang_up()
+      sent += paid.range_bytes
+      wait(100ms)
+    }
+
+    var free = phone.open("free", "free")
+    phone.download(edit free, 1_000_000, 1m)
+    expect free.heard.last() is some(account) and account.contains(" paid={sent} ")
+  })
+}
+
 test "paid connections that open at once share one cap" {
   with_server(100_000, () => {
     phone = Phone(ann, 10s, 10_000)
