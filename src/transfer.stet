@@ -176,6 +176,9 @@ fn offer_range(
   map = maps.open(folder, delivery.terms.map, delivery.version)
   if not delivery.has_work_for(link.kind, Clock.now()) { return none }
 
+  // A charge is never refunded, so none is made for a phone that's known to have gone.
+  if link.kind is :paid and has_hung_up(edit connection) { fail listener.EndReason.closed }
+
   // The charge is on disk before a byte is sent, so no crash can make the server forget it.
   range = try database.change(rules.no_caller(), (state, tx) => state.assign(link, wanted, tx.now))
   bytes = map.read(range)
@@ -189,6 +192,10 @@ fn offer_range(
   })
 
   sent
+}
+
+fn has_hung_up(edit connection: listener.Connection) -> Bool {
+  connection.wait_for(tasks.Notify.new(), 0s, () => false) is :peer_closed
 }
 
 fn settle(link: Link, is_intact: Bool) {
