@@ -310,6 +310,27 @@ test "when the free signal is lost and the cap won't cover the rest, both connec
   })
 }
 
+test "a warning that was withdrawn on a connection that has closed is given again on the other" {
+  with_server(900_000, () => {
+    var phone = Phone(ann, 2m, 1_000), free = phone.open("free", "free")
+    first = free.next_range(1s) else panic("no range")
+    expect free.listen(5s) == ["OK 900000", "WARN 899000"]
+
+    // The signal comes back for a moment, just as the phone does what the warning asks.
+    phone.confirm(edit free, first)
+    for _ in 0..4 {
+      phone.confirm(edit free, free.next_range(1s) else panic("no range"))
+    }
+
+    expect free.next_range(1s) is not none
+    var paid = phone.open("paid", "paid")
+    expect paid.listen(200ms) == ["OK 900000", "PLAN free"]
+    paid.hang_up()
+
+    expect free.listen(15s).last() is some(warning) and warning.starts_with("WARN ")
+  })
+}
+
 test "the warning comes within a second of when mobile data becomes too slow to catch up" {
   with_server(640_000, () => {
     // The phone never opens the paid connection, which would need 10 seconds.
