@@ -1,4 +1,5 @@
 import system
+import ./delivery { ConnectionId }
 import ./maps { Version }
 import ./terms { Terms }
 
@@ -42,4 +43,43 @@ test "the account at the deadline is given again if a last charge turns up after
   expect briefing.next_notice(delivery, at(1_000) + 1ms) == :missed(0)
   expect delivery.assign(:paid, 100, at(1_000) - 1ms) is not none
   expect briefing.next_notice(delivery, at(1_000) + 5ms) == :missed(100)
+}
+
+// With no free speed, these give each of the three outlooks.
+table Prospect | size: Size {
+  arrived      | 0
+  affordable   | 5_000
+  hopeless     | 5_001
+}
+
+type Seconds = Int where 1 <= it <= 12
+type Event = open(Kind) | close(Kind) | change(Prospect) | wait(Seconds)
+
+test "the last that a phone heard, on any connection, is never better than the estimate" (
+  first: Prospect,
+  events: [Event],
+) {
+  var now = at(3), prospect = first, last_heard: Notice? = none
+  var ids = Map<Kind, ConnectionId>(), briefings = Map<Kind, Briefing>()
+  for number, event in [Event.open(:free)] + events {
+    match event {
+      :open(kind) => {
+        ids[kind] = ConnectionId("{number}")
+        briefings[kind] = Briefing(kind)
+      }
+      :close(kind) => _ = briefings.swap_remove(kind)
+      :change(next) => prospect = next
+      :wait(seconds) => now += 1s * seconds
+    }
+
+    var delivery = stalled(prospect.size, 5_000)
+    for kind, id in ids { delivery.attach(kind, id, now) }
+    for _, edit briefing in briefings {
+      last_heard = briefing.next_notice(delivery, now) else last_heard
+    }
+
+    if briefings.is_empty() { continue }
+    estimate = delivery.estimate(now) else panic("no estimate")
+    expect last_heard is some(notice) and severity(notice) >= severity(:outlook(estimate.outlook()))
+  }
 }
