@@ -21,7 +21,7 @@ SPEC.md leaves these open. Each says what the server does for now.
 ## Other rules
 - A new delivery has no estimate for its first 3 seconds, or a tenth of the time to its deadline if that's less, while its free connection shows its speed. Nothing is paid and no plan or warning is sent in that time.
 - The estimate supposes that the phone will open a paid connection when it's told to. If it doesn't, the warning comes when that could no longer save the deadline.
-- Worse news is sent at once, behind any range that's already on its way. Better news is sent once it has lasted 10 seconds. A new connection hears how things stand.
+- Worse news is sent at once, behind any range that's already on its way. Better news is sent once it has lasted 10 seconds. A new connection hears how things stand, and so does the other one again if its last notice was WARN or `PLAN paid`.
 - A changed starting time goes only to the free connection, if it has moved by 10 seconds, and at most every 10 seconds.
 - MISSED is repeated if a charge from just before the deadline was still being saved. The later one is right.
 - A delivery has one connection of each kind, and a newer one replaces the older. The server takes the phone's word for the kind.

@@ -37,7 +37,7 @@ Messages are lines of words with one space between. Times are seconds since 1970
 | `END how paid=… kept=… cap=…` | The final account, after which the connection closes. `how` is `on_time`, `late`, or `changed` if the map was replaced partway and needs a new delivery. `paid` counts every paid range, with retries, and `kept` is how much of the map they delivered. |
 | `ERR word` | The connection closes. src/refusal.stet explains each word. |
 
-A phone that loses its free signal can't hear a new plan, so it should open a paid connection then. An open one is sent no range until it's needed.
+A phone that loses its free signal can't hear a new plan, so it should open a paid connection then. An open one is sent no range until it's needed. A notice can be held up behind a range, so when its two connections disagree, a phone should go by the worse news.
 
 ## How it decides
 - **The cautious estimate** of free capacity is the time left, at half of the free speed over the last 10 seconds or the last minute, whichever is lower. Time without a signal counts.

@@ -1,5 +1,5 @@
 // Decides what to tell a connection about how its delivery is going.
-import ./delivery { Delivery }
+import ./delivery { ConnectionId, Delivery }
 import ./estimate { Outlook }
 import ./terms { Kind }
 
@@ -23,6 +23,7 @@ pub type Briefing {
   told: Notice? = none,
   told_at: Moment = Moment.epoch(),
   as_bad_at: Moment = Moment.epoch(),  // when things last looked at least as bad as `told`
+  other: ConnectionId? = none,         // the other kind of connection, when this one last looked
 }
 
 pub fn Briefing.new(kind: Kind) -> Briefing {
@@ -63,9 +64,14 @@ pub fn Briefing.next_notice(edit self, delivery: Delivery, now: Moment) -> Notic
     :outlook((try delivery.estimate(now)).outlook())
   }
 
+  // The phone hears both connections, and a new one may have withdrawn this one's bad news.
+  other = delivery.connection(if @kind is :free { :paid } else { :free })
+  is_in_doubt = other != @other and @told is some(:outlook(:paid(_) | :short(_)))
+  @other = other
+
   if @told is some(told) {
     if severity(notice) >= severity(told) { @as_bad_at = now }
-    if not @is_news(told, notice, now) { return none }
+    if not is_in_doubt and not @is_news(told, notice, now) { return none }
   }
 
   @told = notice

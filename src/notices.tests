@@ -38,6 +38,20 @@ test "a new starting time goes only to a free connection, and at most every ten 
   expect if kind is :free { moved == :outlook(:paid(at(890))) } else { moved is none }
 }
 
+test "a new connection of the other kind has bad news told again, once, and nothing else" {
+  (size, now, again) = each<(Size, Moment, Notice?)>(
+    (0, at(3), none),
+    (5_000, at(3), :outlook(:paid(at(980)))),
+    (5_001, at(3), :outlook(:short(1))),
+    (5_001, at(1_001), none),
+  )
+  var delivery = stalled(size, 5_000), briefing = Briefing(:paid)
+  expect briefing.next_notice(delivery, now) is not none
+  delivery.attach(:free, ConnectionId("new"), now)
+  expect briefing.next_notice(delivery, now) == again
+  expect briefing.next_notice(delivery, now + 1s) is none
+}
+
 test "the account at the deadline is given again if a last charge turns up after it" {
   var delivery = stalled(5_000, 5_000), briefing = Briefing(:free)
   expect briefing.next_notice(delivery, at(1_000) + 1ms) == :missed(0)
