@@ -1,8 +1,8 @@
 // These tests run the real main on a simulated network, disk and clock.
 import tasks
 import server/scenarios {
-  checkpoint, count_writes_containing, power_loss, remove_file, run_command, send_sigterm,
-  set_disk_fault, start, wait, write_bytes, write_file,
+  checkpoint, count_writes_containing, move_clock, power_loss, remove_file, run_command,
+  send_sigterm, set_disk_fault, start, wait, write_bytes, write_file,
 }
 import ./phone { Line, Phone }
 
@@ -589,6 +589,22 @@ test "a shutdown waits for the receipt of a paid range, so it isn't paid for twi
     var second = phone.open("paid", "second")
     phone.download(edit second, 64_000, 1m)
     expect second.heard.last() == "END on_time paid=20000 kept=20000 cap=20000"
+  })
+}
+
+test "a clock that's set back while a paid range is on its way doesn't make the map late" {
+  with_server(6_400_000, () => {
+    // Mobile data is as fast as assumed throughout, and needs 100 seconds.
+    var phone = Phone(ann, 215s, 6_400_000), paid = phone.open("paid", "paid")
+    for number in 0..3 {
+      piece = paid.next_range(1m) else panic("no range")
+      if number == 2 { move_clock(-2s) }
+      wait(1s * piece.bytes.size / 64_000)
+      phone.confirm(edit paid, piece)
+    }
+
+    phone.download(edit paid, 64_000, 4m)
+    expect paid.heard.last() == "END on_time paid=6400000 kept=6400000 cap=6400000"
   })
 }
 
