@@ -608,6 +608,26 @@ test "a clock that's set back while a paid range is on its way doesn't make the 
   })
 }
 
+type Seconds = Int where 0 <= it <= 90
+
+test "steady mobile data ends ten seconds early, whenever and however far the clock is set back" (
+  steps_back: [Seconds; 6],
+) {
+  with_server(1_000_000, () => {
+    var phone = Phone(ann, 45s, 1_000_000), paid = phone.open("paid", "paid")
+    for seconds in steps_back {
+      piece = paid.next_range(3m) else panic("no range")
+      move_clock(-1s * seconds)
+      wait(1s * piece.bytes.size / 64_000)
+      phone.confirm(edit paid, piece)
+    }
+
+    phone.download(edit paid, 64_000, 3m)
+    expect paid.heard.last() == "END on_time paid=1000000 kept=1000000 cap=1000000"
+    expect Clock.now().seconds() <= phone.deadline - 10
+  })
+}
+
 // This runs many times, each with a different fault inside `simulate`: a crash, a power loss, a
 // full disk or a failed sync, at each write and sync in turn.
 test "whatever fails, the cap holds, the account covers every paid byte, and the map is whole" {
