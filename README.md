@@ -63,7 +63,7 @@ The proofs take the store, the token check and the other libraries at their word
 
 **The estimate**
 - The free speed is exactly half of the lower of the two averages, rounded down, at any age of the delivery. Each confirmed free range counts in them once. There's always an estimate once the first 3 seconds are over.
-- The paid speed starts at the guess, and is then the bytes over the time of the paid ranges, each of which halves the weight of those before it. A lost range counts as no bytes, and an overdue one lowers the speed while it's still on its way.
+- The paid speed starts at the guess, and is then the bytes over the time of the paid ranges, each of which halves the weight of those before it. A range never counts as quicker than the time that its connection reports for it. A lost range counts as no bytes, and an overdue one lowers the speed while it's still on its way.
 
 **Plans and warnings**
 - Whenever a connection looks at an estimate that shows both together missing the deadline, it has a warning to send or has one standing. No WARN is raised otherwise, and `PLAN free` never stands once it has seen free delivery falling short.

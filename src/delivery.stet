@@ -162,7 +162,7 @@ pub spec fn Delivery.carries_on_from(self, was: Delivery) -> Bool {
 
 // The newest connection of each kind wins, since one that has lost its signal often looks open.
 pub fn Delivery.attach(edit self, kind: Kind, id: ConnectionId, now: Moment) {
-  claim @carries_on_from(old self) and @has_measured(old self, kind, 0, now)
+  claim @carries_on_from(old self) and @has_measured(old self, kind, 0, 0s, now)
 
   // The new connection can't confirm a range that was sent to the old one.
   claim @connection(kind) == id and @ledger.unconfirmed(kind) is none
@@ -236,9 +236,10 @@ pub fn Delivery.assign(edit self, kind: Kind, wanted: Size, now: Moment) -> Rang
   @ledger.assign(:paid, min(wanted, estimate.shortfall()))
 }
 
-pub fn Delivery.confirm(edit self, kind: Kind, now: Moment) {
+// `took` is the time from the range to its receipt, by a clock that can't be set back.
+pub fn Delivery.confirm(edit self, kind: Kind, took: Duration, now: Moment) {
   claim if old @ending is none and (old self).ledger.unconfirmed(kind) is some(range) {
-    @has_measured(old self, kind, range.size, now)
+    @has_measured(old self, kind, range.size, took, now)
   } else {
     self == old self
   }
@@ -265,7 +266,7 @@ pub fn Delivery.confirm(edit self, kind: Kind, now: Moment) {
 
   if @ending is not none { return }
   range = @ledger.unconfirmed(kind) else return
-  @measure(kind, range.size, now)
+  @measure(kind, range.size, took, now)
   @ledger.confirm(kind)
   if @ledger.missing() == 0 {
     @ending = if now <= @terms.deadline { :on_time } else { :late }
@@ -273,10 +274,10 @@ pub fn Delivery.confirm(edit self, kind: Kind, now: Moment) {
 }
 
 pub fn Delivery.abandon(edit self, kind: Kind, now: Moment) {
-  claim @has_measured(old self, kind, 0, now)
+  claim @has_measured(old self, kind, 0, 0s, now)
 
   if @ledger.unconfirmed(kind) is none { return }
-  @measure(kind, 0, now)
+  @measure(kind, 0, 0s, now)
   @ledger.abandon(kind)
 }
 
@@ -287,22 +288,29 @@ pub fn Delivery.end_as_changed(edit self) {
 // ## Measuring
 
 // Whether the gauges are those of `was`, once `arrived` bytes of its range of this kind are
-// counted.
-spec fn Delivery.has_measured(self, was: Delivery, kind: Kind, arrived: Size, now: Moment) -> Bool {
+// counted. A paid range never counts as faster than `took` says, whatever the date has done.
+spec fn Delivery.has_measured(
+  self,
+  was: Delivery,
+  kind: Kind,
+  arrived: Size,
+  took: Duration,
+  now: Moment,
+) -> Bool {
   if was.ledger.unconfirmed(kind) is none {
     return @free_gauge == was.free_gauge and @paid_gauge == was.paid_gauge
   }
 
   match kind {
     :free => @free_gauge.has_added(was.free_gauge, arrived, now) and @paid_gauge == was.paid_gauge
-    :paid => @paid_gauge.has_added(was.paid_gauge, arrived, was.time_on_way(now))
+    :paid => @paid_gauge.has_added(was.paid_gauge, arrived, max(was.time_on_way(now), took))
       and @free_gauge == was.free_gauge
   }
 }
 
-fn Delivery.measure(edit self, kind: Kind, arrived: Size, now: Moment) {
+fn Delivery.measure(edit self, kind: Kind, arrived: Size, took: Duration, now: Moment) {
   match kind {
     :free => @free_gauge.record(arrived, now)
-    :paid => @paid_gauge = @paid_gauge.with_range(arrived, @paid_range_age(now))
+    :paid => @paid_gauge = @paid_gauge.with_range(arrived, max(@paid_range_age(now), took))
   }
 }

@@ -33,7 +33,7 @@ fn play(ride: Ride) -> Outcome {
     now += step
     for edit crossing in crossings {
       crossing.left -= (if crossing.kind is :free { free_speed } else { ride.paid }) / 10
-      if crossing.left <= 0 { delivery.confirm(crossing.kind, now) }
+      if crossing.left <= 0 { delivery.confirm(crossing.kind, step, now) }
     }
   }
 
@@ -119,7 +119,7 @@ test "a last receipt on the deadline is on time, and a later one isn't, whenever
   expect delivery.assign(kind, 100, shift_starts - 1s) is not none
 
   (delay, ending) = each((0s, Ending.on_time), (1ms, Ending.late))
-  delivery.confirm(kind, shift_starts + delay)
+  delivery.confirm(kind, 1s + delay, shift_starts + delay)
   expect delivery.ending == ending
   expect delivery.assign(each(Kind.all), 100, shift_starts - 1s) is none
 }

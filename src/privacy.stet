@@ -6,7 +6,7 @@ pub type Action =
   | open(terms: Terms, version: Version?, paid_speed: Speed)
   | look
   | assign(wanted: Size)
-  | settle(is_intact: Bool)
+  | settle(is_intact: Bool, took: Duration)
   | end_as_changed
 
 // All that a connection learns from an action. Its lines are made from this, the time and the map.
@@ -38,7 +38,7 @@ fn State.act(edit self, link: Link, action: Action, now: Moment) -> Outcome {
       :open(terms, version, paid_speed) => @open(link, terms, version, paid_speed, now)
       :look => {}
       :assign(wanted) => range = @assign(link, wanted, now)
-      :settle(is_intact) => @settle(link, is_intact, now)
+      :settle(is_intact, took) => @settle(link, is_intact, took, now)
       :end_as_changed => @end_as_changed(link)
     }
 

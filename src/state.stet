@@ -214,8 +214,9 @@ pub fn State.assign(edit self, link: Link, wanted: Size, now: Moment) -> Range? 
   range
 }
 
-// Records what became of the range that this connection was last assigned.
-pub fn State.settle(edit self, link: Link, is_intact: Bool, now: Moment) {
+// Records what became of the range that this connection was last assigned. `took` is how long
+// its receipt took, which only matters if it's intact.
+pub fn State.settle(edit self, link: Link, is_intact: Bool, took: Duration, now: Moment) {
   // An intact range is delivered.
   claim if is_intact
       and (old @deliveries).row(link.key) is some(was)
@@ -234,7 +235,7 @@ pub fn State.settle(edit self, link: Link, is_intact: Bool, now: Moment) {
   }
 
   var delivery = @delivery_for(link)
-  if is_intact { delivery.confirm(link.kind, now) } else { delivery.abandon(link.kind, now) }
+  if is_intact { delivery.confirm(link.kind, took, now) } else { delivery.abandon(link.kind, now) }
   @deliveries.put(link.key, delivery)
 }
 

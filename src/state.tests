@@ -92,7 +92,7 @@ test "a delivery can't start past its deadline, or with something paid or delive
     carrier = Link { ..link, kind }
     state.open_due(carrier, due, day(0))
     expect state.assign(carrier, 100, due - 4s) is not none
-    state.settle(carrier, kind is :free, due - 4s)
+    state.settle(carrier, kind is :free, 0s, due - 4s)
   })
 }
 

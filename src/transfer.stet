@@ -27,7 +27,7 @@ pub fn run(edit connection: listener.Connection, link: Link, folder: Path) {
   // It reads and changes the saved state only for its own link.
   claim before State.delivery_for(_, used) { used == link }
   claim before State.assign(_, used, _, _) { used == link }
-  claim before State.settle(_, used, _, _) { used == link }
+  claim before State.settle(_, used, _, _, _) { used == link }
   claim before State.end_as_changed(_, used) { used == link }
   claim State.open never called
 
@@ -45,16 +45,16 @@ pub fn run(edit connection: listener.Connection, link: Link, folder: Path) {
 // A range that was on its way when its connection ended is lost, which may call for a warning on
 // the other connection.
 fn write_off_range(link: Link) {
-  claim before settle(_, is_intact) { not is_intact }
+  claim before settle(_, is_intact, _) { not is_intact }
 
   if database.state().delivery_for(link).ledger.unconfirmed(link.kind) is not none {
-    settle(link, false)
+    settle(link, false, 0s)
   }
 }
 
 fn carry_ranges(edit connection: listener.Connection, link: Link, folder: Path) {
   // **Checked ranges.** A range only counts as intact if the receipt matches the one last sent.
-  claim before settle(_, is_intact) {
+  claim before settle(_, is_intact, _) {
     last offer_range returned some(offered)
       and last protocol.parse_receipt returned some(receipt)
       and receipt.offset == offered.range.offset
@@ -121,8 +121,9 @@ fn carry_ranges(edit connection: listener.Connection, link: Link, folder: Path) 
     if receipt.offset != answered.range.offset { fail Refusal.order }
 
     is_intact = receipt.checksum == answered.checksum
-    range_size = next_range_size(range_size, is_intact, Clock.monotonic() - answered.at)
-    settle(link, is_intact)
+    took = Clock.monotonic() - answered.at
+    range_size = next_range_size(range_size, is_intact, took)
+    settle(link, is_intact, took)
   }
 }
 
@@ -198,10 +199,12 @@ fn has_hung_up(edit connection: listener.Connection) -> Bool {
   connection.wait_for(tasks.Notify.new(), 0s, () => false) is :peer_closed
 }
 
-fn settle(link: Link, is_intact: Bool) {
-  claim before State.settle(_, used, recorded, _) { used == link and recorded == is_intact }
+fn settle(link: Link, is_intact: Bool, took: Duration) {
+  claim before State.settle(_, used, recorded, time, _) {
+    used == link and recorded == is_intact and time == took
+  }
 
-  database.change(rules.no_caller(), (state, tx) => state.settle(link, is_intact, tx.now))
+  database.change(rules.no_caller(), (state, tx) => state.settle(link, is_intact, took, tx.now))
 }
 
 // Waits for a line from the phone. Returns none after a tick, or as soon as the delivery differs
