@@ -47,8 +47,10 @@ pub State is saved_state.Stored {
       next.ledger.paid <= was.ledger.paid or may_charge(was, now)
     })
 
-    last_resort_kept =
-      tx.keeps_rule("nothing is charged unless free delivery is falling short", pays_as_last_resort)
+    last_resort_kept = tx.keeps_rule(
+      "nothing is charged until free delivery is falling short and it's time to pay",
+      pays_as_last_resort,
+    )
     proved require last_resort_kept
 
     stays_ended = every_edit(before, after, (was, next) => {
@@ -93,7 +95,10 @@ inline fn every_edit(before: State, after: State, rule: fn(Delivery, Delivery) -
 
 fn may_charge(delivery: Delivery, now: Moment) -> Bool {
   estimate = delivery.estimate(now) else return false
-  delivery.ending is none and now < delivery.terms.deadline and estimate.shortfall() > 0
+  delivery.ending is none
+    and now < delivery.terms.deadline
+    and estimate.shortfall() > 0
+    and estimate.is_time_to_pay()
 }
 
 // ## Opening
@@ -206,6 +211,16 @@ pub fn State.assign(edit self, link: Link, wanted: Size, now: Moment) -> Range? 
       and @deliveries.row(link.key) is some(next)
       and next.ledger.unconfirmed(link.kind) == range
       and next.ledger.paid - was.ledger.paid == if link.kind is :paid { range.size } else { 0 }
+  }
+
+  // A connection that asks gets a range, if it's free or if it's time to pay and the cap allows.
+  claim if wanted > 0
+      and (old @deliveries).row(link.key) is some(was)
+      and was.connection(link.kind) == link.id
+      and was.ending is none
+      and was.ledger.missing() > 0
+      and (link.kind is :free or (was.ledger.paid < was.terms.cap and may_charge(was, now))) {
+    succeeds and result is not none
   }
 
   var delivery = @delivery_for(link)

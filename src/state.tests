@@ -62,7 +62,7 @@ fn State.charge_again(edit self) {
 
 test "a charge can't be made out of time or undone, and the terms can't change" {
   expect is_allowed(due - 4s, state => state.charge_again())
-  expect not is_allowed(each(day(0), due), state => state.charge_again())
+  expect not is_allowed(each(day(0), due - 12s, due), state => state.charge_again())
 
   expect not is_allowed(due, state => {
     state.deliveries.remove(monday_key)
