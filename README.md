@@ -78,7 +78,7 @@ The proofs take the store, the token check and the other libraries at their word
 - A connection opens and works on just the delivery that its OPEN line names, under the courier whose token that line has.
 - Nothing that it does there changes another courier's delivery, and nothing that it gets back from the saved state, refusals included, depends on one. That covers the actions that src/privacy.stet lists, which today are all of them. It doesn't cover timing, or an `ERR down` from a server that others have filled.
 
-**Every saved change** is proved to keep these, which are also checked as it's saved. A delivery starts before its deadline, with nothing paid. Its terms and its map's version never change, a charge is never undone, and a final account never changes. Nothing is charged unless free delivery is falling short and the latest moment has come, and no delivery is forgotten until a week after its deadline.
+**Every saved change** is proved to keep these, which are also checked as it's saved. A delivery starts before its deadline, with nothing paid. Its terms and its map's version never change, a charge is never undone, and a final account never changes. `on_time` and `late` agree with the time of the change that ends it. Nothing is charged unless free delivery is falling short and the latest moment has come, and no delivery is forgotten until a week after its deadline.
 
 ## What's only tested
 - That the cap and the account hold through crashes, power failures and a full disk.

@@ -60,6 +60,18 @@ pub State is saved_state.Stored {
     ending_kept = tx.keeps_rule("a final account never changes", stays_ended)
     proved require ending_kept
 
+    ends_truthfully = every_edit(before, after, (was, next) => {
+      was.ending is not none or match next.ending {
+        some(:on_time) => now <= next.terms.deadline
+        some(:late) => now > next.terms.deadline
+        some(:changed) | none => true
+      }
+    })
+
+    timing_kept =
+      tx.keeps_rule("a map is on time just if it's done by the deadline", ends_truthfully)
+    proved require timing_kept
+
     // With the next rule, this keeps a phone from getting its cap afresh for the same terms.
     starts_afresh = after.deliveries.all_changes(before.deliveries, (_, was, next) => {
       if was is none and next is some(added) {

@@ -77,6 +77,18 @@ test "a charge can't be made out of time or undone, and the terms can't change" 
   })
 }
 
+test "a map can't be saved as on time after its deadline, or as late before it" {
+  (saved, confirmed) = (each(due, due + 1ms), each(due, due + 1ms))
+  link = link_to("ann", "monday", :free)
+  is_saved = is_allowed(saved, state => {
+    state.open_due(link, due, day(0))
+    expect state.assign(link, 1_000, due - 4s) is not none
+    state.settle(link, true, 4s, confirmed)
+  })
+
+  expect is_saved == (saved == confirmed)
+}
+
 test "a delivery can't be forgotten until a week after its deadline" {
   expect not is_allowed(each(due, due + 1s, day(8)), state => state.deliveries.remove(monday_key))
   expect is_allowed(day(8) + 1s, state => state.deliveries.remove(monday_key))

@@ -77,8 +77,14 @@ fn carry_ranges(edit connection: listener.Connection, link: Link, folder: Path) 
     }
   }
 
-  claim before protocol.notice_line(notice, _) {
-    last Briefing.next_notice returned some(due) and notice == due
+  claim before protocol.notice_line(notice, ledger) {
+    last Briefing.next_notice returned some(due)
+      and notice == due
+      and (if notice is :missed(paid) { ledger.paid == paid })
+  }
+
+  claim before protocol.notice_line(_, ledger) {
+    any State.delivery_for(_, _) returned saved { saved.ledger == ledger }
   }
 
   var sent: Sent? = none, range_size: Size = min_range_size, briefing = Briefing(link.kind)
