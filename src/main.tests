@@ -663,3 +663,24 @@ test "the server doesn't start with a wrong folder of maps or an absurd speed" {
     expect outcome.exit_code == 2 and outcome.stderr.contains(complaint)
   })
 }
+
+test "the plan goes by --paid-speed until mobile data has been measured" {
+  settings: [Text] = [
+    "COURIERS=ann:{ann}",
+    "--listen",
+    "127.0.0.1:8090",
+    "--maps",
+    "maps",
+    "--data",
+    "data",
+    "--paid-speed",
+    "16000",
+  ]
+  files: [(Str, [u8])] = [("maps/city.map", map_of(320_000))]
+  scenarios.run(main, settings: settings, files: files, () => {
+    // The map takes 40 seconds at half that speed, and the margin is 10 more.
+    phone = Phone(ann, 2m, 320_000)
+    var paid = phone.open("paid", "paid")
+    expect paid.listen(5s) == ["OK 320000", "PLAN paid {phone.deadline - 50}"]
+  })
+}
