@@ -8,6 +8,12 @@ SPEC.md leaves these open. Each says what the server does for now.
 - **Should it still pay once it has warned?** It does, within the cap, since the estimate is cautious and the map may yet arrive. A courier who'd rather not pay closes the paid connection.
 - **What happens after the deadline?** Paying stops, and free delivery goes on.
 - **May a courier change the deadline or the cap?** No. Other terms need a new delivery, which starts from nothing.
+- **Can a map be replaced by one with the same size and modification time?** The server takes it that it can't. If one is, as by a build that fixes its files' times, a phone gets parts of both and is told that its map is done, which breaks rule 5. Hashing each map would catch that, at the cost of reading it whole. Comparing inodes would catch most cases, but would end deliveries whenever maps are restored or moved.
+- **How many connections may one courier hold?** Two for each of 1,000 deliveries, and a paid one may wait for as long as it likes. With a limit of 1,024 open files the server has room for 448, so one courier can leave the others with `ERR down`. A limit for each courier would stop that, but also a fleet that shares one token.
+- **How soon is "as soon as", for a phone with one connection?** A warning waits behind the range that's on its way, which is up to 256 KB, or about 50 seconds on a signal that has just fallen to 5 KB a second. An open paid connection that isn't carrying a range hears it at once. Smaller ranges would shorten the wait, and slow down good wireless.
+- **Should a warning be repeated when the shortfall grows?** It isn't, so the bytes in a WARN are those of the moment when it was raised, and may become far too low.
+- **Should a restart write off the paid range that was on its way?** For now the estimate counts on it for the rest of its minute, and takes the wait for slow mobile data, until the phone opens a paid connection. So a warning that its loss calls for can come up to a minute late.
+- **May a delivery's name be used again?** Not until it's forgotten, and that takes starting one under another name. A phone that always uses one name gets `ERR terms` for good.
 
 ## Rules that must always hold
 1. I never pay for more bytes than my cap, counting retries, whatever drops or crashes.
@@ -21,9 +27,10 @@ SPEC.md leaves these open. Each says what the server does for now.
 ## Other rules
 - A new delivery has no estimate for its first 3 seconds, or a tenth of the time to its deadline if that's less, while its free connection shows its speed. Nothing is paid and no plan or warning is sent in that time.
 - The estimate supposes that the phone will open a paid connection when it's told to. If it doesn't, the warning comes when that could no longer save the deadline.
-- Worse news is sent at once, behind any range that's already on its way. Better news is sent once it has lasted 10 seconds. A new connection hears how things stand, and so does the other one again if its last notice was WARN or `PLAN paid`.
+- A worse kind of news (`PLAN free`, `PLAN paid`, WARN and MISSED, in that order) is sent at once, behind any range that's already on its way. Better news is sent once it has lasted 10 seconds. A new connection hears how things stand, and so does the other one again if its last notice was WARN or `PLAN paid`.
 - A changed starting time goes only to the free connection, if it has moved by 10 seconds, and at most every 10 seconds.
 - MISSED is repeated if a charge from just before the deadline was still being saved. The later one is right.
+- No range is charged once the paid connection's close has reached the server. One that was assigned before then is.
 - A delivery has one connection of each kind, and a newer one replaces the older. The server takes the phone's word for the kind.
 - A range is up to 256 KB, and is sized to take a second or two. Its connection is closed if it isn't confirmed within a minute.
 - A map counts as replaced when its size or modification time changes, so publish a new version under a new name to let deliveries of the old one finish. If a map is removed, its deliveries get `ERR missing`, and can resume if it's put back unchanged.

@@ -10,6 +10,8 @@ Build it with `stet build`, which writes tmp/main. Then:
 
 COURIERS lists `name:token` pairs, with commas between. Make each token from 16 random bytes. `--paid-speed` is the bytes a second to expect of mobile data until it has been measured (64,000 by default), so set it low if your couriers' signal is poor. The server has no TLS, so put a TLS proxy in front of it before tokens cross public wireless.
 
+Couriers can ask for any file in `--maps` whose name doesn't begin with a dot, so keep `--data` elsewhere. To publish a map, copy it in under a name that begins with a dot, and then rename it to a new name. A file that's still being copied can be delivered as if it were whole. Allow the process two open files for each connection (`ulimit -Hn`).
+
 To play a phone that has no free wireless and needs the map in 15 seconds, in bash:
 
     exec 3<>/dev/tcp/127.0.0.1/7000
@@ -23,7 +25,7 @@ Messages are lines of words with one space between. Times are seconds since 1970
 
 | The phone sends | |
 |-|-|
-| `OPEN token kind delivery map deadline cap` | The first line of every connection. `kind` is `free` or `paid`. `delivery` is a name of the phone's choosing: the first OPEN starts it, and later ones, with the same map, deadline and cap, join or resume it. |
+| `OPEN token kind delivery map deadline cap` | The first line of every connection. `kind` is `free` or `paid`. `delivery` is a name of the phone's choosing, and a new one for each delivery: the first OPEN starts it, and later ones, with the same map, deadline and cap, join or resume it. |
 | `GOT offset crc` | The receipt for a range, with the CRC-32 of the bytes that arrived, in hex. If that matches the header's, save the bytes before sending this. If not, discard them, and they'll come again. |
 
 | The server sends | |
@@ -58,14 +60,14 @@ The proofs take the store, the token check and the other libraries at their word
 - The END line gives the ending, `paid`, `kept` and cap of a delivery that has ended, and those never change afterward.
 
 **Paying**
-- No paid range is assigned while the estimate says that free delivery will finish in time, or after the deadline, and none is larger than the shortfall. So a courier never pays while free wireless has kept up twice the speed that's needed.
+- No paid range is assigned while the estimate says that free delivery will finish in time, or after the deadline, and none is larger than the shortfall. So a courier never pays while the ranges confirmed over free wireless have kept up twice the speed that's needed. A range counts for nothing until it's confirmed.
 - Going by the estimate, paying begins within a second of the latest moment: a paid connection that asks earlier gets no range, and from then on it gets one if the cap allows.
 
 **The estimate**
 - The free speed is exactly half of the lower of the two averages, rounded down, at any age of the delivery. Each confirmed free range counts in them once. There's always an estimate once the first 3 seconds are over.
 - The paid speed starts at the guess, and is then the bytes over the time of the paid ranges, each of which halves the weight of those before it. A range never counts as quicker than the time that its connection reports for it. A lost range counts as no bytes, and an overdue one lowers the speed while it's still on its way.
 
-**Plans and warnings**
+**Plans and warnings,** for each connection by itself
 - Whenever a connection looks at an estimate that shows both together missing the deadline, it has a warning to send or has one standing. No WARN is raised otherwise, and `PLAN free` never stands once it has seen free delivery falling short.
 - When it's raised, a WARN has the bytes that the estimate leaves uncarried, and a `PLAN paid` has the last second that's safe.
 - Whenever a connection looks after the deadline, the latest MISSED that it has raised has every charge that it can see.
@@ -83,6 +85,8 @@ The proofs take the store, the token check and the other libraries at their word
 ## What's only tested
 - That the cap and the account hold through crashes, power failures and a full disk.
 - That connections look at the estimate every second and at every change, give it the right time, and write out the notices and the account. That includes a phone that stops reading a large range on its other connection.
+- That a phone's last news, over both its connections, is never better than the estimate. That's tested for connections that look at the same moments.
+- That a phone that has hung up isn't charged for another range, and that setting the clock back doesn't make a paid map late.
 - That connections go on asking for ranges and recording receipts until the map is done, and when better news is sent.
 - Whether the estimate is any good. A signal that's lost near the deadline can still make a map late.
 - Reading the phone's lines, and the format of OK, RANGE and ERR.
