@@ -30,7 +30,7 @@ SPEC.md leaves these open. Each says what the server does for now.
 - A worse kind of news (`PLAN free`, `PLAN paid`, WARN and MISSED, in that order) is sent at once, behind any range that's already on its way. Better news is sent once it has lasted 10 seconds. A new connection hears how things stand, and so does the other one again if its last notice was WARN or `PLAN paid`.
 - A changed starting time goes only to the free connection, if it has moved by 10 seconds, and at most every 10 seconds.
 - MISSED is repeated if a charge from just before the deadline was still being saved. The later one is right.
-- No range is charged once the paid connection's close has reached the server. One that was assigned before then is.
+- The server looks whether a paid connection has closed just before it charges for a range. A close that arrives after that still costs that range.
 - A delivery has one connection of each kind, and a newer one replaces the older. The server takes the phone's word for the kind.
 - A range is up to 256 KB, and is sized to take a second or two. Its connection is closed if it isn't confirmed within a minute.
 - A map counts as replaced when its size or modification time changes, so publish a new version under a new name to let deliveries of the old one finish. If a map is removed, its deliveries get `ERR missing`, and can resume if it's put back unchanged.
