@@ -1,8 +1,9 @@
 // These tests run the real main on a simulated network, disk and clock.
+import io
 import tasks
 import server/scenarios {
-  checkpoint, count_writes_containing, move_clock, power_loss, remove_file, run_command,
-  send_sigterm, set_disk_fault, start, wait, write_bytes, write_file,
+  checkpoint, count_writes_containing, kill, main_host, move_clock, power_loss, remove_file,
+  run_command, send_sigterm, set_disk_fault, start, wait, write_bytes, write_file,
 }
 import ./phone { Line, Phone }
 
@@ -558,6 +559,62 @@ test "a map that's removed partway closes the connection" {
     _ = paid.listen(5s)
     remove_file("maps/city.map")
     expect paid.listen(1s) == ["ERR missing"]
+  })
+}
+
+type Method = in_place | rename
+
+// Gives city.map these bytes, and leaves it with the modification time that it had.
+fn swap_map(method: Method, bytes: [u8]) {
+  server = main_host()
+  modified = server.run_function(() => io.stat("maps/city.map")?.modified)
+  path = if method is :in_place { "maps/city.map" } else { "maps/.new" }
+  server.edit_disk(disk => { disk.files[path] = copy bytes })
+  if method is :rename {
+    server.run_function(() => io.rename("maps/.new", "maps/city.map"))
+  }
+
+  expect server.run_function(() => io.stat("maps/city.map")?.modified) == modified
+}
+
+fn million(letter: u8) -> List<u8> { List.filled(1_000_000, letter) }
+
+// Ann confirms the first range of a map that's all A, and takes the rest once it's all `letter`.
+fn resume_after_swap(edit phone: Phone, letter: u8) -> Line {
+  swap_map(:in_place, million('A'))
+  var first = phone.open("free", "first")
+  phone.confirm(edit first, first.next_range(1s) else panic("no range"))
+  first.hang_up()
+  wait(1s)
+
+  swap_map(each(Method.all), million(letter))
+  if each(false, true) {
+    kill()
+    start([])
+  }
+
+  var second = phone.open("free", "second")
+  phone.download(edit second, 1_000_000, 1m)
+  second
+}
+
+test "a map with other bytes but the same size and time ends a delivery, and a new one gets it" {
+  with_server(1_000_000, () => {
+    var hers = Phone(ann, 10m, 0)
+    expect resume_after_swap(edit hers, 'B').heard.last() == "END changed paid=0 kept=0 cap=0"
+
+    var his = Phone(bo, 10m, 0), free = his.open("free", "bo")
+    his.download(edit free, 1_000_000, 1m)
+    expect his.map() == million('B') and free.heard.last() == "END on_time paid=0 kept=0 cap=0"
+  })
+}
+
+test "a map that's put back with the same bytes, size and time resumes" {
+  with_server(1_000_000, () => {
+    var phone = Phone(ann, 10m, 0)
+    resumed = resume_after_swap(edit phone, 'A')
+    expect resumed.heard.last() == "END on_time paid=0 kept=0 cap=0"
+    expect phone.map() == million('A') and resumed.range_bytes == 1_000_000 - 8_192
   })
 }
 
