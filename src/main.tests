@@ -5,7 +5,7 @@ import server/scenarios {
   checkpoint, count_writes_containing, kill, main_host, move_clock, power_loss, remove_file,
   run_command, send_sigterm, set_disk_fault, start, wait, write_bytes, write_file,
 }
-import ./phone { Line, Phone }
+import ./phone { Line, Phone, Piece }
 
 with scenarios
 
@@ -615,6 +615,63 @@ test "a map that's put back with the same bytes, size and time resumes" {
     resumed = resume_after_swap(edit phone, 'A')
     expect resumed.heard.last() == "END on_time paid=0 kept=0 cap=0"
     expect phone.map() == million('A') and resumed.range_bytes == 1_000_000 - 8_192
+  })
+}
+
+const edition_size = 150_000
+
+type Offset = Int where 0 <= it < edition_size
+
+// Maps of one size. A retouched one differs from the original in just those two bytes.
+type Edition = original | redrawn | retouched(Offset, Offset)
+
+fn Edition.bytes(self) -> List<u8> {
+  var bytes = map_of(edition_size)
+  match self {
+    :original => {}
+    :redrawn => bytes.reverse()
+    :retouched(first, second) => (bytes[first], bytes[second]) = (255, 255)
+  }
+
+  bytes
+}
+
+// A phone opens a connection and takes some ranges, and then finds `next` in the map's place.
+data Visit { is_paid: Bool, ranges: Few, confirms_last: Bool, next: Edition, method: Method }
+
+test "however a map is swapped, a phone that's told it's done was only given one edition" (
+  visits: [Visit; 3],
+) {
+  with_server(edition_size, () => {
+    // It's time to pay throughout.
+    var phone = Phone(ann, 10s, 1_000_000), given = List<Piece>(), paid = 0
+    _ = phone.open("free", "first")
+    wait(1500ms)
+    for i, visit in visits {
+      var line = phone.open(if visit.is_paid { "paid" } else { "free" }, "visit-{i}")
+      for number in 1..=visit.ranges {
+        piece = line.next_range(1s) else break
+        given.push(piece)
+        if number < visit.ranges or visit.confirms_last { phone.confirm(edit line, piece) }
+      }
+
+      line.hang_up()
+      if visit.is_paid { paid += line.range_bytes }
+      wait(100ms)
+      swap_map(visit.method, visit.next.bytes())
+    }
+
+    var last = phone.open("free", "last")
+    phone.download(edit last, 1_000_000, 1m)
+    some(["END", ending, account, ..]) = last.heard.last()?.words().list() else panic("no account")
+    expect account == "paid={paid}"
+    if ending == "changed" {
+      expect visits.any(visit => visit.next is not :original)
+    } else {
+      map = phone.map()
+      expect map == map_of(edition_size) or visits.any(visit => map == visit.next.bytes())
+      expect given.all(piece => map[piece.offset..].starts_with(piece.bytes))
+    }
   })
 }
 
