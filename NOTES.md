@@ -8,7 +8,6 @@ SPEC.md leaves these open. Each says what the server does for now.
 - **Should it still pay once it has warned?** It does, within the cap, since the estimate is cautious and the map may yet arrive. A courier who'd rather not pay closes the paid connection.
 - **What happens after the deadline?** Paying stops, and free delivery goes on.
 - **May a courier change the deadline or the cap?** No. Other terms need a new delivery, which starts from nothing.
-- **Can a map be replaced by one with the same size and modification time?** The server takes it that it can't. If one is, as by a build that fixes its files' times, a phone gets parts of both and is told that its map is done, which breaks rule 5. Hashing each map would catch that, at the cost of reading it whole. Comparing inodes would catch most cases, but would end deliveries whenever maps are restored or moved.
 - **How many connections may one courier hold?** Two for each of 1,000 deliveries, and a paid one may wait for as long as it likes. With a limit of 1,024 open files the server has room for 448, so one courier can leave the others with `ERR down`. A limit for each courier would stop that, but also a fleet that shares one token.
 - **How soon is "as soon as", for a phone with one connection?** A warning waits behind the range that's on its way, which is up to 256 KB, or about 50 seconds on a signal that has just fallen to 5 KB a second. An open paid connection that isn't carrying a range hears it at once. Smaller ranges would shorten the wait, and slow down good wireless.
 - **Should a warning be repeated when the shortfall grows?** It isn't, so the bytes in a WARN are those of the moment when it was raised, and may become far too low.
@@ -33,7 +32,9 @@ SPEC.md leaves these open. Each says what the server does for now.
 - The server looks whether a paid connection has closed just before it charges for a range. A close that arrives after that still costs that range.
 - A delivery has one connection of each kind, and a newer one replaces the older. The server takes the phone's word for the kind.
 - A range is up to 256 KB, and is sized to take a second or two. Its connection is closed if it isn't confirmed within a minute.
-- A map counts as replaced when its size or modification time changes, so publish a new version under a new name to let deliveries of the old one finish. If a map is removed, its deliveries get `ERR missing`, and can resume if it's put back unchanged.
+- A map counts as replaced when its size or modification time changes, or its bytes differ, so publish a new version under a new name to let deliveries of the old one finish. Other bytes are noticed when a range comes to them, before it's charged or sent. So a change that's only in what the phone already has goes unnoticed, and the phone gets the old version whole.
+- A new delivery starts, and gets its OK, once the server has read its map. The deadline must still be ahead then. A phone that hangs up before that may have started nothing.
+- If a map is removed, its deliveries get `ERR missing`, and can resume if it's put back unchanged.
 - The names of maps and deliveries have up to 128 letters, digits, dots, dashes and underscores, and don't begin with a dot. A line has up to 1,024 bytes, and a cap is at most 2^56.
 - A courier may have 1,000 deliveries. One can be resumed, or asked for its account, for at least a week after its deadline. After that it's forgotten when the courier next starts one.
 - A shutdown waits about 3 seconds for the receipts of ranges that are on their way.

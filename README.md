@@ -12,6 +12,11 @@ COURIERS lists `name:token` pairs, with commas between. Make each token from 16 
 
 Couriers can ask for any file in `--maps` whose name doesn't begin with a dot, so keep `--data` elsewhere. To publish a map, copy it in under a name that begins with a dot, and then rename it to a new name. A file that's still being copied can be delivered as if it were whole. Allow the process two open files for each connection (`ulimit -Hn`).
 
+The server reads the whole map when a delivery starts, and saves a CRC-64 of each 64 KB, against which it checks every range. Other phones carry on meanwhile, but that phone waits for its OK, and for any warning, for as long as the disk takes. A resumed delivery doesn't wait. These limits remain:
+- A CRC catches accidents, but not a file that's been crafted to match it.
+- A file that's half overwritten when it's read, and stays so, counts as a version.
+- A delivery that was saved before there were checksums goes by the map's size and modification time alone.
+
 To play a phone that has no free wireless and needs the map in 15 seconds, in bash:
 
     exec 3<>/dev/tcp/127.0.0.1/7000
@@ -47,7 +52,7 @@ A phone that loses its free signal can't hear a new plan, so it should open a pa
 - **Ranges** go from the front of the map on the free connection, and from the back on the paid one. Either takes over a range that's stuck on the other when it gets there.
 - **A paid range is charged,** on disk, before it's sent.
 
-In src/, ledger.stet counts bytes, gauges.stet measures speeds and estimate.stet plans. delivery.stet joins those, notices.stet decides what to tell the phone, and state.stet saves deliveries. talk.stet and transfer.stet run a connection. privacy.stet and quota.stet are only for proofs.
+In src/, ledger.stet counts bytes, gauges.stet measures speeds and estimate.stet plans. delivery.stet joins those, notices.stet decides what to tell the phone, and state.stet saves deliveries. maps.stet reads maps, and checksums.stet checks their bytes. talk.stet and transfer.stet run a connection. privacy.stet and quota.stet are only for proofs.
 
 ## What's proved
 The proofs take the store, the token check and the other libraries at their word. They say nothing of a call that panics, and some leave out a clock that's set to 1970 or before.
@@ -74,13 +79,13 @@ The proofs take the store, the token check and the other libraries at their word
 
 **A whole map**
 - A range counts as delivered only if a receipt on its own connection matches its offset and checksum, and a delivery is done only when no byte is missing.
-- A range is sent only if the map's size and modification time, checked after the range is read, are still those of the delivery's version.
+- A range is sent only if the map's size and modification time, checked after the range is read, are still those of the delivery's version. If the delivery has checksums, the range is cut from the very bytes that passed the check against them.
 
 **Privacy**
 - A connection opens and works on just the delivery that its OPEN line names, under the courier whose token that line has.
 - Nothing that it does there changes another courier's delivery, and nothing that it gets back from the saved state, refusals included, depends on one. That covers the actions that src/privacy.stet lists, which today are all of them. It doesn't cover timing, or an `ERR down` from a server that others have filled.
 
-**Every saved change** is proved to keep these, which are also checked as it's saved. A delivery starts before its deadline, with nothing paid. Its terms and its map's version never change, a charge is never undone, and a final account never changes. `on_time` and `late` agree with the time of the change that ends it. Nothing is charged unless free delivery is falling short and the latest moment has come, and no delivery is forgotten until a week after its deadline.
+**Every saved change** is proved to keep these, which are also checked as it's saved. A delivery starts before its deadline, with checksums and with nothing paid. Its terms, its checksums and its map's version never change, a charge is never undone, and a final account never changes. `on_time` and `late` agree with the time of the change that ends it. Nothing is charged unless free delivery is falling short and the latest moment has come, and no delivery is forgotten until a week after its deadline.
 
 ## What's only tested
 - That the cap and the account hold through crashes, power failures and a full disk.
@@ -91,6 +96,7 @@ The proofs take the store, the token check and the other libraries at their word
 - Whether the estimate is any good. A signal that's lost near the deadline can still make a map late.
 - Reading the phone's lines, and the format of OK, RANGE and ERR.
 - That the lines a courier hears are the same whatever another has done, and that tokens aren't logged or saved.
-- Ending a delivery whose map was replaced, closing a connection that doesn't confirm its range, and shutting down.
+- Working out and comparing a map's checksums, and that reading it doesn't hold up other phones.
+- Ending a delivery whose map was replaced, without a further charge, closing a connection that doesn't confirm its range, and shutting down.
 
-test/run.stet runs the built server with a 256 MB map and 300 phones at once. That a range's minute also ends a write to a phone that's still reading slowly was only tried by hand.
+test/run.stet runs the built server with a 256 MB map, with 20 phones waiting on a 64 GB one, and with 300 phones at once. That a range's minute also ends a write to a phone that's still reading slowly was only tried by hand.

@@ -87,6 +87,12 @@ pub fn Ledger.unconfirmed(self, kind: Kind) -> Range? {
   }
 }
 
+// The last `size` missing bytes, or all of them. A paid range of up to that size lies within these.
+pub fn Ledger.last_missing(self, size: Size) -> Range {
+  offset = max(@back - size, @front)
+  Range { offset, size: @back - offset }
+}
+
 // Picks the next range, of at most `wanted` bytes. A paid one is charged now and never refunded,
 // since the server can't tell how much of a lost range the carrier billed.
 pub fn Ledger.assign(edit self, kind: Kind, wanted: Size) -> Range? {

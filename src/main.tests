@@ -643,14 +643,15 @@ test "however a map is swapped, a phone that's told it's done was only given one
   visits: [Visit; 3],
 ) {
   with_server(edition_size, () => {
-    // It's time to pay throughout.
+    // It's time to pay, unless free ranges have just come.
     var phone = Phone(ann, 10s, 1_000_000), given = List<Piece>(), paid = 0
     _ = phone.open("free", "first")
     wait(1500ms)
     for i, visit in visits {
       var line = phone.open(if visit.is_paid { "paid" } else { "free" }, "visit-{i}")
       for number in 1..=visit.ranges {
-        piece = line.next_range(1s) else break
+        // This gives up between the server's ticks, so that no close crosses a charge.
+        piece = line.next_range(500ms) else break
         given.push(piece)
         if number < visit.ranges or visit.confirms_last { phone.confirm(edit line, piece) }
       }
@@ -747,6 +748,7 @@ test "steady mobile data ends ten seconds early, whenever and however far the cl
 test "whatever fails, the cap holds, the account covers every paid byte, and the map is whole" {
   with_server(40_000, () => {
     var phone = Phone(ann, 10s, 30_000), first = phone.open("paid", "first")
+    expect first.listen(200ms) == ["OK 40000"]
     simulate(() => phone.download(edit first, 64_000, 2s))
 
     var second = phone.open("paid", "second")
@@ -759,6 +761,22 @@ test "whatever fails, the cap holds, the account covers every paid byte, and the
       free.heard.last()?.words().list() else panic("no account")
     paid = account.trim_prefix("paid=").to_int() else panic("no paid bytes")
     expect first.range_bytes + second.range_bytes <= paid <= 30_000
+  })
+}
+
+test "whatever fails while a delivery starts, it can be opened again and its map is checked" {
+  is_swapped = each(false, true)
+  with_server(100_000, () => {
+    var phone = Phone(ann, 1h, 0)
+    simulate(() => { _ = phone.open("free", "first").next_range(1s) })
+
+    var second = phone.open("free", "second")
+    phone.confirm(edit second, second.next_range(1s) else panic("no range"))
+    if is_swapped { swap_map(:in_place, List.filled(100_000, u8(7))) }
+    phone.download(edit second, 1_000_000, 1m)
+    ending = if is_swapped { "changed" } else { "on_time" }
+    expect second.heard.last() == "END {ending} paid=0 kept=0 cap=0"
+    expect is_swapped or phone.map() == map_of(100_000)
   })
 }
 

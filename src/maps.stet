@@ -1,15 +1,37 @@
 // The folder of maps, which the server only reads.
 import io
 import system
+import tasks
+import ./checksums { block_size, blocks_around, Checksums }
 import ./ledger { Range }
 import ./terms { Name }
 
-// Tells one content of a map from another that later takes its name.
+// With its checksums, this tells one content of a map from another that later takes its name.
 pub data Version { size: Size, modified: system.FileTime }
 
-// Returns none if there's no such map.
-pub fn current_version(folder: Path, map: Name) -> Version? {
-  version_of(try io.stat("{folder}/{map}"))
+// A map as it was when a delivery began.
+pub data Survey { version: Version, checksums: Checksums }
+
+// Reads the whole map, or returns none if there's no such map. That can take long, so other tasks
+// run between blocks, and `between_blocks` may fail to give up.
+pub fn survey<E>(folder: Path, map: Name, between_blocks: fn() fails E | io.Error) -> Survey?
+    fails E | io.Error {
+  version = try version_of(try io.stat("{folder}/{map}"))
+  file = io.open("{folder}/{map}")
+
+  // If the map changes meanwhile, the delivery's own checks will find that it no longer matches.
+  var checksums = Checksums(), block = List.filled(block_size, u8(0))
+  for offset in 0..version.size by block_size {
+    if offset > 0 {
+      _ = tasks.sleep(0s)
+      between_blocks()
+    }
+
+    size = file.read_at(offset, edit block)
+    checksums.add(block[..size])
+  }
+
+  Survey { version, checksums }
 }
 
 pub type OpenMap { file: io.File, version: Version }
@@ -23,12 +45,17 @@ pub fn open(folder: Path, map: Name, version: Version) -> OpenMap {
   opened
 }
 
-// Fails with the reason `:changed` if the map has been written to since it was opened.
-pub fn OpenMap.read(self, range: Range) -> List<u8> {
+// Fails with the reason `:changed` if the map has been written to since it was opened, or the
+// blocks that hold the range don't have these checksums.
+pub fn OpenMap.read(self, range: Range, checksums: Checksums?) -> List<u8> {
   claim if succeeds { result.size == range.size }
+
+  // **The same bytes.** The range is cut from the very bytes that were checked.
   claim if succeeds {
     any io.File.read_exact(_, offset, _) returned some(bytes) {
-      offset == range.offset and bytes == result
+      offset % block_size == 0
+        and bytes.slice(range.offset - offset, range.offset - offset + range.size) == result
+        and (if checksums is some(expected) { expected.agree_with(offset, bytes) })
     }
   }
 
@@ -37,9 +64,15 @@ pub fn OpenMap.read(self, range: Range) -> List<u8> {
     after io.File.read_exact returned _ { OpenMap.check_version returned _ }
   }
 
-  bytes = @file.read_exact(range.offset, range.size) else fail @file.error(:changed)
+  blocks = blocks_around(range, @version.size)
+  bytes = @file.read_exact(blocks.offset, blocks.size) else fail @file.error(:changed)
   @check_version()
-  bytes
+  if checksums is some(expected) and not expected.agree_with(blocks.offset, bytes) {
+    fail @file.error(:changed)
+  }
+
+  start = range.offset - blocks.offset
+  bytes[start..start + range.size]
 }
 
 fn OpenMap.check_version(self) {

@@ -3,19 +3,21 @@ part of state
 
 // Everything that a connection does with the saved state. Add a case for each new one.
 pub type Action =
-  | open(terms: Terms, version: Version?, paid_speed: Speed)
+  | open(terms: Terms, survey: Survey?, paid_speed: Speed)
+  | find
   | look
+  | look_at_checksums
   | assign(wanted: Size)
   | settle(is_intact: Bool, took: Duration)
   | end_as_changed
 
 // All that a connection learns from an action. Its lines are made from this, the time and the map.
-type Outcome = done(Delivery, Range?) | refused(Refusal)
+type Outcome = done(Delivery, Range?) | found(Delivery?) | checksums(Checksums?) | refused(Refusal)
 
 fn State.act(edit self, link: Link, action: Action, now: Moment) -> Outcome {
   claim identical(@deliveries.row(link.key), match result {
     :done(delivery, _) => some(delivery)
-    :refused(_) => (old @deliveries).row(link.key)
+    :found(_) | :checksums(_) | :refused(_) => (old @deliveries).row(link.key)
   })
 
   // Apart from its own delivery, it only forgets its courier's old ones, when it starts a new one.
@@ -26,17 +28,19 @@ fn State.act(edit self, link: Link, action: Action, now: Moment) -> Outcome {
     if key == link.key {
       true
     } else if is_new and key.0 == link.key.0 and (old self).has_expired(key, now) {
-      @deliveries.row(key) is none
+      @deliveries.row(key) is none and @checksums.row(key) is none
     } else {
-      identical(@deliveries.row(key), (old @deliveries).row(key))
+      @has_same_rows(old self, key)
     }
   }
 
   {
     var range: Range? = none
     match action {
-      :open(terms, version, paid_speed) => @open(link, terms, version, paid_speed, now)
+      :open(terms, survey, paid_speed) => @open(link, terms, survey, paid_speed, now)
+      :find => return :found(@find(link))
       :look => {}
+      :look_at_checksums => return :checksums(@checksums_for(link))
       :assign(wanted) => range = @assign(link, wanted, now)
       :settle(is_intact, took) => @settle(link, is_intact, took, now)
       :end_as_changed => @end_as_changed(link)
@@ -59,9 +63,9 @@ pub fn leaves_others_alone(
   claim result
 
   if other.0 == link.key.0 { return true }
-  before = state.deliveries.get(other)
+  before = (state.deliveries.get(other), state.checksums.get(other))
   _ = state.act(link, action, now)
-  state.deliveries.get(other) == before
+  (state.deliveries.get(other), state.checksums.get(other)) == before
 }
 
 // **Nobody else can see my delivery.** Adding, changing or removing it makes no difference to the
@@ -74,6 +78,7 @@ pub fn others_change_no_outcome(
   now: Moment,
   other: DeliveryKey,
   secret: Delivery?,
+  secret_checksums: Checksums?,
 ) -> ProofOnly<Bool> fails nothing {
   claim result
 
@@ -86,14 +91,20 @@ pub fn others_change_no_outcome(
     altered.deliveries.remove(other)
   }
 
+  if secret_checksums is some(checksums) {
+    // allow(lost-edit): as above.
+    altered.checksums.put(other, checksums)
+  } else {
+    altered.checksums.remove(other)
+  }
+
   prove state.quota_rows(link.key.0, now).size == altered.quota_rows(link.key.0, now).size
-  prove identical(state.deliveries.row(link.key), altered.deliveries.row(link.key))
+  prove state.has_same_rows(altered, link.key)
   outcome = state.act(link, action, now)
   altered_outcome = altered.act(link, action, now)
   prove identical(outcome, altered_outcome) by { cases action }
   proof_only(
-    identical(outcome, altered_outcome) and every key: DeliveryKey {
-      key == other or identical(state.deliveries.row(key), altered.deliveries.row(key))
-    }
+    identical(outcome, altered_outcome)
+      and every key: DeliveryKey { key == other or state.has_same_rows(altered, key) }
   )
 }

@@ -5,6 +5,11 @@ spec fn State.has_expired(self, key: DeliveryKey, now: Moment) -> Bool {
   @deliveries.row(key) is some(delivery) and now > delivery.terms.deadline + 7 * 24h
 }
 
+spec fn State.has_same_rows(self, other: State, key: DeliveryKey) -> Bool {
+  identical(@deliveries.row(key), other.deliveries.row(key))
+    and identical(@checksums.row(key), other.checksums.row(key))
+}
+
 spec fn State.is_kept_or_expired(
   self,
   was: State,
@@ -12,8 +17,8 @@ spec fn State.is_kept_or_expired(
   courier: Text,
   now: Moment,
 ) -> Bool {
-  identical(@deliveries.row(key), was.deliveries.row(key))
-    or (key.0 == courier and @deliveries.row(key) is none and was.has_expired(key, now))
+  is_gone = @deliveries.row(key) is none and @checksums.row(key) is none
+  @has_same_rows(was, key) or (key.0 == courier and is_gone and was.has_expired(key, now))
 }
 
 spec fn State.is_live(self, key: DeliveryKey, courier: Text, now: Moment) -> Bool {

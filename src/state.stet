@@ -3,10 +3,11 @@ part privacy, quota
 
 import server/saved_state
 import server/store
+import ./checksums { Checksums }
 import ./delivery { ConnectionId, Delivery }
 import ./estimate { Speed }
 import ./ledger { Range }
-import ./maps { Version }
+import ./maps { Survey }
 import ./refusal { Refusal }
 import ./terms { Kind, Name, Terms }
 
@@ -20,8 +21,13 @@ pub type DeliveryKey = (Text, Name)
 // One connection's part in a delivery.
 pub data Link { key: DeliveryKey, kind: Kind, id: ConnectionId }
 
-// The table is private, so other modules can only reach a delivery through a Link.
-pub type State { deliveries: store.Table<DeliveryKey, Delivery> = store.Table() }
+// The tables are private, so other modules can only reach a delivery through a Link.
+pub type State {
+  deliveries: store.Table<DeliveryKey, Delivery> = store.Table(),
+
+  // These are kept apart, since a delivery's row is written again for every range.
+  checksums: store.Table<DeliveryKey, Checksums> = store.Table(),
+}
 
 pub State is store.Tables
 
@@ -38,6 +44,20 @@ pub State is saved_state.Stored {
 
     terms_kept = tx.keeps_rule("a delivery's terms and its map's version never change", keeps_terms)
     proved require terms_kept
+
+    has_checksums = after.deliveries.all_changes(before.deliveries, (key, was, next) => {
+      was is not none or next is none or after.checksums.has(key)
+    })
+
+    checksums_saved = tx.keeps_rule("a delivery starts with its map's checksums", has_checksums)
+    proved require checksums_saved
+
+    keeps_checksums = after.checksums.all_changes(before.checksums, (key, _, _) => {
+      not (before.deliveries.has(key) and after.deliveries.has(key))
+    })
+
+    checksums_kept = tx.keeps_rule("a delivery's checksums never change", keeps_checksums)
+    proved require checksums_kept
 
     keeps_charges = every_edit(before, after, (was, next) => next.ledger.paid >= was.ledger.paid)
     charges_kept = tx.keeps_rule("a charge is never forgotten", keeps_charges)
@@ -115,13 +135,16 @@ fn may_charge(delivery: Delivery, now: Moment) -> Bool {
 
 // ## Opening
 
+// Returns the delivery that a link names, whichever connections it has.
+pub fn State.find(self, link: Link) -> Delivery? { @deliveries.get(link.key) }
+
 // Makes a connection the one of its kind for a delivery, which it starts unless an earlier
-// connection did. `version` is none if the map isn't in the folder.
+// connection did. Only a new delivery needs `survey`, which is none if the map isn't in the folder.
 pub fn State.open(
   edit self,
   link: Link,
   terms: Terms,
-  version: Version?,
+  survey: Survey?,
   paid_speed: Speed,
   now: Moment,
 ) {
@@ -132,20 +155,20 @@ pub fn State.open(
       and @deliveries.differs_only_at(old @deliveries, link.key)
       and @deliveries.row(link.key) is some(next)
       and next.carries_on_from(was)
+      and identical(@checksums, old @checksums)
   }
 
   // A new one has the terms that were asked for, and starts from nothing.
   claim if succeeds and (old @deliveries).row(link.key) is none {
     now < terms.deadline
       and @deliveries.row(link.key) is some(added)
-      and version is some(current)
-      and added.carries_on_from(Delivery(terms, current, paid_speed, now))
+      and survey is some(map)
+      and added.carries_on_from(Delivery(terms, map.version, paid_speed, now))
+      and @checksums.row(link.key) == map.checksums
   }
 
   // One that's in time, for a map that exists, is accepted just if its courier has room.
-  claim if (old @deliveries).row(link.key) is none
-      and now < terms.deadline
-      and version is not none {
+  claim if (old @deliveries).row(link.key) is none and now < terms.deadline and survey is not none {
     succeeds == ((old self).quota_rows(link.key.0, now).size < 1_000)
   }
 
@@ -158,7 +181,9 @@ pub fn State.open(
     // This also keeps a phone from getting its cap afresh once its delivery has been forgotten.
     if terms.deadline <= now { fail Refusal.past }
     @make_room(link.key.0, now)
-    Delivery(terms, version else fail Refusal.missing, paid_speed, now)
+    map = survey else fail Refusal.missing
+    @checksums.put(link.key, map.checksums)
+    Delivery(terms, map.version, paid_speed, now)
   }
 
   if delivery.terms != terms { fail Refusal.terms }
@@ -194,6 +219,7 @@ fn State.make_room(edit self, courier: Text, now: Moment) {
     invariant every i in 0..done { @deliveries.row(expired[i]) is none }
 
     @deliveries.remove(key)
+    @checksums.remove(key)
   }
 
   if live.size >= max_deliveries_per_courier { fail Refusal.full }
@@ -209,6 +235,13 @@ pub fn State.delivery_for(self, link: Link) -> Delivery {
   delivery = @deliveries.get(link.key) else fail Refusal.past
   if delivery.connection(link.kind) != link.id { fail Refusal.replaced }
   delivery
+}
+
+// Returns none for a delivery that was saved before maps had checksums.
+pub fn State.checksums_for(self, link: Link) -> Checksums? {
+  claim result == @checksums.row(link.key)
+
+  @checksums.get(link.key)
 }
 
 pub fn State.has_news(self, link: Link, seen: Delivery) -> Bool {

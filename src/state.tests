@@ -1,4 +1,5 @@
 import system
+import ./maps { Version }
 
 fn day(number: Int) -> Moment { Moment.epoch() + 24h * number }
 
@@ -7,10 +8,16 @@ fn link_to(courier: Str, name: Str, kind: Kind) -> Link {
   Link { key, kind, id: ConnectionId("first") }
 }
 
+fn survey_of(letter: u8, modified: Int) -> Survey {
+  var checksums = Checksums()
+  checksums.add(List.filled(1_000, letter))
+  version = Version { size: 1_000, modified: system.FileTime.from_seconds(modified) }
+  Survey { version, checksums }
+}
+
 // Opens a delivery of 1,000 bytes, all of which may be paid for.
 fn State.open_due(edit self, link: Link, deadline: Moment, now: Moment) {
-  version = Version { size: 1_000, modified: system.FileTime.from_seconds(0) }
-  @open(link, Terms { map: "city.map", deadline, cap: 1_000 }, version, 64_000, now)
+  @open(link, Terms { map: "city.map", deadline, cap: 1_000 }, survey_of('A', 0), 64_000, now)
 }
 
 test "a courier's quota doesn't affect others, and frees up a week after the deadlines" {
@@ -25,7 +32,7 @@ test "a courier's quota doesn't affect others, and frees up a week after the dea
   state.open_due(link_to("anna", "extra", :free), day(9), day(8))
 
   state.open_due(extra, day(9), day(8) + 1s)
-  expect state.deliveries.size() == 2
+  expect state.deliveries.size() == 2 and state.checksums.size() == 2
 }
 
 test "a delivery that's been forgotten can't be opened again for a fresh cap" {
@@ -109,12 +116,21 @@ test "a delivery can't start past its deadline, or with something paid or delive
 }
 
 test "a delivery can't move to another version of its map" {
+  survey = each(survey_of('A', 1), survey_of('B', 0))
   expect not is_allowed(due - 4s, state => {
     state.deliveries.remove(monday_key)
-    version = Version { size: 1_000, modified: system.FileTime.from_seconds(1) }
     terms = Terms { map: "city.map", deadline: due, cap: 1_000 }
-    state.open(link_to("ann", "monday", :paid), terms, version, 64_000, day(0))
+    state.open(link_to("ann", "monday", :paid), terms, survey, 64_000, day(0))
     state.charge_again()
+  })
+}
+
+test "a delivery can't start without its checksums, or lose them" {
+  expect not is_allowed(day(0), state => state.checksums.remove(monday_key))
+  expect not is_allowed(day(0), state => {
+    link = link_to("ann", "tuesday", :paid)
+    state.open_due(link, due, day(0))
+    state.checksums.remove(link.key)
   })
 }
 

@@ -2,22 +2,27 @@
 import error
 import io
 import net
+import uuid
 import server/auth_throttle
 import server/config
 import server/listener
 import server/rules
 import ./delivery { ConnectionId }
 import ./estimate { Speed }
-import ./maps
+import ./maps { Survey }
 import ./protocol
 import ./refusal { Refusal }
 import ./state { database, DeliveryKey, Link, State }
+import ./terms { Terms }
 import ./transfer
 
 pub const options: listener.Options = listener.Options {
   request_read_timeout: 30s,
   shutdown_timeout: 4s,
   memory_per_connection: 3 * transfer.max_range_size,
+
+  // In that queue, a new phone would wait behind each one whose map is being read.
+  queues_new_callers: false,
 }
 
 pub data Setup { couriers: config.Tokens, maps: Path, paid_speed: Speed }
@@ -56,23 +61,39 @@ fn serve(edit connection: listener.Connection, setup: Setup) {
       and any protocol.parse_open(_) returned some(request) { terms == request.terms }
   }
 
+  claim before State.find(_, link) { is_authorized(link) }
   claim before transfer.run(_, link, _) { is_authorized(link) }
 
   connection.mark_idle()
   line = connection.read_line(protocol.max_line_size)
   request = protocol.parse_open(line) else fail Refusal.bad
   key: DeliveryKey = (identify(connection.socket, request.token, setup.couriers), request.delivery)
+  link = Link { key, kind: request.kind, id: ConnectionId("{uuid.v4(Random.bytes(16))}") }
 
-  version = maps.current_version(setup.maps, request.terms.map)
-  link = database.change(rules.no_caller(), (state, tx) => {
-    link = Link { key, kind: request.kind, id: ConnectionId(tx.new_id()) }
-    state.open(link, request.terms, version, setup.paid_speed, tx.now)
-    link
+  survey = survey_if_new(edit connection, link, request.terms, setup.maps)
+  database.change(rules.no_caller(), (state, tx) => {
+    state.open(link, request.terms, survey, setup.paid_speed, tx.now)
   })
 
   connection.send(protocol.accepted(database.state().delivery_for(link).version.size))
   connection.flush()
   transfer.run(edit connection, link, setup.maps)
+}
+
+// Each new delivery reads its map afresh, since nothing else shows that the bytes are the same. One
+// that's resumed has its checksums, and doesn't have to wait.
+fn survey_if_new(
+  edit connection: listener.Connection,
+  link: Link,
+  terms: Terms,
+  folder: Path,
+) -> Survey? {
+  if database.state().find(link)?.terms == terms { return none }
+
+  maps.survey(folder, terms.map, () => {
+    if listener.is_draining() { fail listener.EndReason.draining }
+    if transfer.has_hung_up(edit connection) { fail listener.EndReason.closed }
+  })
 }
 
 spec fn is_authorized(link: Link) -> Bool {

@@ -5,6 +5,7 @@ import tasks
 import server/listener
 import server/rules
 import server/saved_state
+import ./checksums { Checksums }
 import ./delivery { Delivery, range_timeout }
 import ./ledger { Range }
 import ./maps
@@ -26,10 +27,11 @@ data Sent { range: Range, checksum: u32, at: MonotonicTime }
 pub fn run(edit connection: listener.Connection, link: Link, folder: Path) {
   // It reads and changes the saved state only for its own link.
   claim before State.delivery_for(_, used) { used == link }
+  claim before State.checksums_for(_, used) { used == link }
   claim before State.assign(_, used, _, _) { used == link }
   claim before State.settle(_, used, _, _, _) { used == link }
   claim before State.end_as_changed(_, used) { used == link }
-  claim State.open never called
+  claim State.open never called and State.find never called
 
   // There's no way around the functions below that have claims on ranges and receipts.
   claim never uses maps.OpenMap.read except [offer_range]
@@ -62,8 +64,12 @@ fn carry_ranges(edit connection: listener.Connection, link: Link, folder: Path) 
   }
 
   // Ranges and notices are worked out from the saved delivery.
-  claim before offer_range(_, _, _, delivery, _) {
+  claim before offer_range(_, _, _, delivery, _, _) {
     any State.delivery_for(_, _) returned saved { saved == delivery }
+  }
+
+  claim before offer_range(_, _, _, _, checksums, _) {
+    any State.checksums_for(_, _) returned saved { saved == checksums }
   }
 
   claim before Briefing.next_notice(_, delivery, _) {
@@ -87,6 +93,7 @@ fn carry_ranges(edit connection: listener.Connection, link: Link, folder: Path) 
     any State.delivery_for(_, _) returned saved { saved.ledger == ledger }
   }
 
+  checksums = database.state().checksums_for(link)
   var sent: Sent? = none, range_size: Size = min_range_size, briefing = Briefing(link.kind)
   loop {
     invariant if sent is some(waiting) {
@@ -114,6 +121,7 @@ fn carry_ranges(edit connection: listener.Connection, link: Link, folder: Path) 
         link,
         folder,
         delivery,
+        checksums,
         range_size,
       ) catch io.Error { reason: :changed, .. } {
         database.change(rules.no_caller(), (state, _) => state.end_as_changed(link))
@@ -150,6 +158,7 @@ fn offer_range(
   link: Link,
   folder: Path,
   delivery: Delivery,
+  checksums: Checksums?,
   wanted: Size,
 ) -> Sent? {
   // **Charged first.** It sends once at most, and only the range whose assignment has been saved,
@@ -157,7 +166,7 @@ fn offer_range(
   claim listener.Connection.send.calls.size <= 1
   claim before listener.Connection.send(_, message) {
     any saved_state.Database<State>.change<Range?>(_, _, _) returned some(range) {
-      any maps.OpenMap.read(_, asked) returned bytes {
+      any maps.OpenMap.read(_, asked, _) returned bytes {
         asked == range
           and message == protocol.range_header(range, crc.crc32(0, bytes)).bytes + bytes
       }
@@ -168,13 +177,15 @@ fn offer_range(
     name == delivery.terms.map and version == delivery.version
   }
 
+  claim before maps.OpenMap.read(_, _, expected) { expected == checksums }
+
   // What it returns is what a receipt has to match.
   claim if succeeds and result is some(sent) {
     any State.assign(_, _, _, _) returned assigned { assigned == sent.range }
   }
 
   claim if succeeds and result is some(sent) {
-    any maps.OpenMap.read(_, asked) returned bytes {
+    any maps.OpenMap.read(_, asked, _) returned bytes {
       sent.range == asked and sent.checksum == crc.crc32(0, bytes)
     }
   }
@@ -183,12 +194,16 @@ fn offer_range(
   map = maps.open(folder, delivery.terms.map, delivery.version)
   if not delivery.has_work_for(link.kind, Clock.now()) { return none }
 
-  // A charge is never refunded, so none is made for a phone that's known to have gone.
-  if link.kind is :paid and has_hung_up(edit connection) { fail listener.EndReason.closed }
+  // A charge is never refunded, so none is made for bytes that have changed, or for a phone that's
+  // known to have gone.
+  if link.kind is :paid {
+    _ = map.read(delivery.ledger.last_missing(wanted), checksums)
+    if has_hung_up(edit connection) { fail listener.EndReason.closed }
+  }
 
   // The charge is on disk before a byte is sent, so no crash can make the server forget it.
   range = try database.change(rules.no_caller(), (state, tx) => state.assign(link, wanted, tx.now))
-  bytes = map.read(range)
+  bytes = map.read(range, checksums)
 
   sent = Sent { range, checksum: crc.crc32(0, bytes), at: Clock.monotonic() }
 
@@ -201,7 +216,7 @@ fn offer_range(
   sent
 }
 
-fn has_hung_up(edit connection: listener.Connection) -> Bool {
+pub fn has_hung_up(edit connection: listener.Connection) -> Bool {
   connection.wait_for(tasks.Notify.new(), 0s, () => false) is :peer_closed
 }
 

@@ -13,6 +13,7 @@ import server/listener
 const token = "ann-0123456789abcdef"
 const fleet_size = 300
 const large_size = 256 << 20
+const huge_size = 64 << 30  // The file is sparse.
 const small_size = 300_000
 
 data Order { delivery: Text, map: Text, deadline: Int, cap: Int }
@@ -63,6 +64,28 @@ fn check_large_map(port: net.Port) {
   }
 }
 
+// The server takes minutes to read these maps for their checksums, or until their phones hang up.
+fn check_no_wait_behind_huge_maps(port: net.Port) {
+  io.open_to_write("maps/huge.map").resize(huge_size)
+  deadline = (Clock.now() + 1h).seconds()
+  sockets = List.filled_by(20, _ => net.connect("127.0.0.1", port))
+  for i, socket in sockets {
+    var connection = listener.wrap_outgoing(socket.id(), 60s)
+    connection.send("OPEN {token} paid huge-{i} huge.map {deadline} 0\n")
+    connection.flush()
+  }
+
+  contents = write_map("quick.map", small_size)
+  began = Clock.monotonic()
+  order = Order { delivery: "quick", map: "quick.map", deadline, cap: 0 }
+  received = download(port, "free", order, contents)
+  if received.bytes != small_size or Clock.monotonic() - began > 5s {
+    panic("a phone had to wait for another's map")
+  }
+
+  io.remove("maps/huge.map")
+}
+
 // Every other phone has no free wireless, and so has to pay for all of its map, just in time.
 fn check_fleet(port: net.Port) {
   contents = write_map("small.map", small_size)
@@ -94,6 +117,7 @@ fn main() {
   if Exec.stream(server, :output)?.next() is none { panic("the server didn't start") }
 
   check_large_map(port)
+  check_no_wait_behind_huge_maps(port)
   check_fleet(port)
 
   // On Windows, :term is a kill.
