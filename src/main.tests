@@ -15,18 +15,11 @@ const bo = "bo-0123456789abcdef"
 fn map_of(size: Size) -> List<u8> { List.filled_by(size, i => u8(i % 251)) }
 
 // Starts a server whose only map is city.map.
-fn with_server(map_size: Size, scenario: fn()) {
+fn with_server(map_size: Size, flags: Str = "", scenario: fn()) {
+  settings = "COURIERS=ann:{ann},bo:{bo} --listen 127.0.0.1:8090 --maps maps --data data {flags}"
   scenarios.run(
     main,
-    settings: [
-      "COURIERS=ann:{ann},bo:{bo}",
-      "--listen",
-      "127.0.0.1:8090",
-      "--maps",
-      "maps",
-      "--data",
-      "data",
-    ],
+    settings: settings.words().list(),
     files: [("maps/city.map", map_of(map_size)), ("maps/drafts/new.map", map_of(1))],
     scenario,
   )
@@ -704,6 +697,22 @@ test "a shutdown waits for the receipt of a paid range, so it isn't paid for twi
     var second = phone.open("paid", "second")
     phone.download(edit second, 64_000, 1m)
     expect second.heard.last() == "END on_time paid=20000 kept=20000 cap=20000"
+  })
+}
+
+test "a phone that's back on free wireless after a crash is warned that its paid range is lost" {
+  with_server(8_000, flags: "--paid-speed 1000000", () => {
+    var phone = Phone(ann, 13s, 8_000), paid = phone.open("paid", "paid")
+    expect paid.next_range(5s) == Piece { offset: 0, bytes: map_of(8_000) }
+    kill()
+    start([])
+
+    var free = phone.open("free", "free")
+    piece = free.next_range(1s) else panic("no range")
+    expect free.heard == ["OK 8000", "WARN 8000"]
+    expect piece == Piece { offset: 0, bytes: map_of(8_000) }
+    phone.confirm(edit free, piece)
+    expect free.listen(1s).last() == "END on_time paid=8000 kept=0 cap=8000"
   })
 }
 
