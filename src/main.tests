@@ -716,6 +716,49 @@ test "a phone that's back on free wireless after a crash is warned that its paid
   })
 }
 
+type Stop = crash | power_failure | shutdown
+
+// A phone confirms some paid ranges, and is sent one more that leaves `spare` KB of its cap.
+data Stranded { confirmed: Few, spare: Few, returns_on_paid: Bool }
+
+test "however the server stops, each phone's next warning counts on just the cap that's left" (
+  stop: Stop,
+  seconds_away: Few,
+  couriers: [Stranded; 2],
+) {
+  with_server(200_000, flags: "--paid-speed 1000000", () => {
+    var phones = List<Phone>()
+    for i, courier in couriers {
+      cap = 8_192 * ((2 << courier.confirmed) - 1) + 1_000 * courier.spare
+      phones.push(Phone([ann, bo][i], 12s, cap))
+    }
+
+    var lines = List.filled_by(2, i => phones[i].open("paid", "paid-{i}"))
+    for i, edit line in lines {
+      for _ in 0..couriers[i].confirmed {
+        phones[i].confirm(edit line, line.next_range(5s) else panic("no range"))
+      }
+
+      expect line.next_range(5s) is not none
+    }
+
+    match stop {
+      :crash => kill()
+      :power_failure => power_loss()
+      :shutdown => send_sigterm()
+    }
+
+    start([])
+    wait(1s * seconds_away)
+    for i, courier in couriers {
+      var again = phones[i].open(if courier.returns_on_paid { "paid" } else { "free" }, "again-{i}")
+      _ = again.next_range(100ms)
+      kept = phones[i].pieces.sum(piece => piece.bytes.size)
+      expect again.heard == ["OK 200000", "WARN {200_000 - kept - 1_000 * courier.spare}"]
+    }
+  })
+}
+
 test "a clock that's set back while a paid range is on its way doesn't make the map late" {
   with_server(6_400_000, () => {
     // Mobile data is as fast as assumed throughout, and needs 100 seconds.
