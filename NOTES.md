@@ -11,14 +11,13 @@ SPEC.md leaves these open. Each says what the server does for now.
 - **How many connections may one courier hold?** Two for each of 1,000 deliveries, and a paid one may wait for as long as it likes. With a limit of 1,024 open files the server has room for 448, so one courier can leave the others with `ERR down`. A limit for each courier would stop that, but also a fleet that shares one token.
 - **How soon is "as soon as", for a phone with one connection?** A warning waits behind the range that's on its way, which is up to 256 KB, or about 50 seconds on a signal that has just fallen to 5 KB a second. An open paid connection that isn't carrying a range hears it at once. Smaller ranges would shorten the wait, and slow down good wireless.
 - **Should a warning be repeated when the shortfall grows?** It isn't, so the bytes in a WARN are those of the moment when it was raised, and may become far too low.
-- **Should a restart write off the paid range that was on its way?** For now the estimate counts on it for the rest of its minute, and takes the wait for slow mobile data, until the phone opens a paid connection. So a warning that its loss calls for can come up to a minute late.
 - **May a delivery's name be used again?** Not until it's forgotten, and that takes starting one under another name. A phone that always uses one name gets `ERR terms` for good.
 
 ## Rules that must always hold
 1. I never pay for more bytes than my cap, counting retries, whatever drops or crashes.
 2. I'm never sent a paid range while the cautious estimate says that free delivery will finish in time.
 3. Paying begins at the latest safe moment: not before it, and not after it if my paid connection is open.
-4. I'm warned as soon as the estimate shows that free and paid together will miss my deadline.
+4. I'm warned as soon as the estimate shows that free and paid together will miss my deadline, also after a restart.
 5. When I'm told that my map is done, my phone has checked every byte of it, and all are from one version.
 6. My final account leaves out no paid byte.
 7. Nobody else can see my delivery or spend my cap.
@@ -37,4 +36,5 @@ SPEC.md leaves these open. Each says what the server does for now.
 - If a map is removed, its deliveries get `ERR missing`, and can resume if it's put back unchanged.
 - The names of maps and deliveries have up to 128 letters, digits, dots, dashes and underscores, and don't begin with a dot. A line has up to 1,024 bytes, and a cap is at most 2^56.
 - A courier may have 1,000 deliveries. One can be resumed, or asked for its account, for at least a week after its deadline. After that it's forgotten when the courier next starts one.
+- A paid range that was on its way when the server stopped is written off as it starts again. It stays charged, and lowers the paid speed as a range that was lost at that moment does. If that can't be saved, the server exits with 1.
 - A shutdown waits about 3 seconds for the receipts of ranges that are on their way.

@@ -12,10 +12,19 @@ import server/listener
 import server/saved_state
 import ./state { database }
 import ./talk
+import ./transfer
 
-// Only the functions whose claims tie a link to a courier's token can reach a delivery.
-claim never uses saved_state.Database.change except [talk.serve]
-claim never uses saved_state.Database.state except [talk.serve]
+// Only the functions whose claims tie a link to a courier's token can reach a delivery, apart
+// from the one that writes off lost ranges before any phone can connect.
+claim never uses saved_state.Database.change except [
+  talk.serve,
+  transfer.write_off_ranges_from_last_run,
+]
+
+claim never uses saved_state.Database.state except [
+  talk.serve,
+  transfer.write_off_ranges_from_last_run,
+]
 
 type AssumedSpeed = Int where 1 <= it <= 1_000_000_000_000
 
@@ -41,6 +50,9 @@ fn run_listener(options: Options, setup: talk.Setup) {
 // The exit code is 2 for a bad setting, 3 if the data is in use, 4 if it's damaged, and 1 for any
 // other failure.
 fn main() {
+  // **Restarts.** No phone hears an estimate that counts on a range from the last run.
+  claim before run_listener { transfer.write_off_ranges_from_last_run returned _ }
+
   system.private_file_modes()  // so that this machine's other users can't read what it saves
   options = cli.read<Options>("last-resort")
   if io.stat(options.maps.path())?.kind != :folder {
@@ -54,6 +66,7 @@ fn main() {
   }
 
   with saved_state.Store = database.open_in(options.data.path(), saved_state.Options {}) {
+    transfer.write_off_ranges_from_last_run()
     database.upkeep().run(() => run_listener(options, setup))
   }
 }

@@ -133,6 +133,21 @@ fn may_charge(delivery: Delivery, now: Moment) -> Bool {
     and estimate.is_time_to_pay()
 }
 
+// ## Restarting
+
+// The links of the paid connections that have a range on its way. No connection calls this.
+pub fn State.busy_paid_links(self) -> List<Link> {
+  var links = List<Link>()
+  for row in @deliveries.all() {
+    delivery = row.value()
+    if delivery.ledger.unconfirmed(:paid) is not none and delivery.connection(:paid) is some(id) {
+      links.push(Link { key: row.key(), kind: :paid, id })
+    }
+  }
+
+  links
+}
+
 // ## Opening
 
 // Returns the delivery that a link names, whichever connections it has.

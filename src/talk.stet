@@ -62,6 +62,7 @@ fn serve(edit connection: listener.Connection, setup: Setup) {
   }
 
   claim before State.find(_, link) { is_authorized(link) }
+  claim State.busy_paid_links never called
   claim before transfer.run(_, link, _) { is_authorized(link) }
 
   connection.mark_idle()

@@ -32,6 +32,7 @@ pub fn run(edit connection: listener.Connection, link: Link, folder: Path) {
   claim before State.settle(_, used, _, _, _) { used == link }
   claim before State.end_as_changed(_, used) { used == link }
   claim State.open never called and State.find never called
+  claim State.busy_paid_links never called
 
   // There's no way around the functions below that have claims on ranges and receipts.
   claim never uses maps.OpenMap.read except [offer_range]
@@ -42,6 +43,13 @@ pub fn run(edit connection: listener.Connection, link: Link, folder: Path) {
     write_off_range(link)
     fail e
   }
+}
+
+// No connection outlives the server, so call this before the first one opens.
+pub fn write_off_ranges_from_last_run() {
+  claim never uses saved_state.Database.change except [write_off_range]
+
+  _ = tasks.map(database.state().busy_paid_links(), link => write_off_range(link))
 }
 
 // A range that was on its way when its connection ended is lost, which may call for a warning on
