@@ -518,6 +518,27 @@ test "a token, right or wrong, is never logged or saved" {
   })
 }
 
+// ## A courier's connections
+
+test "a courier's 65th connection is refused and starts nothing, unless it replaces one" {
+  with_server(1_000, () => {
+    phone = Phone(ann, 1h, 1_000)
+    var lines = List.filled_by(64, i => phone.open("paid", "line-{i}", "d{i}"))
+    for edit line in lines { expect line.first_answer() == "OK 1000" }
+    expect phone.open("paid", "a", "d64").first_answer() == "ERR busy"
+    expect phone.open("free", "b", "d0").first_answer() == "ERR busy"
+    expect Phone(bo, 1h, 1_000).open("paid", "c").first_answer() == "OK 1000"
+
+    expect phone.open("paid", "d", "d0").first_answer() == "OK 1000"
+    expect lines[0].listen(1s).last() == "ERR replaced"
+    expect phone.open("paid", "e", "d64").first_answer() == "ERR busy"
+
+    lines[1].hang_up()
+    wait(1s)
+    expect (Phone { ..phone, cap: 999 }).open("paid", "f", "d64").first_answer() == "OK 1000"
+  })
+}
+
 // ## Maps that change
 
 test "a map that's replaced partway ends its delivery, even if its size is the same" {

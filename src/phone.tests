@@ -59,6 +59,12 @@ pub fn Line.listen(edit self, time: Duration) -> List<Text> {
   replace(edit @heard, [])
 }
 
+// Returns the answer to the OPEN line.
+pub fn Line.first_answer(edit self) -> Text {
+  if @heard.is_empty() { _ = @next_range(200ms) }
+  @heard.first() else panic("no answer")
+}
+
 pub fn Line.hang_up(edit self) {
   close(@name)
   @is_closed = true
@@ -70,9 +76,9 @@ pub fn Phone.new(token: Str, time_left: Duration, cap: Int) -> Phone {
   Phone { token, deadline: (Clock.now() + time_left).seconds(), cap }
 }
 
-pub fn Phone.open(self, kind: Str, name: Str) -> Line {
+pub fn Phone.open(self, kind: Str, name: Str, delivery: Str = "monday") -> Line {
   var line = Line { name }
-  line.say("OPEN {@token} {kind} monday city.map {@deadline} {@cap}\n")
+  line.say("OPEN {@token} {kind} {delivery} city.map {@deadline} {@cap}\n")
   line
 }
 
