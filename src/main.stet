@@ -1,4 +1,4 @@
-// last-resort --listen HOST:PORT --maps DIR --data DIR [--paid-speed N]
+// last-resort --listen HOST:PORT --maps DIR --data DIR [--paid-speed N] [--courier-connections N]
 //
 // Delivers a map by its deadline over a phone's free and paid connections, and pays only when the
 // free one is falling short. COURIERS holds the couriers' tokens, as in "ann:TOKEN,bo:TOKEN".
@@ -27,12 +27,14 @@ claim never uses saved_state.Database.state except [
 ]
 
 type AssumedSpeed = Int where 1 <= it <= 1_000_000_000_000
+type ConnectionLimit = Int where 2 <= it <= 1_000_000
 
 data Options is cli.Cli {
-  listen: net.Address,                // where phones connect
-  maps: cli.File,                     // the folder of maps to deliver
-  data: cli.File,                     // the folder where deliveries and their accounts are saved
+  listen: net.Address,  // where phones connect
+  maps: cli.File,  // the folder of maps to deliver
+  data: cli.File,  // the folder where deliveries and their accounts are saved
   paid_speed: AssumedSpeed = 64_000,  // mobile data's bytes a second, until it's measured
+  courier_connections: ConnectionLimit = 64,  // how many one courier may hold open
 }
 
 fn run_listener(options: Options, setup: talk.Setup) {

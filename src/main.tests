@@ -2,7 +2,7 @@
 import io
 import tasks
 import server/scenarios {
-  checkpoint, count_writes_containing, kill, main_host, move_clock, power_loss, remove_file,
+  checkpoint, close, count_writes_containing, kill, main_host, move_clock, power_loss, remove_file,
   run_command, send_sigterm, set_disk_fault, start, wait, write_bytes, write_file,
 }
 import ./phone { Line, Phone, Piece }
@@ -539,6 +539,101 @@ test "a courier's 65th connection is refused and starts nothing, unless it repla
   })
 }
 
+test "of ten OPENs that arrive at once, just as many as the limit are accepted" {
+  with_server(1_000, flags: "--courier-connections 2", () => {
+    phone = Phone(ann, 1h, 1_000)
+    answers = simulate(only: [], () => {
+      tasks.map_index(10, i => phone.open("paid", "line-{i}", "d{i}").first_answer())
+    })
+
+    expect answers.sorted() == List<Text>.filled(8, "ERR busy") + ["OK 1000", "OK 1000"]
+    expect ask("a", "OPEN {ann} paid") == "ERR bad"
+    expect ask("b", "OPEN {ann}0 paid d10 city.map {phone.deadline} 1000") == "ERR token"
+  })
+}
+
+test "OPENs that replace each other at once are all let in, and leave one place taken" {
+  with_server(1_000, flags: "--courier-connections 2", () => {
+    phone = Phone(ann, 1h, 1_000)
+    expect phone.open("paid", "other", "d0").first_answer() == "OK 1000"
+    var lines = simulate(only: [], () => tasks.map_index(4, i => phone.open("paid", "line-{i}")))
+    for edit line in lines {
+      expect line.first_answer() is "OK 1000" | "ERR replaced"
+      _ = line.next_range(200ms)
+    }
+
+    expect lines.count(line => not line.is_closed) == 1
+    expect phone.open("paid", "a", "d1").first_answer() == "ERR busy"
+    for edit line in lines { line.hang_up() }
+    wait(1s)
+    expect phone.open("paid", "b", "d1").first_answer() == "OK 1000"
+  })
+}
+
+test "a connection that's replaced stops counting, even while it's stuck in a write" {
+  with_server(600_000, flags: "--courier-connections 2", () => {
+    var phone = Phone(ann, 1h, 0), first = phone.open("free", "first")
+    phone.stall_in_large_range(edit first)
+    expect phone.open("paid", "paid").first_answer() == "OK 600000"
+
+    var second = phone.open("free", "second")
+    expect second.first_answer() == "OK 600000"
+    second.hang_up()
+    wait(1s)
+    expect phone.open("paid", "a", "tuesday").first_answer() == "OK 600000"
+    expect phone.open("free", "b").first_answer() == "ERR busy"
+  })
+}
+
+// Whose connection it is, and for which delivery and kind.
+data Use { is_bo: Bool, is_tuesday: Bool, is_paid: Bool }
+type Move = open(Use) | open_for_no_map(Use) | hang_up(Use) | break_protocol(Use)
+
+test "an OPEN is busy just if it replaces nothing and its own courier is at the limit" (
+  runs: [[Move; 10]; 2],
+) {
+  with_server(1_000, flags: "--courier-connections 2", () => {
+    deadline = seconds_from_now(1h)
+    var started = Set<(Bool, Bool)>()
+    for run, moves in runs {
+      // Each run of the server begins with Ann taking both of her places.
+      var held = Map<Use, Line>()
+      first = Use { is_bo: false, is_tuesday: run == 1, is_paid: false }
+      for i, move in [Move.open(first), Move.open(Use { ..first, is_paid: true })] + moves[..] {
+        match move {
+          :open(use) | :open_for_no_map(use) => {
+            token = if use.is_bo { bo } else { ann }
+            kind = if use.is_paid { "paid" } else { "free" }
+            map = if move is :open(_) { "city.map" } else { "town.map" }
+            var line = Line { name: "line-{run}-{i}" }
+            line.say("OPEN {token} {kind} {use.is_tuesday} {map} {deadline} 0\n")
+
+            if not held.has(use) and held.count((other, _) => other.is_bo == use.is_bo) == 2 {
+              expect line.first_answer() == "ERR busy"
+            } else if move is :open(_) {
+              expect line.first_answer() == "OK 1000"
+              started.add((use.is_bo, use.is_tuesday))
+              held[use] = line
+            } else {
+              is_started = started.has((use.is_bo, use.is_tuesday))
+              expect line.first_answer() == if is_started { "ERR terms" } else { "ERR missing" }
+            }
+          }
+          :hang_up(use) => if held.swap_remove(use) is some(line) { close(line.name) }
+          :break_protocol(use) => if held.swap_remove(use) is some(line) {
+            _ = ask(line.name, "THANKS")
+          }
+        }
+
+        wait(100ms)
+      }
+
+      kill()
+      start([])
+    }
+  })
+}
+
 // ## Maps that change
 
 test "a map that's replaced partway ends its delivery, even if its size is the same" {
@@ -855,12 +950,15 @@ test "whatever fails while a delivery starts, it can be opened again and its map
 
 // ## Starting
 
-test "the server doesn't start with a wrong folder of maps or an absurd speed" {
+test "the server doesn't start with a wrong folder of maps or an absurd speed or limit" {
   (flags, complaint) = each(
     ("--maps typo", "--maps"),
     ("--maps maps/city.map", "--maps"),
     ("--maps maps --paid-speed 0", "--paid-speed"),
     ("--maps maps --paid-speed 9223372036854776", "--paid-speed"),
+    ("--maps maps --courier-connections 1", "--courier-connections"),
+    ("--maps maps --courier-connections 1000001", "--courier-connections"),
+    ("--maps maps --courier-connections many", "--courier-connections"),
   )
   files: [(Str, [u8])] = [("maps/city.map", map_of(1))]
   scenarios.run(main, autostart: false, settings: ["COURIERS=ann:{ann}"], files: files, () => {
