@@ -8,7 +8,6 @@ SPEC.md leaves these open. Each says what the server does for now.
 - **Should it still pay once it has warned?** It does, within the cap, since the estimate is cautious and the map may yet arrive. A courier who'd rather not pay closes the paid connection.
 - **What happens after the deadline?** Paying stops, and free delivery goes on.
 - **May a courier change the deadline or the cap?** No. Other terms need a new delivery, which starts from nothing.
-- **How many connections may one courier hold?** Two for each of 1,000 deliveries, and a paid one may wait for as long as it likes. With a limit of 1,024 open files the server has room for 448, so one courier can leave the others with `ERR down`. A limit for each courier would stop that, but also a fleet that shares one token.
 - **How soon is "as soon as", for a phone with one connection?** A warning waits behind the range that's on its way, which is up to 256 KB, or about 50 seconds on a signal that has just fallen to 5 KB a second. An open paid connection that isn't carrying a range hears it at once. Smaller ranges would shorten the wait, and slow down good wireless.
 - **Should a warning be repeated when the shortfall grows?** It isn't, so the bytes in a WARN are those of the moment when it was raised, and may become far too low.
 - **May a delivery's name be used again?** Not until it's forgotten, and that takes starting one under another name. A phone that always uses one name gets `ERR terms` for good.
@@ -21,6 +20,7 @@ SPEC.md leaves these open. Each says what the server does for now.
 5. When I'm told that my map is done, my phone has checked every byte of it, and all are from one version.
 6. My final account leaves out no paid byte.
 7. Nobody else can see my delivery or spend my cap.
+8. I never hold more connections than the limit, and reaching mine takes none from another courier.
 
 ## Other rules
 - A new delivery has no estimate for its first 3 seconds, or a tenth of the time to its deadline if that's less, while its free connection shows its speed. Nothing is paid and no plan or warning is sent in that time.
@@ -30,6 +30,7 @@ SPEC.md leaves these open. Each says what the server does for now.
 - MISSED is repeated if a charge from just before the deadline was still being saved. The later one is right.
 - The server looks whether a paid connection has closed just before it charges for a range. A close that arrives after that still costs that range.
 - A delivery has one connection of each kind, and a newer one replaces the older. The server takes the phone's word for the kind.
+- `ERR bad` and `ERR token` come before `ERR busy`, and the other refusals after it. A connection counts from when its token is accepted until it closes or is replaced, so also while its map is being read. A newer OPEN of the same delivery and kind replaces it then too, with no OK.
 - A range is up to 256 KB, and is sized to take a second or two. Its connection is closed if it isn't confirmed within a minute.
 - A map counts as replaced when its size or modification time changes, or its bytes differ, so publish a new version under a new name to let deliveries of the old one finish. Other bytes are noticed when a range comes to them, before it's charged or sent. So a change that's only in what the phone already has goes unnoticed, and the phone gets the old version whole.
 - A new delivery starts, and gets its OK, once the server has read its map. The deadline must still be ahead then. A phone that hangs up before that may have started nothing.

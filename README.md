@@ -12,6 +12,11 @@ COURIERS lists `name:token` pairs, with commas between. Make each token from 16 
 
 Couriers can ask for any file in `--maps` whose name doesn't begin with a dot, so keep `--data` elsewhere. To publish a map, copy it in under a name that begins with a dot, and then rename it to a new name. A file that's still being copied can be delivered as if it were whole. Allow the process two open files for each connection (`ulimit -Hn`).
 
+A courier may hold 64 open connections, of both kinds together, and an OPEN past that gets `ERR busy` and changes nothing. One that replaces an open connection is always let in. For a fleet that shares a token, `--courier-connections` sets another number, from 2 to 1,000,000. The limit doesn't protect against:
+- many couriers together, or a limit that's too high for the server. With 1,024 open files there's room for 448 connections, which seven couriers can fill.
+- connections that haven't sent a valid OPEN, or that have been refused or replaced and are still closing. One that's stuck in a write can take a minute.
+- a courier who uses up the disk or the network with the connections that are allowed, or one phone of a fleet that takes all of its token's.
+
 The server reads the whole map when a delivery starts, and saves a CRC-64 of each 64 KB, against which it checks every range. Other phones carry on meanwhile, but that phone waits for its OK, and for any warning, for as long as the disk takes. A resumed delivery doesn't wait. These limits remain:
 - A CRC catches accidents, but not a file that's been crafted to match it.
 - A file that's half overwritten when it's read, and stays so, counts as a version.
@@ -52,7 +57,7 @@ A phone that loses its free signal can't hear a new plan, so it should open a pa
 - **Ranges** go from the front of the map on the free connection, and from the back on the paid one. Either takes over a range that's stuck on the other when it gets there.
 - **A paid range is charged,** on disk, before it's sent.
 
-In src/, ledger.stet counts bytes, gauges.stet measures speeds and estimate.stet plans. delivery.stet joins those, notices.stet decides what to tell the phone, and state.stet saves deliveries. maps.stet reads maps, and checksums.stet checks their bytes. talk.stet and transfer.stet run a connection. privacy.stet and quota.stet are only for proofs.
+In src/, ledger.stet counts bytes, gauges.stet measures speeds and estimate.stet plans. delivery.stet joins those, notices.stet decides what to tell the phone, and state.stet saves deliveries. maps.stet reads maps, and checksums.stet checks their bytes. talk.stet and transfer.stet run a connection, and roster.stet counts each courier's. privacy.stet and quota.stet are only for proofs.
 
 ## What's proved
 The proofs take the store, the token check and the other libraries at their word. They say nothing of a call that panics, and some leave out a clock that's set to 1970 or before.
@@ -81,6 +86,10 @@ The proofs take the store, the token check and the other libraries at their word
 - A range counts as delivered only if a receipt on its own connection matches its offset and checksum, and a delivery is done only when no byte is missing.
 - A range is sent only if the map's size and modification time, checked after the range is read, are still those of the delivery's version. If the delivery has checksums, the range is cut from the very bytes that passed the check against them.
 
+**The limit on connections**
+- An OPEN starts or joins a delivery only after it has been counted. It's counted just if its courier is under the limit or has a connection counted for that delivery and kind, and the two then count as one.
+- No courier's count exceeds the limit, and counting or dropping a connection leaves every other courier's alone.
+
 **Privacy**
 - A connection opens and works on just the delivery that its OPEN line names, under the courier whose token that line has.
 - Nothing that it does there changes another courier's delivery, and nothing that it gets back from the saved state, refusals included, depends on one. That covers the actions that src/privacy.stet lists, which today are all of them. It doesn't cover timing, or an `ERR down` from a server that others have filled.
@@ -95,6 +104,7 @@ The proofs take the store, the token check and the other libraries at their word
 - That a phone that has hung up isn't charged for another range, and that setting the clock back doesn't make a paid map late.
 - That connections go on asking for ranges and recording receipts until the map is done, and when better news is sent.
 - Whether the estimate is any good. A signal that's lost near the deadline can still make a map late.
+- That a connection counts for as long as it's open, and stops when it closes or is replaced.
 - Reading the phone's lines, and the format of OK, RANGE and ERR.
 - That the lines a courier hears are the same whatever another has done, and that tokens aren't logged or saved.
 - Working out and comparing a map's checksums, and that reading it doesn't hold up other phones.

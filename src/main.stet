@@ -10,6 +10,7 @@ import tasks
 import server/config
 import server/listener
 import server/saved_state
+import ./roster { Places, Roster }
 import ./state { database }
 import ./talk
 import ./transfer
@@ -69,6 +70,8 @@ fn main() {
 
   with saved_state.Store = database.open_in(options.data.path(), saved_state.Options {}) {
     transfer.write_off_ranges_from_last_run()
-    database.upkeep().run(() => run_listener(options, setup))
+    with Roster = Places(options.courier_connections) {
+      database.upkeep().run(() => run_listener(options, setup))
+    }
   }
 }

@@ -585,6 +585,23 @@ test "a connection that's replaced stops counting, even while it's stuck in a wr
   })
 }
 
+test "an OPEN whose map is still being read is replaced by a newer one, and stops if it's closed" {
+  with_server(8 << 20, flags: "--courier-connections 2", () => {
+    phone = Phone(ann, 1h, 0)
+    var first = phone.open("paid", "first"), other = phone.open("paid", "other", "tuesday")
+    expect first.listen(10ms).is_empty() and other.listen(10ms).is_empty()
+    expect phone.open("paid", "a", "friday").first_answer() == "ERR busy"
+
+    var second = phone.open("paid", "second")
+    other.hang_up()
+    expect first.listen(1s) == ["ERR replaced"]
+    expect second.listen(2s) == ["OK {8 << 20}"]
+
+    var third = Phone { ..phone, cap: 1 }.open("paid", "third", "tuesday")
+    expect third.listen(2s) == ["OK {8 << 20}"]
+  })
+}
+
 // Whose connection it is, and for which delivery and kind.
 data Use { is_bo: Bool, is_tuesday: Bool, is_paid: Bool }
 type Move = open(Use) | open_for_no_map(Use) | hang_up(Use) | break_protocol(Use)

@@ -2,6 +2,7 @@
 pub type Refusal =
   | bad       // The line is malformed, or a value in it is out of range.
   | token     // The token isn't any courier's.
+  | busy      // The courier holds as many connections as it may, and this replaces none of them.
   | missing   // There's no such map.
   | past      // The deadline has passed, and the delivery is new or has been forgotten.
   | terms     // The delivery exists, with another map, deadline or cap.

@@ -12,6 +12,7 @@ import ./estimate { Speed }
 import ./maps { Survey }
 import ./protocol
 import ./refusal { Refusal }
+import ./roster { Roster }
 import ./state { database, DeliveryKey, Link, State }
 import ./terms { Terms }
 import ./transfer
@@ -65,16 +66,27 @@ fn serve(edit connection: listener.Connection, setup: Setup) {
   claim State.busy_paid_links never called
   claim before transfer.run(_, link, _) { is_authorized(link) }
 
+  // **The limit.** An OPEN starts and changes nothing unless its courier has room for it.
+  claim before State.open(_, link, _, _, _, _) {
+    any Roster.enter(entered) returned some(_) { entered == link }
+  }
+
   connection.mark_idle()
   line = connection.read_line(protocol.max_line_size)
   request = protocol.parse_open(line) else fail Refusal.bad
   key: DeliveryKey = (identify(connection.socket, request.token, setup.couriers), request.delivery)
   link = Link { key, kind: request.kind, id: ConnectionId("{uuid.v4(Random.bytes(16))}") }
+  _entry = Roster.enter(link) else fail Refusal.busy
 
   survey = survey_if_new(edit connection, link, request.terms, setup.maps)
-  database.change(rules.no_caller(), (state, tx) => {
+  replaced = database.change(rules.no_caller(), (state, tx) => {
+    earlier = state.find(link)?.connection(link.kind)
     state.open(link, request.terms, survey, setup.paid_speed, tx.now)
+    earlier
   })
+
+  // The old connection may be stuck in a write, and not find out for a minute.
+  if replaced is some(id) { Roster.leave(Link { ..link, id }) }
 
   connection.send(protocol.accepted(database.state().delivery_for(link).version.size))
   connection.flush()
@@ -91,10 +103,19 @@ fn survey_if_new(
 ) -> Survey? {
   if database.state().find(link)?.terms == terms { return none }
 
-  maps.survey(folder, terms.map, () => {
+  survey = maps.survey(folder, terms.map, () => {
+    give_way_to_newer(link)
     if listener.is_draining() { fail listener.EndReason.draining }
     if transfer.has_hung_up(edit connection) { fail listener.EndReason.closed }
   })
+
+  give_way_to_newer(link)
+  survey
+}
+
+// An OPEN that was slow to read its map mustn't replace a later one, or pile up in its place.
+fn give_way_to_newer(link: Link) {
+  if not Roster.is_newest(link) { fail Refusal.replaced }
 }
 
 spec fn is_authorized(link: Link) -> Bool {

@@ -105,8 +105,16 @@ fn main() {
   port = settings.port("PORT") else panic("PORT isn't set")
   io.make_folders("maps")
 
-  command =
-    exec.any_program(program, ["--listen", "127.0.0.1:{port}", "--maps", "maps", "--data", "data"])
+  command = exec.any_program(program, [
+    "--listen",
+    "127.0.0.1:{port}",
+    "--maps",
+    "maps",
+    "--data",
+    "data",
+    "--courier-connections",
+    "1000",
+  ])
   couriers = exec.EnvVar { name: "COURIERS", value: "ann:ann-0123456789abcdef" }
   :started(server) = exec.start(command, exec.Start {
     output: :pipe,
