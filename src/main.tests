@@ -1,9 +1,10 @@
 // These tests run the real main on a simulated network, disk and clock.
 import io
 import tasks
+import unix { FileControl }
 import server/scenarios {
   checkpoint, close, count_writes_containing, kill, main_host, move_clock, power_loss, remove_file,
-  run_command, send_sigterm, set_disk_fault, start, wait, write_bytes, write_file,
+  run_command, send_sigterm, set_disk_fault, start, start_command, wait, write_bytes, write_file,
 }
 import ./phone { Line, Phone, Piece }
 
@@ -981,6 +982,34 @@ test "the server doesn't start with a wrong folder of maps or an absurd speed or
   scenarios.run(main, autostart: false, settings: ["COURIERS=ann:{ann}"], files: files, () => {
     outcome = run_command("--listen 127.0.0.1:8090 --data data {flags}")
     expect outcome.exit_code == 2 and outcome.stderr.contains(complaint)
+  })
+}
+
+test "the server doesn't start with its data in the folder of maps, and writes nothing there" {
+  data = each("maps", "maps/.", "./maps/", "maps/drafts/..", "link", "link/.", "/here/maps")
+  files: [(Str, [u8])] = [("maps/city.map", map_of(1)), ("maps/drafts/new.map", map_of(1))]
+  scenarios.run(main, autostart: false, settings: ["COURIERS=ann:{ann}"], files: files, () => {
+    server = main_host()
+    server.run_function(() => {
+      here = io.Folder.open_to_edit(".")
+      expect FileControl.symlink_in("maps", here.handle, "link") is :done
+    })
+
+    process = start_command("--listen 127.0.0.1:8090 --maps maps --data {data}")
+    expect process.wait_for_exit(5s) == 2 and process.stderr().contains("same folder")
+    expect server.run_function(() => io.list_names("maps")).sorted() == ["city.map", "drafts"]
+  })
+}
+
+test "the data may be in a folder inside the maps, where couriers can't reach it" {
+  settings = "COURIERS=ann:{ann} --listen 127.0.0.1:8090 --maps maps --data maps/saved"
+  files: [(Str, [u8])] = [("maps/city.map", map_of(100))]
+  scenarios.run(main, settings: settings.words().list(), files: files, () => {
+    start([])  // The folder exists this time.
+    deadline = seconds_from_now(1h)
+    expect ask("a", "OPEN {ann} free monday saved {deadline} 0") == "ERR missing"
+    expect ask("b", "OPEN {ann} free monday saved/state.0 {deadline} 0") == "ERR bad"
+    expect ask("c", "OPEN {ann} free monday city.map {deadline} 0") == "OK 100"
   })
 }
 
