@@ -10,7 +10,7 @@ Build it with `stet build`, which writes tmp/main. Then:
 
 COURIERS lists `name:token` pairs, with commas between. Make each token from 16 random bytes. `--paid-speed` is the bytes a second to expect of mobile data until it has been measured (64,000 by default), so set it low if your couriers' signal is poor. The server has no TLS, so put a TLS proxy in front of it before tokens cross public wireless.
 
-Couriers can ask for any file in `--maps` whose name doesn't begin with a dot, so keep `--data` elsewhere. To publish a map, copy it in under a name that begins with a dot, and then rename it to a new name. A file that's still being copied can be delivered as if it were whole. Allow the process two open files for each connection (`ulimit -Hn`).
+Couriers can ask for any file in `--maps` whose name doesn't begin with a dot, so the server refuses to start, with exit code 2, if `--data` is that same folder. It may be a folder inside it. Don't put a link to a saved file among the maps. To publish a map, copy it in under a name that begins with a dot, and then rename it to a new name. A file that's still being copied can be delivered as if it were whole. Allow the process two open files for each connection (`ulimit -Hn`).
 
 A courier may hold 64 open connections, of both kinds together, and an OPEN past that gets `ERR busy` and changes nothing. One that replaces an open connection is always let in. For a fleet that shares a token, `--courier-connections` sets another number, from 2 to 1,000,000. The limit doesn't protect against:
 - many couriers together, or a limit that's too high for the server. With 1,024 open files there's room for 448 connections, which seven couriers can fill.
@@ -108,6 +108,7 @@ The proofs take the store, the token check and the other libraries at their word
 - Reading the phone's lines, and the format of OK, RANGE and ERR.
 - That the lines a courier hears are the same whatever another has done, and that tokens aren't logged or saved.
 - Working out and comparing a map's checksums, and that reading it doesn't hold up other phones.
+- That the server won't start with its data in the folder of maps.
 - Ending a delivery whose map was replaced, without a further charge, closing a connection that doesn't confirm its range, and shutting down.
 
 test/run.stet runs the built server with a 256 MB map, with 20 phones waiting on a 64 GB one, and with 300 phones at once. That a range's minute also ends a write to a phone that's still reading slowly was only tried by hand.

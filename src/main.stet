@@ -62,6 +62,13 @@ fn main() {
     fail cli.invalid("last-resort", "--maps isn't a folder")
   }
 
+  if io.is_same_file(options.maps.path(), options.data.path()) {
+    fail cli.invalid(
+      "last-resort",
+      "--data and --maps are the same folder, so couriers could download the saved files",
+    )
+  }
+
   setup = talk.Setup {
     couriers: config.tokens_from_env("COURIERS"),
     maps: options.maps.path(),
