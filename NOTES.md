@@ -1,17 +1,5 @@
 # Notes
 
-## Open questions
-SPEC.md leaves these open. Each says what the server does for now.
-
-- **What is a paid byte?** Each byte of the map that's assigned to a paid connection, every time that it's assigned, whether or not it arrives. The protocol's own lines (about 50 bytes a range) and TCP's headers and retransmissions aren't counted: the server can't see the latter, and a warning has to get through even when the cap is spent. A carrier's bill will be a few percent higher.
-- **Is the cap in money or in bytes?** In bytes, for one delivery. The phone knows its tariff, and the server doesn't.
-- **Should it still pay once it has warned?** It does, within the cap, since the estimate is cautious and the map may yet arrive. A courier who'd rather not pay closes the paid connection.
-- **What happens after the deadline?** Paying stops, and free delivery goes on.
-- **May a courier change the deadline or the cap?** No. Other terms need a new delivery, which starts from nothing.
-- **How soon is "as soon as", for a phone with one connection?** A warning waits behind the range that's on its way, which is up to 256 KB, or about 50 seconds on a signal that has just fallen to 5 KB a second. An open paid connection that isn't carrying a range hears it at once. Smaller ranges would shorten the wait, and slow down good wireless.
-- **Should a warning be repeated when the shortfall grows?** It isn't, so the bytes in a WARN are those of the moment when it was raised, and may become far too low.
-- **May a delivery's name be used again?** Not until it's forgotten, and that takes starting one under another name. A phone that always uses one name gets `ERR terms` for good.
-
 ## Rules that must always hold
 1. I never pay for more bytes than my cap, counting retries, whatever drops or crashes.
 2. I'm never sent a paid range while the cautious estimate says that free delivery will finish in time.
@@ -23,6 +11,13 @@ SPEC.md leaves these open. Each says what the server does for now.
 8. I never hold more connections than the limit, and reaching mine takes none from another courier.
 
 ## Other rules
+- A paid byte is a byte of the map that's assigned to a paid connection, each time that it's assigned, whether or not it arrives. The protocol's lines and TCP's overhead aren't counted, so a carrier's bill will be a few percent higher.
+- The cap is in bytes, for one delivery.
+- Paying goes on after a warning, within the cap, and stops at the deadline. Free delivery goes on after it.
+- A delivery's terms don't change. Other terms need a new delivery, which starts from nothing.
+- Each delivery needs a new name. An old name with other terms gets `ERR terms` until that delivery is forgotten.
+- A warning may wait behind the range that's on its way, which is up to 256 KB.
+- A WARN's bytes are those of the moment when it was raised. It isn't repeated when the shortfall grows.
 - A new delivery has no estimate for its first 3 seconds, or a tenth of the time to its deadline if that's less, while its free connection shows its speed. Nothing is paid and no plan or warning is sent in that time.
 - The estimate supposes that the phone will open a paid connection when it's told to. If it doesn't, the warning comes when that could no longer save the deadline.
 - A worse kind of news (`PLAN free`, `PLAN paid`, WARN and MISSED, in that order) is sent at once, behind any range that's already on its way. Better news is sent once it has lasted 10 seconds. A new connection hears how things stand, and so does the other one again if its last notice was WARN or `PLAN paid`.
