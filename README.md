@@ -19,8 +19,9 @@ A courier may hold 64 open connections, of both kinds together, and an OPEN past
 
 The server reads the whole map when a delivery starts, and saves a CRC-64 of each 64 KB, against which it checks every range. Other phones carry on meanwhile, but that phone waits for its OK, and for any warning, for as long as the disk takes. A resumed delivery doesn't wait. These limits remain:
 - A CRC catches accidents, but not a file that's been crafted to match it.
+- A change that's only in what the phone already has may go unnoticed. The phone then gets the old version, whole.
 - A file that's half overwritten when it's read, and stays so, counts as a version.
-- A delivery that was saved before there were checksums goes by the map's size and modification time alone.
+- A delivery that was saved before there were checksums goes by the map's size and modification time alone. A build from before then refuses today's data folder.
 
 To play a phone that has no free wireless and needs the map in 15 seconds, in bash:
 
