@@ -4,7 +4,7 @@ import ./estimate { Estimate, Speed }
 import ./gauges { FreeGauge, PaidGauge }
 import ./ledger { Ledger, Range }
 import ./maps { Version }
-import ./terms { Kind, Terms }
+import ./terms { Amendment, Kind, Terms }
 
 // How long a range may stay unconfirmed before it counts as lost.
 pub const range_timeout = 60s
@@ -18,10 +18,17 @@ pub type Ending =
   | late
   | changed  // The map was replaced partway, so the rest wouldn't fit what the phone has.
 
+// What became of an amendment. Only the first of these changes anything.
+pub type Verdict =
+  | amended
+  | outdated  // Its number isn't above the one in force.
+  | past      // Its deadline isn't ahead.
+  | ended
+
 pub type ConnectionId = distinct Text
 
 pub type Delivery {
-  pub readonly terms: Terms,
+  pub readonly terms: Terms,  // those in force
   pub readonly version: Version,
   pub readonly ledger: Ledger,
   pub readonly ending: Ending? = none,
@@ -30,6 +37,9 @@ pub type Delivery {
   free_gauge: FreeGauge,
   paid_gauge: PaidGauge,
   paid_range_sent: Moment = Moment.epoch(),  // when the latest paid range was assigned
+  pub readonly amendment_number: Int = 0,
+  amended_from: Terms? = none,            // the first terms, once they've been amended
+  was_amended_after_trial: Bool = false,  // so that a later deadline doesn't bring the trial back
 }
   // The ledger is for the map and the cap that the courier asked for.
   claim @ledger.cap == @terms.cap and @ledger.size == @version.size
@@ -51,6 +61,13 @@ pub type Delivery {
 
   claim every method except [confirm] { @ending == old @ending or @ending == :changed }
 
+  // **The terms** change only by an amendment, and not once the delivery has ended.
+  claim every method except [amend] { @has_terms_of(old self) }
+  claim every method { @first_terms() == (old self).first_terms() }
+  claim every method {
+    if old @ending is not none { @has_terms_of(old self) }
+  }
+
   // The speeds move only when a range is confirmed or lost.
   claim every method except [confirm, abandon, attach, measure] {
     @free_gauge == old @free_gauge and @paid_gauge == old @paid_gauge
@@ -63,6 +80,7 @@ pub Delivery is store.Row
 
 pub fn Delivery.new(terms: Terms, version: Version, paid_speed: Speed, now: Moment) -> Delivery {
   claim result.terms == terms and result.version == version
+  claim result.first_terms() == terms and result.amendment_number == 0
   claim result.ledger == Ledger(version.size, terms.cap)
   claim if version.size == 0 { result.ending == :on_time } else { result.ending is none }
   claim result.free_gauge == FreeGauge(now) and result.paid_gauge == PaidGauge(paid_speed)
@@ -77,11 +95,65 @@ pub fn Delivery.new(terms: Terms, version: Version, paid_speed: Speed, now: Mome
   }
 }
 
+// ## The terms
+
+// The terms that the delivery began with, which every OPEN has to state.
+pub fn Delivery.first_terms(self) -> Terms { @amended_from else @terms }
+
+pub spec fn Delivery.has_terms_of(self, was: Delivery) -> Bool {
+  @terms == was.terms
+    and @amendment_number == was.amendment_number
+    and @first_terms() == was.first_terms()
+}
+
+pub fn Delivery.amend(edit self, amendment: Amendment, now: Moment) -> Verdict {
+  // **Amending.** It takes effect just if it's newer than the terms in force and still in time.
+  claim result
+    == if old @ending is not none {
+      Verdict.ended
+    } else if amendment.number <= old @amendment_number {
+      Verdict.outdated
+    } else if now < amendment.deadline {
+      Verdict.amended
+    } else {
+      Verdict.past
+    }
+
+  claim if result is :amended {
+    @amendment_number == amendment.number
+      and @terms.map == (old self).terms.map
+      and @terms.deadline == amendment.deadline
+      and @terms.cap == max(amendment.cap, @ledger.paid)
+  } else {
+    self == old self
+  }
+
+  // The phone keeps what it has, its connections, and the ranges that are on their way.
+  claim @ledger.differs_only_in_cap((old self).ledger)
+  claim every kind: Kind { @connection(kind) == (old self).connection(kind) }
+
+  // A courier who has had an estimate doesn't have to wait for another.
+  claim if not (old self).is_on_trial(now) { not @is_on_trial(now) }
+
+  if @ending is not none { return :ended }
+  if amendment.number <= @amendment_number { return :outdated }
+  if amendment.deadline <= now { return :past }
+
+  @was_amended_after_trial = @estimate(now) is not none
+  @amended_from = @first_terms()
+  @amendment_number = amendment.number
+  @ledger.set_cap(amendment.cap)
+  @terms = Terms { ..@terms, deadline: amendment.deadline, cap: @ledger.cap }
+  :amended
+}
+
 // ## The estimate
 
 spec fn Delivery.is_on_trial(self, now: Moment) -> Bool {
   began = @free_gauge.since
-  0s <= now - began < 3s and now - began < (@terms.deadline - began) / 10
+  not @was_amended_after_trial
+    and 0s <= now - began < 3s
+    and now - began < (@terms.deadline - began) / 10
 }
 
 spec fn Delivery.time_on_way(self, now: Moment) -> Duration {
@@ -112,7 +184,8 @@ pub fn Delivery.estimate(self, now: Moment) -> Estimate? {
   claim (result is none) == @is_on_trial(now)
 
   began = @free_gauge.since
-  if began <= now < began + min(trial, (@terms.deadline - began) / 10) { return none }
+  trial_ends = began + min(trial, (@terms.deadline - began) / 10)
+  if began <= now < trial_ends and not @was_amended_after_trial { return none }
 
   Estimate {
     now,
@@ -152,7 +225,7 @@ pub fn Delivery.connection(self, kind: Kind) -> ConnectionId? {
 
 // Whether only the connections, and the ranges that were on their way, differ from `was`.
 pub spec fn Delivery.carries_on_from(self, was: Delivery) -> Bool {
-  @terms == was.terms
+  @has_terms_of(was)
     and @version == was.version
     and @ending == was.ending
     and @ledger.paid == was.ledger.paid

@@ -123,3 +123,51 @@ test "a last receipt on the deadline is on time, and a later one isn't, whenever
   expect delivery.ending == ending
   expect delivery.assign(each(Kind.all), 100, shift_starts - 1s) is none
 }
+
+// ## Amending
+
+fn at(seconds: Int) -> Moment { Moment.from_seconds(seconds) }
+
+// A delivery of 1,000 bytes that began at 0.
+fn due_at(deadline: Int, cap: Size) -> Delivery {
+  version = Version { size: 1_000, modified: system.FileTime.from_seconds(0) }
+  Delivery(Terms { map: "city.map", deadline: at(deadline), cap }, version, 64_000, at(0))
+}
+
+test "an amendment's number is judged before its deadline, and one that's refused changes nothing" {
+  var delivery = due_at(600, 100)
+  expect delivery.amend(Amendment { number: 5, deadline: at(300), cap: 200 }, at(10)) == :amended
+  before = copy delivery
+
+  (number, deadline, verdict) = each<(Int, Int, Verdict)>(
+    (4, 900, :outdated),
+    (5, 900, :outdated),
+    (5, 20, :outdated),
+    (6, 20, :past),
+  )
+  expect delivery.amend(Amendment { number, deadline: at(deadline), cap: 0 }, at(20)) == verdict
+  expect delivery == before
+}
+
+test "a cap goes no lower than the charges, and the range that's on its way can still end the map" {
+  var delivery = due_at(10, 5_000)
+  expect delivery.assign(:paid, 1_000, at(5)) is not none
+  expect delivery.amend(Amendment { number: 1, deadline: at(20), cap: 0 }, at(6)) == :amended
+  expect delivery.terms == Terms { map: "city.map", deadline: at(20), cap: 1_000 }
+  expect delivery.first_terms() == due_at(10, 5_000).terms
+
+  delivery.confirm(:paid, 10s, at(15))
+  expect delivery.ending == :on_time
+  expect delivery.amend(Amendment { number: 2, deadline: at(30), cap: 5_000 }, at(16)) == :ended
+  expect delivery.ledger.cap == 1_000
+}
+
+test "the trial goes by the deadline in force, but doesn't come back once it's over" {
+  (first, amended_at, next, trial_ends) =
+    each((600, 100ms, 5, 500ms), (5, 100ms, 600, 3s), (5, 1s, 600, 1s))
+  var delivery = due_at(first, 0)
+  amendment = Amendment { number: 1, deadline: at(next), cap: 0 }
+  expect delivery.amend(amendment, at(0) + amended_at) == :amended
+  expect delivery.estimate(at(0) + trial_ends) is not none
+  if amended_at < trial_ends { expect delivery.estimate(at(0) + trial_ends - 1ms) is none }
+}

@@ -43,6 +43,13 @@ pub spec fn Ledger.spares_other(self, was: Ledger, kind: Kind) -> Bool {
   @unconfirmed(other) == was.unconfirmed(other)
 }
 
+pub spec fn Ledger.differs_only_in_cap(self, was: Ledger) -> Bool {
+  @size == was.size
+    and @paid == was.paid
+    and (@front, @back) == (was.front, was.back)
+    and (@free_out, @paid_out) == (was.free_out, was.paid_out)
+}
+
 pub fn Ledger.new(size: Size, cap: Size) -> Ledger {
   claim result.cap == cap and result.paid == 0 and result.kept() == 0
   claim result.unconfirmed(:free) is none and result.unconfirmed(:paid) is none
@@ -71,6 +78,13 @@ proof fn count_lacking(ledger: Ledger, end: Size) {
 }
 
 pub fn Ledger.unspent(self) -> Size { @cap - @paid }
+
+// A charge is never refunded, so the cap can go no lower than what has been paid.
+pub fn Ledger.set_cap(edit self, cap: Size) {
+  claim @cap == (if cap < @paid { @paid } else { cap }) and @differs_only_in_cap(old self)
+
+  @cap = max(cap, @paid)
+}
 
 // How much of the map came by paid ranges. The rest of `paid` was lost, damaged or overtaken.
 pub fn Ledger.kept(self) -> Size {

@@ -1,4 +1,4 @@
-// What a phone states when it opens a connection.
+// What a phone states when it opens a connection, and what it may change later.
 
 // The name of a map or of a delivery. A map's name can't lead out of the folder or to a hidden
 // file.
@@ -14,3 +14,8 @@ pub type Kind = free | paid
 
 // `cap` is the most bytes that may be sent in paid ranges.
 pub data Terms { map: Name, deadline: Moment, cap: Size }
+
+pub type AmendmentNumber = Int where 1 <= it <= 1 << 56
+
+// The phone numbers its amendments, so that one that's late or repeated can't undo a newer one.
+pub data Amendment { number: AmendmentNumber, deadline: Moment, cap: Size }
