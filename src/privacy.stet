@@ -9,16 +9,26 @@ pub type Action =
   | look_at_checksums
   | assign(wanted: Size)
   | settle(is_intact: Bool, took: Duration)
+  | amend(Amendment)
   | end_as_changed
 
 // All that a connection learns from an action. Its lines are made from this, the time and the map.
-type Outcome = done(Delivery, Range?) | found(Delivery?) | checksums(Checksums?) | refused(Refusal)
+type Outcome =
+  | done(Delivery, Range?, Verdict?)
+  | found(Delivery?)
+  | checksums(Checksums?)
+  | refused(Refusal)
 
 fn State.act(edit self, link: Link, action: Action, now: Moment) -> Outcome {
   claim identical(@deliveries.row(link.key), match result {
-    :done(delivery, _) => some(delivery)
+    :done(delivery, _, _) => some(delivery)
     :found(_) | :checksums(_) | :refused(_) => (old @deliveries).row(link.key)
   })
+
+  // Only an amendment changes the terms of its delivery.
+  claim if action is not :amend(_) and (old @deliveries).row(link.key) is some(was) {
+    @deliveries.row(link.key) is some(next) and next.has_terms_of(was)
+  }
 
   // Apart from its own delivery, it only forgets its courier's old ones, when it starts a new one.
   spec is_new = action is :open(terms, _, _)
@@ -35,7 +45,7 @@ fn State.act(edit self, link: Link, action: Action, now: Moment) -> Outcome {
   }
 
   {
-    var range: Range? = none
+    var range: Range? = none, verdict: Verdict? = none
     match action {
       :open(terms, survey, paid_speed) => @open(link, terms, survey, paid_speed, now)
       :find => return :found(@find(link))
@@ -43,10 +53,11 @@ fn State.act(edit self, link: Link, action: Action, now: Moment) -> Outcome {
       :look_at_checksums => return :checksums(@checksums_for(link))
       :assign(wanted) => range = @assign(link, wanted, now)
       :settle(is_intact, took) => @settle(link, is_intact, took, now)
+      :amend(amendment) => verdict = @amend(link, amendment, now)
       :end_as_changed => @end_as_changed(link)
     }
 
-    Outcome.done(@delivery_for(link), range)
+    Outcome.done(@delivery_for(link), range, verdict)
   } catch refusal {
     :refused(refusal)
   }

@@ -1,8 +1,12 @@
 // The terms that claims use for a courier's quota, and for deliveries that may be forgotten.
 part of state
 
+spec fn is_expired(delivery: Delivery, now: Moment) -> Bool {
+  now > delivery.terms.deadline + 7 * 24h and now > delivery.first_terms().deadline + 7 * 24h
+}
+
 spec fn State.has_expired(self, key: DeliveryKey, now: Moment) -> Bool {
-  @deliveries.row(key) is some(delivery) and now > delivery.terms.deadline + 7 * 24h
+  @deliveries.row(key) is some(delivery) and is_expired(delivery, now)
 }
 
 spec fn State.has_same_rows(self, other: State, key: DeliveryKey) -> Bool {
@@ -27,8 +31,7 @@ spec fn State.is_live(self, key: DeliveryKey, courier: Text, now: Moment) -> Boo
 
 // The deliveries that count toward a courier's quota.
 spec fn State.quota_rows(self, courier: Text, now: Moment) -> [(DeliveryKey, Delivery)] {
-  @deliveries.entries()
-    .filter(entry => entry.0.0 == courier and now <= entry.1.terms.deadline + 7 * 24h)
+  @deliveries.entries().filter(entry => entry.0.0 == courier and not is_expired(entry.1, now))
 }
 
 // A list that has each live key once is as long as the list of those rows.

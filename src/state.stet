@@ -4,14 +4,15 @@ part privacy, quota
 import server/saved_state
 import server/store
 import ./checksums { Checksums }
-import ./delivery { ConnectionId, Delivery }
+import ./delivery { ConnectionId, Delivery, Verdict }
 import ./estimate { Speed }
 import ./ledger { Range }
 import ./maps { Survey }
 import ./refusal { Refusal }
-import ./terms { Kind, Name, Terms }
+import ./terms { Amendment, Kind, Name, Terms }
 
-// A delivery's account can be asked for until this long after its deadline.
+// A delivery's account can be asked for until this long after its first deadline, or the one in
+// force if that's later. So by the time it's forgotten, its OPEN can't start it afresh.
 const retention = 7 * 24h
 const max_deliveries_per_courier = 1_000
 
@@ -39,11 +40,33 @@ pub State is saved_state.Stored {
   fn rules(before: State, after: State, edit tx: saved_state.Tx) {
     now: Moment = tx.now
     keeps_terms = every_edit(before, after, (was, next) => {
-      next.terms == was.terms and next.version == was.version
+      next.first_terms() == was.first_terms()
+        and next.terms.map == was.terms.map
+        and next.version == was.version
     })
 
-    terms_kept = tx.keeps_rule("a delivery's terms and its map's version never change", keeps_terms)
+    terms_kept =
+      tx.keeps_rule("a delivery's first terms, its map and its version never change", keeps_terms)
     proved require terms_kept
+
+    amends_in_order = every_edit(before, after, (was, next) => {
+      if next.amendment_number == was.amendment_number {
+        next.terms == was.terms
+      } else {
+        next.amendment_number > was.amendment_number
+          and was.ending is none
+          and now < next.terms.deadline
+          and next.ledger.paid == was.ledger.paid
+          and next.ledger.kept() == was.ledger.kept()
+          and next.ledger.missing() == was.ledger.missing()
+      }
+    })
+
+    order_kept = tx.keeps_rule(
+      "the terms change only by a newer amendment that's in time, and leaves the account alone",
+      amends_in_order,
+    )
+    proved require order_kept
 
     has_checksums = after.deliveries.all_changes(before.deliveries, (key, was, next) => {
       was is not none or next is none or after.checksums.has(key)
@@ -96,6 +119,7 @@ pub State is saved_state.Stored {
     starts_afresh = after.deliveries.all_changes(before.deliveries, (_, was, next) => {
       if was is none and next is some(added) {
         now < added.terms.deadline
+          and added.first_terms() == added.terms
           and added.ledger.paid == 0
           and added.ledger.missing() == added.version.size
       } else {
@@ -110,11 +134,14 @@ pub State is saved_state.Stored {
     proved require start_kept
 
     keeps_accounts = after.deliveries.all_changes(before.deliveries, (_, was, next) => {
-      next is not none or (was is some(removed) and now > removed.terms.deadline + 7 * 24h)
+      next is not none
+        or (was is some(removed)
+          and now > removed.terms.deadline + 7 * 24h
+          and now > removed.first_terms().deadline + 7 * 24h)
     })
 
     accounts_kept =
-      tx.keeps_rule("a delivery is kept for a week after its deadline", keeps_accounts)
+      tx.keeps_rule("a delivery is kept for a week after its deadlines", keeps_accounts)
     proved require accounts_kept
   }
 }
@@ -163,10 +190,10 @@ pub fn State.open(
   paid_speed: Speed,
   now: Moment,
 ) {
-  // **Reopening.** A delivery that exists opens on its own terms and no others, and keeps its
-  // charges and what it has delivered.
+  // **Reopening.** A delivery that exists opens on its first terms and no others, and keeps the
+  // terms in force, its charges and what it has delivered.
   claim if (old @deliveries).row(link.key) is some(was) {
-    succeeds == (was.terms == terms)
+    succeeds == (was.first_terms() == terms)
       and @deliveries.differs_only_at(old @deliveries, link.key)
       and @deliveries.row(link.key) is some(next)
       and next.carries_on_from(was)
@@ -201,7 +228,7 @@ pub fn State.open(
     Delivery(terms, map.version, paid_speed, now)
   }
 
-  if delivery.terms != terms { fail Refusal.terms }
+  if delivery.first_terms() != terms { fail Refusal.terms }
   delivery.attach(link.kind, link.id, now)
   @deliveries.put(link.key, delivery)
 }
@@ -224,7 +251,8 @@ fn State.make_room(edit self, courier: Text, now: Moment) {
         == (key.0 == courier and @has_expired(key, now) and not _rest.rows_left().has(key))
     }
 
-    is_old = now > row.value().terms.deadline + retention
+    delivery = row.value()
+    is_old = now > max(delivery.first_terms().deadline, delivery.terms.deadline) + retention
     if is_old { expired.push(row.key()) } else { live.push(row.key()) }
   }
 
@@ -312,6 +340,31 @@ pub fn State.settle(edit self, link: Link, is_intact: Bool, took: Duration, now:
   var delivery = @delivery_for(link)
   if is_intact { delivery.confirm(link.kind, took, now) } else { delivery.abandon(link.kind, now) }
   @deliveries.put(link.key, delivery)
+}
+
+pub fn State.amend(edit self, link: Link, amendment: Amendment, now: Moment) -> Verdict {
+  // A newer amendment that's in time is accepted, unless its connection has been replaced.
+  claim (succeeds and result is :amended)
+    == ((old @deliveries).row(link.key) is some(was)
+      and was.connection(link.kind) == link.id
+      and was.ending is none
+      and was.amendment_number < amendment.number
+      and now < amendment.deadline)
+
+  // Its terms are then in the row, and otherwise nothing changes.
+  claim if succeeds and result is :amended {
+    @deliveries.row(link.key) is some(next)
+      and next.amendment_number == amendment.number
+      and next.terms.deadline == amendment.deadline
+      and next.terms.cap == max(amendment.cap, next.ledger.paid)
+  } else {
+    identical(self, old self)
+  }
+
+  var delivery = @delivery_for(link)
+  verdict = delivery.amend(amendment, now)
+  if verdict is :amended { @deliveries.put(link.key, delivery) }
+  verdict
 }
 
 pub fn State.end_as_changed(edit self, link: Link) {

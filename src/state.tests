@@ -44,6 +44,44 @@ test "a delivery that's been forgotten can't be opened again for a fresh cap" {
   expect state.open_due(monday, day(1), day(9)) fails :past
 }
 
+fn State.move_deadline(edit self, link: Link, number: Int, deadline: Moment, now: Moment) {
+  expect @amend(link, Amendment { number, deadline, cap: 1_000 }, now) == :amended
+}
+
+test "an amended delivery opens on just its first terms, and keeps those in force" {
+  var state = State {}
+  link = link_to("ann", "monday", :paid)
+  state.open_due(link, day(1), day(0))
+  state.move_deadline(link, 1, day(2), day(0))
+  expect state.open_due(link, day(2), day(0)) fails :terms
+
+  state.open_due(link, day(1), day(3))
+  expect state.delivery_for(link).terms.deadline == day(2)
+}
+
+test "a connection that has been replaced can't amend" {
+  var state = State {}
+  link = link_to("ann", "monday", :paid)
+  state.open_due(link, day(1), day(0))
+  state.open_due(Link { ..link, id: ConnectionId("second") }, day(1), day(0))
+  amendment = Amendment { number: 1, deadline: day(2), cap: 0 }
+  expect state.amend(link, amendment, day(0)) fails :replaced
+}
+
+test "a delivery is kept for a week after the later of its first deadline and the one in force" {
+  (first, in_force) = each((1, 30), (30, 1))
+  var state = State {}
+  monday = link_to("ann", "monday", :paid)
+  state.open_due(monday, day(first), day(0))
+  state.move_deadline(monday, 1, day(60), day(0))
+  state.move_deadline(monday, 2, day(in_force), day(0))
+
+  state.open_due(link_to("ann", "second", :free), day(40), day(37))
+  expect state.find(monday) is not none
+  state.open_due(link_to("ann", "third", :free), day(40), day(37) + 1s)
+  expect state.open_due(monday, day(first), day(37) + 1s) fails :past
+}
+
 // ## These break each rule in `State.rules` on purpose, which the server never does.
 
 const monday_key: DeliveryKey = ("ann", "monday")
@@ -67,7 +105,7 @@ fn State.charge_again(edit self) {
   expect @assign(link_to("ann", "monday", :paid), 100, due - 4s) is not none
 }
 
-test "a charge can't be made out of time or undone, and the terms can't change" {
+test "a charge can't be made out of time or undone, and the first terms can't change" {
   expect is_allowed(due - 4s, state => state.charge_again())
   expect not is_allowed(each(day(0), due - 12s, due), state => state.charge_again())
 
@@ -82,6 +120,49 @@ test "a charge can't be made out of time or undone, and the terms can't change" 
     state.open_due(link, due + 1s, day(0))
     expect state.assign(link, 100, due - 4s) is not none
   })
+}
+
+test "an amendment can't be saved after its deadline, or along with a charge" {
+  link = link_to("ann", "monday", :paid)
+  expect is_allowed(day(2) - 1ms, state => state.move_deadline(link, 1, day(2), due))
+  expect not is_allowed(day(2), state => state.move_deadline(link, 1, day(2), due))
+  expect not is_allowed(due - 4s, state => {
+    state.charge_again()
+    state.move_deadline(link, 1, day(2), due - 4s)
+  })
+}
+
+// A delivery that was first due on day 3, after one amendment.
+fn amended(number: Int, deadline: Moment) -> State {
+  var state = State {}
+  link = link_to("ann", "monday", :paid)
+  state.open_due(link, day(3), day(0))
+  state.move_deadline(link, number, deadline, day(0))
+  state
+}
+
+fn may_follow(before: State, row: Delivery?, now: Moment) -> Bool {
+  var after = copy before, tx = saved_state.fake_tx("", now)
+  if row is some(delivery) {
+    after.deliveries.put(monday_key, delivery)
+  } else {
+    after.deliveries.remove(monday_key)
+  }
+
+  saved_state.run_rules(before, after, edit tx)
+  tx.broken_rule is none
+}
+
+test "an amendment can only be undone by a newer one" {
+  number = each(4, 5, 6)
+  next = amended(number, day(4)).deliveries.get(monday_key)
+  expect may_follow(amended(5, day(2)), next, day(0)) == (number == 6)
+}
+
+test "an amended delivery can't be forgotten until a week after both of its deadlines" {
+  (in_force, kept_until) = each((day(2), day(10)), (day(4), day(11)))
+  expect not may_follow(amended(1, in_force), none, kept_until)
+  expect may_follow(amended(1, in_force), none, kept_until + 1s)
 }
 
 test "a map can't be saved as on time after its deadline, or as late before it" {

@@ -101,7 +101,7 @@ fn survey_if_new(
   terms: Terms,
   folder: Path,
 ) -> Survey? {
-  if database.state().find(link)?.terms == terms { return none }
+  if database.state().find(link)?.first_terms() == terms { return none }
 
   survey = maps.survey(folder, terms.map, () => {
     give_way_to_newer(link)
