@@ -374,6 +374,136 @@ test "half a line from the phone doesn't hold up a warning" {
   })
 }
 
+// ## Amending
+
+const fast_paid = "--paid-speed 1000000"
+
+// Ann has no free wireless, and a cap of a tenth of her map.
+fn spend_small_cap(edit phone: Phone) -> Line {
+  var paid = phone.open("paid", "paid")
+  for size in [8_192, 1_808] {
+    piece = paid.next_range(2s) else panic("no range")
+    expect piece.bytes.size == size
+    phone.confirm(edit paid, piece)
+  }
+
+  expect paid.listen(200ms) == ["OK 100000", "WARN 90000"]
+  paid
+}
+
+fn finish_on_raised_cap(edit phone: Phone, edit paid: Line, deadline: Int) {
+  paid.say("AMEND 1 {deadline} 100000\n")
+  phone.download(edit paid, 1_000_000, 5s)
+  expect phone.map() == map_of(100_000) and paid.range_bytes == 100_000
+  expect paid.heard == [
+    "TERMS 1 {deadline} 100000",
+    "PLAN paid {deadline - 11}",
+    "END on_time paid=100000 kept=100000 cap=100000",
+  ]
+}
+
+test "a later deadline revives a delivery that has missed its first" {
+  with_server(100_000, flags: fast_paid, () => {
+    var phone = Phone(ann, 8s, 10_000), paid = spend_small_cap(edit phone)
+    expect paid.listen(8s) == ["MISSED paid=10000 kept=10000 cap=10000"]
+    expect paid.ask("AMEND 1 {phone.deadline} 100000") == ["DECLINED past"]
+    finish_on_raised_cap(edit phone, edit paid, phone.deadline + 10)
+  })
+}
+
+// Ann says to stop spending while her first paid range is on its way, which this returns.
+fn stop_spending(phone: Phone, edit paid: Line) -> Piece {
+  piece = paid.next_range(2s) else panic("no range")
+  expect (piece.offset, piece.bytes.size) == (91_808, 8_192)
+  expect paid.ask("AMEND 5 {phone.deadline} 0") == ["TERMS 5 {phone.deadline} 8192", "WARN 91808"]
+  piece
+}
+
+test "a cap of 0 stops the spending, and an older or repeated amendment doesn't start it again" {
+  with_server(100_000, flags: fast_paid, () => {
+    var phone = Phone(ann, 8s, 100_000), paid = phone.open("paid", "paid")
+    phone.confirm(edit paid, stop_spending(phone, edit paid))
+    expect paid.listen(1s).is_empty()
+
+    terms = "TERMS 5 {phone.deadline} 8192"
+    expect paid.ask("AMEND 4 {phone.deadline} 100000") == [terms]
+    expect paid.ask("AMEND 5 {phone.deadline} 100000") == [terms]
+
+    var free = phone.open("free", "free")
+    phone.download(edit free, 1_000_000, 1m)
+    account = "END on_time paid=8192 kept=8192 cap=8192"
+    expect phone.map() == map_of(100_000) and free.heard.last() == account
+
+    // Once it has ended, an amendment changes nothing.
+    var again = phone.open("paid", "again")
+    again.say("AMEND 6 {phone.deadline} 100000\n")
+    expect again.listen(1s) == ["OK 100000", terms, account]
+  })
+}
+
+test "an amendment outlives a crash, and OPEN goes on stating the first terms" {
+  with_server(100_000, flags: fast_paid, () => {
+    phone = Phone(ann, 8s, 100_000)
+    var paid = phone.open("paid", "paid")
+    _ = stop_spending(phone, edit paid)
+    if each(false, true) { kill() } else { power_loss() }
+    start([])
+
+    var again = phone.open("paid", "again")
+    expect again.listen(2s) == ["OK 100000", "TERMS 5 {phone.deadline} 8192", "WARN 100000"]
+    expect (Phone { ..phone, cap: 8_192 }).open("paid", "other").first_answer() == "ERR terms"
+  })
+}
+
+test "both connections hear an amendment and how things stand at once, and nobody else does" {
+  with_server(100_000, flags: fast_paid, () => {
+    phone = Phone(ann, 1h, 100_000)
+    var free = phone.open("free", "free"), paid = phone.open("paid", "paid")
+    var his = Phone { ..phone, token: bo }.open("paid", "bo")
+    expect free.next_range(1s) is not none
+
+    opening: List<Text> = ["OK 100000", "PLAN paid {phone.deadline - 11}"]
+    expect free.listen(5s) == opening and paid.listen(200ms) == opening
+
+    sooner = phone.deadline - 1_800
+    worse: List<Text> = ["TERMS 1 {sooner} 40000", "WARN 60000"]
+    expect free.ask("AMEND 1 {sooner} 40000") == worse and paid.listen(10ms) == worse
+
+    better: List<Text> = ["TERMS 2 {sooner} 100000", "PLAN paid {sooner - 11}"]
+    expect paid.ask("AMEND 2 {sooner} 100000") == better and free.listen(10ms) == better
+    expect paid.listen(30s).is_empty() and his.listen(1s) == opening
+  })
+}
+
+test "a delivery whose deadline was brought forward is still there for its first OPEN" {
+  with_server(100_000, () => {
+    phone = Phone(ann, 30 * 24h, 0)
+    terms = "1 {seconds_from_now(1h)} 0"
+    var paid = phone.open("paid", "paid")
+    expect paid.first_answer() == "OK 100000" and paid.ask("AMEND {terms}") == ["TERMS {terms}"]
+    paid.hang_up()
+
+    move_clock(9 * 24h)
+    expect Phone(ann, 1h, 0).open("paid", "other", "tuesday").first_answer() == "OK 100000"
+    var again = phone.open("paid", "again")
+    expect again.listen(1s) == ["OK 100000", "TERMS {terms}", "MISSED paid=0 kept=0 cap=0"]
+  })
+}
+
+test "an amendment that can't be saved gets no TERMS, and one that changes nothing is answered" {
+  with_server(100, () => {
+    phone = Phone(ann, 1h, 0)
+    var paid = phone.open("paid", "paid")
+    expect paid.listen(5s) == ["OK 100", "WARN 100"]
+    expect paid.ask("AMEND 1 {phone.deadline} 1") == ["TERMS 1 {phone.deadline} 1", "WARN 99"]
+
+    set_disk_fault(:full)
+    expect paid.ask("AMEND 1 {phone.deadline} 2") == ["TERMS 1 {phone.deadline} 1"]
+    expect paid.ask("AMEND 2 5 2") == ["DECLINED past"]
+    expect paid.ask("AMEND 2 {phone.deadline} 2") == ["ERR down"]
+  })
+}
+
 // ## Phones that stop reading
 
 // What the five ranges before the first large one add up to.

@@ -20,6 +20,7 @@ table severity(notice: Notice) -> Int {
 // came while the phone had no signal.
 pub type Briefing {
   kind: Kind,
+  amendment_number: Int = 0,  // that of the terms that `told` goes by
   told: Notice? = none,
   told_at: Moment = Moment.epoch(),
   as_bad_at: Moment = Moment.epoch(),  // when things last looked at least as bad as `told`
@@ -27,9 +28,21 @@ pub type Briefing {
 }
 
 pub fn Briefing.new(kind: Kind) -> Briefing {
-  claim result.told is none
+  claim result.told is none and result.amendment_number == 0
 
   Briefing { kind }
+}
+
+// Returns whether TERMS is due. If so, it starts afresh as a new connection does, since what it was
+// told went by the old terms.
+pub fn Briefing.take_up_terms(edit self, delivery: Delivery) -> Bool {
+  claim result == (old @amendment_number != delivery.amendment_number)
+  claim @amendment_number == delivery.amendment_number
+  claim if result { @told is none } else { self == old self }
+
+  if @amendment_number == delivery.amendment_number { return false }
+  self = Briefing { kind: @kind, amendment_number: delivery.amendment_number }
+  true
 }
 
 // Returns the notice to send now, if there is one.
@@ -42,6 +55,7 @@ pub fn Briefing.next_notice(edit self, delivery: Delivery, now: Moment) -> Notic
   claim if result is some(:outlook(:short(_))) { will_miss }
   claim if result is some(:missed(_)) { now > delivery.terms.deadline }
   claim @told == if result is none { old @told } else { result }
+  claim @amendment_number == old @amendment_number
 
   // A notice says how things stand now, and a new connection doesn't have to wait for one.
   claim if result is some(:outlook(outlook)) {

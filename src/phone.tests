@@ -59,6 +59,13 @@ pub fn Line.listen(edit self, time: Duration) -> List<Text> {
   replace(edit @heard, [])
 }
 
+// Sends a line, and returns the lines that come in the next moment, with no range.
+pub fn Line.ask(edit self, text: Str) -> List<Text> {
+  @heard.clear()
+  @say("{text}\n")
+  @listen(200ms)
+}
+
 // Returns the answer to the OPEN line.
 pub fn Line.first_answer(edit self) -> Text {
   if @heard.is_empty() { _ = @next_range(200ms) }

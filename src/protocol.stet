@@ -1,9 +1,9 @@
 // The lines that a phone and the server exchange. README.md describes them.
-import ./delivery { Ending }
+import ./delivery { Delivery, Ending }
 import ./ledger { Ledger, Range }
 import ./notices { Notice }
 import ./refusal { Refusal }
-import ./terms { Kind, Name, Terms }
+import ./terms { Amendment, AmendmentNumber, Kind, Name, Terms }
 
 pub const max_line_size = 1_024
 
@@ -21,20 +21,34 @@ pub fn parse_open(line: [u8]) -> Open? {
     delivery: try Name.of(delivery),
     terms: Terms {
       map: try Name.of(map),
-      deadline: try Moment.checked_from_seconds(try deadline.parse_digits(10)),
-      cap: try Size.of(try cap.parse_digits(10)),
+      deadline: try parse_deadline(deadline),
+      cap: try parse_cap(cap),
     },
   }
 }
 
+fn parse_deadline(word: Str) -> Moment? { Moment.checked_from_seconds(try word.parse_digits(10)) }
+
+fn parse_cap(word: Str) -> Size? { Size.of(try word.parse_digits(10)) }
+
 // `checksum` is the CRC-32 of the bytes that the phone received.
 pub data Receipt { offset: Int, checksum: u32 }
 
-pub fn parse_receipt(line: [u8]) -> Receipt? {
-  ["GOT", offset, checksum] = (try line.utf8()).split(' ').list() else return none
-  Receipt {
-    offset: try offset.parse_digits(10),
-    checksum: try u32.of(try checksum.parse_digits(16)),
+// What a phone may send after its OPEN.
+pub type Message = got(Receipt) | amend(Amendment)
+
+pub fn parse_message(line: [u8]) -> Message? {
+  match (try line.utf8()).split(' ').list() {
+    ["GOT", offset, checksum] => Message.got(Receipt {
+      offset: try offset.parse_digits(10),
+      checksum: try u32.of(try checksum.parse_digits(16)),
+    })
+    ["AMEND", number, deadline, cap] => Message.amend(Amendment {
+      number: try AmendmentNumber.of(try number.parse_digits(10)),
+      deadline: try parse_deadline(deadline),
+      cap: try parse_cap(cap),
+    })
+    else => none
   }
 }
 
@@ -44,6 +58,14 @@ pub fn accepted(size: Size) -> Text { "OK {size}\n" }
 
 pub fn range_header(range: Range, checksum: u32) -> Text {
   "RANGE {range.offset} {range.size} {checksum.hex(8)}\n"
+}
+
+pub fn terms_line(delivery: Delivery) -> Text {
+  claim result
+    == "TERMS {delivery.amendment_number} {delivery.terms.deadline.seconds()} {delivery.ledger.cap}\n"
+
+  terms = delivery.terms
+  "TERMS {delivery.amendment_number} {terms.deadline.seconds()} {terms.cap}\n"
 }
 
 pub fn notice_line(notice: Notice, ledger: Ledger) -> Text {
@@ -69,5 +91,7 @@ pub fn final_account(ending: Ending, ledger: Ledger) -> Text {
 }
 
 fn account(ledger: Ledger) -> Text { "paid={ledger.paid} kept={ledger.kept()} cap={ledger.cap}" }
+
+pub const declined_as_past = "DECLINED past\n"
 
 pub fn refused(reason: Refusal) -> Text { "ERR {reason.name}\n" }

@@ -20,5 +20,26 @@ test "a malformed OPEN line isn't read" {
   expect parse_open(line) is none
 }
 
-expect parse_receipt("GOT 8192 00c0ffee") == Receipt { offset: 8192, checksum: 0xc0ffee }
-expect parse_receipt(each("GOT 1", "GOT -1 00", "GOT 1 100000000", "GOT 1 xyz", "got 1 00")) is none
+expect parse_message("GOT 8192 00c0ffee") == :got(Receipt { offset: 8192, checksum: 0xc0ffee })
+expect parse_message(each("GOT 1", "GOT -1 00", "GOT 1 100000000", "GOT 1 xyz", "got 1 00")) is none
+
+test "an AMEND line is read into its parts, up to their limits" {
+  (number, cap) = each((1, 0), (1 << 56, 1 << 56))
+  expect parse_message("AMEND {number} 1800000000 {cap}")
+    == :amend(Amendment { number, deadline: Moment.from_seconds(1_800_000_000), cap })
+}
+
+test "a malformed AMEND line isn't read" {
+  line = each(
+    "AMEND 1 1800000000",
+    "AMEND 1 1800000000 500 more",
+    "AMEND 0 1800000000 500",
+    "AMEND -1 1800000000 500",
+    "AMEND 72057594037927937 1800000000 500",
+    "AMEND 1 9000000000000000000 500",
+    "AMEND 1 1800000000 -1",
+    "AMEND 1 1800000000 72057594037927937",
+    "AMEND 1  1800000000 500",
+  )
+  expect parse_message(line) is none
+}

@@ -13,6 +13,7 @@ import ./notices { Briefing }
 import ./protocol
 import ./refusal { Refusal }
 import ./state { database, Link, State }
+import ./terms { Amendment }
 
 const min_range_size = 8 << 10
 pub const max_range_size = 256 << 10
@@ -30,6 +31,7 @@ pub fn run(edit connection: listener.Connection, link: Link, folder: Path) {
   claim before State.checksums_for(_, used) { used == link }
   claim before State.assign(_, used, _, _) { used == link }
   claim before State.settle(_, used, _, _, _) { used == link }
+  claim before State.amend(_, used, _, _) { used == link }
   claim before State.end_as_changed(_, used) { used == link }
   claim State.open never called and State.find never called
   claim State.busy_paid_links never called
@@ -38,6 +40,16 @@ pub fn run(edit connection: listener.Connection, link: Link, folder: Path) {
   claim never uses maps.OpenMap.read except [offer_range]
   claim never uses State.settle except [settle]
   claim never uses settle except [carry_ranges, write_off_range]
+
+  // **Amending.** The terms change only to those in the line that this connection has just read.
+  claim before State.amend(_, _, amendment, _) {
+    last protocol.parse_message returned some(:amend(asked)) and amendment == asked
+  }
+
+  // TERMS never runs ahead of the disk.
+  claim before protocol.terms_line(delivery) {
+    any State.delivery_for(_, _) returned saved { saved == delivery }
+  }
 
   carry_ranges(edit connection, link, folder) catch e {
     write_off_range(link)
@@ -66,7 +78,7 @@ fn carry_ranges(edit connection: listener.Connection, link: Link, folder: Path) 
   // **Checked ranges.** A range only counts as intact if the receipt matches the one last sent.
   claim before settle(_, is_intact, _) {
     last offer_range returned some(offered)
-      and last protocol.parse_receipt returned some(receipt)
+      and last protocol.parse_message returned some(:got(receipt))
       and receipt.offset == offered.range.offset
       and is_intact == (receipt.checksum == offered.checksum)
   }
@@ -109,13 +121,13 @@ fn carry_ranges(edit connection: listener.Connection, link: Link, folder: Path) 
     }
 
     delivery = database.state().delivery_for(link)
+    if briefing.take_up_terms(delivery) { tell(edit connection, protocol.terms_line(delivery)) }
     if delivery.ending is some(ending) {
       return connection.send(protocol.final_account(ending, delivery.ledger))
     }
 
     if briefing.next_notice(delivery, Clock.now()) is some(notice) {
-      connection.send(protocol.notice_line(notice, delivery.ledger))
-      connection.flush()
+      tell(edit connection, protocol.notice_line(notice, delivery.ledger))
     }
 
     if sent is some(waiting) {
@@ -138,15 +150,35 @@ fn carry_ranges(edit connection: listener.Connection, link: Link, folder: Path) 
     }
 
     line = next_line(edit connection, link, delivery) else continue
-    receipt = protocol.parse_receipt(line) else fail Refusal.bad
-    answered = sent.take() else fail Refusal.order
-    if receipt.offset != answered.range.offset { fail Refusal.order }
+    match protocol.parse_message(line) else fail Refusal.bad {
+      :got(receipt) => {
+        answered = sent.take() else fail Refusal.order
+        if receipt.offset != answered.range.offset { fail Refusal.order }
 
-    is_intact = receipt.checksum == answered.checksum
-    took = Clock.monotonic() - answered.at
-    range_size = next_range_size(range_size, is_intact, took)
-    settle(link, is_intact, took)
+        is_intact = receipt.checksum == answered.checksum
+        took = Clock.monotonic() - answered.at
+        range_size = next_range_size(range_size, is_intact, took)
+        settle(link, is_intact, took)
+      }
+      :amend(amendment) => if amend(link, amendment) is some(answer) {
+        tell(edit connection, answer)
+      }
+    }
   }
+}
+
+// Returns the answer, or none if that's the TERMS or END that each connection is about to send.
+fn amend(link: Link, amendment: Amendment) -> Text? {
+  match database.change(rules.no_caller(), (state, tx) => state.amend(link, amendment, tx.now)) {
+    :amended | :ended => none
+    :outdated => protocol.terms_line(database.state().delivery_for(link))
+    :past => protocol.declined_as_past
+  }
+}
+
+fn tell(edit connection: listener.Connection, line: Str) {
+  connection.send(line)
+  connection.flush()
 }
 
 // Small ranges lose less when a connection drops, and large ones spend less time on round trips.
