@@ -475,6 +475,55 @@ test "both connections hear an amendment and how things stand at once, and nobod
   })
 }
 
+// Ann comes back when it's time to pay, and sends these lines in the same write as her OPEN.
+fn return_on_paid(phone: Phone, lines: Str) -> Line {
+  var free = phone.open("free", "free")
+  expect free.first_answer() == "OK 100000"
+  free.hang_up()
+  wait(2s)
+
+  var paid = Line { name: "paid" }
+  paid.say("OPEN {ann} paid monday city.map {phone.deadline} {phone.cap}\n{lines}")
+  paid
+}
+
+test "an amendment that comes with the OPEN is heeded before any range is charged" {
+  with_server(100_000, flags: fast_paid, () => {
+    phone = Phone(ann, 8s, 100_000)
+    var paid = return_on_paid(phone, "AMEND 1 {phone.deadline} 0\n")
+    expect paid.listen(8s) == [
+      "OK 100000",
+      "PLAN paid {phone.deadline - 11}",
+      "TERMS 1 {phone.deadline} 0",
+      "WARN 100000",
+      "MISSED paid=0 kept=0 cap=0",
+    ]
+  })
+}
+
+test "half an amendment doesn't hold up paying" {
+  with_server(100_000, flags: fast_paid, () => {
+    expect return_on_paid(Phone(ann, 8s, 100_000), "AMEND 1").next_range(200ms) is not none
+  })
+}
+
+test "an amendment that follows a receipt is heeded before the next charge, even if she hangs up" {
+  (cap, hangs_up) = each((0, false), (0, true), (50_000, true))
+  with_server(100_000, flags: fast_paid, () => {
+    var phone = Phone(ann, 8s, 100_000), paid = phone.open("paid", "paid")
+    phone.confirm(edit paid, paid.next_range(2s) else panic("no range"))
+
+    // This arrives while the receipt is being saved.
+    paid.say("AMEND 1 {phone.deadline} {cap}\n")
+    if hangs_up { paid.hang_up() }
+    wait(1s)
+
+    var free = phone.open("free", "free")
+    phone.download(edit free, 1_000_000, 1m)
+    expect free.heard.last() == "END on_time paid=8192 kept=8192 cap={max(cap, 8_192)}"
+  })
+}
+
 test "a delivery whose deadline was brought forward is still there for its first OPEN" {
   with_server(100_000, () => {
     phone = Phone(ann, 30 * 24h, 0)

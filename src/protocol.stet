@@ -52,6 +52,12 @@ pub fn parse_message(line: [u8]) -> Message? {
   }
 }
 
+// Whether a whole AMEND line is among those in `input`, even a malformed one.
+pub fn has_amendment(input: [u8]) -> Bool {
+  end = input.find_last('\n') else return false
+  input[..end].split('\n').any(line => line.starts_with("AMEND"))
+}
+
 // ## From the server
 
 pub fn accepted(size: Size) -> Text { "OK {size}\n" }

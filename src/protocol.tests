@@ -43,3 +43,6 @@ test "a malformed AMEND line isn't read" {
   )
   expect parse_message(line) is none
 }
+
+expect has_amendment(each("AMEND 1 5 0\n", "GOT 0 00\nAMEND 1 5 0\r\nGOT", "AMEND\n"))
+expect not has_amendment(each("", "\n", "AMEND 1 5 0", "GOT 0 00\nAMEND 1 5 0", "GOT AMEND\n"))

@@ -22,6 +22,9 @@ const range_duration = 2s  // Ranges are sized to take about this long.
 // How often a connection looks at the time while nothing else happens.
 const tick = 1s
 
+// A connection looks at no more than this much of the input that it has yet to read.
+const max_lookahead = 64 << 10
+
 // A range that the phone has yet to confirm.
 data Sent { range: Range, checksum: u32, at: MonotonicTime }
 
@@ -84,11 +87,11 @@ fn carry_ranges(edit connection: listener.Connection, link: Link, folder: Path) 
   }
 
   // Ranges and notices are worked out from the saved delivery.
-  claim before offer_range(_, _, _, delivery, _, _) {
+  claim before offer_range(delivery: delivery) {
     any State.delivery_for(_, _) returned saved { saved == delivery }
   }
 
-  claim before offer_range(_, _, _, _, checksums, _) {
+  claim before offer_range(checksums: checksums) {
     any State.checksums_for(_, _) returned saved { saved == checksums }
   }
 
@@ -115,6 +118,7 @@ fn carry_ranges(edit connection: listener.Connection, link: Link, folder: Path) 
 
   checksums = database.state().checksums_for(link)
   var sent: Sent? = none, range_size: Size = min_range_size, briefing = Briefing(link.kind)
+  var has_closed = false
   loop {
     invariant if sent is some(waiting) {
       last offer_range returned some(offered) and offered == waiting
@@ -138,6 +142,7 @@ fn carry_ranges(edit connection: listener.Connection, link: Link, folder: Path) 
     } else {
       sent = offer_range(
         edit connection,
+        edit has_closed,
         link,
         folder,
         delivery,
@@ -195,6 +200,7 @@ fn next_range_size(size: Size, was_intact: Bool, took: Duration) -> Size {
 // Sends a range if there's one for this connection now.
 fn offer_range(
   edit connection: listener.Connection,
+  edit has_closed: Bool,
   link: Link,
   folder: Path,
   delivery: Delivery,
@@ -211,6 +217,11 @@ fn offer_range(
           and message == protocol.range_header(range, crc.crc32(0, bytes)).bytes + bytes
       }
     }
+  }
+
+  // A paid connection is only charged once it has looked for an amendment, and found none.
+  claim before State.assign(_, _, _, _) {
+    link.kind is :free or last may_have_amendment returned false
   }
 
   claim before maps.open(_, name, version) {
@@ -234,11 +245,15 @@ fn offer_range(
   map = maps.open(folder, delivery.terms.map, delivery.version)
   if not delivery.has_work_for(link.kind, Clock.now()) { return none }
 
-  // A charge is never refunded, so none is made for bytes that have changed, or for a phone that's
-  // known to have gone.
+  // A charge is never refunded, so none is made for bytes that have changed, for a phone that's
+  // known to have gone, or on terms that the phone has already asked to change.
   if link.kind is :paid {
     _ = map.read(delivery.ledger.last_missing(wanted), checksums)
-    if has_hung_up(edit connection) { fail listener.EndReason.closed }
+
+    // A close is only reported once, and an amendment that came before it still has to be read.
+    has_closed = has_closed or has_hung_up(edit connection)
+    if may_have_amendment(connection) { return none }
+    if has_closed { fail listener.EndReason.closed }
   }
 
   // The charge is on disk before a byte is sent, so no crash can make the server forget it.
@@ -256,8 +271,15 @@ fn offer_range(
   sent
 }
 
+// This also takes in any input that has arrived, without reading it.
 pub fn has_hung_up(edit connection: listener.Connection) -> Bool {
   connection.wait_for(tasks.Notify.new(), 0s, () => false) is :peer_closed
+}
+
+// Other lines don't count unless they could be hiding one, or a stream of them would hold up
+// paying.
+fn may_have_amendment(connection: listener.Connection) -> Bool {
+  connection.buffered_size() >= max_lookahead or protocol.has_amendment(connection.buffered())
 }
 
 fn settle(link: Link, is_intact: Bool, took: Duration) {
