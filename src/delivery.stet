@@ -25,6 +25,12 @@ pub type Verdict =
   | past      // Its deadline isn't ahead.
   | ended
 
+// What another deadline would take.
+pub type Quote =
+  | need(cap: Int, short: Size)  // Even with this cap, the map would be `short` bytes short.
+  | past
+  | early  // There's no estimate yet.
+
 pub type ConnectionId = distinct Text
 
 pub type Delivery {
@@ -195,6 +201,43 @@ pub fn Delivery.estimate(self, now: Moment) -> Estimate? {
     paid_speed: @paid_speed(now),
     budget: @ledger.unspent() + @paid_bytes_expected(now),
   }
+}
+
+pub fn Delivery.quote(self, deadline: Moment, now: Moment) -> Quote {
+  claim (result is :past) == (deadline <= now)
+  claim (result is :early) == (now < deadline and @is_on_trial(now))
+
+  // **The quote.** Its cap is the charges, and what neither free delivery nor the range that's on
+  // its way will carry.
+  claim if result is :need(cap, _) {
+    free = @free_gauge.cautious_speed(now) * (deadline - now).ms() / 1_000
+    expected = if now - @paid_range_sent < 60s { @ledger.paid_out } else { 0 }
+    cap == @ledger.paid + max(@ledger.missing() - free - expected, 0)
+  }
+
+  if deadline <= now { return :past }
+  estimate = Estimate { ..(@estimate(now) else return :early), deadline }
+  expected = @paid_bytes_expected(now)
+  budget = max(estimate.shortfall(), expected)
+  short = if (Estimate { ..estimate, budget }).outlook() is :short(bytes) { bytes } else { 0 }
+  :need(@ledger.paid + budget - expected, short)
+}
+
+// **A quote can be acted on.** A courier who amends at once to its cap, or to any higher one, is
+// warned of just the bytes that it said, if any. With a lower cap there's always a warning. Nothing
+// calls this.
+pub fn keeps_its_quote(
+  edit delivery: Delivery,
+  amendment: Amendment,
+  now: Moment,
+) -> ProofOnly<Bool> {
+  claim result
+
+  :need(cap, short) = delivery.quote(amendment.deadline, now) else return proof_only(true)
+  if delivery.amend(amendment, now) is not :amended { return proof_only(true) }
+  estimate = delivery.estimate(now) else return proof_only(false)
+  warned = if estimate.outlook() is :short(bytes) { bytes } else { 0 }
+  proof_only(if delivery.terms.cap >= cap { warned == short } else { warned > 0 })
 }
 
 // A range that's taking too long lowers the speed already, before anyone knows if it's lost.

@@ -171,3 +171,19 @@ test "the trial goes by the deadline in force, but doesn't come back once it's o
   expect delivery.estimate(at(0) + trial_ends) is not none
   if amended_at < trial_ends { expect delivery.estimate(at(0) + trial_ends - 1ms) is none }
 }
+
+test "a quote counts on free delivery, and on a paid range only while it's expected" {
+  var delivery = due_at(10, 1_000)
+  expect delivery.assign(:paid, 300, at(5)) is not none
+  expect delivery.quote(at(600), at(5)) == :need(1_000, 0)
+  expect delivery.quote(at(600), at(65)) == :need(1_300, 0)
+
+  // 240 bytes in the last minute make a cautious 2 a second.
+  expect delivery.assign(:free, 240, at(60)) is not none
+  delivery.confirm(:free, 1s, at(61))
+  expect delivery.quote(at(161), at(61)) == :need(560, 0)
+  expect delivery.quote(at(each(291, 600)), at(61)) == :need(300, 0)
+
+  delivery.abandon(:paid, at(61))
+  expect delivery.quote(at(161), at(61)) == :need(860, 0)
+}

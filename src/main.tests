@@ -402,6 +402,52 @@ fn finish_on_raised_cap(edit phone: Phone, edit paid: Line, deadline: Int) {
   ]
 }
 
+test "a courier who's warned asks what it would take, raises her cap to that, and is on time" {
+  with_server(100_000, flags: fast_paid, () => {
+    var phone = Phone(ann, 8s, 10_000), paid = spend_small_cap(edit phone)
+    expect paid.ask("QUOTE {phone.deadline}") == ["NEED cap=100000 short=0"]
+    finish_on_raised_cap(edit phone, edit paid, phone.deadline)
+  })
+}
+
+test "a quote needs an estimate and a deadline that's ahead, and says when money won't help" {
+  with_server(100_000, flags: "--paid-speed 1000", () => {
+    phone = Phone(ann, 1h, 0)
+    var paid = phone.open("paid", "paid")
+    expect paid.first_answer() == "OK 100000"
+    expect paid.ask("QUOTE {phone.deadline}") == ["DECLINED early"]
+    expect paid.ask("QUOTE 5") == ["DECLINED past"]
+    expect paid.listen(5s) == ["WARN 100000"]
+    expect paid.ask("QUOTE {phone.deadline}") == ["NEED cap=100000 short=0"]
+
+    [answer] = paid.ask("QUOTE {seconds_from_now(40s)}") else panic("no answer")
+    short = answer.strip_prefix("NEED cap=100000 short=")?.to_int() else panic("no quote")
+    expect 60_000 <= short <= 61_000
+
+    expect paid.listen(5m).is_empty()
+    expect paid.ask("AMEND 0 {phone.deadline} 5") == ["ERR bad"] and paid.is_closed
+  })
+}
+
+test "lines that come together are answered in order, also while a receipt is owed" {
+  with_server(100_000, flags: fast_paid, () => {
+    var phone = Phone(ann, 8s, 100_000), paid = phone.open("paid", "paid")
+    piece = paid.next_range(2s) else panic("no range")
+    due = phone.deadline
+    expect paid.ask("QUOTE {due}\nAMEND 1 {due} 0\nAMEND 2 5 0\nAMEND 1 5 0\nQUOTE {due}") == [
+      "NEED cap=100000 short=0",
+      "TERMS 1 {due} 8192",
+      "WARN 91808",
+      "DECLINED past",
+      "TERMS 1 {due} 8192",
+      "NEED cap=100000 short=0",
+    ]
+
+    phone.confirm(edit paid, piece)
+    expect paid.listen(8s) == ["MISSED paid=8192 kept=8192 cap=8192"]
+  })
+}
+
 test "a later deadline revives a delivery that has missed its first" {
   with_server(100_000, flags: fast_paid, () => {
     var phone = Phone(ann, 8s, 10_000), paid = spend_small_cap(edit phone)
@@ -501,9 +547,21 @@ test "an amendment that comes with the OPEN is heeded before any range is charge
   })
 }
 
-test "half an amendment doesn't hold up paying" {
+test "an amendment is heeded before a charge, however many lines are ahead of it" {
+  count = each(1, 300, 5_000)
   with_server(100_000, flags: fast_paid, () => {
-    expect return_on_paid(Phone(ann, 8s, 100_000), "AMEND 1").next_range(200ms) is not none
+    phone = Phone(ann, 8s, 100_000)
+    quotes = "QUOTE {phone.deadline}\n".repeat(count)
+    var paid = return_on_paid(phone, "{quotes}AMEND 1 {phone.deadline} 0\n")
+    expect paid.listen(1m).last() == "MISSED paid=0 kept=0 cap=0"
+  })
+}
+
+test "neither quotes nor half an amendment hold up paying" {
+  lines = each("QUOTE 5\nQUOTE 5\n", "AMEND 1")
+  with_server(100_000, flags: fast_paid, () => {
+    var paid = return_on_paid(Phone(ann, 8s, 100_000), lines)
+    expect paid.next_range(200ms) is not none and paid.heard.size == 2
   })
 }
 

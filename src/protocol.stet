@@ -1,5 +1,5 @@
 // The lines that a phone and the server exchange. README.md describes them.
-import ./delivery { Delivery, Ending }
+import ./delivery { Delivery, Ending, Quote }
 import ./ledger { Ledger, Range }
 import ./notices { Notice }
 import ./refusal { Refusal }
@@ -35,7 +35,7 @@ fn parse_cap(word: Str) -> Size? { Size.of(try word.parse_digits(10)) }
 pub data Receipt { offset: Int, checksum: u32 }
 
 // What a phone may send after its OPEN.
-pub type Message = got(Receipt) | amend(Amendment)
+pub type Message = got(Receipt) | amend(Amendment) | quote(deadline: Moment)
 
 pub fn parse_message(line: [u8]) -> Message? {
   match (try line.utf8()).split(' ').list() {
@@ -48,6 +48,7 @@ pub fn parse_message(line: [u8]) -> Message? {
       deadline: try parse_deadline(deadline),
       cap: try parse_cap(cap),
     })
+    ["QUOTE", deadline] => Message.quote(try parse_deadline(deadline))
     else => none
   }
 }
@@ -99,5 +100,13 @@ pub fn final_account(ending: Ending, ledger: Ledger) -> Text {
 fn account(ledger: Ledger) -> Text { "paid={ledger.paid} kept={ledger.kept()} cap={ledger.cap}" }
 
 pub const declined_as_past = "DECLINED past\n"
+
+pub fn quote_line(quote: Quote) -> Text {
+  match quote {
+    :need(cap, short) => "NEED cap={cap} short={short}\n"
+    :past => declined_as_past
+    :early => "DECLINED early\n"
+  }
+}
 
 pub fn refused(reason: Refusal) -> Text { "ERR {reason.name}\n" }

@@ -46,3 +46,6 @@ test "a malformed AMEND line isn't read" {
 
 expect has_amendment(each("AMEND 1 5 0\n", "GOT 0 00\nAMEND 1 5 0\r\nGOT", "AMEND\n"))
 expect not has_amendment(each("", "\n", "AMEND 1 5 0", "GOT 0 00\nAMEND 1 5 0", "GOT AMEND\n"))
+
+expect parse_message("QUOTE 5") == :quote(Moment.from_seconds(5))
+expect parse_message(each("QUOTE", "QUOTE -1", "QUOTE 5 5", "QUOTE 9000000000000000000")) is none

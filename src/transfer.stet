@@ -168,6 +168,7 @@ fn carry_ranges(edit connection: listener.Connection, link: Link, folder: Path) 
       :amend(amendment) => if amend(link, amendment) is some(answer) {
         tell(edit connection, answer)
       }
+      :quote(deadline) => if quote(link, deadline) is some(answer) { tell(edit connection, answer) }
     }
   }
 }
@@ -179,6 +180,15 @@ fn amend(link: Link, amendment: Amendment) -> Text? {
     :outdated => protocol.terms_line(database.state().delivery_for(link))
     :past => protocol.declined_as_past
   }
+}
+
+// Returns the answer, or none if that's the END that the connection is about to send.
+fn quote(link: Link, deadline: Moment) -> Text? {
+  claim never uses saved_state.Database.change
+
+  delivery = database.state().delivery_for(link)
+  if delivery.ending is not none { return none }
+  protocol.quote_line(delivery.quote(deadline, Clock.now()))
 }
 
 fn tell(edit connection: listener.Connection, line: Str) {
