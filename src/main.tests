@@ -685,6 +685,61 @@ test "a connection that's stuck in a write is closed after a minute, and can be 
   })
 }
 
+test "neither an amendment nor a quote extends a range's minute" {
+  with_server(100, () => {
+    phone = Phone(ann, 1h, 0)
+    var free = phone.open("free", "free")
+    expect free.next_range(1s) is not none
+    for number in 1..=5 {
+      wait(11500ms)
+      expect free.ask("AMEND {number} {phone.deadline} 0\nQUOTE 5").last() == "DECLINED past"
+    }
+
+    expect free.listen(3s).is_empty() and free.is_closed
+  })
+}
+
+test "answers that the phone doesn't read don't extend a range's minute" {
+  with_server(100, flags: "--courier-connections 2", () => {
+    phone = Phone(ann, 1h, 0)
+    var free = phone.open("free", "free"), paid = phone.open("paid", "paid")
+    expect free.next_range(1s) is not none and paid.first_answer() == "OK 100"
+    _ = free.listen(50s)
+
+    // The answers are more than the network holds, so the server is stuck in a write.
+    free.say("QUOTE 5\n".repeat(7_000))
+    wait(8s)
+    expect phone.open("paid", "a", "tuesday").first_answer() == "ERR busy"
+    wait(4s)
+    expect phone.open("paid", "b", "tuesday").first_answer() == "OK 100"
+  })
+}
+
+test "a notice that's due as a range's minute ends is still sent" {
+  with_server(100, () => {
+    var free = Phone(ann, 1h, 0).open("free", "free")
+    expect free.next_range(1s) is not none
+    expect free.listen(59500ms) == ["OK 100", "WARN 100"]
+    move_clock(1h)
+    expect free.listen(2s) == ["MISSED paid=0 kept=0 cap=0"] and free.is_closed
+  })
+}
+
+test "a paid connection that's waiting can go on asking, even half a line at a time" {
+  with_server(100, () => {
+    var paid = Phone(ann, 1h, 0).open("paid", "paid")
+    _ = paid.listen(5s)
+    expect paid.ask("QUOTE 5") == ["DECLINED past"] and paid.listen(2m).is_empty()
+
+    paid.say("QUO")
+    for _ in 0..5 {
+      wait(20s)
+      paid.say("TE 5\nQUO")
+      expect paid.listen(200ms) == ["DECLINED past"]
+    }
+  })
+}
+
 // ## Privacy
 
 // What Ann has done with a delivery that has the same name as Bo's.

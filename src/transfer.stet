@@ -125,13 +125,16 @@ fn carry_ranges(edit connection: listener.Connection, link: Link, folder: Path) 
     }
 
     delivery = database.state().delivery_for(link)
-    if briefing.take_up_terms(delivery) { tell(edit connection, protocol.terms_line(delivery)) }
+    if briefing.take_up_terms(delivery) {
+      tell(edit connection, protocol.terms_line(delivery), sent)
+    }
+
     if delivery.ending is some(ending) {
       return connection.send(protocol.final_account(ending, delivery.ledger))
     }
 
     if briefing.next_notice(delivery, Clock.now()) is some(notice) {
-      tell(edit connection, protocol.notice_line(notice, delivery.ledger))
+      tell(edit connection, protocol.notice_line(notice, delivery.ledger), sent)
     }
 
     if sent is some(waiting) {
@@ -166,9 +169,11 @@ fn carry_ranges(edit connection: listener.Connection, link: Link, folder: Path) 
         settle(link, is_intact, took)
       }
       :amend(amendment) => if amend(link, amendment) is some(answer) {
-        tell(edit connection, answer)
+        tell(edit connection, answer, sent)
       }
-      :quote(deadline) => if quote(link, deadline) is some(answer) { tell(edit connection, answer) }
+      :quote(deadline) => if quote(link, deadline) is some(answer) {
+        tell(edit connection, answer, sent)
+      }
     }
   }
 }
@@ -191,9 +196,19 @@ fn quote(link: Link, deadline: Moment) -> Text? {
   protocol.quote_line(delivery.quote(deadline, Clock.now()))
 }
 
-fn tell(edit connection: listener.Connection, line: Str) {
-  connection.send(line)
-  connection.flush()
+// A phone that asks and doesn't read can stall this, which mustn't extend its range's minute. The
+// last tick is for a warning that comes as the minute ends.
+fn tell(edit connection: listener.Connection, line: Str, sent: Sent?) {
+  limit = if sent is some(waiting) {
+    max(range_timeout - (Clock.monotonic() - waiting.at), tick)
+  } else {
+    forever
+  }
+
+  tasks.limit_waits(limit, () => {
+    connection.send(line)
+    connection.flush()
+  })
 }
 
 // Small ranges lose less when a connection drops, and large ones spend less time on round trips.
