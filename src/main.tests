@@ -611,6 +611,104 @@ test "an amendment that can't be saved gets no TERMS, and one that changes nothi
   })
 }
 
+test "of amendments that come on both connections at once, the newest stays in force" {
+  with_server(100_000, () => {
+    phone = Phone(ann, 1h, 0)
+    var lines = [phone.open("free", "free"), phone.open("paid", "paid")]
+    expect lines[0].next_range(1s) is not none and lines[1].first_answer() == "OK 100000"
+    wait(5s)
+
+    newest = each(0, 1)
+    simulate(only: [], () => tasks.each(edit lines, (i, line) => {
+      numbers = if i == newest { [1, 4] } else { [2, 3] }
+      for number in numbers { line.say("AMEND {number} {phone.deadline} {number}\n") }
+      _ = line.next_range(1s)
+    }))
+
+    for line in lines {
+      terms = line.heard.filter(text => text.starts_with("TERMS "))
+      expect terms.is_sorted() and terms.last() == "TERMS 4 {phone.deadline} 4"
+      expect line.heard.last_where(text => text.starts_with("WARN ")) == "WARN 99996"
+    }
+  })
+}
+
+type Digit = Int where 0 <= it <= 9
+
+// What a courier does in one second. A deadline is in seconds from now, and a cap in 10,000 bytes.
+type Deed =
+  | amend(on_paid: Bool, number: Digit, deadline: Digit, cap: Digit)
+  | confirm
+  | report_damage
+  | reconnect
+  | reconnect_after_power_failure
+
+test "however a courier amends, she's sent and charged for just what her newest terms allow" (
+  deeds: [Deed; 10],
+) {
+  with_server(150_000, () => {
+    // No free range is confirmed, and each deadline is so near that it's time to pay until then.
+    var phone = Phone(ann, 5s, 30_000), number = 0, deadline = phone.deadline, cap = phone.cap
+    var free = phone.open("free", "free"), paid = phone.open("paid", "paid")
+    var owed = paid.next_range(2s), billed = paid.range_bytes
+    expect owed is not none and free.next_range(10ms) is not none
+
+    for i, deed in deeds {
+      wait(Clock.now().round_down(1s) + 1100ms - Clock.now())
+      now = Clock.now().seconds()
+      var answer: Text? = none
+      match deed {
+        :amend(on_paid, digit, seconds, size) => {
+          edit line = if on_paid { paid } else { free }
+          _ = line.listen(10ms)
+          line.say("AMEND {digit + 1} {now + seconds} {size * 10_000}\n")
+          is_newer = digit + 1 > number
+          if is_newer and seconds > 0 {
+            (number, deadline, cap) = (digit + 1, now + seconds, max(size * 10_000, billed))
+          }
+
+          answer = if is_newer and seconds == 0 {
+            "DECLINED past"
+          } else {
+            "TERMS {number} {deadline} {cap}"
+          }
+        }
+        :confirm => if owed.take() is some(piece) { phone.confirm(edit paid, piece) }
+        :report_damage => if owed.take() is some(piece) {
+          paid.say("GOT {piece.offset} 0badc0de\n")
+        }
+        :reconnect | :reconnect_after_power_failure => {
+          if deed is not :reconnect {
+            power_loss()
+            start([])
+          }
+
+          (free, paid, owed) =
+            (phone.open("free", "free-{i}"), phone.open("paid", "paid-{i}"), none)
+          expect free.next_range(200ms) is not none
+          expect number == 0 or free.heard[1] == "TERMS {number} {deadline} {cap}"
+        }
+      }
+
+      piece = paid.next_range(200ms)
+      expect (piece is not none) == (owed is none and billed < cap and now < deadline)
+      if piece is some(sent) { (owed, billed) = (sent, billed + sent.bytes.size) }
+      expect billed <= cap
+
+      expect free.next_range(10ms) is none
+      if deed is :amend(on_paid, _, _, _) {
+        expect (if on_paid { paid.heard } else { free.heard }).first() == answer
+      }
+    }
+
+    kept = phone.pieces.sum(piece => piece.bytes.size)
+    var last = phone.open("free", "last")
+    phone.download(edit last, 1_000_000, 1m)
+    expect phone.map() == map_of(150_000) and last.range_bytes == 150_000 - kept
+    expect last.heard.last() is some(end) and end.ends_with(" paid={billed} kept={kept} cap={cap}")
+  })
+}
+
 // ## Phones that stop reading
 
 // What the five ranges before the first large one add up to.
@@ -1239,6 +1337,33 @@ test "whatever fails, the cap holds, the account covers every paid byte, and the
       free.heard.last()?.words().list() else panic("no account")
     paid = account.trim_prefix("paid=").to_int() else panic("no paid bytes")
     expect first.range_bytes + second.range_bytes <= paid <= 30_000
+  })
+}
+
+test "whatever fails during an amendment, nothing is charged past the TERMS that were heard" {
+  with_server(40_000, () => {
+    var phone = Phone(ann, 10s, 40_000), first = phone.open("paid", "first")
+    piece = first.next_range(2s) else panic("no range")
+    simulate(() => {
+      first.say("AMEND 1 {phone.deadline} 12000\n")
+      phone.confirm(edit first, piece)
+      phone.download(edit first, 64_000, 1s)
+    })
+
+    var second = phone.open("paid", "second")
+    phone.download(edit second, 64_000, 2s)
+    var free = phone.open("free", "free")
+    phone.download(edit free, 1_000_000, 1m)
+    expect phone.map() == map_of(40_000)
+
+    // An amendment that wasn't answered may have been saved, and then the next OPEN says so.
+    terms = "TERMS 1 {phone.deadline} 12000"
+    expect second.heard.has(terms) or not first.heard.has(terms)
+    cap = if second.heard.has(terms) { 12_000 } else { 40_000 }
+    some(["END", _, account, _, last_cap]) =
+      free.heard.last()?.words().list() else panic("no account")
+    paid = account.trim_prefix("paid=").to_int() else panic("no paid bytes")
+    expect last_cap == "cap={cap}" and first.range_bytes + second.range_bytes <= paid <= cap
   })
 }
 
