@@ -102,6 +102,8 @@ fn account(ledger: Ledger) -> Text { "paid={ledger.paid} kept={ledger.kept()} ca
 pub const declined_as_past = "DECLINED past\n"
 
 pub fn quote_line(quote: Quote) -> Text {
+  claim if quote is :need(cap, short) { result == "NEED cap={cap} short={short}\n" }
+
   match quote {
     :need(cap, short) => "NEED cap={cap} short={short}\n"
     :past => declined_as_past

@@ -39,15 +39,12 @@ pub fn run(edit connection: listener.Connection, link: Link, folder: Path) {
   claim State.open never called and State.find never called
   claim State.busy_paid_links never called
 
-  // There's no way around the functions below that have claims on ranges and receipts.
+  // There's no way around the functions below that have claims on ranges, receipts and terms.
   claim never uses maps.OpenMap.read except [offer_range]
   claim never uses State.settle except [settle]
   claim never uses settle except [carry_ranges, write_off_range]
-
-  // **Amending.** The terms change only to those in the line that this connection has just read.
-  claim before State.amend(_, _, amendment, _) {
-    last protocol.parse_message returned some(:amend(asked)) and amendment == asked
-  }
+  claim never uses State.amend except [amend]
+  claim never uses amend except [carry_ranges]
 
   // TERMS never runs ahead of the disk.
   claim before protocol.terms_line(delivery) {
@@ -84,6 +81,11 @@ fn carry_ranges(edit connection: listener.Connection, link: Link, folder: Path) 
       and last protocol.parse_message returned some(:got(receipt))
       and receipt.offset == offered.range.offset
       and is_intact == (receipt.checksum == offered.checksum)
+  }
+
+  // **Amending.** The terms change only to those in the line that this connection has just read.
+  claim before amend(_, amendment) {
+    last protocol.parse_message returned some(:amend(asked)) and amendment == asked
   }
 
   // Ranges and notices are worked out from the saved delivery.
@@ -180,6 +182,8 @@ fn carry_ranges(edit connection: listener.Connection, link: Link, folder: Path) 
 
 // Returns the answer, or none if that's the TERMS or END that each connection is about to send.
 fn amend(link: Link, amendment: Amendment) -> Text? {
+  claim before State.amend(_, used, saved, _) { used == link and saved == amendment }
+
   match database.change(rules.no_caller(), (state, tx) => state.amend(link, amendment, tx.now)) {
     :amended | :ended => none
     :outdated => protocol.terms_line(database.state().delivery_for(link))
@@ -245,7 +249,7 @@ fn offer_range(
   }
 
   // A paid connection is only charged once it has looked for an amendment, and found none.
-  claim before State.assign(_, _, _, _) {
+  claim before saved_state.Database.change {
     link.kind is :free or last may_have_amendment returned false
   }
 
