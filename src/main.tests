@@ -567,7 +567,7 @@ test "neither quotes nor half an amendment hold up paying" {
 
 test "an amendment that follows a receipt is heeded before the next charge, even if she hangs up" {
   (cap, hangs_up) = each((0, false), (0, true), (50_000, true))
-  with_server(100_000, flags: fast_paid, () => {
+  with_server(100_000, flags: "{fast_paid} --courier-connections 2", () => {
     var phone = Phone(ann, 8s, 100_000), paid = phone.open("paid", "paid")
     phone.confirm(edit paid, paid.next_range(2s) else panic("no range"))
 
@@ -576,7 +576,11 @@ test "an amendment that follows a receipt is heeded before the next charge, even
     if hangs_up { paid.hang_up() }
     wait(1s)
 
+    // A connection that has closed is let go once its amendment has been read.
     var free = phone.open("free", "free")
+    other = Phone(ann, 1h, 0).open("paid", "other", "tuesday").first_answer()
+    expect other == if hangs_up { "OK 100000" } else { "ERR busy" }
+
     phone.download(edit free, 1_000_000, 1m)
     expect free.heard.last() == "END on_time paid=8192 kept=8192 cap={max(cap, 8_192)}"
   })

@@ -16,7 +16,8 @@ const large_size = 256 << 20
 const huge_size = 64 << 30  // The file is sparse.
 const small_size = 300_000
 
-data Order { delivery: Text, map: Text, deadline: Int, cap: Int }
+// `lines` are sent right after the OPEN.
+data Order { delivery: Text, map: Text, deadline: Int, cap: Int, lines: Text = "" }
 
 // What one connection was sent, all of which matched `contents`.
 data Received { bytes: Int, ending: Text }
@@ -25,6 +26,7 @@ fn download(port: net.Port, kind: Str, order: Order, contents: [u8]) -> Received
   socket = net.connect("127.0.0.1", port)
   var connection = listener.wrap_outgoing(socket.id(), 60s), bytes = 0
   connection.send("OPEN {token} {kind} {order.delivery} {order.map} {order.deadline} {order.cap}\n")
+  connection.send(order.lines)
   loop {
     line = connection.read_line(256).utf8_lossy()
     match line.words().list() {
@@ -61,6 +63,14 @@ fn check_large_map(port: net.Port) {
   received = download(port, "free", order, contents)
   if received != (Received { bytes: large_size, ending: "END on_time paid=0 kept=0 cap=0" }) {
     panic("the large map went wrong")
+  }
+
+  // These are the largest numbers that the lines can have.
+  (most, latest) = (1 << 56, 576_460_752_303)
+  lines = "QUOTE {latest}\n".repeat(1_000) + "AMEND {most} {latest} {most}\n"
+  amended = download(port, "free", Order { ..order, delivery: "amended", lines }, contents)
+  if amended != (Received { bytes: large_size, ending: "END on_time paid=0 kept=0 cap={most}" }) {
+    panic("the amended map went wrong")
   }
 }
 
