@@ -23,7 +23,6 @@
 - Paying goes on after a warning, within the cap, and stops at the deadline. Free delivery goes on after it.
 - The cap and the deadline are those in force, which AMEND moves up or down. A cap never goes below what has been charged. Another map needs a new delivery, which starts from nothing.
 - A connection that's held up behind a range while several amendments are saved hears only the last one's TERMS. The TERMS that answers a repeated or older AMEND goes to that connection alone, and no notice follows it.
-- A QUOTE changes nothing, and its cap leaves nothing for retries.
 - Each delivery needs a new name. An old name with any but its first terms gets `ERR terms` until that delivery is forgotten.
 - A warning may wait behind the range that's on its way, which is up to 256 KB.
 - A WARN's bytes are those of the moment when it was raised. It isn't repeated when the shortfall grows.

@@ -21,7 +21,9 @@ The server reads the whole map when a delivery starts, and saves a CRC-64 of eac
 - A CRC catches accidents, but not a file that's been crafted to match it.
 - A change that's only in what the phone already has may go unnoticed. The phone then gets the old version, whole.
 - A file that's half overwritten when it's read, and stays so, counts as a version.
-- A delivery that was saved before there were checksums goes by the map's size and modification time alone. A build from before then refuses today's data folder.
+- A delivery that was saved before there were checksums goes by the map's size and modification time alone.
+
+Deliveries that an earlier build saved can be resumed and amended. But a build from before AMEND refuses today's data folder, so back it up first if you may roll back.
 
 To play a phone that has no free wireless and needs the map in 15 seconds, in bash:
 
@@ -31,22 +33,44 @@ To play a phone that has no free wireless and needs the map in 15 seconds, in ba
     echo "GOT 0 363a3020" >&3
     cat <&3                    # END on_time paid=6 kept=6 cap=1000
 
+To play one that's warned, and answers by raising its cap:
+
+    exec 3<>/dev/tcp/127.0.0.1/7000
+    due=$(($(date +%s) + 10))
+    echo "OPEN ann-0123456789abcdef paid tuesday city.map $due 0" >&3
+    head -n 2 <&3              # OK 6, and WARN 6
+    echo "QUOTE $due" >&3
+    head -n 1 <&3              # NEED cap=6 short=0
+    echo "AMEND 1 $due 20" >&3
+    head -n 4 <&3              # TERMS 1 … 20, PLAN paid …, RANGE 0 6 363a3020 and hello
+    echo "GOT 0 363a3020" >&3
+    cat <&3                    # END on_time paid=6 kept=6 cap=20
+
+**The cap in a NEED leaves nothing for retries.** With just that much, one lost range or a dip in free wireless brings the warning back, so ask for more. A higher cap doesn't make paying begin before the latest moment.
+
 ## The protocol
 Messages are lines of words with one space between. Times are seconds since 1970, and sizes are bytes.
 
 | The phone sends | |
 |-|-|
-| `OPEN token kind delivery map deadline cap` | The first line of every connection. `kind` is `free` or `paid`. `delivery` is a name of the phone's choosing, and a new one for each delivery: the first OPEN starts it, and later ones, with the same map, deadline and cap, join or resume it. |
+| `OPEN token kind delivery map deadline cap` | The first line of every connection. `kind` is `free` or `paid`. `delivery` is a name of the phone's choosing, and a new one for each delivery: the first OPEN starts it, and later ones, with the same map, deadline and cap, join or resume it. It goes on stating those first terms after an AMEND, and never puts them back. |
 | `GOT offset crc` | The receipt for a range, with the CRC-32 of the bytes that arrived, in hex. If that matches the header's, save the bytes before sending this. If not, discard them, and they'll come again. |
+| `AMEND number deadline cap` | Sets both, up or down. `number` is from 1 to 2^56, and a delivery starts at 0. If it isn't above the one in force, nothing changes and the answer is the TERMS in force, so repeating is safe. A cap below what has been charged is set to that charge, so 0 means "stop spending". A range on its way stays charged, and can still be confirmed. |
+| `QUOTE deadline` | Asks what that deadline would take, by the estimate as it stands, and changes nothing. |
+
+AMEND and QUOTE may be sent on either connection, also while a receipt is owed, but they don't extend a range's minute. Answers come in order, and may wait behind a range. A delivery that has ended just gives its END. An AMEND that has arrived on a paid connection is heeded before that connection is charged again, so a phone that keeps sending them, or keeps 64 KB of other lines waiting, holds up its own paid ranges.
 
 | The server sends | |
 |-|-|
 | `OK size` | The map's size. |
+| `TERMS number deadline cap` | The terms in force, which are saved, and which everything goes by from now on. Both connections hear it after an amendment, and a new one right after its OK. Each then hears at once how things stand. |
+| `NEED cap=… short=…` | The answer to QUOTE. `cap` is what has been charged, plus what neither free delivery nor a paid range on its way will carry. `short` is the bytes that a WARN would give on those terms. Above 0, it means that more money won't help. |
+| `DECLINED word` | Nothing has changed, and the connection stays open. It's `past` for a deadline that isn't ahead, or `early` for a QUOTE before there's an estimate. |
 | `RANGE offset size crc` | Followed by that many bytes of the map. The connection's next range waits for the receipt. |
 | `PLAN free` | Free delivery will finish in time. Either PLAN withdraws a warning. |
 | `PLAN paid time` | It won't, so have a paid connection open by then. |
-| `WARN bytes` | Both together will be this far short at the deadline. Open a paid connection, or find better wireless. |
-| `MISSED paid=… kept=… cap=…` | The deadline has passed. Nothing more will be charged, and free delivery goes on. |
+| `WARN bytes` | Both together will be this far short at the deadline. Open a paid connection, find better wireless, or amend the terms. |
+| `MISSED paid=… kept=… cap=…` | The deadline has passed. Nothing more will be charged unless an AMEND sets a later one, and free delivery goes on. |
 | `END how paid=… kept=… cap=…` | The final account, after which the connection closes. `how` is `on_time`, `late`, or `changed` if the map was replaced partway and needs a new delivery. `paid` counts every paid range, with retries, and `kept` is how much of the map they delivered. |
 | `ERR word` | The connection closes. src/refusal.stet explains each word. |
 
@@ -61,14 +85,20 @@ A phone that loses its free signal can't hear a new plan, so it should open a pa
 In src/, ledger.stet counts bytes, gauges.stet measures speeds and estimate.stet plans. delivery.stet joins those, notices.stet decides what to tell the phone, and state.stet saves deliveries. maps.stet reads maps, and checksums.stet checks their bytes. talk.stet and transfer.stet run a connection, and roster.stet counts each courier's. privacy.stet and quota.stet are only for proofs.
 
 ## What's proved
-The proofs take the store, the token check and the other libraries at their word. They say nothing of a call that panics, and some leave out a clock that's set to 1970 or before.
+The proofs take the store, the token check and the other libraries at their word. They say nothing of a call that panics, and some leave out a clock that's set to 1970 or before. The cap and the deadline here are those in force.
 
 **The cap and the account**
 - A delivery's paid bytes never exceed the courier's cap. Every paid range that's assigned is charged in full, retries included, and a free one costs nothing.
-- Reopening a delivery keeps its charges and what it has delivered. It succeeds on the same terms, and on no others. A new delivery that's in time, for a map that exists, is accepted if the courier has room.
+- Reopening a delivery keeps the terms in force, its charges and what it has delivered. It succeeds on its first terms, and on no others. A new delivery that's in time, for a map that exists, is accepted if the courier has room.
 - The function that sends ranges sends one only after its assignment has been saved, with the bytes that were read for it.
 - `kept` is the bytes that paid ranges were the first to deliver. `on_time` means that the last missing byte was confirmed by the deadline, and `late` that it was after. An empty map is on time at once.
 - The END line gives the ending, `paid`, `kept` and cap of a delivery that has ended, and those never change afterward.
+
+**Amending and quoting**
+- A delivery's cap and deadline change only by an AMEND that one of its own connections has just read. That takes effect just if its number is above the one in force, its deadline is ahead, the delivery hasn't ended and the connection hasn't been replaced. Otherwise it changes nothing.
+- The terms are then those that were asked for, with the cap raised to the charges if it's below them. Delivered bytes, charges, measured speeds and ranges on their way all stay.
+- A TERMS line has the number, deadline and cap of the delivery as it was read from the saved state.
+- A quote changes nothing, and its cap is the charges plus what the estimate leaves to be paid for. Amending at that moment to that cap, or a higher one, gives an estimate that's short by just the quote's `short`. A lower cap always gives one that's short.
 
 **Paying**
 - No paid range is assigned while the estimate says that free delivery will finish in time, or after the deadline, and none is larger than the shortfall. So a courier never pays while the ranges confirmed over free wireless have kept up twice the speed that's needed. A range counts for nothing until it's confirmed.
@@ -95,21 +125,23 @@ The proofs take the store, the token check and the other libraries at their word
 - A connection opens and works on just the delivery that its OPEN line names, under the courier whose token that line has.
 - Nothing that it does there changes another courier's delivery, and nothing that it gets back from the saved state, refusals included, depends on one. That covers the actions that src/privacy.stet lists, which today are all of them. It doesn't cover timing, or an `ERR down` from a server that others have filled.
 
-**Every saved change** is proved to keep these, which are also checked as it's saved. A delivery starts before its deadline, with checksums and with nothing paid. Its terms, its checksums and its map's version never change, a charge is never undone, and a final account never changes. `on_time` and `late` agree with the time of the change that ends it. Nothing is charged unless free delivery is falling short and the latest moment has come, and no delivery is forgotten until a week after its deadline.
+**Every saved change** is proved to keep these, which are also checked as it's saved. A delivery starts before its deadline, with checksums and with nothing paid. Its first terms, its checksums and its map's version never change. The terms in force change only with a higher number and a deadline that's ahead, in a change that leaves the account alone. A charge is never undone, and a final account never changes. `on_time` and `late` agree with the time of the change that ends it. Nothing is charged unless free delivery is falling short and the latest moment has come, and no delivery is forgotten until a week after both its first deadline and the one in force.
 
 ## What's only tested
-- That the cap and the account hold through crashes, power failures and a full disk.
+- That the cap, the account and the TERMS that were heard hold through crashes, power failures and a full disk.
 - That connections look at the estimate every second and at every change, give it the right time, and write out the notices and the account. That includes a phone that stops reading a large range on its other connection.
+- That both connections hear TERMS and then how things stand, that answers come in order, and that neither new line extends a range's minute.
+- That an AMEND that has arrived on a paid connection is noticed before the next charge. It's proved that the connection looks.
 - That a restart writes off every paid range that was on its way.
 - That a phone's last news, over both its connections, is never better than the estimate. That's tested for connections that look at the same moments.
 - That a phone that has hung up isn't charged for another range, and that setting the clock back doesn't make a paid map late.
 - That connections go on asking for ranges and recording receipts until the map is done, and when better news is sent.
 - Whether the estimate is any good. A signal that's lost near the deadline can still make a map late.
 - That a connection counts for as long as it's open, and stops when it closes or is replaced.
-- Reading the phone's lines, and the format of OK, RANGE and ERR.
+- Reading the phone's lines, and the format of OK, RANGE, DECLINED and ERR.
 - That the lines a courier hears are the same whatever another has done, and that tokens aren't logged or saved.
 - Working out and comparing a map's checksums, and that reading it doesn't hold up other phones.
 - That the server won't start with its data in the folder of maps.
 - Ending a delivery whose map was replaced, without a further charge, closing a connection that doesn't confirm its range, and shutting down.
 
-test/run.stet runs the built server with a 256 MB map, with 20 phones waiting on a 64 GB one, and with 300 phones at once. That a range's minute also ends a write to a phone that's still reading slowly was only tried by hand.
+test/run.stet runs the built server with a 256 MB map, with the largest AMEND, with 20 phones waiting on a 64 GB one, and with 300 phones at once. That a range's minute also ends a write to a phone that's still reading slowly was only tried by hand.
