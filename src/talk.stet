@@ -64,6 +64,7 @@ fn serve(edit connection: listener.Connection, setup: Setup) {
 
   claim before State.find(_, link) { is_authorized(link) }
   claim State.busy_paid_links never called
+  claim never uses State.amend except [transfer.run]
   claim before transfer.run(_, link, _) { is_authorized(link) }
 
   // **The limit.** An OPEN starts and changes nothing unless its courier has room for it.
