@@ -701,7 +701,10 @@ test "however a courier amends, she's sent and charged for just what her newest 
 
       expect free.next_range(10ms) is none
       if deed is :amend(on_paid, _, _, _) {
-        expect (if on_paid { paid.heard } else { free.heard }).first() == answer
+        // A notice may cross the AMEND, since connections look at the time only once a second.
+        heard = if on_paid { paid.heard } else { free.heard }
+        replies = heard.filter(line => line.cut(' ').0 is not "PLAN" | "WARN" | "MISSED")
+        expect replies is [reply] and reply == answer
       }
     }
 
