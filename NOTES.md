@@ -1,8 +1,8 @@
 # Notes
 
 ## Open questions
-- Should a later deadline bring back a new delivery's seconds without an estimate? Today it doesn't once they're over, so that a courier who answers an early warning hears the new plan at once.
-- Should the OPEN of an amended delivery that has ended get TERMS? Today it hears OK, TERMS and END, so that the phone knows which deadline the END goes by.
+- Should a cancelled delivery's name be free for its own first terms too? Today that OPEN gets the cancelled delivery's END, since it can't be told from a phone that's reconnecting, and starting afresh would break rules 1, 6 and 10. To ask for the same map again, a phone changes the deadline or the cap.
+- How should cancelled deliveries count toward a courier's 1,000? Each has to be remembered, so leaving them out would let one courier fill the server. Today they're counted apart: a cancel makes room, but a courier with 1,000 cancelled ones gets `ERR full` for a new delivery until some are forgotten.
 
 ## Rules that must always hold
 1. I never pay for more bytes than my cap, counting retries, whatever drops or crashes.
@@ -16,6 +16,7 @@
 9. My cap and deadline change only by my own AMEND, and an older one never undoes a newer.
 10. Once I've heard TERMS, nothing is charged past that cap or deadline until I amend again, whatever drops or crashes.
 11. However I amend, I keep what I've received, and my account leaves out no paid byte.
+12. Only I can cancel my delivery, and cancelling one leaves my others alone.
 
 ## Other rules
 - A paid byte is a byte of the map that's assigned to a paid connection, each time that it's assigned, whether or not it arrives. The protocol's lines and TCP's overhead aren't counted, so a carrier's bill will be a few percent higher.
@@ -23,22 +24,25 @@
 - Paying goes on after a warning, within the cap, and stops at the deadline. Free delivery goes on after it.
 - The cap and the deadline are those in force, which AMEND moves up or down. A cap never goes below what has been charged. Another map needs a new delivery, which starts from nothing.
 - A connection that's held up behind a range while several amendments are saved hears only the last one's TERMS. The TERMS that answers a repeated or older AMEND goes to that connection alone, and no notice follows it.
-- Each delivery needs a new name. An old name with any but its first terms gets `ERR terms` until that delivery is forgotten.
+- Each delivery needs a new name, or one that CANCEL has freed. A name that's in use, with any but its delivery's first terms, gets `ERR terms` until that delivery is cancelled or forgotten.
+- CANCEL ends a delivery that hasn't ended, even one that has MISSED, and frees its name. That's saved before both connections hear `END cancelled`. A range on its way stays charged, and isn't kept.
+- The OPEN of a delivery that has ended gets OK, TERMS if it was amended, and END. That goes for each cancelled one too, whatever has its name by then.
 - A warning may wait behind the range that's on its way, which is up to 256 KB.
 - A WARN's bytes are those of the moment when it was raised. It isn't repeated when the shortfall grows.
-- A new delivery has no estimate for its first 3 seconds, or a tenth of the time to the deadline in force if that's less, while its free connection shows its speed. Nothing is paid or quoted, and no plan or warning is sent, in that time.
+- A new delivery has no estimate for its first 3 seconds, or a tenth of the time to the deadline in force if that's less, while its free connection shows its speed. Nothing is paid or quoted, and no plan or warning is sent, in that time. Once that's over, a later deadline doesn't bring it back.
 - The estimate supposes that the phone will open a paid connection when it's told to. If it doesn't, the warning comes when that could no longer save the deadline.
 - A worse kind of news (`PLAN free`, `PLAN paid`, WARN and MISSED, in that order) is sent at once, behind any range that's already on its way. Better news is sent once it has lasted 10 seconds. A new connection hears how things stand, and so does the other one again if its last notice was WARN or `PLAN paid`. After an amendment, both hear it at once.
 - A changed starting time goes only to the free connection, if it has moved by 10 seconds, and at most every 10 seconds.
 - MISSED is repeated if a charge from just before the deadline was still being saved. The later one is right.
-- Just before it charges for a range, the server looks whether the paid connection has closed, or has sent a whole AMEND line. One that arrives after that still costs that range.
+- Just before it charges for a range, the server looks whether the paid connection has closed, or has sent a whole AMEND or CANCEL line. One that arrives after that still costs that range.
 - A delivery has one connection of each kind, and a newer one replaces the older. The server takes the phone's word for the kind.
 - `ERR bad` and `ERR token` come before `ERR busy`, and the other refusals after it. A connection counts from when its token is accepted until it closes or is replaced, so also while its map is being read. A newer OPEN of the same delivery and kind replaces it then too, with no OK.
+- A cancelled delivery's connection that's stuck behind a range counts as replaced by a newer one of the same name and kind, and still hears its own END. The OPEN of a cancelled delivery replaces no connection of the name's new one.
 - A range is up to 256 KB, and is sized to take a second or two. Its connection is closed if it isn't confirmed within a minute, whatever else the phone sends.
 - A map counts as replaced when its size or modification time changes, or its bytes differ, so publish a new version under a new name to let deliveries of the old one finish. Other bytes are noticed when a range comes to them, before it's charged or sent. So a change that's only in what the phone already has may go unnoticed, and the phone then gets the old version whole.
 - A new delivery starts, and gets its OK, once the server has read its map. The deadline must still be ahead then. A phone that hangs up before that may have started nothing.
-- If a map is removed, its deliveries get `ERR missing`, and can resume if it's put back unchanged.
+- If a map is removed, its deliveries get `ERR missing`, and can resume if it's put back unchanged. A CANCEL that has already arrived, as in the same write as the OPEN, is heeded first, also if the map has been replaced.
 - The names of maps and deliveries have up to 128 letters, digits, dots, dashes and underscores, and don't begin with a dot. A line has up to 1,024 bytes, and a cap is at most 2^56.
-- A courier may have 1,000 deliveries. One can be resumed, or asked for its account, for at least a week after the later of its first deadline and the one in force. After that it's forgotten when the courier next starts one.
+- A courier with 1,000 deliveries that aren't cancelled, or 1,000 that are, can't start another. One can be resumed, or asked for its account, for at least a week after the later of its first deadline and the one in force. After that it's forgotten when the courier next starts one.
 - A paid range that was on its way when the server stopped is written off as it starts again. It stays charged, and lowers the paid speed as a range that was lost at that moment does. If that can't be saved, the server exits with 1.
 - A shutdown waits about 3 seconds for the receipts of ranges that are on their way.
