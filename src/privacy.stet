@@ -3,7 +3,7 @@ part of state
 
 // Everything that a connection does with the saved state. Add a case for each new one.
 pub type Action =
-  | open(terms: Terms, survey: Survey?, paid_speed: Speed)
+  | open(survey: Survey?, paid_speed: Speed)
   | find
   | look
   | look_at_checksums
@@ -31,9 +31,8 @@ fn State.act(edit self, link: Link, action: Action, now: Moment) -> Outcome {
   }
 
   // Apart from its own delivery, it only forgets its courier's old ones, when it starts a new one.
-  spec is_new = action is :open(terms, _, _)
-    and now < terms.deadline
-    and (old @deliveries).row(link.key) is none
+  spec is_new =
+    action is :open(_, _) and now < link.terms.deadline and (old @deliveries).row(link.key) is none
   claim every key: DeliveryKey {
     if key == link.key {
       true
@@ -47,7 +46,7 @@ fn State.act(edit self, link: Link, action: Action, now: Moment) -> Outcome {
   {
     var range: Range? = none, verdict: Verdict? = none
     match action {
-      :open(terms, survey, paid_speed) => @open(link, terms, survey, paid_speed, now)
+      :open(survey, paid_speed) => @open(link, survey, paid_speed, now)
       :find => return :found(@find(link))
       :look => {}
       :look_at_checksums => return :checksums(@checksums_for(link))

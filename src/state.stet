@@ -19,8 +19,8 @@ const max_deliveries_per_courier = 1_000
 // The courier, whose name comes from a token, and the name that the phone gave the delivery.
 pub type DeliveryKey = (Text, Name)
 
-// One connection's part in a delivery.
-pub data Link { key: DeliveryKey, kind: Kind, id: ConnectionId }
+// One connection's part in a delivery. `terms` are the first terms, as its OPEN stated them.
+pub data Link { key: DeliveryKey, terms: Terms, kind: Kind, id: ConnectionId }
 
 // The tables are private, so other modules can only reach a delivery through a Link.
 pub type State {
@@ -168,7 +168,7 @@ pub fn State.busy_paid_links(self) -> List<Link> {
   for row in @deliveries.all() {
     delivery = row.value()
     if delivery.ledger.unconfirmed(:paid) is not none and delivery.connection(:paid) is some(id) {
-      links.push(Link { key: row.key(), kind: :paid, id })
+      links.push(Link { key: row.key(), terms: delivery.first_terms(), kind: :paid, id })
     }
   }
 
@@ -182,18 +182,11 @@ pub fn State.find(self, link: Link) -> Delivery? { @deliveries.get(link.key) }
 
 // Makes a connection the one of its kind for a delivery, which it starts unless an earlier
 // connection did. Only a new delivery needs `survey`, which is none if the map isn't in the folder.
-pub fn State.open(
-  edit self,
-  link: Link,
-  terms: Terms,
-  survey: Survey?,
-  paid_speed: Speed,
-  now: Moment,
-) {
+pub fn State.open(edit self, link: Link, survey: Survey?, paid_speed: Speed, now: Moment) {
   // **Reopening.** A delivery that exists opens on its first terms and no others, and keeps the
   // terms in force, its charges and what it has delivered.
   claim if (old @deliveries).row(link.key) is some(was) {
-    succeeds == (was.first_terms() == terms)
+    succeeds == (was.first_terms() == link.terms)
       and @deliveries.differs_only_at(old @deliveries, link.key)
       and @deliveries.row(link.key) is some(next)
       and next.carries_on_from(was)
@@ -202,15 +195,17 @@ pub fn State.open(
 
   // A new one has the terms that were asked for, and starts from nothing.
   claim if succeeds and (old @deliveries).row(link.key) is none {
-    now < terms.deadline
+    now < link.terms.deadline
       and @deliveries.row(link.key) is some(added)
       and survey is some(map)
-      and added.carries_on_from(Delivery(terms, map.version, paid_speed, now))
+      and added.carries_on_from(Delivery(link.terms, map.version, paid_speed, now))
       and @checksums.row(link.key) == map.checksums
   }
 
   // One that's in time, for a map that exists, is accepted just if its courier has room.
-  claim if (old @deliveries).row(link.key) is none and now < terms.deadline and survey is not none {
+  claim if (old @deliveries).row(link.key) is none
+      and now < link.terms.deadline
+      and survey is not none {
     succeeds == ((old self).quota_rows(link.key.0, now).size < 1_000)
   }
 
@@ -221,14 +216,14 @@ pub fn State.open(
 
   var delivery = @deliveries.get(link.key) else {
     // This also keeps a phone from getting its cap afresh once its delivery has been forgotten.
-    if terms.deadline <= now { fail Refusal.past }
+    if link.terms.deadline <= now { fail Refusal.past }
     @make_room(link.key.0, now)
     map = survey else fail Refusal.missing
     @checksums.put(link.key, map.checksums)
-    Delivery(terms, map.version, paid_speed, now)
+    Delivery(link.terms, map.version, paid_speed, now)
   }
 
-  if delivery.first_terms() != terms { fail Refusal.terms }
+  if delivery.first_terms() != link.terms { fail Refusal.terms }
   delivery.attach(link.kind, link.id, now)
   @deliveries.put(link.key, delivery)
 }

@@ -3,9 +3,12 @@ import ./maps { Version }
 
 fn day(number: Int) -> Moment { Moment.epoch() + 24h * number }
 
+// All 1,000 bytes of the map may be paid for.
+fn terms_due(deadline: Moment) -> Terms { Terms { map: "city.map", deadline, cap: 1_000 } }
+
 fn link_to(courier: Str, name: Str, kind: Kind) -> Link {
   key: DeliveryKey = (courier, Name.of(name) else panic("not a name"))
-  Link { key, kind, id: ConnectionId("first") }
+  Link { key, terms: terms_due(day(1)), kind, id: ConnectionId("first") }
 }
 
 fn survey_of(letter: u8, modified: Int) -> Survey {
@@ -15,9 +18,8 @@ fn survey_of(letter: u8, modified: Int) -> Survey {
   Survey { version, checksums }
 }
 
-// Opens a delivery of 1,000 bytes, all of which may be paid for.
 fn State.open_due(edit self, link: Link, deadline: Moment, now: Moment) {
-  @open(link, Terms { map: "city.map", deadline, cap: 1_000 }, survey_of('A', 0), 64_000, now)
+  @open(Link { ..link, terms: terms_due(deadline) }, survey_of('A', 0), 64_000, now)
 }
 
 test "a courier's quota doesn't affect others, and frees up a week after the deadlines" {
@@ -200,8 +202,7 @@ test "a delivery can't move to another version of its map" {
   survey = each(survey_of('A', 1), survey_of('B', 0))
   expect not is_allowed(due - 4s, state => {
     state.deliveries.remove(monday_key)
-    terms = Terms { map: "city.map", deadline: due, cap: 1_000 }
-    state.open(link_to("ann", "monday", :paid), terms, survey, 64_000, day(0))
+    state.open(link_to("ann", "monday", :paid), survey, 64_000, day(0))
     state.charge_again()
   })
 }

@@ -14,7 +14,6 @@ import ./protocol
 import ./refusal { Refusal }
 import ./roster { Roster }
 import ./state { database, DeliveryKey, Link, State }
-import ./terms { Terms }
 import ./transfer
 
 pub const options: listener.Options = listener.Options {
@@ -57,18 +56,14 @@ pub fn send_goodbye(socket: net.Conn, reason: listener.EndReason) {
 fn serve(edit connection: listener.Connection, setup: Setup) {
   // A connection only reaches the delivery that its OPEN line names, under the courier whose token
   // that line has, and on the terms that it states.
-  claim before State.open(_, link, terms, _, _, _) {
-    is_authorized(link)
-      and any protocol.parse_open(_) returned some(request) { terms == request.terms }
-  }
-
+  claim before State.open(_, link, _, _, _) { is_authorized(link) }
   claim before State.find(_, link) { is_authorized(link) }
   claim State.busy_paid_links never called
   claim never uses State.amend except [transfer.run]
   claim before transfer.run(_, link, _) { is_authorized(link) }
 
   // **The limit.** An OPEN starts and changes nothing unless its courier has room for it.
-  claim before State.open(_, link, _, _, _, _) {
+  claim before State.open(_, link, _, _, _) {
     any Roster.enter(entered) returned some(_) { entered == link }
   }
 
@@ -76,18 +71,19 @@ fn serve(edit connection: listener.Connection, setup: Setup) {
   line = connection.read_line(protocol.max_line_size)
   request = protocol.parse_open(line) else fail Refusal.bad
   key: DeliveryKey = (identify(connection.socket, request.token, setup.couriers), request.delivery)
-  link = Link { key, kind: request.kind, id: ConnectionId("{uuid.v4(Random.bytes(16))}") }
+  id = ConnectionId("{uuid.v4(Random.bytes(16))}")
+  link = Link { key, terms: request.terms, kind: request.kind, id }
   _entry = Roster.enter(link) else fail Refusal.busy
 
-  survey = survey_if_new(edit connection, link, request.terms, setup.maps)
+  survey = survey_if_new(edit connection, link, setup.maps)
   replaced = database.change(rules.no_caller(), (state, tx) => {
     earlier = state.find(link)?.connection(link.kind)
-    state.open(link, request.terms, survey, setup.paid_speed, tx.now)
+    state.open(link, survey, setup.paid_speed, tx.now)
     earlier
   })
 
   // The old connection may be stuck in a write, and not find out for a minute.
-  if replaced is some(id) { Roster.leave(Link { ..link, id }) }
+  if replaced is some(older) { Roster.leave(Link { ..link, id: older }) }
 
   connection.send(protocol.accepted(database.state().delivery_for(link).version.size))
   connection.flush()
@@ -96,15 +92,10 @@ fn serve(edit connection: listener.Connection, setup: Setup) {
 
 // Each new delivery reads its map afresh, since nothing else shows that the bytes are the same. One
 // that's resumed has its checksums, and doesn't have to wait.
-fn survey_if_new(
-  edit connection: listener.Connection,
-  link: Link,
-  terms: Terms,
-  folder: Path,
-) -> Survey? {
-  if database.state().find(link)?.first_terms() == terms { return none }
+fn survey_if_new(edit connection: listener.Connection, link: Link, folder: Path) -> Survey? {
+  if database.state().find(link)?.first_terms() == link.terms { return none }
 
-  survey = maps.survey(folder, terms.map, () => {
+  survey = maps.survey(folder, link.terms.map, () => {
     give_way_to_newer(link)
     if listener.is_draining() { fail listener.EndReason.draining }
     if transfer.has_hung_up(edit connection) { fail listener.EndReason.closed }
@@ -122,6 +113,7 @@ fn give_way_to_newer(link: Link) {
 spec fn is_authorized(link: Link) -> Bool {
   any protocol.parse_open(_) returned some(request) {
     link.key.1 == request.delivery
+      and link.terms == request.terms
       and link.kind == request.kind
       and any auth_throttle.verify_token_text(_, token, _) returned :valid(courier) {
         token == request.token and courier == link.key.0
