@@ -17,6 +17,7 @@ pub type Ending =
   | on_time
   | late
   | changed  // The map was replaced partway, so the rest wouldn't fit what the phone has.
+  | cancelled
 
 // What became of an amendment. Only the first of these changes anything.
 pub type Verdict =
@@ -65,7 +66,7 @@ pub type Delivery {
     }
   }
 
-  claim every method except [confirm] { @ending == old @ending or @ending == :changed }
+  claim every method except [confirm, cancel] { @ending == old @ending or @ending == :changed }
 
   // **The terms** change only by an amendment, and not once the delivery has ended.
   claim every method except [amend] { @has_terms_of(old self) }
@@ -376,7 +377,7 @@ pub fn Delivery.confirm(edit self, kind: Kind, took: Duration, now: Moment) {
       none => @ledger.missing() > 0
       some(:on_time) => now <= @terms.deadline
       some(:late) => now > @terms.deadline
-      some(:changed) => false
+      some(:changed | :cancelled) => false
     }
   }
 
@@ -399,6 +400,13 @@ pub fn Delivery.abandon(edit self, kind: Kind, now: Moment) {
 
 pub fn Delivery.end_as_changed(edit self) {
   if @ending is none { @ending = :changed }
+}
+
+// A range that's on its way stays charged, and can no longer be confirmed.
+pub fn Delivery.cancel(edit self) {
+  claim @ending == (old @ending else Ending.cancelled) and @ledger == old @ledger
+
+  if @ending is none { @ending = :cancelled }
 }
 
 // ## Measuring

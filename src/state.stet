@@ -22,12 +22,21 @@ pub type DeliveryKey = (Text, Name)
 // One connection's part in a delivery. `terms` are the first terms, as its OPEN stated them.
 pub data Link { key: DeliveryKey, terms: Terms, kind: Kind, id: ConnectionId }
 
+// A cancelled delivery has given up its name, so it goes by its first terms as well.
+type CancelledKey = (Text, Name, Terms)
+
+fn Link.cancelled_key(self) -> CancelledKey { (@key.0, @key.1, @terms) }
+
 // The tables are private, so other modules can only reach a delivery through a Link.
 pub type State {
   deliveries: store.Table<DeliveryKey, Delivery> = store.Table(),
 
   // These are kept apart, since a delivery's row is written again for every range.
   checksums: store.Table<DeliveryKey, Checksums> = store.Table(),
+
+  // A phone that missed its END, or whose other connection was just opening, sends the same OPEN
+  // again. That has to get the account, and not a new delivery with the whole cap to spend.
+  cancelled: store.Table<CancelledKey, Delivery> = store.Table(),
 }
 
 pub State is store.Tables
@@ -108,6 +117,7 @@ pub State is saved_state.Stored {
         some(:on_time) => now <= next.terms.deadline
         some(:late) => now > next.terms.deadline
         some(:changed) | none => true
+        some(:cancelled) => false  // It has to give up its name.
       }
     })
 
@@ -115,7 +125,7 @@ pub State is saved_state.Stored {
       tx.keeps_rule("a map is on time just if it's done by the deadline", ends_truthfully)
     proved require timing_kept
 
-    // With the next rule, this keeps a phone from getting its cap afresh for the same terms.
+    // With the rules below, this keeps a phone from getting its cap afresh for the same terms.
     starts_afresh = after.deliveries.all_changes(before.deliveries, (_, was, next) => {
       if was is none and next is some(added) {
         now < added.terms.deadline
@@ -133,17 +143,55 @@ pub State is saved_state.Stored {
     )
     proved require start_kept
 
-    keeps_accounts = after.deliveries.all_changes(before.deliveries, (_, was, next) => {
-      next is not none
-        or (was is some(removed)
-          and now > removed.terms.deadline + 7 * 24h
-          and now > removed.first_terms().deadline + 7 * 24h)
+    stays_cancelled = after.deliveries.all_changes(before.deliveries, (key, was, next) => {
+      if was is none and next is some(added) {
+        not before.cancelled.has((key.0, key.1, added.terms))
+      } else {
+        true
+      }
+    })
+
+    cancelling_kept = tx.keeps_rule("a cancelled delivery never starts again", stays_cancelled)
+    proved require cancelling_kept
+
+    keeps_accounts = after.deliveries.all_changes(before.deliveries, (key, was, next) => {
+      if was is some(removed) and next is none {
+        cancelled_key = (key.0, key.1, removed.first_terms())
+        may_forget(removed, now)
+          or (after.cancelled.has(cancelled_key) and not before.cancelled.has(cancelled_key))
+      } else {
+        true
+      }
     })
 
     accounts_kept =
       tx.keeps_rule("a delivery is kept for a week after its deadlines", keeps_accounts)
     proved require accounts_kept
+
+    cancels_truthfully = after.cancelled.all_changes(before.cancelled, (key, was, next) => {
+      if was is some(removed) { return next is none and may_forget(removed, now) }
+
+      before.deliveries.get((key.0, key.1)) is some(running)
+        and running.ending is none
+        and running.first_terms() == key.2
+        and not after.deliveries.has((key.0, key.1))
+        and next is some(added)
+        and added.ending == :cancelled
+        and added.first_terms() == key.2
+        and added.terms == running.terms
+        and added.ledger == running.ledger
+    })
+
+    cancelled_kept = tx.keeps_rule(
+      "a cancelled delivery gives up its name, and its account is kept as it stood",
+      cancels_truthfully,
+    )
+    proved require cancelled_kept
   }
+}
+
+fn may_forget(delivery: Delivery, now: Moment) -> Bool {
+  now > delivery.terms.deadline + 7 * 24h and now > delivery.first_terms().deadline + 7 * 24h
 }
 
 inline fn every_edit(before: State, after: State, rule: fn(Delivery, Delivery) -> Bool) -> Bool {
@@ -178,7 +226,12 @@ pub fn State.busy_paid_links(self) -> List<Link> {
 // ## Opening
 
 // Returns the delivery that a link names, whichever connections it has.
-pub fn State.find(self, link: Link) -> Delivery? { @deliveries.get(link.key) }
+pub fn State.find(self, link: Link) -> Delivery? {
+  @cancelled.get(link.cancelled_key()) else @deliveries.get(link.key)
+}
+
+// If this is true, the row under the link's name is another delivery's, and mustn't be touched.
+pub fn State.is_cancelled(self, link: Link) -> Bool { @cancelled.has(link.cancelled_key()) }
 
 // Makes a connection the one of its kind for a delivery, which it starts unless an earlier
 // connection did. Only a new delivery needs `survey`, which is none if the map isn't in the folder.
@@ -214,6 +267,7 @@ pub fn State.open(edit self, link: Link, survey: Survey?, paid_speed: Speed, now
     key == link.key or @is_kept_or_expired(old self, key, link.key.0, now)
   }
 
+  if @is_cancelled(link) { return }
   var delivery = @deliveries.get(link.key) else {
     // This also keeps a phone from getting its cap afresh once its delivery has been forgotten.
     if link.terms.deadline <= now { fail Refusal.past }
@@ -270,6 +324,7 @@ pub fn State.delivery_for(self, link: Link) -> Delivery {
   claim succeeds == (@deliveries.row(link.key)?.connection(link.kind) == link.id)
   claim if succeeds { @deliveries.row(link.key) == result }
 
+  if @cancelled.get(link.cancelled_key()) is some(cancelled) { return cancelled }
   delivery = @deliveries.get(link.key) else fail Refusal.past
   if delivery.connection(link.kind) != link.id { fail Refusal.replaced }
   delivery
@@ -306,6 +361,7 @@ pub fn State.assign(edit self, link: Link, wanted: Size, now: Moment) -> Range? 
     succeeds and result is not none
   }
 
+  if @is_cancelled(link) { return none }
   var delivery = @delivery_for(link)
   range = try delivery.assign(link.kind, wanted, now)
   @deliveries.put(link.key, delivery)
@@ -332,6 +388,7 @@ pub fn State.settle(edit self, link: Link, is_intact: Bool, took: Duration, now:
     @deliveries.row(link.key) is some(next) and next.carries_on_from(was)
   }
 
+  if @is_cancelled(link) { return }
   var delivery = @delivery_for(link)
   if is_intact { delivery.confirm(link.kind, took, now) } else { delivery.abandon(link.kind, now) }
   @deliveries.put(link.key, delivery)
@@ -356,6 +413,7 @@ pub fn State.amend(edit self, link: Link, amendment: Amendment, now: Moment) -> 
     identical(self, old self)
   }
 
+  if @is_cancelled(link) { return :ended }
   var delivery = @delivery_for(link)
   verdict = delivery.amend(amendment, now)
   if verdict is :amended { @deliveries.put(link.key, delivery) }
@@ -363,7 +421,21 @@ pub fn State.amend(edit self, link: Link, amendment: Amendment, now: Moment) -> 
 }
 
 pub fn State.end_as_changed(edit self, link: Link) {
+  if @is_cancelled(link) { return }
   var delivery = @delivery_for(link)
   delivery.end_as_changed()
   @deliveries.put(link.key, delivery)
+}
+
+// Ends a delivery and frees its name, unless it has ended already.
+pub fn State.cancel(edit self, link: Link) {
+  if @is_cancelled(link) { return }
+  var delivery = @delivery_for(link)
+  if delivery.first_terms() != link.terms { fail Refusal.terms }
+  if delivery.ending is not none { return }
+
+  delivery.cancel()
+  @cancelled.put(link.cancelled_key(), delivery)
+  @deliveries.remove(link.key)
+  @checksums.remove(link.key)
 }

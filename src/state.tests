@@ -84,6 +84,65 @@ test "a delivery is kept for a week after the later of its first deadline and th
   expect state.open_due(monday, day(first), day(37) + 1s) fails :past
 }
 
+// ## Cancelling
+
+// A paid connection of Ann's `monday`, which is told from its namesakes by its deadline.
+fn monday_due(deadline: Moment) -> Link {
+  Link { ..link_to("ann", "monday", :paid), terms: terms_due(deadline) }
+}
+
+fn State.start_and_cancel(edit self, link: Link, now: Moment) {
+  @open_due(link, link.terms.deadline, now)
+  @cancel(link)
+}
+
+test "cancelling keeps the account and frees the name, for a delivery that starts from nothing" {
+  var state = State {}
+  first = monday_due(day(1))
+  state.open_due(first, day(1), day(0))
+  expect state.assign(first, 100, day(1) - 5s) is not none
+  state.cancel(first)
+  expect state.checksums.size() == 0
+
+  state.open_due(monday_due(day(2)), day(2), day(1))
+  expect state.delivery_for(monday_due(day(2))).ledger.paid == 0
+  cancelled = state.delivery_for(first)
+  expect cancelled.ending == :cancelled and cancelled.ledger.paid == 100
+  expect cancelled.ledger.kept() == 0
+}
+
+test "nothing that a cancelled delivery's connection does changes it, or the name's new one" {
+  var state = State {}
+  first = monday_due(day(1))
+  state.start_and_cancel(first, day(0))
+  state.start_and_cancel(monday_due(day(2)), day(0))
+  if each(false, true) { state.open_due(monday_due(day(3)), day(3), day(0)) }
+  rows = (state.deliveries.all().to_list(), state.cancelled.all().to_list())
+
+  now = day(1) - 5s
+  state.open_due(first, day(1), now)
+  expect state.assign(first, 100, now) is none
+  state.settle(first, true, 1s, now)
+  expect state.amend(first, Amendment { number: 1, deadline: day(9), cap: 5 }, now) == :ended
+  state.end_as_changed(first)
+  state.cancel(first)
+  expect (state.deliveries.all().to_list(), state.cancelled.all().to_list()) == rows
+}
+
+test "a connection that has been replaced can't cancel, and a delivery that has ended stays" {
+  var state = State {}
+  link = monday_due(day(1))
+  newer = Link { ..link, id: ConnectionId("second") }
+  state.open_due(link, day(1), day(0))
+  state.open_due(newer, day(1), day(0))
+  expect state.cancel(link) fails :replaced
+
+  state.end_as_changed(newer)
+  state.cancel(newer)
+  expect state.delivery_for(newer).ending == :changed
+  expect state.open_due(link, day(2), day(0)) fails :terms
+}
+
 // ## These break each rule in `State.rules` on purpose, which the server never does.
 
 const monday_key: DeliveryKey = ("ann", "monday")
@@ -227,4 +286,49 @@ test "a delivery that has ended can't be taken up again" {
   after.deliveries.put(monday_key, running.delivery_for(link))
   saved_state.run_rules(ended, after, edit tx)
   expect tx.broken_rule is not none
+}
+
+test "a delivery can't be cancelled without its account, or keep its name" {
+  link = monday_due(due)
+  expect is_allowed(due, state => state.cancel(link))
+  expect not is_allowed(due, state => {
+    state.cancel(link)
+    state.cancelled.remove(link.cancelled_key())
+  })
+
+  expect not is_allowed(due, state => {
+    state.deliveries.remove(monday_key)
+    state.start_and_cancel(link, day(0))
+  })
+
+  expect not is_allowed(due, state => {
+    _ = state.deliveries.update(monday_key, delivery => delivery.cancel())
+  })
+}
+
+fn may_follow_cancel(now: Moment, make_edit: fn(edit State) fails Refusal) -> Bool {
+  var before = State {}
+  before.start_and_cancel(monday_due(due), day(0))
+  var after = copy before, tx = saved_state.fake_tx("", now)
+  make_edit(edit after)
+  saved_state.run_rules(before, after, edit tx)
+  tx.broken_rule is none
+}
+
+test "a cancelled delivery can't start again, change, or be forgotten within its week" {
+  key = monday_due(due).cancelled_key()
+  expect may_follow_cancel(day(0), state => state.open_due(monday_due(day(2)), day(2), day(0)))
+  expect not may_follow_cancel(day(0), state => {
+    cancelled = state.delivery_for(monday_due(due))
+    state.cancelled.remove(key)
+    state.open_due(monday_due(due), due, day(0))
+    state.cancelled.put(key, cancelled)
+  })
+
+  expect not may_follow_cancel(day(0), state => {
+    state.cancelled.put(key, amended(1, day(2)).delivery_for(monday_due(day(3))))
+  })
+
+  expect not may_follow_cancel(day(8), state => state.cancelled.remove(key))
+  expect may_follow_cancel(day(8) + 1s, state => state.cancelled.remove(key))
 }

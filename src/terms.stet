@@ -15,6 +15,8 @@ pub type Kind = free | paid
 // `cap` is the most bytes that may be sent in paid ranges.
 pub data Terms { map: Name, deadline: Moment, cap: Size }
 
+pub Terms is Ordered
+
 pub type AmendmentNumber = Int where 1 <= it <= 1 << 56
 
 // The phone numbers its amendments, so that one that's late or repeated can't undo a newer one.
