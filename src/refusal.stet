@@ -6,7 +6,7 @@ pub type Refusal =
   | missing   // There's no such map.
   | past      // The deadline has passed, and the delivery is new or has been forgotten.
   | terms     // The delivery exists, and began with another map, deadline or cap.
-  | full      // The courier has too many deliveries.
+  | full      // The courier has too many deliveries, or too many cancelled ones.
   | order     // The receipt isn't for the range that was just sent.
   | replaced  // The phone has opened a newer connection of this kind.
   | down      // The server can't go on just now, so the phone should connect again later.

@@ -14,6 +14,8 @@ import ./terms { Amendment, Kind, Name, Terms }
 // A delivery's account can be asked for until this long after its first deadline, or the one in
 // force if that's later. So by the time it's forgotten, its OPEN can't start it afresh.
 const retention = 7 * 24h
+
+// Cancelled deliveries are counted apart from the rest, so that a cancel makes room for a new one.
 const max_deliveries_per_courier = 1_000
 
 // The courier, whose name comes from a token, and the name that the phone gave the delivery.
@@ -271,7 +273,9 @@ pub fn State.open(edit self, link: Link, survey: Survey?, paid_speed: Speed, now
   var delivery = @deliveries.get(link.key) else {
     // This also keeps a phone from getting its cap afresh once its delivery has been forgotten.
     if link.terms.deadline <= now { fail Refusal.past }
-    @make_room(link.key.0, now)
+    named = @forget_old(link.key.0, now)
+    cancelled = @forget_old_cancelled(link.key.0, now)
+    if max(named, cancelled) >= max_deliveries_per_courier { fail Refusal.full }
     map = survey else fail Refusal.missing
     @checksums.put(link.key, map.checksums)
     Delivery(link.terms, map.version, paid_speed, now)
@@ -282,11 +286,15 @@ pub fn State.open(edit self, link: Link, survey: Survey?, paid_speed: Speed, now
   @deliveries.put(link.key, delivery)
 }
 
-// Forgets a courier's old deliveries, and fails if there are still too many.
-fn State.make_room(edit self, courier: Text, now: Moment) {
+fn is_old(delivery: Delivery, now: Moment) -> Bool {
+  now > max(delivery.first_terms().deadline, delivery.terms.deadline) + retention
+}
+
+// Forgets a courier's old deliveries, and returns how many are left.
+fn State.forget_old(edit self, courier: Text, now: Moment) -> Size {
   claim every key: DeliveryKey { @is_kept_or_expired(old self, key, courier, now) }
   claim every key: DeliveryKey { key.0 != courier or not @has_expired(key, now) }
-  claim if (old self).quota_rows(courier, now).size >= 1_000 { fails :full } else { succeeds }
+  claim result == (old self).quota_rows(courier, now).size
 
   var expired = List<DeliveryKey>(), live = List<DeliveryKey>()
   for row in @deliveries.all().under(courier) {
@@ -300,9 +308,7 @@ fn State.make_room(edit self, courier: Text, now: Moment) {
         == (key.0 == courier and @has_expired(key, now) and not _rest.rows_left().has(key))
     }
 
-    delivery = row.value()
-    is_old = now > max(delivery.first_terms().deadline, delivery.terms.deadline) + retention
-    if is_old { expired.push(row.key()) } else { live.push(row.key()) }
+    if is_old(row.value(), now) { expired.push(row.key()) } else { live.push(row.key()) }
   }
 
   proof @counts_live_keys(live, courier, now)
@@ -314,7 +320,18 @@ fn State.make_room(edit self, courier: Text, now: Moment) {
     @checksums.remove(key)
   }
 
-  if live.size >= max_deliveries_per_courier { fail Refusal.full }
+  live.size
+}
+
+// Does the same for the cancelled ones.
+fn State.forget_old_cancelled(edit self, courier: Text, now: Moment) -> Size {
+  var expired = List<CancelledKey>()
+  for row in @cancelled.all().under(courier) {
+    if is_old(row.value(), now) { expired.push(row.key()) }
+  }
+
+  for key in expired { @cancelled.remove(key) }
+  @cancelled.count_under(courier)
 }
 
 // ## What an open connection does

@@ -143,6 +143,52 @@ test "a connection that has been replaced can't cancel, and a delivery that has 
   expect state.open_due(link, day(2), day(0)) fails :terms
 }
 
+test "a courier who has 1,000 deliveries can cancel one and start another" {
+  var state = State {}
+  for number in 0..1_000 {
+    state.open_due(link_to("ann", "d{number}", :free), day(1), day(0))
+  }
+
+  link = link_to("ann", "d0", :free)
+  state.cancel(link)
+  state.open_due(link, day(2), day(0))
+  expect state.open_due(link_to("ann", "extra", :free), day(1), day(0)) fails :full
+}
+
+test "1,000 cancelled deliveries fill their own courier's quota, until a week after the deadlines" {
+  var state = State {}
+  tuesday = link_to("ann", "tuesday", :free)
+  state.open_due(tuesday, day(1), day(0))
+  for number in 0..1_000 {
+    state.start_and_cancel(monday_due(day(1) + 1s * number), day(0))
+  }
+
+  expect state.open_due(monday_due(day(9)), day(9), day(8)) fails :full
+  state.open_due(link_to("anna", "monday", :free), day(20), day(8))
+
+  // Neither an account nor a cancel is ever refused for lack of room.
+  state.open_due(monday_due(day(1)), day(1), day(8))
+  state.cancel(tuesday)
+
+  state.open_due(monday_due(day(9)), day(9), day(8) + 1s)
+  expect state.cancelled.size() == 999
+}
+
+test "a cancelled delivery is kept for a week after both of its deadlines, and never starts again" {
+  (first, in_force) = each((1, 30), (30, 1))
+  var state = State {}
+  monday = monday_due(day(first))
+  state.open_due(monday, day(first), day(0))
+  state.move_deadline(monday, 1, day(in_force), day(0))
+  state.cancel(monday)
+
+  state.open_due(link_to("ann", "second", :free), day(40), day(37))
+  state.open_due(link_to("bo", "second", :free), day(40), day(38))
+  expect state.is_cancelled(monday)
+  state.open_due(link_to("ann", "third", :free), day(40), day(37) + 1s)
+  expect state.open_due(monday, day(first), day(37) + 1s) fails :past
+}
+
 // ## These break each rule in `State.rules` on purpose, which the server never does.
 
 const monday_key: DeliveryKey = ("ann", "monday")
