@@ -528,9 +528,7 @@ fn return_on_paid(phone: Phone, lines: Str) -> Line {
   free.hang_up()
   wait(2s)
 
-  var paid = Line { name: "paid" }
-  paid.say("OPEN {ann} paid monday city.map {phone.deadline} {phone.cap}\n{lines}")
-  paid
+  phone.open("paid", "paid", lines: lines)
 }
 
 test "an amendment that comes with the OPEN is heeded before any range is charged" {
@@ -713,6 +711,148 @@ test "however a courier amends, she's sent and charged for just what her newest 
     phone.download(edit last, 1_000_000, 1m)
     expect phone.map() == map_of(150_000) and last.range_bytes == 150_000 - kept
     expect last.heard.last() is some(end) and end.ends_with(" paid={billed} kept={kept} cap={cap}")
+  })
+}
+
+// ## Cancelling
+
+// Starts a server that also has north.map.
+fn with_two_maps(scenario: fn()) {
+  with_server(100_000, flags: fast_paid, () => {
+    write_file("maps/north.map", map_of(5_000))
+    scenario()
+  })
+}
+
+fn north_phone(time_left: Duration, cap: Int) -> Phone {
+  Phone { ..Phone(ann, time_left, cap), map_name: "north.map" }
+}
+
+// Ann gets north.map as `monday`, in one range. This returns the lines that she hears.
+fn fetch_north(kind: Str, time_left: Duration, cap: Int) -> List<Text> {
+  var phone = north_phone(time_left, cap), line = phone.open(kind, "north")
+  phone.download(edit line, 1_000_000, 1m)
+  expect phone.pieces == [Piece { offset: 0, bytes: map_of(5_000) }]
+  line.heard
+}
+
+const cancelled_midway = "END cancelled paid=24576 kept=8192 cap=100000"
+
+// Ann confirms one paid range, and cancels while she owes the receipt for the next.
+fn cancel_midway() -> Phone {
+  var phone = Phone(ann, 8s, 100_000), paid = phone.open("paid", "paid")
+  first = paid.next_range(2s) else panic("no range")
+  expect (first.offset, first.bytes.size) == (91_808, 8_192)
+  phone.confirm(edit paid, first)
+  second = paid.next_range(1s) else panic("no range")
+  expect (second.offset, second.bytes.size) == (75_424, 16_384)
+  expect paid.ask("CANCEL") == [cancelled_midway] and paid.is_closed
+  phone
+}
+
+test "a cancel gives the account, in which the range on its way is charged and isn't kept" {
+  with_two_maps(() => { _ = cancel_midway() })
+}
+
+test "both connections hear a cancel, nobody else does, and the name is free for another map" {
+  with_two_maps(() => {
+    phone = Phone(ann, 1h, 50_000)
+    var free = phone.open("free", "free"), paid = phone.open("paid", "paid")
+    var his = Phone(bo, 1h, 0), his_line = his.open("free", "bo")
+    var hers = Phone(ann, 1h, 0), her_line = hers.open("free", "other", "tuesday")
+    expect free.next_range(1s) is not none
+
+    account = "END cancelled paid=0 kept=0 cap=20000"
+    expect free.ask("AMEND 3 {phone.deadline} 20000\nCANCEL").last() == account and free.is_closed
+    expect paid.listen(10ms).last() == account and paid.is_closed
+
+    done = "END on_time paid=0 kept=0 cap=0"
+    his.download(edit his_line, 1_000_000, 1m)
+    expect his.map() == map_of(100_000) and his_line.heard.last() == done
+    hers.download(edit her_line, 1_000_000, 1m)
+    expect hers.map() == map_of(100_000) and her_line.heard.last() == done
+
+    expect fetch_north("free", 1h, 0) == ["OK 5000", done]
+  })
+}
+
+test "a cancel outlives a crash, and the name's new delivery starts from nothing" {
+  with_two_maps(() => {
+    _ = cancel_midway()
+    if each(false, true) { kill() } else { power_loss() }
+    start([])
+
+    heard = fetch_north("paid", 12s, 5_000)
+    expect heard[0] == "OK 5000" and heard.last() == "END on_time paid=5000 kept=5000 cap=5000"
+  })
+}
+
+test "a delivery that has missed its deadline can be cancelled" {
+  with_two_maps(() => {
+    var paid = Phone(ann, 3s, 0).open("paid", "paid")
+    expect paid.listen(5s).last() == "MISSED paid=0 kept=0 cap=0"
+    expect paid.ask("CANCEL") == ["END cancelled paid=0 kept=0 cap=0"]
+  })
+}
+
+test "CANCEL takes no word, and a delivery that has ended gives its END and keeps its name" {
+  with_two_maps(() => {
+    var phone = north_phone(1h, 0), first = phone.open("free", "first")
+    expect first.next_range(1s) is not none
+    expect first.ask("CANCEL now") == ["ERR bad"] and first.is_closed
+
+    // The receipt comes first, and ends the delivery.
+    done: List<Text> = ["OK 5000", "END on_time paid=0 kept=0 cap=0"]
+    var second = phone.open("free", "second")
+    phone.confirm(edit second, second.next_range(1s) else panic("no range"))
+    second.say(each("", "CANCEL\n"))
+    expect second.listen(1s) == done
+
+    var third = phone.open("free", "third", lines: "CANCEL\n")
+    expect third.listen(1s) == done
+    expect Phone { ..phone, map_name: "city.map" }.open("free", "a").first_answer() == "ERR terms"
+  })
+}
+
+test "the OPEN of a cancelled delivery gets its account and no new cap, whatever has its name" {
+  with_two_maps(() => {
+    first = cancel_midway()
+    var again = first.open("paid", "again")
+    expect again.listen(1s) == ["OK 100000", cancelled_midway]
+
+    second = north_phone(1h, 7)
+    terms = "1 {second.deadline} 5"
+    amended: List<Text> = ["OK 5000", "TERMS {terms}", "END cancelled paid=0 kept=0 cap=5"]
+    var line = second.open("paid", "second", lines: "AMEND {terms}\nCANCEL\n")
+    expect line.listen(1s) == amended
+    if each(false, true) {
+      power_loss()
+      start([])
+    }
+
+    // The phone repeats all that it said for those two, while a third is on its way.
+    var third = north_phone(1h, 0), free = third.open("free", "third")
+    piece = free.next_range(1s) else panic("no range")
+    kind = each("free", "paid")
+    var repeated = first.open(kind, "a", lines: "CANCEL\n")
+    expect repeated.listen(1s) == ["OK 100000", cancelled_midway]
+    repeated = second.open(kind, "b", lines: "AMEND {terms}\nCANCEL\n")
+    expect repeated.listen(1s) == amended
+
+    third.confirm(edit free, piece)
+    expect free.listen(1s) == ["OK 5000", "END on_time paid=0 kept=0 cap=0"]
+  })
+}
+
+test "a cancel that can't be saved gets no END, and the name stays in use" {
+  with_two_maps(() => {
+    var paid = Phone(ann, 1h, 0).open("paid", "paid")
+    _ = paid.listen(5s)
+    set_disk_fault(:full)
+    expect paid.ask("CANCEL") == ["ERR down"]
+    set_disk_fault(:ok)
+    start([])
+    expect north_phone(1h, 0).open("free", "north").first_answer() == "ERR terms"
   })
 }
 

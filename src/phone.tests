@@ -77,15 +77,22 @@ pub fn Line.hang_up(edit self) {
   @is_closed = true
 }
 
-pub data Phone { token: Text, deadline: Int, cap: Int, pieces: List<Piece> = [] }
+pub data Phone {
+  token: Text,
+  deadline: Int,
+  cap: Int,
+  map_name: Text = "city.map",
+  pieces: List<Piece> = [],
+}
 
 pub fn Phone.new(token: Str, time_left: Duration, cap: Int) -> Phone {
   Phone { token, deadline: (Clock.now() + time_left).seconds(), cap }
 }
 
-pub fn Phone.open(self, kind: Str, name: Str, delivery: Str = "monday") -> Line {
+// `lines` are sent in the same write as the OPEN.
+pub fn Phone.open(self, kind: Str, name: Str, delivery: Str = "monday", lines: Str = "") -> Line {
   var line = Line { name }
-  line.say("OPEN {@token} {kind} {delivery} city.map {@deadline} {@cap}\n")
+  line.say("OPEN {@token} {kind} {delivery} {@map_name} {@deadline} {@cap}\n{lines}")
   line
 }
 

@@ -35,7 +35,7 @@ fn parse_cap(word: Str) -> Size? { Size.of(try word.parse_digits(10)) }
 pub data Receipt { offset: Int, checksum: u32 }
 
 // What a phone may send after its OPEN.
-pub type Message = got(Receipt) | amend(Amendment) | quote(deadline: Moment)
+pub type Message = got(Receipt) | amend(Amendment) | quote(deadline: Moment) | cancel
 
 pub fn parse_message(line: [u8]) -> Message? {
   match (try line.utf8()).split(' ').list() {
@@ -49,6 +49,7 @@ pub fn parse_message(line: [u8]) -> Message? {
       cap: try parse_cap(cap),
     })
     ["QUOTE", deadline] => Message.quote(try parse_deadline(deadline))
+    ["CANCEL"] => Message.cancel
     else => none
   }
 }

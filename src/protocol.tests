@@ -49,3 +49,6 @@ expect not has_amendment(each("", "\n", "AMEND 1 5 0", "GOT 0 00\nAMEND 1 5 0", 
 
 expect parse_message("QUOTE 5") == :quote(Moment.from_seconds(5))
 expect parse_message(each("QUOTE", "QUOTE -1", "QUOTE 5 5", "QUOTE 9000000000000000000")) is none
+
+expect parse_message("CANCEL") == :cancel
+expect parse_message(each("CANCEL now", "CANCEL ", " CANCEL", "CANCELLED", "cancel")) is none

@@ -176,8 +176,14 @@ fn carry_ranges(edit connection: listener.Connection, link: Link, folder: Path) 
       :quote(deadline) => if quote(link, deadline) is some(answer) {
         tell(edit connection, answer, sent)
       }
+      :cancel => cancel(link)
     }
   }
+}
+
+// The answer is the END that each connection is about to send.
+fn cancel(link: Link) {
+  database.change(rules.no_caller(), (state, _) => state.cancel(link))
 }
 
 // Returns the answer, or none if that's the TERMS or END that each connection is about to send.
