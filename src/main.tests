@@ -556,7 +556,7 @@ test "an amendment is heeded before a charge, however many lines are ahead of it
 }
 
 test "neither quotes nor half an amendment hold up paying" {
-  lines = each("QUOTE 5\nQUOTE 5\n", "AMEND 1")
+  lines = each("QUOTE 5\nQUOTE 5\n", "AMEND 1", "CANCEL")
   with_server(100_000, flags: fast_paid, () => {
     var paid = return_on_paid(Phone(ann, 8s, 100_000), lines)
     expect paid.next_range(200ms) is not none and paid.heard.size == 2
@@ -792,6 +792,47 @@ test "a delivery that has missed its deadline can be cancelled" {
     var paid = Phone(ann, 3s, 0).open("paid", "paid")
     expect paid.listen(5s).last() == "MISSED paid=0 kept=0 cap=0"
     expect paid.ask("CANCEL") == ["END cancelled paid=0 kept=0 cap=0"]
+  })
+}
+
+test "a cancel that comes with the OPEN is heeded before a charge, whatever lines are ahead of it" {
+  count = each(0, 1, 300, 5_000)
+  with_two_maps(() => {
+    phone = Phone(ann, 8s, 100_000)
+    quotes = "QUOTE {phone.deadline}\n".repeat(count)
+    var paid = return_on_paid(phone, "{quotes}CANCEL\n")
+    heard = paid.listen(1m)
+    expect heard.last() == "END cancelled paid=0 kept=0 cap=100000" and paid.is_closed
+    expect heard.count(line => line.starts_with("NEED ")) == count
+  })
+}
+
+test "a cancel that follows a receipt is heeded before the next charge, even if she hangs up" {
+  hangs_up = each(false, true)
+  with_two_maps(() => {
+    var phone = Phone(ann, 8s, 100_000), paid = phone.open("paid", "paid")
+    phone.confirm(edit paid, paid.next_range(2s) else panic("no range"))
+    paid.say("CANCEL\n")
+    if hangs_up { paid.hang_up() }
+    wait(1s)
+
+    var again = phone.open("free", "again")
+    expect again.listen(1s) == ["OK 100000", "END cancelled paid=8192 kept=8192 cap=100000"]
+  })
+}
+
+test "a delivery whose map has been removed or replaced can be cancelled along with its OPEN" {
+  (is_removed, kind) = (each(false, true), each("free", "paid"))
+  with_two_maps(() => {
+    phone = Phone(ann, 1h, 0)
+    var first = phone.open("free", "first")
+    expect first.next_range(1s) is not none
+    first.hang_up()
+    if is_removed { remove_file("maps/city.map") } else { write_file("maps/city.map", map_of(1)) }
+
+    var line = phone.open(kind, "second", lines: "QUOTE 5\nCANCEL\n")
+    expect line.listen(1s) == ["OK 100000", "DECLINED past", "END cancelled paid=0 kept=0 cap=0"]
+    expect fetch_north("free", 1h, 0) == ["OK 5000", "END on_time paid=0 kept=0 cap=0"]
   })
 }
 

@@ -60,6 +60,12 @@ pub fn has_amendment(input: [u8]) -> Bool {
   input[..end].split('\n').any(line => line.starts_with("AMEND"))
 }
 
+// The same for CANCEL.
+pub fn has_cancel(input: [u8]) -> Bool {
+  end = input.find_last('\n') else return false
+  input[..end].split('\n').any(line => line.strip_prefix("CANCEL") is some([] | [' ' | '\r', ..]))
+}
+
 // ## From the server
 
 pub fn accepted(size: Size) -> Text { "OK {size}\n" }

@@ -52,3 +52,6 @@ expect parse_message(each("QUOTE", "QUOTE -1", "QUOTE 5 5", "QUOTE 9000000000000
 
 expect parse_message("CANCEL") == :cancel
 expect parse_message(each("CANCEL now", "CANCEL ", " CANCEL", "CANCELLED", "cancel")) is none
+
+expect has_cancel(each("CANCEL\n", "GOT 0 00\nCANCEL\r\nGOT", "CANCEL now\n"))
+expect not has_cancel(each("", "\n", "CANCEL", "GOT 0 00\nCANCEL", "GOT CANCEL\n", "CANCELLED\n"))

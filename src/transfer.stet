@@ -153,9 +153,16 @@ fn carry_ranges(edit connection: listener.Connection, link: Link, folder: Path) 
         delivery,
         checksums,
         range_size,
-      ) catch io.Error { reason: :changed, .. } {
-        database.change(rules.no_caller(), (state, _) => state.end_as_changed(link))
-        continue
+      ) catch io.Error(failure) {
+        // A CANCEL that has arrived comes first, or a map that's gone would block its name.
+        has_closed = has_closed or has_hung_up(edit connection)
+        if not protocol.has_cancel(connection.buffered()) {
+          if failure.reason is not :changed { fail failure }
+          database.change(rules.no_caller(), (state, _) => state.end_as_changed(link))
+          continue
+        }
+
+        none
       }
     }
 
@@ -254,9 +261,9 @@ fn offer_range(
     }
   }
 
-  // A paid connection is only charged once it has looked for an amendment, and found none.
+  // A paid connection is only charged once it has looked for an AMEND or a CANCEL, and found none.
   claim before saved_state.Database.change {
-    link.kind is :free or last may_have_amendment returned false
+    link.kind is :free or last may_have_second_thoughts returned false
   }
 
   claim before maps.open(_, name, version) {
@@ -281,13 +288,13 @@ fn offer_range(
   if not delivery.has_work_for(link.kind, Clock.now()) { return none }
 
   // A charge is never refunded, so none is made for bytes that have changed, for a phone that's
-  // known to have gone, or on terms that the phone has already asked to change.
+  // known to have gone, or on terms that the phone has already asked to change or cancel.
   if link.kind is :paid {
     _ = map.read(delivery.ledger.last_missing(wanted), checksums)
 
-    // A close is only reported once, and an amendment that came before it still has to be read.
+    // A close is only reported once, and a line that came before it still has to be read.
     has_closed = has_closed or has_hung_up(edit connection)
-    if may_have_amendment(connection) { return none }
+    if may_have_second_thoughts(connection) { return none }
     if has_closed { fail listener.EndReason.closed }
   }
 
@@ -311,10 +318,12 @@ pub fn has_hung_up(edit connection: listener.Connection) -> Bool {
   connection.wait_for(tasks.Notify.new(), 0s, () => false) is :peer_closed
 }
 
-// Other lines don't count unless they could be hiding one, or a stream of them would hold up
-// paying.
-fn may_have_amendment(connection: listener.Connection) -> Bool {
-  connection.buffered_size() >= max_lookahead or protocol.has_amendment(connection.buffered())
+// Whether an AMEND or a CANCEL is waiting. Other lines don't count unless they could be hiding one,
+// or a stream of them would hold up paying.
+fn may_have_second_thoughts(connection: listener.Connection) -> Bool {
+  connection.buffered_size() >= max_lookahead
+    or protocol.has_amendment(connection.buffered())
+    or protocol.has_cancel(connection.buffered())
 }
 
 fn settle(link: Link, is_intact: Bool, took: Duration) {
