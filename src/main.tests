@@ -1181,6 +1181,53 @@ test "an OPEN whose map is still being read is replaced by a newer one, and stop
   })
 }
 
+test "a cancelled delivery's stuck connection counts until it closes, and hears its own END" {
+  with_server(600_000, flags: "--courier-connections 2", () => {
+    var phone = Phone(ann, 1h, 0), stuck = phone.open("free", "stuck")
+    phone.stall_in_large_range(edit stuck)
+    account = "END cancelled paid=0 kept=0 cap=0"
+    var paid = phone.open("paid", "paid", lines: "CANCEL\n")
+    expect paid.listen(1s).last() == account
+    var again = phone.open("free", "again")
+    expect again.listen(1s) == ["OK 600000", account]
+
+    var next = Phone { ..phone, cap: 1, pieces: [] }, free = next.open("free", "free")
+    expect free.first_answer() == "OK 600000"
+    expect next.open("paid", "a").first_answer() == "ERR busy"
+    expect phone.open("free", "b").first_answer() == "ERR busy"
+
+    // Its receipt comes too late, and delivers nothing of the new delivery.
+    phone.confirm(edit stuck, stuck.next_range(1s) else panic("no range"))
+    expect stuck.listen(1s).last() == account and stuck.is_closed
+    expect next.open("paid", "c").first_answer() == "OK 600000"
+
+    var last = next.open("free", "last")
+    next.download(edit last, 1_000_000, 1m)
+    expect next.map() == map_of(600_000) and last.range_bytes == 600_000
+  })
+}
+
+test "the OPEN of a cancelled delivery doesn't replace a new one whose map is still being read" {
+  with_server(8 << 20, () => {
+    phone = Phone(ann, 1h, 0)
+    cancelled: List<Text> = ["OK {8 << 20}", "END cancelled paid=0 kept=0 cap=0"]
+    var first = phone.open("paid", "first", lines: "CANCEL\n")
+    expect first.listen(2s) == cancelled
+
+    // The slow disk keeps that OPEN waiting behind another change.
+    var other = Phone(bo, 1h, 0).open("paid", "bo")
+    expect other.listen(2s) == ["OK {8 << 20}"]
+    set_disk_fault(:slow(500ms))
+    other.say("AMEND 1 {phone.deadline} 5\n")
+
+    var next = Phone { ..phone, cap: 1 }.open("paid", "next")
+    expect next.listen(10ms).is_empty()
+    var again = phone.open("paid", "again")
+    expect again.listen(2s) == cancelled
+    expect next.listen(2s).first() == "OK {8 << 20}" and not next.is_closed
+  })
+}
+
 // Whose connection it is, and for which delivery and kind.
 data Use { is_bo: Bool, is_tuesday: Bool, is_paid: Bool }
 type Move = open(Use) | open_for_no_map(Use) | hang_up(Use) | break_protocol(Use)

@@ -6,14 +6,15 @@ import ./delivery { ConnectionId }
 import ./state { Link }
 import ./terms { Kind, Name }
 
-pub shared port Roster = Places { enter, leave, is_newest }
+pub shared port Roster = Places { enter, leave, set_apart, is_newest }
 
 // A connection counts until this is dropped, however its task ends.
 pub unique type Entry { link: Link } cleanup Roster.leave(link)
 
 // A delivery has a place for each kind of connection. An OPEN shares that place with the one that
-// it's to replace, since it may yet be refused.
-type Place = (Name, Kind)
+// it's to replace, since it may yet be refused. A cancelled delivery's connections neither replace
+// nor are replaced, so each has a place apart from those of its name.
+type Place = named(Name, Kind) | apart(ConnectionId)
 
 // Each place that a courier has taken, with its connections in the order they came.
 type Taken = Map<Place, List<ConnectionId>>
@@ -28,7 +29,9 @@ pub fn Places.new(limit: Size) -> Places {
   Places { limit }
 }
 
-fn place_of(link: Link) -> Place { (link.key.1, link.kind) }
+fn place_of(link: Link, is_cancelled: Bool) -> Place {
+  if is_cancelled { :apart(link.id) } else { :named(link.key.1, link.kind) }
+}
 
 spec fn Places.spares_others(self, was: Places, courier: Text) -> Bool {
   @limit == was.limit and every other: Text {
@@ -37,24 +40,25 @@ spec fn Places.spares_others(self, was: Places, courier: Text) -> Bool {
 }
 
 // Returns none if the courier has no room for this connection.
-pub fn Places.enter(edit self, link: Link) -> Entry? {
+pub fn Places.enter(edit self, link: Link, is_cancelled: Bool) -> Entry? {
   // Only the courier's own places decide it, and one that replaces another is always let in.
   claim (result is not none) == match (old @couriers).get(link.key.0) {
-    some(taken) => taken.has(place_of(link)) or taken.size < @limit
+    some(taken) => taken.has(place_of(link, is_cancelled)) or taken.size < @limit
     none => @limit > 0
   }
 
   claim if result is not none {
     @couriers.get(link.key.0) is some(taken)
-      and taken.get(place_of(link)) is some(ids)
+      and taken.get(place_of(link, is_cancelled)) is some(ids)
       and ids.last() == link.id
   }
 
   claim @spares_others(old self, link.key.0)
 
   edit taken = @couriers.get_or_insert(link.key.0, Map())
-  if not taken.has(place_of(link)) and taken.size >= @limit { return none }
-  taken.get_or_insert(place_of(link), []).push(link.id)
+  place = place_of(link, is_cancelled)
+  if not taken.has(place) and taken.size >= @limit { return none }
+  taken.get_or_insert(place, []).push(link.id)
   Entry { link }
 }
 
@@ -63,12 +67,25 @@ pub fn Places.leave(edit self, link: Link) {
   claim @spares_others(old self, link.key.0)
 
   edit taken = @couriers.get(link.key.0) else return
-  edit ids = taken.get(place_of(link)) else return
+  _ = taken.swap_remove(place_of(link, true))
+  edit ids = taken.get(place_of(link, false)) else return
   ids.retain(id => id != link.id)
-  if ids.is_empty() { _ = taken.swap_remove(place_of(link)) }
+  if ids.is_empty() { _ = taken.swap_remove(place_of(link, false)) }
+}
+
+// Call this for the connections of a delivery that has just been cancelled. One that an OPEN has
+// already come to replace goes on sharing its place with that.
+pub fn Places.set_apart(edit self, link: Link) {
+  claim @spares_others(old self, link.key.0)
+
+  edit taken = @couriers.get(link.key.0) else return
+  is_alone = taken.get(place_of(link, false)) is some([id]) and id == link.id
+  if not is_alone { return }
+  _ = taken.swap_remove(place_of(link, false))
+  taken[place_of(link, true)] = [link.id]
 }
 
 // Whether this is the last to have come of the connections in its place.
 pub fn Places.is_newest(self, link: Link) -> Bool {
-  @couriers.get(link.key.0)?.get(place_of(link))?.last() == link.id
+  @couriers.get(link.key.0)?.get(place_of(link, false))?.last() == link.id
 }

@@ -64,7 +64,7 @@ fn serve(edit connection: listener.Connection, setup: Setup) {
 
   // **The limit.** An OPEN starts and changes nothing unless its courier has room for it.
   claim before State.open(_, link, _, _, _) {
-    any Roster.enter(entered) returned some(_) { entered == link }
+    any Roster.enter(entered, _) returned some(_) { entered == link }
   }
 
   connection.mark_idle()
@@ -73,11 +73,11 @@ fn serve(edit connection: listener.Connection, setup: Setup) {
   key: DeliveryKey = (identify(connection.socket, request.token, setup.couriers), request.delivery)
   id = ConnectionId("{uuid.v4(Random.bytes(16))}")
   link = Link { key, terms: request.terms, kind: request.kind, id }
-  _entry = Roster.enter(link) else fail Refusal.busy
+  _entry = Roster.enter(link, database.state().is_cancelled(link)) else fail Refusal.busy
 
   survey = survey_if_new(edit connection, link, setup.maps)
   replaced = database.change(rules.no_caller(), (state, tx) => {
-    earlier = state.find(link)?.connection(link.kind)
+    earlier = if state.is_cancelled(link) { none } else { state.find(link)?.connection(link.kind) }
     state.open(link, survey, setup.paid_speed, tx.now)
     earlier
   })

@@ -12,8 +12,9 @@ import ./maps
 import ./notices { Briefing }
 import ./protocol
 import ./refusal { Refusal }
+import ./roster { Roster }
 import ./state { database, Link, State }
-import ./terms { Amendment }
+import ./terms { Amendment, Kind }
 
 const min_range_size = 8 << 10
 pub const max_range_size = 256 << 10
@@ -191,6 +192,13 @@ fn carry_ranges(edit connection: listener.Connection, link: Link, folder: Path) 
 // The answer is the END that each connection is about to send.
 fn cancel(link: Link) {
   database.change(rules.no_caller(), (state, _) => state.cancel(link))
+
+  // The other connection may be stuck in a write, and has to count beside the name's new ones.
+  delivery = database.state().delivery_for(link)
+  if delivery.ending is not some(:cancelled) { return }
+  for kind in Kind.all {
+    if delivery.connection(kind) is some(id) { Roster.set_apart(Link { ..link, kind, id }) }
+  }
 }
 
 // Returns the answer, or none if that's the TERMS or END that each connection is about to send.
