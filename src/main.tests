@@ -897,6 +897,83 @@ test "a cancel that can't be saved gets no END, and the name stays in use" {
   })
 }
 
+test "a cancel that races receipts and OPENs gives one account, which has every paid range" {
+  with_two_maps(() => {
+    phone = Phone(ann, 8s, 100_000)
+    var lines = [phone.open("free", "free"), phone.open("paid", "paid"), Line { name: "late" }]
+    expect lines[0].next_range(1s) is not none
+    piece = lines[1].next_range(2s) else panic("no range")
+
+    both_cancel = each(false, true)
+    simulate(only: [], () => tasks.each(edit lines, (i, line) => {
+      var radio = copy phone
+      match i {
+        0 => line.say("CANCEL\n")
+        1 => {
+          radio.confirm(edit line, piece)
+          if both_cancel { line.say("CANCEL\n") }
+        }
+        else => line = radio.open("paid", "late")
+      }
+
+      while line.next_range(1s) is not none {}
+    }))
+
+    account = lines[0].heard.last() else panic("no account")
+    ["END", "cancelled", paid, _, _] = account.words().list() else panic("no account")
+    expect paid == "paid={lines[1].range_bytes + lines[2].range_bytes}"
+    expect lines[1].heard.last() is some(last) and (last == account or last == "ERR replaced")
+    expect lines[2].heard.last() == account
+    expect fetch_north("free", 1h, 0) == ["OK 5000", "END on_time paid=0 kept=0 cap=0"]
+  })
+}
+
+// Who opens `monday` on a paid connection, with which of four caps, and what the phone does then.
+data Call { is_bo: Bool, cap: Few, ranges: Few, cancels: Bool, then_power_fails: Bool }
+
+test "however a name is cancelled and used again, each delivery has one cap and one account" (
+  calls: [Call; 8],
+) {
+  with_server(200_000, flags: "--paid-speed 100", () => {
+    // Nothing is confirmed, so each range is a retry. It's time to pay throughout.
+    deadline = seconds_from_now(1m)
+    var in_use = Map<Bool, Int>(), billed = Map<(Bool, Int), Int>(), cancelled = Set<(Bool, Int)>()
+    for i, call in calls {
+      cap = 10_000 * (call.cap + 1)
+      which = (call.is_bo, cap)
+      phone = Phone { token: if call.is_bo { bo } else { ann }, deadline, cap }
+      var line = phone.open("paid", "line-{i}")
+      if not cancelled.has(which) and in_use.get_or_insert(call.is_bo, cap) != cap {
+        expect line.listen(1s) == ["ERR terms"]
+        continue
+      }
+
+      edit paid = billed.get_or_insert(which, 0)
+      for number in 0..=call.ranges {
+        piece = line.next_range(4s)
+        expect (piece is not none) == (paid < cap and not cancelled.has(which))
+        sent = piece else break
+        paid += sent.bytes.size
+        if number < call.ranges { line.say("GOT {sent.offset} 0badc0de\n") }
+      }
+
+      expect paid <= cap and line.first_answer() == "OK 200000"
+      if call.cancels and cancelled.add(which) {
+        line.say("CANCEL\n")
+        _ = in_use.swap_remove(call.is_bo)
+      }
+
+      account = "END cancelled paid={paid} kept=0 cap={cap}"
+      expect line.listen(200ms).has(account) == cancelled.has(which)
+      line.hang_up()
+      if call.then_power_fails {
+        power_loss()
+        start([])
+      }
+    }
+  })
+}
+
 // ## Phones that stop reading
 
 // What the five ranges before the first large one add up to.
@@ -1599,6 +1676,28 @@ test "whatever fails during an amendment, nothing is charged past the TERMS that
       free.heard.last()?.words().list() else panic("no account")
     paid = account.trim_prefix("paid=").to_int() else panic("no paid bytes")
     expect last_cap == "cap={cap}" and first.range_bytes + second.range_bytes <= paid <= cap
+  })
+}
+
+test "whatever fails during a cancel, an END that was heard stands, and no cap is given afresh" {
+  with_two_maps(() => {
+    phone = Phone(ann, 10s, 20_000)
+    var first = phone.open("paid", "first")
+    expect first.next_range(2s) is not none
+    simulate(() => { _ = first.ask("CANCEL") })
+
+    // A cancel that wasn't answered may have been saved, and then the next OPEN says so.
+    var second = phone.open("paid", "second")
+    was_saved = second.next_range(1s) is none
+    expect was_saved or not first.heard.any(line => line.starts_with("END "))
+    second.say("CANCEL\n")
+    account = "END cancelled paid={first.range_bytes + second.range_bytes} kept=0 cap=20000"
+    expect second.listen(1s).last() == account
+    expect first.heard.all(line => not line.starts_with("END ") or line == account)
+
+    // A clock that's set back ends the seconds without an estimate, which brings a warning.
+    heard = fetch_north("free", 1h, 0).filter(line => line != "WARN 5000")
+    expect heard == ["OK 5000", "END on_time paid=0 kept=0 cap=0"]
   })
 }
 
