@@ -11,6 +11,7 @@ pub type Action =
   | settle(is_intact: Bool, took: Duration)
   | amend(Amendment)
   | end_as_changed
+  | cancel
 
 // All that a connection learns from an action. Its lines are made from this, the time and the map.
 type Outcome =
@@ -20,19 +21,27 @@ type Outcome =
   | refused(Refusal)
 
 fn State.act(edit self, link: Link, action: Action, now: Moment) -> Outcome {
-  claim identical(@deliveries.row(link.key), match result {
+  claim identical(@row_of(link), match result {
     :done(delivery, _, _) => some(delivery)
-    :found(_) | :checksums(_) | :refused(_) => (old @deliveries).row(link.key)
+    :found(_) | :checksums(_) | :refused(_) => (old self).row_of(link)
   })
 
   // Only an amendment changes the terms of its delivery.
-  claim if action is not :amend(_) and (old @deliveries).row(link.key) is some(was) {
-    @deliveries.row(link.key) is some(next) and next.has_terms_of(was)
+  claim if action is not :amend(_) and (old self).row_of(link) is some(was) {
+    @row_of(link) is some(next) and next.has_terms_of(was)
   }
+
+  // Only a cancel frees a name. After it, nothing that the delivery's connections do changes
+  // anything, so they can't touch the name's next delivery.
+  claim if action is not :cancel and (old @deliveries).row(link.key) is not none {
+    @deliveries.row(link.key) is not none
+  }
+
+  claim if (old self).is_cancelled(link) { identical(self, old self) }
 
   // Apart from its own delivery, it only forgets its courier's old ones, when it starts a new one.
   spec is_new =
-    action is :open(_, _) and now < link.terms.deadline and (old @deliveries).row(link.key) is none
+    action is :open(_, _) and now < link.terms.deadline and (old self).row_of(link) is none
   claim every key: DeliveryKey {
     if key == link.key {
       true
@@ -40,6 +49,16 @@ fn State.act(edit self, link: Link, action: Action, now: Moment) -> Outcome {
       @deliveries.row(key) is none and @checksums.row(key) is none
     } else {
       @has_same_rows(old self, key)
+    }
+  }
+
+  claim every key: CancelledKey {
+    if key == link.cancelled_key() and action is :cancel {
+      true
+    } else if is_new and key.0 == link.key.0 and (old self).has_cancelled_expired(key, now) {
+      @cancelled.row(key) is none
+    } else {
+      identical(@cancelled.row(key), (old @cancelled).row(key))
     }
   }
 
@@ -54,6 +73,7 @@ fn State.act(edit self, link: Link, action: Action, now: Moment) -> Outcome {
       :settle(is_intact, took) => @settle(link, is_intact, took, now)
       :amend(amendment) => verdict = @amend(link, amendment, now)
       :end_as_changed => @end_as_changed(link)
+      :cancel => @cancel(link)
     }
 
     Outcome.done(@delivery_for(link), range, verdict)
@@ -69,13 +89,16 @@ pub fn leaves_others_alone(
   action: Action,
   now: Moment,
   other: DeliveryKey,
+  other_terms: Terms,
 ) -> Bool fails nothing {
   claim result
 
   if other.0 == link.key.0 { return true }
-  before = (state.deliveries.get(other), state.checksums.get(other))
+  cancelled = (other.0, other.1, other_terms)
+  before = (state.deliveries.get(other), state.checksums.get(other), state.cancelled.get(cancelled))
   _ = state.act(link, action, now)
-  (state.deliveries.get(other), state.checksums.get(other)) == before
+  (state.deliveries.get(other), state.checksums.get(other), state.cancelled.get(cancelled))
+    == before
 }
 
 // **Nobody else can see my delivery.** Adding, changing or removing it makes no difference to the
@@ -89,6 +112,8 @@ pub fn others_change_no_outcome(
   other: DeliveryKey,
   secret: Delivery?,
   secret_checksums: Checksums?,
+  secret_terms: Terms,
+  secret_cancelled: Delivery?,
 ) -> ProofOnly<Bool> fails nothing {
   claim result
 
@@ -108,6 +133,20 @@ pub fn others_change_no_outcome(
     altered.checksums.remove(other)
   }
 
+  cancelled: CancelledKey = (other.0, other.1, secret_terms)
+  if secret_cancelled is some(delivery) {
+    // allow(lost-edit): as above.
+    altered.cancelled.put(cancelled, delivery)
+  } else {
+    altered.cancelled.remove(cancelled)
+  }
+
+  prove state.cancelled_quota_rows(link.key.0, now).size
+    == altered.cancelled_quota_rows(link.key.0, now).size
+  prove identical(
+    state.cancelled.row(link.cancelled_key()),
+    altered.cancelled.row(link.cancelled_key()),
+  )
   prove state.quota_rows(link.key.0, now).size == altered.quota_rows(link.key.0, now).size
   prove state.has_same_rows(altered, link.key)
   outcome = state.act(link, action, now)
@@ -116,5 +155,8 @@ pub fn others_change_no_outcome(
   proof_only(
     identical(outcome, altered_outcome)
       and every key: DeliveryKey { key == other or state.has_same_rows(altered, key) }
+      and every key: CancelledKey {
+        key == cancelled or identical(state.cancelled.row(key), altered.cancelled.row(key))
+      }
   )
 }

@@ -235,21 +235,34 @@ pub fn State.find(self, link: Link) -> Delivery? {
 // If this is true, the row under the link's name is another delivery's, and mustn't be touched.
 pub fn State.is_cancelled(self, link: Link) -> Bool { @cancelled.has(link.cancelled_key()) }
 
+// The row under the link's name, unless the link is a cancelled delivery's.
+spec fn State.named_row(self, link: Link) -> Delivery? {
+  if @cancelled.row(link.cancelled_key()) is none { @deliveries.row(link.key) } else { none }
+}
+
+spec fn State.row_of(self, link: Link) -> Delivery? {
+  @cancelled.row(link.cancelled_key()) else @deliveries.row(link.key)
+}
+
 // Makes a connection the one of its kind for a delivery, which it starts unless an earlier
 // connection did. Only a new delivery needs `survey`, which is none if the map isn't in the folder.
 pub fn State.open(edit self, link: Link, survey: Survey?, paid_speed: Speed, now: Moment) {
-  // **Reopening.** A delivery that exists opens on its first terms and no others, and keeps the
-  // terms in force, its charges and what it has delivered.
-  claim if (old @deliveries).row(link.key) is some(was) {
+  // **No fresh cap.** A cancelled delivery's OPEN starts nothing, and changes nothing.
+  claim if (old self).is_cancelled(link) { succeeds and identical(self, old self) }
+
+  // **Reopening.** A delivery that has the name opens on its first terms and no others, and keeps
+  // the terms in force, its charges and what it has delivered.
+  claim if (old self).named_row(link) is some(was) {
     succeeds == (was.first_terms() == link.terms)
       and @deliveries.differs_only_at(old @deliveries, link.key)
       and @deliveries.row(link.key) is some(next)
       and next.carries_on_from(was)
       and identical(@checksums, old @checksums)
+      and identical(@cancelled, old @cancelled)
   }
 
   // A new one has the terms that were asked for, and starts from nothing.
-  claim if succeeds and (old @deliveries).row(link.key) is none {
+  claim if succeeds and (old self).row_of(link) is none {
     now < link.terms.deadline
       and @deliveries.row(link.key) is some(added)
       and survey is some(map)
@@ -258,13 +271,20 @@ pub fn State.open(edit self, link: Link, survey: Survey?, paid_speed: Speed, now
   }
 
   // One that's in time, for a map that exists, is accepted just if its courier has room.
-  claim if (old @deliveries).row(link.key) is none
-      and now < link.terms.deadline
-      and survey is not none {
-    succeeds == ((old self).quota_rows(link.key.0, now).size < 1_000)
+  claim if (old self).row_of(link) is none and now < link.terms.deadline and survey is not none {
+    succeeds
+      == ((old self).quota_rows(link.key.0, now).size < 1_000
+        and (old self).cancelled_quota_rows(link.key.0, now).size < 1_000)
   }
 
-  claim if succeeds { @deliveries.row(link.key)?.connection(link.kind) == link.id }
+  claim if succeeds and not (old self).is_cancelled(link) {
+    @named_row(link)?.connection(link.kind) == link.id
+  }
+
+  claim every key: CancelledKey {
+    @is_cancelled_kept_or_expired(old self, key, link.key.0, now)
+  }
+
   claim every key: DeliveryKey {
     key == link.key or @is_kept_or_expired(old self, key, link.key.0, now)
   }
@@ -325,21 +345,50 @@ fn State.forget_old(edit self, courier: Text, now: Moment) -> Size {
 
 // Does the same for the cancelled ones.
 fn State.forget_old_cancelled(edit self, courier: Text, now: Moment) -> Size {
-  var expired = List<CancelledKey>()
-  for row in @cancelled.all().under(courier) {
-    if is_old(row.value(), now) { expired.push(row.key()) }
+  claim every key: CancelledKey {
+    is_forgotten = key.0 == courier and (old self).has_cancelled_expired(key, now)
+    identical(@cancelled.row(key), if is_forgotten { none } else { (old @cancelled).row(key) })
   }
 
-  for key in expired { @cancelled.remove(key) }
-  @cancelled.count_under(courier)
+  claim result == (old self).cancelled_quota_rows(courier, now).size
+
+  var expired = List<CancelledKey>(), live = List<CancelledKey>()
+  for row in @cancelled.all().under(courier) {
+    invariant live.all_distinct(key => key)
+    invariant every key: CancelledKey {
+      live.has(key) == (@is_cancelled_live(key, courier, now) and not _rest.rows_left().has(key))
+    }
+
+    invariant every key: CancelledKey {
+      expired.has(key)
+        == (key.0 == courier
+          and @has_cancelled_expired(key, now)
+          and not _rest.rows_left().has(key))
+    }
+
+    if is_old(row.value(), now) { expired.push(row.key()) } else { live.push(row.key()) }
+  }
+
+  proof @counts_live_cancelled_keys(live, courier, now)
+  for done, key in expired {
+    invariant every other: CancelledKey {
+      @is_cancelled_kept_or_expired(old self, other, courier, now)
+    }
+
+    invariant every i in 0..done { @cancelled.row(expired[i]) is none }
+
+    @cancelled.remove(key)
+  }
+
+  live.size
 }
 
 // ## What an open connection does
 
 // Fails if a newer connection has taken this one's place, or the delivery has been forgotten.
 pub fn State.delivery_for(self, link: Link) -> Delivery {
-  claim succeeds == (@deliveries.row(link.key)?.connection(link.kind) == link.id)
-  claim if succeeds { @deliveries.row(link.key) == result }
+  claim succeeds == (@is_cancelled(link) or @named_row(link)?.connection(link.kind) == link.id)
+  claim if succeeds { @row_of(link) == result }
 
   if @cancelled.get(link.cancelled_key()) is some(cancelled) { return cancelled }
   delivery = @deliveries.get(link.key) else fail Refusal.past
@@ -370,7 +419,7 @@ pub fn State.assign(edit self, link: Link, wanted: Size, now: Moment) -> Range? 
 
   // A connection that asks gets a range, if it's free or if it's time to pay and the cap allows.
   claim if wanted > 0
-      and (old @deliveries).row(link.key) is some(was)
+      and (old self).named_row(link) is some(was)
       and was.connection(link.kind) == link.id
       and was.ending is none
       and was.ledger.missing() > 0
@@ -390,7 +439,7 @@ pub fn State.assign(edit self, link: Link, wanted: Size, now: Moment) -> Range? 
 pub fn State.settle(edit self, link: Link, is_intact: Bool, took: Duration, now: Moment) {
   // An intact range is delivered.
   claim if is_intact
-      and (old @deliveries).row(link.key) is some(was)
+      and (old self).named_row(link) is some(was)
       and was.connection(link.kind) == link.id
       and was.ending is none
       and was.ledger.unconfirmed(link.kind) is some(range) {
@@ -414,7 +463,7 @@ pub fn State.settle(edit self, link: Link, is_intact: Bool, took: Duration, now:
 pub fn State.amend(edit self, link: Link, amendment: Amendment, now: Moment) -> Verdict {
   // A newer amendment that's in time is accepted, unless its connection has been replaced.
   claim (succeeds and result is :amended)
-    == ((old @deliveries).row(link.key) is some(was)
+    == ((old self).named_row(link) is some(was)
       and was.connection(link.kind) == link.id
       and was.ending is none
       and was.amendment_number < amendment.number
@@ -446,6 +495,27 @@ pub fn State.end_as_changed(edit self, link: Link) {
 
 // Ends a delivery and frees its name, unless it has ended already.
 pub fn State.cancel(edit self, link: Link) {
+  // **Cancelling.** It takes effect just if the delivery hasn't ended and the connection hasn't
+  // been replaced. The account stays as it stood, and the name is free.
+  claim if (old self).named_row(link) is some(was)
+      and was.connection(link.kind) == link.id
+      and was.first_terms() == link.terms
+      and was.ending is none {
+    succeeds
+      and @cancelled.row(link.cancelled_key()) is some(next)
+      and next.ending == :cancelled
+      and next.ledger == was.ledger
+      and next.has_terms_of(was)
+      and @deliveries.row(link.key) is none
+  } else {
+    identical(self, old self)
+  }
+
+  // **My other deliveries** are left alone, as are everyone else's.
+  claim @deliveries.differs_only_at(old @deliveries, link.key)
+  claim @checksums.differs_only_at(old @checksums, link.key)
+  claim @cancelled.differs_only_at(old @cancelled, link.cancelled_key())
+
   if @is_cancelled(link) { return }
   var delivery = @delivery_for(link)
   if delivery.first_terms() != link.terms { fail Refusal.terms }

@@ -58,8 +58,10 @@ fn serve(edit connection: listener.Connection, setup: Setup) {
   // that line has, and on the terms that it states.
   claim before State.open(_, link, _, _, _) { is_authorized(link) }
   claim before State.find(_, link) { is_authorized(link) }
+  claim before State.is_cancelled(_, link) { is_authorized(link) }
   claim State.busy_paid_links never called
   claim never uses State.amend except [transfer.run]
+  claim never uses State.cancel except [transfer.run]
   claim before transfer.run(_, link, _) { is_authorized(link) }
 
   // **The limit.** An OPEN starts and changes nothing unless its courier has room for it.

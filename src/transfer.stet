@@ -37,6 +37,8 @@ pub fn run(edit connection: listener.Connection, link: Link, folder: Path) {
   claim before State.settle(_, used, _, _, _) { used == link }
   claim before State.amend(_, used, _, _) { used == link }
   claim before State.end_as_changed(_, used) { used == link }
+  claim before State.cancel(_, used) { used == link }
+  claim before State.is_cancelled(_, used) { used == link }
   claim State.open never called and State.find never called
   claim State.busy_paid_links never called
 
@@ -46,6 +48,8 @@ pub fn run(edit connection: listener.Connection, link: Link, folder: Path) {
   claim never uses settle except [carry_ranges, write_off_range]
   claim never uses State.amend except [amend]
   claim never uses amend except [carry_ranges]
+  claim never uses State.cancel except [cancel]
+  claim never uses cancel except [carry_ranges]
 
   // TERMS never runs ahead of the disk.
   claim before protocol.terms_line(delivery) {
@@ -88,6 +92,9 @@ fn carry_ranges(edit connection: listener.Connection, link: Link, folder: Path) 
   claim before amend(_, amendment) {
     last protocol.parse_message returned some(:amend(asked)) and amendment == asked
   }
+
+  // **Cancelling.** A delivery is cancelled only if this connection has just read a CANCEL.
+  claim before cancel { last protocol.parse_message returned some(:cancel) }
 
   // Ranges and notices are worked out from the saved delivery.
   claim before offer_range(delivery: delivery) {
