@@ -151,7 +151,7 @@ pub fn others_change_no_outcome(
   prove state.has_same_rows(altered, link.key)
   outcome = state.act(link, action, now)
   altered_outcome = altered.act(link, action, now)
-  prove identical(outcome, altered_outcome) by { cases action }
+  prove identical(outcome, altered_outcome)
   proof_only(
     identical(outcome, altered_outcome)
       and every key: DeliveryKey { key == other or state.has_same_rows(altered, key) }

@@ -318,7 +318,6 @@ fn State.forget_old(edit self, courier: Text, now: Moment) -> Size {
 
   var expired = List<DeliveryKey>(), live = List<DeliveryKey>()
   for row in @deliveries.all().under(courier) {
-    invariant live.all_distinct(key => key)
     invariant every key: DeliveryKey {
       live.has(key) == (@is_live(key, courier, now) and not _rest.rows_left().has(key))
     }
@@ -354,7 +353,6 @@ fn State.forget_old_cancelled(edit self, courier: Text, now: Moment) -> Size {
 
   var expired = List<CancelledKey>(), live = List<CancelledKey>()
   for row in @cancelled.all().under(courier) {
-    invariant live.all_distinct(key => key)
     invariant every key: CancelledKey {
       live.has(key) == (@is_cancelled_live(key, courier, now) and not _rest.rows_left().has(key))
     }
@@ -370,12 +368,10 @@ fn State.forget_old_cancelled(edit self, courier: Text, now: Moment) -> Size {
   }
 
   proof @counts_live_cancelled_keys(live, courier, now)
-  for done, key in expired {
+  for key in expired {
     invariant every other: CancelledKey {
       @is_cancelled_kept_or_expired(old self, other, courier, now)
     }
-
-    invariant every i in 0..done { @cancelled.row(expired[i]) is none }
 
     @cancelled.remove(key)
   }
