@@ -110,6 +110,30 @@ fn check_fleet(port: net.Port) {
   })
 }
 
+// This comes last, since it fills the courier's quota of cancelled deliveries.
+fn check_cancels(port: net.Port) {
+  (name, most, latest) = ("n".repeat(128), 1 << 56, 576_460_752_303)
+  contents = write_map(name, small_size)
+  first = Order { delivery: name, map: name, deadline: latest, cap: most, lines: "CANCEL\n" }
+  for i in 0..1_000 {
+    order = Order { ..first, cap: most - i }
+    if download(port, "paid", order, contents).ending
+        != "END cancelled paid=0 kept=0 cap={order.cap}" {
+      panic("a cancel went wrong")
+    }
+  }
+
+  if download(port, "paid", Order { ..first, cap: 0 }, contents).ending != "ERR full" {
+    panic("cancelled deliveries aren't held to the quota")
+  }
+
+  ending = "END cancelled paid=0 kept=0 cap={most}"
+  if download(port, "free", Order { ..first, lines: "" }, contents)
+      != (Received { bytes: 0, ending }) {
+    panic("a cancelled delivery started again")
+  }
+}
+
 fn main() {
   program = Env.get("PROGRAM") else panic("PROGRAM isn't set")
   port = settings.port("PORT") else panic("PORT isn't set")
@@ -137,6 +161,7 @@ fn main() {
   check_large_map(port)
   check_no_wait_behind_huge_maps(port)
   check_fleet(port)
+  check_cancels(port)
 
   // On Windows, :term is a kill.
   stopped = exec.stop(server, :term, 10s)
