@@ -37,7 +37,7 @@
 - Just before it charges for a range, the server looks whether the paid connection has closed, or has sent a whole AMEND or CANCEL line. One that arrives after that still costs that range.
 - A delivery has one connection of each kind, and a newer one replaces the older. The server takes the phone's word for the kind.
 - `ERR bad` and `ERR token` come before `ERR busy`, and the other refusals after it. A connection counts from when its token is accepted until it closes or is replaced, so also while its map is being read. A newer OPEN of the same delivery and kind replaces it then too, with no OK.
-- Once a delivery is cancelled, its connections neither replace nor are replaced. So one that's stuck behind a range counts until it closes, and hears its own END, whatever has its name by then.
+- Once a delivery is cancelled, its connections neither replace nor are replaced. So one that's stuck behind a range counts until it closes, and hears its own END, whatever has its name by then. An OPEN that came before the cancel was saved may still share that one's place.
 - A range is up to 256 KB, and is sized to take a second or two. Its connection is closed if it isn't confirmed within a minute, whatever else the phone sends.
 - A map counts as replaced when its size or modification time changes, or its bytes differ, so publish a new version under a new name to let deliveries of the old one finish. Other bytes are noticed when a range comes to them, before it's charged or sent. So a change that's only in what the phone already has may go unnoticed, and the phone then gets the old version whole.
 - A new delivery starts, and gets its OK, once the server has read its map. The deadline must still be ahead then. A phone that hangs up before that may have started nothing.

@@ -23,7 +23,7 @@ The server reads the whole map when a delivery starts, and saves a CRC-64 of eac
 - A file that's half overwritten when it's read, and stays so, counts as a version.
 - A delivery that was saved before there were checksums goes by the map's size and modification time alone.
 
-Deliveries that an earlier build saved can be resumed and amended. But a build from before AMEND refuses today's data folder, so back it up first if you may roll back.
+Deliveries that an earlier build saved can be resumed, amended and cancelled. But a build from before AMEND refuses today's data folder, and so does one from before CANCEL once a delivery has been cancelled, so back it up first if you may roll back.
 
 To play a phone that has no free wireless and needs the map in 15 seconds, in bash:
 
@@ -53,12 +53,15 @@ Messages are lines of words with one space between. Times are seconds since 1970
 
 | The phone sends | |
 |-|-|
-| `OPEN token kind delivery map deadline cap` | The first line of every connection. `kind` is `free` or `paid`. `delivery` is a name of the phone's choosing, and a new one for each delivery: the first OPEN starts it, and later ones, with the same map, deadline and cap, join or resume it. It goes on stating those first terms after an AMEND, and never puts them back. |
+| `OPEN token kind delivery map deadline cap` | The first line of every connection. `kind` is `free` or `paid`. `delivery` is a name of the phone's choosing, and a new one for each delivery unless CANCEL has freed it: the first OPEN starts it, and later ones, with the same map, deadline and cap, join or resume it. It goes on stating those first terms after an AMEND, and never puts them back. |
 | `GOT offset crc` | The receipt for a range, with the CRC-32 of the bytes that arrived, in hex. If that matches the header's, save the bytes before sending this. If not, discard them, and they'll come again. |
 | `AMEND number deadline cap` | Sets both, up or down. `number` is from 1 to 2^56, and a delivery starts at 0. If it isn't above the one in force, nothing changes and the answer is the TERMS in force, so repeating is safe. A cap below what has been charged is set to that charge, so 0 means "stop spending". A range on its way stays charged, and can still be confirmed. |
 | `QUOTE deadline` | Asks what that deadline would take, by the estimate as it stands, and changes nothing. |
+| `CANCEL` | Ends the delivery, even after MISSED, and frees its name. Once that's saved, both connections hear `END cancelled`. A range on its way stays charged, and isn't kept. A delivery that has ended in another way keeps its name. |
 
-AMEND and QUOTE may be sent on either connection, also while a receipt is owed, but they don't extend a range's minute. Answers come in order, and may wait behind a range. A delivery that has ended just gives its END. An AMEND that has arrived on a paid connection is heeded before that connection is charged again, so a phone that keeps sending them, or keeps 64 KB of other lines waiting, holds up its own paid ranges.
+AMEND, QUOTE and CANCEL may be sent on either connection, also while a receipt is owed, but they don't extend a range's minute. Answers come in order, and may wait behind a range. A delivery that has ended just gives its END. An AMEND or a CANCEL that has arrived on a paid connection is heeded before that connection is charged again, so a phone that keeps sending AMENDs, or keeps 64 KB of other lines waiting, holds up its own paid ranges.
+
+**To use a cancelled delivery's name again, state another map, deadline or cap.** An OPEN with its own first terms gets its END again, so a phone that missed the END can safely repeat itself, and one that reconnects can't spend the cap twice. To cancel a delivery whose map has been removed, send CANCEL in the same write as the OPEN. Cancelled deliveries are remembered until a week after their deadlines, and a courier who has 1,000 of them gets `ERR full` for a new one.
 
 | The server sends | |
 |-|-|
@@ -71,7 +74,7 @@ AMEND and QUOTE may be sent on either connection, also while a receipt is owed, 
 | `PLAN paid time` | It won't, so have a paid connection open by then. |
 | `WARN bytes` | Both together will be this far short at the deadline. Open a paid connection, find better wireless, or amend the terms. |
 | `MISSED paid=… kept=… cap=…` | The deadline has passed. Nothing more will be charged unless an AMEND sets a later one, and free delivery goes on. |
-| `END how paid=… kept=… cap=…` | The final account, after which the connection closes. `how` is `on_time`, `late`, or `changed` if the map was replaced partway and needs a new delivery. `paid` counts every paid range, with retries, and `kept` is how much of the map they delivered. |
+| `END how paid=… kept=… cap=…` | The final account, after which the connection closes. `how` is `on_time`, `late`, `cancelled`, or `changed` if the map was replaced partway and needs a new delivery. `paid` counts every paid range, with retries, and `kept` is how much of the map they delivered. |
 | `ERR word` | The connection closes. src/refusal.stet explains each word. |
 
 A phone that loses its free signal can't hear a new plan, so it should open a paid connection then. An open one is sent no range until it's needed. A notice can be held up behind a range, so when its two connections disagree, a phone should go by the worse news.
@@ -89,7 +92,7 @@ The proofs take the store, the token check and the other libraries at their word
 
 **The cap and the account**
 - A delivery's paid bytes never exceed the courier's cap. Every paid range that's assigned is charged in full, retries included, and a free one costs nothing.
-- Reopening a delivery keeps the terms in force, its charges and what it has delivered. It succeeds on its first terms, and on no others. A new delivery that's in time, for a map that exists, is accepted if the courier has room.
+- Reopening a delivery keeps the terms in force, its charges and what it has delivered. It succeeds on its first terms, and on no others while it has its name. A new delivery that's in time, for a map that exists, is accepted if the courier has room.
 - The function that sends ranges sends one only after its assignment has been saved, with the bytes that were read for it.
 - `kept` is the bytes that paid ranges were the first to deliver. `on_time` means that the last missing byte was confirmed by the deadline, and `late` that it was after. An empty map is on time at once.
 - The END line gives the ending, `paid`, `kept` and cap of a delivery that has ended, and those never change afterward.
@@ -99,6 +102,11 @@ The proofs take the store, the token check and the other libraries at their word
 - The terms are then those that were asked for, with the cap raised to the charges if it's below them. Delivered bytes, charges, measured speeds and ranges on their way all stay.
 - A TERMS line has the number, deadline and cap of the delivery as it was read from the saved state.
 - A quote changes nothing, and its cap is the charges plus what the estimate leaves to be paid for. Amending at that moment to that cap, or a higher one, gives an estimate that's short by just the quote's `short`. A lower cap always gives one that's short.
+
+**Cancelling**
+- A delivery is cancelled only by a CANCEL that one of its own connections has just read. That takes effect just if the delivery hasn't ended and the connection hasn't been replaced. Otherwise it changes nothing.
+- Its account and terms stay as they stood, and its name is free. No other delivery changes, whether the courier's or anyone else's.
+- From then on, neither its OPEN nor anything else that its connections do changes the saved state. So it isn't charged again or started afresh, and can't touch the name's next delivery, which starts from nothing.
 
 **Paying**
 - No paid range is assigned while the estimate says that free delivery will finish in time, or after the deadline, and none is larger than the shortfall. So a courier never pays while the ranges confirmed over free wireless have kept up twice the speed that's needed. A range counts for nothing until it's confirmed.
@@ -125,23 +133,24 @@ The proofs take the store, the token check and the other libraries at their word
 - A connection opens and works on just the delivery that its OPEN line names, under the courier whose token that line has.
 - Nothing that it does there changes another courier's delivery, and nothing that it gets back from the saved state, refusals included, depends on one. That covers the actions that src/privacy.stet lists, which today are all of them. It doesn't cover timing, or an `ERR down` from a server that others have filled.
 
-**Every saved change** is proved to keep these, which are also checked as it's saved. A delivery starts before its deadline, with checksums and with nothing paid. Its first terms, its checksums and its map's version never change. The terms in force change only with a higher number and a deadline that's ahead, in a change that leaves the account alone. A charge is never undone, and a final account never changes. `on_time` and `late` agree with the time of the change that ends it. Nothing is charged unless free delivery is falling short and the latest moment has come, and no delivery is forgotten until a week after both its first deadline and the one in force.
+**Every saved change** is proved to keep these, which are also checked as it's saved. A delivery starts before its deadline, with checksums and with nothing paid. Its first terms, its checksums and its map's version never change. The terms in force change only with a higher number and a deadline that's ahead, in a change that leaves the account alone. A charge is never undone, and a final account never changes. `on_time` and `late` agree with the time of the change that ends it. Nothing is charged unless free delivery is falling short and the latest moment has come, a cancelled delivery keeps its account and never starts again, and no delivery is forgotten until a week after both its first deadline and the one in force.
 
 ## What's only tested
 - That the cap, the account and the TERMS that were heard hold through crashes, power failures and a full disk.
 - That connections look at the estimate every second and at every change, give it the right time, and write out the notices and the account. That includes a phone that stops reading a large range on its other connection.
-- That both connections hear TERMS and then how things stand, that answers come in order, and that neither new line extends a range's minute.
-- That an AMEND that has arrived on a paid connection is noticed before the next charge. It's proved that the connection looks.
+- That both connections hear TERMS and then how things stand, that answers come in order, and that neither AMEND nor QUOTE extends a range's minute.
+- That both connections hear a cancel, that one whose END was heard outlives a crash, and that a delivery can be cancelled when its map has gone.
+- That an AMEND or a CANCEL that has arrived on a paid connection is noticed before the next charge. It's proved that the connection looks.
 - That a restart writes off every paid range that was on its way.
 - That a phone's last news, over both its connections, is never better than the estimate. That's tested for connections that look at the same moments.
 - That a phone that has hung up isn't charged for another range, and that setting the clock back doesn't make a paid map late.
 - That connections go on asking for ranges and recording receipts until the map is done, and when better news is sent.
 - Whether the estimate is any good. A signal that's lost near the deadline can still make a map late.
-- That a connection counts for as long as it's open, and stops when it closes or is replaced.
+- That a connection counts for as long as it's open, and stops when it closes or is replaced. That includes counting a cancelled delivery's connections apart from its name's new ones.
 - Reading the phone's lines, and the format of OK, RANGE, DECLINED and ERR.
 - That the lines a courier hears are the same whatever another has done, and that tokens aren't logged or saved.
 - Working out and comparing a map's checksums, and that reading it doesn't hold up other phones.
 - That the server won't start with its data in the folder of maps.
 - Ending a delivery whose map was replaced, without a further charge, closing a connection that doesn't confirm its range, and shutting down.
 
-test/run.stet runs the built server with a 256 MB map, with the largest AMEND, with 20 phones waiting on a 64 GB one, and with 300 phones at once. That a range's minute also ends a write to a phone that's still reading slowly was only tried by hand.
+test/run.stet runs the built server with a 256 MB map, with the largest AMEND, with 20 phones waiting on a 64 GB one, with 300 phones at once, and with 1,000 cancels under one name. That a range's minute also ends a write to a phone that's still reading slowly was only tried by hand.
