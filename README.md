@@ -90,56 +90,65 @@ In src/, ledger.stet counts bytes, gauges.stet measures speeds and estimate.stet
 ## What's proved
 The proofs take the store, the token check and the other libraries at their word. They say nothing of a call that panics, and some leave out a clock that's set to 1970 or before. The cap and the deadline here are those in force.
 
+The rules for AMEND, QUOTE and CANCEL say what the server does when it acts on one. That it acts on each line that it's sent, and quotes the deadline that was asked for, is only tested. **A line can be lost if its connection closes first,** so don't count on an AMEND until you hear TERMS, or on a CANCEL until you hear END.
+
 **The cap and the account**
-- A delivery's paid bytes never exceed the courier's cap. Every paid range that's assigned is charged in full, retries included, and a free one costs nothing.
-- Reopening a delivery keeps the terms in force, its charges and what it has delivered. It succeeds on its first terms, and on no others while it has its name. A new delivery that's in time, for a map that exists, is accepted if the courier has room.
-- The function that sends ranges sends one only after its assignment has been saved, with the bytes that were read for it.
+- A delivery's paid bytes never exceed the courier's cap. Every paid range that's assigned is charged in full, retries included, and a free one costs nothing. Only the map's bytes count, so a carrier will bill somewhat more.
+- Reopening a delivery keeps the terms in force, its charges and what it has delivered. It succeeds on its first terms. Any others are refused while it has its name.
+- A new delivery is accepted if its name is free, its deadline is ahead, its map exists, and the courier has fewer than 1,000 cancelled deliveries and fewer than 1,000 others.
+- A range is sent only after it has been saved as assigned, with any charge, and it has the bytes that were read for it.
 - `kept` is the bytes that paid ranges were the first to deliver. `on_time` means that the last missing byte was confirmed by the deadline, and `late` that it was after. An empty map is on time at once.
 - The END line gives the ending, `paid`, `kept` and cap of a delivery that has ended, and those never change afterward.
 
 **Amending and quoting**
-- A delivery's cap and deadline change only by an AMEND that one of its own connections has just read. That takes effect just if its number is above the one in force, its deadline is ahead, the delivery hasn't ended and the connection hasn't been replaced. Otherwise it changes nothing.
+- A delivery's cap and deadline change only by an AMEND that one of its own connections has just read. It takes effect if its number is above the one in force, its deadline is ahead, the delivery hasn't ended and the connection hasn't been replaced. Otherwise it changes nothing.
 - The terms are then those that were asked for, with the cap raised to the charges if it's below them. Delivered bytes, charges, measured speeds and ranges on their way all stay.
 - A TERMS line has the number, deadline and cap of the delivery as it was read from the saved state.
 - A quote changes nothing, and its cap is the charges plus what the estimate leaves to be paid for. Amending at that moment to that cap, or a higher one, gives an estimate that's short by just the quote's `short`. A lower cap always gives one that's short.
 
 **Cancelling**
-- A delivery is cancelled only by a CANCEL that one of its own connections has just read. That takes effect just if the delivery hasn't ended and the connection hasn't been replaced. Otherwise it changes nothing.
-- Its account and terms stay as they stood, and its name is free. No other delivery changes, whether the courier's or anyone else's.
+- A delivery is cancelled only by a CANCEL that one of its own connections has just read. It takes effect if the delivery hasn't ended and the connection hasn't been replaced. Otherwise it changes nothing.
+- Its account and terms stay as they stood, and its name is free for another map, deadline or cap. No other delivery changes, whether the courier's or anyone else's.
 - From then on, neither its OPEN nor anything else that its connections do changes the saved state. So it isn't charged again or started afresh, and can't touch the name's next delivery, which starts from nothing.
 
 **Paying**
 - No paid range is assigned while the estimate says that free delivery will finish in time, or after the deadline, and none is larger than the shortfall. So a courier never pays while the ranges confirmed over free wireless have kept up twice the speed that's needed. A range counts for nothing until it's confirmed.
-- Going by the estimate, paying begins within a second of the latest moment: a paid connection that asks earlier gets no range, and from then on it gets one if the cap allows.
+- Going by the estimate, paying never begins more than a second before the latest moment. From that moment, the server assigns a paid range whenever it checks for one, if the cap allows. That it checks in time is only tested.
 
-**The estimate**
+**The estimate,** as a calculation. That it's fed the right guess and the right times is only tested.
 - The free speed is exactly half of the lower of the two averages, rounded down, at any age of the delivery. Each confirmed free range counts in them once. There's always an estimate once the first 3 seconds are over.
-- The paid speed starts at the guess, and is then the bytes over the time of the paid ranges, each of which halves the weight of those before it. A range never counts as quicker than the time that its connection reports for it. A lost range counts as no bytes, and an overdue one lowers the speed while it's still on its way.
+- The paid speed starts at the guess. It's then the paid ranges' bytes divided by their time, and each range halves the weight of those before it. A lost range counts as no bytes, and an overdue one lowers the speed while it's still on its way.
 
 **Plans and warnings,** for each connection by itself
-- Whenever a connection looks at an estimate that shows both together missing the deadline, it has a warning to send or has one standing. No WARN is raised otherwise, and `PLAN free` never stands once it has seen free delivery falling short.
+- Whenever a connection looks at an estimate that shows both together missing the deadline, it has a warning to send or has one standing. No WARN is raised otherwise, and `PLAN free` never stands while it sees free delivery falling short.
 - When it's raised, a WARN has the bytes that the estimate leaves uncarried, and a `PLAN paid` has the last second that's safe.
-- Whenever a connection looks after the deadline, the latest MISSED that it has raised has every charge that it can see.
+- Once the deadline has passed, a connection that looks raises MISSED, and raises it again if the charges have changed.
 
 **A whole map**
 - A range counts as delivered only if a receipt on its own connection matches its offset and checksum, and a delivery is done only when no byte is missing.
 - A range is sent only if the map's size and modification time, checked after the range is read, are still those of the delivery's version. If the delivery has checksums, the range is cut from the very bytes that passed the check against them.
 
 **The limit on connections**
-- An OPEN starts or joins a delivery only after it has been counted. It's counted just if its courier is under the limit or has a connection counted for that delivery and kind, and the two then count as one.
+- An OPEN starts or joins a delivery only after it has been counted. It's let in if its courier is under the limit, or if it shares a place with a connection that's counted already, and is refused otherwise. Which connections share a place (those with the same delivery name and kind) is only tested.
 - No courier's count exceeds the limit, and counting or dropping a connection leaves every other courier's alone.
 
 **Privacy**
 - A connection opens and works on just the delivery that its OPEN line names, under the courier whose token that line has.
 - Nothing that it does there changes another courier's delivery, and nothing that it gets back from the saved state, refusals included, depends on one. That covers the actions that src/privacy.stet lists, which today are all of them. It doesn't cover timing, or an `ERR down` from a server that others have filled.
 
-**Every saved change** is proved to keep these, which are also checked as it's saved. A delivery starts before its deadline, with checksums and with nothing paid. Its first terms, its checksums and its map's version never change. The terms in force change only with a higher number and a deadline that's ahead, in a change that leaves the account alone. A charge is never undone, and a final account never changes. `on_time` and `late` agree with the time of the change that ends it. Nothing is charged unless free delivery is falling short and the latest moment has come, a cancelled delivery keeps its account and never starts again, and no delivery is forgotten until a week after both its first deadline and the one in force.
+**Every saved change** keeps these rules, which are also checked as it's saved.
+- A delivery starts before its deadline, with checksums and with nothing paid. Its first terms, its checksums and its map's version never change.
+- The terms in force change only with a higher number and a deadline that's ahead, and that leaves the account alone.
+- Nothing is charged unless free delivery is falling short and the latest moment has come. A charge is never undone.
+- `on_time` and `late` agree with the time when the ending was saved, and a final account never changes.
+- A cancelled delivery keeps its account, and never starts again.
+- No delivery is forgotten until a week after both its first deadline and the one in force.
 
 ## What's only tested
 - That the cap, the account and the TERMS that were heard hold through crashes, power failures and a full disk.
 - That connections look at the estimate every second and at every change, give it the right time, and write out the notices and the account. That includes a phone that stops reading a large range on its other connection.
 - That both connections hear TERMS and then how things stand, that answers come in order, and that neither AMEND nor QUOTE extends a range's minute.
-- That both connections hear a cancel, that one whose END was heard outlives a crash, and that a delivery can be cancelled when its map has gone.
+- That both connections hear a cancel (REVIEWS.md has a case where one doesn't), that one whose END was heard outlives a crash, and that a delivery can be cancelled when its map has gone.
 - That an AMEND or a CANCEL that has arrived on a paid connection is noticed before the next charge. It's proved that the connection looks.
 - That a restart writes off every paid range that was on its way.
 - That a phone's last news, over both its connections, is never better than the estimate. That's tested for connections that look at the same moments.
