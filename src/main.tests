@@ -974,6 +974,61 @@ test "however a name is cancelled and used again, each delivery has one cap and 
   })
 }
 
+// ## Using a name again
+
+const done_for_free = "END on_time paid=0 kept=0 cap=0"
+
+test "a finished delivery gives up its name, and after a crash each OPEN gets its own account" {
+  with_two_maps(() => {
+    first = north_phone(1h, 0)
+    expect fetch_north("free", 1h, 0) == ["OK 5000", done_for_free]
+
+    var second = Phone(ann, 8s, 100_000), paid = second.open("paid", "paid")
+    second.download(edit paid, 1_000_000, 1m)
+    account = "END on_time paid=100000 kept=100000 cap=100000"
+    expect paid.heard[0] == "OK 100000" and paid.heard.last() == account
+
+    kill()
+    start([])
+    var lines = [first.open("free", "a"), second.open("paid", "b")]
+    expect lines[0].listen(1s) == ["OK 5000", done_for_free]
+    expect lines[1].listen(1s) == ["OK 100000", account]
+  })
+}
+
+test "a delivery whose map changed gives up its name, and its OPEN leaves the next one alone" {
+  with_two_maps(() => {
+    var first = Phone(ann, 1h, 0), line = first.open("free", "first")
+    piece = line.next_range(1s) else panic("no range")
+    write_file("maps/city.map", map_of(100_000))
+    first.confirm(edit line, piece)
+    changed: List<Text> = ["OK 100000", "END changed paid=0 kept=0 cap=0"]
+    expect line.listen(200ms) == changed
+
+    var second = Phone { ..first, deadline: first.deadline + 1, pieces: [] }
+    var free = second.open("free", "second")
+    expect free.next_range(1s) == piece and (piece.offset, piece.bytes.size) == (0, 8_192)
+    var again = first.open("free", "again")
+    expect again.listen(200ms) == changed
+
+    second.confirm(edit free, piece)
+    second.download(edit free, 1_000_000, 1m)
+    expect second.map() == map_of(100_000) and free.heard == ["OK 100000", done_for_free]
+  })
+}
+
+test "a delivery that hasn't ended keeps its name until it's due to be forgotten" {
+  with_two_maps(() => {
+    var paid = Phone(ann, 3s, 0).open("paid", "paid")
+    expect paid.listen(5s).last() == "MISSED paid=0 kept=0 cap=0"
+    paid.hang_up()
+    expect north_phone(1h, 0).open("free", "early").first_answer() == "ERR terms"
+
+    move_clock(8 * 24h)
+    expect fetch_north("free", 1h, 0) == ["OK 5000", done_for_free]
+  })
+}
+
 // ## Phones that stop reading
 
 // What the five ranges before the first large one add up to.
