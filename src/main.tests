@@ -1029,6 +1029,105 @@ test "a delivery that hasn't ended keeps its name until it's due to be forgotten
   })
 }
 
+type Fate = left | finished | cancelled | map_changed
+type Gap = moment | power_failure | five_days
+
+// Ann repeats one of her earlier OPENs of `monday`, if she has that many, or else sends a new one.
+data Shift { repeats: Digit, fate: Fate, gap: Gap }
+
+// Does that to a delivery of north.map that has yet to end, and returns its END if it gets one.
+fn meet_fate(edit phone: Phone, edit line: Line, fate: Fate) -> Text? {
+  piece = line.next_range(1s) else panic("no range")
+  expect piece.bytes.size == 5_000
+  ending = match fate {
+    :left => return none
+    :finished => {
+      phone.confirm(edit line, piece)
+      if Clock.now().seconds() < phone.deadline { "on_time" } else { "late" }
+    }
+    :cancelled => {
+      line.say("CANCEL\n")
+      "cancelled"
+    }
+    :map_changed => {
+      write_file("maps/north.map", map_of(5_000))
+      line.say("GOT 0 0badc0de\n")
+      "changed"
+    }
+  }
+
+  account = "END {ending} paid=0 kept=0 cap={phone.cap}"
+  expect line.listen(200ms).last() == account
+  account
+}
+
+test "however deliveries end, only one that's still going keeps a name, and none starts twice" (
+  shifts: [Shift; 10],
+) {
+  with_two_maps(() => {
+    // A delivery's cap is its position among the OPENs. Its account is none until it ends.
+    var sent = List<Phone>(), remembered = Map<Int, Text?>()
+    for i, shift in shifts {
+      if shift.repeats >= sent.size { sent.push(north_phone(1h, sent.size)) }
+      var phone = copy sent[min(shift.repeats, sent.size - 1)]
+      var line = phone.open("free", "line-{i}")
+      now = Clock.now().seconds()
+      recent = Set.of(sent.filter(it => now <= it.deadline + 7 * 86_400).map(it => it.cap))
+      if remembered.get(phone.cap) is some(some(account)) {
+        expect line.listen(200ms) == ["OK 5000", account]
+      } else if remembered.has(phone.cap) {
+        remembered[phone.cap] = meet_fate(edit phone, edit line, shift.fate)
+      } else if remembered.any((cap, account) => account is none and recent.has(cap)) {
+        expect line.listen(200ms) == ["ERR terms"]
+      } else if phone.deadline <= now {
+        expect line.listen(200ms) == ["ERR past"]
+      } else {
+        remembered.retain((cap, _) => recent.has(cap))
+        remembered[phone.cap] = meet_fate(edit phone, edit line, shift.fate)
+      }
+
+      line.hang_up()
+      wait(100ms)
+      match shift.gap {
+        :moment => {}
+        :power_failure => {
+          power_loss()
+          start([])
+        }
+        :five_days => move_clock(5 * 24h)
+      }
+    }
+  })
+}
+
+test "an ended delivery's stuck connection counts until it closes, and hears its own END" {
+  is_changed = each(false, true)
+  size = before_stall + 300_000
+  with_server(size, flags: "--courier-connections 2", () => {
+    var phone = Phone(ann, 20s, size), stuck = phone.open("free", "stuck")
+    phone.stall_in_large_range(edit stuck)
+    if is_changed { write_file("maps/city.map", map_of(size)) }
+    var paid = phone.open("paid", "paid")
+    phone.download(edit paid, 1_000_000, 20s)
+    account = if is_changed {
+      "END changed paid=0 kept=0 cap={size}"
+    } else {
+      "END on_time paid=300000 kept=300000 cap={size}"
+    }
+
+    expect paid.heard.last() == account
+    var again = phone.open("free", "again")
+    expect again.listen(1s) == ["OK {size}", account]
+
+    next = Phone(ann, 1h, 0)
+    expect next.open("free", "free").first_answer() == "OK {size}"
+    expect next.open("paid", "a").first_answer() == "ERR busy"
+    expect stuck.next_range(1s) is not none
+    expect stuck.listen(1s).last() == account and stuck.is_closed
+    expect next.open("paid", "b").first_answer() == "OK {size}"
+  })
+}
+
 // ## Phones that stop reading
 
 // What the five ranges before the first large one add up to.

@@ -250,6 +250,12 @@ pub fn State.open(edit self, link: Link, survey: Survey?, paid_speed: Speed, now
   // **No fresh cap.** A cancelled delivery's OPEN starts nothing, and changes nothing.
   claim if (old self).is_cancelled(link) { succeeds and identical(self, old self) }
 
+  // **No dead name.** Only a delivery that's still going, and isn't due to be forgotten, keeps
+  // another from having its name.
+  claim if fails Refusal.terms {
+    (old @deliveries).row(link.key) is some(was) and was.ending is none and not is_expired(was, now)
+  }
+
   // **Reopening.** A delivery that has the name opens on its first terms and no others, and keeps
   // the terms in force, its charges and what it has delivered.
   claim if (old self).named_row(link) is some(was) {
