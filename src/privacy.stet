@@ -52,13 +52,13 @@ fn State.act(edit self, link: Link, action: Action, now: Moment) -> Outcome {
     }
   }
 
-  claim every key: CancelledKey {
-    if key == link.cancelled_key() and action is :cancel {
+  claim every key: RetiredKey {
+    if key == link.retired_key() and action is :cancel {
       true
-    } else if is_new and key.0 == link.key.0 and (old self).has_cancelled_expired(key, now) {
-      @cancelled.row(key) is none
+    } else if is_new and key.0 == link.key.0 and (old self).has_retired_expired(key, now) {
+      @retired.row(key) is none
     } else {
-      identical(@cancelled.row(key), (old @cancelled).row(key))
+      identical(@retired.row(key), (old @retired).row(key))
     }
   }
 
@@ -94,11 +94,10 @@ pub fn leaves_others_alone(
   claim result
 
   if other.0 == link.key.0 { return true }
-  cancelled = (other.0, other.1, other_terms)
-  before = (state.deliveries.get(other), state.checksums.get(other), state.cancelled.get(cancelled))
+  retired = (other.0, other.1, other_terms)
+  before = (state.deliveries.get(other), state.checksums.get(other), state.retired.get(retired))
   _ = state.act(link, action, now)
-  (state.deliveries.get(other), state.checksums.get(other), state.cancelled.get(cancelled))
-    == before
+  (state.deliveries.get(other), state.checksums.get(other), state.retired.get(retired)) == before
 }
 
 // **Nobody else can see my delivery.** Adding, changing or removing it makes no difference to the
@@ -113,7 +112,7 @@ pub fn others_change_no_outcome(
   secret: Delivery?,
   secret_checksums: Checksums?,
   secret_terms: Terms,
-  secret_cancelled: Delivery?,
+  secret_retired: Delivery?,
 ) -> ProofOnly<Bool> fails nothing {
   claim result
 
@@ -133,20 +132,17 @@ pub fn others_change_no_outcome(
     altered.checksums.remove(other)
   }
 
-  cancelled: CancelledKey = (other.0, other.1, secret_terms)
-  if secret_cancelled is some(delivery) {
+  retired: RetiredKey = (other.0, other.1, secret_terms)
+  if secret_retired is some(delivery) {
     // allow(lost-edit): as above.
-    altered.cancelled.put(cancelled, delivery)
+    altered.retired.put(retired, delivery)
   } else {
-    altered.cancelled.remove(cancelled)
+    altered.retired.remove(retired)
   }
 
-  prove state.cancelled_quota_rows(link.key.0, now).size
-    == altered.cancelled_quota_rows(link.key.0, now).size
-  prove identical(
-    state.cancelled.row(link.cancelled_key()),
-    altered.cancelled.row(link.cancelled_key()),
-  )
+  prove state.retired_quota_rows(link.key.0, now).size
+    == altered.retired_quota_rows(link.key.0, now).size
+  prove identical(state.retired.row(link.retired_key()), altered.retired.row(link.retired_key()))
   prove state.quota_rows(link.key.0, now).size == altered.quota_rows(link.key.0, now).size
   prove state.has_same_rows(altered, link.key)
   outcome = state.act(link, action, now)
@@ -155,8 +151,8 @@ pub fn others_change_no_outcome(
   proof_only(
     identical(outcome, altered_outcome)
       and every key: DeliveryKey { key == other or state.has_same_rows(altered, key) }
-      and every key: CancelledKey {
-        key == cancelled or identical(state.cancelled.row(key), altered.cancelled.row(key))
+      and every key: RetiredKey {
+        key == retired or identical(state.retired.row(key), altered.retired.row(key))
       }
   )
 }

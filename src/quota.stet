@@ -47,38 +47,38 @@ proof fn State.counts_live_keys(self, keys: [DeliveryKey], courier: Text, now: M
   pigeonhole(keys, key => key, rows.map(entry => entry.0))
 }
 
-// ## The same for cancelled deliveries
+// ## The same for retired deliveries
 
-spec fn State.has_cancelled_expired(self, key: CancelledKey, now: Moment) -> Bool {
-  @cancelled.row(key) is some(delivery) and is_expired(delivery, now)
+spec fn State.has_retired_expired(self, key: RetiredKey, now: Moment) -> Bool {
+  @retired.row(key) is some(delivery) and is_expired(delivery, now)
 }
 
-spec fn State.is_cancelled_kept_or_expired(
+spec fn State.is_retired_kept_or_expired(
   self,
   was: State,
-  key: CancelledKey,
+  key: RetiredKey,
   courier: Text,
   now: Moment,
 ) -> Bool {
-  identical(@cancelled.row(key), was.cancelled.row(key))
-    or (key.0 == courier and @cancelled.row(key) is none and was.has_cancelled_expired(key, now))
+  identical(@retired.row(key), was.retired.row(key))
+    or (key.0 == courier and @retired.row(key) is none and was.has_retired_expired(key, now))
 }
 
-spec fn State.is_cancelled_live(self, key: CancelledKey, courier: Text, now: Moment) -> Bool {
-  key.0 == courier and @cancelled.row(key) is not none and not @has_cancelled_expired(key, now)
+spec fn State.is_retired_live(self, key: RetiredKey, courier: Text, now: Moment) -> Bool {
+  key.0 == courier and @retired.row(key) is not none and not @has_retired_expired(key, now)
 }
 
-spec fn State.cancelled_quota_rows(self, courier: Text, now: Moment) -> [(CancelledKey, Delivery)] {
-  @cancelled.entries().filter(entry => entry.0.0 == courier and not is_expired(entry.1, now))
+spec fn State.retired_quota_rows(self, courier: Text, now: Moment) -> [(RetiredKey, Delivery)] {
+  @retired.entries().filter(entry => entry.0.0 == courier and not is_expired(entry.1, now))
 }
 
-proof fn State.counts_live_cancelled_keys(self, keys: [CancelledKey], courier: Text, now: Moment) {
+proof fn State.counts_live_retired_keys(self, keys: [RetiredKey], courier: Text, now: Moment) {
   require keys.all_distinct(key => key)
-  require every key: CancelledKey { keys.has(key) == @is_cancelled_live(key, courier, now) }
-  claim keys.size == @cancelled_quota_rows(courier, now).size
+  require every key: RetiredKey { keys.has(key) == @is_retired_live(key, courier, now) }
+  claim keys.size == @retired_quota_rows(courier, now).size
 
-  spec rows = @cancelled_quota_rows(courier, now)
-  prove @cancelled.entries().all_distinct(entry => entry.0)
+  spec rows = @retired_quota_rows(courier, now)
+  prove @retired.entries().all_distinct(entry => entry.0)
   pigeonhole(rows, entry => entry.0, keys)
   pigeonhole(keys, key => key, rows.map(entry => entry.0))
 }

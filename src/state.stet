@@ -24,10 +24,10 @@ pub type DeliveryKey = (Text, Name)
 // One connection's part in a delivery. `terms` are the first terms, as its OPEN stated them.
 pub data Link { key: DeliveryKey, terms: Terms, kind: Kind, id: ConnectionId }
 
-// A cancelled delivery has given up its name, so it goes by its first terms as well.
-type CancelledKey = (Text, Name, Terms)
+// A retired delivery has given up its name, so it goes by its first terms as well.
+type RetiredKey = (Text, Name, Terms)
 
-fn Link.cancelled_key(self) -> CancelledKey { (@key.0, @key.1, @terms) }
+fn Link.retired_key(self) -> RetiredKey { (@key.0, @key.1, @terms) }
 
 // The tables are private, so other modules can only reach a delivery through a Link.
 pub type State {
@@ -38,10 +38,10 @@ pub type State {
 
   // A phone that missed its END, or whose other connection was just opening, sends the same OPEN
   // again. That has to get the account, and not a new delivery with the whole cap to spend.
-  cancelled: store.Table<CancelledKey, Delivery> = store.Table(),
+  retired: store.Table<RetiredKey, Delivery> = store.Table(),
 }
 
-pub State is store.Tables
+pub State is store.Tables { retired as "cancelled" }
 
 pub const database = saved_state.Database<State>.new()
 
@@ -147,7 +147,7 @@ pub State is saved_state.Stored {
 
     stays_cancelled = after.deliveries.all_changes(before.deliveries, (key, was, next) => {
       if was is none and next is some(added) {
-        not before.cancelled.has((key.0, key.1, added.terms))
+        not before.retired.has((key.0, key.1, added.terms))
       } else {
         true
       }
@@ -158,9 +158,9 @@ pub State is saved_state.Stored {
 
     keeps_accounts = after.deliveries.all_changes(before.deliveries, (key, was, next) => {
       if was is some(removed) and next is none {
-        cancelled_key = (key.0, key.1, removed.first_terms())
+        retired_key = (key.0, key.1, removed.first_terms())
         may_forget(removed, now)
-          or (after.cancelled.has(cancelled_key) and not before.cancelled.has(cancelled_key))
+          or (after.retired.has(retired_key) and not before.retired.has(retired_key))
       } else {
         true
       }
@@ -170,7 +170,7 @@ pub State is saved_state.Stored {
       tx.keeps_rule("a delivery is kept for a week after its deadlines", keeps_accounts)
     proved require accounts_kept
 
-    cancels_truthfully = after.cancelled.all_changes(before.cancelled, (key, was, next) => {
+    cancels_truthfully = after.retired.all_changes(before.retired, (key, was, next) => {
       if was is some(removed) { return next is none and may_forget(removed, now) }
 
       before.deliveries.get((key.0, key.1)) is some(running)
@@ -229,19 +229,19 @@ pub fn State.busy_paid_links(self) -> List<Link> {
 
 // Returns the delivery that a link names, whichever connections it has.
 pub fn State.find(self, link: Link) -> Delivery? {
-  @cancelled.get(link.cancelled_key()) else @deliveries.get(link.key)
+  @retired.get(link.retired_key()) else @deliveries.get(link.key)
 }
 
 // If this is true, the row under the link's name is another delivery's, and mustn't be touched.
-pub fn State.is_cancelled(self, link: Link) -> Bool { @cancelled.has(link.cancelled_key()) }
+pub fn State.is_cancelled(self, link: Link) -> Bool { @retired.has(link.retired_key()) }
 
 // The row under the link's name, unless the link is a cancelled delivery's.
 spec fn State.named_row(self, link: Link) -> Delivery? {
-  if @cancelled.row(link.cancelled_key()) is none { @deliveries.row(link.key) } else { none }
+  if @retired.row(link.retired_key()) is none { @deliveries.row(link.key) } else { none }
 }
 
 spec fn State.row_of(self, link: Link) -> Delivery? {
-  @cancelled.row(link.cancelled_key()) else @deliveries.row(link.key)
+  @retired.row(link.retired_key()) else @deliveries.row(link.key)
 }
 
 // Makes a connection the one of its kind for a delivery, which it starts unless an earlier
@@ -264,7 +264,7 @@ pub fn State.open(edit self, link: Link, survey: Survey?, paid_speed: Speed, now
       and @deliveries.row(link.key) is some(next)
       and next.carries_on_from(was)
       and identical(@checksums, old @checksums)
-      and identical(@cancelled, old @cancelled)
+      and identical(@retired, old @retired)
   }
 
   // A new one has the terms that were asked for, and starts from nothing.
@@ -280,16 +280,14 @@ pub fn State.open(edit self, link: Link, survey: Survey?, paid_speed: Speed, now
   claim if (old self).row_of(link) is none and now < link.terms.deadline and survey is not none {
     succeeds
       == ((old self).quota_rows(link.key.0, now).size < 1_000
-        and (old self).cancelled_quota_rows(link.key.0, now).size < 1_000)
+        and (old self).retired_quota_rows(link.key.0, now).size < 1_000)
   }
 
   claim if succeeds and not (old self).is_cancelled(link) {
     @named_row(link)?.connection(link.kind) == link.id
   }
 
-  claim every key: CancelledKey {
-    @is_cancelled_kept_or_expired(old self, key, link.key.0, now)
-  }
+  claim every key: RetiredKey { @is_retired_kept_or_expired(old self, key, link.key.0, now) }
 
   claim every key: DeliveryKey {
     key == link.key or @is_kept_or_expired(old self, key, link.key.0, now)
@@ -300,7 +298,7 @@ pub fn State.open(edit self, link: Link, survey: Survey?, paid_speed: Speed, now
     // This also keeps a phone from getting its cap afresh once its delivery has been forgotten.
     if link.terms.deadline <= now { fail Refusal.past }
     named = @forget_old(link.key.0, now)
-    cancelled = @forget_old_cancelled(link.key.0, now)
+    cancelled = @forget_old_retired(link.key.0, now)
     if max(named, cancelled) >= max_deliveries_per_courier { fail Refusal.full }
     map = survey else fail Refusal.missing
     @checksums.put(link.key, map.checksums)
@@ -348,38 +346,34 @@ fn State.forget_old(edit self, courier: Text, now: Moment) -> Size {
   live.size
 }
 
-// Does the same for the cancelled ones.
-fn State.forget_old_cancelled(edit self, courier: Text, now: Moment) -> Size {
-  claim every key: CancelledKey {
-    is_forgotten = key.0 == courier and (old self).has_cancelled_expired(key, now)
-    identical(@cancelled.row(key), if is_forgotten { none } else { (old @cancelled).row(key) })
+// Does the same for the retired ones.
+fn State.forget_old_retired(edit self, courier: Text, now: Moment) -> Size {
+  claim every key: RetiredKey {
+    is_forgotten = key.0 == courier and (old self).has_retired_expired(key, now)
+    identical(@retired.row(key), if is_forgotten { none } else { (old @retired).row(key) })
   }
 
-  claim result == (old self).cancelled_quota_rows(courier, now).size
+  claim result == (old self).retired_quota_rows(courier, now).size
 
-  var expired = List<CancelledKey>(), live = List<CancelledKey>()
-  for row in @cancelled.all().under(courier) {
-    invariant every key: CancelledKey {
-      live.has(key) == (@is_cancelled_live(key, courier, now) and not _rest.rows_left().has(key))
+  var expired = List<RetiredKey>(), live = List<RetiredKey>()
+  for row in @retired.all().under(courier) {
+    invariant every key: RetiredKey {
+      live.has(key) == (@is_retired_live(key, courier, now) and not _rest.rows_left().has(key))
     }
 
-    invariant every key: CancelledKey {
+    invariant every key: RetiredKey {
       expired.has(key)
-        == (key.0 == courier
-          and @has_cancelled_expired(key, now)
-          and not _rest.rows_left().has(key))
+        == (key.0 == courier and @has_retired_expired(key, now) and not _rest.rows_left().has(key))
     }
 
     if is_old(row.value(), now) { expired.push(row.key()) } else { live.push(row.key()) }
   }
 
-  proof @counts_live_cancelled_keys(live, courier, now)
+  proof @counts_live_retired_keys(live, courier, now)
   for key in expired {
-    invariant every other: CancelledKey {
-      @is_cancelled_kept_or_expired(old self, other, courier, now)
-    }
+    invariant every other: RetiredKey { @is_retired_kept_or_expired(old self, other, courier, now) }
 
-    @cancelled.remove(key)
+    @retired.remove(key)
   }
 
   live.size
@@ -392,7 +386,7 @@ pub fn State.delivery_for(self, link: Link) -> Delivery {
   claim succeeds == (@is_cancelled(link) or @named_row(link)?.connection(link.kind) == link.id)
   claim if succeeds { @row_of(link) == result }
 
-  if @cancelled.get(link.cancelled_key()) is some(cancelled) { return cancelled }
+  if @retired.get(link.retired_key()) is some(cancelled) { return cancelled }
   delivery = @deliveries.get(link.key) else fail Refusal.past
   if delivery.connection(link.kind) != link.id { fail Refusal.replaced }
   delivery
@@ -504,7 +498,7 @@ pub fn State.cancel(edit self, link: Link) {
       and was.first_terms() == link.terms
       and was.ending is none {
     succeeds
-      and @cancelled.row(link.cancelled_key()) is some(next)
+      and @retired.row(link.retired_key()) is some(next)
       and next.ending == :cancelled
       and next.ledger == was.ledger
       and next.has_terms_of(was)
@@ -516,7 +510,7 @@ pub fn State.cancel(edit self, link: Link) {
   // **My other deliveries** are left alone, as are everyone else's.
   claim @deliveries.differs_only_at(old @deliveries, link.key)
   claim @checksums.differs_only_at(old @checksums, link.key)
-  claim @cancelled.differs_only_at(old @cancelled, link.cancelled_key())
+  claim @retired.differs_only_at(old @retired, link.retired_key())
 
   if @is_cancelled(link) { return }
   var delivery = @delivery_for(link)
@@ -524,7 +518,7 @@ pub fn State.cancel(edit self, link: Link) {
   if delivery.ending is not none { return }
 
   delivery.cancel()
-  @cancelled.put(link.cancelled_key(), delivery)
+  @retired.put(link.retired_key(), delivery)
   @deliveries.remove(link.key)
   @checksums.remove(link.key)
 }

@@ -117,7 +117,7 @@ test "nothing that a cancelled delivery's connection does changes it, or the nam
   state.start_and_cancel(first, day(0))
   state.start_and_cancel(monday_due(day(2)), day(0))
   if each(false, true) { state.open_due(monday_due(day(3)), day(3), day(0)) }
-  rows = (state.deliveries.all().to_list(), state.cancelled.all().to_list())
+  rows = (state.deliveries.all().to_list(), state.retired.all().to_list())
 
   now = day(1) - 5s
   state.open_due(first, day(1), now)
@@ -126,7 +126,7 @@ test "nothing that a cancelled delivery's connection does changes it, or the nam
   expect state.amend(first, Amendment { number: 1, deadline: day(9), cap: 5 }, now) == :ended
   state.end_as_changed(first)
   state.cancel(first)
-  expect (state.deliveries.all().to_list(), state.cancelled.all().to_list()) == rows
+  expect (state.deliveries.all().to_list(), state.retired.all().to_list()) == rows
 }
 
 test "a connection that has been replaced can't cancel, and a delivery that has ended stays" {
@@ -171,7 +171,7 @@ test "1,000 cancelled deliveries fill their own courier's quota, until a week af
   state.cancel(tuesday)
 
   state.open_due(monday_due(day(9)), day(9), day(8) + 1s)
-  expect state.cancelled.size() == 999
+  expect state.retired.size() == 999
 }
 
 test "a cancelled delivery is kept for a week after both of its deadlines, and never starts again" {
@@ -339,7 +339,7 @@ test "a delivery can't be cancelled without its account, or keep its name" {
   expect is_allowed(due, state => state.cancel(link))
   expect not is_allowed(due, state => {
     state.cancel(link)
-    state.cancelled.remove(link.cancelled_key())
+    state.retired.remove(link.retired_key())
   })
 
   expect not is_allowed(due, state => {
@@ -362,19 +362,19 @@ fn may_follow_cancel(now: Moment, make_edit: fn(edit State) fails Refusal) -> Bo
 }
 
 test "a cancelled delivery can't start again, change, or be forgotten within its week" {
-  key = monday_due(due).cancelled_key()
+  key = monday_due(due).retired_key()
   expect may_follow_cancel(day(0), state => state.open_due(monday_due(day(2)), day(2), day(0)))
   expect not may_follow_cancel(day(0), state => {
     cancelled = state.delivery_for(monday_due(due))
-    state.cancelled.remove(key)
+    state.retired.remove(key)
     state.open_due(monday_due(due), due, day(0))
-    state.cancelled.put(key, cancelled)
+    state.retired.put(key, cancelled)
   })
 
   expect not may_follow_cancel(day(0), state => {
-    state.cancelled.put(key, amended(1, day(2)).delivery_for(monday_due(day(3))))
+    state.retired.put(key, amended(1, day(2)).delivery_for(monday_due(day(3))))
   })
 
-  expect not may_follow_cancel(day(8), state => state.cancelled.remove(key))
-  expect may_follow_cancel(day(8) + 1s, state => state.cancelled.remove(key))
+  expect not may_follow_cancel(day(8), state => state.retired.remove(key))
+  expect may_follow_cancel(day(8) + 1s, state => state.retired.remove(key))
 }
