@@ -1,8 +1,7 @@
 # Notes
 
 ## Open questions
-- Should a cancelled delivery's name be free for its own first terms too? Today that OPEN gets the cancelled delivery's END, since it can't be told from a phone that's reconnecting, and starting afresh would break rules 1, 6 and 10. To ask for the same map again, a phone changes the deadline or the cap.
-- How should cancelled deliveries count toward a courier's 1,000? Each has to be remembered, so leaving them out would let one courier fill the server. Today they're counted apart: a cancel makes room, but a courier with 1,000 cancelled ones gets `ERR full` for a new delivery until some are forgotten.
+None.
 
 ## Rules that must always hold
 1. I never pay for more bytes than my cap, counting retries, whatever drops or crashes.
@@ -17,6 +16,7 @@
 10. Once I've heard TERMS, nothing is charged past that cap or deadline until I amend again, whatever drops or crashes.
 11. However I amend, I keep what I've received, and my account leaves out no paid byte.
 12. Only I can cancel my delivery, and cancelling one leaves my others alone.
+13. Repeating the OPEN of a delivery that has ended never starts it again or costs me anything, whatever has its name by then.
 
 ## Other rules
 - A paid byte is a byte of the map that's assigned to a paid connection, each time that it's assigned, whether or not it arrives. The protocol's lines and TCP's overhead aren't counted, so a carrier's bill will be a few percent higher.
@@ -24,9 +24,9 @@
 - Paying goes on after a warning, within the cap, and stops at the deadline. Free delivery goes on after it.
 - The cap and the deadline are those in force, which AMEND moves up or down. A cap never goes below what has been charged. Another map needs a new delivery, which starts from nothing.
 - A connection that's held up behind a range while several amendments are saved hears only the last one's TERMS. The TERMS that answers a repeated or older AMEND goes to that connection alone, and no notice follows it.
-- Each delivery needs a new name, or one that CANCEL has freed. A name that's in use, with any but its delivery's first terms, gets `ERR terms` until that delivery is cancelled or forgotten.
-- CANCEL ends a delivery that hasn't ended, even one that has MISSED, and frees its name. That's saved before both connections hear `END cancelled`. A range on its way stays charged, and isn't kept.
-- The OPEN of a delivery that has ended gets OK, TERMS if it was amended, and END. That goes for each cancelled one too, whatever has its name by then.
+- A delivery gives up its name when it ends, in any way. One that hasn't ended, even one that has MISSED, keeps it until it's due to be forgotten, and until then any but its first terms get `ERR terms`. If a new one then takes the name, its connections get `ERR past`.
+- CANCEL ends a delivery that hasn't ended, even one that has MISSED. That's saved before both connections hear `END cancelled`. A range on its way stays charged, and isn't kept.
+- The OPEN of a delivery that has ended gets OK, TERMS if it was amended, and END. So to ask for the same map again under that name, a phone changes the deadline or the cap.
 - A warning may wait behind the range that's on its way, which is up to 256 KB.
 - A WARN's bytes are those of the moment when it was raised. It isn't repeated when the shortfall grows.
 - A new delivery has no estimate for its first 3 seconds, or a tenth of the time to the deadline in force if that's less, while its free connection shows its speed. Nothing is paid or quoted, and no plan or warning is sent, in that time. Once that's over, a later deadline doesn't bring it back.
@@ -37,12 +37,12 @@
 - Just before it charges for a range, the server looks whether the paid connection has closed, or has sent a whole AMEND or CANCEL line. One that arrives after that still costs that range.
 - A delivery has one connection of each kind, and a newer one replaces the older. The server takes the phone's word for the kind.
 - `ERR bad` and `ERR token` come before `ERR busy`, and the other refusals after it. A connection counts from when its token is accepted until it closes or is replaced, so also while its map is being read. A newer OPEN of the same delivery and kind replaces it then too, with no OK.
-- Once a delivery is cancelled, its connections neither replace nor are replaced. So one that's stuck behind a range counts until it closes, and hears its own END, whatever has its name by then. An OPEN that came before the cancel was saved may still share that one's place.
+- Once a delivery has ended, its connections neither replace nor are replaced. So one that's stuck behind a range counts until it closes, and hears its own END, whatever has its name by then. An OPEN that came before the ending was saved may still share that one's place.
 - A range is up to 256 KB, and is sized to take a second or two. Its connection is closed if it isn't confirmed within a minute, whatever else the phone sends.
 - A map counts as replaced when its size or modification time changes, or its bytes differ, so publish a new version under a new name to let deliveries of the old one finish. Other bytes are noticed when a range comes to them, before it's charged or sent. So a change that's only in what the phone already has may go unnoticed, and the phone then gets the old version whole.
 - A new delivery starts, and gets its OK, once the server has read its map. The deadline must still be ahead then. A phone that hangs up before that may have started nothing.
 - If a map is removed, its deliveries get `ERR missing`, and can resume if it's put back unchanged. A CANCEL that has already arrived, as in the same write as the OPEN, is heeded first, also if the map has been replaced.
 - The names of maps and deliveries have up to 128 letters, digits, dots, dashes and underscores, and don't begin with a dot. A line has up to 1,024 bytes, and a cap is at most 2^56.
-- A courier with 1,000 deliveries that aren't cancelled, or 1,000 that are, can't start another. One can be resumed, or asked for its account, for at least a week after the later of its first deadline and the one in force. After that it's forgotten when the courier next starts one.
+- A courier with 1,000 deliveries that aren't cancelled, ended or not, or 1,000 that are, can't start another. One can be resumed, or asked for its account, for at least a week after the later of its first deadline and the one in force. After that it's forgotten when the courier next starts one.
 - A paid range that was on its way when the server stopped is written off as it starts again. It stays charged, and lowers the paid speed as a range that was lost at that moment does. If that can't be saved, the server exits with 1.
 - A shutdown waits about 3 seconds for the receipts of ranges that are on their way.

@@ -53,15 +53,15 @@ Messages are lines of words with one space between. Times are seconds since 1970
 
 | The phone sends | |
 |-|-|
-| `OPEN token kind delivery map deadline cap` | The first line of every connection. `kind` is `free` or `paid`. `delivery` is a name of the phone's choosing, and a new one for each delivery unless CANCEL has freed it: the first OPEN starts it, and later ones, with the same map, deadline and cap, join or resume it. It goes on stating those first terms after an AMEND, and never puts them back. |
+| `OPEN token kind delivery map deadline cap` | The first line of every connection. `kind` is `free` or `paid`. `delivery` is a name of the phone's choosing, which can be used again once its delivery has ended: the first OPEN starts it, and later ones, with the same map, deadline and cap, join or resume it. It goes on stating those first terms after an AMEND, and never puts them back. |
 | `GOT offset crc` | The receipt for a range, with the CRC-32 of the bytes that arrived, in hex. If that matches the header's, save the bytes before sending this. If not, discard them, and they'll come again. |
 | `AMEND number deadline cap` | Sets both, up or down. `number` is from 1 to 2^56, and a delivery starts at 0. If it isn't above the one in force, nothing changes and the answer is the TERMS in force, so repeating is safe. A cap below what has been charged is set to that charge, so 0 means "stop spending". A range on its way stays charged, and can still be confirmed. |
 | `QUOTE deadline` | Asks what that deadline would take, by the estimate as it stands, and changes nothing. |
-| `CANCEL` | Ends the delivery, even after MISSED, and frees its name. Once that's saved, both connections hear `END cancelled`. A range on its way stays charged, and isn't kept. A delivery that has ended in another way keeps its name. |
+| `CANCEL` | Ends the delivery, even after MISSED. Once that's saved, both connections hear `END cancelled`. A range on its way stays charged, and isn't kept. |
 
 AMEND, QUOTE and CANCEL may be sent on either connection, also while a receipt is owed, but they don't extend a range's minute. Answers come in order, and may wait behind a range. A delivery that has ended just gives its END. An AMEND or a CANCEL that has arrived on a paid connection is heeded before that connection is charged again, so a phone that keeps sending AMENDs, or keeps 64 KB of other lines waiting, holds up its own paid ranges.
 
-**To use a cancelled delivery's name again, state another map, deadline or cap.** An OPEN with its own first terms gets its END again, so a phone that missed the END can safely repeat itself, and one that reconnects can't spend the cap twice. To cancel a delivery whose map has been removed, send CANCEL in the same write as the OPEN. Cancelled deliveries are remembered until a week after their deadlines, and a courier who has 1,000 of them gets `ERR full` for a new one.
+**To use a name again once its delivery has ended, in any way, state another map, deadline or cap.** An OPEN with its own first terms gets its END again, so a phone that missed the END can safely repeat itself, and one that reconnects can't spend the cap twice. To cancel a delivery whose map has been removed, send CANCEL in the same write as the OPEN. Deliveries are remembered until a week after their deadlines, and one that hasn't ended keeps its name until then. A courier who has 1,000 cancelled ones, or 1,000 others, gets `ERR full` for a new one.
 
 | The server sends | |
 |-|-|
@@ -94,8 +94,9 @@ The rules for AMEND, QUOTE and CANCEL say what the server does when it acts on o
 
 **The cap and the account**
 - A delivery's paid bytes never exceed the courier's cap. Every paid range that's assigned is charged in full, retries included, and a free one costs nothing. Only the map's bytes count, so a carrier will bill somewhat more.
-- Reopening a delivery keeps the terms in force, its charges and what it has delivered. It succeeds on its first terms. Any others are refused while it has its name.
-- A new delivery is accepted if its name is free, its deadline is ahead, its map exists, and the courier has fewer than 1,000 cancelled deliveries and fewer than 1,000 others.
+- Reopening a delivery keeps the terms in force, its charges and what it has delivered. It succeeds on its first terms. Any others get `ERR terms` just if the name's delivery hasn't ended and isn't due to be forgotten.
+- A new delivery is accepted if its name is free, its deadline is ahead, its map exists, and the courier has fewer than 1,000 cancelled deliveries and fewer than 1,000 others, counting those that have given up their names. It starts from nothing, and the one whose name it takes is remembered as it was, unless that's due to be forgotten.
+- Once a delivery has ended, and for as long as it's remembered, neither its OPEN nor anything else that its connections do changes the saved state, and they're given its own account. So it isn't charged again or started afresh, and can't touch the name's next delivery.
 - A range is sent only after it has been saved as assigned, with any charge, and it has the bytes that were read for it.
 - `kept` is the bytes that paid ranges were the first to deliver. `on_time` means that the last missing byte was confirmed by the deadline, and `late` that it was after. An empty map is on time at once.
 - The END line gives the ending, `paid`, `kept` and cap of a delivery that has ended, and those never change afterward.
@@ -109,7 +110,6 @@ The rules for AMEND, QUOTE and CANCEL say what the server does when it acts on o
 **Cancelling**
 - A delivery is cancelled only by a CANCEL that one of its own connections has just read. It takes effect if the delivery hasn't ended and the connection hasn't been replaced. Otherwise it changes nothing.
 - Its account and terms stay as they stood, and its name is free for another map, deadline or cap. No other delivery changes, whether the courier's or anyone else's.
-- From then on, neither its OPEN nor anything else that its connections do changes the saved state. So it isn't charged again or started afresh, and can't touch the name's next delivery, which starts from nothing.
 
 **Paying**
 - No paid range is assigned while the estimate says that free delivery will finish in time, or after the deadline, and none is larger than the shortfall. So a courier never pays while the ranges confirmed over free wireless have kept up twice the speed that's needed. A range counts for nothing until it's confirmed.
@@ -137,25 +137,25 @@ The rules for AMEND, QUOTE and CANCEL say what the server does when it acts on o
 - Nothing that it does there changes another courier's delivery, and nothing that it gets back from the saved state, refusals included, depends on one. That covers the actions that src/privacy.stet lists, which today are all of them. It doesn't cover timing, or an `ERR down` from a server that others have filled.
 
 **Every saved change** keeps these rules, which are also checked as it's saved.
-- A delivery starts before its deadline, with checksums and with nothing paid. Its first terms, its checksums and its map's version never change.
+- A delivery starts before its deadline, with checksums and with nothing paid. Its checksums and its map's version never change, and other first terms make it another delivery.
 - The terms in force change only with a higher number and a deadline that's ahead, and that leaves the account alone.
 - Nothing is charged unless free delivery is falling short and the latest moment has come. A charge is never undone.
 - `on_time` and `late` agree with the time when the ending was saved, and a final account never changes.
-- A cancelled delivery keeps its account, and never starts again.
+- A delivery that gives up its name has ended, keeps its account, and doesn't start again while it's remembered.
 - No delivery is forgotten until a week after both its first deadline and the one in force.
 
 ## What's only tested
 - That the cap, the account and the TERMS that were heard hold through crashes, power failures and a full disk.
 - That connections look at the estimate every second and at every change, give it the right time, and write out the notices and the account. That includes a phone that stops reading a large range on its other connection.
 - That both connections hear TERMS and then how things stand, that answers come in order, and that neither AMEND nor QUOTE extends a range's minute.
-- That both connections hear a cancel (REVIEWS.md has a case where one doesn't), that one whose END was heard outlives a crash, and that a delivery can be cancelled when its map has gone.
+- That both connections hear an ending (but one that's stuck in a write gets `ERR past` if the delivery is over a week old and is forgotten meanwhile), that a cancel whose END was heard outlives a crash, and that a delivery can be cancelled when its map has gone.
 - That an AMEND or a CANCEL that has arrived on a paid connection is noticed before the next charge. It's proved that the connection looks.
 - That a restart writes off every paid range that was on its way.
 - That a phone's last news, over both its connections, is never better than the estimate. That's tested for connections that look at the same moments.
 - That a phone that has hung up isn't charged for another range, and that setting the clock back doesn't make a paid map late.
 - That connections go on asking for ranges and recording receipts until the map is done, and when better news is sent.
 - Whether the estimate is any good. A signal that's lost near the deadline can still make a map late.
-- That a connection counts for as long as it's open, and stops when it closes or is replaced. That includes counting a cancelled delivery's connections apart from its name's new ones.
+- That a connection counts for as long as it's open, and stops when it closes or is replaced. That includes counting an ended delivery's connections apart from its name's new ones.
 - Reading the phone's lines, and the format of OK, RANGE, DECLINED and ERR.
 - That the lines a courier hears are the same whatever another has done, and that tokens aren't logged or saved.
 - Working out and comparing a map's checksums, and that reading it doesn't hold up other phones.

@@ -836,7 +836,7 @@ test "a delivery whose map has been removed or replaced can be cancelled along w
   })
 }
 
-test "CANCEL takes no word, and a delivery that has ended gives its END and keeps its name" {
+test "CANCEL takes no word, and a delivery that has ended gives its END and stays as it ended" {
   with_two_maps(() => {
     var phone = north_phone(1h, 0), first = phone.open("free", "first")
     expect first.next_range(1s) is not none
@@ -851,7 +851,7 @@ test "CANCEL takes no word, and a delivery that has ended gives its END and keep
 
     var third = phone.open("free", "third", lines: "CANCEL\n")
     expect third.listen(1s) == done
-    expect Phone { ..phone, map_name: "city.map" }.open("free", "a").first_answer() == "ERR terms"
+    expect Phone { ..phone, map_name: "city.map" }.open("free", "a").first_answer() == "OK 100000"
   })
 }
 
@@ -1106,6 +1106,7 @@ test "an ended delivery's stuck connection counts until it closes, and hears its
   with_server(size, flags: "--courier-connections 2", () => {
     var phone = Phone(ann, 20s, size), stuck = phone.open("free", "stuck")
     phone.stall_in_large_range(edit stuck)
+    wait(100ms)
     if is_changed { write_file("maps/city.map", map_of(size)) }
     var paid = phone.open("paid", "paid")
     phone.download(edit paid, 1_000_000, 20s)

@@ -31,17 +31,23 @@ fn State.act(edit self, link: Link, action: Action, now: Moment) -> Outcome {
     @row_of(link) is some(next) and next.has_terms_of(was)
   }
 
-  // Only a cancel frees a name. After it, nothing that the delivery's connections do changes
-  // anything, so they can't touch the name's next delivery.
-  claim if action is not :cancel and (old @deliveries).row(link.key) is not none {
-    @deliveries.row(link.key) is not none
+  // Only a cancel ends a delivery as cancelled.
+  claim if action is not :cancel and @row_of(link)?.ending == :cancelled {
+    (old self).row_of(link)?.ending == :cancelled
   }
 
-  claim if (old self).is_cancelled(link) { identical(self, old self) }
+  // Once a delivery has ended, nothing that its connections do changes anything, so they can't
+  // touch the name's next delivery.
+  claim if (old self).has_ended(link) { identical(self, old self) }
 
-  // Apart from its own delivery, it only forgets its courier's old ones, when it starts a new one.
-  spec is_new =
-    action is :open(_, _) and now < link.terms.deadline and (old self).row_of(link) is none
+  // Nor can a connection with other first terms touch one that's still going.
+  claim if (old self).row_of(link) is none and (old self).is_name_taken(link.key, now) {
+    identical(self, old self)
+  }
+
+  // Apart from its own delivery, it only retires the last one of its name and forgets its courier's
+  // old ones, when it starts a new one.
+  spec is_new = action is :open(_, _) and (old self).is_new(link, now)
   claim every key: DeliveryKey {
     if key == link.key {
       true
@@ -55,6 +61,8 @@ fn State.act(edit self, link: Link, action: Action, now: Moment) -> Outcome {
   claim every key: RetiredKey {
     if key == link.retired_key() and action is :cancel {
       true
+    } else if is_new and (old self).would_retire(key, link, now) and result is :done(_, _, _) {
+      identical(@retired.row(key), (old @deliveries).row(link.key))
     } else if is_new and key.0 == link.key.0 and (old self).has_retired_expired(key, now) {
       @retired.row(key) is none
     } else {
@@ -140,14 +148,19 @@ pub fn others_change_no_outcome(
     altered.retired.remove(retired)
   }
 
-  prove state.retired_quota_rows(link.key.0, now).size
-    == altered.retired_quota_rows(link.key.0, now).size
+  prove state.retired_quota_rows(link.key.0, true, now).size
+    == altered.retired_quota_rows(link.key.0, true, now).size
+  prove state.retired_quota_rows(link.key.0, false, now).size
+    == altered.retired_quota_rows(link.key.0, false, now).size
   prove identical(state.retired.row(link.retired_key()), altered.retired.row(link.retired_key()))
   prove state.quota_rows(link.key.0, now).size == altered.quota_rows(link.key.0, now).size
   prove state.has_same_rows(altered, link.key)
+  prove identical(state.row_of(link), altered.row_of(link))
+  prove state.is_name_taken(link.key, now) == altered.is_name_taken(link.key, now)
+  prove state.has_room(link.key.0, now) == altered.has_room(link.key.0, now)
   outcome = state.act(link, action, now)
   altered_outcome = altered.act(link, action, now)
-  prove identical(outcome, altered_outcome)
+  prove identical(outcome, altered_outcome) by { cases action }
   proof_only(
     identical(outcome, altered_outcome)
       and every key: DeliveryKey { key == other or state.has_same_rows(altered, key) }

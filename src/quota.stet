@@ -29,7 +29,7 @@ spec fn State.is_live(self, key: DeliveryKey, courier: Text, now: Moment) -> Boo
   key.0 == courier and @deliveries.row(key) is not none and not @has_expired(key, now)
 }
 
-// The deliveries that count toward a courier's quota.
+// The deliveries that have their names, and count toward a courier's quota.
 spec fn State.quota_rows(self, courier: Text, now: Moment) -> [(DeliveryKey, Delivery)] {
   @deliveries.entries().filter(entry => entry.0.0 == courier and not is_expired(entry.1, now))
 }
@@ -64,21 +64,56 @@ spec fn State.is_retired_kept_or_expired(
     or (key.0 == courier and @retired.row(key) is none and was.has_retired_expired(key, now))
 }
 
-spec fn State.is_retired_live(self, key: RetiredKey, courier: Text, now: Moment) -> Bool {
-  key.0 == courier and @retired.row(key) is not none and not @has_retired_expired(key, now)
+spec fn State.is_retired_live(
+  self,
+  key: RetiredKey,
+  courier: Text,
+  is_cancelled: Bool,
+  now: Moment,
+) -> Bool {
+  key.0 == courier
+    and @retired.row(key) is some(delivery)
+    and (delivery.ending == :cancelled) == is_cancelled
+    and not is_expired(delivery, now)
 }
 
-spec fn State.retired_quota_rows(self, courier: Text, now: Moment) -> [(RetiredKey, Delivery)] {
-  @retired.entries().filter(entry => entry.0.0 == courier and not is_expired(entry.1, now))
+spec fn State.retired_quota_rows(
+  self,
+  courier: Text,
+  is_cancelled: Bool,
+  now: Moment,
+) -> [(RetiredKey, Delivery)] {
+  @retired.entries().filter(entry => {
+    entry.0.0 == courier
+      and (entry.1.ending == :cancelled) == is_cancelled
+      and not is_expired(entry.1, now)
+  })
 }
 
-proof fn State.counts_live_retired_keys(self, keys: [RetiredKey], courier: Text, now: Moment) {
+proof fn State.counts_live_retired_keys(
+  self,
+  keys: [RetiredKey],
+  courier: Text,
+  is_cancelled: Bool,
+  now: Moment,
+) {
   require keys.all_distinct(key => key)
-  require every key: RetiredKey { keys.has(key) == @is_retired_live(key, courier, now) }
-  claim keys.size == @retired_quota_rows(courier, now).size
+  require every key: RetiredKey {
+    keys.has(key) == @is_retired_live(key, courier, is_cancelled, now)
+  }
 
-  spec rows = @retired_quota_rows(courier, now)
+  claim keys.size == @retired_quota_rows(courier, is_cancelled, now).size
+
+  spec rows = @retired_quota_rows(courier, is_cancelled, now)
   prove @retired.entries().all_distinct(entry => entry.0)
   pigeonhole(rows, entry => entry.0, keys)
   pigeonhole(keys, key => key, rows.map(entry => entry.0))
+}
+
+// ## The quota
+
+// Whether a courier has fewer than 1,000 cancelled deliveries, and fewer than 1,000 others.
+spec fn State.has_room(self, courier: Text, now: Moment) -> Bool {
+  @retired_quota_rows(courier, true, now).size < 1_000
+    and @quota_rows(courier, now).size + @retired_quota_rows(courier, false, now).size < 1_000
 }

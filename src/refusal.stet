@@ -5,7 +5,7 @@ pub type Refusal =
   | busy      // The courier holds as many connections as it may, and this replaces none of them.
   | missing   // There's no such map.
   | past      // The deadline has passed, and the delivery is new or has been forgotten.
-  | terms     // The delivery exists, and began with another map, deadline or cap.
+  | terms     // The name's delivery is still going, and began with another map, deadline or cap.
   | full      // The courier has too many deliveries, or too many cancelled ones.
   | order     // The receipt isn't for the range that was just sent.
   | replaced  // The phone has opened a newer connection of this kind.

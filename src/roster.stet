@@ -12,7 +12,7 @@ pub shared port Roster = Places { enter, leave, set_apart, is_newest }
 pub unique type Entry { link: Link } cleanup Roster.leave(link)
 
 // A delivery has a place for each kind of connection. An OPEN shares that place with the one that
-// it's to replace, since it may yet be refused. A cancelled delivery's connections neither replace
+// it's to replace, since it may yet be refused. An ended delivery's connections neither replace
 // nor are replaced, so each has a place apart from those of its name.
 type Place = named(Name, Kind) | apart(ConnectionId)
 
@@ -29,8 +29,8 @@ pub fn Places.new(limit: Size) -> Places {
   Places { limit }
 }
 
-fn place_of(link: Link, is_cancelled: Bool) -> Place {
-  if is_cancelled { :apart(link.id) } else { :named(link.key.1, link.kind) }
+fn place_of(link: Link, has_ended: Bool) -> Place {
+  if has_ended { :apart(link.id) } else { :named(link.key.1, link.kind) }
 }
 
 spec fn Places.spares_others(self, was: Places, courier: Text) -> Bool {
@@ -40,23 +40,23 @@ spec fn Places.spares_others(self, was: Places, courier: Text) -> Bool {
 }
 
 // Returns none if the courier has no room for this connection.
-pub fn Places.enter(edit self, link: Link, is_cancelled: Bool) -> Entry? {
+pub fn Places.enter(edit self, link: Link, has_ended: Bool) -> Entry? {
   // Only the courier's own places decide it, and one that replaces another is always let in.
   claim (result is not none) == match (old @couriers).get(link.key.0) {
-    some(taken) => taken.has(place_of(link, is_cancelled)) or taken.size < @limit
+    some(taken) => taken.has(place_of(link, has_ended)) or taken.size < @limit
     none => @limit > 0
   }
 
   claim if result is not none {
     @couriers.get(link.key.0) is some(taken)
-      and taken.get(place_of(link, is_cancelled)) is some(ids)
+      and taken.get(place_of(link, has_ended)) is some(ids)
       and ids.last() == link.id
   }
 
   claim @spares_others(old self, link.key.0)
 
   edit taken = @couriers.get_or_insert(link.key.0, Map())
-  place = place_of(link, is_cancelled)
+  place = place_of(link, has_ended)
   if not taken.has(place) and taken.size >= @limit { return none }
   taken.get_or_insert(place, []).push(link.id)
   Entry { link }
@@ -73,7 +73,7 @@ pub fn Places.leave(edit self, link: Link) {
   if ids.is_empty() { _ = taken.swap_remove(place_of(link, false)) }
 }
 
-// Call this for the connections of a delivery that has just been cancelled. One that an OPEN has
+// Call this for the connections of a delivery that has just ended. One that an OPEN has
 // already come to replace goes on sharing its place with that.
 pub fn Places.set_apart(edit self, link: Link) {
   claim @spares_others(old self, link.key.0)

@@ -29,6 +29,10 @@ type RetiredKey = (Text, Name, Terms)
 
 fn Link.retired_key(self) -> RetiredKey { (@key.0, @key.1, @terms) }
 
+fn retired_key(key: DeliveryKey, delivery: Delivery) -> RetiredKey {
+  (key.0, key.1, delivery.first_terms())
+}
+
 // The tables are private, so other modules can only reach a delivery through a Link.
 pub type State {
   deliveries: store.Table<DeliveryKey, Delivery> = store.Table(),
@@ -36,6 +40,7 @@ pub type State {
   // These are kept apart, since a delivery's row is written again for every range.
   checksums: store.Table<DeliveryKey, Checksums> = store.Table(),
 
+  // A delivery comes here when it's cancelled, or when it has ended and another needs its name.
   // A phone that missed its END, or whose other connection was just opening, sends the same OPEN
   // again. That has to get the account, and not a new delivery with the whole cap to spend.
   retired: store.Table<RetiredKey, Delivery> = store.Table(),
@@ -50,15 +55,12 @@ pub State is saved_state.Stored {
   // and nothing is saved if a rule is broken.
   fn rules(before: State, after: State, edit tx: saved_state.Tx) {
     now: Moment = tx.now
-    keeps_terms = every_edit(before, after, (was, next) => {
-      next.first_terms() == was.first_terms()
-        and next.terms.map == was.terms.map
-        and next.version == was.version
+    keeps_map = every_edit(before, after, (was, next) => {
+      next.terms.map == was.terms.map and next.version == was.version
     })
 
-    terms_kept =
-      tx.keeps_rule("a delivery's first terms, its map and its version never change", keeps_terms)
-    proved require terms_kept
+    map_kept = tx.keeps_rule("a delivery's map and its version never change", keeps_map)
+    proved require map_kept
 
     amends_in_order = every_edit(before, after, (was, next) => {
       if next.amendment_number == was.amendment_number {
@@ -79,15 +81,12 @@ pub State is saved_state.Stored {
     )
     proved require order_kept
 
-    has_checksums = after.deliveries.all_changes(before.deliveries, (key, was, next) => {
-      was is not none or next is none or after.checksums.has(key)
-    })
-
+    has_checksums = every_start(before, after, (key, _) => after.checksums.has(key))
     checksums_saved = tx.keeps_rule("a delivery starts with its map's checksums", has_checksums)
     proved require checksums_saved
 
     keeps_checksums = after.checksums.all_changes(before.checksums, (key, _, _) => {
-      not (before.deliveries.has(key) and after.deliveries.has(key))
+      not is_same_delivery(before.deliveries.get(key), after.deliveries.get(key))
     })
 
     checksums_kept = tx.keeps_rule("a delivery's checksums never change", keeps_checksums)
@@ -128,15 +127,11 @@ pub State is saved_state.Stored {
     proved require timing_kept
 
     // With the rules below, this keeps a phone from getting its cap afresh for the same terms.
-    starts_afresh = after.deliveries.all_changes(before.deliveries, (_, was, next) => {
-      if was is none and next is some(added) {
-        now < added.terms.deadline
-          and added.first_terms() == added.terms
-          and added.ledger.paid == 0
-          and added.ledger.missing() == added.version.size
-      } else {
-        true
-      }
+    starts_afresh = every_start(before, after, (_, added) => {
+      now < added.terms.deadline
+        and added.first_terms() == added.terms
+        and added.ledger.paid == 0
+        and added.ledger.missing() == added.version.size
     })
 
     start_kept = tx.keeps_rule(
@@ -145,22 +140,18 @@ pub State is saved_state.Stored {
     )
     proved require start_kept
 
-    stays_cancelled = after.deliveries.all_changes(before.deliveries, (key, was, next) => {
-      if was is none and next is some(added) {
-        not before.retired.has((key.0, key.1, added.terms))
-      } else {
-        true
-      }
-    })
-
-    cancelling_kept = tx.keeps_rule("a cancelled delivery never starts again", stays_cancelled)
-    proved require cancelling_kept
+    stays_retired = every_start(
+      before,
+      after,
+      (key, added) => not before.retired.has((key.0, key.1, added.terms)),
+    )
+    retiring_kept = tx.keeps_rule("a delivery that has ended never starts again", stays_retired)
+    proved require retiring_kept
 
     keeps_accounts = after.deliveries.all_changes(before.deliveries, (key, was, next) => {
-      if was is some(removed) and next is none {
-        retired_key = (key.0, key.1, removed.first_terms())
-        may_forget(removed, now)
-          or (after.retired.has(retired_key) and not before.retired.has(retired_key))
+      if was is some(removed) and not is_same_delivery(was, next) {
+        new_key = (key.0, key.1, removed.first_terms())
+        may_forget(removed, now) or (after.retired.has(new_key) and not before.retired.has(new_key))
       } else {
         true
       }
@@ -170,25 +161,24 @@ pub State is saved_state.Stored {
       tx.keeps_rule("a delivery is kept for a week after its deadlines", keeps_accounts)
     proved require accounts_kept
 
-    cancels_truthfully = after.retired.all_changes(before.retired, (key, was, next) => {
+    retires_truthfully = after.retired.all_changes(before.retired, (key, was, next) => {
       if was is some(removed) { return next is none and may_forget(removed, now) }
 
-      before.deliveries.get((key.0, key.1)) is some(running)
-        and running.ending is none
-        and running.first_terms() == key.2
-        and not after.deliveries.has((key.0, key.1))
+      before.deliveries.get((key.0, key.1)) is some(named)
+        and named.first_terms() == key.2
+        and not is_same_delivery(named, after.deliveries.get((key.0, key.1)))
         and next is some(added)
-        and added.ending == :cancelled
+        and added.ending == (named.ending else :cancelled)
         and added.first_terms() == key.2
-        and added.terms == running.terms
-        and added.ledger == running.ledger
+        and added.terms == named.terms
+        and added.ledger == named.ledger
     })
 
-    cancelled_kept = tx.keeps_rule(
-      "a cancelled delivery gives up its name, and its account is kept as it stood",
-      cancels_truthfully,
+    retired_kept = tx.keeps_rule(
+      "a delivery that gives up its name has ended, and its account is kept as it stood",
+      retires_truthfully,
     )
-    proved require cancelled_kept
+    proved require retired_kept
   }
 }
 
@@ -196,9 +186,29 @@ fn may_forget(delivery: Delivery, now: Moment) -> Bool {
   now > delivery.terms.deadline + 7 * 24h and now > delivery.first_terms().deadline + 7 * 24h
 }
 
+// A name's deliveries are told apart by their first terms. So a row that's given others counts as
+// one delivery leaving and another starting.
+fn is_same_delivery(was: Delivery?, next: Delivery?) -> Bool {
+  was is some(earlier) and next is some(later) and earlier.first_terms() == later.first_terms()
+}
+
 inline fn every_edit(before: State, after: State, rule: fn(Delivery, Delivery) -> Bool) -> Bool {
   after.deliveries.all_changes(before.deliveries, (_, earlier, later) => {
-    if earlier is some(was) and later is some(next) { rule(was, next) } else { true }
+    if earlier is some(was) and later is some(next) and is_same_delivery(earlier, later) {
+      rule(was, next)
+    } else {
+      true
+    }
+  })
+}
+
+inline fn every_start(
+  before: State,
+  after: State,
+  rule: fn(DeliveryKey, Delivery) -> Bool,
+) -> Bool {
+  after.deliveries.all_changes(before.deliveries, (key, was, next) => {
+    if next is some(added) and not is_same_delivery(was, next) { rule(key, added) } else { true }
   })
 }
 
@@ -212,11 +222,12 @@ fn may_charge(delivery: Delivery, now: Moment) -> Bool {
 
 // ## Restarting
 
-// The links of the paid connections that have a range on its way. No connection calls this.
+// The links of the paid connections that owe a receipt. No connection calls this.
 pub fn State.busy_paid_links(self) -> List<Link> {
   var links = List<Link>()
   for row in @deliveries.all() {
     delivery = row.value()
+    if delivery.ending is not none { continue }
     if delivery.ledger.unconfirmed(:paid) is not none and delivery.connection(:paid) is some(id) {
       links.push(Link { key: row.key(), terms: delivery.first_terms(), kind: :paid, id })
     }
@@ -229,37 +240,63 @@ pub fn State.busy_paid_links(self) -> List<Link> {
 
 // Returns the delivery that a link names, whichever connections it has.
 pub fn State.find(self, link: Link) -> Delivery? {
-  @retired.get(link.retired_key()) else @deliveries.get(link.key)
+  @retired.get(link.retired_key()) else @find_by_name(link)
 }
 
-// If this is true, the row under the link's name is another delivery's, and mustn't be touched.
-pub fn State.is_cancelled(self, link: Link) -> Bool { @retired.has(link.retired_key()) }
+fn State.find_by_name(self, link: Link) -> Delivery? {
+  named = try @deliveries.get(link.key)
+  if named.first_terms() == link.terms { named } else { none }
+}
 
-// The row under the link's name, unless the link is a cancelled delivery's.
+// If this is true, the row under the link's name may be another delivery's, and mustn't be touched.
+pub fn State.has_ended(self, link: Link) -> Bool {
+  @retired.has(link.retired_key()) or @find_by_name(link)?.ending is not none
+}
+
+// The row under the link's name, if that's the link's own delivery.
 spec fn State.named_row(self, link: Link) -> Delivery? {
-  if @retired.row(link.retired_key()) is none { @deliveries.row(link.key) } else { none }
+  is_own = @retired.row(link.retired_key()) is none
+    and @deliveries.row(link.key)?.first_terms() == link.terms
+  if is_own { @deliveries.row(link.key) } else { none }
 }
 
 spec fn State.row_of(self, link: Link) -> Delivery? {
-  @retired.row(link.retired_key()) else @deliveries.row(link.key)
+  @retired.row(link.retired_key()) else @named_row(link)
+}
+
+// Whether the name's delivery is still going, and isn't due to be forgotten.
+spec fn State.is_name_taken(self, key: DeliveryKey, now: Moment) -> Bool {
+  @deliveries.row(key) is some(named) and named.ending is none and not is_expired(named, now)
+}
+
+// Whether the link asks for a new delivery, in time and under a name that's free.
+spec fn State.is_new(self, link: Link, now: Moment) -> Bool {
+  @row_of(link) is none and not @is_name_taken(link.key, now) and now < link.terms.deadline
+}
+
+// Whether a new delivery for this link would retire the one that has its name, under `key`.
+spec fn State.would_retire(self, key: RetiredKey, link: Link, now: Moment) -> Bool {
+  @is_new(link, now)
+    and @deliveries.row(link.key) is some(named)
+    and not is_expired(named, now)
+    and key == (link.key.0, link.key.1, named.first_terms())
 }
 
 // Makes a connection the one of its kind for a delivery, which it starts unless an earlier
 // connection did. Only a new delivery needs `survey`, which is none if the map isn't in the folder.
 pub fn State.open(edit self, link: Link, survey: Survey?, paid_speed: Speed, now: Moment) {
-  // **No fresh cap.** A cancelled delivery's OPEN starts nothing, and changes nothing.
-  claim if (old self).is_cancelled(link) { succeeds and identical(self, old self) }
+  // **No fresh cap.** The OPEN of a delivery that has ended starts nothing, and changes nothing.
+  claim if (old self).has_ended(link) { succeeds and identical(self, old self) }
 
   // **No dead name.** Only a delivery that's still going, and isn't due to be forgotten, keeps
   // another from having its name.
-  claim if fails Refusal.terms {
-    (old @deliveries).row(link.key) is some(was) and was.ending is none and not is_expired(was, now)
-  }
+  claim (fails Refusal.terms)
+    == ((old self).row_of(link) is none and (old self).is_name_taken(link.key, now))
 
-  // **Reopening.** A delivery that has the name opens on its first terms and no others, and keeps
-  // the terms in force, its charges and what it has delivered.
+  // **Reopening.** A delivery opens on its first terms, and keeps the terms in force, its charges
+  // and what it has delivered.
   claim if (old self).named_row(link) is some(was) {
-    succeeds == (was.first_terms() == link.terms)
+    succeeds
       and @deliveries.differs_only_at(old @deliveries, link.key)
       and @deliveries.row(link.key) is some(next)
       and next.carries_on_from(was)
@@ -277,35 +314,47 @@ pub fn State.open(edit self, link: Link, survey: Survey?, paid_speed: Speed, now
   }
 
   // One that's in time, for a map that exists, is accepted just if its courier has room.
-  claim if (old self).row_of(link) is none and now < link.terms.deadline and survey is not none {
-    succeeds
-      == ((old self).quota_rows(link.key.0, now).size < 1_000
-        and (old self).retired_quota_rows(link.key.0, now).size < 1_000)
+  claim if (old self).is_new(link, now) and survey is not none {
+    succeeds == (old self).has_room(link.key.0, now)
   }
 
-  claim if succeeds and not (old self).is_cancelled(link) {
+  claim if succeeds and not (old self).has_ended(link) {
     @named_row(link)?.connection(link.kind) == link.id
   }
 
-  claim every key: RetiredKey { @is_retired_kept_or_expired(old self, key, link.key.0, now) }
+  // The one whose name it takes is remembered just as it was, until it's due to be forgotten.
+  claim every key: RetiredKey {
+    if succeeds and (old self).would_retire(key, link, now) {
+      (old @retired).row(key) is none
+        and identical(@retired.row(key), (old @deliveries).row(link.key))
+    } else {
+      @is_retired_kept_or_expired(old self, key, link.key.0, now)
+    }
+  }
 
   claim every key: DeliveryKey {
     key == link.key or @is_kept_or_expired(old self, key, link.key.0, now)
   }
 
-  if @is_cancelled(link) { return }
-  var delivery = @deliveries.get(link.key) else {
+  if @has_ended(link) { return }
+  var delivery = @find_by_name(link) else {
+    if @deliveries.get(link.key) is some(last) {
+      if last.ending is none and not is_old(last, now) { fail Refusal.terms }
+      if @retired.has(retired_key(link.key, last)) { panic("a retired delivery has no name") }
+    }
+
     // This also keeps a phone from getting its cap afresh once its delivery has been forgotten.
     if link.terms.deadline <= now { fail Refusal.past }
     named = @forget_old(link.key.0, now)
-    cancelled = @forget_old_retired(link.key.0, now)
-    if max(named, cancelled) >= max_deliveries_per_courier { fail Refusal.full }
+    (cancelled, others) = @forget_old_retired(link.key.0, now)
+    if max(named + others, cancelled) >= max_deliveries_per_courier { fail Refusal.full }
     map = survey else fail Refusal.missing
+
+    if @deliveries.get(link.key) is some(last) { @retired.put(retired_key(link.key, last), last) }
     @checksums.put(link.key, map.checksums)
     Delivery(link.terms, map.version, paid_speed, now)
   }
 
-  if delivery.first_terms() != link.terms { fail Refusal.terms }
   delivery.attach(link.kind, link.id, now)
   @deliveries.put(link.key, delivery)
 }
@@ -346,19 +395,27 @@ fn State.forget_old(edit self, courier: Text, now: Moment) -> Size {
   live.size
 }
 
-// Does the same for the retired ones.
-fn State.forget_old_retired(edit self, courier: Text, now: Moment) -> Size {
+// Does the same for the retired ones. It returns how many of those left were cancelled, and how
+// many ended in another way.
+fn State.forget_old_retired(edit self, courier: Text, now: Moment) -> (Size, Size) {
   claim every key: RetiredKey {
     is_forgotten = key.0 == courier and (old self).has_retired_expired(key, now)
     identical(@retired.row(key), if is_forgotten { none } else { (old @retired).row(key) })
   }
 
-  claim result == (old self).retired_quota_rows(courier, now).size
+  claim result.0 == (old self).retired_quota_rows(courier, true, now).size
+  claim result.1 == (old self).retired_quota_rows(courier, false, now).size
 
-  var expired = List<RetiredKey>(), live = List<RetiredKey>()
+  var expired = List<RetiredKey>(), cancelled = List<RetiredKey>(), others = List<RetiredKey>()
   for row in @retired.all().under(courier) {
     invariant every key: RetiredKey {
-      live.has(key) == (@is_retired_live(key, courier, now) and not _rest.rows_left().has(key))
+      cancelled.has(key)
+        == (@is_retired_live(key, courier, true, now) and not _rest.rows_left().has(key))
+    }
+
+    invariant every key: RetiredKey {
+      others.has(key)
+        == (@is_retired_live(key, courier, false, now) and not _rest.rows_left().has(key))
     }
 
     invariant every key: RetiredKey {
@@ -366,29 +423,38 @@ fn State.forget_old_retired(edit self, courier: Text, now: Moment) -> Size {
         == (key.0 == courier and @has_retired_expired(key, now) and not _rest.rows_left().has(key))
     }
 
-    if is_old(row.value(), now) { expired.push(row.key()) } else { live.push(row.key()) }
+    delivery = row.value()
+    if is_old(delivery, now) {
+      expired.push(row.key())
+    } else if delivery.ending is some(:cancelled) {
+      cancelled.push(row.key())
+    } else {
+      others.push(row.key())
+    }
   }
 
-  proof @counts_live_retired_keys(live, courier, now)
+  proof @counts_live_retired_keys(cancelled, courier, true, now)
+  proof @counts_live_retired_keys(others, courier, false, now)
   for key in expired {
     invariant every other: RetiredKey { @is_retired_kept_or_expired(old self, other, courier, now) }
 
     @retired.remove(key)
   }
 
-  live.size
+  (cancelled.size, others.size)
 }
 
 // ## What an open connection does
 
-// Fails if a newer connection has taken this one's place, or the delivery has been forgotten.
+// Fails if the delivery has been forgotten, or if it's still going and a newer connection has taken
+// this one's place.
 pub fn State.delivery_for(self, link: Link) -> Delivery {
-  claim succeeds == (@is_cancelled(link) or @named_row(link)?.connection(link.kind) == link.id)
+  claim succeeds == (@has_ended(link) or @named_row(link)?.connection(link.kind) == link.id)
   claim if succeeds { @row_of(link) == result }
 
-  if @retired.get(link.retired_key()) is some(cancelled) { return cancelled }
-  delivery = @deliveries.get(link.key) else fail Refusal.past
-  if delivery.connection(link.kind) != link.id { fail Refusal.replaced }
+  if @retired.get(link.retired_key()) is some(retired) { return retired }
+  delivery = @find_by_name(link) else fail Refusal.past
+  if delivery.ending is none and delivery.connection(link.kind) != link.id { fail Refusal.replaced }
   delivery
 }
 
@@ -423,7 +489,7 @@ pub fn State.assign(edit self, link: Link, wanted: Size, now: Moment) -> Range? 
     succeeds and result is not none
   }
 
-  if @is_cancelled(link) { return none }
+  if @has_ended(link) { return none }
   var delivery = @delivery_for(link)
   range = try delivery.assign(link.kind, wanted, now)
   @deliveries.put(link.key, delivery)
@@ -450,7 +516,7 @@ pub fn State.settle(edit self, link: Link, is_intact: Bool, took: Duration, now:
     @deliveries.row(link.key) is some(next) and next.carries_on_from(was)
   }
 
-  if @is_cancelled(link) { return }
+  if @has_ended(link) { return }
   var delivery = @delivery_for(link)
   if is_intact { delivery.confirm(link.kind, took, now) } else { delivery.abandon(link.kind, now) }
   @deliveries.put(link.key, delivery)
@@ -475,7 +541,7 @@ pub fn State.amend(edit self, link: Link, amendment: Amendment, now: Moment) -> 
     identical(self, old self)
   }
 
-  if @is_cancelled(link) { return :ended }
+  if @has_ended(link) { return :ended }
   var delivery = @delivery_for(link)
   verdict = delivery.amend(amendment, now)
   if verdict is :amended { @deliveries.put(link.key, delivery) }
@@ -483,7 +549,7 @@ pub fn State.amend(edit self, link: Link, amendment: Amendment, now: Moment) -> 
 }
 
 pub fn State.end_as_changed(edit self, link: Link) {
-  if @is_cancelled(link) { return }
+  if @has_ended(link) { return }
   var delivery = @delivery_for(link)
   delivery.end_as_changed()
   @deliveries.put(link.key, delivery)
@@ -495,7 +561,6 @@ pub fn State.cancel(edit self, link: Link) {
   // been replaced. The account stays as it stood, and the name is free.
   claim if (old self).named_row(link) is some(was)
       and was.connection(link.kind) == link.id
-      and was.first_terms() == link.terms
       and was.ending is none {
     succeeds
       and @retired.row(link.retired_key()) is some(next)
@@ -512,11 +577,8 @@ pub fn State.cancel(edit self, link: Link) {
   claim @checksums.differs_only_at(old @checksums, link.key)
   claim @retired.differs_only_at(old @retired, link.retired_key())
 
-  if @is_cancelled(link) { return }
+  if @has_ended(link) { return }
   var delivery = @delivery_for(link)
-  if delivery.first_terms() != link.terms { fail Refusal.terms }
-  if delivery.ending is not none { return }
-
   delivery.cancel()
   @retired.put(link.retired_key(), delivery)
   @deliveries.remove(link.key)

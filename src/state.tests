@@ -1,4 +1,5 @@
 import system
+import ./delivery { Ending }
 import ./maps { Version }
 
 fn day(number: Int) -> Moment { Moment.epoch() + 24h * number }
@@ -73,7 +74,7 @@ test "a connection that has been replaced can't amend" {
 test "a delivery is kept for a week after the later of its first deadline and the one in force" {
   (first, in_force) = each((1, 30), (30, 1))
   var state = State {}
-  monday = link_to("ann", "monday", :paid)
+  monday = monday_due(day(first))
   state.open_due(monday, day(first), day(0))
   state.move_deadline(monday, 1, day(60), day(0))
   state.move_deadline(monday, 2, day(in_force), day(0))
@@ -84,7 +85,7 @@ test "a delivery is kept for a week after the later of its first deadline and th
   expect state.open_due(monday, day(first), day(37) + 1s) fails :past
 }
 
-// ## Cancelling
+// ## Cancelling, and other endings
 
 // A paid connection of Ann's `monday`, which is told from its namesakes by its deadline.
 fn monday_due(deadline: Moment) -> Link {
@@ -94,6 +95,21 @@ fn monday_due(deadline: Moment) -> Link {
 fn State.start_and_cancel(edit self, link: Link, now: Moment) {
   @open_due(link, link.terms.deadline, now)
   @cancel(link)
+}
+
+fn State.start_and_end(edit self, link: Link, ending: Ending, now: Moment) {
+  @open_due(link, link.terms.deadline, now)
+  match ending {
+    :cancelled => @cancel(link)
+    :changed => @end_as_changed(link)
+    :on_time | :late => {
+      due_at = link.terms.deadline
+      expect @assign(link, 1_000, due_at - 5s) is not none
+      @settle(link, true, 1s, if ending is :late { due_at + 1s } else { due_at })
+    }
+  }
+
+  expect @delivery_for(link).ending == ending
 }
 
 test "cancelling keeps the account and frees the name, for a delivery that starts from nothing" {
@@ -111,11 +127,11 @@ test "cancelling keeps the account and frees the name, for a delivery that start
   expect cancelled.ledger.kept() == 0
 }
 
-test "nothing that a cancelled delivery's connection does changes it, or the name's new one" {
+test "nothing that an ended delivery's connection does changes it, or the name's new one" {
   var state = State {}
   first = monday_due(day(1))
-  state.start_and_cancel(first, day(0))
-  state.start_and_cancel(monday_due(day(2)), day(0))
+  state.start_and_end(first, each(Ending.all), day(0))
+  if each(false, true) { state.start_and_cancel(monday_due(day(2)), day(0)) }
   if each(false, true) { state.open_due(monday_due(day(3)), day(3), day(0)) }
   rows = (state.deliveries.all().to_list(), state.retired.all().to_list())
 
@@ -140,7 +156,6 @@ test "a connection that has been replaced can't cancel, and a delivery that has 
   state.end_as_changed(newer)
   state.cancel(newer)
   expect state.delivery_for(newer).ending == :changed
-  expect state.open_due(link, day(2), day(0)) fails :terms
 }
 
 test "a courier who has 1,000 deliveries can cancel one and start another" {
@@ -184,9 +199,33 @@ test "a cancelled delivery is kept for a week after both of its deadlines, and n
 
   state.open_due(link_to("ann", "second", :free), day(40), day(37))
   state.open_due(link_to("bo", "second", :free), day(40), day(38))
-  expect state.is_cancelled(monday)
+  expect state.has_ended(monday)
   state.open_due(link_to("ann", "third", :free), day(40), day(37) + 1s)
   expect state.open_due(monday, day(first), day(37) + 1s) fails :past
+}
+
+test "deliveries that have given up a name count with those that have one, until their week is up" {
+  var state = State {}
+  state.open_due(link_to("ann", "tuesday", :free), day(2), day(0))
+  state.start_and_cancel(monday_due(day(2)), day(0))
+  for number in 0..999 {
+    state.start_and_end(monday_due(day(1) + 1s * number), Ending.all[number % 3], day(0))
+  }
+
+  expect state.open_due(monday_due(day(9)), day(9), day(8)) fails :full
+  state.open_due(monday_due(day(9)), day(9), day(8) + 1s)
+  expect state.find(monday_due(day(1))) is none and state.has_ended(monday_due(day(1) + 1s))
+  expect state.open_due(link_to("ann", "extra", :free), day(9), day(8) + 1s) fails :full
+}
+
+test "a delivery that's still going gives way a week after its deadlines, and is then past" {
+  var state = State {}
+  first = monday_due(day(1))
+  state.open_due(first, day(1), day(0))
+  state.move_deadline(first, 1, day(2), day(0))
+  expect state.open_due(monday_due(day(20)), day(20), day(9)) fails :terms
+  state.open_due(monday_due(day(20)), day(20), day(9) + 1s)
+  expect state.delivery_for(first) fails :past
 }
 
 // ## These break each rule in `State.rules` on purpose, which the server never does.
@@ -223,7 +262,7 @@ test "a charge can't be made out of time or undone, and the first terms can't ch
 
   expect not is_allowed(due - 4s, state => {
     state.deliveries.remove(monday_key)
-    link = link_to("ann", "monday", :paid)
+    link = monday_due(due + 1s)
     state.open_due(link, due + 1s, day(0))
     expect state.assign(link, 100, due - 4s) is not none
   })
@@ -242,7 +281,7 @@ test "an amendment can't be saved after its deadline, or along with a charge" {
 // A delivery that was first due on day 3, after one amendment.
 fn amended(number: Int, deadline: Moment) -> State {
   var state = State {}
-  link = link_to("ann", "monday", :paid)
+  link = monday_due(day(3))
   state.open_due(link, day(3), day(0))
   state.move_deadline(link, number, deadline, day(0))
   state
@@ -377,4 +416,20 @@ test "a cancelled delivery can't start again, change, or be forgotten within its
 
   expect not may_follow_cancel(day(8), state => state.retired.remove(key))
   expect may_follow_cancel(day(8) + 1s, state => state.retired.remove(key))
+}
+
+test "a delivery that has ended can't lose its name without its account, or one that hasn't at all" {
+  var running = State {}
+  link = monday_due(due)
+  running.open_due(link, due, day(0))
+  var ended = copy running
+  ended.end_as_changed(link)
+  var reused = copy ended
+  reused.open_due(monday_due(day(2)), day(2), day(0))
+
+  (has_ended, keeps_account) = (each(false, true), each(false, true))
+  if not keeps_account { reused.retired.remove(link.retired_key()) }
+  var tx = saved_state.fake_tx("", day(0))
+  saved_state.run_rules(if has_ended { ended } else { running }, reused, edit tx)
+  expect (tx.broken_rule is none) == (has_ended and keeps_account)
 }

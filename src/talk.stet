@@ -58,7 +58,7 @@ fn serve(edit connection: listener.Connection, setup: Setup) {
   // that line has, and on the terms that it states.
   claim before State.open(_, link, _, _, _) { is_authorized(link) }
   claim before State.find(_, link) { is_authorized(link) }
-  claim before State.is_cancelled(_, link) { is_authorized(link) }
+  claim before State.has_ended(_, link) { is_authorized(link) }
   claim State.busy_paid_links never called
   claim never uses State.amend except [transfer.run]
   claim never uses State.cancel except [transfer.run]
@@ -75,11 +75,11 @@ fn serve(edit connection: listener.Connection, setup: Setup) {
   key: DeliveryKey = (identify(connection.socket, request.token, setup.couriers), request.delivery)
   id = ConnectionId("{uuid.v4(Random.bytes(16))}")
   link = Link { key, terms: request.terms, kind: request.kind, id }
-  _entry = Roster.enter(link, database.state().is_cancelled(link)) else fail Refusal.busy
+  _entry = Roster.enter(link, database.state().has_ended(link)) else fail Refusal.busy
 
   survey = survey_if_new(edit connection, link, setup.maps)
   replaced = database.change(rules.no_caller(), (state, tx) => {
-    earlier = if state.is_cancelled(link) { none } else { state.find(link)?.connection(link.kind) }
+    earlier = if state.has_ended(link) { none } else { state.find(link)?.connection(link.kind) }
     state.open(link, survey, setup.paid_speed, tx.now)
     earlier
   })
@@ -95,7 +95,7 @@ fn serve(edit connection: listener.Connection, setup: Setup) {
 // Each new delivery reads its map afresh, since nothing else shows that the bytes are the same. One
 // that's resumed has its checksums, and doesn't have to wait.
 fn survey_if_new(edit connection: listener.Connection, link: Link, folder: Path) -> Survey? {
-  if database.state().find(link)?.first_terms() == link.terms { return none }
+  if database.state().find(link) is not none { return none }
 
   survey = maps.survey(folder, link.terms.map, () => {
     give_way_to_newer(link)

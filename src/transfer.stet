@@ -38,7 +38,7 @@ pub fn run(edit connection: listener.Connection, link: Link, folder: Path) {
   claim before State.amend(_, used, _, _) { used == link }
   claim before State.end_as_changed(_, used) { used == link }
   claim before State.cancel(_, used) { used == link }
-  claim before State.is_cancelled(_, used) { used == link }
+  claim before State.has_ended(_, used) { used == link }
   claim State.open never called and State.find never called
   claim State.busy_paid_links never called
 
@@ -166,7 +166,7 @@ fn carry_ranges(edit connection: listener.Connection, link: Link, folder: Path) 
         has_closed = has_closed or has_hung_up(edit connection)
         if not protocol.has_cancel(connection.buffered()) {
           if failure.reason is not :changed { fail failure }
-          database.change(rules.no_caller(), (state, _) => state.end_as_changed(link))
+          end_as_changed(link)
           continue
         }
 
@@ -184,6 +184,7 @@ fn carry_ranges(edit connection: listener.Connection, link: Link, folder: Path) 
         took = Clock.monotonic() - answered.at
         range_size = next_range_size(range_size, is_intact, took)
         settle(link, is_intact, took)
+        set_apart_if_ended(link)
       }
       :amend(amendment) => if amend(link, amendment) is some(answer) {
         tell(edit connection, answer, sent)
@@ -199,10 +200,18 @@ fn carry_ranges(edit connection: listener.Connection, link: Link, folder: Path) 
 // The answer is the END that each connection is about to send.
 fn cancel(link: Link) {
   database.change(rules.no_caller(), (state, _) => state.cancel(link))
+  set_apart_if_ended(link)
+}
 
-  // The other connection may be stuck in a write, and has to count beside the name's new ones.
+fn end_as_changed(link: Link) {
+  database.change(rules.no_caller(), (state, _) => state.end_as_changed(link))
+  set_apart_if_ended(link)
+}
+
+// The other connection may be stuck in a write, and has to count beside the name's new ones.
+fn set_apart_if_ended(link: Link) {
   delivery = database.state().delivery_for(link)
-  if delivery.ending is not some(:cancelled) { return }
+  if delivery.ending is none { return }
   for kind in Kind.all {
     if delivery.connection(kind) is some(id) { Roster.set_apart(Link { ..link, kind, id }) }
   }
