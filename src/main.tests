@@ -272,6 +272,51 @@ test "paid connections that open at once share one cap" {
   })
 }
 
+// ## A signal that's lost in the last seconds
+
+// Ann has both connections open, and her free one stops at `lost_at`. This returns her account. A
+// scene adds a tenth of a second to each range.
+fn ride_until_signal_is_lost(phone: Phone, lost_at: Moment, closes: Bool) -> Text {
+  (account, _) = tasks.all(
+    () => {
+      var radio = copy phone, paid = radio.open("paid", "paid")
+      radio.download(edit paid, 300_000, Moment.from_seconds(phone.deadline) - Clock.now())
+      paid.heard.last() else panic("no account")
+    },
+    () => {
+      var radio = copy phone, free = radio.open("free", "free")
+      while free.next_range(1m) is some(piece) {
+        arrives = Clock.now() + 1s * piece.bytes.size / 10_000
+        _ = tasks.sleep(min(arrives, lost_at) - Clock.now())
+        if arrives > lost_at { break }
+        radio.confirm(edit free, piece)
+      }
+
+      if closes { free.hang_up() }
+    },
+  )
+
+  account
+}
+
+test "a signal that's lost 8 seconds before the deadline doesn't make the map late" {
+  closes = each(false, true)
+  with_server(600_000, () => {
+    phone = Phone(ann, 40s, 1_200_000)
+    due = Moment.from_seconds(phone.deadline)
+    account = ride_until_signal_is_lost(phone, due - 8s, closes)
+    expect account.starts_with("END on_time ") and Clock.now() <= due - 2s
+  })
+}
+
+test "a signal that lasts is counted on to the end" {
+  with_server(600_000, () => {
+    account = ride_until_signal_is_lost(Phone(ann, 40s, 1_200_000), Clock.now() + 1h, false)
+    ["END", "on_time", paid, _, _] = account.words().list() else panic("not on time")
+    expect paid.trim_prefix("paid=").to_int() is some(bytes) and bytes < 300_000
+  })
+}
+
 // ## Plans and warnings
 
 test "a phone on free wireless alone is told when to open a paid connection" {
