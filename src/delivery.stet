@@ -335,6 +335,16 @@ pub fn Delivery.assign(edit self, kind: Kind, wanted: Size, now: Moment) -> Rang
     }
   }
 
+  // **A lost signal.** In the last ten seconds, nothing is left to free wireless that has gone
+  // quiet. A paid range is then as large as the connection, the map and the cap allow.
+  claim if kind is :paid
+      and old @ending is none
+      and not @is_on_trial(now)
+      and 0s < @terms.deadline - now <= 10s
+      and @free_gauge.bytes_within(3s, now) == 0 {
+    @ledger.paid == min((old self).ledger.paid + min(wanted, @ledger.missing()), @terms.cap)
+  }
+
   // A connection that asks gets a range, if it's free or if it's time to pay and the cap allows.
   claim if wanted > 0 and old @ending is none and (old self).ledger.missing() > 0 {
     match kind {

@@ -309,6 +309,15 @@ test "a signal that's lost 8 seconds before the deadline doesn't make the map la
   })
 }
 
+test "a map is on time whenever its signal is lost, if that leaves five seconds and the money" {
+  (half_seconds, closes) = (each(10..=30), each(false, true))
+  with_server(600_000, () => {
+    phone = Phone(ann, 40s, 1_200_000)
+    lost_at = Moment.from_seconds(phone.deadline) - 500ms * half_seconds
+    expect ride_until_signal_is_lost(phone, lost_at, closes).starts_with("END on_time ")
+  })
+}
+
 test "a signal that lasts is counted on to the end" {
   with_server(600_000, () => {
     account = ride_until_signal_is_lost(Phone(ann, 40s, 1_200_000), Clock.now() + 1h, false)
