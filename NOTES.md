@@ -30,6 +30,7 @@ None.
 - A warning may wait behind the range that's on its way, which is up to 256 KB.
 - A WARN's bytes are those of the moment when it was raised. It isn't repeated when the shortfall grows.
 - A new delivery has no estimate for its first 3 seconds, or a tenth of the time to the deadline in force if that's less, while its free connection shows its speed. Nothing is paid or quoted, and no plan or warning is sent, in that time. Once that's over, a later deadline doesn't bring it back.
+- In the last 10 seconds before the deadline, the estimate counts on nothing from free wireless while no free range has been confirmed for 3 seconds, give or take one. A damaged range doesn't count as confirmed. A QUOTE goes by the deadline that it asks about.
 - The estimate supposes that the phone will open a paid connection when it's told to. If it doesn't, the warning comes when that could no longer save the deadline.
 - A worse kind of news (`PLAN free`, `PLAN paid`, WARN and MISSED, in that order) is sent at once, behind any range that's already on its way. Better news is sent once it has lasted 10 seconds. A new connection hears how things stand, and so does the other one again if its last notice was WARN or `PLAN paid`. After an amendment, both hear it at once.
 - A changed starting time goes only to the free connection, if it has moved by 10 seconds, and at most every 10 seconds.

@@ -80,10 +80,16 @@ AMEND, QUOTE and CANCEL may be sent on either connection, also while a receipt i
 A phone that loses its free signal can't hear a new plan, so it should open a paid connection then. An open one is sent no range until it's needed. A notice can be held up behind a range, so when its two connections disagree, a phone should go by the worse news.
 
 ## How it decides
-- **The cautious estimate** of free capacity is the time left, at half of the free speed over the last 10 seconds or the last minute, whichever is lower. Time without a signal counts.
+- **The cautious estimate** of free capacity is the time left, at half of the free speed over the last 10 seconds or the last minute, whichever is lower. Time without a signal counts. In the last 10 seconds it's nothing at all while no free range has been confirmed for 3 seconds, give or take one.
 - **The latest moment** to begin paying is when the shortfall, or as much of it as the cap allows, would end 10 seconds before the deadline at half the paid speed. It's worked out again before every paid range, so paying pauses when it's ahead and stops if free wireless recovers.
 - **Ranges** go from the front of the map on the free connection, and from the back on the paid one. Either takes over a range that's stuck on the other when it gets there.
 - **A paid range is charged,** on disk, before it's sent.
+
+**A map can still be late,** with money left, if:
+- the free signal is lost in about the last 4 seconds, which is too late to notice and pay.
+- it's lost when more is missing than mobile data can carry in the time that's left. Before the last 10 seconds, a loss takes up to 10 to show in full.
+- free wireless slows sharply near the end, but still confirms a range every 3 seconds.
+- mobile data is under half as fast as expected, or no paid connection is open in time.
 
 In src/, ledger.stet counts bytes, gauges.stet measures speeds and estimate.stet plans. delivery.stet joins those, notices.stet decides what to tell the phone, and state.stet saves deliveries. maps.stet reads maps, and checksums.stet checks their bytes. talk.stet and transfer.stet run a connection, and roster.stet counts each courier's. privacy.stet and quota.stet are only for proofs.
 
@@ -112,11 +118,11 @@ The rules for AMEND, QUOTE and CANCEL say what the server does when it acts on o
 - Its account and terms stay as they stood, and its name is free for another map, deadline or cap. No other delivery changes, whether the courier's or anyone else's.
 
 **Paying**
-- No paid range is assigned while the estimate says that free delivery will finish in time, or after the deadline, and none is larger than the shortfall. So a courier never pays while the ranges confirmed over free wireless have kept up twice the speed that's needed. A range counts for nothing until it's confirmed.
+- No paid range is assigned while the estimate says that free delivery will finish in time, or after the deadline, and none is larger than the shortfall. So a courier never pays while the ranges confirmed over free wireless have kept up twice the speed that's needed, with one exception: the last 10 seconds, when none has been confirmed in this second or the two before it. A paid range is then as large as its connection, the missing bytes and the cap allow. A range counts for nothing until it's confirmed.
 - Going by the estimate, paying never begins more than a second before the latest moment. From that moment, the server assigns a paid range whenever it checks for one, if the cap allows. That it checks in time is only tested.
 
 **The estimate,** as a calculation. That it's fed the right guess and the right times is only tested.
-- The free speed is exactly half of the lower of the two averages, rounded down, at any age of the delivery. Each confirmed free range counts in them once. There's always an estimate once the first 3 seconds are over.
+- The free speed is exactly half of the lower of the two averages, rounded down, at any age of the delivery, or 0 in that one exception. Each confirmed free range counts in them once. There's always an estimate once the first 3 seconds are over.
 - The paid speed starts at the guess. It's then the paid ranges' bytes divided by their time, and each range halves the weight of those before it. A lost range counts as no bytes, and an overdue one lowers the speed while it's still on its way.
 
 **Plans and warnings,** for each connection by itself
@@ -154,7 +160,7 @@ The rules for AMEND, QUOTE and CANCEL say what the server does when it acts on o
 - That a phone's last news, over both its connections, is never better than the estimate. That's tested for connections that look at the same moments.
 - That a phone that has hung up isn't charged for another range, and that setting the clock back doesn't make a paid map late.
 - That connections go on asking for ranges and recording receipts until the map is done, and when better news is sent.
-- Whether the estimate is any good. A signal that's lost near the deadline can still make a map late.
+- Whether the estimate is any good. "How it decides" says what can still be late.
 - That a connection counts for as long as it's open, and stops when it closes or is replaced. That includes counting an ended delivery's connections apart from its name's new ones.
 - Reading the phone's lines, and the format of OK, RANGE, DECLINED and ERR.
 - That the lines a courier hears are the same whatever another has done, and that tokens aren't logged or saved.

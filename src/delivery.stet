@@ -13,6 +13,9 @@ pub const range_timeout = 60s
 // a tenth of the time to the deadline if that's less.
 const trial = 3s
 
+// This near the deadline, there's no time to wait for a lost signal to leave the averages.
+const last_stretch = 10s
+
 pub type Ending =
   | on_time
   | late
@@ -167,13 +170,18 @@ spec fn Delivery.time_on_way(self, now: Moment) -> Duration {
   min(max(now - @paid_range_sent, 0s), 60s)
 }
 
+// Whether it's the last ten seconds before `deadline`, and free wireless has gone quiet.
+spec fn Delivery.has_lost_signal(self, deadline: Moment, now: Moment) -> Bool {
+  deadline - now <= 10s and @free_gauge.bytes_within(3s, now) == 0
+}
+
 // Returns none during the trial.
 pub fn Delivery.estimate(self, now: Moment) -> Estimate? {
   claim if result is some(estimate) {
     estimate.now == now
       and estimate.deadline == @terms.deadline
       and estimate.missing == @ledger.missing()
-      and estimate.free_speed == @free_gauge.cautious_speed(now)
+      and estimate.free_speed == @free_speed(@terms.deadline, now)
       and 0 <= estimate.budget - (@terms.cap - @ledger.paid) <= @ledger.paid_out
   }
 
@@ -198,7 +206,7 @@ pub fn Delivery.estimate(self, now: Moment) -> Estimate? {
     now,
     deadline: @terms.deadline,
     missing: @ledger.missing(),
-    free_speed: @free_gauge.cautious_speed(now),
+    free_speed: @free_speed(@terms.deadline, now),
     paid_speed: @paid_speed(now),
     budget: @ledger.unspent() + @paid_bytes_expected(now),
   }
@@ -211,13 +219,14 @@ pub fn Delivery.quote(self, deadline: Moment, now: Moment) -> Quote {
   // **The quote.** Its cap is the charges, and what neither free delivery nor the range that's on
   // its way will carry.
   claim if result is :need(cap, _) {
-    free = @free_gauge.cautious_speed(now) * (deadline - now).ms() / 1_000
+    free = @free_speed(deadline, now) * (deadline - now).ms() / 1_000
     expected = if now - @paid_range_sent < 60s { @ledger.paid_out } else { 0 }
     cap == @ledger.paid + max(@ledger.missing() - free - expected, 0)
   }
 
   if deadline <= now { return :past }
-  estimate = Estimate { ..(@estimate(now) else return :early), deadline }
+  in_force = @estimate(now) else return :early
+  estimate = Estimate { ..in_force, deadline, free_speed: @free_speed(deadline, now) }
   expected = @paid_bytes_expected(now)
   budget = max(estimate.shortfall(), expected)
   short = if (Estimate { ..estimate, budget }).outlook() is :short(bytes) { bytes } else { 0 }
@@ -239,6 +248,14 @@ pub fn keeps_its_quote(
   estimate = delivery.estimate(now) else return proof_only(false)
   warned = if estimate.outlook() is :short(bytes) { bytes } else { 0 }
   proof_only(if delivery.terms.cap >= cap { warned == short } else { warned > 0 })
+}
+
+// The speed that free wireless is counted on for, from now until `deadline`.
+fn Delivery.free_speed(self, deadline: Moment, now: Moment) -> Size {
+  claim result == if @has_lost_signal(deadline, now) { 0 } else { @free_gauge.cautious_speed(now) }
+
+  if deadline - now <= last_stretch and @free_gauge.is_quiet(now) { return 0 }
+  @free_gauge.cautious_speed(now)
 }
 
 // A range that's taking too long lowers the speed already, before anyone knows if it's lost.
@@ -327,10 +344,12 @@ pub fn Delivery.assign(edit self, kind: Kind, wanted: Size, now: Moment) -> Rang
   }
 
   // **Good wireless.** A courier never pays while free wireless has kept up twice the speed that
-  // would finish the map in the time that's left.
+  // would finish the map in the time that's left, unless its signal is lost in the last ten
+  // seconds.
   claim every needed: Size {
     if needed * (@terms.deadline - now).ms() >= (old self).ledger.missing() * 1_000
-        and @free_gauge.has_kept_up(2 * needed, now) {
+        and @free_gauge.has_kept_up(2 * needed, now)
+        and not @has_lost_signal(@terms.deadline, now) {
       @ledger.paid == (old self).ledger.paid
     }
   }
@@ -340,8 +359,8 @@ pub fn Delivery.assign(edit self, kind: Kind, wanted: Size, now: Moment) -> Rang
   claim if kind is :paid
       and old @ending is none
       and not @is_on_trial(now)
-      and 0s < @terms.deadline - now <= 10s
-      and @free_gauge.bytes_within(3s, now) == 0 {
+      and now < @terms.deadline
+      and @has_lost_signal(@terms.deadline, now) {
     @ledger.paid == min((old self).ledger.paid + min(wanted, @ledger.missing()), @terms.cap)
   }
 

@@ -187,3 +187,34 @@ test "a quote counts on free delivery, and on a paid range only while it's expec
   delivery.abandon(:paid, at(61))
   expect delivery.quote(at(161), at(61)) == :need(860, 0)
 }
+
+// ## The last ten seconds
+
+// 600 of its bytes were confirmed at 10, and none since.
+fn last_heard_from_at_ten(deadline: Int) -> Delivery {
+  var delivery = due_at(deadline, 0)
+  expect delivery.assign(:free, 600, at(9)) is not none
+  delivery.confirm(:free, 1s, at(10))
+  delivery
+}
+
+test "a quiet signal counts for nothing, but only after three seconds and in the last ten" {
+  (deadline, now, is_counted) = each(
+    (20, at(13) - 1ms, true),
+    (20, at(13), false),
+    (24, at(14) - 1ms, true),
+    (24, at(14), false),
+  )
+  var delivery = last_heard_from_at_ten(deadline)
+
+  // A damaged range is no sign of life.
+  expect delivery.assign(:free, 100, at(11)) is not none
+  delivery.abandon(:free, at(12))
+  expect (delivery.estimate(now)?.free_speed != 0) == is_counted
+}
+
+test "a quote counts on a quiet signal by the deadline that it asks about" {
+  delivery = last_heard_from_at_ten(each(20, 600))
+  expect delivery.quote(at(25), at(15)) == :need(400, 0)
+  expect delivery.quote(at(26), at(15)) == :need(180, 0)
+}

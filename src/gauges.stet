@@ -7,6 +7,9 @@ import ./estimate { Speed }
 const short_window = 10s
 const long_window = 60s
 
+// Ranges are sized to take under two seconds, so a steady signal confirms one within this.
+const quiet_window = 3s
+
 // The bytes that were confirmed in the second that begins `at`.
 data Arrival { at: Moment, bytes: Size }
 
@@ -87,12 +90,21 @@ pub fn FreeGauge.cautious_speed(self, now: Moment) -> Size {
   min(@average(short_window, now), @average(long_window, now)) / 2
 }
 
-fn FreeGauge.average(self, window: Duration, now: Moment) -> Size {
-  bytes = @arrivals.sum(arrival => if arrival.is_within(window, now) { arrival.bytes } else { 0 })
+// Whether nothing has been confirmed for between two and three seconds, as arrivals are rounded.
+pub fn FreeGauge.is_quiet(self, now: Moment) -> Bool {
+  claim result == (@bytes_within(3s, now) == 0)
 
+  @total(quiet_window, now) == 0
+}
+
+fn FreeGauge.total(self, window: Duration, now: Moment) -> Int {
+  @arrivals.sum(arrival => if arrival.is_within(window, now) { arrival.bytes } else { 0 })
+}
+
+fn FreeGauge.average(self, window: Duration, now: Moment) -> Size {
   // A young delivery is measured over its whole life, unless the clock has been set back.
   span = if now > @since { min(now - @since, window) } else { window }
-  per_second(bytes, span)
+  per_second(@total(window, now), span)
 }
 
 fn Arrival.is_within(self, window: Duration, now: Moment) -> Bool { now - window < @at <= now }
