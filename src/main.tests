@@ -1028,6 +1028,28 @@ test "however a name is cancelled and used again, each delivery has one cap and 
   })
 }
 
+// ## Hanging up at once
+
+test "a cancel or an amendment counts though the phone hangs up without reading" {
+  cancels = each(true, false)
+  with_two_maps(() => {
+    phone = Phone(ann, 14s, 100_000)
+    var paid = phone.open("paid", "paid")
+    expect paid.first_answer() == "OK 100000"
+    line = if cancels { "CANCEL" } else { "AMEND 1 {phone.deadline} 0" }
+    var free = phone.open("free", "free", lines: "{line}\n")
+    free.hang_up()
+
+    heard = paid.listen(15s).filter(text => text.cut(' ').0 is not "OK" | "PLAN" | "WARN")
+    expect heard
+      == if cancels {
+        List<Text>.filled(1, "END cancelled paid=0 kept=0 cap=100000")
+      } else {
+        ["TERMS 1 {phone.deadline} 0", "MISSED paid=0 kept=0 cap=0"]
+      }
+  })
+}
+
 // ## Using a name again
 
 const done_for_free = "END on_time paid=0 kept=0 cap=0"
