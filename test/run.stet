@@ -110,6 +110,38 @@ fn check_fleet(port: net.Port) {
   })
 }
 
+// Which of the server's reads and writes meets the close is up to the system, so this tries many.
+// The most quotes are more than a connection holds in memory.
+fn check_hang_ups(port: net.Port) {
+  deadline = (Clock.now() + 1h).seconds()
+  for i in 0..60 {
+    (kind, resets, quotes) = (["free", "paid"][i % 2], i % 4 < 2, [0, 300, 8_500][i % 3])
+    request = "hang-up-{i} small.map {deadline} 100\n"
+    socket = net.connect("127.0.0.1", port)
+    var waiting = listener.wrap_outgoing(socket.id(), 10s)
+    waiting.send("OPEN {token} {if kind == "free" { "paid" } else { "free" }} {request}")
+    _ = waiting.read_line(256)
+
+    hasty = net.connect("127.0.0.1", port)
+    lines = "QUOTE 5\n".repeat(quotes) + "AMEND 1 {deadline} 7\nCANCEL\n"
+    _ = Net.write(hasty, "OPEN {token} {kind} {request}{lines}")
+
+    // Bytes that have yet to leave the phone would be lost with it.
+    while Net.unacked_bytes(hasty) > 0 and tasks.sleep(1ms) is :woke {}
+    if resets { net.reset(hasty) } else { Net.close(hasty) }
+
+    loop {
+      line = waiting.read_line(256).utf8_lossy()
+      match line.words().list() {
+        ["RANGE", _, count, _] => _ = waiting.read_exact(count.to_int() else panic("no size"))
+        ["END", "cancelled", "paid=0", "kept=0", "cap=7"] => break
+        ["END" | "ERR", ..] => panic("a phone's last lines were lost")
+        else => {}
+      }
+    }
+  }
+}
+
 // This comes last, since it fills the courier's quota of cancelled deliveries.
 fn check_cancels(port: net.Port) {
   (name, most, latest) = ("n".repeat(128), 1 << 56, 576_460_752_303)
@@ -161,6 +193,7 @@ fn main() {
   check_large_map(port)
   check_no_wait_behind_huge_maps(port)
   check_fleet(port)
+  check_hang_ups(port)
   check_cancels(port)
 
   // On Windows, :term is a kill.
