@@ -17,6 +17,7 @@ None.
 11. However I amend, I keep what I've received, and my account leaves out no paid byte.
 12. Only I can cancel my delivery, and cancelling one leaves my others alone.
 13. Repeating the OPEN of a delivery that has ended never starts it again or costs me anything, whatever has its name by then.
+14. A whole AMEND or CANCEL that the server has received counts the same whether or not I stay for the answer.
 
 ## Other rules
 - A paid byte is a byte of the map that's assigned to a paid connection, each time that it's assigned, whether or not it arrives. The protocol's lines and TCP's overhead aren't counted, so a carrier's bill will be a few percent higher.
@@ -36,6 +37,8 @@ None.
 - A changed starting time goes only to the free connection, if it has moved by 10 seconds, and at most every 10 seconds.
 - MISSED is repeated if a charge from just before the deadline was still being saved. The later one is right.
 - Just before it charges for a range, the server looks whether the paid connection has closed, or has sent a whole AMEND or CANCEL line. One that arrives after that still costs that range.
+- When a connection ends, the whole lines that it has received still take effect in order, receipts included, up to the first that would have closed it with an ERR. They get no answer. That's so whether the phone hung up, a range's minute ran out, the map has gone or the server is shutting down. A phone that's still sending is cut off after 8 MB.
+- A line waits behind a range that's still being written, until the phone reads that range, the connection is reset or the range's minute ends.
 - A delivery has one connection of each kind, and a newer one replaces the older. The server takes the phone's word for the kind.
 - `ERR bad` and `ERR token` come before `ERR busy`, and the other refusals after it. A connection counts from when its token is accepted until it closes or is replaced, so also while its map is being read. A newer OPEN of the same delivery and kind replaces it then too, with no OK.
 - Once a delivery has ended, its connections neither replace nor are replaced. So one that's stuck behind a range counts until it closes, and hears its own END, whatever has its name by then. An OPEN that came before the ending was saved may still share that one's place.

@@ -61,6 +61,8 @@ Messages are lines of words with one space between. Times are seconds since 1970
 
 AMEND, QUOTE and CANCEL may be sent on either connection, also while a receipt is owed, but they don't extend a range's minute. Answers come in order, and may wait behind a range. A delivery that has ended just gives its END. An AMEND or a CANCEL that has arrived on a paid connection is heeded before that connection is charged again, so a phone that keeps sending AMENDs, or keeps 64 KB of other lines waiting, holds up its own paid ranges.
 
+**An AMEND or a CANCEL counts once the server has received it whole, even if the phone hangs up at once.** But only TERMS or END shows that it arrived and was saved. A connection that has been replaced changes nothing, and a phone that hangs up before a new delivery's OK may have started nothing. A line behind a range that the phone has stopped reading, without closing, waits for up to a minute, so send it on the other connection too.
+
 **To use a name again once its delivery has ended, in any way, state another map, deadline or cap.** An OPEN with its own first terms gets its END again, so a phone that missed the END can safely repeat itself, and one that reconnects can't spend the cap twice. To cancel a delivery whose map has been removed, send CANCEL in the same write as the OPEN. Deliveries are remembered until a week after their deadlines, and one that hasn't ended keeps its name until then. A courier who has 1,000 cancelled ones, or 1,000 others, gets `ERR full` for a new one.
 
 | The server sends | |
@@ -91,12 +93,12 @@ A phone that loses its free signal can't hear a new plan, so it should open a pa
 - free wireless slows sharply near the end, but still confirms a range every 3 seconds.
 - mobile data is under half as fast as expected, or no paid connection is open in time.
 
-In src/, ledger.stet counts bytes, gauges.stet measures speeds and estimate.stet plans. delivery.stet joins those, notices.stet decides what to tell the phone, and state.stet saves deliveries. maps.stet reads maps, and checksums.stet checks their bytes. talk.stet and transfer.stet run a connection, and roster.stet counts each courier's. privacy.stet and quota.stet are only for proofs.
+In src/, ledger.stet counts bytes, gauges.stet measures speeds and estimate.stet plans. delivery.stet joins those, notices.stet decides what to tell the phone, and state.stet saves deliveries. maps.stet reads maps, and checksums.stet checks their bytes. talk.stet and transfer.stet run a connection, backlog.stet reads the lines that it leaves behind, and roster.stet counts each courier's. privacy.stet and quota.stet are only for proofs.
 
 ## What's proved
 The proofs take the store, the token check and the other libraries at their word. They say nothing of a call that panics, and some leave out a clock that's set to 1970 or before. The cap and the deadline here are those in force.
 
-The rules for AMEND, QUOTE and CANCEL say what the server does when it acts on one. That it acts on each line that it's sent, and quotes the deadline that was asked for, is only tested. **A line can be lost if its connection closes first,** so don't count on an AMEND until you hear TERMS, or on a CANCEL until you hear END.
+The rules for AMEND, QUOTE and CANCEL say what the server does when it acts on one. That it acts on each line that it's sent, and quotes the deadline that was asked for, is only tested. So is heeding a line after its phone has hung up.
 
 **The cap and the account**
 - A delivery's paid bytes never exceed the courier's cap. Every paid range that's assigned is charged in full, retries included, and a free one costs nothing. Only the map's bytes count, so a carrier will bill somewhat more.
@@ -168,4 +170,4 @@ The rules for AMEND, QUOTE and CANCEL say what the server does when it acts on o
 - That the server won't start with its data in the folder of maps.
 - Ending a delivery whose map was replaced, without a further charge, closing a connection that doesn't confirm its range, and shutting down.
 
-test/run.stet runs the built server with a 256 MB map, with the largest AMEND, with 20 phones waiting on a 64 GB one, with 300 phones at once, and with 1,000 cancels under one name. That a range's minute also ends a write to a phone that's still reading slowly was only tried by hand.
+test/run.stet runs the built server with a 256 MB map, with the largest AMEND, with 20 phones waiting on a 64 GB one, with 300 phones at once, with phones that hang up or reset at once, and with 1,000 cancels under one name. That a range's minute also ends a write to a phone that's still reading slowly was only tried by hand.

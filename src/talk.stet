@@ -87,8 +87,6 @@ fn serve(edit connection: listener.Connection, setup: Setup) {
   // The old connection may be stuck in a write, and not find out for a minute.
   if replaced is some(older) { Roster.leave(Link { ..link, id: older }) }
 
-  connection.send(protocol.accepted(database.state().delivery_for(link).version.size))
-  connection.flush()
   transfer.run(edit connection, link, setup.maps)
 }
 

@@ -5,6 +5,7 @@ import tasks
 import server/listener
 import server/rules
 import server/saved_state
+import ./backlog { Backlog }
 import ./checksums { Checksums }
 import ./delivery { Delivery, range_timeout }
 import ./ledger { Range }
@@ -29,6 +30,19 @@ const max_lookahead = 64 << 10
 // A range that the phone has yet to confirm.
 data Sent { range: Range, checksum: u32, at: MonotonicTime }
 
+// How one connection stands.
+data Flow {
+  sent: Sent? = none,
+  range_size: Size = min_range_size,  // that of the next one
+  has_closed: Bool = false,           // The phone's close is only reported once.
+}
+
+spec fn Flow.awaits_last_offer(self) -> Bool {
+  if @sent is some(waiting) {
+    last offer_range returned some(offered) and offered == waiting
+  }
+}
+
 pub fn run(edit connection: listener.Connection, link: Link, folder: Path) {
   // It reads and changes the saved state only for its own link.
   claim before State.delivery_for(_, used) { used == link }
@@ -45,20 +59,37 @@ pub fn run(edit connection: listener.Connection, link: Link, folder: Path) {
   // There's no way around the functions below that have claims on ranges, receipts and terms.
   claim never uses maps.OpenMap.read except [offer_range]
   claim never uses State.settle except [settle]
-  claim never uses settle except [carry_ranges, write_off_range]
+  claim never uses settle except [heed, write_off_range]
   claim never uses State.amend except [amend]
-  claim never uses amend except [carry_ranges]
+  claim never uses amend except [heed]
   claim never uses State.cancel except [cancel]
-  claim never uses cancel except [carry_ranges]
+  claim never uses cancel except [heed]
 
   // TERMS never runs ahead of the disk.
   claim before protocol.terms_line(delivery) {
     any State.delivery_for(_, _) returned saved { saved == delivery }
   }
 
-  carry_ranges(edit connection, link, folder) catch e {
+  // A receipt is matched against the range that was last sent.
+  claim before heed(flow: flow) { flow.awaits_last_offer() }
+
+  var flow = Flow {}
+  carry_ranges(edit connection, edit flow, link, folder) catch e {
+    // After any other failure, a line has been refused or couldn't be saved, and the rest can't
+    // take effect in order.
+    if e is listener.EndReason(_) | io.Error(_) { heed_backlog(connection, edit flow, link) }
     write_off_range(link)
     fail e
+  }
+}
+
+// A line that has arrived counts, even if the phone will never hear the answer.
+fn heed_backlog(connection: listener.Connection, edit flow: Flow, link: Link) {
+  var backlog = Backlog(connection)
+  while backlog.next_line() is some(line) {
+    invariant flow.sent is none or flow.sent == old flow.sent
+
+    _ = heed(line, edit flow, link) catch Refusal(_) { return }
   }
 }
 
@@ -79,22 +110,8 @@ fn write_off_range(link: Link) {
   }
 }
 
-fn carry_ranges(edit connection: listener.Connection, link: Link, folder: Path) {
-  // **Checked ranges.** A range only counts as intact if the receipt matches the one last sent.
-  claim before settle(_, is_intact, _) {
-    last offer_range returned some(offered)
-      and last protocol.parse_message returned some(:got(receipt))
-      and receipt.offset == offered.range.offset
-      and is_intact == (receipt.checksum == offered.checksum)
-  }
-
-  // **Amending.** The terms change only to those in the line that this connection has just read.
-  claim before amend(_, amendment) {
-    last protocol.parse_message returned some(:amend(asked)) and amendment == asked
-  }
-
-  // **Cancelling.** A delivery is cancelled only if this connection has just read a CANCEL.
-  claim before cancel { last protocol.parse_message returned some(:cancel) }
+fn carry_ranges(edit connection: listener.Connection, edit flow: Flow, link: Link, folder: Path) {
+  require flow.sent is none
 
   // Ranges and notices are worked out from the saved delivery.
   claim before offer_range(delivery: delivery) {
@@ -126,17 +143,17 @@ fn carry_ranges(edit connection: listener.Connection, link: Link, folder: Path) 
     any State.delivery_for(_, _) returned saved { saved.ledger == ledger }
   }
 
+  size = database.state().delivery_for(link).version.size
+  tell(edit connection, edit flow, protocol.accepted(size))
+
   checksums = database.state().checksums_for(link)
-  var sent: Sent? = none, range_size: Size = min_range_size, briefing = Briefing(link.kind)
-  var has_closed = false
+  var briefing = Briefing(link.kind)
   loop {
-    invariant if sent is some(waiting) {
-      last offer_range returned some(offered) and offered == waiting
-    }
+    invariant flow.awaits_last_offer()
 
     delivery = database.state().delivery_for(link)
     if briefing.take_up_terms(delivery) {
-      tell(edit connection, protocol.terms_line(delivery), sent)
+      tell(edit connection, edit flow, protocol.terms_line(delivery))
     }
 
     if delivery.ending is some(ending) {
@@ -144,26 +161,26 @@ fn carry_ranges(edit connection: listener.Connection, link: Link, folder: Path) 
     }
 
     if briefing.next_notice(delivery, Clock.now()) is some(notice) {
-      tell(edit connection, protocol.notice_line(notice, delivery.ledger), sent)
+      tell(edit connection, edit flow, protocol.notice_line(notice, delivery.ledger))
     }
 
-    if sent is some(waiting) {
+    if flow.sent is some(waiting) {
       if Clock.monotonic() - waiting.at > range_timeout { fail listener.EndReason.idle }
     } else if listener.is_draining() {
       // A shutdown is only heeded between ranges, so that it doesn't waste a paid one.
       fail listener.EndReason.draining
     } else {
-      sent = offer_range(
+      flow.sent = offer_range(
         edit connection,
-        edit has_closed,
+        edit flow.has_closed,
         link,
         folder,
         delivery,
         checksums,
-        range_size,
+        flow.range_size,
       ) catch io.Error(failure) {
         // A CANCEL that has arrived comes first, or a map that's gone would block its name.
-        has_closed = has_closed or has_hung_up(edit connection)
+        take_in(edit connection, edit flow.has_closed)
         if not protocol.has_cancel(connection.buffered()) {
           if failure.reason is not :changed { fail failure }
           end_as_changed(link)
@@ -175,24 +192,47 @@ fn carry_ranges(edit connection: listener.Connection, link: Link, folder: Path) 
     }
 
     line = next_line(edit connection, link, delivery) else continue
-    match protocol.parse_message(line) else fail Refusal.bad {
-      :got(receipt) => {
-        answered = sent.take() else fail Refusal.order
-        if receipt.offset != answered.range.offset { fail Refusal.order }
+    if heed(line, edit flow, link) is some(answer) { tell(edit connection, edit flow, answer) }
+  }
+}
 
-        is_intact = receipt.checksum == answered.checksum
-        took = Clock.monotonic() - answered.at
-        range_size = next_range_size(range_size, is_intact, took)
-        settle(link, is_intact, took)
-        set_apart_if_ended(link)
-      }
-      :amend(amendment) => if amend(link, amendment) is some(answer) {
-        tell(edit connection, answer, sent)
-      }
-      :quote(deadline) => if quote(link, deadline) is some(answer) {
-        tell(edit connection, answer, sent)
-      }
-      :cancel => cancel(link)
+// Acts on a line from the phone, and returns any answer that's for this connection alone.
+fn heed(line: [u8], edit flow: Flow, link: Link) -> Text? {
+  // **Checked ranges.** A range only counts as intact if the receipt matches the one on its way.
+  claim before settle(_, is_intact, _) {
+    old flow.sent is some(offered)
+      and last protocol.parse_message returned some(:got(receipt))
+      and receipt.offset == offered.range.offset
+      and is_intact == (receipt.checksum == offered.checksum)
+  }
+
+  // **Amending.** The terms change only to those in the line that this connection has just read.
+  claim before amend(_, amendment) {
+    last protocol.parse_message returned some(:amend(asked)) and amendment == asked
+  }
+
+  // **Cancelling.** A delivery is cancelled only if this connection has just read a CANCEL.
+  claim before cancel { last protocol.parse_message returned some(:cancel) }
+
+  claim flow.sent is none or flow.sent == old flow.sent
+
+  match protocol.parse_message(line) else fail Refusal.bad {
+    :got(receipt) => {
+      answered = flow.sent.take() else fail Refusal.order
+      if receipt.offset != answered.range.offset { fail Refusal.order }
+
+      is_intact = receipt.checksum == answered.checksum
+      took = Clock.monotonic() - answered.at
+      flow.range_size = next_range_size(flow.range_size, is_intact, took)
+      settle(link, is_intact, took)
+      set_apart_if_ended(link)
+      none
+    }
+    :amend(amendment) => amend(link, amendment)
+    :quote(deadline) => quote(link, deadline)
+    :cancel => {
+      cancel(link)
+      none
     }
   }
 }
@@ -239,17 +279,26 @@ fn quote(link: Link, deadline: Moment) -> Text? {
 
 // A phone that asks and doesn't read can stall this, which mustn't extend its range's minute. The
 // last tick is for a warning that comes as the minute ends.
-fn tell(edit connection: listener.Connection, line: Str, sent: Sent?) {
-  limit = if sent is some(waiting) {
+fn tell(edit connection: listener.Connection, edit flow: Flow, line: Str) {
+  limit = if flow.sent is some(waiting) {
     max(range_timeout - (Clock.monotonic() - waiting.at), tick)
   } else {
     forever
   }
 
-  tasks.limit_waits(limit, () => {
-    connection.send(line)
-    connection.flush()
-  })
+  send(edit connection, edit flow.has_closed, line, limit)
+}
+
+// Writing to a phone that has gone brings a reset, which may discard the lines that the system
+// still holds. So this takes them in first, and while it waits.
+fn send(
+  edit connection: listener.Connection,
+  edit has_closed: Bool,
+  message: [u8],
+  limit: Duration,
+) {
+  take_in(edit connection, edit has_closed)
+  tasks.limit_waits(limit, () => connection.send_while_reading(message, max_lookahead))
 }
 
 // Small ranges lose less when a connection drops, and large ones spend less time on round trips.
@@ -275,8 +324,9 @@ fn offer_range(
 ) -> Sent? {
   // **Charged first.** It sends once at most, and only the range whose assignment has been saved,
   // with that range's bytes from the map and their checksum.
-  claim listener.Connection.send.calls.size <= 1
-  claim before listener.Connection.send(_, message) {
+  claim never uses listener.Connection.send except [listener.Connection.send_while_reading]
+  claim listener.Connection.send_while_reading.calls.size <= 1
+  claim before listener.Connection.send_while_reading(_, message, _) {
     any saved_state.Database<State>.change<Range?>(_, _, _) returned some(range) {
       any maps.OpenMap.read(_, asked, _) returned bytes {
         asked == range
@@ -316,8 +366,8 @@ fn offer_range(
   if link.kind is :paid {
     _ = map.read(delivery.ledger.last_missing(wanted), checksums)
 
-    // A close is only reported once, and a line that came before it still has to be read.
-    has_closed = has_closed or has_hung_up(edit connection)
+    // A line that came before a close still has to be read.
+    take_in(edit connection, edit has_closed)
     if may_have_second_thoughts(connection) { return none }
     if has_closed { fail listener.EndReason.closed }
   }
@@ -329,17 +379,18 @@ fn offer_range(
   sent = Sent { range, checksum: crc.crc32(0, bytes), at: Clock.monotonic() }
 
   // A write only times out on silence, so a phone that reads slowly could otherwise outlast this.
-  tasks.limit_waits(range_timeout, () => {
-    connection.send(concat([protocol.range_header(range, sent.checksum), bytes]))
-    connection.flush()
-  })
-
+  message = concat([protocol.range_header(range, sent.checksum), bytes])
+  send(edit connection, edit has_closed, message, range_timeout)
   sent
 }
 
 // This also takes in any input that has arrived, without reading it.
 pub fn has_hung_up(edit connection: listener.Connection) -> Bool {
   connection.wait_for(tasks.Notify.new(), 0s, () => false) is :peer_closed
+}
+
+fn take_in(edit connection: listener.Connection, edit has_closed: Bool) {
+  has_closed = has_closed or has_hung_up(edit connection)
 }
 
 // Whether an AMEND or a CANCEL is waiting. Other lines don't count unless they could be hiding one,

@@ -11,6 +11,7 @@ import unix
 import server/listener
 
 const token = "ann-0123456789abcdef"
+const other_token = "bo-0123456789abcdef"  // for cancels that mustn't use up Ann's quota
 const fleet_size = 300
 const large_size = 256 << 20
 const huge_size = 64 << 30  // The file is sparse.
@@ -119,12 +120,12 @@ fn check_hang_ups(port: net.Port) {
     request = "hang-up-{i} small.map {deadline} 100\n"
     socket = net.connect("127.0.0.1", port)
     var waiting = listener.wrap_outgoing(socket.id(), 10s)
-    waiting.send("OPEN {token} {if kind == "free" { "paid" } else { "free" }} {request}")
+    waiting.send("OPEN {other_token} {if kind == "free" { "paid" } else { "free" }} {request}")
     _ = waiting.read_line(256)
 
     hasty = net.connect("127.0.0.1", port)
     lines = "QUOTE 5\n".repeat(quotes) + "AMEND 1 {deadline} 7\nCANCEL\n"
-    _ = Net.write(hasty, "OPEN {token} {kind} {request}{lines}")
+    _ = Net.write(hasty, "OPEN {other_token} {kind} {request}{lines}")
 
     // Bytes that have yet to leave the phone would be lost with it.
     while Net.unacked_bytes(hasty) > 0 and tasks.sleep(1ms) is :woke {}
@@ -181,7 +182,11 @@ fn main() {
     "--courier-connections",
     "1000",
   ])
-  couriers = exec.EnvVar { name: "COURIERS", value: "ann:ann-0123456789abcdef" }
+  couriers = exec.EnvVar {
+    name: "COURIERS",
+    value: "ann:ann-0123456789abcdef,bo:bo-0123456789abcdef",
+  }
+
   :started(server) = exec.start(command, exec.Start {
     output: :pipe,
     error: :inherit,
