@@ -1965,6 +1965,29 @@ test "steady mobile data ends ten seconds early, whenever and however far the cl
   })
 }
 
+// The server has saved a change just before its clock is set back.
+fn step_back_after_change(step: Duration) {
+  expect Phone(bo, 1h, 0).open("paid", "bo").first_answer().starts_with("OK ")
+  wait(1s)
+  move_clock(-step)
+}
+
+test "a delivery that starts just after the clock is set back is paid for in time" {
+  step = each(30s, 10s, 90s)
+  with_server(1_000_000, () => {
+    step_back_after_change(step)
+    latest = Clock.now().round_down(1s) + 5s
+    var phone = Phone(ann, 45s, 1_000_000), paid = phone.open("paid", "paid")
+    first = paid.next_range(1m) else panic("no range")
+    expect Clock.now() <= latest
+
+    wait(1s * first.bytes.size / 64_000)
+    phone.confirm(edit paid, first)
+    phone.download(edit paid, 64_000, 1m)
+    expect paid.heard.last() == "END on_time paid=1000000 kept=1000000 cap=1000000"
+  })
+}
+
 // This runs many times, each with a different fault inside `simulate`: a crash, a power loss, a
 // full disk or a failed sync, at each write and sync in turn.
 test "whatever fails, the cap holds, the account covers every paid byte, and the map is whole" {
