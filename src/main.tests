@@ -1988,6 +1988,21 @@ test "a delivery that starts just after the clock is set back is paid for in tim
   })
 }
 
+test "after any step back, starting, amending, paying and ending all go by the clock as it is" {
+  (step, amends) = (each(0s, 2s, 10s, 30s, 55s, 61s, 1h), each(false, true))
+  with_server(5_000, () => {
+    step_back_after_change(step)
+    due = seconds_from_now(20s)
+    var phone = Phone(ann, if amends { 2h } else { 20s }, 5_000)
+    var paid = phone.open("paid", "paid", lines: if amends { "AMEND 1 {due} 5000\n" } else { "" })
+
+    piece = paid.next_range(20s) else panic("no range")
+    expect paid.heard.last() == "PLAN paid {due - 11}" and Clock.now().seconds() == due - 11
+    phone.confirm(edit paid, piece)
+    expect paid.listen(1s).last() == "END on_time paid=5000 kept=5000 cap=5000"
+  })
+}
+
 // This runs many times, each with a different fault inside `simulate`: a crash, a power loss, a
 // full disk or a failed sync, at each write and sync in turn.
 test "whatever fails, the cap holds, the account covers every paid byte, and the map is whole" {
