@@ -23,6 +23,7 @@ None.
 - A paid byte is a byte of the map that's assigned to a paid connection, each time that it's assigned, whether or not it arrives. The protocol's lines and TCP's overhead aren't counted, so a carrier's bill will be a few percent higher.
 - The cap is in bytes, for one delivery.
 - Paying goes on after a warning, within the cap, and stops at the deadline. Free delivery goes on after it.
+- Deadlines go by the machine's clock as it stands. So setting it back gives more time, and can bring back a deadline that had passed, and with it paying, even after MISSED.
 - The cap and the deadline are those in force, which AMEND moves up or down. A cap never goes below what has been charged. Another map needs a new delivery, which starts from nothing.
 - A connection that's held up behind a range while several amendments are saved hears only the last one's TERMS. The TERMS that answers a repeated or older AMEND goes to that connection alone, and no notice follows it.
 - A delivery gives up its name when it ends, in any way. One that hasn't ended, even one that has MISSED, keeps it until it's due to be forgotten, and until then any but its first terms get `ERR terms`. If a new one then takes the name, its connections get `ERR past`.

@@ -75,7 +75,7 @@ AMEND, QUOTE and CANCEL may be sent on either connection, also while a receipt i
 | `PLAN free` | Free delivery will finish in time. Either PLAN withdraws a warning. |
 | `PLAN paid time` | It won't, so have a paid connection open by then. |
 | `WARN bytes` | Both together will be this far short at the deadline. Open a paid connection, find better wireless, or amend the terms. |
-| `MISSED paid=… kept=… cap=…` | The deadline has passed. Nothing more will be charged unless an AMEND sets a later one, and free delivery goes on. |
+| `MISSED paid=… kept=… cap=…` | The deadline has passed. Nothing more will be charged unless an AMEND sets a later one or the server's clock is set back, and free delivery goes on. |
 | `END how paid=… kept=… cap=…` | The final account, after which the connection closes. `how` is `on_time`, `late`, `cancelled`, or `changed` if the map was replaced partway and needs a new delivery. `paid` counts every paid range, with retries, and `kept` is how much of the map they delivered. |
 | `ERR word` | The connection closes. src/refusal.stet explains each word. |
 
@@ -93,7 +93,7 @@ A phone that loses its free signal can't hear a new plan, so it should open a pa
 - free wireless slows sharply near the end, but still confirms a range every 3 seconds.
 - mobile data is under half as fast as expected, or no paid connection is open in time.
 
-In src/, ledger.stet counts bytes, gauges.stet measures speeds and estimate.stet plans. delivery.stet joins those, notices.stet decides what to tell the phone, and state.stet saves deliveries. maps.stet reads maps, and checksums.stet checks their bytes. talk.stet and transfer.stet run a connection, backlog.stet reads the lines that it leaves behind, and roster.stet counts each courier's. privacy.stet and quota.stet are only for proofs.
+In src/, ledger.stet counts bytes, gauges.stet measures speeds and estimate.stet plans. delivery.stet joins those, notices.stet decides what to tell the phone, and state.stet saves deliveries. clocks.stet tells the time. maps.stet reads maps, and checksums.stet checks their bytes. talk.stet and transfer.stet run a connection, backlog.stet reads the lines that it leaves behind, and roster.stet counts each courier's. privacy.stet and quota.stet are only for proofs.
 
 ## What's proved
 The proofs take the store, the token check and the other libraries at their word. They say nothing of a call that panics, and some leave out a clock that's set to 1970 or before. The cap and the deadline here are those in force.

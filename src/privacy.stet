@@ -161,6 +161,19 @@ pub fn others_change_no_outcome(
   outcome = state.act(link, action, now)
   altered_outcome = altered.act(link, action, now)
   prove identical(outcome, altered_outcome) by { cases action }
+  prove state.has_same_rows(altered, link.key) by { cases action }
+  prove identical(
+    state.retired.row(link.retired_key()),
+    altered.retired.row(link.retired_key()),
+  ) by {
+    cases action
+  }
+
+  prove every key: DeliveryKey { key == other or state.has_same_rows(altered, key) }
+  prove every key: RetiredKey {
+    key == retired or identical(state.retired.row(key), altered.retired.row(key))
+  }
+
   proof_only(
     identical(outcome, altered_outcome)
       and every key: DeliveryKey { key == other or state.has_same_rows(altered, key) }

@@ -4,6 +4,7 @@ part privacy, quota
 import server/saved_state
 import server/store
 import ./checksums { Checksums }
+import ./clocks { Clocks }
 import ./delivery { ConnectionId, Delivery, Verdict }
 import ./estimate { Speed }
 import ./ledger { Range }
@@ -44,6 +45,8 @@ pub type State {
   // A phone that missed its END, or whose other connection was just opening, sends the same OPEN
   // again. That has to get the account, and not a new delivery with the whole cap to spend.
   retired: store.Table<RetiredKey, Delivery> = store.Table(),
+
+  pub clocks: Clocks = Clocks(),
 }
 
 pub State is store.Tables { retired as "cancelled" }
@@ -54,7 +57,7 @@ pub State is saved_state.Stored {
   // Every change that the server can make is proved to keep these. They also run after each one,
   // and nothing is saved if a rule is broken.
   fn rules(before: State, after: State, edit tx: saved_state.Tx) {
-    now: Moment = tx.now
+    now = after.clocks.time_of_change(tx.now)
     keeps_map = every_edit(before, after, (was, next) => {
       next.terms.map == was.terms.map and next.version == was.version
     })

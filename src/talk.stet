@@ -80,7 +80,8 @@ fn serve(edit connection: listener.Connection, setup: Setup) {
   survey = survey_if_new(edit connection, link, setup.maps)
   replaced = database.change(rules.no_caller(), (state, tx) => {
     earlier = if state.has_ended(link) { none } else { state.find(link)?.connection(link.kind) }
-    state.open(link, survey, setup.paid_speed, tx.now)
+    now = state.clocks.begin_change(tx.now)
+    state.open(link, survey, setup.paid_speed, now)
     earlier
   })
 

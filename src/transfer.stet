@@ -261,7 +261,12 @@ fn set_apart_if_ended(link: Link) {
 fn amend(link: Link, amendment: Amendment) -> Text? {
   claim before State.amend(_, used, saved, _) { used == link and saved == amendment }
 
-  match database.change(rules.no_caller(), (state, tx) => state.amend(link, amendment, tx.now)) {
+  verdict = database.change(rules.no_caller(), (state, tx) => {
+    now = state.clocks.begin_change(tx.now)
+    state.amend(link, amendment, now)
+  })
+
+  match verdict {
     :amended | :ended => none
     :outdated => protocol.terms_line(database.state().delivery_for(link))
     :past => protocol.declined_as_past
@@ -373,7 +378,11 @@ fn offer_range(
   }
 
   // The charge is on disk before a byte is sent, so no crash can make the server forget it.
-  range = try database.change(rules.no_caller(), (state, tx) => state.assign(link, wanted, tx.now))
+  range = try database.change(rules.no_caller(), (state, tx) => {
+    now = state.clocks.begin_change(tx.now)
+    state.assign(link, wanted, now)
+  })
+
   bytes = map.read(range, checksums)
 
   sent = Sent { range, checksum: crc.crc32(0, bytes), at: Clock.monotonic() }
@@ -406,7 +415,10 @@ fn settle(link: Link, is_intact: Bool, took: Duration) {
     used == link and recorded == is_intact and time == took
   }
 
-  database.change(rules.no_caller(), (state, tx) => state.settle(link, is_intact, took, tx.now))
+  database.change(rules.no_caller(), (state, tx) => {
+    now = state.clocks.begin_change(tx.now)
+    state.settle(link, is_intact, took, now)
+  })
 }
 
 // Waits for a line from the phone. Returns none after a tick, or as soon as the delivery differs
