@@ -2003,6 +2003,18 @@ test "after any step back, starting, amending, paying and ending all go by the c
   })
 }
 
+test "setting the clock back doesn't make a courier on good wireless pay, or warn her" {
+  (step, cap) = each((90s, 6_400_000), (30s, 6_400_000), (30s, 0), (90s, 0))
+  with_server(6_400_000, flags: "--paid-speed 20000", () => {
+    var phone = Phone(ann, 300s, cap), free = phone.open("free", "free")
+    phone.download(edit free, 100_000, 15s)
+    _ = phone.open("paid", "paid")
+    move_clock(-step)
+    phone.download(edit free, 100_000, 2m)
+    expect free.heard == ["OK 6400000", "PLAN free", "END on_time paid=0 kept=0 cap={cap}"]
+  })
+}
+
 // This runs many times, each with a different fault inside `simulate`: a crash, a power loss, a
 // full disk or a failed sync, at each write and sync in turn.
 test "whatever fails, the cap holds, the account covers every paid byte, and the map is whole" {
