@@ -2015,6 +2015,57 @@ test "setting the clock back doesn't make a courier on good wireless pay, or war
   })
 }
 
+// The clock is set back, and some seconds later the server may be killed and started again.
+data Upset { back: Seconds, restarts: Bool }
+
+// The free speed that the server counts on, to within 1%, which shows in a quote.
+fn quoted_speed(phone: Phone, edit paid: Line) -> Int {
+  answer = paid.ask("QUOTE {seconds_from_now(200s)}").first_where(it => it.starts_with("NEED "))
+  some(["NEED", cap, _]) = answer?.words().list() else panic("no quote")
+  to_pay = cap.trim_prefix("cap=").to_int() else panic("no cap")
+  (1_000_000 - phone.pieces.sum(piece => piece.bytes.size) - to_pay) / 200
+}
+
+test "however the clock is set back, the free speed is what the phone's own receipts show" (
+  upsets: [Upset; 9],
+) {
+  with_server(1_000_000, () => {
+    var phone = Phone(ann, 1h, 0), receipts = List<MonotonicTime>()
+    began = Clock.monotonic()
+    var free = phone.open("free", "free"), paid = phone.open("paid", "paid")
+    expect paid.first_answer() == "OK 1000000"
+
+    // The signal is good through the first four, and lost through the rest.
+    for i, upset in upsets {
+      move_clock(-1s * upset.back)
+      for _ in 0..3 {
+        piece = if i < 4 { free.next_range(1s) } else { none }
+        wait(1s)
+        phone.confirm(edit free, piece else continue)
+        receipts.push(Clock.monotonic())
+      }
+
+      wait(50ms)
+      if upset.restarts {
+        kill()
+        start([])
+        (free, paid) = (phone.open("free", "free-{i}"), phone.open("paid", "paid-{i}"))
+      }
+
+      // Each range is 8,192 bytes, and the server rounds its time down to the second.
+      now = Clock.monotonic()
+      [least, most] = [8900ms, 10100ms].map(window => {
+        recent = receipts.count(at => now - at < window) * 8_192 / 10
+        overall = receipts.size * 8_192_000 / (now - began).ms()
+        if now - began < 10s { overall / 2 } else { min(recent, overall) / 2 }
+      }) else panic("two bounds")
+
+      expect least * 95 / 100 <= quoted_speed(phone, edit paid) <= most * 105 / 100
+      expect i >= 4 or not free.heard.any(line => line.starts_with("WARN "))
+    }
+  })
+}
+
 // This runs many times, each with a different fault inside `simulate`: a crash, a power loss, a
 // full disk or a failed sync, at each write and sync in turn.
 test "whatever fails, the cap holds, the account covers every paid byte, and the map is whole" {
