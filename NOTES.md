@@ -24,6 +24,7 @@ None.
 - The cap is in bytes, for one delivery.
 - Paying goes on after a warning, within the cap, and stops at the deadline. Free delivery goes on after it.
 - Deadlines go by the machine's clock as it stands. So setting it back gives more time, and can bring back a deadline that had passed, and with it paying, even after MISSED.
+- Speeds and waits take no notice of a step back while the server runs, also after a later restart. A step forward counts as time without a signal. A step back while the server is down, or in the second before it stops, can make free wireless look slower or faster than it is, for as long as the step and a minute more.
 - The cap and the deadline are those in force, which AMEND moves up or down. A cap never goes below what has been charged. Another map needs a new delivery, which starts from nothing.
 - A connection that's held up behind a range while several amendments are saved hears only the last one's TERMS. The TERMS that answers a repeated or older AMEND goes to that connection alone, and no notice follows it.
 - A delivery gives up its name when it ends, in any way. One that hasn't ended, even one that has MISSED, keeps it until it's due to be forgotten, and until then any but its first terms get `ERR terms`. If a new one then takes the name, its connections get `ERR past`.

@@ -86,6 +86,7 @@ A phone that loses its free signal can't hear a new plan, so it should open a pa
 - **The latest moment** to begin paying is when the shortfall, or as much of it as the cap allows, would end 10 seconds before the deadline at half the paid speed. It's worked out again before every paid range, so paying pauses when it's ahead and stops if free wireless recovers.
 - **Ranges** go from the front of the map on the free connection, and from the back on the paid one. Either takes over a range that's stuck on the other when it gets there.
 - **A paid range is charged,** on disk, before it's sent.
+- **Setting the server's clock back** while it runs only gives more time. Deadlines go by the clock as it stands, even one that had passed, and speeds are measured as if there had been no step. A step while it's down can upset the free speed for as long as the step and a minute more.
 
 **A map can still be late,** with money left, if:
 - the free signal is lost in about the last 4 seconds, which is too late to notice and pay.
@@ -160,7 +161,8 @@ The rules for AMEND, QUOTE and CANCEL say what the server does when it acts on o
 - That an AMEND or a CANCEL that has arrived on a paid connection is noticed before the next charge. It's proved that the connection looks.
 - That a restart writes off every paid range that was on its way.
 - That a phone's last news, over both its connections, is never better than the estimate. That's tested for connections that look at the same moments.
-- That a phone that has hung up isn't charged for another range, and that setting the clock back doesn't make a paid map late.
+- That a phone that has hung up isn't charged for another range.
+- Telling the time: that setting the clock back doesn't put off paying, lower the free speed or hide a lost signal. That was tested on a simulated clock.
 - That connections go on asking for ranges and recording receipts until the map is done, and when better news is sent.
 - Whether the estimate is any good. "How it decides" says what can still be late.
 - That a connection counts for as long as it's open, and stops when it closes or is replaced. That includes counting an ended delivery's connections apart from its name's new ones.

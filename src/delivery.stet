@@ -1,5 +1,6 @@
 // One map on its way to one phone. It outlives the connections that carry it.
 import server/store
+import ./clocks { Now }
 import ./estimate { Estimate, Speed }
 import ./gauges { FreeGauge, PaidGauge }
 import ./ledger { Ledger, Range }
@@ -46,10 +47,11 @@ pub type Delivery {
   paid_connection: ConnectionId? = none,
   free_gauge: FreeGauge,
   paid_gauge: PaidGauge,
-  paid_range_sent: Moment = Moment.epoch(),  // when the latest paid range was assigned
+  paid_range_sent: Moment = Moment.epoch(),  // when the latest was assigned, in steady time
   pub readonly amendment_number: Int = 0,
   amended_from: Terms? = none,            // the first terms, once they've been amended
   was_amended_after_trial: Bool = false,  // so that a later deadline doesn't bring the trial back
+  set_back_at_terms: Duration = 0s,       // and nor does a step back since the terms were set
 }
   // The ledger is for the map and the cap that the courier asked for.
   claim @ledger.cap == @terms.cap and @ledger.size == @version.size
@@ -88,20 +90,21 @@ pub type Delivery {
 
 pub Delivery is store.Row
 
-pub fn Delivery.new(terms: Terms, version: Version, paid_speed: Speed, now: Moment) -> Delivery {
+pub fn Delivery.new(terms: Terms, version: Version, paid_speed: Speed, now: Now) -> Delivery {
   claim result.terms == terms and result.version == version
   claim result.first_terms() == terms and result.amendment_number == 0
   claim result.ledger == Ledger(version.size, terms.cap)
   claim if version.size == 0 { result.ending == :on_time } else { result.ending is none }
-  claim result.free_gauge == FreeGauge(now) and result.paid_gauge == PaidGauge(paid_speed)
+  claim result.free_gauge == FreeGauge(now.steady()) and result.paid_gauge == PaidGauge(paid_speed)
 
   Delivery {
     terms,
     version,
     ledger: Ledger(version.size, terms.cap),
     ending: if version.size == 0 { :on_time } else { none },
-    free_gauge: FreeGauge(now),
+    free_gauge: FreeGauge(now.steady()),
     paid_gauge: PaidGauge(paid_speed),
+    set_back_at_terms: now.set_back,
   }
 }
 
@@ -116,14 +119,14 @@ pub spec fn Delivery.has_terms_of(self, was: Delivery) -> Bool {
     and @first_terms() == was.first_terms()
 }
 
-pub fn Delivery.amend(edit self, amendment: Amendment, now: Moment) -> Verdict {
+pub fn Delivery.amend(edit self, amendment: Amendment, now: Now) -> Verdict {
   // **Amending.** It takes effect just if it's newer than the terms in force and still in time.
   claim result
     == if old @ending is not none {
       Verdict.ended
     } else if amendment.number <= old @amendment_number {
       Verdict.outdated
-    } else if now < amendment.deadline {
+    } else if now.date < amendment.deadline {
       Verdict.amended
     } else {
       Verdict.past
@@ -147,9 +150,10 @@ pub fn Delivery.amend(edit self, amendment: Amendment, now: Moment) -> Verdict {
 
   if @ending is not none { return :ended }
   if amendment.number <= @amendment_number { return :outdated }
-  if amendment.deadline <= now { return :past }
+  if amendment.deadline <= now.date { return :past }
 
   @was_amended_after_trial = @estimate(now) is not none
+  @set_back_at_terms = now.set_back
   @amended_from = @first_terms()
   @amendment_number = amendment.number
   @ledger.set_cap(amendment.cap)
@@ -159,26 +163,26 @@ pub fn Delivery.amend(edit self, amendment: Amendment, now: Moment) -> Verdict {
 
 // ## The estimate
 
-spec fn Delivery.is_on_trial(self, now: Moment) -> Bool {
+spec fn Delivery.is_on_trial(self, now: Now) -> Bool {
   began = @free_gauge.since
   not @was_amended_after_trial
-    and 0s <= now - began < 3s
-    and now - began < (@terms.deadline - began) / 10
+    and 0s <= now.steady() - began < 3s
+    and now.steady() - began < (@terms.deadline + @set_back_at_terms - began) / 10
 }
 
-spec fn Delivery.time_on_way(self, now: Moment) -> Duration {
-  min(max(now - @paid_range_sent, 0s), 60s)
+spec fn Delivery.time_on_way(self, now: Now) -> Duration {
+  min(max(now.steady() - @paid_range_sent, 0s), 60s)
 }
 
 // Whether it's the last ten seconds before `deadline`, and free wireless has gone quiet.
-spec fn Delivery.has_lost_signal(self, deadline: Moment, now: Moment) -> Bool {
-  deadline - now <= 10s and @free_gauge.bytes_within(3s, now) == 0
+spec fn Delivery.has_lost_signal(self, deadline: Moment, now: Now) -> Bool {
+  deadline - now.date <= 10s and @free_gauge.bytes_within(3s, now.steady()) == 0
 }
 
 // Returns none during the trial.
-pub fn Delivery.estimate(self, now: Moment) -> Estimate? {
+pub fn Delivery.estimate(self, now: Now) -> Estimate? {
   claim if result is some(estimate) {
-    estimate.now == now
+    estimate.now == now.date
       and estimate.deadline == @terms.deadline
       and estimate.missing == @ledger.missing()
       and estimate.free_speed == @free_speed(@terms.deadline, now)
@@ -188,22 +192,22 @@ pub fn Delivery.estimate(self, now: Moment) -> Estimate? {
   // **The paid speed.** It's the measured one, unless the range that's on its way would lower it
   // even by arriving now. After a minute that range counts as lost, and can't add to the budget.
   claim if result is some(estimate) {
-    expected = if now - @paid_range_sent < 60s { @ledger.paid_out } else { 0 }
+    expected = if now.steady() - @paid_range_sent < 60s { @ledger.paid_out } else { 0 }
     measured = @paid_gauge.speed()
     at_best = @paid_gauge.with_range(expected, @time_on_way(now)).speed()
     estimate.paid_speed == (if @ledger.paid_out == 0 { measured } else { min(measured, at_best) })
       and estimate.budget == @terms.cap - @ledger.paid + expected
   }
 
-  claim if now >= @free_gauge.since + 3s { result is not none }
+  claim if now.steady() >= @free_gauge.since + 3s { result is not none }
   claim (result is none) == @is_on_trial(now)
 
   began = @free_gauge.since
-  trial_ends = began + min(trial, (@terms.deadline - began) / 10)
-  if began <= now < trial_ends and not @was_amended_after_trial { return none }
+  trial_ends = began + min(trial, (@terms.deadline + @set_back_at_terms - began) / 10)
+  if began <= now.steady() < trial_ends and not @was_amended_after_trial { return none }
 
   Estimate {
-    now,
+    now: now.date,
     deadline: @terms.deadline,
     missing: @ledger.missing(),
     free_speed: @free_speed(@terms.deadline, now),
@@ -212,19 +216,19 @@ pub fn Delivery.estimate(self, now: Moment) -> Estimate? {
   }
 }
 
-pub fn Delivery.quote(self, deadline: Moment, now: Moment) -> Quote {
-  claim (result is :past) == (deadline <= now)
-  claim (result is :early) == (now < deadline and @is_on_trial(now))
+pub fn Delivery.quote(self, deadline: Moment, now: Now) -> Quote {
+  claim (result is :past) == (deadline <= now.date)
+  claim (result is :early) == (now.date < deadline and @is_on_trial(now))
 
   // **The quote.** Its cap is the charges, and what neither free delivery nor the range that's on
   // its way will carry.
   claim if result is :need(cap, _) {
-    free = @free_speed(deadline, now) * (deadline - now).ms() / 1_000
-    expected = if now - @paid_range_sent < 60s { @ledger.paid_out } else { 0 }
+    free = @free_speed(deadline, now) * (deadline - now.date).ms() / 1_000
+    expected = if now.steady() - @paid_range_sent < 60s { @ledger.paid_out } else { 0 }
     cap == @ledger.paid + max(@ledger.missing() - free - expected, 0)
   }
 
-  if deadline <= now { return :past }
+  if deadline <= now.date { return :past }
   in_force = @estimate(now) else return :early
   estimate = Estimate { ..in_force, deadline, free_speed: @free_speed(deadline, now) }
   expected = @paid_bytes_expected(now)
@@ -236,11 +240,7 @@ pub fn Delivery.quote(self, deadline: Moment, now: Moment) -> Quote {
 // **A quote can be acted on.** A courier who amends at once to its cap, or to any higher one, is
 // warned of just the bytes that it said, if any. With a lower cap there's always a warning. Nothing
 // calls this.
-pub fn keeps_its_quote(
-  edit delivery: Delivery,
-  amendment: Amendment,
-  now: Moment,
-) -> ProofOnly<Bool> {
+pub fn keeps_its_quote(edit delivery: Delivery, amendment: Amendment, now: Now) -> ProofOnly<Bool> {
   claim result
 
   :need(cap, short) = delivery.quote(amendment.deadline, now) else return proof_only(true)
@@ -251,28 +251,29 @@ pub fn keeps_its_quote(
 }
 
 // The speed that free wireless is counted on for, from now until `deadline`.
-fn Delivery.free_speed(self, deadline: Moment, now: Moment) -> Size {
-  claim result == if @has_lost_signal(deadline, now) { 0 } else { @free_gauge.cautious_speed(now) }
+fn Delivery.free_speed(self, deadline: Moment, now: Now) -> Size {
+  claim result
+    == if @has_lost_signal(deadline, now) { 0 } else { @free_gauge.cautious_speed(now.steady()) }
 
-  if deadline - now <= last_stretch and @free_gauge.is_quiet(now) { return 0 }
-  @free_gauge.cautious_speed(now)
+  if deadline - now.date <= last_stretch and @free_gauge.is_quiet(now.steady()) { return 0 }
+  @free_gauge.cautious_speed(now.steady())
 }
 
 // A range that's taking too long lowers the speed already, before anyone knows if it's lost.
-fn Delivery.paid_speed(self, now: Moment) -> Speed {
+fn Delivery.paid_speed(self, now: Now) -> Speed {
   if @ledger.paid_out == 0 { return @paid_gauge.speed() }
   at_best = @paid_gauge.with_range(@paid_bytes_expected(now), @paid_range_age(now))
   min(@paid_gauge.speed(), at_best.speed())
 }
 
 // The bytes that have been charged and may still arrive. A crash can leave a range that never will.
-fn Delivery.paid_bytes_expected(self, now: Moment) -> Size {
+fn Delivery.paid_bytes_expected(self, now: Now) -> Size {
   if @paid_range_age(now) < range_timeout { @ledger.paid_out } else { 0 }
 }
 
-// This is at least 0 even if the clock has been set back.
-fn Delivery.paid_range_age(self, now: Moment) -> Duration {
-  (now - @paid_range_sent).clamp(0s, range_timeout)
+// This is at least 0 even if the clock was set back while the server was down.
+fn Delivery.paid_range_age(self, now: Now) -> Duration {
+  (now.steady() - @paid_range_sent).clamp(0s, range_timeout)
 }
 
 // ## Connections
@@ -295,7 +296,7 @@ pub spec fn Delivery.carries_on_from(self, was: Delivery) -> Bool {
 }
 
 // The newest connection of each kind wins, since one that has lost its signal often looks open.
-pub fn Delivery.attach(edit self, kind: Kind, id: ConnectionId, now: Moment) {
+pub fn Delivery.attach(edit self, kind: Kind, id: ConnectionId, now: Now) {
   claim @carries_on_from(old self) and @has_measured(old self, kind, 0, 0s, now)
 
   // The new connection can't confirm a range that was sent to the old one.
@@ -311,7 +312,7 @@ pub fn Delivery.attach(edit self, kind: Kind, id: ConnectionId, now: Moment) {
 
 // ## Ranges
 
-pub fn Delivery.has_work_for(self, kind: Kind, now: Moment) -> Bool {
+pub fn Delivery.has_work_for(self, kind: Kind, now: Now) -> Bool {
   if @ending is not none { return false }
   match kind {
     :free => true
@@ -321,7 +322,7 @@ pub fn Delivery.has_work_for(self, kind: Kind, now: Moment) -> Bool {
 }
 
 // Picks the next range for this kind of connection, and charges for it if that's paid.
-pub fn Delivery.assign(edit self, kind: Kind, wanted: Size, now: Moment) -> Range? {
+pub fn Delivery.assign(edit self, kind: Kind, wanted: Size, now: Now) -> Range? {
   // **The account.** A paid range is charged in full, and a free one costs nothing.
   claim @ledger.paid - (old self).ledger.paid
     == if kind is :paid and result is some(range) { range.size } else { 0 }
@@ -331,7 +332,7 @@ pub fn Delivery.assign(edit self, kind: Kind, wanted: Size, now: Moment) -> Rang
   claim @ledger.spares_other((old self).ledger, kind)
 
   // Each paid range is timed from when it's assigned.
-  claim if kind is :paid and result is not none { @paid_range_sent == now }
+  claim if kind is :paid and result is not none { @paid_range_sent == now.steady() }
   claim if kind is :free { @paid_range_sent == old @paid_range_sent }
 
   // **Last resort.** No paid range is assigned while the estimate says that free delivery will
@@ -347,8 +348,8 @@ pub fn Delivery.assign(edit self, kind: Kind, wanted: Size, now: Moment) -> Rang
   // would finish the map in the time that's left, unless its signal is lost in the last ten
   // seconds.
   claim every needed: Size {
-    if needed * (@terms.deadline - now).ms() >= (old self).ledger.missing() * 1_000
-        and @free_gauge.has_kept_up(2 * needed, now)
+    if needed * (@terms.deadline - now.date).ms() >= (old self).ledger.missing() * 1_000
+        and @free_gauge.has_kept_up(2 * needed, now.steady())
         and not @has_lost_signal(@terms.deadline, now) {
       @ledger.paid == (old self).ledger.paid
     }
@@ -359,7 +360,7 @@ pub fn Delivery.assign(edit self, kind: Kind, wanted: Size, now: Moment) -> Rang
   claim if kind is :paid
       and old @ending is none
       and not @is_on_trial(now)
-      and now < @terms.deadline
+      and now.date < @terms.deadline
       and @has_lost_signal(@terms.deadline, now) {
     @ledger.paid == min((old self).ledger.paid + min(wanted, @ledger.missing()), @terms.cap)
   }
@@ -378,12 +379,12 @@ pub fn Delivery.assign(edit self, kind: Kind, wanted: Size, now: Moment) -> Rang
   if kind is :free { return @ledger.assign(:free, wanted) }
 
   estimate = @estimate(now) else panic("it's never time to pay without an estimate")
-  @paid_range_sent = now
+  @paid_range_sent = now.steady()
   @ledger.assign(:paid, min(wanted, estimate.shortfall()))
 }
 
 // `took` is the time from the range to its receipt, by a clock that can't be set back.
-pub fn Delivery.confirm(edit self, kind: Kind, took: Duration, now: Moment) {
+pub fn Delivery.confirm(edit self, kind: Kind, took: Duration, now: Now) {
   claim if old @ending is none and (old self).ledger.unconfirmed(kind) is some(range) {
     @has_measured(old self, kind, range.size, took, now)
   } else {
@@ -404,8 +405,8 @@ pub fn Delivery.confirm(edit self, kind: Kind, took: Duration, now: Moment) {
   claim if old @ending is none and (old self).ledger.unconfirmed(kind) is not none {
     match @ending {
       none => @ledger.missing() > 0
-      some(:on_time) => now <= @terms.deadline
-      some(:late) => now > @terms.deadline
+      some(:on_time) => now.date <= @terms.deadline
+      some(:late) => now.date > @terms.deadline
       some(:changed | :cancelled) => false
     }
   }
@@ -415,11 +416,11 @@ pub fn Delivery.confirm(edit self, kind: Kind, took: Duration, now: Moment) {
   @measure(kind, range.size, took, now)
   @ledger.confirm(kind)
   if @ledger.missing() == 0 {
-    @ending = if now <= @terms.deadline { :on_time } else { :late }
+    @ending = if now.date <= @terms.deadline { :on_time } else { :late }
   }
 }
 
-pub fn Delivery.abandon(edit self, kind: Kind, now: Moment) {
+pub fn Delivery.abandon(edit self, kind: Kind, now: Now) {
   claim @has_measured(old self, kind, 0, 0s, now)
 
   if @ledger.unconfirmed(kind) is none { return }
@@ -448,22 +449,23 @@ spec fn Delivery.has_measured(
   kind: Kind,
   arrived: Size,
   took: Duration,
-  now: Moment,
+  now: Now,
 ) -> Bool {
   if was.ledger.unconfirmed(kind) is none {
     return @free_gauge == was.free_gauge and @paid_gauge == was.paid_gauge
   }
 
   match kind {
-    :free => @free_gauge.has_added(was.free_gauge, arrived, now) and @paid_gauge == was.paid_gauge
+    :free =>
+      @free_gauge.has_added(was.free_gauge, arrived, now.steady()) and @paid_gauge == was.paid_gauge
     :paid => @paid_gauge.has_added(was.paid_gauge, arrived, max(was.time_on_way(now), took))
       and @free_gauge == was.free_gauge
   }
 }
 
-fn Delivery.measure(edit self, kind: Kind, arrived: Size, took: Duration, now: Moment) {
+fn Delivery.measure(edit self, kind: Kind, arrived: Size, took: Duration, now: Now) {
   match kind {
-    :free => @free_gauge.record(arrived, now)
+    :free => @free_gauge.record(arrived, now.steady())
     :paid => @paid_gauge = @paid_gauge.with_range(arrived, max(@paid_range_age(now), took))
   }
 }

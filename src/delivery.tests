@@ -1,5 +1,6 @@
 // Whole rides, played a tenth of a second at a time, to see what the rules add up to.
 import system
+import ./clocks { after_step, on }
 
 const step = 100ms
 const shift_starts = Moment.from_seconds(600)
@@ -16,16 +17,16 @@ fn play(ride: Ride) -> Outcome {
   version = Version { size: ride.size, modified: system.FileTime.from_seconds(0) }
   terms = Terms { map: "city.map", deadline: shift_starts, cap: ride.cap }
   var now = Moment.epoch(), first_warned: Moment? = none
-  var delivery = Delivery(terms, version, 64_000, now)
+  var delivery = Delivery(terms, version, 64_000, on(now))
   var crossings = [Crossing { kind: :free }, Crossing { kind: :paid }]
   while delivery.ending is none and now < shift_starts {
-    if first_warned is none and delivery.estimate(now)?.outlook() is some(:short(_)) {
+    if first_warned is none and delivery.estimate(on(now))?.outlook() is some(:short(_)) {
       first_warned = now
     }
 
     for edit crossing in crossings {
       if crossing.left <= 0 {
-        crossing.left = delivery.assign(crossing.kind, 64_000, now)?.size else 0
+        crossing.left = delivery.assign(crossing.kind, 64_000, on(now))?.size else 0
       }
     }
 
@@ -33,7 +34,7 @@ fn play(ride: Ride) -> Outcome {
     now += step
     for edit crossing in crossings {
       crossing.left -= (if crossing.kind is :free { free_speed } else { ride.paid }) / 10
-      if crossing.left <= 0 { delivery.confirm(crossing.kind, step, now) }
+      if crossing.left <= 0 { delivery.confirm(crossing.kind, step, on(now)) }
     }
   }
 
@@ -90,16 +91,16 @@ test "no courier overpays, or misses a deadline unwarned" (
 test "a clock that's set back doesn't restart the trial" {
   version = Version { size: 100, modified: system.FileTime.from_seconds(0) }
   terms = Terms { map: "city.map", deadline: shift_starts, cap: 0 }
-  delivery = Delivery(terms, version, 64_000, Moment.from_seconds(500))
-  expect delivery.estimate(Moment.from_seconds(100))?.outlook() == :short(100)
+  delivery = Delivery(terms, version, 64_000, on(Moment.from_seconds(500)))
+  expect delivery.estimate(on(Moment.from_seconds(100)))?.outlook() == :short(100)
 }
 
 test "a paid range that's overdue lowers the paid speed, and after a minute leaves the budget" {
   version = Version { size: 10 * megabyte, modified: system.FileTime.from_seconds(0) }
   terms = Terms { map: "city.map", deadline: shift_starts, cap: 10 * megabyte }
-  var delivery = Delivery(terms, version, 64_000, Moment.epoch())
+  var delivery = Delivery(terms, version, 64_000, on(Moment.epoch()))
   sent = shift_starts - 2m
-  expect delivery.assign(:paid, 64_000, sent) is not none
+  expect delivery.assign(:paid, 64_000, on(sent)) is not none
 
   (age, speed, budget) = each(
     (-1s, 64_000, 10_000_000),  // The clock has been set back.
@@ -107,21 +108,21 @@ test "a paid range that's overdue lowers the paid speed, and after a minute leav
     (9500ms, 9_600, 10_000_000),
     (60s, 528, 9_936_000),
   )
-  estimate = delivery.estimate(sent + age) else panic("no estimate")
+  estimate = delivery.estimate(on(sent + age)) else panic("no estimate")
   expect (estimate.paid_speed, estimate.budget) == (speed, budget)
 }
 
 test "a last receipt on the deadline is on time, and a later one isn't, whenever its range was sent" {
   version = Version { size: 100, modified: system.FileTime.from_seconds(0) }
   terms = Terms { map: "city.map", deadline: shift_starts, cap: 100 }
-  var delivery = Delivery(terms, version, 64_000, Moment.epoch())
+  var delivery = Delivery(terms, version, 64_000, on(Moment.epoch()))
   kind = each(Kind.all)
-  expect delivery.assign(kind, 100, shift_starts - 1s) is not none
+  expect delivery.assign(kind, 100, on(shift_starts - 1s)) is not none
 
   (delay, ending) = each((0s, Ending.on_time), (1ms, Ending.late))
-  delivery.confirm(kind, 1s + delay, shift_starts + delay)
+  delivery.confirm(kind, 1s + delay, on(shift_starts + delay))
   expect delivery.ending == ending
-  expect delivery.assign(each(Kind.all), 100, shift_starts - 1s) is none
+  expect delivery.assign(each(Kind.all), 100, on(shift_starts - 1s)) is none
 }
 
 // ## Amending
@@ -131,12 +132,13 @@ fn at(seconds: Int) -> Moment { Moment.from_seconds(seconds) }
 // A delivery of 1,000 bytes that began at 0.
 fn due_at(deadline: Int, cap: Size) -> Delivery {
   version = Version { size: 1_000, modified: system.FileTime.from_seconds(0) }
-  Delivery(Terms { map: "city.map", deadline: at(deadline), cap }, version, 64_000, at(0))
+  Delivery(Terms { map: "city.map", deadline: at(deadline), cap }, version, 64_000, on(at(0)))
 }
 
 test "an amendment's number is judged before its deadline, and one that's refused changes nothing" {
   var delivery = due_at(600, 100)
-  expect delivery.amend(Amendment { number: 5, deadline: at(300), cap: 200 }, at(10)) == :amended
+  expect delivery.amend(Amendment { number: 5, deadline: at(300), cap: 200 }, on(at(10)))
+    == :amended
   before = copy delivery
 
   (number, deadline, verdict) = each<(Int, Int, Verdict)>(
@@ -145,20 +147,20 @@ test "an amendment's number is judged before its deadline, and one that's refuse
     (5, 20, :outdated),
     (6, 20, :past),
   )
-  expect delivery.amend(Amendment { number, deadline: at(deadline), cap: 0 }, at(20)) == verdict
+  expect delivery.amend(Amendment { number, deadline: at(deadline), cap: 0 }, on(at(20))) == verdict
   expect delivery == before
 }
 
 test "a cap goes no lower than the charges, and the range that's on its way can still end the map" {
   var delivery = due_at(10, 5_000)
-  expect delivery.assign(:paid, 1_000, at(5)) is not none
-  expect delivery.amend(Amendment { number: 1, deadline: at(20), cap: 0 }, at(6)) == :amended
+  expect delivery.assign(:paid, 1_000, on(at(5))) is not none
+  expect delivery.amend(Amendment { number: 1, deadline: at(20), cap: 0 }, on(at(6))) == :amended
   expect delivery.terms == Terms { map: "city.map", deadline: at(20), cap: 1_000 }
   expect delivery.first_terms() == due_at(10, 5_000).terms
 
-  delivery.confirm(:paid, 10s, at(15))
+  delivery.confirm(:paid, 10s, on(at(15)))
   expect delivery.ending == :on_time
-  expect delivery.amend(Amendment { number: 2, deadline: at(30), cap: 5_000 }, at(16)) == :ended
+  expect delivery.amend(Amendment { number: 2, deadline: at(30), cap: 5_000 }, on(at(16))) == :ended
   expect delivery.ledger.cap == 1_000
 }
 
@@ -167,25 +169,27 @@ test "the trial goes by the deadline in force, but doesn't come back once it's o
     each((600, 100ms, 5, 500ms), (5, 100ms, 600, 3s), (5, 1s, 600, 1s))
   var delivery = due_at(first, 0)
   amendment = Amendment { number: 1, deadline: at(next), cap: 0 }
-  expect delivery.amend(amendment, at(0) + amended_at) == :amended
-  expect delivery.estimate(at(0) + trial_ends) is not none
-  if amended_at < trial_ends { expect delivery.estimate(at(0) + trial_ends - 1ms) is none }
+  expect delivery.amend(amendment, on(at(0) + amended_at)) == :amended
+  expect delivery.estimate(on(at(0) + trial_ends)) is not none
+  if amended_at < trial_ends {
+    expect delivery.estimate(on(at(0) + trial_ends - 1ms)) is none
+  }
 }
 
 test "a quote counts on free delivery, and on a paid range only while it's expected" {
   var delivery = due_at(10, 1_000)
-  expect delivery.assign(:paid, 300, at(5)) is not none
-  expect delivery.quote(at(600), at(5)) == :need(1_000, 0)
-  expect delivery.quote(at(600), at(65)) == :need(1_300, 0)
+  expect delivery.assign(:paid, 300, on(at(5))) is not none
+  expect delivery.quote(at(600), on(at(5))) == :need(1_000, 0)
+  expect delivery.quote(at(600), on(at(65))) == :need(1_300, 0)
 
   // 240 bytes in the last minute make a cautious 2 a second.
-  expect delivery.assign(:free, 240, at(60)) is not none
-  delivery.confirm(:free, 1s, at(61))
-  expect delivery.quote(at(161), at(61)) == :need(560, 0)
-  expect delivery.quote(at(each(291, 600)), at(61)) == :need(300, 0)
+  expect delivery.assign(:free, 240, on(at(60))) is not none
+  delivery.confirm(:free, 1s, on(at(61)))
+  expect delivery.quote(at(161), on(at(61))) == :need(560, 0)
+  expect delivery.quote(at(each(291, 600)), on(at(61))) == :need(300, 0)
 
-  delivery.abandon(:paid, at(61))
-  expect delivery.quote(at(161), at(61)) == :need(860, 0)
+  delivery.abandon(:paid, on(at(61)))
+  expect delivery.quote(at(161), on(at(61))) == :need(860, 0)
 }
 
 // ## The last ten seconds
@@ -193,8 +197,8 @@ test "a quote counts on free delivery, and on a paid range only while it's expec
 // 600 of its bytes were confirmed at 10, and none since.
 fn last_heard_from_at_ten(deadline: Int) -> Delivery {
   var delivery = due_at(deadline, 0)
-  expect delivery.assign(:free, 600, at(9)) is not none
-  delivery.confirm(:free, 1s, at(10))
+  expect delivery.assign(:free, 600, on(at(9))) is not none
+  delivery.confirm(:free, 1s, on(at(10)))
   delivery
 }
 
@@ -208,13 +212,32 @@ test "a quiet signal counts for nothing, but only after three seconds and in the
   var delivery = last_heard_from_at_ten(deadline)
 
   // A damaged range is no sign of life.
-  expect delivery.assign(:free, 100, at(11)) is not none
-  delivery.abandon(:free, at(12))
-  expect (delivery.estimate(now)?.free_speed != 0) == is_counted
+  expect delivery.assign(:free, 100, on(at(11))) is not none
+  delivery.abandon(:free, on(at(12)))
+  expect (delivery.estimate(on(now))?.free_speed != 0) == is_counted
 }
 
 test "a quote counts on a quiet signal by the deadline that it asks about" {
   delivery = last_heard_from_at_ten(each(20, 600))
-  expect delivery.quote(at(25), at(15)) == :need(400, 0)
-  expect delivery.quote(at(26), at(15)) == :need(180, 0)
+  expect delivery.quote(at(25), on(at(15))) == :need(400, 0)
+  expect delivery.quote(at(26), on(at(15))) == :need(180, 0)
+}
+
+// ## A clock that's set back
+
+test "a step back neither cuts the trial short nor brings it back" {
+  (deadline, trial_ends) = each((600, 3s), (5, 500ms))
+  delivery = due_at(deadline, 0)
+  expect delivery.estimate(after_step(90s, at(0) + trial_ends - 1ms)) is none
+  expect delivery.estimate(after_step(90s, at(0) + trial_ends)) is not none
+}
+
+test "a step back doesn't hide a paid range that's overdue, or a signal lost in the last seconds" {
+  var paying = due_at(10, 1_000)
+  expect paying.assign(:paid, 300, on(at(5))) is not none
+  expect paying.estimate(after_step(90s, at(65)))?.budget == 700
+
+  quiet = last_heard_from_at_ten(20)
+  expect quiet.estimate(after_step(2s, at(12)))?.free_speed == 25
+  expect quiet.estimate(after_step(2s, at(13)))?.free_speed == 0
 }

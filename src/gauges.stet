@@ -1,4 +1,5 @@
-// Measures a delivery's connections. Speeds are in bytes a second.
+// Measures a delivery's connections. Speeds are in bytes a second, and times are steady ones
+// (clocks.stet), which only go back if the clock is set back while the server is down.
 import server/store
 import ./estimate { Speed }
 

@@ -2066,6 +2066,33 @@ test "however the clock is set back, the free speed is what the phone's own rece
   })
 }
 
+test "a step back while nothing is changing doesn't bring a lost signal back after a restart" {
+  with_server(1_000_000, () => {
+    var phone = Phone(ann, 1h, 0), free = phone.open("free", "free")
+    phone.download(edit free, 8_000, 20s)
+    free.hang_up()
+    wait(15s)
+    move_clock(-20s)
+    wait(2s)
+    kill()
+    start([])
+
+    var paid = phone.open("paid", "paid")
+    expect paid.listen(1m) == ["OK 1000000", "WARN {1_000_000 - phone.map().size}"]
+  })
+}
+
+test "a fast clock that's put right doesn't make free wireless look slower either" {
+  with_server(1_000_000, () => {
+    move_clock(90s)
+    var phone = Phone(ann, 300s, 0), free = phone.open("free", "free")
+    phone.download(edit free, 20_000, 15s)
+    move_clock(-90s)
+    phone.download(edit free, 20_000, 1m)
+    expect free.heard == ["OK 1000000", "PLAN free", done_for_free]
+  })
+}
+
 // This runs many times, each with a different fault inside `simulate`: a crash, a power loss, a
 // full disk or a failed sync, at each write and sync in turn.
 test "whatever fails, the cap holds, the account covers every paid byte, and the map is whole" {
@@ -2130,9 +2157,7 @@ test "whatever fails during a cancel, an END that was heard stands, and no cap i
     expect second.listen(1s).last() == account
     expect first.heard.all(line => not line.starts_with("END ") or line == account)
 
-    // A clock that's set back ends the seconds without an estimate, which brings a warning.
-    heard = fetch_north("free", 1h, 0).filter(line => line != "WARN 5000")
-    expect heard == ["OK 5000", "END on_time paid=0 kept=0 cap=0"]
+    expect fetch_north("free", 1h, 0) == ["OK 5000", "END on_time paid=0 kept=0 cap=0"]
   })
 }
 

@@ -1,4 +1,5 @@
 // Decides what to tell a connection about how its delivery is going.
+import ./clocks { Now }
 import ./delivery { ConnectionId, Delivery }
 import ./estimate { Outlook }
 import ./terms { Kind }
@@ -46,14 +47,14 @@ pub fn Briefing.take_up_terms(edit self, delivery: Delivery) -> Bool {
 }
 
 // Returns the notice to send now, if there is one.
-pub fn Briefing.next_notice(edit self, delivery: Delivery, now: Moment) -> Notice? {
+pub fn Briefing.next_notice(edit self, delivery: Delivery, now: Now) -> Notice? {
   spec will_miss = delivery.estimate(now) is some(estimate) and estimate.both_will_miss()
 
   // **The warning.** As soon as the estimate shows that both together will miss the deadline, a
   // warning is either sent or still stands. It's never sent otherwise.
   claim if will_miss { @told is some(:outlook(:short(_)) | :missed(_)) }
   claim if result is some(:outlook(:short(_))) { will_miss }
-  claim if result is some(:missed(_)) { now > delivery.terms.deadline }
+  claim if result is some(:missed(_)) { now.date > delivery.terms.deadline }
   claim @told == if result is none { old @told } else { result }
   claim @amendment_number == old @amendment_number
 
@@ -70,9 +71,9 @@ pub fn Briefing.next_notice(edit self, delivery: Delivery, now: Moment) -> Notic
   }
 
   // Past the deadline, the last account that it was given has every charge so far.
-  claim if now > delivery.terms.deadline { @told == :missed(delivery.ledger.paid) }
+  claim if now.date > delivery.terms.deadline { @told == :missed(delivery.ledger.paid) }
 
-  notice: Notice = if now > delivery.terms.deadline {
+  notice: Notice = if now.date > delivery.terms.deadline {
     :missed(delivery.ledger.paid)
   } else {
     :outlook((try delivery.estimate(now)).outlook())
@@ -84,17 +85,17 @@ pub fn Briefing.next_notice(edit self, delivery: Delivery, now: Moment) -> Notic
   @other = other
 
   if @told is some(told) {
-    if severity(notice) >= severity(told) { @as_bad_at = now }
+    if severity(notice) >= severity(told) { @as_bad_at = now.steady() }
     if not is_in_doubt and not @is_news(told, notice, now) { return none }
   }
 
   @told = notice
-  @told_at = now
-  @as_bad_at = now
+  @told_at = now.steady()
+  @as_bad_at = now.steady()
   notice
 }
 
-fn Briefing.is_news(self, told: Notice, notice: Notice, now: Moment) -> Bool {
+fn Briefing.is_news(self, told: Notice, notice: Notice, now: Now) -> Bool {
   if severity(notice) > severity(told) { return true }
   if severity(notice) < severity(told) { return has_settled(@as_bad_at, now) }
 
@@ -107,5 +108,4 @@ fn Briefing.is_news(self, told: Notice, notice: Notice, now: Moment) -> Bool {
   @kind is :free and (later - earlier).abs() >= settling_time and has_settled(@told_at, now)
 }
 
-// A clock that's been set back mustn't hold news up.
-fn has_settled(since: Moment, now: Moment) -> Bool { (now - since).abs() >= settling_time }
+fn has_settled(since: Moment, now: Now) -> Bool { now.steady() - since >= settling_time }

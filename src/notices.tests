@@ -1,4 +1,5 @@
 import system
+import ./clocks { after_step, on }
 import ./delivery { ConnectionId }
 import ./maps { Version }
 import ./terms { Terms }
@@ -8,33 +9,41 @@ fn at(seconds: Int) -> Moment { Moment.from_seconds(seconds) }
 // A delivery that began at 0, is due at 1,000, and has had nothing over a free connection.
 fn stalled(size: Size, cap: Size) -> Delivery {
   terms = Terms { map: "city.map", deadline: at(1_000), cap }
-  Delivery(terms, Version { size, modified: system.FileTime.from_seconds(0) }, 1_000, at(0))
+  Delivery(terms, Version { size, modified: system.FileTime.from_seconds(0) }, 1_000, on(at(0)))
 }
 
 test "a warning goes out once, and is withdrawn only after ten better seconds in a row" {
   short = stalled(5_000, 4_000)
   affordable = stalled(5_000, 5_000)
   var briefing = Briefing(:free)
-  expect briefing.next_notice(short, at(2)) is none
-  expect briefing.next_notice(short, at(3)) == :outlook(:short(1_000))
-  expect briefing.next_notice(affordable, at(4)) is none
-  expect briefing.next_notice(short, at(12)) is none
-  expect briefing.next_notice(affordable, at(21)) is none
-  expect briefing.next_notice(affordable, at(22)) == :outlook(:paid(at(980)))
-  expect briefing.next_notice(short, at(22)) == :outlook(:short(1_000))
-  expect briefing.next_notice(short, at(1_000)) is none
-  expect briefing.next_notice(short, at(1_001)) == :missed(0)
-  expect briefing.next_notice(short, at(1_002)) is none
+  expect briefing.next_notice(short, on(at(2))) is none
+  expect briefing.next_notice(short, on(at(3))) == :outlook(:short(1_000))
+  expect briefing.next_notice(affordable, on(at(4))) is none
+  expect briefing.next_notice(short, on(at(12))) is none
+  expect briefing.next_notice(affordable, on(at(21))) is none
+  expect briefing.next_notice(affordable, on(at(22))) == :outlook(:paid(at(980)))
+  expect briefing.next_notice(short, on(at(22))) == :outlook(:short(1_000))
+  expect briefing.next_notice(short, on(at(1_000))) is none
+  expect briefing.next_notice(short, on(at(1_001))) == :missed(0)
+  expect briefing.next_notice(short, on(at(1_002))) is none
+}
+
+test "a step back neither hurries better news nor holds it up" {
+  step = each(5s, 90s)
+  var briefing = Briefing(:free)
+  expect briefing.next_notice(stalled(5_000, 4_000), on(at(3))) == :outlook(:short(1_000))
+  expect briefing.next_notice(stalled(5_000, 5_000), after_step(step, at(12))) is none
+  expect briefing.next_notice(stalled(5_000, 5_000), after_step(step, at(13))) is not none
 }
 
 test "a new starting time goes only to a free connection, and at most every ten seconds" {
   kind = each(Kind.all)
   var briefing = Briefing(kind)
-  expect briefing.next_notice(stalled(5_000, 50_000), at(3)) == :outlook(:paid(at(980)))
-  expect briefing.next_notice(stalled(50_000, 50_000), at(12)) is none
-  expect briefing.next_notice(stalled(6_000, 50_000), at(13)) is none
+  expect briefing.next_notice(stalled(5_000, 50_000), on(at(3))) == :outlook(:paid(at(980)))
+  expect briefing.next_notice(stalled(50_000, 50_000), on(at(12))) is none
+  expect briefing.next_notice(stalled(6_000, 50_000), on(at(13))) is none
 
-  moved = briefing.next_notice(stalled(50_000, 50_000), at(13))
+  moved = briefing.next_notice(stalled(50_000, 50_000), on(at(13)))
   expect if kind is :free { moved == :outlook(:paid(at(890))) } else { moved is none }
 }
 
@@ -46,17 +55,17 @@ test "a new connection of the other kind has bad news told again, once, and noth
     (5_001, at(1_001), none),
   )
   var delivery = stalled(size, 5_000), briefing = Briefing(:paid)
-  expect briefing.next_notice(delivery, now) is not none
-  delivery.attach(:free, ConnectionId("new"), now)
-  expect briefing.next_notice(delivery, now) == again
-  expect briefing.next_notice(delivery, now + 1s) is none
+  expect briefing.next_notice(delivery, on(now)) is not none
+  delivery.attach(:free, ConnectionId("new"), on(now))
+  expect briefing.next_notice(delivery, on(now)) == again
+  expect briefing.next_notice(delivery, on(now + 1s)) is none
 }
 
 test "the account at the deadline is given again if a last charge turns up after it" {
   var delivery = stalled(5_000, 5_000), briefing = Briefing(:free)
-  expect briefing.next_notice(delivery, at(1_000) + 1ms) == :missed(0)
-  expect delivery.assign(:paid, 100, at(1_000) - 1ms) is not none
-  expect briefing.next_notice(delivery, at(1_000) + 5ms) == :missed(100)
+  expect briefing.next_notice(delivery, on(at(1_000) + 1ms)) == :missed(0)
+  expect delivery.assign(:paid, 100, on(at(1_000) - 1ms)) is not none
+  expect briefing.next_notice(delivery, on(at(1_000) + 5ms)) == :missed(100)
 }
 
 // With no free speed, these give each of the three outlooks.
@@ -87,13 +96,13 @@ test "the last that a phone heard, on any connection, is never better than the e
     }
 
     var delivery = stalled(prospect.size, 5_000)
-    for kind, id in ids { delivery.attach(kind, id, now) }
+    for kind, id in ids { delivery.attach(kind, id, on(now)) }
     for _, edit briefing in briefings {
-      last_heard = briefing.next_notice(delivery, now) else last_heard
+      last_heard = briefing.next_notice(delivery, on(now)) else last_heard
     }
 
     if briefings.is_empty() { continue }
-    estimate = delivery.estimate(now) else panic("no estimate")
+    estimate = delivery.estimate(on(now)) else panic("no estimate")
     expect last_heard is some(notice) and severity(notice) >= severity(:outlook(estimate.outlook()))
   }
 }

@@ -20,7 +20,7 @@ type Outcome =
   | checksums(Checksums?)
   | refused(Refusal)
 
-fn State.act(edit self, link: Link, action: Action, now: Moment) -> Outcome {
+fn State.act(edit self, link: Link, action: Action, now: Now) -> Outcome {
   claim identical(@row_of(link), match result {
     :done(delivery, _, _) => some(delivery)
     :found(_) | :checksums(_) | :refused(_) => (old self).row_of(link)
@@ -41,17 +41,17 @@ fn State.act(edit self, link: Link, action: Action, now: Moment) -> Outcome {
   claim if (old self).has_ended(link) { identical(self, old self) }
 
   // Nor can a connection with other first terms touch one that's still going.
-  claim if (old self).row_of(link) is none and (old self).is_name_taken(link.key, now) {
+  claim if (old self).row_of(link) is none and (old self).is_name_taken(link.key, now.date) {
     identical(self, old self)
   }
 
   // Apart from its own delivery, it only retires the last one of its name and forgets its courier's
   // old ones, when it starts a new one.
-  spec is_new = action is :open(_, _) and (old self).is_new(link, now)
+  spec is_new = action is :open(_, _) and (old self).is_new(link, now.date)
   claim every key: DeliveryKey {
     if key == link.key {
       true
-    } else if is_new and key.0 == link.key.0 and (old self).has_expired(key, now) {
+    } else if is_new and key.0 == link.key.0 and (old self).has_expired(key, now.date) {
       @deliveries.row(key) is none and @checksums.row(key) is none
     } else {
       @has_same_rows(old self, key)
@@ -61,9 +61,9 @@ fn State.act(edit self, link: Link, action: Action, now: Moment) -> Outcome {
   claim every key: RetiredKey {
     if key == link.retired_key() and action is :cancel {
       true
-    } else if is_new and (old self).would_retire(key, link, now) and result is :done(_, _, _) {
+    } else if is_new and (old self).would_retire(key, link, now.date) and result is :done(_, _, _) {
       identical(@retired.row(key), (old @deliveries).row(link.key))
-    } else if is_new and key.0 == link.key.0 and (old self).has_retired_expired(key, now) {
+    } else if is_new and key.0 == link.key.0 and (old self).has_retired_expired(key, now.date) {
       @retired.row(key) is none
     } else {
       identical(@retired.row(key), (old @retired).row(key))
@@ -95,7 +95,7 @@ pub fn leaves_others_alone(
   edit state: State,
   link: Link,
   action: Action,
-  now: Moment,
+  now: Now,
   other: DeliveryKey,
   other_terms: Terms,
 ) -> Bool fails nothing {
@@ -115,7 +115,7 @@ pub fn others_change_no_outcome(
   edit state: State,
   link: Link,
   action: Action,
-  now: Moment,
+  now: Now,
   other: DeliveryKey,
   secret: Delivery?,
   secret_checksums: Checksums?,
@@ -148,16 +148,16 @@ pub fn others_change_no_outcome(
     altered.retired.remove(retired)
   }
 
-  prove state.retired_quota_rows(link.key.0, true, now).size
-    == altered.retired_quota_rows(link.key.0, true, now).size
-  prove state.retired_quota_rows(link.key.0, false, now).size
-    == altered.retired_quota_rows(link.key.0, false, now).size
+  prove state.retired_quota_rows(link.key.0, true, now.date).size
+    == altered.retired_quota_rows(link.key.0, true, now.date).size
+  prove state.retired_quota_rows(link.key.0, false, now.date).size
+    == altered.retired_quota_rows(link.key.0, false, now.date).size
   prove identical(state.retired.row(link.retired_key()), altered.retired.row(link.retired_key()))
-  prove state.quota_rows(link.key.0, now).size == altered.quota_rows(link.key.0, now).size
+  prove state.quota_rows(link.key.0, now.date).size == altered.quota_rows(link.key.0, now.date).size
   prove state.has_same_rows(altered, link.key)
   prove identical(state.row_of(link), altered.row_of(link))
-  prove state.is_name_taken(link.key, now) == altered.is_name_taken(link.key, now)
-  prove state.has_room(link.key.0, now) == altered.has_room(link.key.0, now)
+  prove state.is_name_taken(link.key, now.date) == altered.is_name_taken(link.key, now.date)
+  prove state.has_room(link.key.0, now.date) == altered.has_room(link.key.0, now.date)
   outcome = state.act(link, action, now)
   altered_outcome = altered.act(link, action, now)
   prove identical(outcome, altered_outcome) by { cases action }

@@ -4,7 +4,7 @@ part privacy, quota
 import server/saved_state
 import server/store
 import ./checksums { Checksums }
-import ./clocks { Clocks }
+import ./clocks { Clocks, Now }
 import ./delivery { ConnectionId, Delivery, Verdict }
 import ./estimate { Speed }
 import ./ledger { Range }
@@ -71,7 +71,7 @@ pub State is saved_state.Stored {
       } else {
         next.amendment_number > was.amendment_number
           and was.ending is none
-          and now < next.terms.deadline
+          and now.date < next.terms.deadline
           and next.ledger.paid == was.ledger.paid
           and next.ledger.kept() == was.ledger.kept()
           and next.ledger.missing() == was.ledger.missing()
@@ -118,8 +118,8 @@ pub State is saved_state.Stored {
 
     ends_truthfully = every_edit(before, after, (was, next) => {
       was.ending is not none or match next.ending {
-        some(:on_time) => now <= next.terms.deadline
-        some(:late) => now > next.terms.deadline
+        some(:on_time) => now.date <= next.terms.deadline
+        some(:late) => now.date > next.terms.deadline
         some(:changed) | none => true
         some(:cancelled) => false  // It has to give up its name.
       }
@@ -131,7 +131,7 @@ pub State is saved_state.Stored {
 
     // With the rules below, this keeps a phone from getting its cap afresh for the same terms.
     starts_afresh = every_start(before, after, (_, added) => {
-      now < added.terms.deadline
+      now.date < added.terms.deadline
         and added.first_terms() == added.terms
         and added.ledger.paid == 0
         and added.ledger.missing() == added.version.size
@@ -154,7 +154,8 @@ pub State is saved_state.Stored {
     keeps_accounts = after.deliveries.all_changes(before.deliveries, (key, was, next) => {
       if was is some(removed) and not is_same_delivery(was, next) {
         new_key = (key.0, key.1, removed.first_terms())
-        may_forget(removed, now) or (after.retired.has(new_key) and not before.retired.has(new_key))
+        may_forget(removed, now.date)
+          or (after.retired.has(new_key) and not before.retired.has(new_key))
       } else {
         true
       }
@@ -165,7 +166,7 @@ pub State is saved_state.Stored {
     proved require accounts_kept
 
     retires_truthfully = after.retired.all_changes(before.retired, (key, was, next) => {
-      if was is some(removed) { return next is none and may_forget(removed, now) }
+      if was is some(removed) { return next is none and may_forget(removed, now.date) }
 
       before.deliveries.get((key.0, key.1)) is some(named)
         and named.first_terms() == key.2
@@ -215,10 +216,10 @@ inline fn every_start(
   })
 }
 
-fn may_charge(delivery: Delivery, now: Moment) -> Bool {
+fn may_charge(delivery: Delivery, now: Now) -> Bool {
   estimate = delivery.estimate(now) else return false
   delivery.ending is none
-    and now < delivery.terms.deadline
+    and now.date < delivery.terms.deadline
     and estimate.shortfall() > 0
     and estimate.is_time_to_pay()
 }
@@ -287,14 +288,14 @@ spec fn State.would_retire(self, key: RetiredKey, link: Link, now: Moment) -> Bo
 
 // Makes a connection the one of its kind for a delivery, which it starts unless an earlier
 // connection did. Only a new delivery needs `survey`, which is none if the map isn't in the folder.
-pub fn State.open(edit self, link: Link, survey: Survey?, paid_speed: Speed, now: Moment) {
+pub fn State.open(edit self, link: Link, survey: Survey?, paid_speed: Speed, now: Now) {
   // **No fresh cap.** The OPEN of a delivery that has ended starts nothing, and changes nothing.
   claim if (old self).has_ended(link) { succeeds and identical(self, old self) }
 
   // **No dead name.** Only a delivery that's still going, and isn't due to be forgotten, keeps
   // another from having its name.
   claim (fails Refusal.terms)
-    == ((old self).row_of(link) is none and (old self).is_name_taken(link.key, now))
+    == ((old self).row_of(link) is none and (old self).is_name_taken(link.key, now.date))
 
   // **Reopening.** A delivery opens on its first terms, and keeps the terms in force, its charges
   // and what it has delivered.
@@ -309,7 +310,7 @@ pub fn State.open(edit self, link: Link, survey: Survey?, paid_speed: Speed, now
 
   // A new one has the terms that were asked for, and starts from nothing.
   claim if succeeds and (old self).row_of(link) is none {
-    now < link.terms.deadline
+    now.date < link.terms.deadline
       and @deliveries.row(link.key) is some(added)
       and survey is some(map)
       and added.carries_on_from(Delivery(link.terms, map.version, paid_speed, now))
@@ -317,8 +318,8 @@ pub fn State.open(edit self, link: Link, survey: Survey?, paid_speed: Speed, now
   }
 
   // One that's in time, for a map that exists, is accepted just if its courier has room.
-  claim if (old self).is_new(link, now) and survey is not none {
-    succeeds == (old self).has_room(link.key.0, now)
+  claim if (old self).is_new(link, now.date) and survey is not none {
+    succeeds == (old self).has_room(link.key.0, now.date)
   }
 
   claim if succeeds and not (old self).has_ended(link) {
@@ -327,29 +328,29 @@ pub fn State.open(edit self, link: Link, survey: Survey?, paid_speed: Speed, now
 
   // The one whose name it takes is remembered just as it was, until it's due to be forgotten.
   claim every key: RetiredKey {
-    if succeeds and (old self).would_retire(key, link, now) {
+    if succeeds and (old self).would_retire(key, link, now.date) {
       (old @retired).row(key) is none
         and identical(@retired.row(key), (old @deliveries).row(link.key))
     } else {
-      @is_retired_kept_or_expired(old self, key, link.key.0, now)
+      @is_retired_kept_or_expired(old self, key, link.key.0, now.date)
     }
   }
 
   claim every key: DeliveryKey {
-    key == link.key or @is_kept_or_expired(old self, key, link.key.0, now)
+    key == link.key or @is_kept_or_expired(old self, key, link.key.0, now.date)
   }
 
   if @has_ended(link) { return }
   var delivery = @find_by_name(link) else {
     if @deliveries.get(link.key) is some(last) {
-      if last.ending is none and not is_old(last, now) { fail Refusal.terms }
+      if last.ending is none and not is_old(last, now.date) { fail Refusal.terms }
       if @retired.has(retired_key(link.key, last)) { panic("a retired delivery has no name") }
     }
 
     // This also keeps a phone from getting its cap afresh once its delivery has been forgotten.
-    if link.terms.deadline <= now { fail Refusal.past }
-    named = @forget_old(link.key.0, now)
-    (cancelled, others) = @forget_old_retired(link.key.0, now)
+    if link.terms.deadline <= now.date { fail Refusal.past }
+    named = @forget_old(link.key.0, now.date)
+    (cancelled, others) = @forget_old_retired(link.key.0, now.date)
     if max(named + others, cancelled) >= max_deliveries_per_courier { fail Refusal.full }
     map = survey else fail Refusal.missing
 
@@ -473,7 +474,7 @@ pub fn State.has_news(self, link: Link, seen: Delivery) -> Bool {
   current != seen
 }
 
-pub fn State.assign(edit self, link: Link, wanted: Size, now: Moment) -> Range? {
+pub fn State.assign(edit self, link: Link, wanted: Size, now: Now) -> Range? {
   // A range that's returned is in the row, and so is its charge.
   claim if succeeds and result is some(range) {
     (old @deliveries).row(link.key) is some(was)
@@ -501,7 +502,7 @@ pub fn State.assign(edit self, link: Link, wanted: Size, now: Moment) -> Range? 
 
 // Records what became of the range that this connection was last assigned. `took` is how long
 // its receipt took, which only matters if it's intact.
-pub fn State.settle(edit self, link: Link, is_intact: Bool, took: Duration, now: Moment) {
+pub fn State.settle(edit self, link: Link, is_intact: Bool, took: Duration, now: Now) {
   // An intact range is delivered.
   claim if is_intact
       and (old self).named_row(link) is some(was)
@@ -525,14 +526,14 @@ pub fn State.settle(edit self, link: Link, is_intact: Bool, took: Duration, now:
   @deliveries.put(link.key, delivery)
 }
 
-pub fn State.amend(edit self, link: Link, amendment: Amendment, now: Moment) -> Verdict {
+pub fn State.amend(edit self, link: Link, amendment: Amendment, now: Now) -> Verdict {
   // A newer amendment that's in time is accepted, unless its connection has been replaced.
   claim (succeeds and result is :amended)
     == ((old self).named_row(link) is some(was)
       and was.connection(link.kind) == link.id
       and was.ending is none
       and was.amendment_number < amendment.number
-      and now < amendment.deadline)
+      and now.date < amendment.deadline)
 
   // Its terms are then in the row, and otherwise nothing changes.
   claim if succeeds and result is :amended {

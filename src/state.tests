@@ -1,4 +1,5 @@
 import system
+import ./clocks { on }
 import ./delivery { Ending }
 import ./maps { Version }
 
@@ -20,7 +21,7 @@ fn survey_of(letter: u8, modified: Int) -> Survey {
 }
 
 fn State.open_due(edit self, link: Link, deadline: Moment, now: Moment) {
-  @open(Link { ..link, terms: terms_due(deadline) }, survey_of('A', 0), 64_000, now)
+  @open(Link { ..link, terms: terms_due(deadline) }, survey_of('A', 0), 64_000, on(now))
 }
 
 test "a courier's quota doesn't affect others, and frees up a week after the deadlines" {
@@ -48,7 +49,7 @@ test "a delivery that's been forgotten can't be opened again for a fresh cap" {
 }
 
 fn State.move_deadline(edit self, link: Link, number: Int, deadline: Moment, now: Moment) {
-  expect @amend(link, Amendment { number, deadline, cap: 1_000 }, now) == :amended
+  expect @amend(link, Amendment { number, deadline, cap: 1_000 }, on(now)) == :amended
 }
 
 test "an amended delivery opens on just its first terms, and keeps those in force" {
@@ -68,7 +69,7 @@ test "a connection that has been replaced can't amend" {
   state.open_due(link, day(1), day(0))
   state.open_due(Link { ..link, id: ConnectionId("second") }, day(1), day(0))
   amendment = Amendment { number: 1, deadline: day(2), cap: 0 }
-  expect state.amend(link, amendment, day(0)) fails :replaced
+  expect state.amend(link, amendment, on(day(0))) fails :replaced
 }
 
 test "a delivery is kept for a week after the later of its first deadline and the one in force" {
@@ -104,8 +105,8 @@ fn State.start_and_end(edit self, link: Link, ending: Ending, now: Moment) {
     :changed => @end_as_changed(link)
     :on_time | :late => {
       due_at = link.terms.deadline
-      expect @assign(link, 1_000, due_at - 5s) is not none
-      @settle(link, true, 1s, if ending is :late { due_at + 1s } else { due_at })
+      expect @assign(link, 1_000, on(due_at - 5s)) is not none
+      @settle(link, true, 1s, on(if ending is :late { due_at + 1s } else { due_at }))
     }
   }
 
@@ -116,7 +117,7 @@ test "cancelling keeps the account and frees the name, for a delivery that start
   var state = State {}
   first = monday_due(day(1))
   state.open_due(first, day(1), day(0))
-  expect state.assign(first, 100, day(1) - 5s) is not none
+  expect state.assign(first, 100, on(day(1) - 5s)) is not none
   state.cancel(first)
   expect state.checksums.size() == 0
 
@@ -137,9 +138,9 @@ test "nothing that an ended delivery's connection does changes it, or the name's
 
   now = day(1) - 5s
   state.open_due(first, day(1), now)
-  expect state.assign(first, 100, now) is none
-  state.settle(first, true, 1s, now)
-  expect state.amend(first, Amendment { number: 1, deadline: day(9), cap: 5 }, now) == :ended
+  expect state.assign(first, 100, on(now)) is none
+  state.settle(first, true, 1s, on(now))
+  expect state.amend(first, Amendment { number: 1, deadline: day(9), cap: 5 }, on(now)) == :ended
   state.end_as_changed(first)
   state.cancel(first)
   expect (state.deliveries.all().to_list(), state.retired.all().to_list()) == rows
@@ -239,7 +240,7 @@ fn is_allowed(now: Moment, make_edit: fn(edit State) fails Refusal) -> Bool {
   var before = State {}
   link = link_to("ann", "monday", :paid)
   before.open_due(link, due, day(0))
-  expect before.assign(link, 100, due - 5s) is not none
+  expect before.assign(link, 100, on(due - 5s)) is not none
 
   var after = copy before, tx = saved_state.fake_tx("", now)
   make_edit(edit after)
@@ -248,7 +249,7 @@ fn is_allowed(now: Moment, make_edit: fn(edit State) fails Refusal) -> Bool {
 }
 
 fn State.charge_again(edit self) {
-  expect @assign(link_to("ann", "monday", :paid), 100, due - 4s) is not none
+  expect @assign(link_to("ann", "monday", :paid), 100, on(due - 4s)) is not none
 }
 
 test "a charge can't be made out of time or undone, and the first terms can't change" {
@@ -264,7 +265,7 @@ test "a charge can't be made out of time or undone, and the first terms can't ch
     state.deliveries.remove(monday_key)
     link = monday_due(due + 1s)
     state.open_due(link, due + 1s, day(0))
-    expect state.assign(link, 100, due - 4s) is not none
+    expect state.assign(link, 100, on(due - 4s)) is not none
   })
 }
 
@@ -316,8 +317,8 @@ test "a map can't be saved as on time after its deadline, or as late before it" 
   link = link_to("ann", "monday", :free)
   is_saved = is_allowed(saved, state => {
     state.open_due(link, due, day(0))
-    expect state.assign(link, 1_000, due - 4s) is not none
-    state.settle(link, true, 4s, confirmed)
+    expect state.assign(link, 1_000, on(due - 4s)) is not none
+    state.settle(link, true, 4s, on(confirmed))
   })
 
   expect is_saved == (saved == confirmed)
@@ -337,8 +338,8 @@ test "a delivery can't start past its deadline, or with something paid or delive
   expect not is_allowed(due - 4s, state => {
     carrier = Link { ..link, kind }
     state.open_due(carrier, due, day(0))
-    expect state.assign(carrier, 100, due - 4s) is not none
-    state.settle(carrier, kind is :free, 0s, due - 4s)
+    expect state.assign(carrier, 100, on(due - 4s)) is not none
+    state.settle(carrier, kind is :free, 0s, on(due - 4s))
   })
 }
 
@@ -346,7 +347,7 @@ test "a delivery can't move to another version of its map" {
   survey = each(survey_of('A', 1), survey_of('B', 0))
   expect not is_allowed(due - 4s, state => {
     state.deliveries.remove(monday_key)
-    state.open(link_to("ann", "monday", :paid), survey, 64_000, day(0))
+    state.open(link_to("ann", "monday", :paid), survey, 64_000, on(day(0)))
     state.charge_again()
   })
 }

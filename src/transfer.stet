@@ -7,6 +7,7 @@ import server/rules
 import server/saved_state
 import ./backlog { Backlog }
 import ./checksums { Checksums }
+import ./clocks { Now }
 import ./delivery { Delivery, range_timeout }
 import ./ledger { Range }
 import ./maps
@@ -100,6 +101,25 @@ pub fn write_off_ranges_from_last_run() {
   _ = tasks.map(database.state().busy_paid_links(), link => write_off_range(link))
 }
 
+// Each change counts any step of the clock. This sees to it when nothing is changing, or a restart
+// would lose the step.
+pub fn count_clock_steps() {
+  loop {
+    if database.state().clocks.has_new_step() {
+      _ = database.change(
+        rules.no_caller(),
+        (state, tx) => state.clocks.begin_change(tx.now),
+      ) catch e {
+        Log.line("can't save a step of the clock: {e}")
+      }
+    }
+
+    if tasks.sleep(tick) is not :woke { return }
+  }
+}
+
+fn time_now() -> Now { database.state().clocks.now() }
+
 // A range that was on its way when its connection ended is lost, which may call for a warning on
 // the other connection.
 fn write_off_range(link: Link) {
@@ -160,7 +180,7 @@ fn carry_ranges(edit connection: listener.Connection, edit flow: Flow, link: Lin
       return connection.send(protocol.final_account(ending, delivery.ledger))
     }
 
-    if briefing.next_notice(delivery, Clock.now()) is some(notice) {
+    if briefing.next_notice(delivery, time_now()) is some(notice) {
       tell(edit connection, edit flow, protocol.notice_line(notice, delivery.ledger))
     }
 
@@ -279,7 +299,7 @@ fn quote(link: Link, deadline: Moment) -> Text? {
 
   delivery = database.state().delivery_for(link)
   if delivery.ending is not none { return none }
-  protocol.quote_line(delivery.quote(deadline, Clock.now()))
+  protocol.quote_line(delivery.quote(deadline, time_now()))
 }
 
 // A phone that asks and doesn't read can stall this, which mustn't extend its range's minute. The
@@ -364,7 +384,7 @@ fn offer_range(
 
   // This comes first so that a connection that's only waiting notices a new version too.
   map = maps.open(folder, delivery.terms.map, delivery.version)
-  if not delivery.has_work_for(link.kind, Clock.now()) { return none }
+  if not delivery.has_work_for(link.kind, time_now()) { return none }
 
   // A charge is never refunded, so none is made for bytes that have changed, for a phone that's
   // known to have gone, or on terms that the phone has already asked to change or cancel.
