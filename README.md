@@ -172,4 +172,4 @@ The rules for AMEND, QUOTE and CANCEL say what the server does when it acts on o
 - That the server won't start with its data in the folder of maps.
 - Ending a delivery whose map was replaced, without a further charge, closing a connection that doesn't confirm its range, and shutting down.
 
-test/run.stet runs the built server with a 256 MB map, with the largest AMEND, with 20 phones waiting on a 64 GB one, with 300 phones at once, with phones that hang up or reset at once, and with 1,000 cancels under one name. That a range's minute also ends a write to a phone that's still reading slowly was only tried by hand.
+test/run.stet runs the built server with a 256 MB map, with the largest AMEND, with 20 phones waiting on a 64 GB one, with 300 phones at once, with phones that hang up or reset at once, and with 1,000 cancelled and 1,000 finished deliveries under one name. That a range's minute also ends a write to a phone that's still reading slowly was only tried by hand.

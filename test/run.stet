@@ -11,14 +11,21 @@ import unix
 import server/listener
 
 const token = "ann-0123456789abcdef"
-const other_token = "bo-0123456789abcdef"  // for cancels that mustn't use up Ann's quota
+const other_token = "bo-0123456789abcdef"  // for what mustn't use up Ann's quotas
 const fleet_size = 300
 const large_size = 256 << 20
 const huge_size = 64 << 30  // The file is sparse.
 const small_size = 300_000
 
 // `lines` are sent right after the OPEN.
-data Order { delivery: Text, map: Text, deadline: Int, cap: Int, lines: Text = "" }
+data Order {
+  delivery: Text,
+  map: Text,
+  deadline: Int,
+  cap: Int,
+  lines: Text = "",
+  courier: Text = token,
+}
 
 // What one connection was sent, all of which matched `contents`.
 data Received { bytes: Int, ending: Text }
@@ -26,7 +33,9 @@ data Received { bytes: Int, ending: Text }
 fn download(port: net.Port, kind: Str, order: Order, contents: [u8]) -> Received {
   socket = net.connect("127.0.0.1", port)
   var connection = listener.wrap_outgoing(socket.id(), 60s), bytes = 0
-  connection.send("OPEN {token} {kind} {order.delivery} {order.map} {order.deadline} {order.cap}\n")
+  connection.send(
+    "OPEN {order.courier} {kind} {order.delivery} {order.map} {order.deadline} {order.cap}\n"
+  )
   connection.send(order.lines)
   loop {
     line = connection.read_line(256).utf8_lossy()
@@ -143,6 +152,28 @@ fn check_hang_ups(port: net.Port) {
   }
 }
 
+fn check_reused_name(port: net.Port) {
+  (name, most, latest) = ("r".repeat(128), 1 << 56, 576_460_752_303)
+  contents = write_map(name, 100)
+  first = Order { delivery: name, map: name, deadline: latest, cap: most, courier: other_token }
+  for i in 0..1_000 {
+    ending = "END on_time paid=0 kept=0 cap={most - i}"
+    if download(port, "free", Order { ..first, cap: most - i }, contents)
+        != (Received { bytes: 100, ending }) {
+      panic("a name couldn't be used again")
+    }
+  }
+
+  if download(port, "free", Order { ..first, cap: 0 }, contents).ending != "ERR full" {
+    panic("finished deliveries aren't held to the quota")
+  }
+
+  ending = "END on_time paid=0 kept=0 cap={most}"
+  if download(port, "free", first, contents) != (Received { bytes: 0, ending }) {
+    panic("a finished delivery started again")
+  }
+}
+
 // This comes last, since it fills the courier's quota of cancelled deliveries.
 fn check_cancels(port: net.Port) {
   (name, most, latest) = ("n".repeat(128), 1 << 56, 576_460_752_303)
@@ -199,6 +230,7 @@ fn main() {
   check_no_wait_behind_huge_maps(port)
   check_fleet(port)
   check_hang_ups(port)
+  check_reused_name(port)
   check_cancels(port)
 
   // On Windows, :term is a kill.
