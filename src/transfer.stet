@@ -104,6 +104,11 @@ pub fn write_off_ranges_from_last_run() {
 // Each change counts any step of the clock. This sees to it when nothing is changing, or a restart
 // would lose the step.
 pub fn count_clock_steps() {
+  // It reaches no delivery. Every change to one goes through the first two of these.
+  claim State.open never called and State.delivery_for never called
+  claim State.find never called and State.has_ended never called
+  claim State.checksums_for never called and State.busy_paid_links never called
+
   loop {
     if database.state().clocks.has_new_step() {
       _ = database.change(
