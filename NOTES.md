@@ -1,7 +1,8 @@
 # Notes
 
 ## Open questions
-None.
+- Should an AMEND or a CANCEL be heeded while its connection is stuck in writing a range? Today it waits until the phone reads that range, the connection is reset or the range's minute ends. So if the signal is lost just after the line arrives, the other connection can go on spending for that long, and a newer connection of that kind drops the line. Rule 14 holds there only in the end.
+- What should happen if the clock is over a week fast, and is then put right? Deliveries that were forgotten meanwhile have deadlines that are ahead again, so today their OPENs start them afresh. That's the one known way past rules 1 and 13.
 
 ## Rules that must always hold
 1. I never pay for more bytes than my cap, counting retries, whatever drops or crashes.
@@ -40,7 +41,6 @@ None.
 - MISSED is repeated if a charge from just before the deadline was still being saved. The later one is right.
 - Just before it charges for a range, the server looks whether the paid connection has closed, or has sent a whole AMEND or CANCEL line. One that arrives after that still costs that range.
 - When a connection ends, the whole lines that it has received still take effect in order, receipts included, up to the first that would have closed it with an ERR. They get no answer. That's so whether the phone hung up, a range's minute ran out, the map has gone or the server is shutting down. A phone that's still sending is cut off after 8 MB.
-- A line waits behind a range that's still being written, until the phone reads that range, the connection is reset or the range's minute ends.
 - A delivery has one connection of each kind, and a newer one replaces the older. The server takes the phone's word for the kind.
 - `ERR bad` and `ERR token` come before `ERR busy`, and the other refusals after it. A connection counts from when its token is accepted until it closes or is replaced, so also while its map is being read. A newer OPEN of the same delivery and kind replaces it then too, with no OK.
 - Once a delivery has ended, its connections neither replace nor are replaced. So one that's stuck behind a range counts until it closes, and hears its own END, whatever has its name by then. An OPEN that came before the ending was saved may still share that one's place.

@@ -23,7 +23,7 @@ The server reads the whole map when a delivery starts, and saves a CRC-64 of eac
 - A file that's half overwritten when it's read, and stays so, counts as a version.
 - A delivery that was saved before there were checksums goes by the map's size and modification time alone.
 
-Deliveries that an earlier build saved can be resumed, amended and cancelled. But a build from before AMEND refuses today's data folder, and so does one from before CANCEL once a delivery has been cancelled, so back it up first if you may roll back.
+Deliveries that an earlier build saved can be resumed, amended and cancelled. But a build from before AMEND refuses today's data folder, and so does one from before CANCEL once a delivery has been cancelled or a name used again, and one from before steps of the clock were counted once it has been set back, so back it up first if you may roll back.
 
 To play a phone that has no free wireless and needs the map in 15 seconds, in bash:
 
@@ -97,7 +97,7 @@ A phone that loses its free signal can't hear a new plan, so it should open a pa
 In src/, ledger.stet counts bytes, gauges.stet measures speeds and estimate.stet plans. delivery.stet joins those, notices.stet decides what to tell the phone, and state.stet saves deliveries. clocks.stet tells the time. maps.stet reads maps, and checksums.stet checks their bytes. talk.stet and transfer.stet run a connection, backlog.stet reads the lines that it leaves behind, and roster.stet counts each courier's. privacy.stet and quota.stet are only for proofs.
 
 ## What's proved
-The proofs take the store, the token check and the other libraries at their word. They say nothing of a call that panics, and some leave out a clock that's set to 1970 or before. The cap and the deadline here are those in force.
+The proofs take the store, the token check and the other libraries at their word. They say nothing of a call that panics, and some leave out a clock that's set to 1970 or before. They take the time as the server tells it. The cap and the deadline here are those in force.
 
 The rules for AMEND, QUOTE and CANCEL say what the server does when it acts on one. That it acts on each line that it's sent, and quotes the deadline that was asked for, is only tested. So is heeding a line after its phone has hung up.
 
@@ -105,7 +105,7 @@ The rules for AMEND, QUOTE and CANCEL say what the server does when it acts on o
 - A delivery's paid bytes never exceed the courier's cap. Every paid range that's assigned is charged in full, retries included, and a free one costs nothing. Only the map's bytes count, so a carrier will bill somewhat more.
 - Reopening a delivery keeps the terms in force, its charges and what it has delivered. It succeeds on its first terms. Any others get `ERR terms` just if the name's delivery hasn't ended and isn't due to be forgotten.
 - A new delivery is accepted if its name is free, its deadline is ahead, its map exists, and the courier has fewer than 1,000 cancelled deliveries and fewer than 1,000 others, counting those that have given up their names. It starts from nothing, and the one whose name it takes is remembered as it was, unless that's due to be forgotten.
-- Once a delivery has ended, and for as long as it's remembered, neither its OPEN nor anything else that its connections do changes the saved state, and they're given its own account. So it isn't charged again or started afresh, and can't touch the name's next delivery.
+- Once a delivery has ended, and for as long as it's remembered, neither its OPEN nor anything else that its connections do changes any delivery, and they're given its own account. So it isn't charged again or started afresh, and can't touch the name's next delivery.
 - A range is sent only after it has been saved as assigned, with any charge, and it has the bytes that were read for it.
 - `kept` is the bytes that paid ranges were the first to deliver. `on_time` means that the last missing byte was confirmed by the deadline, and `late` that it was after. An empty map is on time at once.
 - The END line gives the ending, `paid`, `kept` and cap of a delivery that has ended, and those never change afterward.
@@ -143,7 +143,7 @@ The rules for AMEND, QUOTE and CANCEL say what the server does when it acts on o
 
 **Privacy**
 - A connection opens and works on just the delivery that its OPEN line names, under the courier whose token that line has.
-- Nothing that it does there changes another courier's delivery, and nothing that it gets back from the saved state, refusals included, depends on one. That covers the actions that src/privacy.stet lists, which today are all of them. It doesn't cover timing, or an `ERR down` from a server that others have filled.
+- Nothing that it does there changes another courier's delivery, and nothing that it gets back from the saved state, refusals included, depends on one. That covers the actions that src/privacy.stet lists, which today are all of them but telling the time. It doesn't cover timing, or an `ERR down` from a server that others have filled.
 
 **Every saved change** keeps these rules, which are also checked as it's saved.
 - A delivery starts before its deadline, with checksums and with nothing paid. Its checksums and its map's version never change, and other first terms make it another delivery.
