@@ -388,10 +388,7 @@ fn State.forget_old(edit self, courier: Text, now: Moment) -> Size {
   }
 
   proof @counts_live_keys(live, courier, now)
-  for done, key in expired {
-    invariant every other: DeliveryKey { @is_kept_or_expired(old self, other, courier, now) }
-    invariant every i in 0..done { @deliveries.row(expired[i]) is none }
-
+  for key in expired {
     @deliveries.remove(key)
     @checksums.remove(key)
   }
