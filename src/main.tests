@@ -1279,6 +1279,21 @@ test "however deliveries end, only one that's still going keeps a name, and none
   })
 }
 
+test "of two new deliveries that want a freed name at once one gets it, and the old one's OPEN its END" {
+  with_two_maps(() => {
+    phones = [north_phone(1h, 0), Phone(ann, 1h, 1), Phone(ann, 1h, 2)]
+    _ = fetch_north("free", 1h, 0)
+    heard = simulate(only: [], () => tasks.map_index(3, i => {
+      var line = phones[i].open(if i == 2 { "paid" } else { "free" }, "line-{i}")
+      while line.next_range(1s) is not none {}
+      line.heard
+    }))
+
+    expect heard[0] == ["OK 5000", done_for_free]
+    expect (heard[1] + heard[2]).sorted() == ["ERR terms", "OK 100000"]
+  })
+}
+
 test "an ended delivery's stuck connection counts until it closes, and hears its own END" {
   is_changed = each(false, true)
   size = before_stall + 300_000
@@ -2158,6 +2173,18 @@ test "whatever fails during a cancel, an END that was heard stands, and no cap i
     expect first.heard.all(line => not line.starts_with("END ") or line == account)
 
     expect fetch_north("free", 1h, 0) == ["OK 5000", "END on_time paid=0 kept=0 cap=0"]
+  })
+}
+
+test "whatever fails while a name is used again, the delivery that had it keeps its account" {
+  with_two_maps(() => {
+    (first, second) = (north_phone(1h, 0), Phone(ann, 1h, 0))
+    _ = fetch_north("free", 1h, 0)
+    simulate(() => { _ = second.open("paid", "second").listen(200ms) })
+
+    var again = first.open("free", "again")
+    expect again.listen(1s) == ["OK 5000", done_for_free]
+    expect second.open("paid", "third").first_answer() == "OK 100000"
   })
 }
 
