@@ -1,24 +1,19 @@
 # Notes
 
-## Open questions
-- Should an AMEND or a CANCEL be heeded while its connection is stuck in writing a range? Today it waits until the phone reads that range, the connection is reset or the range's minute ends. So if the signal is lost just after the line arrives, the other connection can go on spending for that long, and a newer connection of that kind drops the line. Rule 14 holds there only in the end.
-- What should happen if the clock is over a week fast, and is then put right? Deliveries that were forgotten meanwhile have deadlines that are ahead again, so today their OPENs start them afresh. That's the one known way past rules 1 and 13.
-
 ## Rules that must always hold
-1. I never pay for more bytes than my cap, counting retries, whatever drops or crashes.
+These are in a courier's words. Phones that share a token count as one courier. Where one of the limits in README.md qualifies a rule, the rule says so.
+
+1. I never pay for more bytes than my cap, counting retries, whatever drops or crashes. Once I've heard TERMS, nothing is charged past that cap or deadline until I amend again. *Limit:* a clock that's over a week fast, and is put right, can forget my delivery and give its first cap afresh.
 2. I'm never sent a paid range while the cautious estimate says that free delivery will finish in time.
-3. Paying begins at the latest safe moment: not before it, and not after it if my paid connection is open.
-4. I'm warned as soon as the estimate shows that free and paid together will miss my deadline, also after a restart.
-5. When I'm told that my map is done, my phone has checked every byte of it, and all are from one version.
-6. My final account leaves out no paid byte.
-7. Nobody else can see my delivery or spend my cap.
+3. Paying begins at the latest safe moment: not before it, and not after it if my paid connection is open. *Limit:* nothing begins until my map has been read, which takes long when a fleet starts together.
+4. I'm warned as soon as the estimate shows that free and paid together will miss my deadline, also after a restart. *Limits:* the warning waits for that reading too, and it doesn't stop my cap from being spent.
+5. When I'm told that my map is done, my phone has checked every byte of it, and all are from one version. *Limit:* two phones that send the same OPEN can both be told so when each has only a part.
+6. My final account leaves out no paid byte, however I amend. *Limits:* a stuck or slow connection can miss the END that gives it, and a delivery that the fast clock of rule 1 starts afresh leaves out what I paid before.
+7. Nobody else can see my delivery, spend my cap, or amend or cancel it. Cancelling one of my deliveries leaves my others alone.
 8. I never hold more connections than the limit, and reaching mine takes none from another courier.
-9. My cap and deadline change only by my own AMEND, and an older one never undoes a newer.
-10. Once I've heard TERMS, nothing is charged past that cap or deadline until I amend again, whatever drops or crashes.
-11. However I amend, I keep what I've received, and my account leaves out no paid byte.
-12. Only I can cancel my delivery, and cancelling one leaves my others alone.
-13. Repeating the OPEN of a delivery that has ended never starts it again or costs me anything, whatever has its name by then.
-14. A whole AMEND or CANCEL that the server has received counts the same whether or not I stay for the answer.
+9. My cap and deadline change only by my own AMEND, an older one never undoes a newer, and I keep what I've received. *Limit:* the fast clock of rule 1 can forget all three.
+10. Repeating the OPEN of a delivery that has ended never starts it again or costs me anything, whatever has its name by then. *Limit:* after the fast clock of rule 1, it can.
+11. A whole AMEND or CANCEL that the server has received counts the same whether or not I stay for the answer. *Limit:* behind a stuck range it can wait for up to a minute, while my other connection spends, and it's dropped if I replace its connection meanwhile.
 
 ## Other rules
 - A paid byte is a byte of the map that's assigned to a paid connection, each time that it's assigned, whether or not it arrives. The protocol's lines and TCP's overhead aren't counted, so a carrier's bill will be a few percent higher.
