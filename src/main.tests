@@ -4,8 +4,9 @@ import io
 import tasks
 import unix { FileControl }
 import server/scenarios {
-  checkpoint, close, count_writes_containing, kill, main_host, move_clock, power_loss, remove_file,
-  run_command, send_sigterm, set_disk_fault, start, start_command, wait, write_bytes, write_file,
+  becomes_true, checkpoint, close, count_writes_containing, kill, main_host, move_clock, power_loss,
+  remove_file, run_command, send_sigterm, set_disk_fault, start, start_command, wait, write_bytes,
+  write_file,
 }
 import ./phone { Line, Phone, Piece }
 
@@ -1115,6 +1116,29 @@ test "whatever a phone says last, and whenever, it counts the same if she stays 
   })
 }
 
+test "a line counts if it has up to 1,024 bytes before its ending, whether or not she stays" {
+  (size, ending, stays) = (each(1_024, 1_025), each("\n", "\r\n"), each(false, true))
+  with_server(100_000, flags: fast_paid, () => {
+    phone = Phone(ann, 1h, 0)
+    expect phone.open("paid", "paid").first_answer() == "OK 100000"
+
+    head = "AMEND 1 {phone.deadline} "
+    var free = phone.open("free", "free", lines: "{head}{7.zero_pad(size - head.size)}{ending}")
+    while stays and free.next_range(1s) is not none {}
+    expect free.heard.has("ERR bad") == (stays and size > 1_024)
+    free.hang_up()
+    wait(1s)
+
+    var next = phone.open("paid", "next")
+    heard = next.listen(200ms).filter(text => text.cut(' ').0 is not "PLAN" | "WARN")
+    if size > 1_024 {
+      expect heard == ["OK 100000"]
+    } else {
+      expect heard == ["OK 100000", "TERMS 1 {phone.deadline} 7"]
+    }
+  })
+}
+
 type Trouble = unread_range | missing_map | shutdown
 
 test "an amendment that has arrived counts when it's the server that closes the connection" {
@@ -1172,6 +1196,27 @@ test "a finished delivery gives up its name, and after a crash each OPEN gets it
     var lines = [first.open("free", "a"), second.open("paid", "b")]
     expect lines[0].listen(1s) == ["OK 5000", done_for_free]
     expect lines[1].listen(1s) == ["OK 100000", account]
+  })
+}
+
+test "terms that an ended delivery was amended to start a new one, and its first terms get its END" {
+  with_server(100_000, flags: fast_paid, () => {
+    var first = Phone(ann, 1h, 0)
+    terms = "1 {first.deadline - 1_800} 500"
+    account = "END on_time paid=0 kept=0 cap=500"
+    amended: List<Text> = ["OK 100000", "TERMS {terms}", account]
+    var line = first.open("free", "first", lines: "AMEND {terms}\n")
+    first.download(edit line, 1_000_000, 1m)
+    expect line.heard == amended
+
+    var second = Phone { ..first, deadline: first.deadline - 1_800, cap: 500, pieces: [] }
+    var free = second.open("free", "second")
+    second.download(edit free, 1_000_000, 1m)
+    expect free.heard == ["OK 100000", account]
+    expect second.map() == map_of(100_000) and free.range_bytes == 100_000
+
+    var again = first.open("free", "again")
+    expect again.listen(1s) == amended
   })
 }
 
@@ -1740,6 +1785,24 @@ test "a map that's removed partway closes the connection" {
   })
 }
 
+test "a map that's renamed away closes its connections, and resumes once it's renamed back" {
+  with_server(100_000, flags: fast_paid, () => {
+    var phone = Phone(ann, 1h, 0), first = phone.open("free", "first")
+    piece = first.next_range(1s) else panic("no range")
+    main_host().run_function(() => io.rename("maps/city.map", "maps/.away"))
+    phone.confirm(edit first, piece)
+    expect first.listen(1s) == ["OK 100000", "ERR missing"]
+    var second = phone.open("free", "second")
+    expect second.listen(1s) == ["OK 100000", "ERR missing"]
+
+    main_host().run_function(() => io.rename("maps/.away", "maps/city.map"))
+    var third = phone.open("free", "third")
+    phone.download(edit third, 1_000_000, 1m)
+    expect third.heard == ["OK 100000", done_for_free]
+    expect phone.map() == map_of(100_000) and third.range_bytes == 91_808
+  })
+}
+
 type Method = in_place | rename
 
 // Gives city.map these bytes, and leaves it with the modification time that it had.
@@ -1885,6 +1948,26 @@ test "a shutdown waits for the receipt of a paid range, so it isn't paid for twi
   })
 }
 
+test "a shutdown tells a waiting phone to come back, exits with 0, and keeps her delivery" {
+  with_server(100_000, flags: fast_paid, () => {
+    // Only a server that's started as a command shows its exit code.
+    send_sigterm()
+    server = start_command("--listen 127.0.0.1:8090 --maps maps --data data {fast_paid}")
+    expect becomes_true(5s, () => server.stdout().contains("listening"))
+
+    var phone = Phone(ann, 1h, 100_000), paid = phone.open("paid", "paid")
+    expect paid.listen(200ms) == ["OK 100000"]
+    server.signal(:term)
+    expect paid.listen(2s) == ["ERR down"] and server.wait_for_exit(5s) == 0
+
+    start([])
+    var free = phone.open("free", "free")
+    phone.download(edit free, 1_000_000, 1m)
+    expect phone.map() == map_of(100_000)
+    expect free.heard.last() == "END on_time paid=0 kept=0 cap=100000"
+  })
+}
+
 test "a phone that's back on free wireless after a crash is warned that its paid range is lost" {
   with_server(8_000, flags: "--paid-speed 1000000", () => {
     var phone = Phone(ann, 13s, 8_000), paid = phone.open("paid", "paid")
@@ -2015,6 +2098,22 @@ test "after any step back, starting, amending, paying and ending all go by the c
     expect paid.heard.last() == "PLAN paid {due - 11}" and Clock.now().seconds() == due - 11
     phone.confirm(edit paid, piece)
     expect paid.listen(1s).last() == "END on_time paid=5000 kept=5000 cap=5000"
+  })
+}
+
+test "a step back brings back a deadline that had passed, and paying with it" {
+  with_server(5_000, flags: fast_paid, () => {
+    var phone = Phone(ann, 5s, 5_000), free = phone.open("free", "free")
+    expect free.first_answer() == "OK 5000"
+    free.hang_up()
+    wait(7s)
+
+    var paid = phone.open("paid", "paid")
+    expect paid.listen(1s) == ["OK 5000", "MISSED paid=0 kept=0 cap=5000"]
+    move_clock(-10s)
+    phone.download(edit paid, 1_000_000, 5s)
+    expect phone.pieces == [Piece { offset: 0, bytes: map_of(5_000) }]
+    expect paid.heard == ["END on_time paid=5000 kept=5000 cap=5000"]
   })
 }
 
@@ -2248,6 +2347,18 @@ test "the data may be in a folder inside the maps, where couriers can't reach it
     expect ask("a", "OPEN {ann} free monday saved {deadline} 0") == "ERR missing"
     expect ask("b", "OPEN {ann} free monday saved/state.0 {deadline} 0") == "ERR bad"
     expect ask("c", "OPEN {ann} free monday city.map {deadline} 0") == "OK 100"
+  })
+}
+
+test "a second server on the same data exits with 3, and leaves the first one's ranges alone" {
+  with_server(100_000, flags: fast_paid, () => {
+    var phone = Phone(ann, 1h, 0), free = phone.open("free", "free")
+    piece = free.next_range(1s) else panic("no range")
+    expect run_command("--listen 127.0.0.1:8091 --maps maps --data data").exit_code == 3
+
+    phone.confirm(edit free, piece)
+    phone.download(edit free, 1_000_000, 1m)
+    expect phone.map() == map_of(100_000) and free.heard.last() == done_for_free
   })
 }
 
