@@ -40,7 +40,7 @@ fn Clocks.new_step(self, reading: Reading) -> Duration? {
   if step.abs() < least_step { none } else { max(step, 0s) }
 }
 
-// Whether the next change will have a step to count.
+// Whether `begin_change` would have a step to count.
 pub fn Clocks.has_new_step(self) -> Bool { @new_step(read()) is not none }
 
 // Returns the time, outside a change.
@@ -49,7 +49,7 @@ pub fn Clocks.now(self) -> Now {
   Now { date: reading.date, set_back: @set_back + (@new_step(reading) else 0s) }
 }
 
-// Returns the time that a change has to go by. Call it inside the change, with `tx.now`.
+// Returns the time that a change has to go by. `timekeeper.change` calls it, with `tx.now`.
 pub fn Clocks.begin_change(edit self, store_time: Moment) -> Now {
   claim result == @time_of_change(store_time) and result.date <= store_time
 

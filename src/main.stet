@@ -13,6 +13,7 @@ import server/saved_state
 import ./roster { Places, Roster }
 import ./state { database }
 import ./talk
+import ./timekeeper
 import ./transfer
 
 // Only the functions whose claims tie a link to a courier's token can reach a delivery, apart
@@ -21,13 +22,13 @@ import ./transfer
 claim never uses saved_state.Database.change except [
   talk.serve,
   transfer.write_off_ranges_from_last_run,
-  transfer.count_clock_steps,
+  timekeeper.count_clock_steps,
 ]
 
 claim never uses saved_state.Database.state except [
   talk.serve,
   transfer.write_off_ranges_from_last_run,
-  transfer.count_clock_steps,
+  timekeeper.count_clock_steps,
 ]
 
 type AssumedSpeed = Int where 1 <= it <= 1_000_000_000_000
@@ -49,7 +50,7 @@ fn run_listener(options: Options, setup: talk.Setup) {
     port => Console.line("listening on {options.listen.line_with_port(port)}"),
     connection => talk.handle_connection(edit connection, setup),
     talk.send_goodbye,
-    background: transfer.count_clock_steps,
+    background: timekeeper.count_clock_steps,
   )
   if not has_listened { tasks.quit(1) }
 }

@@ -6,7 +6,6 @@ import uuid
 import server/auth_throttle
 import server/config
 import server/listener
-import server/rules
 import ./delivery { ConnectionId }
 import ./estimate { Speed }
 import ./maps { Survey }
@@ -14,6 +13,7 @@ import ./protocol
 import ./refusal { Refusal }
 import ./roster { Roster }
 import ./state { database, DeliveryKey, Link, State }
+import ./timekeeper
 import ./transfer
 
 pub const options: listener.Options = listener.Options {
@@ -78,9 +78,8 @@ fn serve(edit connection: listener.Connection, setup: Setup) {
   _entry = Roster.enter(link, database.state().has_ended(link)) else fail Refusal.busy
 
   survey = survey_if_new(edit connection, link, setup.maps)
-  replaced = database.change(rules.no_caller(), (state, tx) => {
+  replaced = timekeeper.change((state, now) => {
     earlier = if state.has_ended(link) { none } else { state.find(link)?.connection(link.kind) }
-    now = state.clocks.begin_change(tx.now)
     state.open(link, survey, setup.paid_speed, now)
     earlier
   })

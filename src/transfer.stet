@@ -7,7 +7,6 @@ import server/rules
 import server/saved_state
 import ./backlog { Backlog }
 import ./checksums { Checksums }
-import ./clocks { Now }
 import ./delivery { Delivery, range_timeout }
 import ./ledger { Range }
 import ./maps
@@ -17,6 +16,7 @@ import ./refusal { Refusal }
 import ./roster { Roster }
 import ./state { database, Link, State }
 import ./terms { Amendment, Kind }
+import ./timekeeper
 
 const min_range_size = 8 << 10
 pub const max_range_size = 256 << 10
@@ -101,30 +101,6 @@ pub fn write_off_ranges_from_last_run() {
   _ = tasks.map(database.state().busy_paid_links(), link => write_off_range(link))
 }
 
-// Each change counts any step of the clock. This sees to it when nothing is changing, or a restart
-// would lose the step.
-pub fn count_clock_steps() {
-  // It reaches no delivery. Every change to one goes through the first two of these.
-  claim State.open never called and State.delivery_for never called
-  claim State.find never called and State.has_ended never called
-  claim State.checksums_for never called and State.busy_paid_links never called
-
-  loop {
-    if database.state().clocks.has_new_step() {
-      _ = database.change(
-        rules.no_caller(),
-        (state, tx) => state.clocks.begin_change(tx.now),
-      ) catch e {
-        Log.line("can't save a step of the clock: {e}")
-      }
-    }
-
-    if tasks.sleep(tick) is not :woke { return }
-  }
-}
-
-fn time_now() -> Now { database.state().clocks.now() }
-
 // A range that was on its way when its connection ended is lost, which may call for a warning on
 // the other connection.
 fn write_off_range(link: Link) {
@@ -185,7 +161,7 @@ fn carry_ranges(edit connection: listener.Connection, edit flow: Flow, link: Lin
       return connection.send(protocol.final_account(ending, delivery.ledger))
     }
 
-    if briefing.next_notice(delivery, time_now()) is some(notice) {
+    if briefing.next_notice(delivery, timekeeper.now()) is some(notice) {
       tell(edit connection, edit flow, protocol.notice_line(notice, delivery.ledger))
     }
 
@@ -262,7 +238,8 @@ fn heed(line: [u8], edit flow: Flow, link: Link) -> Text? {
   }
 }
 
-// The answer is the END that each connection is about to send.
+// The answer is the END that each connection is about to send. This and `end_as_changed` don't use
+// `timekeeper.change`, since neither they nor the saved rules that allow them go by the time.
 fn cancel(link: Link) {
   database.change(rules.no_caller(), (state, _) => state.cancel(link))
   set_apart_if_ended(link)
@@ -286,11 +263,7 @@ fn set_apart_if_ended(link: Link) {
 fn amend(link: Link, amendment: Amendment) -> Text? {
   claim before State.amend(_, used, saved, _) { used == link and saved == amendment }
 
-  verdict = database.change(rules.no_caller(), (state, tx) => {
-    now = state.clocks.begin_change(tx.now)
-    state.amend(link, amendment, now)
-  })
-
+  verdict = timekeeper.change((state, now) => state.amend(link, amendment, now))
   match verdict {
     :amended | :ended => none
     :outdated => protocol.terms_line(database.state().delivery_for(link))
@@ -304,7 +277,7 @@ fn quote(link: Link, deadline: Moment) -> Text? {
 
   delivery = database.state().delivery_for(link)
   if delivery.ending is not none { return none }
-  protocol.quote_line(delivery.quote(deadline, time_now()))
+  protocol.quote_line(delivery.quote(deadline, timekeeper.now()))
 }
 
 // A phone that asks and doesn't read can stall this, which mustn't extend its range's minute. The
@@ -389,7 +362,7 @@ fn offer_range(
 
   // This comes first so that a connection that's only waiting notices a new version too.
   map = maps.open(folder, delivery.terms.map, delivery.version)
-  if not delivery.has_work_for(link.kind, time_now()) { return none }
+  if not delivery.has_work_for(link.kind, timekeeper.now()) { return none }
 
   // A charge is never refunded, so none is made for bytes that have changed, for a phone that's
   // known to have gone, or on terms that the phone has already asked to change or cancel.
@@ -403,11 +376,7 @@ fn offer_range(
   }
 
   // The charge is on disk before a byte is sent, so no crash can make the server forget it.
-  range = try database.change(rules.no_caller(), (state, tx) => {
-    now = state.clocks.begin_change(tx.now)
-    state.assign(link, wanted, now)
-  })
-
+  range = try timekeeper.change((state, now) => state.assign(link, wanted, now))
   bytes = map.read(range, checksums)
 
   sent = Sent { range, checksum: crc.crc32(0, bytes), at: Clock.monotonic() }
@@ -440,10 +409,7 @@ fn settle(link: Link, is_intact: Bool, took: Duration) {
     used == link and recorded == is_intact and time == took
   }
 
-  database.change(rules.no_caller(), (state, tx) => {
-    now = state.clocks.begin_change(tx.now)
-    state.settle(link, is_intact, took, now)
-  })
+  timekeeper.change((state, now) => state.settle(link, is_intact, took, now))
 }
 
 // Waits for a line from the phone. Returns none after a tick, or as soon as the delivery differs
