@@ -10,24 +10,24 @@ import tasks
 import server/config
 import server/listener
 import server/saved_state
+import ./restart
 import ./roster { Places, Roster }
 import ./state { database }
 import ./talk
 import ./timekeeper
-import ./transfer
 
 // Only the functions whose claims tie a link to a courier's token can reach a delivery, apart
 // from the one that writes off lost ranges before any phone can connect. The last of these
 // only touches the clocks.
 claim never uses saved_state.Database.change except [
   talk.serve,
-  transfer.write_off_ranges_from_last_run,
+  restart.write_off_ranges_from_last_run,
   timekeeper.count_clock_steps,
 ]
 
 claim never uses saved_state.Database.state except [
   talk.serve,
-  transfer.write_off_ranges_from_last_run,
+  restart.write_off_ranges_from_last_run,
   timekeeper.count_clock_steps,
 ]
 
@@ -59,7 +59,7 @@ fn run_listener(options: Options, setup: talk.Setup) {
 // other failure.
 fn main() {
   // **Restarts.** No phone hears an estimate that counts on a range from the last run.
-  claim before run_listener { transfer.write_off_ranges_from_last_run returned _ }
+  claim before run_listener { restart.write_off_ranges_from_last_run returned _ }
 
   system.private_file_modes()  // so that this machine's other users can't read what it saves
   options = cli.read<Options>("last-resort")
@@ -81,7 +81,7 @@ fn main() {
   }
 
   with saved_state.Store = database.open_in(options.data.path(), saved_state.Options {}) {
-    transfer.write_off_ranges_from_last_run()
+    restart.write_off_ranges_from_last_run()
     with Roster = Places(options.courier_connections) {
       database.upkeep().run(() => run_listener(options, setup))
     }

@@ -3,19 +3,17 @@ import crc
 import io
 import tasks
 import server/listener
-import server/rules
 import server/saved_state
 import ./backlog { Backlog }
+import ./changes
 import ./checksums { Checksums }
-import ./delivery { Delivery, range_timeout }
+import ./delivery { Delivery, range_timeout, Verdict }
 import ./ledger { Range }
 import ./maps
 import ./notices { Briefing }
 import ./protocol
 import ./refusal { Refusal }
-import ./roster { Roster }
 import ./state { database, Link, State }
-import ./terms { Amendment, Kind }
 import ./timekeeper
 
 const min_range_size = 8 << 10
@@ -57,14 +55,14 @@ pub fn run(edit connection: listener.Connection, link: Link, folder: Path) {
   claim State.open never called and State.find never called
   claim State.busy_paid_links never called
 
-  // There's no way around the functions below that have claims on ranges, receipts and terms.
+  // There's no way around the functions that have claims on ranges, receipts and terms.
   claim never uses maps.OpenMap.read except [offer_range]
-  claim never uses State.settle except [settle]
-  claim never uses settle except [heed, write_off_range]
-  claim never uses State.amend except [amend]
-  claim never uses amend except [heed]
-  claim never uses State.cancel except [cancel]
-  claim never uses cancel except [heed]
+  claim never uses State.settle except [changes.settle]
+  claim never uses changes.settle except [heed, changes.write_off_range]
+  claim never uses State.amend except [changes.amend]
+  claim never uses changes.amend except [heed]
+  claim never uses State.cancel except [changes.cancel]
+  claim never uses changes.cancel except [heed]
 
   // TERMS never runs ahead of the disk.
   claim before protocol.terms_line(delivery) {
@@ -79,7 +77,7 @@ pub fn run(edit connection: listener.Connection, link: Link, folder: Path) {
     // After any other failure, a line has been refused or couldn't be saved, and the rest can't
     // take effect in order.
     if e is listener.EndReason(_) | io.Error(_) { heed_backlog(connection, edit flow, link) }
-    write_off_range(link)
+    changes.write_off_range(link)
     fail e
   }
 }
@@ -91,23 +89,6 @@ fn heed_backlog(connection: listener.Connection, edit flow: Flow, link: Link) {
     invariant flow.sent is none or flow.sent == old flow.sent
 
     _ = heed(line, edit flow, link) catch Refusal(_) { return }
-  }
-}
-
-// No connection outlives the server, so call this before the first one opens.
-pub fn write_off_ranges_from_last_run() {
-  claim never uses saved_state.Database.change except [write_off_range]
-
-  _ = tasks.map(database.state().busy_paid_links(), link => write_off_range(link))
-}
-
-// A range that was on its way when its connection ended is lost, which may call for a warning on
-// the other connection.
-fn write_off_range(link: Link) {
-  claim before settle(_, is_intact, _) { not is_intact }
-
-  if database.state().delivery_for(link).ledger.unconfirmed(link.kind) is not none {
-    settle(link, false, 0s)
   }
 }
 
@@ -184,7 +165,7 @@ fn carry_ranges(edit connection: listener.Connection, edit flow: Flow, link: Lin
         take_in(edit connection, edit flow.has_closed)
         if not protocol.has_cancel(connection.buffered()) {
           if failure.reason is not :changed { fail failure }
-          end_as_changed(link)
+          changes.end_as_changed(link)
           continue
         }
 
@@ -200,7 +181,7 @@ fn carry_ranges(edit connection: listener.Connection, edit flow: Flow, link: Lin
 // Acts on a line from the phone, and returns any answer that's for this connection alone.
 fn heed(line: [u8], edit flow: Flow, link: Link) -> Text? {
   // **Checked ranges.** A range only counts as intact if the receipt matches the one on its way.
-  claim before settle(_, is_intact, _) {
+  claim before changes.settle(_, is_intact, _) {
     old flow.sent is some(offered)
       and last protocol.parse_message returned some(:got(receipt))
       and receipt.offset == offered.range.offset
@@ -208,12 +189,12 @@ fn heed(line: [u8], edit flow: Flow, link: Link) -> Text? {
   }
 
   // **Amending.** The terms change only to those in the line that this connection has just read.
-  claim before amend(_, amendment) {
+  claim before changes.amend(_, amendment) {
     last protocol.parse_message returned some(:amend(asked)) and amendment == asked
   }
 
   // **Cancelling.** A delivery is cancelled only if this connection has just read a CANCEL.
-  claim before cancel { last protocol.parse_message returned some(:cancel) }
+  claim before changes.cancel { last protocol.parse_message returned some(:cancel) }
 
   claim flow.sent is none or flow.sent == old flow.sent
 
@@ -225,45 +206,21 @@ fn heed(line: [u8], edit flow: Flow, link: Link) -> Text? {
       is_intact = receipt.checksum == answered.checksum
       took = Clock.monotonic() - answered.at
       flow.range_size = next_range_size(flow.range_size, is_intact, took)
-      settle(link, is_intact, took)
-      set_apart_if_ended(link)
+      changes.settle(link, is_intact, took)
+      changes.set_apart_if_ended(link)
       none
     }
-    :amend(amendment) => amend(link, amendment)
+    :amend(amendment) => answer_to(changes.amend(link, amendment), link)
     :quote(deadline) => quote(link, deadline)
     :cancel => {
-      cancel(link)
-      none
+      changes.cancel(link)
+      none  // Each connection is about to send the END.
     }
   }
 }
 
-// The answer is the END that each connection is about to send. This and `end_as_changed` don't use
-// `timekeeper.change`, since neither they nor the saved rules that allow them go by the time.
-fn cancel(link: Link) {
-  database.change(rules.no_caller(), (state, _) => state.cancel(link))
-  set_apart_if_ended(link)
-}
-
-fn end_as_changed(link: Link) {
-  database.change(rules.no_caller(), (state, _) => state.end_as_changed(link))
-  set_apart_if_ended(link)
-}
-
-// The other connection may be stuck in a write, and has to count beside the name's new ones.
-fn set_apart_if_ended(link: Link) {
-  delivery = database.state().delivery_for(link)
-  if delivery.ending is none { return }
-  for kind in Kind.all {
-    if delivery.connection(kind) is some(id) { Roster.set_apart(Link { ..link, kind, id }) }
-  }
-}
-
-// Returns the answer, or none if that's the TERMS or END that each connection is about to send.
-fn amend(link: Link, amendment: Amendment) -> Text? {
-  claim before State.amend(_, used, saved, _) { used == link and saved == amendment }
-
-  verdict = timekeeper.change((state, now) => state.amend(link, amendment, now))
+// Returns none if the answer is the TERMS or END that each connection is about to send.
+fn answer_to(verdict: Verdict, link: Link) -> Text? {
   match verdict {
     :amended | :ended => none
     :outdated => protocol.terms_line(database.state().delivery_for(link))
@@ -402,14 +359,6 @@ fn may_have_second_thoughts(connection: listener.Connection) -> Bool {
   connection.buffered_size() >= max_lookahead
     or protocol.has_amendment(connection.buffered())
     or protocol.has_cancel(connection.buffered())
-}
-
-fn settle(link: Link, is_intact: Bool, took: Duration) {
-  claim before State.settle(_, used, recorded, time, _) {
-    used == link and recorded == is_intact and time == took
-  }
-
-  timekeeper.change((state, now) => state.settle(link, is_intact, took, now))
 }
 
 // Waits for a line from the phone. Returns none after a tick, or as soon as the delivery differs
