@@ -8,6 +8,7 @@ import server/config
 import server/listener
 import ./delivery { ConnectionId }
 import ./estimate { Speed }
+import ./flow
 import ./maps { Survey }
 import ./protocol
 import ./refusal { Refusal }
@@ -19,7 +20,7 @@ import ./transfer
 pub const options: listener.Options = listener.Options {
   request_read_timeout: 30s,
   shutdown_timeout: 4s,
-  memory_per_connection: 3 * transfer.max_range_size,
+  memory_per_connection: 3 * flow.max_range_size,
 
   // In that queue, a new phone would wait behind each one whose map is being read.
   queues_new_callers: false,
@@ -98,7 +99,7 @@ fn survey_if_new(edit connection: listener.Connection, link: Link, folder: Path)
   survey = maps.survey(folder, link.terms.map, () => {
     give_way_to_newer(link)
     if listener.is_draining() { fail listener.EndReason.draining }
-    if transfer.has_hung_up(edit connection) { fail listener.EndReason.closed }
+    if flow.has_hung_up(edit connection) { fail listener.EndReason.closed }
   })
 
   give_way_to_newer(link)

@@ -1,13 +1,13 @@
 // Sends a delivery's ranges over one connection, one at a time, until the delivery ends.
 import crc
 import io
-import tasks
 import server/listener
 import server/saved_state
 import ./backlog { Backlog }
 import ./changes
 import ./checksums { Checksums }
 import ./delivery { Delivery, range_timeout, Verdict }
+import ./flow { Flow, may_have_second_thoughts, Sent, tick }
 import ./ledger { Range }
 import ./maps
 import ./notices { Briefing }
@@ -16,28 +16,8 @@ import ./refusal { Refusal }
 import ./state { database, Link, State }
 import ./timekeeper
 
-const min_range_size = 8 << 10
-pub const max_range_size = 256 << 10
-const range_duration = 2s  // Ranges are sized to take about this long.
-
-// How often a connection looks at the time while nothing else happens.
-const tick = 1s
-
-// A connection looks at no more than this much of the input that it has yet to read.
-const max_lookahead = 64 << 10
-
-// A range that the phone has yet to confirm.
-data Sent { range: Range, checksum: u32, at: MonotonicTime }
-
-// How one connection stands.
-data Flow {
-  sent: Sent? = none,
-  range_size: Size = min_range_size,  // that of the next one
-  has_closed: Bool = false,           // The phone's close is only reported once.
-}
-
-spec fn Flow.awaits_last_offer(self) -> Bool {
-  if @sent is some(waiting) {
+spec fn awaits_last_offer(flow: Flow) -> Bool {
+  if flow.sent is some(waiting) {
     last offer_range returned some(offered) and offered == waiting
   }
 }
@@ -70,9 +50,9 @@ pub fn run(edit connection: listener.Connection, link: Link, folder: Path) {
   }
 
   // A receipt is matched against the range that was last sent.
-  claim before heed(flow: flow) { flow.awaits_last_offer() }
+  claim before heed(flow: flow) { awaits_last_offer(flow) }
 
-  var flow = Flow {}
+  var flow = Flow()
   carry_ranges(edit connection, edit flow, link, folder) catch e {
     // After any other failure, a line has been refused or couldn't be saved, and the rest can't
     // take effect in order.
@@ -126,16 +106,16 @@ fn carry_ranges(edit connection: listener.Connection, edit flow: Flow, link: Lin
   }
 
   size = database.state().delivery_for(link).version.size
-  tell(edit connection, edit flow, protocol.accepted(size))
+  flow.tell(edit connection, protocol.accepted(size))
 
   checksums = database.state().checksums_for(link)
   var briefing = Briefing(link.kind)
   loop {
-    invariant flow.awaits_last_offer()
+    invariant awaits_last_offer(flow)
 
     delivery = database.state().delivery_for(link)
     if briefing.take_up_terms(delivery) {
-      tell(edit connection, edit flow, protocol.terms_line(delivery))
+      flow.tell(edit connection, protocol.terms_line(delivery))
     }
 
     if delivery.ending is some(ending) {
@@ -143,7 +123,7 @@ fn carry_ranges(edit connection: listener.Connection, edit flow: Flow, link: Lin
     }
 
     if briefing.next_notice(delivery, timekeeper.now()) is some(notice) {
-      tell(edit connection, edit flow, protocol.notice_line(notice, delivery.ledger))
+      flow.tell(edit connection, protocol.notice_line(notice, delivery.ledger))
     }
 
     if flow.sent is some(waiting) {
@@ -154,15 +134,14 @@ fn carry_ranges(edit connection: listener.Connection, edit flow: Flow, link: Lin
     } else {
       flow.sent = offer_range(
         edit connection,
-        edit flow.has_closed,
+        edit flow,
         link,
         folder,
         delivery,
         checksums,
-        flow.range_size,
       ) catch io.Error(failure) {
         // A CANCEL that has arrived comes first, or a map that's gone would block its name.
-        take_in(edit connection, edit flow.has_closed)
+        flow.take_in(edit connection)
         if not protocol.has_cancel(connection.buffered()) {
           if failure.reason is not :changed { fail failure }
           changes.end_as_changed(link)
@@ -174,7 +153,7 @@ fn carry_ranges(edit connection: listener.Connection, edit flow: Flow, link: Lin
     }
 
     line = next_line(edit connection, link, delivery) else continue
-    if heed(line, edit flow, link) is some(answer) { tell(edit connection, edit flow, answer) }
+    if heed(line, edit flow, link) is some(answer) { flow.tell(edit connection, answer) }
   }
 }
 
@@ -205,7 +184,7 @@ fn heed(line: [u8], edit flow: Flow, link: Link) -> Text? {
 
       is_intact = receipt.checksum == answered.checksum
       took = Clock.monotonic() - answered.at
-      flow.range_size = next_range_size(flow.range_size, is_intact, took)
+      flow.resize_ranges(is_intact, took)
       changes.settle(link, is_intact, took)
       changes.set_apart_if_ended(link)
       none
@@ -237,50 +216,14 @@ fn quote(link: Link, deadline: Moment) -> Text? {
   protocol.quote_line(delivery.quote(deadline, timekeeper.now()))
 }
 
-// A phone that asks and doesn't read can stall this, which mustn't extend its range's minute. The
-// last tick is for a warning that comes as the minute ends.
-fn tell(edit connection: listener.Connection, edit flow: Flow, line: Str) {
-  limit = if flow.sent is some(waiting) {
-    max(range_timeout - (Clock.monotonic() - waiting.at), tick)
-  } else {
-    forever
-  }
-
-  send(edit connection, edit flow.has_closed, line, limit)
-}
-
-// Writing to a phone that has gone brings a reset, which may discard the lines that the system
-// still holds. So this takes them in first, and while it waits.
-fn send(
-  edit connection: listener.Connection,
-  edit has_closed: Bool,
-  message: [u8],
-  limit: Duration,
-) {
-  take_in(edit connection, edit has_closed)
-  tasks.limit_waits(limit, () => connection.send_while_reading(message, max_lookahead))
-}
-
-// Small ranges lose less when a connection drops, and large ones spend less time on round trips.
-fn next_range_size(size: Size, was_intact: Bool, took: Duration) -> Size {
-  if not was_intact or took > range_duration {
-    max(size / 2, min_range_size)
-  } else if took < range_duration / 2 {
-    min(size * 2, max_range_size)
-  } else {
-    size
-  }
-}
-
 // Sends a range if there's one for this connection now.
 fn offer_range(
   edit connection: listener.Connection,
-  edit has_closed: Bool,
+  edit flow: Flow,
   link: Link,
   folder: Path,
   delivery: Delivery,
   checksums: Checksums?,
-  wanted: Size,
 ) -> Sent? {
   // **Charged first.** It sends once at most, and only the range whose assignment has been saved,
   // with that range's bytes from the map and their checksum.
@@ -320,6 +263,7 @@ fn offer_range(
   // This comes first so that a connection that's only waiting notices a new version too.
   map = maps.open(folder, delivery.terms.map, delivery.version)
   if not delivery.has_work_for(link.kind, timekeeper.now()) { return none }
+  wanted = flow.range_size
 
   // A charge is never refunded, so none is made for bytes that have changed, for a phone that's
   // known to have gone, or on terms that the phone has already asked to change or cancel.
@@ -327,9 +271,9 @@ fn offer_range(
     _ = map.read(delivery.ledger.last_missing(wanted), checksums)
 
     // A line that came before a close still has to be read.
-    take_in(edit connection, edit has_closed)
+    flow.take_in(edit connection)
     if may_have_second_thoughts(connection) { return none }
-    if has_closed { fail listener.EndReason.closed }
+    if flow.has_closed { fail listener.EndReason.closed }
   }
 
   // The charge is on disk before a byte is sent, so no crash can make the server forget it.
@@ -340,25 +284,8 @@ fn offer_range(
 
   // A write only times out on silence, so a phone that reads slowly could otherwise outlast this.
   message = concat([protocol.range_header(range, sent.checksum), bytes])
-  send(edit connection, edit has_closed, message, range_timeout)
+  flow.send(edit connection, message, range_timeout)
   sent
-}
-
-// This also takes in any input that has arrived, without reading it.
-pub fn has_hung_up(edit connection: listener.Connection) -> Bool {
-  connection.wait_for(tasks.Notify.new(), 0s, () => false) is :peer_closed
-}
-
-fn take_in(edit connection: listener.Connection, edit has_closed: Bool) {
-  has_closed = has_closed or has_hung_up(edit connection)
-}
-
-// Whether an AMEND or a CANCEL is waiting. Other lines don't count unless they could be hiding one,
-// or a stream of them would hold up paying.
-fn may_have_second_thoughts(connection: listener.Connection) -> Bool {
-  connection.buffered_size() >= max_lookahead
-    or protocol.has_amendment(connection.buffered())
-    or protocol.has_cancel(connection.buffered())
 }
 
 // Waits for a line from the phone. Returns none after a tick, or as soon as the delivery differs
