@@ -62,16 +62,6 @@ pub fn run(edit connection: listener.Connection, link: Link, folder: Path) {
   }
 }
 
-// A line that has arrived counts, even if the phone will never hear the answer.
-fn heed_backlog(connection: listener.Connection, edit flow: Flow, link: Link) {
-  var backlog = Backlog(connection)
-  while backlog.next_line() is some(line) {
-    invariant flow.sent is none or flow.sent == old flow.sent
-
-    _ = heed(line, edit flow, link) catch Refusal(_) { return }
-  }
-}
-
 fn carry_ranges(edit connection: listener.Connection, edit flow: Flow, link: Link, folder: Path) {
   require flow.sent is none
 
@@ -132,23 +122,10 @@ fn carry_ranges(edit connection: listener.Connection, edit flow: Flow, link: Lin
       // A shutdown is only heeded between ranges, so that it doesn't waste a paid one.
       fail listener.EndReason.draining
     } else {
-      flow.sent = offer_range(
-        edit connection,
-        edit flow,
-        link,
-        folder,
-        delivery,
-        checksums,
-      ) catch io.Error(failure) {
-        // A CANCEL that has arrived comes first, or a map that's gone would block its name.
-        flow.take_in(edit connection)
-        if not protocol.has_cancel(connection.buffered()) {
-          if failure.reason is not :changed { fail failure }
-          changes.end_as_changed(link)
-          continue
-        }
-
-        none
+      next = start_range(edit connection, edit flow, link, folder, delivery, checksums)
+      if next is :end_as_changed {
+        changes.end_as_changed(link)
+        continue
       }
     }
 
@@ -157,63 +134,35 @@ fn carry_ranges(edit connection: listener.Connection, edit flow: Flow, link: Lin
   }
 }
 
-// Acts on a line from the phone, and returns any answer that's for this connection alone.
-fn heed(line: [u8], edit flow: Flow, link: Link) -> Text? {
-  // **Checked ranges.** A range only counts as intact if the receipt matches the one on its way.
-  claim before changes.settle(_, is_intact, _) {
-    old flow.sent is some(offered)
-      and last protocol.parse_message returned some(:got(receipt))
-      and receipt.offset == offered.range.offset
-      and is_intact == (receipt.checksum == offered.checksum)
+// ## Sending a range
+
+type NextStep = read_lines | end_as_changed
+
+// Offers a range, and fails if the map has gone or can't be read. A CANCEL that has arrived comes
+// before any trouble with the map, or a delivery whose map has gone would block its name.
+fn start_range(
+  edit connection: listener.Connection,
+  edit flow: Flow,
+  link: Link,
+  folder: Path,
+  delivery: Delivery,
+  checksums: Checksums?,
+) -> NextStep {
+  flow.sent = offer_range(
+    edit connection,
+    edit flow,
+    link,
+    folder,
+    delivery,
+    checksums,
+  ) catch io.Error(e) {
+    flow.take_in(edit connection)
+    if protocol.has_cancel(connection.buffered()) { return :read_lines }
+    if e.reason is :changed { return :end_as_changed }
+    fail e
   }
 
-  // **Amending.** The terms change only to those in the line that this connection has just read.
-  claim before changes.amend(_, amendment) {
-    last protocol.parse_message returned some(:amend(asked)) and amendment == asked
-  }
-
-  // **Cancelling.** A delivery is cancelled only if this connection has just read a CANCEL.
-  claim before changes.cancel { last protocol.parse_message returned some(:cancel) }
-
-  claim flow.sent is none or flow.sent == old flow.sent
-
-  match protocol.parse_message(line) else fail Refusal.bad {
-    :got(receipt) => {
-      answered = flow.sent.take() else fail Refusal.order
-      if receipt.offset != answered.range.offset { fail Refusal.order }
-
-      is_intact = receipt.checksum == answered.checksum
-      took = Clock.monotonic() - answered.at
-      flow.resize_ranges(is_intact, took)
-      changes.settle(link, is_intact, took)
-      changes.set_apart_if_ended(link)
-      none
-    }
-    :amend(amendment) => answer_to(changes.amend(link, amendment), link)
-    :quote(deadline) => quote(link, deadline)
-    :cancel => {
-      changes.cancel(link)
-      none  // Each connection is about to send the END.
-    }
-  }
-}
-
-// Returns none if the answer is the TERMS or END that each connection is about to send.
-fn answer_to(verdict: Verdict, link: Link) -> Text? {
-  match verdict {
-    :amended | :ended => none
-    :outdated => protocol.terms_line(database.state().delivery_for(link))
-    :past => protocol.declined_as_past
-  }
-}
-
-// Returns the answer, or none if that's the END that the connection is about to send.
-fn quote(link: Link, deadline: Moment) -> Text? {
-  claim never uses saved_state.Database.change
-
-  delivery = database.state().delivery_for(link)
-  if delivery.ending is not none { return none }
-  protocol.quote_line(delivery.quote(deadline, timekeeper.now()))
+  :read_lines
 }
 
 // Sends a range if there's one for this connection now.
@@ -288,6 +237,8 @@ fn offer_range(
   sent
 }
 
+// ## The phone's lines
+
 // Waits for a line from the phone. Returns none after a tick, or as soon as the delivery differs
 // from `seen`, even if part of a line has arrived.
 fn next_line(edit connection: listener.Connection, link: Link, seen: Delivery) -> List<u8>? {
@@ -299,4 +250,73 @@ fn next_line(edit connection: listener.Connection, link: Link, seen: Delivery) -
   is_partial =
     not connection.buffered().has('\n') and connection.buffered_size() <= protocol.max_line_size
   if is_partial { none } else { connection.read_line(protocol.max_line_size) }
+}
+
+// A line that has arrived counts, even if the phone will never hear the answer.
+fn heed_backlog(connection: listener.Connection, edit flow: Flow, link: Link) {
+  var backlog = Backlog(connection)
+  while backlog.next_line() is some(line) {
+    invariant flow.sent is none or flow.sent == old flow.sent
+
+    _ = heed(line, edit flow, link) catch Refusal(_) { return }
+  }
+}
+
+// Acts on a line from the phone, and returns any answer that's for this connection alone.
+fn heed(line: [u8], edit flow: Flow, link: Link) -> Text? {
+  // **Checked ranges.** A range only counts as intact if the receipt matches the one on its way.
+  claim before changes.settle(_, is_intact, _) {
+    old flow.sent is some(offered)
+      and last protocol.parse_message returned some(:got(receipt))
+      and receipt.offset == offered.range.offset
+      and is_intact == (receipt.checksum == offered.checksum)
+  }
+
+  // **Amending.** The terms change only to those in the line that this connection has just read.
+  claim before changes.amend(_, amendment) {
+    last protocol.parse_message returned some(:amend(asked)) and amendment == asked
+  }
+
+  // **Cancelling.** A delivery is cancelled only if this connection has just read a CANCEL.
+  claim before changes.cancel { last protocol.parse_message returned some(:cancel) }
+
+  claim flow.sent is none or flow.sent == old flow.sent
+
+  match protocol.parse_message(line) else fail Refusal.bad {
+    :got(receipt) => {
+      answered = flow.sent.take() else fail Refusal.order
+      if receipt.offset != answered.range.offset { fail Refusal.order }
+
+      is_intact = receipt.checksum == answered.checksum
+      took = Clock.monotonic() - answered.at
+      flow.resize_ranges(is_intact, took)
+      changes.settle(link, is_intact, took)
+      changes.set_apart_if_ended(link)
+      none
+    }
+    :amend(amendment) => answer_to(changes.amend(link, amendment), link)
+    :quote(deadline) => quote(link, deadline)
+    :cancel => {
+      changes.cancel(link)
+      none  // Each connection is about to send the END.
+    }
+  }
+}
+
+// Returns none if the answer is the TERMS or END that each connection is about to send.
+fn answer_to(verdict: Verdict, link: Link) -> Text? {
+  match verdict {
+    :amended | :ended => none
+    :outdated => protocol.terms_line(database.state().delivery_for(link))
+    :past => protocol.declined_as_past
+  }
+}
+
+// Returns the answer, or none if that's the END that the connection is about to send.
+fn quote(link: Link, deadline: Moment) -> Text? {
+  claim never uses saved_state.Database.change
+
+  delivery = database.state().delivery_for(link)
+  if delivery.ending is not none { return none }
+  protocol.quote_line(delivery.quote(deadline, timekeeper.now()))
 }
