@@ -1,5 +1,5 @@
 // The saved deliveries, and the rules that every change to them has to follow.
-part privacy, quota
+part privacy, quota, saved_rules
 
 import server/saved_state
 import server/store
@@ -52,177 +52,6 @@ pub type State {
 pub State is store.Tables { retired as "cancelled" }
 
 pub const database = saved_state.Database<State>.new()
-
-pub State is saved_state.Stored {
-  // Every change that the server can make is proved to keep these. They also run after each one,
-  // and nothing is saved if a rule is broken.
-  fn rules(before: State, after: State, edit tx: saved_state.Tx) {
-    now = after.clocks.time_of_change(tx.now)
-    keeps_map = every_edit(before, after, (was, next) => {
-      next.terms.map == was.terms.map and next.version == was.version
-    })
-
-    map_kept = tx.keeps_rule("a delivery's map and its version never change", keeps_map)
-    proved require map_kept
-
-    amends_in_order = every_edit(before, after, (was, next) => {
-      if next.amendment_number == was.amendment_number {
-        next.terms == was.terms
-      } else {
-        next.amendment_number > was.amendment_number
-          and was.ending is none
-          and now.date < next.terms.deadline
-          and next.ledger.paid == was.ledger.paid
-          and next.ledger.kept() == was.ledger.kept()
-          and next.ledger.missing() == was.ledger.missing()
-      }
-    })
-
-    order_kept = tx.keeps_rule(
-      "the terms change only by a newer amendment that's in time, and leaves the account alone",
-      amends_in_order,
-    )
-    proved require order_kept
-
-    has_checksums = every_start(before, after, (key, _) => after.checksums.has(key))
-    checksums_saved = tx.keeps_rule("a delivery starts with its map's checksums", has_checksums)
-    proved require checksums_saved
-
-    keeps_checksums = after.checksums.all_changes(before.checksums, (key, _, _) => {
-      not is_same_delivery(before.deliveries.get(key), after.deliveries.get(key))
-    })
-
-    checksums_kept = tx.keeps_rule("a delivery's checksums never change", keeps_checksums)
-    proved require checksums_kept
-
-    keeps_charges = every_edit(before, after, (was, next) => next.ledger.paid >= was.ledger.paid)
-    charges_kept = tx.keeps_rule("a charge is never forgotten", keeps_charges)
-    proved require charges_kept
-
-    pays_as_last_resort = every_edit(before, after, (was, next) => {
-      next.ledger.paid <= was.ledger.paid or may_charge(was, now)
-    })
-
-    last_resort_kept = tx.keeps_rule(
-      "nothing is charged until free delivery is falling short and it's time to pay",
-      pays_as_last_resort,
-    )
-    proved require last_resort_kept
-
-    stays_ended = every_edit(before, after, (was, next) => {
-      was.ending is none or (next.ending == was.ending and next.ledger.kept() == was.ledger.kept())
-    })
-
-    ending_kept = tx.keeps_rule("a final account never changes", stays_ended)
-    proved require ending_kept
-
-    ends_truthfully = every_edit(before, after, (was, next) => {
-      was.ending is not none or match next.ending {
-        some(:on_time) => now.date <= next.terms.deadline
-        some(:late) => now.date > next.terms.deadline
-        some(:changed) | none => true
-        some(:cancelled) => false  // It has to give up its name.
-      }
-    })
-
-    timing_kept =
-      tx.keeps_rule("a map is on time just if it's done by the deadline", ends_truthfully)
-    proved require timing_kept
-
-    // With the rules below, this keeps a phone from getting its cap afresh for the same terms.
-    starts_afresh = every_start(before, after, (_, added) => {
-      now.date < added.terms.deadline
-        and added.first_terms() == added.terms
-        and added.ledger.paid == 0
-        and added.ledger.missing() == added.version.size
-    })
-
-    start_kept = tx.keeps_rule(
-      "a delivery starts before its deadline, with nothing paid or delivered",
-      starts_afresh,
-    )
-    proved require start_kept
-
-    stays_retired = every_start(
-      before,
-      after,
-      (key, added) => not before.retired.has((key.0, key.1, added.terms)),
-    )
-    retiring_kept = tx.keeps_rule("a delivery that has ended never starts again", stays_retired)
-    proved require retiring_kept
-
-    keeps_accounts = after.deliveries.all_changes(before.deliveries, (key, was, next) => {
-      if was is some(removed) and not is_same_delivery(was, next) {
-        new_key = (key.0, key.1, removed.first_terms())
-        may_forget(removed, now.date)
-          or (after.retired.has(new_key) and not before.retired.has(new_key))
-      } else {
-        true
-      }
-    })
-
-    accounts_kept =
-      tx.keeps_rule("a delivery is kept for a week after its deadlines", keeps_accounts)
-    proved require accounts_kept
-
-    retires_truthfully = after.retired.all_changes(before.retired, (key, was, next) => {
-      if was is some(removed) { return next is none and may_forget(removed, now.date) }
-
-      before.deliveries.get((key.0, key.1)) is some(named)
-        and named.first_terms() == key.2
-        and not is_same_delivery(named, after.deliveries.get((key.0, key.1)))
-        and next is some(added)
-        and added.ending == (named.ending else :cancelled)
-        and added.first_terms() == key.2
-        and added.terms == named.terms
-        and added.ledger == named.ledger
-    })
-
-    retired_kept = tx.keeps_rule(
-      "a delivery that gives up its name has ended, and its account is kept as it stood",
-      retires_truthfully,
-    )
-    proved require retired_kept
-  }
-}
-
-fn may_forget(delivery: Delivery, now: Moment) -> Bool {
-  now > delivery.terms.deadline + 7 * 24h and now > delivery.first_terms().deadline + 7 * 24h
-}
-
-// A name's deliveries are told apart by their first terms. So a row that's given others counts as
-// one delivery leaving and another starting.
-fn is_same_delivery(was: Delivery?, next: Delivery?) -> Bool {
-  was is some(earlier) and next is some(later) and earlier.first_terms() == later.first_terms()
-}
-
-inline fn every_edit(before: State, after: State, rule: fn(Delivery, Delivery) -> Bool) -> Bool {
-  after.deliveries.all_changes(before.deliveries, (_, earlier, later) => {
-    if earlier is some(was) and later is some(next) and is_same_delivery(earlier, later) {
-      rule(was, next)
-    } else {
-      true
-    }
-  })
-}
-
-inline fn every_start(
-  before: State,
-  after: State,
-  rule: fn(DeliveryKey, Delivery) -> Bool,
-) -> Bool {
-  after.deliveries.all_changes(before.deliveries, (key, was, next) => {
-    if next is some(added) and not is_same_delivery(was, next) { rule(key, added) } else { true }
-  })
-}
-
-fn may_charge(delivery: Delivery, now: Now) -> Bool {
-  estimate = delivery.estimate(now) else return false
-  delivery.ending is none
-    and now.date < delivery.terms.deadline
-    and estimate.shortfall() > 0
-    and estimate.is_time_to_pay()
-}
 
 // ## Restarting
 
