@@ -102,7 +102,7 @@ pub fn leaves_others_alone(
   claim result
 
   if other.0 == link.key.0 { return true }
-  retired = (other.0, other.1, other_terms)
+  retired = retired_key(other, other_terms)
   before = (state.deliveries.get(other), state.checksums.get(other), state.retired.get(retired))
   _ = state.act(link, action, now)
   (state.deliveries.get(other), state.checksums.get(other), state.retired.get(retired)) == before
@@ -140,7 +140,7 @@ pub fn others_change_no_outcome(
     altered.checksums.remove(other)
   }
 
-  retired: RetiredKey = (other.0, other.1, secret_terms)
+  retired = retired_key(other, secret_terms)
   if secret_retired is some(delivery) {
     // allow(lost-edit): as above.
     altered.retired.put(retired, delivery)

@@ -1,6 +1,7 @@
 // The terms that claims use for a courier's quota, and for deliveries that may be forgotten.
 part of state
 
+// This checks `is_old` and `may_forget`, so it mustn't call either.
 spec fn is_expired(delivery: Delivery, now: Moment) -> Bool {
   now > delivery.terms.deadline + 7 * 24h and now > delivery.first_terms().deadline + 7 * 24h
 }

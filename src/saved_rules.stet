@@ -148,13 +148,13 @@ fn starts_from_nothing(before: State, after: State, now: Moment) -> Bool {
 }
 
 fn never_starts_again(before: State, after: State) -> Bool {
-  every_start(before, after, (key, added) => not before.retired.has((key.0, key.1, added.terms)))
+  every_start(before, after, (key, added) => not before.retired.has(retired_key(key, added.terms)))
 }
 
 fn remembers_for_a_week(before: State, after: State, now: Moment) -> Bool {
   after.deliveries.all_changes(before.deliveries, (key, was, next) => {
     if was is some(removed) and not is_same_delivery(was, next) {
-      new_key = (key.0, key.1, removed.first_terms())
+      new_key = retired_key(key, removed.first_terms())
       may_forget(removed, now) or (after.retired.has(new_key) and not before.retired.has(new_key))
     } else {
       true
@@ -166,12 +166,13 @@ fn retires_with_its_account(before: State, after: State, now: Moment) -> Bool {
   after.retired.all_changes(before.retired, (key, was, next) => {
     if was is some(removed) { return next is none and may_forget(removed, now) }
 
-    before.deliveries.get((key.0, key.1)) is some(named)
-      and named.first_terms() == key.2
-      and not is_same_delivery(named, after.deliveries.get((key.0, key.1)))
+    (courier, name, first_terms) = key
+    before.deliveries.get((courier, name)) is some(named)
+      and named.first_terms() == first_terms
+      and not is_same_delivery(named, after.deliveries.get((courier, name)))
       and next is some(added)
       and added.ending == (named.ending else :cancelled)
-      and added.first_terms() == key.2
+      and added.first_terms() == first_terms
       and added.terms == named.terms
       and added.ledger == named.ledger
   })
@@ -179,6 +180,7 @@ fn retires_with_its_account(before: State, after: State, now: Moment) -> Bool {
 
 // ## The terms that the rules use
 
+// This checks `is_old` in state.stet, so it mustn't call that or use its constant.
 fn may_forget(delivery: Delivery, now: Moment) -> Bool {
   now > delivery.terms.deadline + 7 * 24h and now > delivery.first_terms().deadline + 7 * 24h
 }

@@ -1,4 +1,5 @@
-// The saved deliveries, and the rules that every change to them has to follow.
+// The saved deliveries, and all that can be done to them. The rules that check each change are in
+// saved_rules.stet.
 part privacy, quota, saved_rules
 
 import server/saved_state
@@ -28,11 +29,13 @@ pub data Link { key: DeliveryKey, terms: Terms, kind: Kind, id: ConnectionId }
 // A retired delivery has given up its name, so it goes by its first terms as well.
 type RetiredKey = (Text, Name, Terms)
 
-fn Link.retired_key(self) -> RetiredKey { (@key.0, @key.1, @terms) }
+fn retired_key(key: DeliveryKey, first_terms: Terms) -> RetiredKey {
+  claim result.0 == key.0 and result.1 == key.1 and result.2 == first_terms
 
-fn retired_key(key: DeliveryKey, delivery: Delivery) -> RetiredKey {
-  (key.0, key.1, delivery.first_terms())
+  (key.0, key.1, first_terms)
 }
+
+fn Link.retired_key(self) -> RetiredKey { retired_key(@key, @terms) }
 
 // The tables are private, so other modules can only reach a delivery through a Link.
 pub type State {
@@ -49,27 +52,13 @@ pub type State {
   pub clocks: Clocks = Clocks(),
 }
 
+// That table once held only cancelled deliveries. It keeps that name on disk, so that data folders
+// from then still open.
 pub State is store.Tables { retired as "cancelled" }
 
 pub const database = saved_state.Database<State>.new()
 
-// ## Restarting
-
-// The links of the paid connections that owe a receipt. No connection calls this.
-pub fn State.busy_paid_links(self) -> List<Link> {
-  var links = List<Link>()
-  for row in @deliveries.all() {
-    delivery = row.value()
-    if delivery.ending is not none { continue }
-    if delivery.ledger.unconfirmed(:paid) is not none and delivery.connection(:paid) is some(id) {
-      links.push(Link { key: row.key(), terms: delivery.first_terms(), kind: :paid, id })
-    }
-  }
-
-  links
-}
-
-// ## Opening
+// ## Finding
 
 // Returns the delivery that a link names, whichever connections it has.
 pub fn State.find(self, link: Link) -> Delivery? {
@@ -97,6 +86,8 @@ spec fn State.row_of(self, link: Link) -> Delivery? {
   @retired.row(link.retired_key()) else @named_row(link)
 }
 
+// ## Opening
+
 // Whether the name's delivery is still going, and isn't due to be forgotten.
 spec fn State.is_name_taken(self, key: DeliveryKey, now: Moment) -> Bool {
   @deliveries.row(key) is some(named) and named.ending is none and not is_expired(named, now)
@@ -112,7 +103,7 @@ spec fn State.would_retire(self, key: RetiredKey, link: Link, now: Moment) -> Bo
   @is_new(link, now)
     and @deliveries.row(link.key) is some(named)
     and not is_expired(named, now)
-    and key == (link.key.0, link.key.1, named.first_terms())
+    and key == retired_key(link.key, named.first_terms())
 }
 
 // Makes a connection the one of its kind for a delivery, which it starts unless an earlier
@@ -170,28 +161,41 @@ pub fn State.open(edit self, link: Link, survey: Survey?, paid_speed: Speed, now
   }
 
   if @has_ended(link) { return }
-  var delivery = @find_by_name(link) else {
-    if @deliveries.get(link.key) is some(last) {
-      if last.ending is none and not is_old(last, now.date) { fail Refusal.terms }
-      if @retired.has(retired_key(link.key, last)) { panic("a retired delivery has no name") }
-    }
-
-    // This also keeps a phone from getting its cap afresh once its delivery has been forgotten.
-    if link.terms.deadline <= now.date { fail Refusal.past }
-    named = @forget_old(link.key.0, now.date)
-    (cancelled, others) = @forget_old_retired(link.key.0, now.date)
-    if max(named + others, cancelled) >= max_deliveries_per_courier { fail Refusal.full }
-    map = survey else fail Refusal.missing
-
-    if @deliveries.get(link.key) is some(last) { @retired.put(retired_key(link.key, last), last) }
-    @checksums.put(link.key, map.checksums)
-    Delivery(link.terms, map.version, paid_speed, now)
-  }
-
+  var delivery = @find_by_name(link) else @start(link, survey, paid_speed, now)
   delivery.attach(link.kind, link.id, now)
   @deliveries.put(link.key, delivery)
 }
 
+// Makes room for a new delivery under the link's name, and returns it for the caller to put there.
+fn State.start(edit self, link: Link, survey: Survey?, paid_speed: Speed, now: Now) -> Delivery {
+  if @deliveries.get(link.key) is some(last) {
+    if last.ending is none and not is_old(last, now.date) { fail Refusal.terms }
+    if @retired.has(retired_key(link.key, last.first_terms())) {
+      panic("a retired delivery has no name")
+    }
+  }
+
+  // This also keeps a phone from getting its cap afresh once its delivery has been forgotten.
+  if link.terms.deadline <= now.date { fail Refusal.past }
+  named = @forget_old(link.key.0, now.date)
+  (cancelled, others) = @forget_old_retired(link.key.0, now.date)
+  if max(named + others, cancelled) >= max_deliveries_per_courier { fail Refusal.full }
+  map = survey else fail Refusal.missing
+
+  // The name's last delivery is looked up again, since it may just have been forgotten.
+  if @deliveries.get(link.key) is some(last) {
+    @retired.put(retired_key(link.key, last.first_terms()), last)
+  }
+
+  @checksums.put(link.key, map.checksums)
+  Delivery(link.terms, map.version, paid_speed, now)
+}
+
+// ## Forgetting
+
+// Keep this apart from `may_forget` in saved_rules.stet and `is_expired` in quota.stet. The three
+// check one another, so if they were merged, one slip would change the code, the saved rules and
+// the claims alike.
 fn is_old(delivery: Delivery, now: Moment) -> Bool {
   now > max(delivery.first_terms().deadline, delivery.terms.deadline) + retention
 }
@@ -413,4 +417,20 @@ pub fn State.cancel(edit self, link: Link) {
   @retired.put(link.retired_key(), delivery)
   @deliveries.remove(link.key)
   @checksums.remove(link.key)
+}
+
+// ## Restarting
+
+// The links of the paid connections that owe a receipt. No connection calls this.
+pub fn State.busy_paid_links(self) -> List<Link> {
+  var links = List<Link>()
+  for row in @deliveries.all() {
+    delivery = row.value()
+    if delivery.ending is not none { continue }
+    if delivery.ledger.unconfirmed(:paid) is not none and delivery.connection(:paid) is some(id) {
+      links.push(Link { key: row.key(), terms: delivery.first_terms(), kind: :paid, id })
+    }
+  }
+
+  links
 }
