@@ -51,7 +51,7 @@ fn State.act(edit self, link: Link, action: Action, now: Now) -> Outcome {
   claim every key: DeliveryKey {
     if key == link.key {
       true
-    } else if is_new and key.0 == link.key.0 and (old self).has_expired(key, now.date) {
+    } else if is_new and key.0 == link.key.0 and has_expired(old @deliveries, key, now.date) {
       @deliveries.row(key) is none and @checksums.row(key) is none
     } else {
       @has_same_rows(old self, key)
@@ -63,7 +63,7 @@ fn State.act(edit self, link: Link, action: Action, now: Now) -> Outcome {
       true
     } else if is_new and (old self).would_retire(key, link, now.date) and result is :done(_, _, _) {
       identical(@retired.row(key), (old @deliveries).row(link.key))
-    } else if is_new and key.0 == link.key.0 and (old self).has_retired_expired(key, now.date) {
+    } else if is_new and key.0 == link.key.0 and has_expired(old @retired, key, now.date) {
       @retired.row(key) is none
     } else {
       identical(@retired.row(key), (old @retired).row(key))
@@ -148,15 +148,18 @@ pub fn others_change_no_outcome(
     altered.retired.remove(retired)
   }
 
-  prove state.retired_quota_rows(link.key.0, true, now.date).size
-    == altered.retired_quota_rows(link.key.0, true, now.date).size
-  prove state.retired_quota_rows(link.key.0, false, now.date).size
-    == altered.retired_quota_rows(link.key.0, false, now.date).size
+  proof uses_same_quota(state.deliveries, altered.deliveries, link.key.0, true, now.date)
+  proof uses_same_quota(state.deliveries, altered.deliveries, link.key.0, false, now.date)
+  proof uses_same_quota(state.retired, altered.retired, link.key.0, true, now.date)
+  proof uses_same_quota(state.retired, altered.retired, link.key.0, false, now.date)
   prove identical(state.retired.row(link.retired_key()), altered.retired.row(link.retired_key()))
-  prove state.quota_rows(link.key.0, now.date).size == altered.quota_rows(link.key.0, now.date).size
   prove state.has_same_rows(altered, link.key)
   prove identical(state.row_of(link), altered.row_of(link))
   prove state.is_name_taken(link.key, now.date) == altered.is_name_taken(link.key, now.date)
+  prove state.quota_used(link.key.0, true, now.date)
+    == altered.quota_used(link.key.0, true, now.date)
+  prove state.quota_used(link.key.0, false, now.date)
+    == altered.quota_used(link.key.0, false, now.date)
   prove state.has_room(link.key.0, now.date) == altered.has_room(link.key.0, now.date)
   outcome = state.act(link, action, now)
   altered_outcome = altered.act(link, action, now)

@@ -177,9 +177,8 @@ fn State.start(edit self, link: Link, survey: Survey?, paid_speed: Speed, now: N
 
   // This also keeps a phone from getting its cap afresh once its delivery has been forgotten.
   if link.terms.deadline <= now.date { fail Refusal.past }
-  named = @forget_old(link.key.0, now.date)
-  (cancelled, others) = @forget_old_retired(link.key.0, now.date)
-  if max(named + others, cancelled) >= max_deliveries_per_courier { fail Refusal.full }
+  (cancelled, others) = @forget_old(link.key.0, now.date)
+  if max(cancelled, others) >= max_deliveries_per_courier { fail Refusal.full }
   map = survey else fail Refusal.missing
 
   // The name's last delivery is looked up again, since it may just have been forgotten.
@@ -200,61 +199,67 @@ fn is_old(delivery: Delivery, now: Moment) -> Bool {
   now > max(delivery.first_terms().deadline, delivery.terms.deadline) + retention
 }
 
-// Forgets a courier's old deliveries, and returns how many are left.
-fn State.forget_old(edit self, courier: Text, now: Moment) -> Size {
+// Forgets a courier's old deliveries. It returns how many of those left were cancelled, and how
+// many weren't.
+fn State.forget_old(edit self, courier: Text, now: Moment) -> (Size, Size) {
   claim every key: DeliveryKey { @is_kept_or_expired(old self, key, courier, now) }
-  claim every key: DeliveryKey { key.0 != courier or not @has_expired(key, now) }
-  claim result == (old self).quota_rows(courier, now).size
-
-  var expired = List<DeliveryKey>(), live = List<DeliveryKey>()
-  for row in @deliveries.all().under(courier) {
-    invariant every key: DeliveryKey {
-      live.has(key) == (@is_live(key, courier, now) and not _rest.rows_left().has(key))
-    }
-
-    invariant every key: DeliveryKey {
-      expired.has(key)
-        == (key.0 == courier and @has_expired(key, now) and not _rest.rows_left().has(key))
-    }
-
-    if is_old(row.value(), now) { expired.push(row.key()) } else { live.push(row.key()) }
+  claim every key: DeliveryKey { key.0 != courier or not has_expired(@deliveries, key, now) }
+  claim every key: RetiredKey {
+    is_forgotten = key.0 == courier and has_expired(old @retired, key, now)
+    identical(@retired.row(key), if is_forgotten { none } else { (old @retired).row(key) })
   }
 
-  proof @counts_live_keys(live, courier, now)
-  for key in expired {
+  claim result.0 == (old self).quota_used(courier, true, now)
+  claim result.1 == (old self).quota_used(courier, false, now)
+
+  named = take_stock(@deliveries, courier, now)
+  retired = take_stock(@retired, courier, now)
+  for key in named.expired {
     @deliveries.remove(key)
     @checksums.remove(key)
   }
 
-  live.size
-}
+  for key in retired.expired {
+    invariant every other: RetiredKey { @is_retired_kept_or_expired(old self, other, courier, now) }
 
-// Does the same for the retired ones. It returns how many of those left were cancelled, and how
-// many ended in another way.
-fn State.forget_old_retired(edit self, courier: Text, now: Moment) -> (Size, Size) {
-  claim every key: RetiredKey {
-    is_forgotten = key.0 == courier and (old self).has_retired_expired(key, now)
-    identical(@retired.row(key), if is_forgotten { none } else { (old @retired).row(key) })
+    @retired.remove(key)
   }
 
-  claim result.0 == (old self).retired_quota_rows(courier, true, now).size
-  claim result.1 == (old self).retired_quota_rows(courier, false, now).size
+  (named.cancelled + retired.cancelled, named.others + retired.others)
+}
 
-  var expired = List<RetiredKey>(), cancelled = List<RetiredKey>(), others = List<RetiredKey>()
-  for row in @retired.all().under(courier) {
-    invariant every key: RetiredKey {
+type Deliveries<K: store.SavedKey> = store.Table<K, Delivery>
+
+// A courier's rows in one table: the keys of the old ones, and a count of the rest.
+data Stock<K> { expired: List<K>, cancelled: Size, others: Size }
+
+fn take_stock<K: store.SavedKey>(
+  table: Deliveries<K>,
+  courier: store.Prefix<K>,
+  now: Moment,
+) -> Stock<K> {
+  claim every key: K {
+    result.expired.has(key) == (courier.covers(key) and has_expired(table, key, now))
+  }
+
+  claim result.cancelled == quota_rows(table, courier, true, now).size
+  claim result.others == quota_rows(table, courier, false, now).size
+
+  var expired = List<K>(), cancelled = List<K>(), others = List<K>()
+  for row in table.all().under(courier) {
+    invariant every key: K {
       cancelled.has(key)
-        == (@is_retired_live(key, courier, true, now) and not _rest.rows_left().has(key))
+        == (is_quota_key(table, key, courier, true, now) and not _rest.rows_left().has(key))
     }
 
-    invariant every key: RetiredKey {
+    invariant every key: K {
       others.has(key)
-        == (@is_retired_live(key, courier, false, now) and not _rest.rows_left().has(key))
+        == (is_quota_key(table, key, courier, false, now) and not _rest.rows_left().has(key))
     }
 
-    invariant every key: RetiredKey {
+    invariant every key: K {
       expired.has(key)
-        == (key.0 == courier and @has_retired_expired(key, now) and not _rest.rows_left().has(key))
+        == (courier.covers(key) and has_expired(table, key, now) and not _rest.rows_left().has(key))
     }
 
     delivery = row.value()
@@ -267,15 +272,9 @@ fn State.forget_old_retired(edit self, courier: Text, now: Moment) -> (Size, Siz
     }
   }
 
-  proof @counts_live_retired_keys(cancelled, courier, true, now)
-  proof @counts_live_retired_keys(others, courier, false, now)
-  for key in expired {
-    invariant every other: RetiredKey { @is_retired_kept_or_expired(old self, other, courier, now) }
-
-    @retired.remove(key)
-  }
-
-  (cancelled.size, others.size)
+  proof counts_quota_keys(table, cancelled, courier, true, now)
+  proof counts_quota_keys(table, others, courier, false, now)
+  Stock { expired, cancelled: cancelled.size, others: others.size }
 }
 
 // ## What an open connection does
