@@ -49,9 +49,14 @@ pub type Delivery {
   paid_gauge: PaidGauge,
   paid_range_sent: Moment = Moment.epoch(),  // when the latest was assigned, in steady time
   pub readonly amendment_number: Int = 0,
-  amended_from: Terms? = none,            // the first terms, once they've been amended
-  was_amended_after_trial: Bool = false,  // so that a later deadline doesn't bring the trial back
-  set_back_at_terms: Duration = 0s,       // and nor does a step back since the terms were set
+  amended_from: Terms? = none,  // the first terms, once they've been amended
+
+  // Whether the trial was over at the last amendment. If so, a later deadline can't bring it back.
+  was_amended_after_trial: Bool = false,
+
+  // How far the clock had been set back when the terms were set. The trial's length goes by the
+  // time that they gave then, so a later step can't bring it back.
+  set_back_at_terms: Duration = 0s,
 }
   // The ledger is for the map and the cap that the courier asked for.
   claim @ledger.cap == @terms.cap and @ledger.size == @version.size
@@ -152,7 +157,7 @@ pub fn Delivery.amend(edit self, amendment: Amendment, now: Now) -> Verdict {
   if amendment.number <= @amendment_number { return :outdated }
   if amendment.deadline <= now.date { return :past }
 
-  @was_amended_after_trial = @estimate(now) is not none
+  @was_amended_after_trial = @has_finished_trial(now)
   @set_back_at_terms = now.set_back
   @amended_from = @first_terms()
   @amendment_number = amendment.number
@@ -161,7 +166,7 @@ pub fn Delivery.amend(edit self, amendment: Amendment, now: Now) -> Verdict {
   :amended
 }
 
-// ## The estimate
+// ## The trial
 
 spec fn Delivery.is_on_trial(self, now: Now) -> Bool {
   began = @free_gauge.since
@@ -169,6 +174,21 @@ spec fn Delivery.is_on_trial(self, now: Now) -> Bool {
     and 0s <= now.steady() - began < 3s
     and now.steady() - began < (@terms.deadline + @set_back_at_terms - began) / 10
 }
+
+// In steady time, by the terms in force.
+fn Delivery.trial_ends(self) -> Moment {
+  began = @free_gauge.since
+  steady_deadline = @terms.deadline + @set_back_at_terms
+  began + min(trial, (steady_deadline - began) / 10)
+}
+
+// A time before the delivery began means that the clock was set back while the server was down,
+// which mustn't start the trial again.
+fn Delivery.has_finished_trial(self, now: Now) -> Bool {
+  @was_amended_after_trial or now.steady() >= @trial_ends() or now.steady() < @free_gauge.since
+}
+
+// ## The estimate
 
 spec fn Delivery.time_on_way(self, now: Now) -> Duration {
   min(max(now.steady() - @paid_range_sent, 0s), 60s)
@@ -202,9 +222,7 @@ pub fn Delivery.estimate(self, now: Now) -> Estimate? {
   claim if now.steady() >= @free_gauge.since + 3s { result is not none }
   claim (result is none) == @is_on_trial(now)
 
-  began = @free_gauge.since
-  trial_ends = began + min(trial, (@terms.deadline + @set_back_at_terms - began) / 10)
-  if began <= now.steady() < trial_ends and not @was_amended_after_trial { return none }
+  if not @has_finished_trial(now) { return none }
 
   Estimate {
     now: now.date,
@@ -266,7 +284,8 @@ fn Delivery.paid_speed(self, now: Now) -> Speed {
   min(@paid_gauge.speed(), at_best.speed())
 }
 
-// The bytes that have been charged and may still arrive. A crash can leave a range that never will.
+// The bytes that have been charged and may still arrive. A range that's a minute old counts as
+// lost, even before its connection writes it off.
 fn Delivery.paid_bytes_expected(self, now: Now) -> Size {
   if @paid_range_age(now) < range_timeout { @ledger.paid_out } else { 0 }
 }

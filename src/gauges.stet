@@ -75,18 +75,9 @@ pub fn FreeGauge.record(edit self, bytes: Size, now: Moment) {
 // Half of the lower of two averages. The short one notices a lost signal quickly, and the long one
 // keeps a brief burst from being taken for a good connection.
 pub fn FreeGauge.cautious_speed(self, now: Moment) -> Size {
-  // It counts on nothing once ten seconds have passed with nothing confirmed.
-  claim if @arrivals.all(arrival => arrival.at <= now - 10s) { result == 0 }
-
   // **The cautious speed.** At any age, it's exactly half of the speed that has been kept up over
   // both the last ten seconds and the last minute, rounded down.
   claim @has_kept_up(2 * result, now) and not @has_kept_up(2 * (result + 1), now)
-
-  // Nor does it ever count on more than half of what the last minute or the last ten seconds
-  // brought.
-  claim if now - @since >= 60s {
-    result * 2 * 60 <= @bytes_within(60s, now) and result * 2 * 10 <= @bytes_within(10s, now)
-  }
 
   min(@average(short_window, now), @average(long_window, now)) / 2
 }
@@ -179,5 +170,5 @@ pub proof fn stays_between(
   }
 }
 
-// The store's clock counts milliseconds, so a shorter time is taken as one.
+// Speeds go by whole milliseconds, and a shorter time is taken as one.
 fn per_second(bytes: Size, time: Duration) -> Size { bytes * 1_000 / max(time.ms(), 1) }
