@@ -1,5 +1,4 @@
 // These tests run the real main on a simulated network, disk and clock.
-import crc
 import io
 import tasks
 import unix { FileControl }
@@ -8,7 +7,7 @@ import server/scenarios {
   remove_file, run_command, send_sigterm, set_disk_fault, start, start_command, wait, write_bytes,
   write_file,
 }
-import ./phone { Line, Phone, Piece }
+import ./phone { Account, done_for_free, Line, Phone, Piece, without_plans_or_warnings }
 
 with scenarios
 
@@ -83,7 +82,7 @@ test "a map comes whole over a free connection, and then the account" {
 test "a range that arrives damaged is sent again" {
   with_server(20_000, () => {
     var phone = Phone(ann, 1h, 0), free = phone.open("free", "free")
-    first = free.next_range(1s) else panic("no range")
+    first = free.expect_range(1s)
     free.say("GOT {first.offset} 0badc0de\n")
     expect free.next_range(1s) == first
   })
@@ -102,7 +101,7 @@ test "a receipt that's malformed or for another range closes the connection" {
 test "a receipt with no range on its way closes the connection, and delivers nothing" {
   with_server(100, () => {
     var phone = Phone(ann, 1h, 0), first = phone.open("free", "first")
-    piece = first.next_range(1s) else panic("no range")
+    piece = first.expect_range(1s)
 
     // It's the right receipt, but for the other connection's range.
     var paid = phone.open("paid", "paid")
@@ -117,8 +116,8 @@ test "a receipt with no range on its way closes the connection, and delivers not
 test "a new connection replaces a silent one, and carries on from what was confirmed" {
   with_server(100_000, () => {
     var phone = Phone(ann, 1h, 0), first = phone.open("free", "first")
-    phone.confirm(edit first, first.next_range(1s) else panic("no range"))
-    unconfirmed = first.next_range(1s) else panic("no range")
+    phone.confirm(edit first, first.expect_range(1s))
+    unconfirmed = first.expect_range(1s)
 
     var second = phone.open("free", "second")
     expect first.listen(1s) == ["OK 100000", "ERR replaced"]
@@ -156,7 +155,7 @@ test "with no free connection, paying begins at the latest safe moment and ends 
   with_server(320_000, () => {
     // The map takes 10 seconds at half the assumed speed, and the margin is 10 more.
     var phone = Phone(ann, 2m, 500_000), paid = phone.open("paid", "paid")
-    first = paid.next_range(2m) else panic("no range")
+    first = paid.expect_range(2m)
     expect Clock.now().seconds() == phone.deadline - 20
 
     phone.confirm(edit paid, first)
@@ -183,7 +182,7 @@ test "paid takes over when the free signal is lost, including the range that was
 test "paying stops when the free signal comes back, and free takes over the range that was stuck" {
   with_server(900_000, () => {
     var phone = Phone(ann, 40s, 900_000), paid = phone.open("paid", "paid")
-    phone.confirm(edit paid, paid.next_range(10s) else panic("no range"))
+    phone.confirm(edit paid, paid.expect_range(10s))
     expect paid.next_range(10s) is not none
 
     var free = phone.open("free", "free")
@@ -196,7 +195,7 @@ test "paying stops when the free signal comes back, and free takes over the rang
 test "retries count against the cap, whether a range was damaged or its connection dropped" {
   with_server(100_000, () => {
     var phone = Phone(ann, 10s, 20_000), first = phone.open("paid", "first")
-    damaged = first.next_range(5s) else panic("no range")
+    damaged = first.expect_range(5s)
     first.say("GOT {damaged.offset} 0badc0de\n")
     expect first.next_range(1s) == damaged
     first.hang_up()
@@ -215,7 +214,7 @@ test "retries count against the cap, whether a range was damaged or its connecti
 test "a courier who closes the paid connection right after a receipt isn't charged for more" {
   with_server(100_000, () => {
     var phone = Phone(ann, 10s, 100_000), paid = phone.open("paid", "paid")
-    phone.confirm(edit paid, paid.next_range(5s) else panic("no range"))
+    phone.confirm(edit paid, paid.expect_range(5s))
     paid.hang_up()
     wait(1s)
 
@@ -240,7 +239,7 @@ test "wherever a phone hangs up, it's charged for just the ranges that were sent
     for i, (ranges, answer) in visits {
       var paid = phone.open("paid", "paid-{i}")
       for number in 1..=ranges {
-        piece = paid.next_range(1s) else panic("no range")
+        piece = paid.expect_range(1s)
         match if number < ranges { Answer.confirm } else { answer } {
           :confirm => phone.confirm(edit paid, piece)
           :report_damage => paid.say("GOT {piece.offset} 0badc0de\n")
@@ -255,7 +254,7 @@ test "wherever a phone hangs up, it's charged for just the ranges that were sent
 
     var free = phone.open("free", "free")
     phone.download(edit free, 1_000_000, 1m)
-    expect free.heard.last() is some(account) and account.contains(" paid={sent} ")
+    expect free.account().paid == sent
   })
 }
 
@@ -278,12 +277,12 @@ test "paid connections that open at once share one cap" {
 
 // Ann has both connections open, and her free one stops at `lost_at`. This returns her account. A
 // scene adds a tenth of a second to each range.
-fn ride_until_signal_is_lost(phone: Phone, lost_at: Moment, closes: Bool) -> Text {
+fn ride_until_signal_is_lost(phone: Phone, lost_at: Moment, closes: Bool) -> Account {
   (account, _) = tasks.all(
     () => {
       var radio = copy phone, paid = radio.open("paid", "paid")
       radio.download(edit paid, 300_000, Moment.from_seconds(phone.deadline) - Clock.now())
-      paid.heard.last() else panic("no account")
+      paid.account()
     },
     () => {
       var radio = copy phone, free = radio.open("free", "free")
@@ -307,7 +306,7 @@ test "a signal that's lost 8 seconds before the deadline doesn't make the map la
     phone = Phone(ann, 40s, 1_200_000)
     due = Moment.from_seconds(phone.deadline)
     account = ride_until_signal_is_lost(phone, due - 8s, closes)
-    expect account.starts_with("END on_time ") and Clock.now() <= due - 2s
+    expect account.ending == "on_time" and Clock.now() <= due - 2s
   })
 }
 
@@ -316,15 +315,14 @@ test "a map is on time whenever its signal is lost, if that leaves five seconds 
   with_server(600_000, () => {
     phone = Phone(ann, 40s, 1_200_000)
     lost_at = Moment.from_seconds(phone.deadline) - 500ms * half_seconds
-    expect ride_until_signal_is_lost(phone, lost_at, closes).starts_with("END on_time ")
+    expect ride_until_signal_is_lost(phone, lost_at, closes).ending == "on_time"
   })
 }
 
 test "a signal that lasts is counted on to the end" {
   with_server(600_000, () => {
     account = ride_until_signal_is_lost(Phone(ann, 40s, 1_200_000), Clock.now() + 1h, false)
-    ["END", "on_time", paid, _, _] = account.words().list() else panic("not on time")
-    expect paid.trim_prefix("paid=").to_int() is some(bytes) and bytes < 300_000
+    expect account.ending == "on_time" and account.paid < 300_000
   })
 }
 
@@ -353,7 +351,7 @@ test "when the free signal is lost and the cap won't cover the rest, both connec
 
     // A new connection hears it before its first range, and then hears it withdrawn.
     var again = phone.open("free", "again")
-    first = again.next_range(1s) else panic("no range")
+    first = again.expect_range(1s)
     expect again.heard == ["OK 900000", warning]
     phone.confirm(edit again, first)
     phone.download(edit again, 20_000, 20s)
@@ -364,14 +362,12 @@ test "when the free signal is lost and the cap won't cover the rest, both connec
 test "a warning that was withdrawn on a connection that has closed is given again on the other" {
   with_server(900_000, () => {
     var phone = Phone(ann, 2m, 1_000), free = phone.open("free", "free")
-    first = free.next_range(1s) else panic("no range")
+    first = free.expect_range(1s)
     expect free.listen(5s) == ["OK 900000", "WARN 899000"]
 
     // The signal comes back for a moment, just as the phone does what the warning asks.
     phone.confirm(edit free, first)
-    for _ in 0..4 {
-      phone.confirm(edit free, free.next_range(1s) else panic("no range"))
-    }
+    for _ in 0..4 { phone.confirm(edit free, free.expect_range(1s)) }
 
     expect free.next_range(1s) is not none
     var paid = phone.open("paid", "paid")
@@ -438,7 +434,7 @@ const fast_paid = "--paid-speed 1000000"
 fn spend_small_cap(edit phone: Phone) -> Line {
   var paid = phone.open("paid", "paid")
   for size in [8_192, 1_808] {
-    piece = paid.next_range(2s) else panic("no range")
+    piece = paid.expect_range(2s)
     expect piece.bytes.size == size
     phone.confirm(edit paid, piece)
   }
@@ -488,7 +484,7 @@ test "a quote needs an estimate and a deadline that's ahead, and says when money
 test "lines that come together are answered in order, also while a receipt is owed" {
   with_server(100_000, flags: fast_paid, () => {
     var phone = Phone(ann, 8s, 100_000), paid = phone.open("paid", "paid")
-    piece = paid.next_range(2s) else panic("no range")
+    piece = paid.expect_range(2s)
     due = phone.deadline
     expect paid.ask("QUOTE {due}\nAMEND 1 {due} 0\nAMEND 2 5 0\nAMEND 1 5 0\nQUOTE {due}") == [
       "NEED cap=100000 short=0",
@@ -515,7 +511,7 @@ test "a later deadline revives a delivery that has missed its first" {
 
 // Ann says to stop spending while her first paid range is on its way, which this returns.
 fn stop_spending(phone: Phone, edit paid: Line) -> Piece {
-  piece = paid.next_range(2s) else panic("no range")
+  piece = paid.expect_range(2s)
   expect (piece.offset, piece.bytes.size) == (91_808, 8_192)
   expect paid.ask("AMEND 5 {phone.deadline} 0") == ["TERMS 5 {phone.deadline} 8192", "WARN 91808"]
   piece
@@ -623,7 +619,7 @@ test "an amendment that follows a receipt is heeded before the next charge, even
   (cap, hangs_up) = each((0, false), (0, true), (50_000, true))
   with_server(100_000, flags: "{fast_paid} --courier-connections 2", () => {
     var phone = Phone(ann, 8s, 100_000), paid = phone.open("paid", "paid")
-    phone.confirm(edit paid, paid.next_range(2s) else panic("no range"))
+    phone.confirm(edit paid, paid.expect_range(2s))
 
     // This arrives while the receipt is being saved.
     paid.say("AMEND 1 {phone.deadline} {cap}\n")
@@ -757,7 +753,7 @@ test "however a courier amends, she's sent and charged for just what her newest 
       if deed is :amend(on_paid, _, _, _) {
         // A notice may cross the AMEND, since connections look at the time only once a second.
         heard = if on_paid { paid.heard } else { free.heard }
-        replies = heard.filter(line => line.cut(' ').0 is not "PLAN" | "WARN" | "MISSED")
+        replies = without_plans_or_warnings(heard).filter(line => not line.starts_with("MISSED "))
         expect replies is [reply] and reply == answer
       }
     }
@@ -766,7 +762,8 @@ test "however a courier amends, she's sent and charged for just what her newest 
     var last = phone.open("free", "last")
     phone.download(edit last, 1_000_000, 1m)
     expect phone.map() == map_of(150_000) and last.range_bytes == 150_000 - kept
-    expect last.heard.last() is some(end) and end.ends_with(" paid={billed} kept={kept} cap={cap}")
+    account = last.account()
+    expect (account.paid, account.kept, account.cap) == (billed, kept, cap)
   })
 }
 
@@ -797,10 +794,10 @@ const cancelled_midway = "END cancelled paid=24576 kept=8192 cap=100000"
 // Ann confirms one paid range, and cancels while she owes the receipt for the next.
 fn cancel_midway() -> Phone {
   var phone = Phone(ann, 8s, 100_000), paid = phone.open("paid", "paid")
-  first = paid.next_range(2s) else panic("no range")
+  first = paid.expect_range(2s)
   expect (first.offset, first.bytes.size) == (91_808, 8_192)
   phone.confirm(edit paid, first)
-  second = paid.next_range(1s) else panic("no range")
+  second = paid.expect_range(1s)
   expect (second.offset, second.bytes.size) == (75_424, 16_384)
   expect paid.ask("CANCEL") == [cancelled_midway] and paid.is_closed
   phone
@@ -822,13 +819,12 @@ test "both connections hear a cancel, nobody else does, and the name is free for
     expect free.ask("AMEND 3 {phone.deadline} 20000\nCANCEL").last() == account and free.is_closed
     expect paid.listen(10ms).last() == account and paid.is_closed
 
-    done = "END on_time paid=0 kept=0 cap=0"
     his.download(edit his_line, 1_000_000, 1m)
-    expect his.map() == map_of(100_000) and his_line.heard.last() == done
+    expect his.map() == map_of(100_000) and his_line.heard.last() == done_for_free
     hers.download(edit her_line, 1_000_000, 1m)
-    expect hers.map() == map_of(100_000) and her_line.heard.last() == done
+    expect hers.map() == map_of(100_000) and her_line.heard.last() == done_for_free
 
-    expect fetch_north("free", 1h, 0) == ["OK 5000", done]
+    expect fetch_north("free", 1h, 0) == ["OK 5000", done_for_free]
   })
 }
 
@@ -867,7 +863,7 @@ test "a cancel that follows a receipt is heeded before the next charge, even if 
   hangs_up = each(false, true)
   with_two_maps(() => {
     var phone = Phone(ann, 8s, 100_000), paid = phone.open("paid", "paid")
-    phone.confirm(edit paid, paid.next_range(2s) else panic("no range"))
+    phone.confirm(edit paid, paid.expect_range(2s))
     paid.say("CANCEL\n")
     if hangs_up { paid.hang_up() }
     wait(1s)
@@ -888,7 +884,7 @@ test "a delivery whose map has been removed or replaced can be cancelled along w
 
     var line = phone.open(kind, "second", lines: "QUOTE 5\nCANCEL\n")
     expect line.listen(1s) == ["OK 100000", "DECLINED past", "END cancelled paid=0 kept=0 cap=0"]
-    expect fetch_north("free", 1h, 0) == ["OK 5000", "END on_time paid=0 kept=0 cap=0"]
+    expect fetch_north("free", 1h, 0) == ["OK 5000", done_for_free]
   })
 }
 
@@ -899,9 +895,9 @@ test "CANCEL takes no word, and a delivery that has ended gives its END and stay
     expect first.ask("CANCEL now") == ["ERR bad"] and first.is_closed
 
     // The receipt comes first, and ends the delivery.
-    done: List<Text> = ["OK 5000", "END on_time paid=0 kept=0 cap=0"]
+    done: List<Text> = ["OK 5000", done_for_free]
     var second = phone.open("free", "second")
-    phone.confirm(edit second, second.next_range(1s) else panic("no range"))
+    phone.confirm(edit second, second.expect_range(1s))
     second.say(each("", "CANCEL\n"))
     expect second.listen(1s) == done
 
@@ -929,7 +925,7 @@ test "the OPEN of a cancelled delivery gets its account and no new cap, whatever
 
     // The phone repeats all that it said for those two, while a third is on its way.
     var third = north_phone(1h, 0), free = third.open("free", "third")
-    piece = free.next_range(1s) else panic("no range")
+    piece = free.expect_range(1s)
     kind = each("free", "paid")
     var repeated = first.open(kind, "a", lines: "CANCEL\n")
     expect repeated.listen(1s) == ["OK 100000", cancelled_midway]
@@ -937,7 +933,7 @@ test "the OPEN of a cancelled delivery gets its account and no new cap, whatever
     expect repeated.listen(1s) == amended
 
     third.confirm(edit free, piece)
-    expect free.listen(1s) == ["OK 5000", "END on_time paid=0 kept=0 cap=0"]
+    expect free.listen(1s) == ["OK 5000", done_for_free]
   })
 }
 
@@ -958,7 +954,7 @@ test "a cancel that races receipts and OPENs gives one account, which has every 
     phone = Phone(ann, 8s, 100_000)
     var lines = [phone.open("free", "free"), phone.open("paid", "paid"), Line { name: "late" }]
     expect lines[0].next_range(1s) is not none
-    piece = lines[1].next_range(2s) else panic("no range")
+    piece = lines[1].expect_range(2s)
 
     both_cancel = each(false, true)
     simulate(only: [], () => tasks.each(edit lines, (i, line) => {
@@ -975,12 +971,12 @@ test "a cancel that races receipts and OPENs gives one account, which has every 
       while line.next_range(1s) is not none {}
     }))
 
-    account = lines[0].heard.last() else panic("no account")
-    ["END", "cancelled", paid, _, _] = account.words().list() else panic("no account")
-    expect paid == "paid={lines[1].range_bytes + lines[2].range_bytes}"
-    expect lines[1].heard.last() is some(last) and (last == account or last == "ERR replaced")
-    expect lines[2].heard.last() == account
-    expect fetch_north("free", 1h, 0) == ["OK 5000", "END on_time paid=0 kept=0 cap=0"]
+    account = lines[0].account()
+    expect account.ending == "cancelled"
+    expect account.paid == lines[1].range_bytes + lines[2].range_bytes
+    expect lines[1].heard.last() == "ERR replaced" or lines[1].account() == account
+    expect lines[2].account() == account
+    expect fetch_north("free", 1h, 0) == ["OK 5000", done_for_free]
   })
 }
 
@@ -1042,13 +1038,12 @@ test "a cancel or an amendment counts though the phone hangs up without reading"
     var free = phone.open("free", "free", lines: "{line}\n")
     free.hang_up()
 
-    heard = paid.listen(15s).filter(text => text.cut(' ').0 is not "OK" | "PLAN" | "WARN")
-    expect heard
-      == if cancels {
-        List<Text>.filled(1, "END cancelled paid=0 kept=0 cap=100000")
-      } else {
-        ["TERMS 1 {phone.deadline} 0", "MISSED paid=0 kept=0 cap=0"]
-      }
+    heard = without_plans_or_warnings(paid.listen(15s))
+    if cancels {
+      expect heard == ["OK 100000", "END cancelled paid=0 kept=0 cap=100000"]
+    } else {
+      expect heard == ["OK 100000", "TERMS 1 {phone.deadline} 0", "MISSED paid=0 kept=0 cap=0"]
+    }
   })
 }
 
@@ -1072,7 +1067,7 @@ fn after_last_words(take phone: Phone, doing: Activity, words: [Word], stays: Bo
       phone.stall_in_large_range(edit line)
       wait(100ms)
     } else if line.next_range(200ms) is some(piece) {
-      receipt = "GOT 0 {crc.crc32(0, piece.bytes).hex(8)}\n"
+      receipt = piece.receipt()
     }
   }
 
@@ -1097,7 +1092,7 @@ fn after_last_words(take phone: Phone, doing: Activity, words: [Word], stays: Bo
   wait(1s)
 
   var next = phone.open("paid", "next-{stays}")
-  next.listen(200ms).filter(text => text.cut(' ').0 is not "PLAN" | "WARN")
+  without_plans_or_warnings(next.listen(200ms))
 }
 
 test "whatever a phone says last, and whenever, it counts the same if she stays or hangs up" (
@@ -1130,7 +1125,7 @@ test "a line counts if it has up to 1,024 bytes before its ending, whether or no
     wait(1s)
 
     var next = phone.open("paid", "next")
-    heard = next.listen(200ms).filter(text => text.cut(' ').0 is not "PLAN" | "WARN")
+    heard = without_plans_or_warnings(next.listen(200ms))
     if size > 1_024 {
       expect heard == ["OK 100000"]
     } else {
@@ -1160,11 +1155,11 @@ test "an amendment that has arrived counts when it's the server that closes the 
         expect second.listen(1s) == ["OK 600000", "ERR missing"]
       }
       :shutdown => {
-        piece = free.next_range(1s) else panic("no range")
+        piece = free.expect_range(1s)
         _ = tasks.all(
           () => {
             wait(1s)
-            free.say("GOT 0 {crc.crc32(0, piece.bytes).hex(8)}\n{amendment}")
+            free.say(piece.receipt() + amendment)
           },
           () => send_sigterm(),
         )
@@ -1178,8 +1173,6 @@ test "an amendment that has arrived counts when it's the server that closes the 
 }
 
 // ## Using a name again
-
-const done_for_free = "END on_time paid=0 kept=0 cap=0"
 
 test "a finished delivery gives up its name, and after a crash each OPEN gets its own account" {
   with_two_maps(() => {
@@ -1223,7 +1216,7 @@ test "terms that an ended delivery was amended to start a new one, and its first
 test "a delivery whose map changed gives up its name, and its OPEN leaves the next one alone" {
   with_two_maps(() => {
     var first = Phone(ann, 1h, 0), line = first.open("free", "first")
-    piece = line.next_range(1s) else panic("no range")
+    piece = line.expect_range(1s)
     write_file("maps/city.map", map_of(100_000))
     first.confirm(edit line, piece)
     changed: List<Text> = ["OK 100000", "END changed paid=0 kept=0 cap=0"]
@@ -1261,7 +1254,7 @@ data Shift { repeats: Digit, fate: Fate, gap: Gap }
 
 // Does that to a delivery of north.map that has yet to end, and returns its END if it gets one.
 fn meet_fate(edit phone: Phone, edit line: Line, fate: Fate) -> Text? {
-  piece = line.next_range(1s) else panic("no range")
+  piece = line.expect_range(1s)
   expect piece.bytes.size == 5_000
   ending = match fate {
     :left => return none
@@ -1381,7 +1374,7 @@ test "a phone that stops reading its free range is sent paid ones at the latest 
     phone.stall_in_large_range(edit free)
 
     // The rest takes 10 seconds at half the assumed speed, and the margin is 10 more.
-    first = paid.next_range(1m) else panic("no range")
+    first = paid.expect_range(1m)
     expect Clock.now().seconds() == phone.deadline - 20
     phone.confirm(edit paid, first)
     phone.download(edit paid, 64_000, 1m)
@@ -1415,7 +1408,7 @@ test "a phone that stops reading its paid range is warned on its free connection
     phone.stall_in_large_range(edit paid)
 
     var free = phone.open("free", "free")
-    first = free.next_range(1s) else panic("no range")
+    first = free.expect_range(1s)
     expect free.listen(1s) is [_, plan] and plan.starts_with("PLAN paid ")
     expect free.listen(4s) is [warning] and warning.starts_with("WARN ")
 
@@ -1668,7 +1661,7 @@ test "a cancelled delivery's stuck connection counts until it closes, and hears 
     expect phone.open("free", "b").first_answer() == "ERR busy"
 
     // Its receipt comes too late, and delivers nothing of the new delivery.
-    phone.confirm(edit stuck, stuck.next_range(1s) else panic("no range"))
+    phone.confirm(edit stuck, stuck.expect_range(1s))
     expect stuck.listen(1s).last() == account and stuck.is_closed
     expect next.open("paid", "c").first_answer() == "OK 600000"
 
@@ -1754,7 +1747,7 @@ test "a map that's replaced partway ends its delivery, even if its size is the s
   new_size = each(100_000, 10, 200_000)
   with_server(100_000, () => {
     var phone = Phone(ann, 5s, 100_000), paid = phone.open("paid", "paid")
-    first = paid.next_range(2s) else panic("no range")
+    first = paid.expect_range(2s)
     write_file("maps/city.map", List.filled(new_size, u8(7)))
     phone.confirm(edit paid, first)
 
@@ -1788,7 +1781,7 @@ test "a map that's removed partway closes the connection" {
 test "a map that's renamed away closes its connections, and resumes once it's renamed back" {
   with_server(100_000, flags: fast_paid, () => {
     var phone = Phone(ann, 1h, 0), first = phone.open("free", "first")
-    piece = first.next_range(1s) else panic("no range")
+    piece = first.expect_range(1s)
     main_host().run_function(() => io.rename("maps/city.map", "maps/.away"))
     phone.confirm(edit first, piece)
     expect first.listen(1s) == ["OK 100000", "ERR missing"]
@@ -1824,7 +1817,7 @@ fn million(letter: u8) -> List<u8> { List.filled(1_000_000, letter) }
 fn resume_after_swap(edit phone: Phone, letter: u8) -> Line {
   swap_map(:in_place, million('A'))
   var first = phone.open("free", "first")
-  phone.confirm(edit first, first.next_range(1s) else panic("no range"))
+  phone.confirm(edit first, first.expect_range(1s))
   first.hang_up()
   wait(1s)
 
@@ -1846,7 +1839,7 @@ test "a map with other bytes but the same size and time ends a delivery, and a n
 
     var his = Phone(bo, 10m, 0), free = his.open("free", "bo")
     his.download(edit free, 1_000_000, 1m)
-    expect his.map() == million('B') and free.heard.last() == "END on_time paid=0 kept=0 cap=0"
+    expect his.map() == million('B') and free.heard.last() == done_for_free
   })
 }
 
@@ -1854,7 +1847,7 @@ test "a map that's put back with the same bytes, size and time resumes" {
   with_server(1_000_000, () => {
     var phone = Phone(ann, 10m, 0)
     resumed = resume_after_swap(edit phone, 'A')
-    expect resumed.heard.last() == "END on_time paid=0 kept=0 cap=0"
+    expect resumed.heard.last() == done_for_free
     expect phone.map() == million('A') and resumed.range_bytes == 1_000_000 - 8_192
   })
 }
@@ -1905,9 +1898,9 @@ test "however a map is swapped, a phone that's told it's done was only given one
 
     var last = phone.open("free", "last")
     phone.download(edit last, 1_000_000, 1m)
-    some(["END", ending, account, ..]) = last.heard.last()?.words().list() else panic("no account")
-    expect account == "paid={paid}"
-    if ending == "changed" {
+    account = last.account()
+    expect account.paid == paid
+    if account.ending == "changed" {
       expect visits.any(visit => visit.next is not :original)
     } else {
       map = phone.map()
@@ -1931,7 +1924,7 @@ test "no paid range is sent if its charge can't be saved" {
 test "a shutdown waits for the receipt of a paid range, so it isn't paid for twice" {
   with_server(20_000, () => {
     var phone = Phone(ann, 20s, 20_000), first = phone.open("paid", "first")
-    piece = first.next_range(10s) else panic("no range")
+    piece = first.expect_range(10s)
     _ = tasks.all(
       () => {
         wait(2s)
@@ -1969,14 +1962,14 @@ test "a shutdown tells a waiting phone to come back, exits with 0, and keeps her
 }
 
 test "a phone that's back on free wireless after a crash is warned that its paid range is lost" {
-  with_server(8_000, flags: "--paid-speed 1000000", () => {
+  with_server(8_000, flags: fast_paid, () => {
     var phone = Phone(ann, 13s, 8_000), paid = phone.open("paid", "paid")
     expect paid.next_range(5s) == Piece { offset: 0, bytes: map_of(8_000) }
     kill()
     start([])
 
     var free = phone.open("free", "free")
-    piece = free.next_range(1s) else panic("no range")
+    piece = free.expect_range(1s)
     expect free.heard == ["OK 8000", "WARN 8000"]
     expect piece == Piece { offset: 0, bytes: map_of(8_000) }
     phone.confirm(edit free, piece)
@@ -1994,7 +1987,7 @@ test "however the server stops, each phone's next warning counts on just the cap
   seconds_away: Few,
   couriers: [Stranded; 2],
 ) {
-  with_server(200_000, flags: "--paid-speed 1000000", () => {
+  with_server(200_000, flags: fast_paid, () => {
     var phones = List<Phone>()
     for i, courier in couriers {
       cap = 8_192 * ((2 << courier.confirmed) - 1) + 1_000 * courier.spare
@@ -2003,9 +1996,7 @@ test "however the server stops, each phone's next warning counts on just the cap
 
     var lines = List.filled_by(2, i => phones[i].open("paid", "paid-{i}"))
     for i, edit line in lines {
-      for _ in 0..couriers[i].confirmed {
-        phones[i].confirm(edit line, line.next_range(5s) else panic("no range"))
-      }
+      for _ in 0..couriers[i].confirmed { phones[i].confirm(edit line, line.expect_range(5s)) }
 
       expect line.next_range(5s) is not none
     }
@@ -2032,7 +2023,7 @@ test "a clock that's set back while a paid range is on its way doesn't make the 
     // Mobile data is as fast as assumed throughout, and needs 100 seconds.
     var phone = Phone(ann, 215s, 6_400_000), paid = phone.open("paid", "paid")
     for number in 0..3 {
-      piece = paid.next_range(1m) else panic("no range")
+      piece = paid.expect_range(1m)
       if number == 2 { move_clock(-2s) }
       wait(1s * piece.bytes.size / 64_000)
       phone.confirm(edit paid, piece)
@@ -2051,7 +2042,7 @@ test "steady mobile data ends ten seconds early, whenever and however far the cl
   with_server(1_000_000, () => {
     var phone = Phone(ann, 45s, 1_000_000), paid = phone.open("paid", "paid")
     for seconds in steps_back {
-      piece = paid.next_range(3m) else panic("no range")
+      piece = paid.expect_range(3m)
       move_clock(-1s * seconds)
       wait(1s * piece.bytes.size / 64_000)
       phone.confirm(edit paid, piece)
@@ -2076,7 +2067,7 @@ test "a delivery that starts just after the clock is set back is paid for in tim
     step_back_after_change(step)
     latest = Clock.now().round_down(1s) + 5s
     var phone = Phone(ann, 45s, 1_000_000), paid = phone.open("paid", "paid")
-    first = paid.next_range(1m) else panic("no range")
+    first = paid.expect_range(1m)
     expect Clock.now() <= latest
 
     wait(1s * first.bytes.size / 64_000)
@@ -2094,7 +2085,7 @@ test "after any step back, starting, amending, paying and ending all go by the c
     var phone = Phone(ann, if amends { 2h } else { 20s }, 5_000)
     var paid = phone.open("paid", "paid", lines: if amends { "AMEND 1 {due} 5000\n" } else { "" })
 
-    piece = paid.next_range(20s) else panic("no range")
+    piece = paid.expect_range(20s)
     expect paid.heard.last() == "PLAN paid {due - 11}" and Clock.now().seconds() == due - 11
     phone.confirm(edit paid, piece)
     expect paid.listen(1s).last() == "END on_time paid=5000 kept=5000 cap=5000"
@@ -2221,17 +2212,16 @@ test "whatever fails, the cap holds, the account covers every paid byte, and the
     phone.download(edit free, 1_000_000, 1m)
     expect phone.map() == map_of(40_000)
 
-    some(["END", _, account, _, "cap=30000"]) =
-      free.heard.last()?.words().list() else panic("no account")
-    paid = account.trim_prefix("paid=").to_int() else panic("no paid bytes")
-    expect first.range_bytes + second.range_bytes <= paid <= 30_000
+    account = free.account()
+    expect account.cap == 30_000
+    expect first.range_bytes + second.range_bytes <= account.paid <= 30_000
   })
 }
 
 test "whatever fails during an amendment, nothing is charged past the TERMS that were heard" {
   with_server(40_000, () => {
     var phone = Phone(ann, 10s, 40_000), first = phone.open("paid", "first")
-    piece = first.next_range(2s) else panic("no range")
+    piece = first.expect_range(2s)
     simulate(() => {
       first.say("AMEND 1 {phone.deadline} 12000\n")
       phone.confirm(edit first, piece)
@@ -2248,10 +2238,8 @@ test "whatever fails during an amendment, nothing is charged past the TERMS that
     terms = "TERMS 1 {phone.deadline} 12000"
     expect second.heard.has(terms) or not first.heard.has(terms)
     cap = if second.heard.has(terms) { 12_000 } else { 40_000 }
-    some(["END", _, account, _, last_cap]) =
-      free.heard.last()?.words().list() else panic("no account")
-    paid = account.trim_prefix("paid=").to_int() else panic("no paid bytes")
-    expect last_cap == "cap={cap}" and first.range_bytes + second.range_bytes <= paid <= cap
+    account = free.account()
+    expect account.cap == cap and first.range_bytes + second.range_bytes <= account.paid <= cap
   })
 }
 
@@ -2271,7 +2259,7 @@ test "whatever fails during a cancel, an END that was heard stands, and no cap i
     expect second.listen(1s).last() == account
     expect first.heard.all(line => not line.starts_with("END ") or line == account)
 
-    expect fetch_north("free", 1h, 0) == ["OK 5000", "END on_time paid=0 kept=0 cap=0"]
+    expect fetch_north("free", 1h, 0) == ["OK 5000", done_for_free]
   })
 }
 
@@ -2294,7 +2282,7 @@ test "whatever fails while a delivery starts, it can be opened again and its map
     simulate(() => { _ = phone.open("free", "first").next_range(1s) })
 
     var second = phone.open("free", "second")
-    phone.confirm(edit second, second.next_range(1s) else panic("no range"))
+    phone.confirm(edit second, second.expect_range(1s))
     if is_swapped { swap_map(:in_place, List.filled(100_000, u8(7))) }
     phone.download(edit second, 1_000_000, 1m)
     ending = if is_swapped { "changed" } else { "on_time" }
@@ -2353,7 +2341,7 @@ test "the data may be in a folder inside the maps, where couriers can't reach it
 test "a second server on the same data exits with 3, and leaves the first one's ranges alone" {
   with_server(100_000, flags: fast_paid, () => {
     var phone = Phone(ann, 1h, 0), free = phone.open("free", "free")
-    piece = free.next_range(1s) else panic("no range")
+    piece = free.expect_range(1s)
     expect run_command("--listen 127.0.0.1:8091 --maps maps --data data").exit_code == 3
 
     phone.confirm(edit free, piece)
@@ -2363,19 +2351,7 @@ test "a second server on the same data exits with 3, and leaves the first one's 
 }
 
 test "the plan goes by --paid-speed until mobile data has been measured" {
-  settings: [Text] = [
-    "COURIERS=ann:{ann}",
-    "--listen",
-    "127.0.0.1:8090",
-    "--maps",
-    "maps",
-    "--data",
-    "data",
-    "--paid-speed",
-    "16000",
-  ]
-  files: [(Str, [u8])] = [("maps/city.map", map_of(320_000))]
-  scenarios.run(main, settings: settings, files: files, () => {
+  with_server(320_000, flags: "--paid-speed 16000", () => {
     // The map takes 40 seconds at half that speed, and the margin is 10 more.
     phone = Phone(ann, 2m, 320_000)
     var paid = phone.open("paid", "paid")

@@ -6,6 +6,18 @@ import server/scenarios { close, write_bytes_until }
 // What arrived in a range.
 pub data Piece { offset: Size, bytes: List<u8> }
 
+pub fn Piece.receipt(self) -> Text { "GOT {@offset} {crc.crc32(0, @bytes).hex(8)}\n" }
+
+// The parts of an END line.
+pub data Account { ending: Text, paid: Int, kept: Int, cap: Int }
+
+pub const done_for_free = "END on_time paid=0 kept=0 cap=0"
+
+// Leaves out the notices that come whenever the estimate moves.
+pub fn without_plans_or_warnings(lines: [Text]) -> List<Text> {
+  lines.filter(line => line.cut(' ').0 is not "PLAN" | "WARN")
+}
+
 // One connection, with what has been read from it so far.
 pub data Line {
   name: Text,
@@ -32,6 +44,11 @@ pub fn Line.next_range(edit self, timeout: Duration) -> Piece? {
     if @is_closed or Clock.now() >= give_up { return none }
     @exchange("", give_up - Clock.now())
   }
+}
+
+// The same, where a range has to come.
+pub fn Line.expect_range(edit self, timeout: Duration) -> Piece {
+  @next_range(timeout) else panic("no range")
 }
 
 fn Line.take_range(edit self) -> Piece? {
@@ -72,6 +89,21 @@ pub fn Line.first_answer(edit self) -> Text {
   @heard.first() else panic("no answer")
 }
 
+// Reads the last line that was heard, which has to be an END.
+pub fn Line.account(self) -> Account {
+  some(["END", ending, paid, kept, cap]) = @heard.last()?.words().list() else panic("no account")
+  Account {
+    ending,
+    paid: field(paid, "paid="),
+    kept: field(kept, "kept="),
+    cap: field(cap, "cap="),
+  }
+}
+
+fn field(word: Str, label: Str) -> Int {
+  word.strip_prefix(label)?.to_int() else panic("an account's words are in order")
+}
+
 pub fn Line.hang_up(edit self) {
   close(@name)
   @is_closed = true
@@ -98,7 +130,7 @@ pub fn Phone.open(self, kind: Str, name: Str, delivery: Str = "monday", lines: S
 
 pub fn Phone.confirm(edit self, edit line: Line, piece: Piece) {
   @pieces.push(piece)
-  line.say("GOT {piece.offset} {crc.crc32(0, piece.bytes).hex(8)}\n")
+  line.say(piece.receipt())
 }
 
 // Takes ranges at `speed` bytes a second, until the connection closes or `time` has passed.
@@ -114,7 +146,7 @@ pub fn Phone.download(edit self, edit line: Line, speed: Int, time: Duration) {
 // only 64 KB of that, so the server is stuck in its write until the line is read again.
 pub fn Phone.stall_in_large_range(edit self, edit line: Line) {
   loop {
-    piece = line.next_range(1m) else panic("no range")
+    piece = line.expect_range(1m)
     @confirm(edit line, piece)
     if piece.bytes.size == 128 << 10 { break }
   }
