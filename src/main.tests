@@ -7,12 +7,20 @@ import server/scenarios {
   remove_file, run_command, send_sigterm, set_disk_fault, start, start_command, wait, write_bytes,
   write_file,
 }
-import ./phone { Account, done_for_free, Line, Phone, Piece, without_plans_or_warnings }
+import ./phone {
+  Account, before_stall, done_for_free, Line, Phone, Piece, without_plans_or_warnings,
+}
 
 with scenarios
 
 const ann = "ann-0123456789abcdef"
 const bo = "bo-0123456789abcdef"
+
+const fast_paid = "--paid-speed 1000000"
+
+// Small ranges for generated inputs, so that they often meet.
+type Few = Int where 0 <= it <= 3
+type Digit = Int where 0 <= it <= 9
 
 fn map_of(size: Size) -> List<u8> { List.filled_by(size, i => u8(i % 251)) }
 
@@ -27,12 +35,57 @@ fn with_server(map_size: Size, flags: Str = "", scenario: fn()) {
   )
 }
 
+// Starts a server that also has north.map.
+fn with_two_maps(scenario: fn()) {
+  with_server(100_000, flags: fast_paid, () => {
+    write_file("maps/north.map", map_of(5_000))
+    scenario()
+  })
+}
+
+fn north_phone(time_left: Duration, cap: Int) -> Phone {
+  Phone { ..Phone(ann, time_left, cap), map_name: "north.map" }
+}
+
+// Ann gets north.map as `monday`, in one range. This returns the lines that she hears.
+fn fetch_north(kind: Str, time_left: Duration, cap: Int) -> List<Text> {
+  var phone = north_phone(time_left, cap), line = phone.open(kind, "north")
+  phone.download(edit line, 1_000_000, 1m)
+  expect phone.pieces == [Piece { offset: 0, bytes: map_of(5_000) }]
+  line.heard
+}
+
 // Sends a line on the named connection, and returns the first line of the answer.
 fn ask(connection: Str, line: Str) -> Text {
   write_bytes(connection, "{line}\n", 1s).bytes().cut('\n').0.utf8_lossy()
 }
 
 fn seconds_from_now(time: Duration) -> Int { (Clock.now() + time).seconds() }
+
+// Ann comes back when it's time to pay, and sends these lines in the same write as her OPEN.
+fn return_on_paid(phone: Phone, lines: Str) -> Line {
+  var free = phone.open("free", "free")
+  expect free.first_answer() == "OK 100000"
+  free.hang_up()
+  wait(2s)
+
+  phone.open("paid", "paid", lines: lines)
+}
+
+type Method = in_place | rename
+
+// Gives city.map these bytes, and leaves it with the modification time that it had.
+fn swap_map(method: Method, bytes: [u8]) {
+  server = main_host()
+  modified = server.run_function(() => io.stat("maps/city.map")?.modified)
+  path = if method is :in_place { "maps/city.map" } else { "maps/.new" }
+  server.edit_disk(disk => { disk.files[path] = copy bytes })
+  if method is :rename {
+    server.run_function(() => io.rename("maps/.new", "maps/city.map"))
+  }
+
+  expect server.run_function(() => io.stat("maps/city.map")?.modified) == modified
+}
 
 // ## Opening
 
@@ -226,7 +279,6 @@ test "a courier who closes the paid connection right after a receipt isn't charg
 
 // What a phone does with a paid range. It may hang up straight after any of them.
 type Answer = confirm | report_damage | ignore
-type Few = Int where 0 <= it <= 3
 
 test "wherever a phone hangs up, it's charged for just the ranges that were sent to it" (
   visits: [(Few, Answer); 3],
@@ -428,8 +480,6 @@ test "half a line from the phone doesn't hold up a warning" {
 
 // ## Amending
 
-const fast_paid = "--paid-speed 1000000"
-
 // Ann has no free wireless, and a cap of a tenth of her map.
 fn spend_small_cap(edit phone: Phone) -> Line {
   var paid = phone.open("paid", "paid")
@@ -573,16 +623,6 @@ test "both connections hear an amendment and how things stand at once, and nobod
   })
 }
 
-// Ann comes back when it's time to pay, and sends these lines in the same write as her OPEN.
-fn return_on_paid(phone: Phone, lines: Str) -> Line {
-  var free = phone.open("free", "free")
-  expect free.first_answer() == "OK 100000"
-  free.hang_up()
-  wait(2s)
-
-  phone.open("paid", "paid", lines: lines)
-}
-
 test "an amendment that comes with the OPEN is heeded before any range is charged" {
   with_server(100_000, flags: fast_paid, () => {
     phone = Phone(ann, 8s, 100_000)
@@ -687,8 +727,6 @@ test "of amendments that come on both connections at once, the newest stays in f
   })
 }
 
-type Digit = Int where 0 <= it <= 9
-
 // What a courier does in one second. A deadline is in seconds from now, and a cap in 10,000 bytes.
 type Deed =
   | amend(on_paid: Bool, number: Digit, deadline: Digit, cap: Digit)
@@ -768,26 +806,6 @@ test "however a courier amends, she's sent and charged for just what her newest 
 }
 
 // ## Cancelling
-
-// Starts a server that also has north.map.
-fn with_two_maps(scenario: fn()) {
-  with_server(100_000, flags: fast_paid, () => {
-    write_file("maps/north.map", map_of(5_000))
-    scenario()
-  })
-}
-
-fn north_phone(time_left: Duration, cap: Int) -> Phone {
-  Phone { ..Phone(ann, time_left, cap), map_name: "north.map" }
-}
-
-// Ann gets north.map as `monday`, in one range. This returns the lines that she hears.
-fn fetch_north(kind: Str, time_left: Duration, cap: Int) -> List<Text> {
-  var phone = north_phone(time_left, cap), line = phone.open(kind, "north")
-  phone.download(edit line, 1_000_000, 1m)
-  expect phone.pieces == [Piece { offset: 0, bytes: map_of(5_000) }]
-  line.heard
-}
 
 const cancelled_midway = "END cancelled paid=24576 kept=8192 cap=100000"
 
@@ -1363,9 +1381,6 @@ test "an ended delivery's stuck connection counts until it closes, and hears its
 
 // ## Phones that stop reading
 
-// What the five ranges before the first large one add up to.
-const before_stall = 248 << 10
-
 test "a phone that stops reading its free range is sent paid ones at the latest safe moment" {
   size = before_stall + 320_000
   with_server(size, () => {
@@ -1796,21 +1811,6 @@ test "a map that's renamed away closes its connections, and resumes once it's re
   })
 }
 
-type Method = in_place | rename
-
-// Gives city.map these bytes, and leaves it with the modification time that it had.
-fn swap_map(method: Method, bytes: [u8]) {
-  server = main_host()
-  modified = server.run_function(() => io.stat("maps/city.map")?.modified)
-  path = if method is :in_place { "maps/city.map" } else { "maps/.new" }
-  server.edit_disk(disk => { disk.files[path] = copy bytes })
-  if method is :rename {
-    server.run_function(() => io.rename("maps/.new", "maps/city.map"))
-  }
-
-  expect server.run_function(() => io.stat("maps/city.map")?.modified) == modified
-}
-
 fn million(letter: u8) -> List<u8> { List.filled(1_000_000, letter) }
 
 // Ann confirms the first range of a map that's all A, and takes the rest once it's all `letter`.
@@ -1910,113 +1910,7 @@ test "however a map is swapped, a phone that's told it's done was only given one
   })
 }
 
-// ## Failures
-
-test "no paid range is sent if its charge can't be saved" {
-  with_server(100, () => {
-    var paid = Phone(ann, 20s, 100).open("paid", "paid")
-    _ = paid.listen(5s)
-    set_disk_fault(:full)
-    expect paid.listen(10s) == ["ERR down"] and paid.is_closed
-  })
-}
-
-test "a shutdown waits for the receipt of a paid range, so it isn't paid for twice" {
-  with_server(20_000, () => {
-    var phone = Phone(ann, 20s, 20_000), first = phone.open("paid", "first")
-    piece = first.expect_range(10s)
-    _ = tasks.all(
-      () => {
-        wait(2s)
-        phone.confirm(edit first, piece)
-        expect first.listen(1s).last() == "ERR down"
-      },
-      () => send_sigterm(),
-    )
-
-    start([])
-    var second = phone.open("paid", "second")
-    phone.download(edit second, 64_000, 1m)
-    expect second.heard.last() == "END on_time paid=20000 kept=20000 cap=20000"
-  })
-}
-
-test "a shutdown tells a waiting phone to come back, exits with 0, and keeps her delivery" {
-  with_server(100_000, flags: fast_paid, () => {
-    // Only a server that's started as a command shows its exit code.
-    send_sigterm()
-    server = start_command("--listen 127.0.0.1:8090 --maps maps --data data {fast_paid}")
-    expect becomes_true(5s, () => server.stdout().contains("listening"))
-
-    var phone = Phone(ann, 1h, 100_000), paid = phone.open("paid", "paid")
-    expect paid.listen(200ms) == ["OK 100000"]
-    server.signal(:term)
-    expect paid.listen(2s) == ["ERR down"] and server.wait_for_exit(5s) == 0
-
-    start([])
-    var free = phone.open("free", "free")
-    phone.download(edit free, 1_000_000, 1m)
-    expect phone.map() == map_of(100_000)
-    expect free.heard.last() == "END on_time paid=0 kept=0 cap=100000"
-  })
-}
-
-test "a phone that's back on free wireless after a crash is warned that its paid range is lost" {
-  with_server(8_000, flags: fast_paid, () => {
-    var phone = Phone(ann, 13s, 8_000), paid = phone.open("paid", "paid")
-    expect paid.next_range(5s) == Piece { offset: 0, bytes: map_of(8_000) }
-    kill()
-    start([])
-
-    var free = phone.open("free", "free")
-    piece = free.expect_range(1s)
-    expect free.heard == ["OK 8000", "WARN 8000"]
-    expect piece == Piece { offset: 0, bytes: map_of(8_000) }
-    phone.confirm(edit free, piece)
-    expect free.listen(1s).last() == "END on_time paid=8000 kept=0 cap=8000"
-  })
-}
-
-type Stop = crash | power_failure | shutdown
-
-// A phone confirms some paid ranges, and is sent one more that leaves `spare` KB of its cap.
-data Stranded { confirmed: Few, spare: Few, returns_on_paid: Bool }
-
-test "however the server stops, each phone's next warning counts on just the cap that's left" (
-  stop: Stop,
-  seconds_away: Few,
-  couriers: [Stranded; 2],
-) {
-  with_server(200_000, flags: fast_paid, () => {
-    var phones = List<Phone>()
-    for i, courier in couriers {
-      cap = 8_192 * ((2 << courier.confirmed) - 1) + 1_000 * courier.spare
-      phones.push(Phone([ann, bo][i], 12s, cap))
-    }
-
-    var lines = List.filled_by(2, i => phones[i].open("paid", "paid-{i}"))
-    for i, edit line in lines {
-      for _ in 0..couriers[i].confirmed { phones[i].confirm(edit line, line.expect_range(5s)) }
-
-      expect line.next_range(5s) is not none
-    }
-
-    match stop {
-      :crash => kill()
-      :power_failure => power_loss()
-      :shutdown => send_sigterm()
-    }
-
-    start([])
-    wait(1s * seconds_away)
-    for i, courier in couriers {
-      var again = phones[i].open(if courier.returns_on_paid { "paid" } else { "free" }, "again-{i}")
-      _ = again.next_range(100ms)
-      kept = phones[i].pieces.sum(piece => piece.bytes.size)
-      expect again.heard == ["OK 200000", "WARN {200_000 - kept - 1_000 * courier.spare}"]
-    }
-  })
-}
+// ## A clock that's set back
 
 test "a clock that's set back while a paid range is on its way doesn't make the map late" {
   with_server(6_400_000, () => {
@@ -2195,6 +2089,114 @@ test "a fast clock that's put right doesn't make free wireless look slower eithe
     move_clock(-90s)
     phone.download(edit free, 20_000, 1m)
     expect free.heard == ["OK 1000000", "PLAN free", done_for_free]
+  })
+}
+
+// ## Failures
+
+test "no paid range is sent if its charge can't be saved" {
+  with_server(100, () => {
+    var paid = Phone(ann, 20s, 100).open("paid", "paid")
+    _ = paid.listen(5s)
+    set_disk_fault(:full)
+    expect paid.listen(10s) == ["ERR down"] and paid.is_closed
+  })
+}
+
+test "a shutdown waits for the receipt of a paid range, so it isn't paid for twice" {
+  with_server(20_000, () => {
+    var phone = Phone(ann, 20s, 20_000), first = phone.open("paid", "first")
+    piece = first.expect_range(10s)
+    _ = tasks.all(
+      () => {
+        wait(2s)
+        phone.confirm(edit first, piece)
+        expect first.listen(1s).last() == "ERR down"
+      },
+      () => send_sigterm(),
+    )
+
+    start([])
+    var second = phone.open("paid", "second")
+    phone.download(edit second, 64_000, 1m)
+    expect second.heard.last() == "END on_time paid=20000 kept=20000 cap=20000"
+  })
+}
+
+test "a shutdown tells a waiting phone to come back, exits with 0, and keeps her delivery" {
+  with_server(100_000, flags: fast_paid, () => {
+    // Only a server that's started as a command shows its exit code.
+    send_sigterm()
+    server = start_command("--listen 127.0.0.1:8090 --maps maps --data data {fast_paid}")
+    expect becomes_true(5s, () => server.stdout().contains("listening"))
+
+    var phone = Phone(ann, 1h, 100_000), paid = phone.open("paid", "paid")
+    expect paid.listen(200ms) == ["OK 100000"]
+    server.signal(:term)
+    expect paid.listen(2s) == ["ERR down"] and server.wait_for_exit(5s) == 0
+
+    start([])
+    var free = phone.open("free", "free")
+    phone.download(edit free, 1_000_000, 1m)
+    expect phone.map() == map_of(100_000)
+    expect free.heard.last() == "END on_time paid=0 kept=0 cap=100000"
+  })
+}
+
+test "a phone that's back on free wireless after a crash is warned that its paid range is lost" {
+  with_server(8_000, flags: fast_paid, () => {
+    var phone = Phone(ann, 13s, 8_000), paid = phone.open("paid", "paid")
+    expect paid.next_range(5s) == Piece { offset: 0, bytes: map_of(8_000) }
+    kill()
+    start([])
+
+    var free = phone.open("free", "free")
+    piece = free.expect_range(1s)
+    expect free.heard == ["OK 8000", "WARN 8000"]
+    expect piece == Piece { offset: 0, bytes: map_of(8_000) }
+    phone.confirm(edit free, piece)
+    expect free.listen(1s).last() == "END on_time paid=8000 kept=0 cap=8000"
+  })
+}
+
+type Stop = crash | power_failure | shutdown
+
+// A phone confirms some paid ranges, and is sent one more that leaves `spare` KB of its cap.
+data Stranded { confirmed: Few, spare: Few, returns_on_paid: Bool }
+
+test "however the server stops, each phone's next warning counts on just the cap that's left" (
+  stop: Stop,
+  seconds_away: Few,
+  couriers: [Stranded; 2],
+) {
+  with_server(200_000, flags: fast_paid, () => {
+    var phones = List<Phone>()
+    for i, courier in couriers {
+      cap = 8_192 * ((2 << courier.confirmed) - 1) + 1_000 * courier.spare
+      phones.push(Phone([ann, bo][i], 12s, cap))
+    }
+
+    var lines = List.filled_by(2, i => phones[i].open("paid", "paid-{i}"))
+    for i, edit line in lines {
+      for _ in 0..couriers[i].confirmed { phones[i].confirm(edit line, line.expect_range(5s)) }
+
+      expect line.next_range(5s) is not none
+    }
+
+    match stop {
+      :crash => kill()
+      :power_failure => power_loss()
+      :shutdown => send_sigterm()
+    }
+
+    start([])
+    wait(1s * seconds_away)
+    for i, courier in couriers {
+      var again = phones[i].open(if courier.returns_on_paid { "paid" } else { "free" }, "again-{i}")
+      _ = again.next_range(100ms)
+      kept = phones[i].pieces.sum(piece => piece.bytes.size)
+      expect again.heard == ["OK 200000", "WARN {200_000 - kept - 1_000 * courier.spare}"]
+    }
   })
 }
 

@@ -142,6 +142,9 @@ pub fn Phone.download(edit self, edit line: Line, speed: Int, time: Duration) {
   }
 }
 
+// What the five ranges before the first large one add up to.
+pub const before_stall = 248 << 10
+
 // Takes ranges until they've grown to 256 KB, and leaves the next one unread. The network holds
 // only 64 KB of that, so the server is stuck in its write until the line is read again.
 pub fn Phone.stall_in_large_range(edit self, edit line: Line) {
