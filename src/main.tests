@@ -7,25 +7,23 @@ import server/scenarios {
   remove_file, run_command, send_sigterm, set_disk_fault, start, start_command, wait, write_bytes,
   write_file,
 }
-import ./phone {
-  Account, before_stall, done_for_free, Line, Phone, Piece, without_plans_or_warnings,
-}
+import ./phone { before_stall, done_for_free, Line, Phone, Piece, without_plans_or_warnings }
 
 with scenarios
 
-const ann = "ann-0123456789abcdef"
-const bo = "bo-0123456789abcdef"
+pub const ann = "ann-0123456789abcdef"
+pub const bo = "bo-0123456789abcdef"
 
 const fast_paid = "--paid-speed 1000000"
 
 // Small ranges for generated inputs, so that they often meet.
-type Few = Int where 0 <= it <= 3
+pub type Few = Int where 0 <= it <= 3
 type Digit = Int where 0 <= it <= 9
 
-fn map_of(size: Size) -> List<u8> { List.filled_by(size, i => u8(i % 251)) }
+pub fn map_of(size: Size) -> List<u8> { List.filled_by(size, i => u8(i % 251)) }
 
 // Starts a server whose only map is city.map.
-fn with_server(map_size: Size, flags: Str = "", scenario: fn()) {
+pub fn with_server(map_size: Size, flags: Str = "", scenario: fn()) {
   settings = "COURIERS=ann:{ann},bo:{bo} --listen 127.0.0.1:8090 --maps maps --data data {flags}"
   scenarios.run(
     main,
@@ -56,11 +54,11 @@ fn fetch_north(kind: Str, time_left: Duration, cap: Int) -> List<Text> {
 }
 
 // Sends a line on the named connection, and returns the first line of the answer.
-fn ask(connection: Str, line: Str) -> Text {
+pub fn ask(connection: Str, line: Str) -> Text {
   write_bytes(connection, "{line}\n", 1s).bytes().cut('\n').0.utf8_lossy()
 }
 
-fn seconds_from_now(time: Duration) -> Int { (Clock.now() + time).seconds() }
+pub fn seconds_from_now(time: Duration) -> Int { (Clock.now() + time).seconds() }
 
 // Ann comes back when it's time to pay, and sends these lines in the same write as her OPEN.
 fn return_on_paid(phone: Phone, lines: Str) -> Line {
@@ -85,397 +83,6 @@ fn swap_map(method: Method, bytes: [u8]) {
   }
 
   expect server.run_function(() => io.stat("maps/city.map")?.modified) == modified
-}
-
-// ## Opening
-
-test "a delivery needs a courier's token, a map and a deadline that's still to come" {
-  with_server(100, () => {
-    deadline = seconds_from_now(1h)
-    expect ask("a", "HELLO") == "ERR bad"
-    expect ask("b", "x".repeat(2_000)) == "ERR bad"
-    expect ask("c", "OPEN guess free monday city.map {deadline} 0") == "ERR token"
-    expect ask("d", "OPEN {ann} free monday town.map {deadline} 0") == "ERR missing"
-    expect ask("e", "OPEN {ann} free monday drafts {deadline} 0") == "ERR missing"
-    expect ask("f", "OPEN {ann} free monday city.map {seconds_from_now(0s)} 0") == "ERR past"
-    expect ask("g", "OPEN {ann} free monday city.map {deadline} 0") == "OK 100"
-  })
-}
-
-test "a delivery keeps its terms through a power failure, and they bind only its own courier" {
-  with_server(100, () => {
-    deadline = seconds_from_now(1h)
-    expect ask("a", "OPEN {ann} free monday city.map {deadline} 50") == "OK 100"
-
-    power_loss()
-    start([])
-    expect ask("b", "OPEN {ann} paid monday city.map {deadline} 51") == "ERR terms"
-    expect ask("c", "OPEN {ann} paid monday city.map {deadline + 1} 50") == "ERR terms"
-    expect ask("d", "OPEN {ann} paid monday city.map {deadline} 50") == "OK 100"
-    expect ask("e", "OPEN {bo} paid monday city.map {deadline} 51") == "OK 100"
-  })
-}
-
-// ## Ranges
-
-test "a map comes whole over a free connection, and then the account" {
-  size = each(0, 1, 8_192, 600_000)
-  with_server(size, () => {
-    var phone = Phone(ann, 1h, 50), free = phone.open("free", "free")
-    phone.download(edit free, 1_000_000, 1m)
-    expect phone.map() == map_of(size)
-    expect free.heard == ["OK {size}", "END on_time paid=0 kept=0 cap=50"] and free.is_closed
-
-    // A phone that missed the account can ask again.
-    var again = phone.open("paid", "again")
-    expect again.listen(1s) == free.heard
-  })
-}
-
-test "a range that arrives damaged is sent again" {
-  with_server(20_000, () => {
-    var phone = Phone(ann, 1h, 0), free = phone.open("free", "free")
-    first = free.expect_range(1s)
-    free.say("GOT {first.offset} 0badc0de\n")
-    expect free.next_range(1s) == first
-  })
-}
-
-test "a receipt that's malformed or for another range closes the connection" {
-  (receipt, answer) = each(("GOT 1 0\n", "ERR order"), ("THANKS\n", "ERR bad"))
-  with_server(20_000, () => {
-    var free = Phone(ann, 1h, 0).open("free", "free")
-    expect free.next_range(1s) is not none
-    free.say(receipt)
-    expect free.listen(1s) == ["OK 20000", answer] and free.is_closed
-  })
-}
-
-test "a receipt with no range on its way closes the connection, and delivers nothing" {
-  with_server(100, () => {
-    var phone = Phone(ann, 1h, 0), first = phone.open("free", "first")
-    piece = first.expect_range(1s)
-
-    // It's the right receipt, but for the other connection's range.
-    var paid = phone.open("paid", "paid")
-    phone.confirm(edit paid, piece)
-    expect paid.listen(1s) == ["OK 100", "ERR order"] and paid.is_closed
-
-    var second = phone.open("free", "second")
-    expect second.next_range(1s) == piece
-  })
-}
-
-test "a new connection replaces a silent one, and carries on from what was confirmed" {
-  with_server(100_000, () => {
-    var phone = Phone(ann, 1h, 0), first = phone.open("free", "first")
-    phone.confirm(edit first, first.expect_range(1s))
-    unconfirmed = first.expect_range(1s)
-
-    var second = phone.open("free", "second")
-    expect first.listen(1s) == ["OK 100000", "ERR replaced"]
-    phone.download(edit second, 1_000_000, 1m)
-    expect phone.map() == map_of(100_000)
-    expect second.range_bytes == 100_000 - unconfirmed.offset
-  })
-}
-
-test "a connection that doesn't confirm its range within a minute is closed" {
-  with_server(100, () => {
-    var free = Phone(ann, 1h, 0).open("free", "free")
-    expect free.next_range(1s) is not none
-    _ = free.listen(59s)
-    expect not free.is_closed
-    _ = free.listen(3s)
-    expect free.is_closed
-  })
-}
-
-// ## Paying
-
-test "nothing is paid while free delivery is on course, however much faster paid would be" {
-  with_server(400_000, () => {
-    // Paid delivery alone would have to begin at once.
-    var phone = Phone(ann, 22s, 400_000)
-    var paid = phone.open("paid", "paid"), free = phone.open("free", "free")
-    phone.download(edit free, 60_000, 1m)
-    expect phone.map() == map_of(400_000)
-    expect paid.listen(1s).last() == "END on_time paid=0 kept=0 cap=400000"
-  })
-}
-
-test "with no free connection, paying begins at the latest safe moment and ends in time" {
-  with_server(320_000, () => {
-    // The map takes 10 seconds at half the assumed speed, and the margin is 10 more.
-    var phone = Phone(ann, 2m, 500_000), paid = phone.open("paid", "paid")
-    first = paid.expect_range(2m)
-    expect Clock.now().seconds() == phone.deadline - 20
-
-    phone.confirm(edit paid, first)
-    phone.download(edit paid, 64_000, 1m)
-    expect phone.map() == map_of(320_000)
-    expect paid.heard.last() == "END on_time paid=320000 kept=320000 cap=500000"
-  })
-}
-
-test "paid takes over when the free signal is lost, including the range that was stuck there" {
-  with_server(600_000, () => {
-    var phone = Phone(ann, 50s, 600_000)
-    var free = phone.open("free", "free"), paid = phone.open("paid", "paid")
-    phone.download(edit free, 50_000, 4s)
-    rest = 600_000 - phone.map().size
-    expect free.next_range(1s) is not none
-
-    phone.download(edit paid, 50_000, 1m)
-    expect phone.map() == map_of(600_000)
-    expect paid.heard.last() == "END on_time paid={rest} kept={rest} cap=600000"
-  })
-}
-
-test "paying stops when the free signal comes back, and free takes over the range that was stuck" {
-  with_server(900_000, () => {
-    var phone = Phone(ann, 40s, 900_000), paid = phone.open("paid", "paid")
-    phone.confirm(edit paid, paid.expect_range(10s))
-    expect paid.next_range(10s) is not none
-
-    var free = phone.open("free", "free")
-    phone.download(edit free, 500_000, 1m)
-    expect phone.map() == map_of(900_000)
-    expect paid.listen(1s).last() == "END on_time paid={paid.range_bytes} kept=8192 cap=900000"
-  })
-}
-
-test "retries count against the cap, whether a range was damaged or its connection dropped" {
-  with_server(100_000, () => {
-    var phone = Phone(ann, 10s, 20_000), first = phone.open("paid", "first")
-    damaged = first.expect_range(5s)
-    first.say("GOT {damaged.offset} 0badc0de\n")
-    expect first.next_range(1s) == damaged
-    first.hang_up()
-
-    var second = phone.open("paid", "second")
-    phone.download(edit second, 64_000, 3s)
-    expect first.range_bytes + second.range_bytes == 20_000
-
-    var free = phone.open("free", "free")
-    phone.download(edit free, 1_000_000, 1m)
-    expect phone.map() == map_of(100_000)
-    expect free.heard.last() == "END on_time paid=20000 kept=3616 cap=20000"
-  })
-}
-
-test "a courier who closes the paid connection right after a receipt isn't charged for more" {
-  with_server(100_000, () => {
-    var phone = Phone(ann, 10s, 100_000), paid = phone.open("paid", "paid")
-    phone.confirm(edit paid, paid.expect_range(5s))
-    paid.hang_up()
-    wait(1s)
-
-    var free = phone.open("free", "free")
-    phone.download(edit free, 1_000_000, 1m)
-    expect free.heard.last() == "END on_time paid=8192 kept=8192 cap=100000"
-  })
-}
-
-// What a phone does with a paid range. It may hang up straight after any of them.
-type Answer = confirm | report_damage | ignore
-
-test "wherever a phone hangs up, it's charged for just the ranges that were sent to it" (
-  visits: [(Few, Answer); 3],
-) {
-  with_server(600_000, () => {
-    // It's time to pay throughout, so each connection is due a range as soon as it's ready for one.
-    var phone = Phone(ann, 10s, 600_000), sent = 0
-    _ = phone.open("free", "first")
-    wait(1500ms)
-    for i, (ranges, answer) in visits {
-      var paid = phone.open("paid", "paid-{i}")
-      for number in 1..=ranges {
-        piece = paid.expect_range(1s)
-        match if number < ranges { Answer.confirm } else { answer } {
-          :confirm => phone.confirm(edit paid, piece)
-          :report_damage => paid.say("GOT {piece.offset} 0badc0de\n")
-          :ignore => {}
-        }
-      }
-
-      paid.hang_up()
-      sent += paid.range_bytes
-      wait(100ms)
-    }
-
-    var free = phone.open("free", "free")
-    phone.download(edit free, 1_000_000, 1m)
-    expect free.account().paid == sent
-  })
-}
-
-test "paid connections that open at once share one cap" {
-  with_server(100_000, () => {
-    phone = Phone(ann, 10s, 10_000)
-    _ = phone.open("free", "free")
-    wait(2s)
-    received = simulate(only: [], () => tasks.map_index(3, i => {
-      var radio = copy phone, paid = radio.open("paid", "paid-{i}")
-      radio.download(edit paid, 64_000, 2s)
-      paid.range_bytes
-    }))
-
-    expect received.sum() == 10_000
-  })
-}
-
-// ## A signal that's lost in the last seconds
-
-// Ann has both connections open, and her free one stops at `lost_at`. This returns her account. A
-// scene adds a tenth of a second to each range.
-fn ride_until_signal_is_lost(phone: Phone, lost_at: Moment, closes: Bool) -> Account {
-  (account, _) = tasks.all(
-    () => {
-      var radio = copy phone, paid = radio.open("paid", "paid")
-      radio.download(edit paid, 300_000, Moment.from_seconds(phone.deadline) - Clock.now())
-      paid.account()
-    },
-    () => {
-      var radio = copy phone, free = radio.open("free", "free")
-      while free.next_range(1m) is some(piece) {
-        arrives = Clock.now() + 1s * piece.bytes.size / 10_000
-        _ = tasks.sleep(min(arrives, lost_at) - Clock.now())
-        if arrives > lost_at { break }
-        radio.confirm(edit free, piece)
-      }
-
-      if closes { free.hang_up() }
-    },
-  )
-
-  account
-}
-
-test "a signal that's lost 8 seconds before the deadline doesn't make the map late" {
-  closes = each(false, true)
-  with_server(600_000, () => {
-    phone = Phone(ann, 40s, 1_200_000)
-    due = Moment.from_seconds(phone.deadline)
-    account = ride_until_signal_is_lost(phone, due - 8s, closes)
-    expect account.ending == "on_time" and Clock.now() <= due - 2s
-  })
-}
-
-test "a map is on time whenever its signal is lost, if that leaves five seconds and the money" {
-  (half_seconds, closes) = (each(10..=30), each(false, true))
-  with_server(600_000, () => {
-    phone = Phone(ann, 40s, 1_200_000)
-    lost_at = Moment.from_seconds(phone.deadline) - 500ms * half_seconds
-    expect ride_until_signal_is_lost(phone, lost_at, closes).ending == "on_time"
-  })
-}
-
-test "a signal that lasts is counted on to the end" {
-  with_server(600_000, () => {
-    account = ride_until_signal_is_lost(Phone(ann, 40s, 1_200_000), Clock.now() + 1h, false)
-    expect account.ending == "on_time" and account.paid < 300_000
-  })
-}
-
-// ## Plans and warnings
-
-test "a phone on free wireless alone is told when to open a paid connection" {
-  with_server(320_000, () => {
-    phone = Phone(ann, 2m, 320_000)
-    var free = phone.open("free", "free")
-    expect free.next_range(1s) is not none
-    expect free.listen(5s) == ["OK 320000", "PLAN paid {phone.deadline - 20}"]
-  })
-}
-
-test "when the free signal is lost and the cap won't cover the rest, both connections are warned" {
-  with_server(900_000, () => {
-    var phone = Phone(ann, 10m, 1_000)
-    var free = phone.open("free", "free"), paid = phone.open("paid", "paid")
-    phone.download(edit free, 20_000, 15s)
-    expect free.next_range(1s) is not none
-    expect paid.listen(1s) == ["OK 900000", "PLAN free"]
-
-    warning = "WARN {900_000 - phone.map().size - 1_000}"
-    expect paid.listen(10s) == [warning]
-    expect free.listen(1s) == ["OK 900000", "PLAN free", warning]
-
-    // A new connection hears it before its first range, and then hears it withdrawn.
-    var again = phone.open("free", "again")
-    first = again.expect_range(1s)
-    expect again.heard == ["OK 900000", warning]
-    phone.confirm(edit again, first)
-    phone.download(edit again, 20_000, 20s)
-    expect again.heard[2..] == ["PLAN free"]
-  })
-}
-
-test "a warning that was withdrawn on a connection that has closed is given again on the other" {
-  with_server(900_000, () => {
-    var phone = Phone(ann, 2m, 1_000), free = phone.open("free", "free")
-    first = free.expect_range(1s)
-    expect free.listen(5s) == ["OK 900000", "WARN 899000"]
-
-    // The signal comes back for a moment, just as the phone does what the warning asks.
-    phone.confirm(edit free, first)
-    for _ in 0..4 { phone.confirm(edit free, free.expect_range(1s)) }
-
-    expect free.next_range(1s) is not none
-    var paid = phone.open("paid", "paid")
-    expect paid.listen(200ms) == ["OK 900000", "PLAN free"]
-    paid.hang_up()
-
-    expect free.listen(15s).last() is some(warning) and warning.starts_with("WARN ")
-  })
-}
-
-test "the warning comes within a second of when mobile data becomes too slow to catch up" {
-  with_server(640_000, () => {
-    // The phone never opens the paid connection, which would need 10 seconds.
-    phone = Phone(ann, 30s, 640_000)
-    var free = phone.open("free", "free")
-    expect free.next_range(1s) is not none
-    early = free.listen(Moment.from_seconds(phone.deadline - 10) - Clock.now() - 200ms)
-    expect early == ["OK 640000", "PLAN paid {phone.deadline - 30}"]
-    expect free.listen(1200ms) is [warning] and warning.starts_with("WARN ")
-  })
-}
-
-test "losing a paid range that the cap can't cover twice brings a warning at once" {
-  with_server(8_000, () => {
-    phone = Phone(ann, 10s, 10_000)
-    var free = phone.open("free", "free"), paid = phone.open("paid", "paid")
-    expect free.next_range(1s) is not none and paid.next_range(2s) is not none
-    expect free.listen(100ms) == ["OK 8000", "PLAN paid {phone.deadline - 11}"]
-    paid.hang_up()
-    expect free.listen(100ms) == ["WARN 6000"]
-  })
-}
-
-test "at the deadline paying stops and the account is given, and free delivery goes on" {
-  with_server(100_000, () => {
-    var phone = Phone(ann, 5s, 100_000)
-    _ = phone.open("free", "first")
-    wait(6s)
-
-    var paid = phone.open("paid", "paid")
-    expect paid.listen(1m) == ["OK 100000", "MISSED paid=0 kept=0 cap=100000"]
-
-    var free = phone.open("free", "free")
-    phone.download(edit free, 1_000_000, 1m)
-    expect phone.map() == map_of(100_000)
-    expect free.heard.last() == "END late paid=0 kept=0 cap=100000"
-  })
-}
-
-test "half a line from the phone doesn't hold up a warning" {
-  with_server(100, () => {
-    var free = Phone(ann, 1h, 0).open("free", "free")
-    expect free.next_range(1s) is not none
-    free.say("GOT 0")
-    expect free.listen(5s) == ["OK 100", "WARN 100"]
-  })
 }
 
 // ## Amending
