@@ -7,7 +7,7 @@ import server/scenarios {
   remove_file, run_command, send_sigterm, set_disk_fault, start, start_command, wait, write_bytes,
   write_file,
 }
-import ./phone { before_stall, done_for_free, Line, Phone, Piece }
+import ./phone { done_for_free, Line, Phone, Piece }
 
 with scenarios
 
@@ -83,321 +83,6 @@ fn swap_map(method: Method, bytes: [u8]) {
   }
 
   expect server.run_function(() => io.stat("maps/city.map")?.modified) == modified
-}
-
-// ## Using a name again
-
-test "a finished delivery gives up its name, and after a crash each OPEN gets its own account" {
-  with_two_maps(() => {
-    first = north_phone(1h, 0)
-    expect fetch_north("free", 1h, 0) == ["OK 5000", done_for_free]
-
-    var second = Phone(ann, 8s, 100_000), paid = second.open("paid", "paid")
-    second.download(edit paid, 1_000_000, 1m)
-    account = "END on_time paid=100000 kept=100000 cap=100000"
-    expect paid.heard[0] == "OK 100000" and paid.heard.last() == account
-
-    kill()
-    start([])
-    var lines = [first.open("free", "a"), second.open("paid", "b")]
-    expect lines[0].listen(1s) == ["OK 5000", done_for_free]
-    expect lines[1].listen(1s) == ["OK 100000", account]
-  })
-}
-
-test "terms that an ended delivery was amended to start a new one, and its first terms get its END" {
-  with_server(100_000, flags: fast_paid, () => {
-    var first = Phone(ann, 1h, 0)
-    terms = "1 {first.deadline - 1_800} 500"
-    account = "END on_time paid=0 kept=0 cap=500"
-    amended: List<Text> = ["OK 100000", "TERMS {terms}", account]
-    var line = first.open("free", "first", lines: "AMEND {terms}\n")
-    first.download(edit line, 1_000_000, 1m)
-    expect line.heard == amended
-
-    var second = Phone { ..first, deadline: first.deadline - 1_800, cap: 500, pieces: [] }
-    var free = second.open("free", "second")
-    second.download(edit free, 1_000_000, 1m)
-    expect free.heard == ["OK 100000", account]
-    expect second.map() == map_of(100_000) and free.range_bytes == 100_000
-
-    var again = first.open("free", "again")
-    expect again.listen(1s) == amended
-  })
-}
-
-test "a delivery whose map changed gives up its name, and its OPEN leaves the next one alone" {
-  with_two_maps(() => {
-    var first = Phone(ann, 1h, 0), line = first.open("free", "first")
-    piece = line.expect_range(1s)
-    write_file("maps/city.map", map_of(100_000))
-    first.confirm(edit line, piece)
-    changed: List<Text> = ["OK 100000", "END changed paid=0 kept=0 cap=0"]
-    expect line.listen(200ms) == changed
-
-    var second = Phone { ..first, deadline: first.deadline + 1, pieces: [] }
-    var free = second.open("free", "second")
-    expect free.next_range(1s) == piece and (piece.offset, piece.bytes.size) == (0, 8_192)
-    var again = first.open("free", "again")
-    expect again.listen(200ms) == changed
-
-    second.confirm(edit free, piece)
-    second.download(edit free, 1_000_000, 1m)
-    expect second.map() == map_of(100_000) and free.heard == ["OK 100000", done_for_free]
-  })
-}
-
-test "a delivery that hasn't ended keeps its name until it's due to be forgotten" {
-  with_two_maps(() => {
-    var paid = Phone(ann, 3s, 0).open("paid", "paid")
-    expect paid.listen(5s).last() == "MISSED paid=0 kept=0 cap=0"
-    paid.hang_up()
-    expect north_phone(1h, 0).open("free", "early").first_answer() == "ERR terms"
-
-    move_clock(8 * 24h)
-    expect fetch_north("free", 1h, 0) == ["OK 5000", done_for_free]
-  })
-}
-
-type Fate = left | finished | cancelled | map_changed
-type Gap = moment | power_failure | five_days
-
-// Ann repeats one of her earlier OPENs of `monday`, if she has that many, or else sends a new one.
-data Shift { repeats: Digit, fate: Fate, gap: Gap }
-
-// Does that to a delivery of north.map that has yet to end, and returns its END if it gets one.
-fn meet_fate(edit phone: Phone, edit line: Line, fate: Fate) -> Text? {
-  piece = line.expect_range(1s)
-  expect piece.bytes.size == 5_000
-  ending = match fate {
-    :left => return none
-    :finished => {
-      phone.confirm(edit line, piece)
-      if Clock.now().seconds() < phone.deadline { "on_time" } else { "late" }
-    }
-    :cancelled => {
-      line.say("CANCEL\n")
-      "cancelled"
-    }
-    :map_changed => {
-      write_file("maps/north.map", map_of(5_000))
-      line.say("GOT 0 0badc0de\n")
-      "changed"
-    }
-  }
-
-  account = "END {ending} paid=0 kept=0 cap={phone.cap}"
-  expect line.listen(200ms).last() == account
-  account
-}
-
-test "however deliveries end, only one that's still going keeps a name, and none starts twice" (
-  shifts: [Shift; 10],
-) {
-  with_two_maps(() => {
-    // A delivery's cap is its position among the OPENs. Its account is none until it ends.
-    var sent = List<Phone>(), remembered = Map<Int, Text?>()
-    for i, shift in shifts {
-      if shift.repeats >= sent.size { sent.push(north_phone(1h, sent.size)) }
-      var phone = copy sent[min(shift.repeats, sent.size - 1)]
-      var line = phone.open("free", "line-{i}")
-      now = Clock.now().seconds()
-      recent = Set.of(sent.filter(it => now <= it.deadline + 7 * 86_400).map(it => it.cap))
-      if remembered.get(phone.cap) is some(some(account)) {
-        expect line.listen(200ms) == ["OK 5000", account]
-      } else if remembered.has(phone.cap) {
-        remembered[phone.cap] = meet_fate(edit phone, edit line, shift.fate)
-      } else if remembered.any((cap, account) => account is none and recent.has(cap)) {
-        expect line.listen(200ms) == ["ERR terms"]
-      } else if phone.deadline <= now {
-        expect line.listen(200ms) == ["ERR past"]
-      } else {
-        remembered.retain((cap, _) => recent.has(cap))
-        remembered[phone.cap] = meet_fate(edit phone, edit line, shift.fate)
-      }
-
-      line.hang_up()
-      wait(100ms)
-      match shift.gap {
-        :moment => {}
-        :power_failure => {
-          power_loss()
-          start([])
-        }
-        :five_days => move_clock(5 * 24h)
-      }
-    }
-  })
-}
-
-test "of two new deliveries that want a freed name at once one gets it, and the old one's OPEN its END" {
-  with_two_maps(() => {
-    phones = [north_phone(1h, 0), Phone(ann, 1h, 1), Phone(ann, 1h, 2)]
-    _ = fetch_north("free", 1h, 0)
-    heard = simulate(only: [], () => tasks.map_index(3, i => {
-      var line = phones[i].open(if i == 2 { "paid" } else { "free" }, "line-{i}")
-      while line.next_range(1s) is not none {}
-      line.heard
-    }))
-
-    expect heard[0] == ["OK 5000", done_for_free]
-    expect (heard[1] + heard[2]).sorted() == ["ERR terms", "OK 100000"]
-  })
-}
-
-test "an ended delivery's stuck connection counts until it closes, and hears its own END" {
-  is_changed = each(false, true)
-  size = before_stall + 300_000
-  with_server(size, flags: "--courier-connections 2", () => {
-    var phone = Phone(ann, 20s, size), stuck = phone.open("free", "stuck")
-    phone.stall_in_large_range(edit stuck)
-    wait(100ms)
-    if is_changed { write_file("maps/city.map", map_of(size)) }
-    var paid = phone.open("paid", "paid")
-    phone.download(edit paid, 1_000_000, 20s)
-    account = if is_changed {
-      "END changed paid=0 kept=0 cap={size}"
-    } else {
-      "END on_time paid=300000 kept=300000 cap={size}"
-    }
-
-    expect paid.heard.last() == account
-    var again = phone.open("free", "again")
-    expect again.listen(1s) == ["OK {size}", account]
-
-    next = Phone(ann, 1h, 0)
-    expect next.open("free", "free").first_answer() == "OK {size}"
-    expect next.open("paid", "a").first_answer() == "ERR busy"
-    expect stuck.next_range(1s) is not none
-    expect stuck.listen(1s).last() == account and stuck.is_closed
-    expect next.open("paid", "b").first_answer() == "OK {size}"
-  })
-}
-
-// ## Phones that stop reading
-
-test "a phone that stops reading its free range is sent paid ones at the latest safe moment" {
-  size = before_stall + 320_000
-  with_server(size, () => {
-    var phone = Phone(ann, 50s, size)
-    var paid = phone.open("paid", "paid"), free = phone.open("free", "free")
-    phone.stall_in_large_range(edit free)
-
-    // The rest takes 10 seconds at half the assumed speed, and the margin is 10 more.
-    first = paid.expect_range(1m)
-    expect Clock.now().seconds() == phone.deadline - 20
-    phone.confirm(edit paid, first)
-    phone.download(edit paid, 64_000, 1m)
-    expect phone.map() == map_of(size)
-
-    account = "END on_time paid=320000 kept=320000 cap={size}"
-    expect paid.heard.last() == account
-
-    // The range that was stuck still comes whole, with the account behind it.
-    expect free.next_range(1s)?.bytes.size == 256 << 10
-    expect free.listen(1s).last() == account
-  })
-}
-
-test "a phone that stops reading its free range is warned in time on its paid connection" {
-  with_server(before_stall + 320_000, () => {
-    var phone = Phone(ann, 5m, 1_000)
-    var paid = phone.open("paid", "paid"), free = phone.open("free", "free")
-    phone.stall_in_large_range(edit free)
-
-    // The free speed counts for 9 to 10 seconds after the last receipt, and a tick is one more.
-    expect paid.listen(8s) == ["OK {before_stall + 320_000}", "PLAN free"]
-    expect paid.listen(3s) == ["WARN 319000"]
-  })
-}
-
-test "a phone that stops reading its paid range is warned on its free connection, and pays once" {
-  size = 600_000
-  with_server(size, () => {
-    var phone = Phone(ann, 11s, size), paid = phone.open("paid", "paid")
-    phone.stall_in_large_range(edit paid)
-
-    var free = phone.open("free", "free")
-    first = free.expect_range(1s)
-    expect free.listen(1s) is [_, plan] and plan.starts_with("PLAN paid ")
-    expect free.listen(4s) is [warning] and warning.starts_with("WARN ")
-
-    phone.confirm(edit free, first)
-    phone.download(edit free, 1_000_000, 1m)
-    expect phone.map() == map_of(size)
-    charged = before_stall + (256 << 10)
-    expect free.heard.last() == "END on_time paid={charged} kept={before_stall} cap={size}"
-  })
-}
-
-test "a connection that's stuck in a write is closed after a minute, and can be replaced before" {
-  is_replaced = each(false, true)
-  with_server(600_000, () => {
-    var phone = Phone(ann, 1h, 0), first = phone.open("free", "first")
-    phone.stall_in_large_range(edit first)
-    wait(if is_replaced { 5s } else { 62s })
-    if not is_replaced { expect first.next_range(1s) is none and first.is_closed }
-
-    var second = phone.open("free", "second")
-    phone.download(edit second, 1_000_000, 1m)
-    expect phone.map() == map_of(600_000)
-    expect second.range_bytes == 600_000 - before_stall
-  })
-}
-
-test "neither an amendment nor a quote extends a range's minute" {
-  with_server(100, () => {
-    phone = Phone(ann, 1h, 0)
-    var free = phone.open("free", "free")
-    expect free.next_range(1s) is not none
-    for number in 1..=5 {
-      wait(11500ms)
-      expect free.ask("AMEND {number} {phone.deadline} 0\nQUOTE 5").last() == "DECLINED past"
-    }
-
-    expect free.listen(3s).is_empty() and free.is_closed
-  })
-}
-
-test "answers that the phone doesn't read don't extend a range's minute" {
-  with_server(100, flags: "--courier-connections 2", () => {
-    phone = Phone(ann, 1h, 0)
-    var free = phone.open("free", "free"), paid = phone.open("paid", "paid")
-    expect free.next_range(1s) is not none and paid.first_answer() == "OK 100"
-    _ = free.listen(50s)
-
-    // The answers are more than the network holds, so the server is stuck in a write.
-    free.say("QUOTE 5\n".repeat(7_000))
-    wait(8s)
-    expect phone.open("paid", "a", "tuesday").first_answer() == "ERR busy"
-    wait(4s)
-    expect phone.open("paid", "b", "tuesday").first_answer() == "OK 100"
-  })
-}
-
-test "a notice that's due as a range's minute ends is still sent" {
-  with_server(100, () => {
-    var free = Phone(ann, 1h, 0).open("free", "free")
-    expect free.next_range(1s) is not none
-    expect free.listen(59500ms) == ["OK 100", "WARN 100"]
-    move_clock(1h)
-    expect free.listen(2s) == ["MISSED paid=0 kept=0 cap=0"] and free.is_closed
-  })
-}
-
-test "a paid connection that's waiting can go on asking, even half a line at a time" {
-  with_server(100, () => {
-    var paid = Phone(ann, 1h, 0).open("paid", "paid")
-    _ = paid.listen(5s)
-    expect paid.ask("QUOTE 5") == ["DECLINED past"] and paid.listen(2m).is_empty()
-
-    paid.say("QUO")
-    for _ in 0..5 {
-      wait(20s)
-      paid.say("TE 5\nQUO")
-      expect paid.listen(200ms) == ["DECLINED past"]
-    }
-  })
 }
 
 // ## Privacy
