@@ -3,9 +3,8 @@ import io
 import tasks
 import unix { FileControl }
 import server/scenarios {
-  becomes_true, checkpoint, close, count_writes_containing, kill, main_host, move_clock, power_loss,
-  remove_file, run_command, send_sigterm, set_disk_fault, start, start_command, wait, write_bytes,
-  write_file,
+  becomes_true, kill, main_host, move_clock, power_loss, run_command, send_sigterm, set_disk_fault,
+  start, start_command, wait, write_bytes, write_file,
 }
 import ./phone { done_for_free, Line, Phone, Piece }
 
@@ -70,10 +69,10 @@ pub fn return_on_paid(phone: Phone, lines: Str) -> Line {
   phone.open("paid", "paid", lines: lines)
 }
 
-type Method = in_place | rename
+pub type Method = in_place | rename
 
 // Gives city.map these bytes, and leaves it with the modification time that it had.
-fn swap_map(method: Method, bytes: [u8]) {
+pub fn swap_map(method: Method, bytes: [u8]) {
   server = main_host()
   modified = server.run_function(() => io.stat("maps/city.map")?.modified)
   path = if method is :in_place { "maps/city.map" } else { "maps/.new" }
@@ -83,411 +82,6 @@ fn swap_map(method: Method, bytes: [u8]) {
   }
 
   expect server.run_function(() => io.stat("maps/city.map")?.modified) == modified
-}
-
-// ## Privacy
-
-// What Ann has done with a delivery that has the same name as Bo's.
-type Secret = nothing | other_terms | paying | finished
-
-test "Bo hears the same whatever Ann has done, and can't spend her cap or take her connection" {
-  secret = each(Secret.all)
-  with_server(20_000, () => {
-    began = Clock.now()
-    var his = Phone(bo, 30s, 20_000)
-    var hers = Phone { ..his, token: ann, cap: if secret is :other_terms { 5 } else { 20_000 } }
-    var her_line = Line { name: "unused", is_closed: true }
-    if secret is not :nothing {
-      her_line = hers.open(if secret is :finished { "free" } else { "paid" }, "ann")
-    }
-
-    if secret is :finished { hers.download(edit her_line, 1_000_000, 1s) }
-    wait(began + 20s - Clock.now())
-
-    // These refusals would be others, or none, if Bo's name led to Ann's delivery.
-    expect ask("a", "OPEN {bo} free monday town.map {his.deadline} 20000") == "ERR missing"
-    expect ask("b", "OPEN {bo} free monday city.map {his.deadline - 60} 20000") == "ERR past"
-    expect ask("c", "OPEN ann free monday city.map {his.deadline} 20000") == "ERR token"
-
-    var paid = his.open("paid", "bo")
-    his.download(edit paid, 64_000, 5s)
-    expect his.map() == map_of(20_000) and paid.range_bytes == 20_000
-    expect paid.heard == [
-      "OK 20000",
-      "PLAN paid {his.deadline - 11}",
-      "END on_time paid=20000 kept=20000 cap=20000",
-    ]
-
-    hers.download(edit her_line, 64_000, 5s)
-    expect her_line.heard.last() == match secret {
-      :nothing => none
-      :other_terms => some("WARN 19995")
-      :paying => some("END on_time paid=20000 kept=20000 cap=20000")
-      :finished => some("END on_time paid=0 kept=0 cap=20000")
-    }
-  })
-}
-
-test "couriers who pay at once for deliveries of the same name each spend their own cap" {
-  with_server(100_000, () => {
-    phones = [Phone(ann, 10s, 10_000), Phone(bo, 10s, 20_000)]
-    received = simulate(only: [], () => tasks.map_index(2, i => {
-      var radio = copy phones[i], paid = radio.open("paid", "paid-{i}")
-      radio.download(edit paid, 64_000, 4s)
-      paid.range_bytes
-    }))
-
-    expect received == [10_000, 20_000]
-  })
-}
-
-test "a token, right or wrong, is never logged or saved" {
-  with_server(100, () => {
-    since = checkpoint()
-    deadline = seconds_from_now(1h)
-    expect ask("a", "OPEN {ann} free monday city.map {deadline} 0") == "OK 100"
-    expect ask("b", "OPEN {ann}0 free monday city.map {deadline} 0") == "ERR token"
-    expect ask("c", "OPEN {ann} free") == "ERR bad"
-    set_disk_fault(:full)
-    expect ask("d", "OPEN {ann} free tuesday city.map {deadline} 0") == "ERR down"
-
-    expect since.was_logged("can't save") and not since.was_logged(ann)
-    expect count_writes_containing("monday") > 0 and count_writes_containing(ann) == 0
-  })
-}
-
-// ## A courier's connections
-
-test "a courier's 65th connection is refused and starts nothing, unless it replaces one" {
-  with_server(1_000, () => {
-    phone = Phone(ann, 1h, 1_000)
-    var lines = List.filled_by(64, i => phone.open("paid", "line-{i}", "d{i}"))
-    for edit line in lines { expect line.first_answer() == "OK 1000" }
-    expect phone.open("paid", "a", "d64").first_answer() == "ERR busy"
-    expect phone.open("free", "b", "d0").first_answer() == "ERR busy"
-    expect Phone(bo, 1h, 1_000).open("paid", "c").first_answer() == "OK 1000"
-
-    expect phone.open("paid", "d", "d0").first_answer() == "OK 1000"
-    expect lines[0].listen(1s).last() == "ERR replaced"
-    expect phone.open("paid", "e", "d64").first_answer() == "ERR busy"
-
-    lines[1].hang_up()
-    wait(1s)
-    expect (Phone { ..phone, cap: 999 }).open("paid", "f", "d64").first_answer() == "OK 1000"
-  })
-}
-
-test "of ten OPENs that arrive at once, just as many as the limit are accepted" {
-  with_server(1_000, flags: "--courier-connections 2", () => {
-    phone = Phone(ann, 1h, 1_000)
-    answers = simulate(only: [], () => {
-      tasks.map_index(10, i => phone.open("paid", "line-{i}", "d{i}").first_answer())
-    })
-
-    expect answers.sorted() == List<Text>.filled(8, "ERR busy") + ["OK 1000", "OK 1000"]
-    expect ask("a", "OPEN {ann} paid") == "ERR bad"
-    expect ask("b", "OPEN {ann}0 paid d10 city.map {phone.deadline} 1000") == "ERR token"
-  })
-}
-
-test "OPENs that replace each other at once are all let in, and leave one place taken" {
-  with_server(1_000, flags: "--courier-connections 2", () => {
-    phone = Phone(ann, 1h, 1_000)
-    expect phone.open("paid", "other", "d0").first_answer() == "OK 1000"
-    var lines = simulate(only: [], () => tasks.map_index(4, i => phone.open("paid", "line-{i}")))
-    for edit line in lines {
-      expect line.first_answer() is "OK 1000" | "ERR replaced"
-      _ = line.next_range(200ms)
-    }
-
-    expect lines.count(line => not line.is_closed) == 1
-    expect phone.open("paid", "a", "d1").first_answer() == "ERR busy"
-    for edit line in lines { line.hang_up() }
-    wait(1s)
-    expect phone.open("paid", "b", "d1").first_answer() == "OK 1000"
-  })
-}
-
-test "a connection that's replaced stops counting, even while it's stuck in a write" {
-  with_server(600_000, flags: "--courier-connections 2", () => {
-    var phone = Phone(ann, 1h, 0), first = phone.open("free", "first")
-    phone.stall_in_large_range(edit first)
-    expect phone.open("paid", "paid").first_answer() == "OK 600000"
-
-    var second = phone.open("free", "second")
-    expect second.first_answer() == "OK 600000"
-    second.hang_up()
-    wait(1s)
-    expect phone.open("paid", "a", "tuesday").first_answer() == "OK 600000"
-    expect phone.open("free", "b").first_answer() == "ERR busy"
-  })
-}
-
-test "an OPEN whose map is still being read is replaced by a newer one, and stops if it's closed" {
-  with_server(8 << 20, flags: "--courier-connections 2", () => {
-    phone = Phone(ann, 1h, 0)
-    var first = phone.open("paid", "first"), other = phone.open("paid", "other", "tuesday")
-    expect first.listen(10ms).is_empty() and other.listen(10ms).is_empty()
-    expect phone.open("paid", "a", "friday").first_answer() == "ERR busy"
-
-    var second = phone.open("paid", "second")
-    other.hang_up()
-    expect first.listen(1s) == ["ERR replaced"]
-    expect second.listen(2s) == ["OK {8 << 20}"]
-
-    var third = Phone { ..phone, cap: 1 }.open("paid", "third", "tuesday")
-    expect third.listen(2s) == ["OK {8 << 20}"]
-  })
-}
-
-test "a cancelled delivery's stuck connection counts until it closes, and hears its own END" {
-  with_server(600_000, flags: "--courier-connections 2", () => {
-    var phone = Phone(ann, 1h, 0), stuck = phone.open("free", "stuck")
-    phone.stall_in_large_range(edit stuck)
-    account = "END cancelled paid=0 kept=0 cap=0"
-    var paid = phone.open("paid", "paid", lines: "CANCEL\n")
-    expect paid.listen(1s).last() == account
-    var again = phone.open("free", "again")
-    expect again.listen(1s) == ["OK 600000", account]
-
-    var next = Phone { ..phone, cap: 1, pieces: [] }, free = next.open("free", "free")
-    expect free.first_answer() == "OK 600000"
-    expect next.open("paid", "a").first_answer() == "ERR busy"
-    expect phone.open("free", "b").first_answer() == "ERR busy"
-
-    // Its receipt comes too late, and delivers nothing of the new delivery.
-    phone.confirm(edit stuck, stuck.expect_range(1s))
-    expect stuck.listen(1s).last() == account and stuck.is_closed
-    expect next.open("paid", "c").first_answer() == "OK 600000"
-
-    var last = next.open("free", "last")
-    next.download(edit last, 1_000_000, 1m)
-    expect next.map() == map_of(600_000) and last.range_bytes == 600_000
-  })
-}
-
-test "the OPEN of a cancelled delivery doesn't replace a new one whose map is still being read" {
-  with_server(8 << 20, () => {
-    phone = Phone(ann, 1h, 0)
-    cancelled: List<Text> = ["OK {8 << 20}", "END cancelled paid=0 kept=0 cap=0"]
-    var first = phone.open("paid", "first", lines: "CANCEL\n")
-    expect first.listen(2s) == cancelled
-
-    // The slow disk keeps that OPEN waiting behind another change.
-    var other = Phone(bo, 1h, 0).open("paid", "bo")
-    expect other.listen(2s) == ["OK {8 << 20}"]
-    set_disk_fault(:slow(500ms))
-    other.say("AMEND 1 {phone.deadline} 5\n")
-
-    var next = Phone { ..phone, cap: 1 }.open("paid", "next")
-    expect next.listen(10ms).is_empty()
-    var again = phone.open("paid", "again")
-    expect again.listen(2s) == cancelled
-    expect next.listen(2s).first() == "OK {8 << 20}" and not next.is_closed
-  })
-}
-
-// Whose connection it is, and for which delivery and kind.
-data Use { is_bo: Bool, is_tuesday: Bool, is_paid: Bool }
-type Move = open(Use) | open_for_no_map(Use) | hang_up(Use) | break_protocol(Use)
-
-test "an OPEN is busy just if it replaces nothing and its own courier is at the limit" (
-  runs: [[Move; 10]; 2],
-) {
-  with_server(1_000, flags: "--courier-connections 2", () => {
-    deadline = seconds_from_now(1h)
-    var started = Set<(Bool, Bool)>()
-    for run, moves in runs {
-      // Each run of the server begins with Ann taking both of her places.
-      var held = Map<Use, Line>()
-      first = Use { is_bo: false, is_tuesday: run == 1, is_paid: false }
-      for i, move in [Move.open(first), Move.open(Use { ..first, is_paid: true })] + moves[..] {
-        match move {
-          :open(use) | :open_for_no_map(use) => {
-            token = if use.is_bo { bo } else { ann }
-            kind = if use.is_paid { "paid" } else { "free" }
-            map = if move is :open(_) { "city.map" } else { "town.map" }
-            var line = Line { name: "line-{run}-{i}" }
-            line.say("OPEN {token} {kind} {use.is_tuesday} {map} {deadline} 0\n")
-
-            if not held.has(use) and held.count((other, _) => other.is_bo == use.is_bo) == 2 {
-              expect line.first_answer() == "ERR busy"
-            } else if move is :open(_) {
-              expect line.first_answer() == "OK 1000"
-              started.add((use.is_bo, use.is_tuesday))
-              held[use] = line
-            } else {
-              is_started = started.has((use.is_bo, use.is_tuesday))
-              expect line.first_answer() == if is_started { "ERR terms" } else { "ERR missing" }
-            }
-          }
-          :hang_up(use) => if held.swap_remove(use) is some(line) { close(line.name) }
-          :break_protocol(use) => if held.swap_remove(use) is some(line) {
-            _ = ask(line.name, "THANKS")
-          }
-        }
-
-        wait(100ms)
-      }
-
-      kill()
-      start([])
-    }
-  })
-}
-
-// ## Maps that change
-
-test "a map that's replaced partway ends its delivery, even if its size is the same" {
-  new_size = each(100_000, 10, 200_000)
-  with_server(100_000, () => {
-    var phone = Phone(ann, 5s, 100_000), paid = phone.open("paid", "paid")
-    first = paid.expect_range(2s)
-    write_file("maps/city.map", List.filled(new_size, u8(7)))
-    phone.confirm(edit paid, first)
-
-    account = "END changed paid=8192 kept=8192 cap=100000"
-    expect paid.listen(1s).last() == account
-    var free = phone.open("free", "free")
-    expect free.listen(1s) == ["OK 100000", account]
-  })
-}
-
-test "a connection that's waiting to pay hears at its next tick that its map was replaced" {
-  with_server(100, () => {
-    var paid = Phone(ann, 1h, 100).open("paid", "paid")
-    _ = paid.listen(5s)
-    write_file("maps/city.map", map_of(101))
-
-    // The ending has to be saved too, which takes a few milliseconds.
-    expect paid.listen(1s + 50ms) == ["END changed paid=0 kept=0 cap=100"]
-  })
-}
-
-test "a map that's removed partway closes the connection" {
-  with_server(100, () => {
-    var paid = Phone(ann, 1h, 100).open("paid", "paid")
-    _ = paid.listen(5s)
-    remove_file("maps/city.map")
-    expect paid.listen(1s) == ["ERR missing"]
-  })
-}
-
-test "a map that's renamed away closes its connections, and resumes once it's renamed back" {
-  with_server(100_000, flags: fast_paid, () => {
-    var phone = Phone(ann, 1h, 0), first = phone.open("free", "first")
-    piece = first.expect_range(1s)
-    main_host().run_function(() => io.rename("maps/city.map", "maps/.away"))
-    phone.confirm(edit first, piece)
-    expect first.listen(1s) == ["OK 100000", "ERR missing"]
-    var second = phone.open("free", "second")
-    expect second.listen(1s) == ["OK 100000", "ERR missing"]
-
-    main_host().run_function(() => io.rename("maps/.away", "maps/city.map"))
-    var third = phone.open("free", "third")
-    phone.download(edit third, 1_000_000, 1m)
-    expect third.heard == ["OK 100000", done_for_free]
-    expect phone.map() == map_of(100_000) and third.range_bytes == 91_808
-  })
-}
-
-fn million(letter: u8) -> List<u8> { List.filled(1_000_000, letter) }
-
-// Ann confirms the first range of a map that's all A, and takes the rest once it's all `letter`.
-fn resume_after_swap(edit phone: Phone, letter: u8) -> Line {
-  swap_map(:in_place, million('A'))
-  var first = phone.open("free", "first")
-  phone.confirm(edit first, first.expect_range(1s))
-  first.hang_up()
-  wait(1s)
-
-  swap_map(each(Method.all), million(letter))
-  if each(false, true) {
-    kill()
-    start([])
-  }
-
-  var second = phone.open("free", "second")
-  phone.download(edit second, 1_000_000, 1m)
-  second
-}
-
-test "a map with other bytes but the same size and time ends a delivery, and a new one gets it" {
-  with_server(1_000_000, () => {
-    var hers = Phone(ann, 10m, 0)
-    expect resume_after_swap(edit hers, 'B').heard.last() == "END changed paid=0 kept=0 cap=0"
-
-    var his = Phone(bo, 10m, 0), free = his.open("free", "bo")
-    his.download(edit free, 1_000_000, 1m)
-    expect his.map() == million('B') and free.heard.last() == done_for_free
-  })
-}
-
-test "a map that's put back with the same bytes, size and time resumes" {
-  with_server(1_000_000, () => {
-    var phone = Phone(ann, 10m, 0)
-    resumed = resume_after_swap(edit phone, 'A')
-    expect resumed.heard.last() == done_for_free
-    expect phone.map() == million('A') and resumed.range_bytes == 1_000_000 - 8_192
-  })
-}
-
-const edition_size = 150_000
-
-type Offset = Int where 0 <= it < edition_size
-
-// Maps of one size. A retouched one differs from the original in just those two bytes.
-type Edition = original | redrawn | retouched(Offset, Offset)
-
-fn Edition.bytes(self) -> List<u8> {
-  var bytes = map_of(edition_size)
-  match self {
-    :original => {}
-    :redrawn => bytes.reverse()
-    :retouched(first, second) => (bytes[first], bytes[second]) = (255, 255)
-  }
-
-  bytes
-}
-
-// A phone opens a connection and takes some ranges, and then finds `next` in the map's place.
-data Visit { is_paid: Bool, ranges: Few, confirms_last: Bool, next: Edition, method: Method }
-
-test "however a map is swapped, a phone that's told it's done was only given one edition" (
-  visits: [Visit; 3],
-) {
-  with_server(edition_size, () => {
-    // It's time to pay, unless free ranges have just come.
-    var phone = Phone(ann, 10s, 1_000_000), given = List<Piece>(), paid = 0
-    _ = phone.open("free", "first")
-    wait(1500ms)
-    for i, visit in visits {
-      var line = phone.open(if visit.is_paid { "paid" } else { "free" }, "visit-{i}")
-      for number in 1..=visit.ranges {
-        // This gives up between the server's ticks, so that no close crosses a charge.
-        piece = line.next_range(500ms) else break
-        given.push(piece)
-        if number < visit.ranges or visit.confirms_last { phone.confirm(edit line, piece) }
-      }
-
-      line.hang_up()
-      if visit.is_paid { paid += line.range_bytes }
-      wait(100ms)
-      swap_map(visit.method, visit.next.bytes())
-    }
-
-    var last = phone.open("free", "last")
-    phone.download(edit last, 1_000_000, 1m)
-    account = last.account()
-    expect account.paid == paid
-    if account.ending == "changed" {
-      expect visits.any(visit => visit.next is not :original)
-    } else {
-      map = phone.map()
-      expect map == map_of(edition_size) or visits.any(visit => map == visit.next.bytes())
-      expect given.all(piece => map[piece.offset..].starts_with(piece.bytes))
-    }
-  })
 }
 
 // ## A clock that's set back
