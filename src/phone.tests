@@ -1,4 +1,4 @@
-// A phone for the scenes in main.tests. It knows the protocol only from README.md.
+// A phone for the scenes in main.tests and scenes/. It knows the protocol only from README.md.
 import crc
 import tasks
 import server/scenarios { close, write_bytes_until }
