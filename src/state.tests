@@ -229,10 +229,22 @@ test "a delivery that's still going gives way a week after its deadlines, and is
   expect state.delivery_for(first) fails :past
 }
 
-// ## These break each rule in `State.rules` on purpose, which the server never does.
+// ## These break each rule in saved_rules.stet on purpose, which the server never does.
 
 const monday_key: DeliveryKey = ("ann", "monday")
 const due = day(1)
+
+fn rules_allow(before: State, after: State, now: Moment) -> Bool {
+  var tx = saved_state.fake_tx("", now)
+  saved_state.run_rules(before, after, edit tx)
+  tx.broken_rule is none
+}
+
+fn State.allows(self, now: Moment, make_edit: fn(edit State) fails Refusal) -> Bool {
+  var after = copy self
+  make_edit(edit after)
+  rules_allow(self, after, now)
+}
 
 // Returns whether the rules allow this edit at `now`, starting from a delivery that has been
 // charged for 100 bytes.
@@ -241,11 +253,7 @@ fn is_allowed(now: Moment, make_edit: fn(edit State) fails Refusal) -> Bool {
   link = link_to("ann", "monday", :paid)
   before.open_due(link, due, day(0))
   expect before.assign(link, 100, on(due - 5s)) is not none
-
-  var after = copy before, tx = saved_state.fake_tx("", now)
-  make_edit(edit after)
-  saved_state.run_rules(before, after, edit tx)
-  tx.broken_rule is none
+  before.allows(now, make_edit)
 }
 
 fn State.charge_again(edit self) {
@@ -288,28 +296,18 @@ fn amended(number: Int, deadline: Moment) -> State {
   state
 }
 
-fn may_follow(before: State, row: Delivery?, now: Moment) -> Bool {
-  var after = copy before, tx = saved_state.fake_tx("", now)
-  if row is some(delivery) {
-    after.deliveries.put(monday_key, delivery)
-  } else {
-    after.deliveries.remove(monday_key)
-  }
-
-  saved_state.run_rules(before, after, edit tx)
-  tx.broken_rule is none
-}
-
 test "an amendment can only be undone by a newer one" {
   number = each(4, 5, 6)
-  next = amended(number, day(4)).deliveries.get(monday_key)
-  expect may_follow(amended(5, day(2)), next, day(0)) == (number == 6)
+  next = amended(number, day(4)).delivery_for(monday_due(day(3)))
+  expect amended(5, day(2)).allows(day(0), state => state.deliveries.put(monday_key, next))
+    == (number == 6)
 }
 
 test "an amended delivery can't be forgotten until a week after both of its deadlines" {
   (in_force, kept_until) = each((day(2), day(10)), (day(4), day(11)))
-  expect not may_follow(amended(1, in_force), none, kept_until)
-  expect may_follow(amended(1, in_force), none, kept_until + 1s)
+  before = amended(1, in_force)
+  expect not before.allows(kept_until, state => state.deliveries.remove(monday_key))
+  expect before.allows(kept_until + 1s, state => state.deliveries.remove(monday_key))
 }
 
 test "a map can't be saved as on time after its deadline, or as late before it" {
@@ -368,10 +366,10 @@ test "a delivery that has ended can't be taken up again" {
   var ended = copy running
   ended.end_as_changed(link)
 
-  var after = copy ended, tx = saved_state.fake_tx("", day(0))
-  after.deliveries.put(monday_key, running.delivery_for(link))
-  saved_state.run_rules(ended, after, edit tx)
-  expect tx.broken_rule is not none
+  expect not ended.allows(
+    day(0),
+    state => state.deliveries.put(monday_key, running.delivery_for(link)),
+  )
 }
 
 test "a delivery can't be cancelled without its account, or keep its name" {
@@ -392,31 +390,24 @@ test "a delivery can't be cancelled without its account, or keep its name" {
   })
 }
 
-fn may_follow_cancel(now: Moment, make_edit: fn(edit State) fails Refusal) -> Bool {
+test "a cancelled delivery can't start again, change, or be forgotten within its week" {
   var before = State {}
   before.start_and_cancel(monday_due(due), day(0))
-  var after = copy before, tx = saved_state.fake_tx("", now)
-  make_edit(edit after)
-  saved_state.run_rules(before, after, edit tx)
-  tx.broken_rule is none
-}
-
-test "a cancelled delivery can't start again, change, or be forgotten within its week" {
   key = monday_due(due).retired_key()
-  expect may_follow_cancel(day(0), state => state.open_due(monday_due(day(2)), day(2), day(0)))
-  expect not may_follow_cancel(day(0), state => {
+  expect before.allows(day(0), state => state.open_due(monday_due(day(2)), day(2), day(0)))
+  expect not before.allows(day(0), state => {
     cancelled = state.delivery_for(monday_due(due))
     state.retired.remove(key)
     state.open_due(monday_due(due), due, day(0))
     state.retired.put(key, cancelled)
   })
 
-  expect not may_follow_cancel(day(0), state => {
+  expect not before.allows(day(0), state => {
     state.retired.put(key, amended(1, day(2)).delivery_for(monday_due(day(3))))
   })
 
-  expect not may_follow_cancel(day(8), state => state.retired.remove(key))
-  expect may_follow_cancel(day(8) + 1s, state => state.retired.remove(key))
+  expect not before.allows(day(8), state => state.retired.remove(key))
+  expect before.allows(day(8) + 1s, state => state.retired.remove(key))
 }
 
 test "a delivery that has ended can't lose its name without its account, or one that hasn't at all" {
@@ -430,7 +421,6 @@ test "a delivery that has ended can't lose its name without its account, or one 
 
   (has_ended, keeps_account) = (each(false, true), each(false, true))
   if not keeps_account { reused.retired.remove(link.retired_key()) }
-  var tx = saved_state.fake_tx("", day(0))
-  saved_state.run_rules(if has_ended { ended } else { running }, reused, edit tx)
-  expect (tx.broken_rule is none) == (has_ended and keeps_account)
+  before = if has_ended { ended } else { running }
+  expect rules_allow(before, reused, day(0)) == (has_ended and keeps_account)
 }
