@@ -6,12 +6,14 @@ import ./maps { Version }
 fn day(number: Int) -> Moment { Moment.epoch() + 24h * number }
 
 // All 1,000 bytes of the map may be paid for.
-fn terms_due(deadline: Moment) -> Terms { Terms { map: "city.map", deadline, cap: 1_000 } }
-
-fn link_to(courier: Str, name: Str, kind: Kind) -> Link {
+fn link_to(courier: Str, name: Str, kind: Kind, deadline: Moment = day(1)) -> Link {
   key: DeliveryKey = (courier, Name.of(name) else panic("not a name"))
-  Link { key, terms: terms_due(day(1)), kind, id: ConnectionId("first") }
+  terms = Terms { map: "city.map", deadline, cap: 1_000 }
+  Link { key, terms, kind, id: ConnectionId("first") }
 }
+
+// A paid connection of Ann's `monday`, which is told from its namesakes by its deadline.
+fn monday_due(deadline: Moment) -> Link { link_to("ann", "monday", :paid, deadline) }
 
 fn survey_of(letter: u8, modified: Int) -> Survey {
   var checksums = Checksums()
@@ -20,32 +22,30 @@ fn survey_of(letter: u8, modified: Int) -> Survey {
   Survey { version, checksums }
 }
 
-fn State.open_due(edit self, link: Link, deadline: Moment, now: Moment) {
-  @open(Link { ..link, terms: terms_due(deadline) }, survey_of('A', 0), 64_000, on(now))
+fn State.open_at(edit self, link: Link, now: Moment) {
+  @open(link, survey_of('A', 0), 64_000, on(now))
 }
 
 test "a courier's quota doesn't affect others, and frees up a week after the deadlines" {
   var state = State {}
-  for number in 0..1_000 {
-    state.open_due(link_to("ann", "d{number}", :free), day(1), day(0))
-  }
+  for number in 0..1_000 { state.open_at(link_to("ann", "d{number}", :free), day(0)) }
 
-  extra = link_to("ann", "extra", :free)
-  expect state.open_due(extra, day(9), day(8)) fails :full
-  state.open_due(link_to("ann", "d0", :paid), day(1), day(8))
-  state.open_due(link_to("anna", "extra", :free), day(9), day(8))
+  extra = link_to("ann", "extra", :free, day(9))
+  expect state.open_at(extra, day(8)) fails :full
+  state.open_at(link_to("ann", "d0", :paid), day(8))
+  state.open_at(link_to("anna", "extra", :free, day(9)), day(8))
 
-  state.open_due(extra, day(9), day(8) + 1s)
+  state.open_at(extra, day(8) + 1s)
   expect state.deliveries.size() == 2 and state.checksums.size() == 2
 }
 
 test "a delivery that's been forgotten can't be opened again for a fresh cap" {
   var state = State {}
   monday = link_to("ann", "monday", :paid)
-  state.open_due(monday, day(1), day(0))
-  state.open_due(link_to("ann", "later", :free), day(10), day(9))
+  state.open_at(monday, day(0))
+  state.open_at(link_to("ann", "later", :free, day(10)), day(9))
   expect state.delivery_for(monday) fails :past
-  expect state.open_due(monday, day(1), day(9)) fails :past
+  expect state.open_at(monday, day(9)) fails :past
 }
 
 fn State.move_deadline(edit self, link: Link, number: Int, deadline: Moment, now: Moment) {
@@ -55,19 +55,19 @@ fn State.move_deadline(edit self, link: Link, number: Int, deadline: Moment, now
 test "an amended delivery opens on just its first terms, and keeps those in force" {
   var state = State {}
   link = link_to("ann", "monday", :paid)
-  state.open_due(link, day(1), day(0))
+  state.open_at(link, day(0))
   state.move_deadline(link, 1, day(2), day(0))
-  expect state.open_due(link, day(2), day(0)) fails :terms
+  expect state.open_at(monday_due(day(2)), day(0)) fails :terms
 
-  state.open_due(link, day(1), day(3))
+  state.open_at(link, day(3))
   expect state.delivery_for(link).terms.deadline == day(2)
 }
 
 test "a connection that has been replaced can't amend" {
   var state = State {}
   link = link_to("ann", "monday", :paid)
-  state.open_due(link, day(1), day(0))
-  state.open_due(Link { ..link, id: ConnectionId("second") }, day(1), day(0))
+  state.open_at(link, day(0))
+  state.open_at(Link { ..link, id: ConnectionId("second") }, day(0))
   amendment = Amendment { number: 1, deadline: day(2), cap: 0 }
   expect state.amend(link, amendment, on(day(0))) fails :replaced
 }
@@ -76,30 +76,25 @@ test "a delivery is kept for a week after the later of its first deadline and th
   (first, in_force) = each((1, 30), (30, 1))
   var state = State {}
   monday = monday_due(day(first))
-  state.open_due(monday, day(first), day(0))
+  state.open_at(monday, day(0))
   state.move_deadline(monday, 1, day(60), day(0))
   state.move_deadline(monday, 2, day(in_force), day(0))
 
-  state.open_due(link_to("ann", "second", :free), day(40), day(37))
+  state.open_at(link_to("ann", "second", :free, day(40)), day(37))
   expect state.find(monday) is not none
-  state.open_due(link_to("ann", "third", :free), day(40), day(37) + 1s)
-  expect state.open_due(monday, day(first), day(37) + 1s) fails :past
+  state.open_at(link_to("ann", "third", :free, day(40)), day(37) + 1s)
+  expect state.open_at(monday, day(37) + 1s) fails :past
 }
 
 // ## Cancelling, and other endings
 
-// A paid connection of Ann's `monday`, which is told from its namesakes by its deadline.
-fn monday_due(deadline: Moment) -> Link {
-  Link { ..link_to("ann", "monday", :paid), terms: terms_due(deadline) }
-}
-
 fn State.start_and_cancel(edit self, link: Link, now: Moment) {
-  @open_due(link, link.terms.deadline, now)
+  @open_at(link, now)
   @cancel(link)
 }
 
 fn State.start_and_end(edit self, link: Link, ending: Ending, now: Moment) {
-  @open_due(link, link.terms.deadline, now)
+  @open_at(link, now)
   match ending {
     :cancelled => @cancel(link)
     :changed => @end_as_changed(link)
@@ -116,12 +111,12 @@ fn State.start_and_end(edit self, link: Link, ending: Ending, now: Moment) {
 test "cancelling keeps the account and frees the name, for a delivery that starts from nothing" {
   var state = State {}
   first = monday_due(day(1))
-  state.open_due(first, day(1), day(0))
+  state.open_at(first, day(0))
   expect state.assign(first, 100, on(day(1) - 5s)) is not none
   state.cancel(first)
   expect state.checksums.size() == 0
 
-  state.open_due(monday_due(day(2)), day(2), day(1))
+  state.open_at(monday_due(day(2)), day(1))
   expect state.delivery_for(monday_due(day(2))).ledger.paid == 0
   cancelled = state.delivery_for(first)
   expect cancelled.ending == :cancelled and cancelled.ledger.paid == 100
@@ -133,11 +128,11 @@ test "nothing that an ended delivery's connection does changes it, or the name's
   first = monday_due(day(1))
   state.start_and_end(first, each(Ending.all), day(0))
   if each(false, true) { state.start_and_cancel(monday_due(day(2)), day(0)) }
-  if each(false, true) { state.open_due(monday_due(day(3)), day(3), day(0)) }
+  if each(false, true) { state.open_at(monday_due(day(3)), day(0)) }
   rows = (state.deliveries.all().to_list(), state.retired.all().to_list())
 
   now = day(1) - 5s
-  state.open_due(first, day(1), now)
+  state.open_at(first, now)
   expect state.assign(first, 100, on(now)) is none
   state.settle(first, true, 1s, on(now))
   expect state.amend(first, Amendment { number: 1, deadline: day(9), cap: 5 }, on(now)) == :ended
@@ -150,8 +145,8 @@ test "a connection that has been replaced can't cancel, and a delivery that has 
   var state = State {}
   link = monday_due(day(1))
   newer = Link { ..link, id: ConnectionId("second") }
-  state.open_due(link, day(1), day(0))
-  state.open_due(newer, day(1), day(0))
+  state.open_at(link, day(0))
+  state.open_at(newer, day(0))
   expect state.cancel(link) fails :replaced
 
   state.end_as_changed(newer)
@@ -161,32 +156,29 @@ test "a connection that has been replaced can't cancel, and a delivery that has 
 
 test "a courier who has 1,000 deliveries can cancel one and start another" {
   var state = State {}
-  for number in 0..1_000 {
-    state.open_due(link_to("ann", "d{number}", :free), day(1), day(0))
-  }
+  for number in 0..1_000 { state.open_at(link_to("ann", "d{number}", :free), day(0)) }
 
-  link = link_to("ann", "d0", :free)
-  state.cancel(link)
-  state.open_due(link, day(2), day(0))
-  expect state.open_due(link_to("ann", "extra", :free), day(1), day(0)) fails :full
+  state.cancel(link_to("ann", "d0", :free))
+  state.open_at(link_to("ann", "d0", :free, day(2)), day(0))
+  expect state.open_at(link_to("ann", "extra", :free), day(0)) fails :full
 }
 
 test "1,000 cancelled deliveries fill their own courier's quota, until a week after the deadlines" {
   var state = State {}
   tuesday = link_to("ann", "tuesday", :free)
-  state.open_due(tuesday, day(1), day(0))
+  state.open_at(tuesday, day(0))
   for number in 0..1_000 {
     state.start_and_cancel(monday_due(day(1) + 1s * number), day(0))
   }
 
-  expect state.open_due(monday_due(day(9)), day(9), day(8)) fails :full
-  state.open_due(link_to("anna", "monday", :free), day(20), day(8))
+  expect state.open_at(monday_due(day(9)), day(8)) fails :full
+  state.open_at(link_to("anna", "monday", :free, day(20)), day(8))
 
   // Neither an account nor a cancel is ever refused for lack of room.
-  state.open_due(monday_due(day(1)), day(1), day(8))
+  state.open_at(monday_due(day(1)), day(8))
   state.cancel(tuesday)
 
-  state.open_due(monday_due(day(9)), day(9), day(8) + 1s)
+  state.open_at(monday_due(day(9)), day(8) + 1s)
   expect state.retired.size() == 999
 }
 
@@ -194,38 +186,38 @@ test "a cancelled delivery is kept for a week after both of its deadlines, and n
   (first, in_force) = each((1, 30), (30, 1))
   var state = State {}
   monday = monday_due(day(first))
-  state.open_due(monday, day(first), day(0))
+  state.open_at(monday, day(0))
   state.move_deadline(monday, 1, day(in_force), day(0))
   state.cancel(monday)
 
-  state.open_due(link_to("ann", "second", :free), day(40), day(37))
-  state.open_due(link_to("bo", "second", :free), day(40), day(38))
+  state.open_at(link_to("ann", "second", :free, day(40)), day(37))
+  state.open_at(link_to("bo", "second", :free, day(40)), day(38))
   expect state.has_ended(monday)
-  state.open_due(link_to("ann", "third", :free), day(40), day(37) + 1s)
-  expect state.open_due(monday, day(first), day(37) + 1s) fails :past
+  state.open_at(link_to("ann", "third", :free, day(40)), day(37) + 1s)
+  expect state.open_at(monday, day(37) + 1s) fails :past
 }
 
 test "deliveries that have given up a name count with those that have one, until their week is up" {
   var state = State {}
-  state.open_due(link_to("ann", "tuesday", :free), day(2), day(0))
+  state.open_at(link_to("ann", "tuesday", :free, day(2)), day(0))
   state.start_and_cancel(monday_due(day(2)), day(0))
   for number in 0..999 {
     state.start_and_end(monday_due(day(1) + 1s * number), Ending.all[number % 3], day(0))
   }
 
-  expect state.open_due(monday_due(day(9)), day(9), day(8)) fails :full
-  state.open_due(monday_due(day(9)), day(9), day(8) + 1s)
+  expect state.open_at(monday_due(day(9)), day(8)) fails :full
+  state.open_at(monday_due(day(9)), day(8) + 1s)
   expect state.find(monday_due(day(1))) is none and state.has_ended(monday_due(day(1) + 1s))
-  expect state.open_due(link_to("ann", "extra", :free), day(9), day(8) + 1s) fails :full
+  expect state.open_at(link_to("ann", "extra", :free, day(9)), day(8) + 1s) fails :full
 }
 
 test "a delivery that's still going gives way a week after its deadlines, and is then past" {
   var state = State {}
   first = monday_due(day(1))
-  state.open_due(first, day(1), day(0))
+  state.open_at(first, day(0))
   state.move_deadline(first, 1, day(2), day(0))
-  expect state.open_due(monday_due(day(20)), day(20), day(9)) fails :terms
-  state.open_due(monday_due(day(20)), day(20), day(9) + 1s)
+  expect state.open_at(monday_due(day(20)), day(9)) fails :terms
+  state.open_at(monday_due(day(20)), day(9) + 1s)
   expect state.delivery_for(first) fails :past
 }
 
@@ -251,7 +243,7 @@ fn State.allows(self, now: Moment, make_edit: fn(edit State) fails Refusal) -> B
 fn is_allowed(now: Moment, make_edit: fn(edit State) fails Refusal) -> Bool {
   var before = State {}
   link = link_to("ann", "monday", :paid)
-  before.open_due(link, due, day(0))
+  before.open_at(link, day(0))
   expect before.assign(link, 100, on(due - 5s)) is not none
   before.allows(now, make_edit)
 }
@@ -266,13 +258,13 @@ test "a charge can't be made out of time or undone, and the first terms can't ch
 
   expect not is_allowed(due, state => {
     state.deliveries.remove(monday_key)
-    state.open_due(link_to("ann", "monday", :paid), due, day(0))
+    state.open_at(link_to("ann", "monday", :paid), day(0))
   })
 
   expect not is_allowed(due - 4s, state => {
     state.deliveries.remove(monday_key)
     link = monday_due(due + 1s)
-    state.open_due(link, due + 1s, day(0))
+    state.open_at(link, day(0))
     expect state.assign(link, 100, on(due - 4s)) is not none
   })
 }
@@ -291,7 +283,7 @@ test "an amendment can't be saved after its deadline, or along with a charge" {
 fn amended(number: Int, deadline: Moment) -> State {
   var state = State {}
   link = monday_due(day(3))
-  state.open_due(link, day(3), day(0))
+  state.open_at(link, day(0))
   state.move_deadline(link, number, deadline, day(0))
   state
 }
@@ -314,7 +306,7 @@ test "a map can't be saved as on time after its deadline, or as late before it" 
   (saved, confirmed) = (each(due, due + 1ms), each(due, due + 1ms))
   link = link_to("ann", "monday", :free)
   is_saved = is_allowed(saved, state => {
-    state.open_due(link, due, day(0))
+    state.open_at(link, day(0))
     expect state.assign(link, 1_000, on(due - 4s)) is not none
     state.settle(link, true, 4s, on(confirmed))
   })
@@ -329,13 +321,13 @@ test "a delivery can't be forgotten until a week after its deadline" {
 
 test "a delivery can't start past its deadline, or with something paid or delivered" {
   link = link_to("ann", "tuesday", :paid)
-  expect is_allowed(due - 4s, state => state.open_due(link, due, day(0)))
-  expect not is_allowed(due, state => state.open_due(link, due, day(0)))
+  expect is_allowed(due - 4s, state => state.open_at(link, day(0)))
+  expect not is_allowed(due, state => state.open_at(link, day(0)))
 
   kind = each(Kind.all)
   expect not is_allowed(due - 4s, state => {
     carrier = Link { ..link, kind }
-    state.open_due(carrier, due, day(0))
+    state.open_at(carrier, day(0))
     expect state.assign(carrier, 100, on(due - 4s)) is not none
     state.settle(carrier, kind is :free, 0s, on(due - 4s))
   })
@@ -354,7 +346,7 @@ test "a delivery can't start without its checksums, or lose them" {
   expect not is_allowed(day(0), state => state.checksums.remove(monday_key))
   expect not is_allowed(day(0), state => {
     link = link_to("ann", "tuesday", :paid)
-    state.open_due(link, due, day(0))
+    state.open_at(link, day(0))
     state.checksums.remove(link.key)
   })
 }
@@ -362,7 +354,7 @@ test "a delivery can't start without its checksums, or lose them" {
 test "a delivery that has ended can't be taken up again" {
   var running = State {}
   link = link_to("ann", "monday", :paid)
-  running.open_due(link, due, day(0))
+  running.open_at(link, day(0))
   var ended = copy running
   ended.end_as_changed(link)
 
@@ -394,11 +386,11 @@ test "a cancelled delivery can't start again, change, or be forgotten within its
   var before = State {}
   before.start_and_cancel(monday_due(due), day(0))
   key = monday_due(due).retired_key()
-  expect before.allows(day(0), state => state.open_due(monday_due(day(2)), day(2), day(0)))
+  expect before.allows(day(0), state => state.open_at(monday_due(day(2)), day(0)))
   expect not before.allows(day(0), state => {
     cancelled = state.delivery_for(monday_due(due))
     state.retired.remove(key)
-    state.open_due(monday_due(due), due, day(0))
+    state.open_at(monday_due(due), day(0))
     state.retired.put(key, cancelled)
   })
 
@@ -413,11 +405,11 @@ test "a cancelled delivery can't start again, change, or be forgotten within its
 test "a delivery that has ended can't lose its name without its account, or one that hasn't at all" {
   var running = State {}
   link = monday_due(due)
-  running.open_due(link, due, day(0))
+  running.open_at(link, day(0))
   var ended = copy running
   ended.end_as_changed(link)
   var reused = copy ended
-  reused.open_due(monday_due(day(2)), day(2), day(0))
+  reused.open_at(monday_due(day(2)), day(0))
 
   (has_ended, keeps_account) = (each(false, true), each(false, true))
   if not keeps_account { reused.retired.remove(link.retired_key()) }
