@@ -1,3 +1,5 @@
+pub fn at(seconds: Int) -> Moment { Moment.from_seconds(seconds) }
+
 // The time on this date, by a clock that has never been set back.
 pub fn on(date: Moment) -> Now { Now { date, set_back: 0s } }
 

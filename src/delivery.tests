@@ -1,9 +1,25 @@
-// Whole rides, played a tenth of a second at a time, to see what the rules add up to.
 import system
-import ./clocks { after_step, on }
+import ./clocks { after_step, at, on }
 
+pub fn new_delivery(
+  size: Size,
+  deadline: Moment,
+  cap: Size,
+  paid_speed: Speed = 64_000,
+  began: Moment = at(0),
+) -> Delivery {
+  version = Version { size, modified: system.FileTime.from_seconds(0) }
+  Delivery(Terms { map: "city.map", deadline, cap }, version, paid_speed, on(began))
+}
+
+// A delivery of 1,000 bytes that began at 0.
+fn due_at(deadline: Int, cap: Size) -> Delivery { new_delivery(1_000, at(deadline), cap) }
+
+// ## Whole rides
+
+// These are played a tenth of a second at a time, to see what the rules add up to.
 const step = 100ms
-const shift_starts = Moment.from_seconds(600)
+const shift_starts = at(600)
 
 // `free` is the free speed in each half minute before the shift, and repeats if it's too short.
 data Ride { size: Size, cap: Size, free: List<Size>, paid: Size }
@@ -14,10 +30,8 @@ data Outcome { ending: Ending?, paid: Size, first_warned: Moment? }
 data Crossing { kind: Kind, left: Int = 0 }
 
 fn play(ride: Ride) -> Outcome {
-  version = Version { size: ride.size, modified: system.FileTime.from_seconds(0) }
-  terms = Terms { map: "city.map", deadline: shift_starts, cap: ride.cap }
-  var now = Moment.epoch(), first_warned: Moment? = none
-  var delivery = Delivery(terms, version, 64_000, on(now))
+  var delivery = new_delivery(ride.size, shift_starts, ride.cap)
+  var now = at(0), first_warned: Moment? = none
   var crossings = [Crossing { kind: :free }, Crossing { kind: :paid }]
   while delivery.ending is none and now < shift_starts {
     if first_warned is none and delivery.estimate(on(now))?.outlook() is some(:short(_)) {
@@ -63,7 +77,7 @@ test "mobile data that's somewhat slower than assumed still ends in time" {
 
 test "a hopeless delivery is warned of as soon as the trial is over" {
   outcome = play(Ride { size: 100 * megabyte, cap: megabyte, free: [50_000], paid: 64_000 })
-  expect outcome.ending is none and outcome.first_warned == Moment.from_seconds(3)
+  expect outcome.ending is none and outcome.first_warned == at(3)
 }
 
 table Signal | speed: Size {
@@ -88,17 +102,15 @@ test "no courier overpays, or misses a deadline unwarned" (
   expect outcome.ending == :on_time or outcome.first_warned is not none
 }
 
+// ## Single moments
+
 test "a clock that's set back doesn't restart the trial" {
-  version = Version { size: 100, modified: system.FileTime.from_seconds(0) }
-  terms = Terms { map: "city.map", deadline: shift_starts, cap: 0 }
-  delivery = Delivery(terms, version, 64_000, on(Moment.from_seconds(500)))
-  expect delivery.estimate(on(Moment.from_seconds(100)))?.outlook() == :short(100)
+  delivery = new_delivery(100, shift_starts, 0, began: at(500))
+  expect delivery.estimate(on(at(100)))?.outlook() == :short(100)
 }
 
 test "a paid range that's overdue lowers the paid speed, and after a minute leaves the budget" {
-  version = Version { size: 10 * megabyte, modified: system.FileTime.from_seconds(0) }
-  terms = Terms { map: "city.map", deadline: shift_starts, cap: 10 * megabyte }
-  var delivery = Delivery(terms, version, 64_000, on(Moment.epoch()))
+  var delivery = new_delivery(10 * megabyte, shift_starts, 10 * megabyte)
   sent = shift_starts - 2m
   expect delivery.assign(:paid, 64_000, on(sent)) is not none
 
@@ -113,9 +125,7 @@ test "a paid range that's overdue lowers the paid speed, and after a minute leav
 }
 
 test "a last receipt on the deadline is on time, and a later one isn't, whenever its range was sent" {
-  version = Version { size: 100, modified: system.FileTime.from_seconds(0) }
-  terms = Terms { map: "city.map", deadline: shift_starts, cap: 100 }
-  var delivery = Delivery(terms, version, 64_000, on(Moment.epoch()))
+  var delivery = new_delivery(100, shift_starts, 100)
   kind = each(Kind.all)
   expect delivery.assign(kind, 100, on(shift_starts - 1s)) is not none
 
@@ -126,14 +136,6 @@ test "a last receipt on the deadline is on time, and a later one isn't, whenever
 }
 
 // ## Amending
-
-fn at(seconds: Int) -> Moment { Moment.from_seconds(seconds) }
-
-// A delivery of 1,000 bytes that began at 0.
-fn due_at(deadline: Int, cap: Size) -> Delivery {
-  version = Version { size: 1_000, modified: system.FileTime.from_seconds(0) }
-  Delivery(Terms { map: "city.map", deadline: at(deadline), cap }, version, 64_000, on(at(0)))
-}
 
 test "an amendment's number is judged before its deadline, and one that's refused changes nothing" {
   var delivery = due_at(600, 100)

@@ -1,4 +1,4 @@
-fn at(seconds: Int) -> Moment { Moment.from_seconds(seconds) }
+import ./clocks { at }
 
 // With 1,000 seconds left, free delivery will carry 400,000 of the million bytes.
 const falling_short = Estimate {

@@ -1,15 +1,9 @@
-import system
-import ./clocks { after_step, on }
-import ./delivery { ConnectionId }
-import ./maps { Version }
-import ./terms { Terms }
-
-fn at(seconds: Int) -> Moment { Moment.from_seconds(seconds) }
+import ./clocks { after_step, at, on }
+import ./delivery { ConnectionId, new_delivery }
 
 // A delivery that began at 0, is due at 1,000, and has had nothing over a free connection.
 fn stalled(size: Size, cap: Size) -> Delivery {
-  terms = Terms { map: "city.map", deadline: at(1_000), cap }
-  Delivery(terms, Version { size, modified: system.FileTime.from_seconds(0) }, 1_000, on(at(0)))
+  new_delivery(size, at(1_000), cap, paid_speed: 1_000)
 }
 
 test "a warning goes out once, and is withdrawn only after ten better seconds in a row" {
