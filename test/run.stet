@@ -17,6 +17,10 @@ const large_size = 256 << 20
 const huge_size = 64 << 30  // The file is sparse.
 const small_size = 300_000
 
+// These are the largest numbers that the lines can have.
+const most = 1 << 56
+const latest = 576_460_752_303
+
 // `lines` are sent right after the OPEN.
 data Order {
   delivery: Text,
@@ -75,8 +79,6 @@ fn check_large_map(port: net.Port) {
     panic("the large map went wrong")
   }
 
-  // These are the largest numbers that the lines can have.
-  (most, latest) = (1 << 56, 576_460_752_303)
   lines = "QUOTE {latest}\n".repeat(1_000) + "AMEND {most} {latest} {most}\n"
   amended = download(port, "free", Order { ..order, delivery: "amended", lines }, contents)
   if amended != (Received { bytes: large_size, ending: "END on_time paid=0 kept=0 cap={most}" }) {
@@ -152,50 +154,41 @@ fn check_hang_ups(port: net.Port) {
   }
 }
 
-fn check_reused_name(port: net.Port) {
-  (name, most, latest) = ("r".repeat(128), 1 << 56, 576_460_752_303)
-  contents = write_map(name, 100)
-  first = Order { delivery: name, map: name, deadline: latest, cap: most, courier: other_token }
+// Uses one name for 1,000 deliveries, which fills the courier's quota. Each has to be sent `bytes`,
+// and to end as `ending`.
+fn check_quota(port: net.Port, kind: Str, first: Order, contents: [u8], ending: Str, bytes: Int) {
   for i in 0..1_000 {
-    ending = "END on_time paid=0 kept=0 cap={most - i}"
-    if download(port, "free", Order { ..first, cap: most - i }, contents)
-        != (Received { bytes: 100, ending }) {
-      panic("a name couldn't be used again")
+    order = Order { ..first, cap: first.cap - i }
+    account = "END {ending} paid=0 kept=0 cap={order.cap}"
+    if download(port, kind, order, contents) != (Received { bytes, ending: account }) {
+      panic("a name couldn't be used again after END {ending}")
     }
   }
 
-  if download(port, "free", Order { ..first, cap: 0 }, contents).ending != "ERR full" {
-    panic("finished deliveries aren't held to the quota")
+  if download(port, kind, Order { ..first, cap: 0 }, contents).ending != "ERR full" {
+    panic("deliveries that got END {ending} aren't held to the quota")
   }
 
-  ending = "END on_time paid=0 kept=0 cap={most}"
-  if download(port, "free", first, contents) != (Received { bytes: 0, ending }) {
-    panic("a finished delivery started again")
+  account = "END {ending} paid=0 kept=0 cap={first.cap}"
+  if download(port, "free", Order { ..first, lines: "" }, contents)
+      != (Received { bytes: 0, ending: account }) {
+    panic("a delivery started again after END {ending}")
   }
 }
 
-// This comes last, since it fills the courier's quota of cancelled deliveries.
+fn largest_order(name: Str) -> Order {
+  Order { delivery: name, map: name, deadline: latest, cap: most }
+}
+
+fn check_reused_name(port: net.Port) {
+  first = Order { ..largest_order("r".repeat(128)), courier: other_token }
+  check_quota(port, "free", first, write_map(first.map, 100), "on_time", bytes: 100)
+}
+
+// This comes last, since it fills Ann's quota of cancelled deliveries.
 fn check_cancels(port: net.Port) {
-  (name, most, latest) = ("n".repeat(128), 1 << 56, 576_460_752_303)
-  contents = write_map(name, small_size)
-  first = Order { delivery: name, map: name, deadline: latest, cap: most, lines: "CANCEL\n" }
-  for i in 0..1_000 {
-    order = Order { ..first, cap: most - i }
-    if download(port, "paid", order, contents).ending
-        != "END cancelled paid=0 kept=0 cap={order.cap}" {
-      panic("a cancel went wrong")
-    }
-  }
-
-  if download(port, "paid", Order { ..first, cap: 0 }, contents).ending != "ERR full" {
-    panic("cancelled deliveries aren't held to the quota")
-  }
-
-  ending = "END cancelled paid=0 kept=0 cap={most}"
-  if download(port, "free", Order { ..first, lines: "" }, contents)
-      != (Received { bytes: 0, ending }) {
-    panic("a cancelled delivery started again")
-  }
+  first = Order { ..largest_order("n".repeat(128)), lines: "CANCEL\n" }
+  check_quota(port, "paid", first, write_map(first.map, small_size), "cancelled", bytes: 0)
 }
 
 fn main() {
