@@ -16,34 +16,32 @@ These are in a courier's words. Phones that share a token count as one courier. 
 11. A whole AMEND or CANCEL that the server has received counts the same whether or not I stay for the answer. *Limit:* behind a stuck range it can wait for up to a minute, while my other connection spends, and it's dropped if I replace its connection meanwhile.
 
 ## Other rules
-- A paid byte is a byte of the map that's assigned to a paid connection, each time that it's assigned, whether or not it arrives. The protocol's lines and TCP's overhead aren't counted, so a carrier's bill will be a few percent higher.
-- The cap is in bytes, for one delivery.
-- Paying goes on after a warning, within the cap, and stops at the deadline. Free delivery goes on after it.
-- Deadlines go by the machine's clock as it stands. So setting it back gives more time, and can bring back a deadline that had passed, and with it paying, even after MISSED.
-- Speeds and waits take no notice of a step back while the server runs, also after a later restart. A step forward counts as time without a signal. A step back while the server is down, or in the second before it stops, can make free wireless look slower or faster than it is, for as long as the step and a minute more.
-- The cap and the deadline are those in force, which AMEND moves up or down. A cap never goes below what has been charged. Another map needs a new delivery, which starts from nothing.
-- A connection that's held up behind a range while several amendments are saved hears only the last one's TERMS. The TERMS that answers a repeated or older AMEND goes to that connection alone, and no notice follows it.
-- A delivery gives up its name when it ends, in any way. One that hasn't ended, even one that has MISSED, keeps it until it's due to be forgotten, and until then any but its first terms get `ERR terms`. If a new one then takes the name, its connections get `ERR past`.
-- CANCEL ends a delivery that hasn't ended, even one that has MISSED. That's saved before both connections hear `END cancelled`. A range on its way stays charged, and isn't kept.
-- The OPEN of a delivery that has ended gets OK, TERMS if it was amended, and END. So to ask for the same map again under that name, a phone changes the deadline or the cap.
-- A warning may wait behind the range that's on its way, which is up to 256 KB.
-- A WARN's bytes are those of the moment when it was raised. It isn't repeated when the shortfall grows.
+Neither SPEC.md nor README.md gives these.
+
+### The estimate
 - A new delivery has no estimate for its first 3 seconds, or a tenth of the time to the deadline in force if that's less, while its free connection shows its speed. Nothing is paid or quoted, and no plan or warning is sent, in that time. Once that's over, a later deadline doesn't bring it back.
-- In the last 10 seconds before the deadline, the estimate counts on nothing from free wireless while no free range has been confirmed for 3 seconds, give or take one. A damaged range doesn't count as confirmed. A QUOTE goes by the deadline that it asks about.
+- A damaged range doesn't count as confirmed, so it doesn't keep a quiet signal alive in the last 10 seconds. For a QUOTE, those are the 10 before the deadline that it asks about.
 - The estimate supposes that the phone will open a paid connection when it's told to. If it doesn't, the warning comes when that could no longer save the deadline.
-- A worse kind of news (`PLAN free`, `PLAN paid`, WARN and MISSED, in that order) is sent at once, behind any range that's already on its way. Better news is sent once it has lasted 10 seconds. A new connection hears how things stand, and so does the other one again if its last notice was WARN or `PLAN paid`. After an amendment, both hear it at once.
+- A step forward of the clock counts as time without a signal.
+
+### What the phone is told
+- A worse kind of news (`PLAN free`, `PLAN paid`, WARN and MISSED, in that order) is sent at once, behind any range that's already on its way. Better news is sent once it has lasted 10 seconds. A new connection hears how things stand, and so does the other one again if its last notice was WARN or `PLAN paid`.
+- A WARN's bytes are those of the moment when it was raised. It isn't repeated when the shortfall grows.
 - A changed starting time goes only to the free connection, if it has moved by 10 seconds, and at most every 10 seconds.
 - MISSED is repeated if a charge from just before the deadline was still being saved. The later one is right.
-- Just before it charges for a range, the server looks whether the paid connection has closed, or has sent a whole AMEND or CANCEL line. One that arrives after that still costs that range.
-- When a connection ends, the whole lines that it has received still take effect in order, receipts included, up to the first that would have closed it with an ERR. They get no answer. That's so whether the phone hung up, a range's minute ran out, the map has gone or the server is shutting down. A phone that's still sending is cut off after 8 MB.
-- A delivery has one connection of each kind, and a newer one replaces the older. The server takes the phone's word for the kind.
+- A connection that's held up behind a range while several amendments are saved hears only the last one's TERMS. The TERMS that answers a repeated or older AMEND goes to that connection alone, and no notice follows it.
+
+### Connections
 - `ERR bad` and `ERR token` come before `ERR busy`, and the other refusals after it. A connection counts from when its token is accepted until it closes or is replaced, so also while its map is being read. A newer OPEN of the same delivery and kind replaces it then too, with no OK.
-- Once a delivery has ended, its connections neither replace nor are replaced. So one that's stuck behind a range counts until it closes, and hears its own END, whatever has its name by then. An OPEN that came before the ending was saved may still share that one's place.
-- A range is up to 256 KB, and is sized to take a second or two. Its connection is closed if it isn't confirmed within a minute, whatever else the phone sends.
-- A map counts as replaced when its size or modification time changes, or its bytes differ, so publish a new version under a new name to let deliveries of the old one finish. Other bytes are noticed when a range comes to them, before it's charged or sent. So a change that's only in what the phone already has may go unnoticed, and the phone then gets the old version whole.
-- A new delivery starts, and gets its OK, once the server has read its map. The deadline must still be ahead then. A phone that hangs up before that may have started nothing.
-- If a map is removed, its deliveries get `ERR missing`, and can resume if it's put back unchanged. A CANCEL that has already arrived, as in the same write as the OPEN, is heeded first, also if the map has been replaced.
-- The names of maps and deliveries have up to 128 letters, digits, dots, dashes and underscores, and don't begin with a dot. A line has up to 1,024 bytes, and a cap is at most 2^56.
-- A courier with 1,000 deliveries that aren't cancelled, ended or not, or 1,000 that are, can't start another. One can be resumed, or asked for its account, for at least a week after the later of its first deadline and the one in force. After that it's forgotten when the courier next starts one.
-- A paid range that was on its way when the server stopped is written off as it starts again. It stays charged, and lowers the paid speed as a range that was lost at that moment does. If that can't be saved, the server exits with 1.
+- Once a delivery has ended, its connections neither replace nor are replaced. So one that's stuck behind a range counts until it closes, and hears its own END, whatever has its name by then. An OPEN that came before the ending was saved may still share that one's place. *Limit:* it misses that END if the delivery is forgotten meanwhile, and may if the phone sends another line.
+- When a connection ends, the whole lines that it has received still take effect in order, receipts included, up to the first that would have closed it with an ERR. They get no answer. That's so whether the phone hung up, a range's minute ran out, the map has gone or the server is shutting down. A phone that's still sending is cut off after 8 MB.
+
+### Ranges
+- A range is sized to take a second or two.
+- Just before it charges for a range, the server looks whether the paid connection has closed, or has sent a whole AMEND or CANCEL line. One that arrives after that still costs that range.
+- Other bytes in a map of the same size and modification time are noticed when a range comes to them, before it's charged or sent.
+
+### Forgetting, stopping and starting
+- A delivery whose week is up can still be resumed, or asked for its account, until its courier next starts one. It's forgotten then.
 - A shutdown waits about 3 seconds for the receipts of ranges that are on their way.
+- A paid range that was on its way when the server stopped is written off as it starts again. It stays charged, and lowers the paid speed as a range that was lost at that moment does. If that can't be saved, the server exits with 1.
